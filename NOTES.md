@@ -1,0 +1,50 @@
+# Notes
+
+## Open questions
+The brief leaves these open. Each says what the forum does today.
+
+1. **What if a vouched newcomer never comes back?** By the brief alone the vouch would stay lent for
+   ever, and two such newcomers would use up a regular for good. So a sponsor may take a vouch back
+   once the newcomer has been silent under it for 30 days. That's never quicker than a freeze.
+2. **Should a removal restart the count of five?** It doesn't. The removed post stops counting, and
+   the newcomer's others still count. Someone with five others nearly a week old is only back in
+   the queue briefly, unless a moderator removes those too.
+3. **Does a sponsor answer for posts from before their vouch?** Yes. Those count toward the five,
+   and removing one freezes the vouch. A regular can read them all before vouching.
+4. **Who is a regular?** Anyone with five posts that have stood for a week, with a sponsor or
+   without. A new forum has nobody like that, so a moderator can also name regulars.
+
+## Rules that always hold
+
+### Who may see and do what
+- A **visitor** can join or sign in, and sees nothing else.
+- A **newcomer** reads what's published, posts, and reports posts. Everyone who joins starts as one.
+- A **regular** also vouches, and sees who needs a sponsor, how far along each newcomer is, and the
+  posts that are waiting, since a vouch would publish them.
+- A **moderator** is a regular who also approves, declines and removes posts, reads reports, names
+  regulars, and invites and disables members.
+- An **admin** is a moderator who also gives out roles.
+- A waiting post is hidden from other newcomers. A declined or removed post can be read only by its
+  author and the moderators, and a withdrawn one only by its author.
+- Only moderators see email addresses, and who reported a post.
+
+### Vouches
+- A newcomer has one sponsor at most, even if two offer at the same moment.
+- A regular's free, lent and frozen vouches always add up to two.
+- Only a regular can lend a vouch, only their own, and only to a newcomer.
+- A lent vouch comes back when its newcomer has five posts that have stood for a week. The only
+  other way is for its sponsor to take it back after the newcomer has been silent for a month.
+- If a moderator removes one of the newcomer's posts first, the vouch is frozen for a month, and the
+  newcomer returns to the queue. Nothing else freezes a vouch.
+- Several removals under the same vouch freeze it only once. A freeze is never lengthened or cut short.
+
+### Posts and people
+- Nothing by a newcomer who has no sponsor is published unless a moderator approves it.
+- Only its author can write or change a post's words.
+- Only a moderator can decline or remove a post, and a post that's gone stays gone.
+- A newcomer becomes a regular only by five posts that have stood for a week, or on a moderator's
+  word. A regular stays one, and has no sponsor.
+
+## Other rules
+- A week is 7 times 24 hours, and a month is 30 times 24 hours.
+- A post's week starts when it's published, and not when it's written.
