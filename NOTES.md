@@ -48,3 +48,4 @@ The brief leaves these open. Each says what the forum does today.
 ## Other rules
 - A week is 7 times 24 hours, and a month is 30 times 24 hours.
 - A post's week starts when it's published, and not when it's written.
+- Nobody can join under a name that a present member has, whatever its case or spacing.

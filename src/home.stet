@@ -1,0 +1,16 @@
+// What every screen shows about the person who is signed in.
+import server/backend { User }
+import ./access
+import ./state { State }
+
+pub data Me { id: Text, name: Text, is_regular: Bool, is_moderator: Bool }
+
+export query me(user: User, db: State) -> Me {
+  viewer = access.viewer(db, user)
+  Me {
+    id: viewer.id,
+    name: db.name_of(viewer.id),
+    is_regular: viewer.is_regular,
+    is_moderator: viewer.is_moderator,
+  }
+}

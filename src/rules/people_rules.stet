@@ -1,0 +1,17 @@
+// The rules about who is a regular. `State.rules` holds every change to them.
+import server/saved_state { Tx }
+import ../roles
+import ../state { State }
+
+pub fn nobody_loses_their_place(before: State, after: State) -> Bool {
+  after.people.all_changes(before.people, (id, _, person) => {
+    person is not none and (after.is_regular(id) or not before.is_regular(id))
+  })
+}
+
+pub fn regulars_have_earned_it(before: State, after: State, tx: Tx) -> Bool {
+  after.people.all_changes(before.people, (id, _, _) => {
+    is_new_regular = after.is_regular(id) and not before.is_regular(id)
+    not is_new_regular or roles.is_moderator(tx.role)
+  })
+}
