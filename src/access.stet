@@ -1,6 +1,9 @@
 // Who may see and do what. Queries and mutations ask here, and don't test the user themselves.
+import calls
 import server/backend { User }
+import server/private_rows
 import ./roles
+import ./rows/post { Post, Words }
 import ./state { State }
 
 // The person who is calling. Only this module can make one, so a query can't ask as someone else.
@@ -16,4 +19,47 @@ pub fn viewer(db: State, user: User) -> Viewer {
     is_regular: db.is_regular(user.id),
     is_moderator: roles.is_moderator(user.role),
   }
+}
+
+// ## Reading
+
+fn may_read(reader: Viewer, saved: Post) -> Bool {
+  saved.author_id == reader.id or match saved.status {
+    :published(_) => true
+    :waiting => reader.is_regular or reader.is_moderator
+  }
+}
+
+// Returns what a post says, or none if it's hidden from the reader.
+pub fn words(db: State, reader: Viewer, post_id: Str) -> Words? {
+  // A newcomer reads nobody else's post unless it's published.
+  claim if result is not none and not reader.is_regular and not reader.is_moderator {
+    db.posts.get(post_id) is some(it) and (it.author_id == reader.id or it.status is :published(_))
+  }
+
+  if not may_read(reader, try db.posts.get(post_id)) { return none }
+  stored = try db.words.get(post_id)
+  copy try stored.read(private_rows.read_as(stored.owner))
+}
+
+// A regular reads a waiting post to decide on a vouch, and not as part of the conversation.
+pub fn shows_in_topic(reader: Viewer, saved: Post) -> Bool {
+  may_read(reader, saved)
+    and (saved.status is not :waiting or saved.author_id == reader.id or reader.is_moderator)
+}
+
+// Returns the ids of the posts that the reader sees in a topic, in the order that they appeared.
+pub fn posts_in_topic(db: State, reader: Viewer, topic_id: Str) -> List<Text> {
+  var rows = db.posts.all_with_key(it => it.topic, topic_id).to_list()
+  rows.retain(((_, saved)) => shows_in_topic(reader, saved))
+  if rows.is_empty() { fail calls.not_found("There's no such topic.") }
+  rows.sort_by(((id, saved)) => (id != topic_id, saved.published_at() else saved.written_at))
+  rows.map(((id, _)) => id)
+}
+
+// ## Writing
+
+pub fn check_can_reply(db: State, author: Viewer, topic_id: Str) {
+  _ = posts_in_topic(db, author, topic_id)
+  if not db.is_published(topic_id) { fail calls.invalid("This topic isn't open for replies.") }
 }

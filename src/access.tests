@@ -4,6 +4,7 @@ import server/two_worlds
 import ./account { joined, signed_in }
 import ./main { play }
 import ./people { invited }
+import ./posting
 
 // This fails if a user can see or change what's another's, or use what's only for staff. It finds
 // each export by itself. What the forum is meant to share is listed here.
@@ -12,6 +13,7 @@ test "each route keeps users apart" with scenarios {
   access_test.run(play, set_up_users, [
     :shared("/_calls/account/join"),
     :shared("/_calls/reset/*"),
+    :shared("/_calls/reading/topics /_calls/reading/thread /_calls/posting/reply"),
   ])
 }
 
@@ -27,6 +29,19 @@ test "only staff can tell what a member's email address is" with scenarios {
       outsiders: [bo, anonymous()],
       () => admin.post_call(Server.people.invite("Ann", "ann@example.com", :member)),
       () => admin.post_call(Server.people.invite("Ann", "amy@example.com", :member)),
+    )
+  })
+}
+
+test "a newcomer can't tell what another's waiting post says" with scenarios {
+  set_time_limit(5m)
+  two_worlds.run(play, worlds => {
+    (nia, ola) = (joined("nia"), joined("ola"))
+    _ = worlds.secretly_either(
+      owner: nia,
+      outsiders: [ola, anonymous()],
+      () => nia.post_call(Server.posting.start_topic(:general, "Apples", "Crisp")),
+      () => nia.post_call(Server.posting.start_topic(:questions, "Pears", "Soft")),
     )
   })
 }

@@ -5,6 +5,8 @@ import ./account
 import ./account_mail
 import ./home
 import ./people
+import ./posting
+import ./reading
 import ./reset
 import ./state { database }
 
@@ -20,6 +22,8 @@ pub fn add(edit router: backend.Router) {
   account.add_routes(edit router)
   home.add_routes(edit router)
   people.add_routes(edit router)
+  posting.add_routes(edit router)
+  reading.add_routes(edit router)
   reset.add_routes(edit router)
   backend.add_sign_out(edit router, database)
   router.background(() => account_mail.send_codes(database))

@@ -1,14 +1,22 @@
 // What the server saves, and the rules that every change has to keep. Rows are held in memory, and
 // each change is synced to a log on disk before the reply is sent.
 import server/members
+import server/private_rows { Private }
 import server/saved_state
 import server/store { InMemory, Table }
 import ./roles { Role }
 import ./rows/person { Person, PersonIndexes }
+import ./rows/post { Post, PostIndexes, Topic, TopicIndexes, Words }
 import ./rules/people_rules
+import ./rules/post_rules
 
 pub type State {
   pub people: Table<Text, Person, InMemory, PersonIndexes> = Table(),  // by account id
+  pub topics: Table<Text, Topic, InMemory, TopicIndexes> = Table(),
+  pub posts: Table<Text, Post, InMemory, PostIndexes> = Table(),
+
+  // What each post says, by its id. Only `access.words` can look inside.
+  pub words: Table<Text, Private<Words>> = Table(),
 }
 
 pub State is store.Tables
@@ -44,6 +52,18 @@ pub State is saved_state.Stored {
       people_rules.regulars_have_earned_it(before, after, tx),
     )
     proved require kept_regulars
+
+    kept_authors = tx.keeps_rule(
+      "only its author writes a post",
+      post_rules.only_authors_write(before, after, tx),
+    )
+    proved require kept_authors
+
+    kept_queue = tx.keeps_rule(
+      "a newcomer with no sponsor is only published by a moderator",
+      post_rules.nobody_jumps_the_queue(before, after, tx),
+    )
+    proved require kept_queue
   }
 }
 
@@ -53,4 +73,15 @@ pub fn State.name_of(self, id: Str) -> Text {
 
 pub fn State.is_regular(self, id: Str) -> Bool {
   @people.get(id) is some(found) and found.regular_since is not none
+}
+
+pub fn State.skips_queue(self, id: Str) -> Bool { @is_regular(id) }
+
+pub fn State.is_published(self, post_id: Str) -> Bool {
+  @posts.get(post_id) is some(found) and found.status is :published(_)
+}
+
+// The oldest comes first.
+pub fn State.waiting_post_ids(self, author_id: Str) -> List<Text> {
+  @posts.all_with_key(it => it.waiting, author_id).keys()
 }

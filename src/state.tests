@@ -36,3 +36,27 @@ test "only a moderator can name a regular" {
   expect broken(forum(), each("nia", "ann", ""), db => put_person(edit db, "nia", is_regular: true))
     == "becoming a regular takes five posts or a moderator"
 }
+
+// ## Posts
+
+fn put_post(edit db: State, id: Str, author_id: Str, status: post.PostStatus) {
+  db.posts.put(id, Post { topic_id: id, author_id, written_at: start, status })
+}
+
+test "only its author writes a post" {
+  rule = "only its author writes a post"
+  var before = forum()
+  put_post(edit before, "1", "ann", :published(start))
+  before.words.put("1", Private("ann", Words { body: "Hello" }))
+  forged = Private(each("ann", "mo"), Words { body: "Goodbye" })
+  expect broken(before, "mo", db => db.words.put("1", forged)) == rule
+  expect broken(before, "mo", db => put_post(edit db, "2", "ann", :published(start))) == rule
+}
+
+test "a newcomer with no sponsor is only published by a moderator" {
+  var before = forum()
+  put_post(edit before, "1", "nia", :waiting)
+  expect broken(before, "mo", db => put_post(edit db, "1", "nia", :published(start))) == ""
+  expect broken(before, "nia", db => put_post(edit db, each("1", "2"), "nia", :published(start)))
+    == "a newcomer with no sponsor is only published by a moderator"
+}

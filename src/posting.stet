@@ -1,0 +1,46 @@
+// What authors do with their own posts.
+import calls
+import server/backend { Tx, User }
+import server/private_rows { Private }
+import ../share/boards { Board }
+import ../share/terms { max_waiting_posts }
+import ./access
+import ./publishing
+import ./rows/post { Body, Post, PostStatus, Title, Topic, Words }
+import ./state { State }
+
+// Returns the topic's id.
+export mutation start_topic(
+  edit db: State,
+  edit tx: Tx,
+  board: Board,
+  title: Title,
+  body: Body,
+) -> Text {
+  id = tx.new_id()
+  db.topics.insert(id, Topic { board })
+  add_post(edit db, edit tx, id, id, Words { title, body })
+  id
+}
+
+// Returns the reply's id.
+export mutation reply(user: User, edit db: State, edit tx: Tx, topic_id: Text, body: Body) -> Text {
+  access.check_can_reply(db, access.viewer(db, user), topic_id)
+  id = tx.new_id()
+  add_post(edit db, edit tx, id, topic_id, Words { body })
+  id
+}
+
+fn add_post(edit db: State, edit tx: Tx, id: Str, topic_id: Str, words: Words) {
+  author_id = copy tx.user_id
+  if db.posts.count_by(it => it.waiting, author_id) >= max_waiting_posts {
+    fail calls.invalid(
+      "You already have {max_waiting_posts} posts waiting. Give the moderators time to read them."
+    )
+  }
+
+  status: PostStatus = if db.skips_queue(author_id) { :published(tx.now) } else { :waiting }
+  db.posts.insert(id, Post { topic_id, author_id, written_at: tx.now, status })
+  db.words.insert(id, Private(author_id, words))
+  publishing.refresh_topic(edit db, topic_id)
+}

@@ -1,0 +1,94 @@
+// The list of topics, and each topic's posts.
+import calls
+import text_search
+import server/backend { User }
+import ../share/boards { Board }
+import ./access { Viewer }
+import ./rows/post { Topic }
+import ./shown { Byline, ShownPost }
+import ./state { State }
+
+const topics_per_page = 20
+const posts_per_page = 30
+const excerpt_bytes = 240
+
+pub data ListedTopic {
+  key id: Text,
+  board: Board,
+  title: Text,
+  excerpt: Text,
+  author: Byline,
+  replies: Int,
+  active_at: Moment,
+}
+
+// `next` is what to pass as `after` for the following page, if there is one.
+pub data TopicList { topics: List<ListedTopic>, next: Text? }
+
+// Lists the published topics, with the most recently active first.
+export query topics(user: User, db: State, board: Board?, search: Text, after: Text) -> TopicList {
+  viewer = access.viewer(db, user)
+  latest_first = db.topics.all_by(it => it.activity).reversed()
+  page = latest_first.page(after, topics_per_page, (id, topic) => {
+    if board is some(wanted) and wanted != topic.board { return none }
+    listed(db, viewer, id, topic, search.trim())
+  })
+
+  TopicList { topics: page.items, next: page.next }
+}
+
+// Returns none unless one of the topic's published posts has `search` in it.
+fn listed(db: State, viewer: Viewer, id: Str, topic: Topic, search: Str) -> ListedTopic? {
+  published = db.posts.all_with_key(it => it.topic, id).keys().filter(it => db.is_published(it))
+  if not published.any(post_id => mentions(db, viewer, post_id, search)) { return none }
+  opening = try shown.post(db, viewer, id)
+  ListedTopic {
+    id,
+    board: topic.board,
+    title: opening.topic_title,
+    excerpt: opening.words.body.first_bytes(excerpt_bytes),
+    author: opening.author,
+    replies: published.size - 1,
+    active_at: try topic.active_at,
+  }
+}
+
+fn mentions(db: State, viewer: Viewer, post_id: Str, search: Str) -> Bool {
+  if search.is_empty() { return true }
+  words = access.words(db, viewer, post_id) else return false
+  text_search.contains(words.body, search)
+    or (words.title is some(title) and text_search.contains(title, search))
+}
+
+pub data Thread {
+  title: Text,
+  board: Board,
+  posts: List<ShownPost>,
+  takes_replies: Bool,
+
+  // A post on the page before this one, and on the page after it.
+  earlier: Text?,
+  later: Text?,
+}
+
+// Returns the page of a topic that has the post `at`, or else its first page.
+export query thread(user: User, db: State, id: Text, at: Text) -> Thread {
+  viewer = access.viewer(db, user)
+  ids = access.posts_in_topic(db, viewer, id)
+  topic = db.topics.get(id) else panic("a post's topic is never removed")
+  start = (ids.find(at) else 0) / posts_per_page * posts_per_page
+  end = min(start + posts_per_page, ids.size)
+  Thread {
+    title: shown.topic_title(db, viewer, id),
+    board: topic.board,
+    posts: ids[start..end].filter_map(post_id => shown.post(db, viewer, post_id)),
+    takes_replies: db.is_published(id),
+    earlier: ids[..start].last(),
+    later: ids.get(end),
+  }
+}
+
+export query my_waiting_posts(user: User, db: State) -> List<ShownPost> {
+  viewer = access.viewer(db, user)
+  db.waiting_post_ids(viewer.id).filter_map(id => shown.post(db, viewer, id))
+}

@@ -1,0 +1,50 @@
+// Posts, and the topics that they make up. A topic has the id of the post that opens it.
+import unicode
+import server/store
+import ../../share/boards { Board }
+
+pub type Title = Text
+  where not unicode.trim(it).is_empty() and it.char_count() <= 120,
+    "Enter a title of up to 120 characters."
+
+pub type Body = Text
+  where not unicode.trim(it).is_empty() and it.char_count() <= 10_000,
+    "Write something, in up to 10,000 characters."
+
+// Only a post that opens a topic has a title.
+pub data Words { title: Title? = none, body: Body }
+
+pub type PostStatus = waiting | published(at: Moment)
+
+pub data Post { topic_id: Text, author_id: Text, written_at: Moment, status: PostStatus }
+
+pub fn Post.published_at(self) -> Moment? {
+  if @status is :published(at) { at } else { none }
+}
+
+// `waiting` finds the waiting posts by their author.
+pub data PostIndexes {
+  topic: store.Index<Text>,
+  author: store.Index<Text>,
+  waiting: store.Index<Text>,
+}
+
+pub PostIndexes is store.Indexes<Text, Post> {
+  fn add_keys(edit self, _id: Text, post: Post) {
+    @topic.add(post.topic_id)
+    @author.add(post.author_id)
+    if post.status is :waiting { @waiting.add(post.author_id) }
+  }
+}
+
+// `active_at` is when its latest post was published. It's none, and the topic isn't listed, unless
+// its opening post is published.
+pub data Topic { board: Board, active_at: Moment? = none }
+
+pub data TopicIndexes { activity: store.Index<Moment> }
+
+pub TopicIndexes is store.Indexes<Text, Topic> {
+  fn add_keys(edit self, _id: Text, topic: Topic) {
+    if topic.active_at is some(at) { @activity.add(at) }
+  }
+}
