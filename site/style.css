@@ -16,3 +16,16 @@
 .sign-in-again > .row { order: -1 }
 .sign-in-again::backdrop { background: var(--background) }
 fieldset[name=code] { display: contents }
+
+h1 { overflow-wrap: anywhere }
+textarea { min-height: 6rem }
+textarea.tall { min-height: 14rem }
+main.flow { max-width: 70rem }
+.reading-column { width: 100%; max-width: 48rem; margin-inline: auto }
+
+.with-aside { display: grid; grid-template-columns: minmax(0, 1fr); gap: 2.5rem; align-items: start }
+.with-aside aside h2 { font-size: 1.1rem }
+
+@media (min-width: 56rem) {
+  .with-aside { grid-template-columns: minmax(0, 1fr) 20rem }
+}

@@ -6,7 +6,9 @@ import ./account_screen
 import ./forum_screen
 import ./layout { Layout }
 import ./people_screen
+import ./post_forms
 import ./reset_screens
+import ./topic_screen
 import ./welcome { Welcome }
 
 // The page's settings, which an ordinary app leaves as they are.

@@ -1,0 +1,43 @@
+// A post, wherever it's shown.
+import avatar { Avatar }
+import widgets/relative_time { RelativeTime }
+import ../../src/shown { Byline, ShownPost }
+
+// Away from its topic, a post needs `with_topic` to say where it's from. `children` are its
+// buttons.
+pub view PostCard(post: ShownPost, with_topic: Bool = false, children: view()) {
+  <article id="post-{post.id}" class="post card {post.status.name}" tabindex="-1">
+    <header>
+      <Author author={post.author}/>
+      <small class="muted"><RelativeTime at={post.at} is_past={true}/></small>
+      <StatusBadge post={post}/>
+    </header>
+    if with_topic { <TopicLine post={post}/> }
+    <p class="body">{post.words.body}</p>
+    <footer>children()</footer>
+  </article>
+}
+
+view Author(author: Byline) {
+  <Avatar name={author.name}/>
+  <span class="author">{author.name}</span>
+  if not author.is_regular { <span class="badge standing">"Newcomer"</span> }
+}
+
+view StatusBadge(post: ShownPost) {
+  match post.status {
+    :published => {}
+    :waiting => <span class="badge warning end">"Waiting for a moderator"</span>
+  }
+}
+
+view TopicLine(post: ShownPost) {
+  <h3>
+    if post.id != post.topic_id { <span class="muted">"Reply to "</span> }
+    if post.is_in_topic {
+      <a href="/topics/{post.topic_id}?at={post.id}#post-{post.id}">{post.topic_title}</a>
+    } else {
+      {post.topic_title}
+    }
+  </h3>
+}

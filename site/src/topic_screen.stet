@@ -1,0 +1,33 @@
+// One topic: its posts, and a form to reply.
+import ../../src/home
+import ../../src/reading
+import ./layout { Shell }
+import ./post_card { PostCard }
+import ./post_forms { ReplyForm }
+
+view TopicScreen(id: Text, at: Text = "") at "/topics/{id}" in Shell {
+  live thread = await Server.reading.thread(id, at)
+  live me = await Server.home.me()
+
+  <title>{@thread.title}</title>
+  <div class="reading-column stack">
+    <hgroup>
+      <p>
+        <a href="/">"Forum"</a>" / "<a href="/?board={@thread.board.name}">{@thread.board.label}</a>
+      </p>
+      <h1>{@thread.title}</h1>
+    </hgroup>
+    if @thread.earlier is some(earlier) {
+      <a href="/topics/{id}?at={earlier}#post-{earlier}">"Earlier posts"</a>
+    }
+    for post in @thread.posts { <PostCard post={post}></PostCard> }
+    if @thread.later is some(later) {
+      <a href="/topics/{id}?at={later}#post-{later}">"Later posts"</a>
+    }
+    if @thread.takes_replies {
+      <ReplyForm topic_id={id} me={@me}/>
+    } else {
+      <p class="muted">"This topic isn't open for replies."</p>
+    }
+  </div>
+}

@@ -1,0 +1,66 @@
+// Reading and posting, through the page.
+import test_tabs { css, open_tab }
+import server/scenarios { wait }
+import ../account { join_by_form, joined }
+import ../cast { bodies, regular, reply, start_topic }
+import ../main { play }
+import ../posting
+
+with scenarios, test_tabs
+
+test "someone joins, starts a topic, and is told that it's waiting" {
+  play(() => {
+    tab = open_tab("/")
+    join_by_form(tab, "nia")
+    expect tab.is_visible("There are no topics here yet. Start the first one.")
+    tab.click("Start a topic")
+    expect tab.is_visible("A moderator will read this before it appears.")
+    tab.type("Title", "Hello")
+    tab.type("Your post", " ")
+    tab.click("Post topic")
+    expect tab.is_visible("Write something, in up to 10,000 characters.")
+    tab.type("Your post", "I bake.")
+    tab.click("Post topic")
+    expect tab.texts(css(".post .body")) == ["I bake."]
+      and tab.is_visible("Waiting for a moderator")
+    tab.visit("/")
+    expect tab.texts(css(".my-waiting a")) == ["Hello"] and tab.count(css(".topics li")) == 0
+  })
+}
+
+test "the list counts published replies, and narrows by board and by search" {
+  play(() => {
+    (ann, bo) = (regular("ann"), regular("bo"))
+    bread = start_topic(ann, "Bread")
+    _ = bo.send(Server.posting.start_topic(:questions, "Jam", "Why won't it set?"))
+    wait(1h)
+    for author in [copy ann, bo, joined("nia")] { _ = reply(author, bread, "Rye") }
+    wait(2h)
+
+    tab = ann.open_tab("/")
+    expect tab.texts(css(".topics h2")) == ["Bread", "Jam"]
+    expect tab.texts(css(".details > span"))
+      == ["General", "ann · 2 replies · 2 hours ago", "Questions", "bo · 0 replies · 3 hours ago"]
+    tab.click("Questions")
+    expect tab.texts(css(".topics h2")) == ["Jam"]
+    tab.type("Search", "rye")
+    wait(1s)
+    expect tab.is_visible("No post has those words.")
+    tab.click("All")
+    expect tab.texts(css(".topics h2")) == ["Bread"]
+  })
+}
+
+test "a reply is posted once whatever the network does, and appears for other readers" {
+  play(() => {
+    ann = regular("ann")
+    bread = start_topic(ann, "Bread")
+    (tab, other) = (ann.open_tab("/topics/{bread}"), joined("nia").open_tab("/topics/{bread}"))
+    tab.type("Your reply", "Rye")
+    tab.set_network(each(:lost_request(1), :lost_reply(1), :repeat(5s)))
+    tab.click("Post reply")
+    wait(45s)
+    expect bodies(ann, bread) == ["About Bread", "Rye"] and tab.value("Your reply") == ""
+    expect other.texts(css(".post .body")) == ["About Bread", "Rye"]
+  })
+}
