@@ -52,3 +52,5 @@ The brief leaves these open. Each says what the forum does today.
 - A newcomer can have ten posts waiting at most.
 - A topic takes replies only while its opening post is published. A reply takes its place in the
   topic, and lifts the topic in the list, when it's published.
+- A moderator gives a reason for declining or removing a post, and neither can be undone.
+- Removing an opening post unlists its topic and hides its title. The replies stay published.

@@ -29,3 +29,15 @@ main.flow { max-width: 70rem }
 @media (min-width: 56rem) {
   .with-aside { grid-template-columns: minmax(0, 1fr) 20rem }
 }
+
+.count {
+  min-width: 1.2rem;
+  padding-inline: .3rem;
+  border-radius: 1rem;
+  background: var(--primary);
+  color: var(--primary-foreground);
+  font-size: .72rem;
+  font-weight: 600;
+  line-height: 1.2rem;
+  text-align: center;
+}

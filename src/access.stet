@@ -27,6 +27,7 @@ fn may_read(reader: Viewer, saved: Post) -> Bool {
   saved.author_id == reader.id or match saved.status {
     :published(_) => true
     :waiting => reader.is_regular or reader.is_moderator
+    :declined(_) | :removed(_) => reader.is_moderator
   }
 }
 

@@ -1,10 +1,13 @@
 // The people in the scenes, and the things that they often do.
+import calls { Seen }
 import server/scenarios { TestClient }
 import ./account { joined, signed_in }
 import ./home
+import ./moderating
 import ./people
 import ./posting
 import ./reading
+import ./shown { PostVersion }
 
 pub fn id_of(member: TestClient) -> Text { member.send(Server.home.me()).id }
 
@@ -30,5 +33,20 @@ pub fn titles(reader: TestClient, search: Str = "") -> List<Text> {
 }
 
 pub fn bodies(reader: TestClient, topic_id: Str) -> List<Text> {
-  reader.send(Server.reading.thread(topic_id, "")).posts.map(post => Text(post.words.body))
+  reader.send(Server.reading.thread(topic_id, "")).posts.map(post => Text(post.version.words.body))
+}
+
+// A topic's opening post, or one of its replies, as the reader sees it now.
+pub fn seen(reader: TestClient, topic_id: Str, reply_id: Str? = none) -> Seen<PostVersion> {
+  id = reply_id else topic_id
+  posts = reader.send(Server.reading.thread(topic_id, id)).posts
+  Seen.of((posts.first_where(post => post.id == id) else panic("they can't see it")).version)
+}
+
+pub fn approve(moderator: TestClient, topic_id: Str) {
+  moderator.send(Server.moderating.approve(seen(moderator, topic_id)))
+}
+
+pub fn remove(moderator: TestClient, topic_id: Str) {
+  moderator.send(Server.moderating.remove(seen(moderator, topic_id), "Spam"))
 }

@@ -1,5 +1,12 @@
 // What follows when a post goes up or comes down.
+import ./rows/post { Post, PostStatus }
 import ./state { State }
+
+pub fn set_status(edit db: State, id: Str, status: PostStatus) {
+  saved = db.posts.get(id) else panic("the caller has found the post")
+  db.posts.put(id, Post { ..saved, status })
+  refresh_topic(edit db, saved.topic_id)
+}
 
 // Gives a topic its place in the list. Only published posts count, so a waiting or removed reply
 // doesn't keep it at the top.

@@ -46,7 +46,7 @@ fn listed(db: State, viewer: Viewer, id: Str, topic: Topic, search: Str) -> List
     id,
     board: topic.board,
     title: opening.topic_title,
-    excerpt: opening.words.body.first_bytes(excerpt_bytes),
+    excerpt: opening.version.words.body.first_bytes(excerpt_bytes),
     author: opening.author,
     replies: published.size - 1,
     active_at: try topic.active_at,

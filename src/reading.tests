@@ -51,7 +51,7 @@ test "a long topic opens at the page that has the post asked for" {
     first = ann.send(Server.reading.thread(bread, ""))
     second = ann.send(Server.reading.thread(bread, first.later else ""))
     expect first.posts.size == 30 and first.earlier is none
-    expect second.posts.map(it => it.words.body) == ["30", "31"] and second.later is none
+    expect second.posts.map(it => it.version.words.body) == ["30", "31"] and second.later is none
     expect ann.send(Server.reading.thread(bread, second.earlier else "?")) == first
   })
 }

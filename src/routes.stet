@@ -4,6 +4,7 @@ import server/http
 import ./account
 import ./account_mail
 import ./home
+import ./moderating
 import ./people
 import ./posting
 import ./reading
@@ -21,6 +22,7 @@ pub fn config() -> http.Config {
 pub fn add(edit router: backend.Router) {
   account.add_routes(edit router)
   home.add_routes(edit router)
+  moderating.add_routes(edit router)
   people.add_routes(edit router)
   posting.add_routes(edit router)
   reading.add_routes(edit router)

@@ -11,7 +11,12 @@ pub fn byline(db: State, id: Str) -> Byline {
 
 pub data Wording { title: Title? = none, body: Body }
 
-pub type ShownStatus = waiting | published
+// What a decision about a post rests on. The page passes it back, to show what the person saw.
+pub data PostVersion { key id: Text, words: Wording }
+
+pub type ShownStatus = waiting | published | declined | removed
+
+pub data ShownVerdict { moderator: Text, reason: Text }
 
 pub data ShownPost {
   key id: Text,
@@ -19,9 +24,11 @@ pub data ShownPost {
   topic_title: Text,
   author: Byline,
   at: Moment,
-  words: Wording,
+  version: PostVersion,
   status: ShownStatus,
+  verdict: ShownVerdict?,
   is_in_topic: Bool,
+  may_moderate: Bool,
 }
 
 // Returns none if the viewer may not read the post.
@@ -34,9 +41,11 @@ pub fn post(db: State, viewer: Viewer, id: Str) -> ShownPost? {
     topic_title: topic_title(db, viewer, saved.topic_id),
     author: byline(db, saved.author_id),
     at: saved.published_at() else saved.written_at,
-    words: Wording { title: words.title, body: words.body },
+    version: PostVersion { id, words: Wording { title: words.title, body: words.body } },
     status: status_of(saved),
+    verdict: verdict_on(db, saved),
     is_in_topic: access.shows_in_topic(viewer, saved),
+    may_moderate: viewer.is_moderator,
   }
 }
 
@@ -44,9 +53,21 @@ pub fn topic_title(db: State, viewer: Viewer, topic_id: Str) -> Text {
   access.words(db, viewer, topic_id)?.title else "A topic that was taken down"
 }
 
-fn status_of(saved: Post) -> ShownStatus {
+pub fn status_of(saved: Post) -> ShownStatus {
   match saved.status {
     :waiting => :waiting
     :published(_) => :published
+    :declined(_) => :declined
+    :removed(_) => :removed
+  }
+}
+
+fn verdict_on(db: State, saved: Post) -> ShownVerdict? {
+  match saved.status {
+    :declined(verdict) | :removed(verdict) => ShownVerdict {
+      moderator: db.name_of(verdict.moderator_id),
+      reason: verdict.reason,
+    }
+    else => none
   }
 }

@@ -64,6 +64,12 @@ pub State is saved_state.Stored {
       post_rules.nobody_jumps_the_queue(before, after, tx),
     )
     proved require kept_queue
+
+    kept_statuses = tx.keeps_rule(
+      "only a moderator declines or removes a post, and then it stays gone",
+      post_rules.posts_only_move_forward(before, after, tx),
+    )
+    proved require kept_statuses
   }
 }
 

@@ -60,3 +60,18 @@ test "a newcomer with no sponsor is only published by a moderator" {
   expect broken(before, "nia", db => put_post(edit db, each("1", "2"), "nia", :published(start)))
     == "a newcomer with no sponsor is only published by a moderator"
 }
+
+fn removed() -> post.PostStatus {
+  :removed(post.Verdict { moderator_id: "mo", reason: "Spam", at: start })
+}
+
+test "only a moderator removes a post, and then it stays gone" {
+  rule = "only a moderator declines or removes a post, and then it stays gone"
+  var before = forum()
+  put_post(edit before, "1", "ann", :published(start))
+  put_post(edit before, "2", "ann", removed())
+  expect broken(before, "mo", db => put_post(edit db, "1", "ann", removed())) == ""
+  expect broken(before, "bo", db => put_post(edit db, "1", "ann", removed())) == rule
+  expect broken(before, "mo", db => put_post(edit db, "2", "ann", :published(start))) == rule
+  expect broken(before, "mo", db => db.posts.remove("2")) == rule
+}

@@ -7,6 +7,7 @@ import ./forum_screen
 import ./layout { Layout }
 import ./people_screen
 import ./post_forms
+import ./queue_screen
 import ./reset_screens
 import ./topic_screen
 import ./welcome { Welcome }

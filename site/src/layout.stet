@@ -40,6 +40,11 @@ pub view Shell(children: view()) in Layout {
         <a href="/" aria-current={if is_in("") or is_in("topics") { "page" }}>
           <Icon name={icons.messages_square}/>"Forum"
         </a>
+        if @me.is_moderator {
+          <a href="/queue" aria-current={if is_in("queue") { "page" }}>
+            <Icon name={icons.shield_check}/>"Queue"<Count count={@me.to_moderate}/>
+          </a>
+        }
       </nav>
       <AccountMenu me={@me}/>
     </header>
@@ -48,6 +53,10 @@ pub view Shell(children: view()) in Layout {
 }
 
 fn is_in(section: Str) -> Bool { (router.segments().first() else "") == section }
+
+view Count(count: Int) {
+  if count > 0 { <span class="count">"{count}"</span> }
+}
 
 view AccountMenu(me: Me) {
   <div class="row">

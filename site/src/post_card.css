@@ -3,7 +3,7 @@
 .post:not(.published) { border-style: dashed; background: none; box-shadow: none }
 
 header, footer { display: flex; flex-wrap: wrap; gap: .5rem; align-items: center }
-footer:not(:has(*)) { display: none }
+footer:empty { display: none }
 
 .author { color: inherit; font-weight: 600; text-decoration: none }
 h3 { font-size: 1.05rem; overflow-wrap: anywhere }

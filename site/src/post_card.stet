@@ -2,9 +2,10 @@
 import avatar { Avatar }
 import widgets/relative_time { RelativeTime }
 import ../../src/shown { Byline, ShownPost }
+import ./moderator_buttons { ModeratorButtons }
 
-// Away from its topic, a post needs `with_topic` to say where it's from. `children` are its
-// buttons.
+// Away from its topic, a post needs `with_topic` to say where it's from. `children` follow its
+// text.
 pub view PostCard(post: ShownPost, with_topic: Bool = false, children: view()) {
   <article id="post-{post.id}" class="post card {post.status.name}" tabindex="-1">
     <header>
@@ -13,8 +14,14 @@ pub view PostCard(post: ShownPost, with_topic: Bool = false, children: view()) {
       <StatusBadge post={post}/>
     </header>
     if with_topic { <TopicLine post={post}/> }
-    <p class="body">{post.words.body}</p>
-    <footer>children()</footer>
+    <p class="body">{post.version.words.body}</p>
+    if post.verdict is some(verdict) {
+      <p class="alert danger">"{verdict.moderator}: {verdict.reason}"</p>
+    }
+    children()
+    <footer>
+      if post.may_moderate { <ModeratorButtons post={post}/> }
+    </footer>
   </article>
 }
 
@@ -28,6 +35,8 @@ view StatusBadge(post: ShownPost) {
   match post.status {
     :published => {}
     :waiting => <span class="badge warning end">"Waiting for a moderator"</span>
+    :declined => <span class="badge danger end">"Declined"</span>
+    :removed => <span class="badge danger end">"Removed"</span>
   }
 }
 

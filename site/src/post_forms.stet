@@ -5,7 +5,7 @@ import ../../src/home { Me }
 import ../../src/posting
 import ./layout { Field, Shell }
 
-view NewTopicScreen(board: Board = :general) at "/new" in Shell {
+view NewTopicScreen() at "/new" in Shell {
   live me = await Server.home.me()
 
   <title>"Start a topic"</title>
@@ -22,7 +22,7 @@ view NewTopicScreen(board: Board = :general) at "/new" in Shell {
       <Field label="Title" name="title" required autocomplete="off" autofocus/>
       <label>
         "Board"
-        <select name="board" value={board.name}>
+        <select name="board" value="general">
           for choice in Board.all { <option value={choice.name}>{choice.label}</option> }
         </select>
       </label>

@@ -11,10 +11,17 @@ pub type Body = Text
   where not unicode.trim(it).is_empty() and it.char_count() <= 10_000,
     "Write something, in up to 10,000 characters."
 
+pub type Reason = Text
+  where not unicode.trim(it).is_empty() and it.char_count() <= 300,
+    "Give a reason, in up to 300 characters."
+
 // Only a post that opens a topic has a title.
 pub data Words { title: Title? = none, body: Body }
 
-pub type PostStatus = waiting | published(at: Moment)
+pub data Verdict { moderator_id: Text, reason: Reason, at: Moment }
+
+// A moderator declines a post that's waiting, and removes one that was published.
+pub type PostStatus = waiting | published(at: Moment) | declined(Verdict) | removed(Verdict)
 
 pub data Post { topic_id: Text, author_id: Text, written_at: Moment, status: PostStatus }
 

@@ -18,3 +18,17 @@ pub fn nobody_jumps_the_queue(before: State, after: State, tx: Tx) -> Bool {
       or roles.is_moderator(tx.role)
   })
 }
+
+pub fn posts_only_move_forward(before: State, after: State, tx: Tx) -> Bool {
+  after.posts.all_changes(before.posts, (_, old_post, new_post) => {
+    post = new_post else return false
+    if old_post?.status == post.status { return true }
+    match (old_post?.status, post.status) {
+      (none, :waiting) => true
+      (none | some(:waiting), :published(at)) => at == tx.now
+      (some(:waiting), :declined(_)) | (some(:published(_)), :removed(_)) =>
+        roles.is_moderator(tx.role)
+      else => false
+    }
+  })
+}

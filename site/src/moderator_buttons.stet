@@ -1,0 +1,76 @@
+// What a moderator can do to a post. Each decision passes the version that they saw, so it's
+// refused if the post has changed since.
+import calls
+import icons { Icon }
+import widgets/dialog
+import widgets/toasts
+import ../../src/moderating
+import ../../src/rows/post { Reason }
+import ../../src/shown { ShownPost }
+
+pub view ModeratorButtons(post: ShownPost) {
+  live decision = calls.deciding_on(post.version)
+  var is_declining = false
+  var is_removing = false
+
+  if post.status is :waiting {
+    <button
+      class="small"
+      on.click={
+        await Server.moderating.approve(@decision.seen)
+        toasts.show("Approved.", kind: :success)
+      }
+    >
+      <Icon name={icons.check}/>"Approve"
+    </button>
+    <button class="small ghost" on.click={@is_declining = true}>
+      <Icon name={icons.x}/>"Decline"
+    </button>
+  }
+  if post.status is :published {
+    <button class="small ghost" on.click={@is_removing = true}>
+      <Icon name={icons.ban}/>"Remove"
+    </button>
+  }
+  if @is_declining {
+    <ReasonDialog
+      title="Decline {post.author.name}'s post?"
+      accept="Decline post"
+      on.send={await Server.moderating.decline(@decision.seen, value)}
+      on.close={@is_declining = false}
+    >
+      <p>"It won't be published. They'll be told why."</p>
+    </ReasonDialog>
+  }
+  if @is_removing {
+    <ReasonDialog
+      title="Remove {post.author.name}'s post?"
+      accept="Remove post"
+      on.send={await Server.moderating.remove(@decision.seen, value)}
+      on.close={@is_removing = false}
+    >
+      <p>"This can't be undone. They'll be told why."</p>
+    </ReasonDialog>
+  }
+}
+
+pub view ReasonDialog(title: Str, accept: Str, children: view(), on.send: Reason, on.close) {
+  action send(reason: Reason) {
+    skip if running
+
+    await on.send(reason)
+    await on.close()
+  }
+
+  <dialog.AlertDialog aria-label={title} on.close={on.close()}>
+    <form on.submit={send(form)}>
+      <h2>{title}</h2>
+      children()
+      <div><label>"Reason" <textarea name="reason" required autofocus></textarea></label></div>
+      <footer>
+        <button type="button" on.click={on.close()}>"Cancel"</button>
+        <button class="danger">{accept}</button>
+      </footer>
+    </form>
+  </dialog.AlertDialog>
+}
