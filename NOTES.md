@@ -54,3 +54,4 @@ The brief leaves these open. Each says what the forum does today.
   topic, and lifts the topic in the list, when it's published.
 - A moderator gives a reason for declining or removing a post, and neither can be undone.
 - Removing an opening post unlists its topic and hides its title. The replies stay published.
+- When a newcomer is vouched for or becomes a regular, their waiting posts are published at once.

@@ -1,4 +1,8 @@
 // The forum's numbers, which the server enforces and the page explains.
 
+// A newcomer becomes a regular once this many of their posts have each stood for a week.
+pub const posts_needed = 5
+pub const week = 24h * 7
+
 // This keeps one newcomer from burying the moderators.
 pub const max_waiting_posts = 10

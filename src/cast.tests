@@ -50,3 +50,9 @@ pub fn approve(moderator: TestClient, topic_id: Str) {
 pub fn remove(moderator: TestClient, topic_id: Str) {
   moderator.send(Server.moderating.remove(seen(moderator, topic_id), "Spam"))
 }
+
+pub fn start_topics(author: TestClient, count: Size) -> List<Text> {
+  var ids = List<Text>()
+  for number in 1..=count { ids.push(start_topic(author, "Topic {number}")) }
+  ids
+}

@@ -42,5 +42,5 @@ fn add_post(edit db: State, edit tx: Tx, id: Str, topic_id: Str, words: Words) {
   status: PostStatus = if db.skips_queue(author_id) { :published(tx.now) } else { :waiting }
   db.posts.insert(id, Post { topic_id, author_id, written_at: tx.now, status })
   db.words.insert(id, Private(author_id, words))
-  publishing.refresh_topic(edit db, topic_id)
+  publishing.follow_up(edit db, id)
 }

@@ -1,18 +1,61 @@
 // What follows when a post goes up or comes down.
-import ./rows/post { Post, PostStatus }
+import ./progress
+import ./rows/post { Post, PostStatus, Topic }
 import ./state { State }
 
 pub fn set_status(edit db: State, id: Str, status: PostStatus) {
-  saved = db.posts.get(id) else panic("the caller has found the post")
-  db.posts.put(id, Post { ..saved, status })
-  refresh_topic(edit db, saved.topic_id)
+  db.posts.put(id, Post { ..db.post(id), status })
+  follow_up(edit db, id)
+}
+
+// For someone who has just come to skip the queue.
+pub fn publish_waiting(edit db: State, author_id: Str, now: Moment) {
+  claim only_publishes(old db, db, author_id, now)
+
+  spec before = db
+  for id in db.waiting_post_ids(author_id) {
+    invariant only_publishes(before, db, author_id, now)
+
+    set_status(edit db, id, :published(now))
+  }
+}
+
+spec fn only_publishes(before: State, after: State, author_id: Str, now: Moment) -> Bool {
+  identical(after, State {
+    ..before,
+    posts: after.posts,
+    topics: after.topics,
+    graduations: after.graduations,
+  })
+    and every id: Text {
+      after.posts.row(id) == before.posts.row(id)
+        or (before.posts.row(id) is some(it)
+          and it.author_id == author_id
+          and it.status is :waiting
+          and after.posts.row(id) == Post { ..it, status: :published(now) })
+    }
+}
+
+// Brings up to date all that's worked out from a post, once that has been saved.
+pub fn follow_up(edit db: State, id: Str) {
+  changed = db.post(id)
+  refresh_topic(edit db, changed.topic_id)
+  schedule_graduation(edit db, changed.author_id)
+}
+
+fn schedule_graduation(edit db: State, id: Str) {
+  if not db.is_regular(id) and progress.graduation_time(db.posts_by(id)) is some(due) {
+    db.graduations.put(id, due)
+  } else {
+    db.graduations.remove(id)
+  }
 }
 
 // Gives a topic its place in the list. Only published posts count, so a waiting or removed reply
 // doesn't keep it at the top.
-pub fn refresh_topic(edit db: State, topic_id: Str) {
+fn refresh_topic(edit db: State, topic_id: Str) {
   posts = db.posts.all_with_key(it => it.topic, topic_id).values()
   latest = posts.filter_map(post => post.published_at()).max()
   active_at = if db.is_published(topic_id) { latest } else { none }
-  _ = db.topics.update(topic_id, topic => { topic.active_at = active_at })
+  db.topics.put(topic_id, Topic { ..db.topic(topic_id), active_at })
 }

@@ -75,7 +75,7 @@ pub data Thread {
 export query thread(user: User, db: State, id: Text, at: Text) -> Thread {
   viewer = access.viewer(db, user)
   ids = access.posts_in_topic(db, viewer, id)
-  topic = db.topics.get(id) else panic("a post's topic is never removed")
+  topic = db.topic(id)
   start = (ids.find(at) else 0) / posts_per_page * posts_per_page
   end = min(start + posts_per_page, ids.size)
   Thread {

@@ -1,6 +1,7 @@
 // The server's routes.
 import server/backend
 import server/http
+import server/jobs
 import ./account
 import ./account_mail
 import ./home
@@ -9,6 +10,7 @@ import ./people
 import ./posting
 import ./reading
 import ./reset
+import ./standing
 import ./state { database }
 
 // To keep one user from filling the server, add `calls_per_tenant` (`stet doc OVERLOAD`).
@@ -28,6 +30,13 @@ pub fn add(edit router: backend.Router) {
   reading.add_routes(edit router)
   reset.add_routes(edit router)
   backend.add_sign_out(edit router, database)
+  router.background(
+    () => jobs.when_due(
+      database,
+      db => db.graduations.times(it => it.due),
+      standing.graduate_if_due,
+    )
+  )
   router.background(() => account_mail.send_codes(database))
   router.background(() => account_mail.send_links(database))
 }

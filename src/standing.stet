@@ -1,8 +1,8 @@
 // How someone's place in the forum changes, from joining to becoming a regular.
-import calls
 import error
 import unicode
 import server/backend { Tx }
+import ./publishing
 import ./rows/person { Person, UserName }
 import ./state { State }
 
@@ -21,8 +21,15 @@ fn check_name_is_free(db: State, id: Str, name: UserName) {
   }
 }
 
+// A job runs this at the time in `State.graduations`.
+pub fn graduate_if_due(edit db: State, edit tx: Tx, id: Str) {
+  if db.has_earned_trust(id, tx.now) { make_regular(edit db, edit tx, id) }
+}
+
 pub fn make_regular(edit db: State, edit tx: Tx, id: Str) {
-  newcomer = db.people.get(id) else fail calls.not_found("There's no such member.")
+  newcomer = db.people.get(id) else fail error.not_found("There's no such member.")
   if newcomer.regular_since is not none { return }
   db.people.put(id, Person { ..newcomer, regular_since: tx.now })
+  db.graduations.remove(id)
+  publishing.publish_waiting(edit db, id, tx.now)
 }

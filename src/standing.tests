@@ -1,6 +1,6 @@
-import server/scenarios
+import server/scenarios { day, kill, start, wait }
 import ./account { joined, signed_in }
-import ./cast { id_of, is_regular, regular }
+import ./cast { approve, id_of, is_regular, regular, remove, start_topic, start_topics, titles }
 import ./main { play }
 import ./people { invited }
 
@@ -31,5 +31,36 @@ test "nobody can take a name that's in use, but a withdrawn invitation frees its
     expect admin.send(again) fails e and e.message == "Someone here already has that name."
     admin.send(Server.people.withdraw(admin.send(Server.people.list())[1].id))
     admin.send(again)
+  })
+}
+
+test "a newcomer is a regular a week after five approvals, and what was waiting is published" {
+  play(() => {
+    (mo, nia) = (signed_in("admin"), joined("nia"))
+    ids = start_topics(nia, 5)
+    wait(day * 2)
+    for id in ids { approve(mo, id) }
+    _ = start_topic(nia, "Sixth")
+    wait(day * 7 - 1m)
+    expect not is_regular(nia) and not titles(mo).has("Sixth")
+    wait(2m)
+    expect is_regular(nia) and titles(mo).has("Sixth")
+  })
+}
+
+test "a removed post doesn't count, and a week that ends while the server is down does" {
+  play(() => {
+    (mo, nia) = (signed_in("admin"), joined("nia"))
+    ids = start_topics(nia, 6)
+    for id in ids[..5] { approve(mo, id) }
+    remove(mo, ids[0])
+    wait(day * 8)
+    expect not is_regular(nia)
+    approve(mo, ids[5])
+    kill()
+    wait(day * 8)
+    start([])
+    wait(1m)
+    expect is_regular(nia)
   })
 }

@@ -4,6 +4,7 @@ import server/members
 import server/private_rows { Private }
 import server/saved_state
 import server/store { InMemory, Table }
+import ./progress { GraduationIndexes }
 import ./roles { Role }
 import ./rows/person { Person, PersonIndexes }
 import ./rows/post { Post, PostIndexes, Topic, TopicIndexes, Words }
@@ -17,6 +18,10 @@ pub type State {
 
   // What each post says, by its id. Only `access.words` can look inside.
   pub words: Table<Text, Private<Words>> = Table(),
+
+  // When each newcomer who has five published posts is due to become a regular. It only wakes the
+  // job, which then counts their posts afresh.
+  pub graduations: Table<Text, Moment, InMemory, GraduationIndexes> = Table(),
 }
 
 pub State is store.Tables
@@ -83,6 +88,12 @@ pub fn State.is_regular(self, id: Str) -> Bool {
 
 pub fn State.skips_queue(self, id: Str) -> Bool { @is_regular(id) }
 
+pub fn State.post(self, id: Str) -> Post { @posts.get(id) else panic("no post is ever deleted") }
+
+pub fn State.topic(self, id: Str) -> Topic {
+  @topics.get(id) else panic("no topic is ever deleted")
+}
+
 pub fn State.is_published(self, post_id: Str) -> Bool {
   @posts.get(post_id) is some(found) and found.status is :published(_)
 }
@@ -90,4 +101,12 @@ pub fn State.is_published(self, post_id: Str) -> Bool {
 // The oldest comes first.
 pub fn State.waiting_post_ids(self, author_id: Str) -> List<Text> {
   @posts.all_with_key(it => it.waiting, author_id).keys()
+}
+
+pub fn State.posts_by(self, author_id: Str) -> List<Post> {
+  @posts.all_with_key(it => it.author, author_id).values()
+}
+
+pub fn State.has_earned_trust(self, id: Str, now: Moment) -> Bool {
+  progress.has_earned_trust(@posts_by(id), now)
 }

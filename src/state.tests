@@ -75,3 +75,19 @@ test "only a moderator removes a post, and then it stays gone" {
   expect broken(before, "mo", db => put_post(edit db, "2", "ann", :published(start))) == rule
   expect broken(before, "mo", db => db.posts.remove("2")) == rule
 }
+
+fn with_posts_by_nia(take db: State, count: Int) -> State {
+  for number in 1..=count { put_post(edit db, "{number}", "nia", :published(start)) }
+  db
+}
+
+test "without a moderator, becoming a regular takes five posts and a whole week" {
+  (count, at) = (each(4, 5), each(168h - 1ms, 168h))
+  rule = broken(
+    with_posts_by_nia(forum(), count),
+    "",
+    at: at,
+    db => put_person(edit db, "nia", is_regular: true),
+  )
+  expect rule.is_empty() == (count == 5 and at == 168h)
+}

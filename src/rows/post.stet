@@ -29,6 +29,9 @@ pub fn Post.published_at(self) -> Moment? {
   if @status is :published(at) { at } else { none }
 }
 
+// When its week began, if it's published.
+pub fn Post.standing_since(self) -> Moment? { @published_at() }
+
 // `waiting` finds the waiting posts by their author.
 pub data PostIndexes {
   topic: store.Index<Text>,

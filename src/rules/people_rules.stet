@@ -12,6 +12,6 @@ pub fn nobody_loses_their_place(before: State, after: State) -> Bool {
 pub fn regulars_have_earned_it(before: State, after: State, tx: Tx) -> Bool {
   after.people.all_changes(before.people, (id, _, _) => {
     is_new_regular = after.is_regular(id) and not before.is_regular(id)
-    not is_new_regular or roles.is_moderator(tx.role)
+    not is_new_regular or before.has_earned_trust(id, tx.now) or roles.is_moderator(tx.role)
   })
 }

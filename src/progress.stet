@@ -1,0 +1,30 @@
+// How far a newcomer is toward five posts that have stood for a week.
+import server/store
+import ../share/terms { posts_needed, week }
+import ./rows/post { Post }
+
+// When each published post has stood, or will have stood, for a week. The earliest comes first.
+pub fn week_ends(posts: [Post]) -> List<Moment> {
+  posts.filter_map(post => post.standing_since()).map(since => since + week).sorted()
+}
+
+pub fn has_earned_trust(posts: [Post], now: Moment) -> Bool {
+  // The rules and the mutations both call this, so only this claim would notice a mistake in it.
+  claim result
+    == (posts.count(post => post.standing_since() is some(since) and since + 168h <= now) >= 5)
+
+  posts.count(post => has_stood(post, now)) >= posts_needed
+}
+
+fn has_stood(post: Post, now: Moment) -> Bool {
+  post.standing_since() is some(since) and since + week <= now
+}
+
+// When `has_earned_trust` turns true, if these posts stay as they are.
+pub fn graduation_time(posts: [Post]) -> Moment? { week_ends(posts).get(posts_needed - 1) }
+
+pub data GraduationIndexes { due: store.Due }
+
+pub GraduationIndexes is store.Indexes<Text, Moment> {
+  fn add_keys(edit self, _newcomer_id: Text, at: Moment) { @due.add(at) }
+}
