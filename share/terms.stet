@@ -1,5 +1,7 @@
 // The forum's numbers, which the server enforces and the page explains.
 
+pub const vouches_each = 2
+
 // A newcomer becomes a regular once this many of their posts have each stood for a week.
 pub const posts_needed = 5
 pub const week = 24h * 7

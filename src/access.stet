@@ -2,6 +2,7 @@
 import calls
 import server/backend { User }
 import server/private_rows
+import ../share/terms { vouches_each }
 import ./roles
 import ./rows/post { Post, Words }
 import ./state { State }
@@ -19,6 +20,16 @@ pub fn viewer(db: State, user: User) -> Viewer {
     is_regular: db.is_regular(user.id),
     is_moderator: roles.is_moderator(user.role),
   }
+}
+
+// For the queries and mutations about vouches.
+pub fn regular_viewer(db: State, user: User) -> Viewer {
+  caller = viewer(db, user)
+  if not caller.is_regular {
+    fail calls.forbidden("You'll have vouches to lend once you're a regular.")
+  }
+
+  caller
 }
 
 // ## Reading
@@ -63,4 +74,27 @@ pub fn posts_in_topic(db: State, reader: Viewer, topic_id: Str) -> List<Text> {
 pub fn check_can_reply(db: State, author: Viewer, topic_id: Str) {
   _ = posts_in_topic(db, author, topic_id)
   if not db.is_published(topic_id) { fail calls.invalid("This topic isn't open for replies.") }
+}
+
+// ## Vouching
+
+// Returns why this regular may not vouch for the newcomer, or none if they may.
+pub fn vouch_refusal(db: State, sponsor: Viewer, newcomer_id: Str) -> Text? {
+  // The rules would all hold if every vouch were refused, so this says just when one isn't.
+  claim (result is none)
+    == (db.people.get(newcomer_id) is some(it)
+      and not it.has_left
+      and it.regular_since is none
+      and not db.has_sponsor(newcomer_id)
+      and db.vouches_in_use(sponsor.id) < 2)
+
+  newcomer = db.people.get(newcomer_id) else return "There's no such member."
+  if newcomer.has_left { return "{newcomer.name} is no longer a member." }
+  if db.is_regular(newcomer_id) { return "{newcomer.name} is already a regular." }
+  if db.sponsor_name(newcomer_id) is some(name) {
+    return "{name} has already vouched for {newcomer.name}."
+  }
+
+  if db.vouches_in_use(sponsor.id) >= vouches_each { return "Both of your vouches are in use." }
+  none
 }

@@ -2,9 +2,11 @@ import server/access_test { Customer }
 import server/scenarios { anonymous }
 import server/two_worlds
 import ./account { joined, signed_in }
+import ./cast { regular, reply, start_topic, vouch_for }
 import ./main { play }
 import ./people { invited }
 import ./posting
+import ./reading
 
 // This fails if a user can see or change what's another's, or use what's only for staff. It finds
 // each export by itself. What the forum is meant to share is listed here.
@@ -14,6 +16,7 @@ test "each route keeps users apart" with scenarios {
     :shared("/_calls/account/join"),
     :shared("/_calls/reset/*"),
     :shared("/_calls/reading/topics /_calls/reading/thread /_calls/posting/reply"),
+    :shared("/_calls/vouching/offer /_calls/vouching/lend"),
   ])
 }
 
@@ -43,6 +46,8 @@ test "a newcomer can't tell what another's waiting post says" with scenarios {
       () => nia.post_call(Server.posting.start_topic(:general, "Apples", "Crisp")),
       () => nia.post_call(Server.posting.start_topic(:questions, "Pears", "Soft")),
     )
+    hidden = nia.send(Server.reading.my_waiting_posts())[0].id
+    expect reply(ola, hidden, "Hello") fails e and e.kind is :not_found
   })
 }
 
@@ -55,15 +60,23 @@ const only_for_admins = """
 // This is called for each of two users, on one server. If the test can't make an export work, it
 // prints a line to add here, and a release waits for that.
 fn set_up_users(name: Str) -> Customer {
-  (user, signed_out, admin) = (joined(name), joined("old-{name}"), signed_in("admin"))
+  (user, signed_out, admin) = (regular(name), joined("old-{name}"), signed_in("admin"))
   expect signed_out.post("/_calls/sign_out", "").status() == 204
   ((clerk, _), (leaver, leaver_id)) =
     (invited("clerk-{name}", :moderator), invited("left-{name}", :moderator))
+  (newcomer, vouched) = (joined("new-{name}"), joined("vouched-{name}"))
+  vouch_for(user, vouched)
+  _ = start_topic(newcomer, "Waiting {name}")
+  admin.send(Server.people.invite("asked-{name}", "asked-{name}@example.com", :member))
   Customer {
-    people: [user],
+    people: [user, copy newcomer],
     staff: [copy admin, copy clerk],  // They may see every user's data.
     staff_only: ["/_calls/people/*", "/_calls/moderating/*"],
-    refused: [(signed_out, "/_calls/home/me"), (clerk, only_for_admins)],
+    refused: [
+      (signed_out, "/_calls/home/me"),
+      (newcomer, "/_calls/vouching/*"),
+      (clerk, only_for_admins),
+    ],
     leavers: [(leaver, admin.new_call(Server.people.set_disabled(leaver_id, true)))],
   }
 }

@@ -1,5 +1,5 @@
 // The people in the scenes, and the things that they often do.
-import calls { Seen }
+import calls { ExportCall, Seen }
 import server/scenarios { TestClient }
 import ./account { joined, signed_in }
 import ./home
@@ -8,6 +8,7 @@ import ./people
 import ./posting
 import ./reading
 import ./shown { PostVersion }
+import ./vouching
 
 pub fn id_of(member: TestClient) -> Text { member.send(Server.home.me()).id }
 
@@ -55,4 +56,13 @@ pub fn start_topics(author: TestClient, count: Size) -> List<Text> {
   var ids = List<Text>()
   for number in 1..=count { ids.push(start_topic(author, "Topic {number}")) }
   ids
+}
+
+// The call that vouches for the newcomer, as the sponsor's page would make it now.
+pub fn lending(sponsor: TestClient, newcomer: TestClient) -> ExportCall<()> {
+  Server.vouching.lend(Seen.of(sponsor.send(Server.vouching.offer(id_of(newcomer))).stake))
+}
+
+pub fn vouch_for(sponsor: TestClient, newcomer: TestClient) {
+  sponsor.send(lending(sponsor, newcomer))
 }

@@ -71,7 +71,7 @@ Invitation is backend.Change {
     member = password_reset.invite(edit tx, @email, members.as_staff(staff), database)
     members.set_role(edit tx, member.id, @role.rank(), members.as_staff(staff), database)
     standing.welcome(edit db, tx, member.id, @name)
-    if @role is not :member { standing.make_regular(edit db, edit tx, member.id) }
+    if @role is not :member { standing.name_regular(edit db, edit tx, member.id) }
   }
 }
 
@@ -84,12 +84,12 @@ export mutation withdraw(staff: Staff, edit db: State, edit tx: Tx, id: Text) {
 export mutation set_role(staff: Staff, edit db: State, edit tx: Tx, id: Text, role: Role) {
   roles.check_at_least(staff.role, :admin)
   members.set_role(edit tx, id, role.rank(), members.as_staff(staff), database)
-  if role is not :member { standing.make_regular(edit db, edit tx, id) }
+  if role is not :member { standing.name_regular(edit db, edit tx, id) }
 }
 
 // A new forum has nobody who could vouch, so a moderator can skip the five posts for someone.
 export mutation name_regular(_: Staff, edit db: State, edit tx: Tx, id: Text) {
-  standing.make_regular(edit db, edit tx, id)
+  standing.name_regular(edit db, edit tx, id)
 }
 
 // For someone who has left. They're signed out and can't sign in, and their rows stay.

@@ -12,6 +12,7 @@ import ./reading
 import ./reset
 import ./standing
 import ./state { database }
+import ./vouching
 
 // To keep one user from filling the server, add `calls_per_tenant` (`stet doc OVERLOAD`).
 pub fn config() -> http.Config {
@@ -29,6 +30,7 @@ pub fn add(edit router: backend.Router) {
   posting.add_routes(edit router)
   reading.add_routes(edit router)
   reset.add_routes(edit router)
+  vouching.add_routes(edit router)
   backend.add_sign_out(edit router, database)
   router.background(
     () => jobs.when_due(

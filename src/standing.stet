@@ -1,9 +1,11 @@
 // How someone's place in the forum changes, from joining to becoming a regular.
+import calls
 import error
 import unicode
 import server/backend { Tx }
 import ./publishing
 import ./rows/person { Person, UserName }
+import ./rows/vouch { Vouch }
 import ./state { State }
 
 // People vouch for someone by their name, so no two may share one. Inviting someone again may
@@ -23,13 +25,29 @@ fn check_name_is_free(db: State, id: Str, name: UserName) {
 
 // A job runs this at the time in `State.graduations`.
 pub fn graduate_if_due(edit db: State, edit tx: Tx, id: Str) {
-  if db.has_earned_trust(id, tx.now) { make_regular(edit db, edit tx, id) }
+  if db.is_regular(id) or not db.has_earned_trust(id, tx.now) { return }
+  if db.vouch_for(id) is some((vouch_id, lent)) {
+    db.vouches.put(vouch_id, Vouch { ..lent, status: :returned(tx.now) })
+  }
+
+  make_regular(edit db, edit tx, id)
 }
 
-pub fn make_regular(edit db: State, edit tx: Tx, id: Str) {
-  newcomer = db.people.get(id) else fail error.not_found("There's no such member.")
-  if newcomer.regular_since is not none { return }
-  db.people.put(id, Person { ..newcomer, regular_since: tx.now })
+// Makes someone a regular on a moderator's word. That would let a sponsor off their risk, so it's
+// not for someone who has one.
+pub fn name_regular(edit db: State, edit tx: Tx, id: Str) {
+  if not db.people.has(id) { fail calls.not_found("There's no such member.") }
+  if db.has_sponsor(id) {
+    fail calls.invalid(
+      "{db.name_of(id)} has a sponsor, so they become a regular by five posts that stand for a week."
+    )
+  }
+
+  if not db.is_regular(id) { make_regular(edit db, edit tx, id) }
+}
+
+fn make_regular(edit db: State, edit tx: Tx, id: Str) {
+  db.people.put(id, Person { ..db.person(id), regular_since: tx.now })
   db.graduations.remove(id)
   publishing.publish_waiting(edit db, id, tx.now)
 }

@@ -1,5 +1,7 @@
 // What the server saves, and the rules that every change has to keep. Rows are held in memory, and
 // each change is synced to a log on disk before the reply is sent.
+part lookups
+
 import server/members
 import server/private_rows { Private }
 import server/saved_state
@@ -8,11 +10,14 @@ import ./progress { GraduationIndexes }
 import ./roles { Role }
 import ./rows/person { Person, PersonIndexes }
 import ./rows/post { Post, PostIndexes, Topic, TopicIndexes, Words }
+import ./rows/vouch { Vouch, VouchIndexes }
 import ./rules/people_rules
 import ./rules/post_rules
+import ./rules/vouch_rules
 
 pub type State {
   pub people: Table<Text, Person, InMemory, PersonIndexes> = Table(),  // by account id
+  pub vouches: Table<Text, Vouch, InMemory, VouchIndexes> = Table(),
   pub topics: Table<Text, Topic, InMemory, TopicIndexes> = Table(),
   pub posts: Table<Text, Post, InMemory, PostIndexes> = Table(),
 
@@ -75,38 +80,38 @@ pub State is saved_state.Stored {
       post_rules.posts_only_move_forward(before, after, tx),
     )
     proved require kept_statuses
+
+    kept_lending = tx.keeps_rule(
+      "a regular lends only their own vouch, and only to a newcomer",
+      vouch_rules.only_regulars_vouch(before, after, tx),
+    )
+    proved require kept_lending
+
+    kept_return = tx.keeps_rule(
+      "a vouch comes back when its newcomer becomes a regular",
+      vouch_rules.regulars_have_no_sponsor(before, after),
+    )
+    proved require kept_return
+
+    kept_endings = tx.keeps_rule(
+      "a vouch only comes back, freezes or thaws when that's due",
+      vouch_rules.vouches_end_fairly(before, after, tx),
+    )
+    proved require kept_endings
   }
-}
 
-pub fn State.name_of(self, id: Str) -> Text {
-  @people.get(id)?.name else panic("every account has a row, and none is ever removed")
-}
+  // These are also tested on all the saved rows when a new release starts.
+  fn invariants(before: State, after: State, edit checks: saved_state.Checks) {
+    kept_one_sponsor = checks.keeps_rule(
+      "a newcomer has one sponsor at most",
+      vouch_rules.one_sponsor_at_most(before, after),
+    )
+    proved require kept_one_sponsor
 
-pub fn State.is_regular(self, id: Str) -> Bool {
-  @people.get(id) is some(found) and found.regular_since is not none
-}
-
-pub fn State.skips_queue(self, id: Str) -> Bool { @is_regular(id) }
-
-pub fn State.post(self, id: Str) -> Post { @posts.get(id) else panic("no post is ever deleted") }
-
-pub fn State.topic(self, id: Str) -> Topic {
-  @topics.get(id) else panic("no topic is ever deleted")
-}
-
-pub fn State.is_published(self, post_id: Str) -> Bool {
-  @posts.get(post_id) is some(found) and found.status is :published(_)
-}
-
-// The oldest comes first.
-pub fn State.waiting_post_ids(self, author_id: Str) -> List<Text> {
-  @posts.all_with_key(it => it.waiting, author_id).keys()
-}
-
-pub fn State.posts_by(self, author_id: Str) -> List<Post> {
-  @posts.all_with_key(it => it.author, author_id).values()
-}
-
-pub fn State.has_earned_trust(self, id: Str, now: Moment) -> Bool {
-  progress.has_earned_trust(@posts_by(id), now)
+    kept_two_each = checks.keeps_rule(
+      "free, lent and frozen vouches add up to two",
+      vouch_rules.two_vouches_each(before, after),
+    )
+    proved require kept_two_each
+  }
 }

@@ -91,3 +91,55 @@ test "without a moderator, becoming a regular takes five posts and a whole week"
   )
   expect rule.is_empty() == (count == 5 and at == 168h)
 }
+
+// ## Vouches
+
+fn put_vouch(edit db: State, sponsor_id: Str, newcomer_id: Str, status: vouch.VouchStatus = :lent) {
+  db.vouches.put("{sponsor_id}-{newcomer_id}", Vouch {
+    sponsor_id,
+    newcomer_id,
+    lent_at: start,
+    status,
+  })
+}
+
+// Ann has vouched for Nia, who has this many posts.
+fn with_vouch(posts: Int) -> State {
+  var db = with_posts_by_nia(forum(), posts)
+  put_vouch(edit db, "ann", "nia")
+  db
+}
+
+test "a newcomer has one sponsor at most" {
+  expect broken(with_vouch(0), "bo", db => put_vouch(edit db, "bo", "nia"))
+    == "a newcomer has one sponsor at most"
+}
+
+test "nobody has a third vouch" {
+  var before = with_vouch(0)
+  expect broken(before, "ann", db => put_vouch(edit db, "ann", "ola")) == ""
+  put_vouch(edit before, "ann", "ola")
+  expect broken(before, "ann", db => put_vouch(edit db, "ann", "pip"))
+    == "free, lent and frozen vouches add up to two"
+}
+
+test "a regular lends only their own vouch, and only to a newcomer" {
+  rule = "a regular lends only their own vouch, and only to a newcomer"
+  expect broken(forum(), "mo", db => put_vouch(edit db, "ann", "nia")) == rule
+  expect broken(forum(), "ola", db => put_vouch(edit db, "ola", "nia")) == rule
+  expect broken(forum(), "ann", db => put_vouch(edit db, "ann", "bo")) == rule
+  expect broken(with_vouch(0), "ann", db => db.vouches.remove("ann-nia")) == rule
+}
+
+test "a vouch comes back with its newcomer's fifth post's week, and not before" {
+  (count, at) = (each(4, 5), each(168h - 1ms, 168h))
+  rule = broken(
+    with_vouch(count),
+    "ann",
+    at: at,
+    db => put_vouch(edit db, "ann", "nia", :returned(start + at)),
+  )
+  expect rule.is_empty() == (count == 5 and at == 168h)
+  expect broken(with_vouch(5), "", at: 168h, db => put_person(edit db, "nia", is_regular: true))
+    == "a vouch comes back when its newcomer becomes a regular"
+}

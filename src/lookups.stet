@@ -1,0 +1,55 @@
+// The questions about the State that the rules, the queries and the mutations all ask.
+part of state
+
+pub fn State.person(self, id: Str) -> Person {
+  @people.get(id) else panic("every account has a row, and none is ever deleted")
+}
+
+pub fn State.name_of(self, id: Str) -> Text { @person(id).name }
+
+pub fn State.is_regular(self, id: Str) -> Bool {
+  @people.get(id) is some(found) and found.regular_since is not none
+}
+
+pub fn State.is_newcomer(self, id: Str) -> Bool { @people.has(id) and not @is_regular(id) }
+
+pub fn State.skips_queue(self, id: Str) -> Bool { @is_regular(id) or @has_sponsor(id) }
+
+pub fn State.post(self, id: Str) -> Post { @posts.get(id) else panic("no post is ever deleted") }
+
+pub fn State.topic(self, id: Str) -> Topic {
+  @topics.get(id) else panic("no topic is ever deleted")
+}
+
+pub fn State.is_published(self, post_id: Str) -> Bool {
+  @posts.get(post_id) is some(found) and found.status is :published(_)
+}
+
+// The oldest comes first.
+pub fn State.waiting_post_ids(self, author_id: Str) -> List<Text> {
+  @posts.all_with_key(it => it.waiting, author_id).keys()
+}
+
+pub fn State.posts_by(self, author_id: Str) -> List<Post> {
+  @posts.all_with_key(it => it.author, author_id).values()
+}
+
+pub fn State.has_earned_trust(self, id: Str, now: Moment) -> Bool {
+  progress.has_earned_trust(@posts_by(id), now)
+}
+
+pub fn State.has_sponsor(self, id: Str) -> Bool { @vouch_for(id) is not none }
+
+// The vouch that's lent to this newcomer, with its id.
+pub fn State.vouch_for(self, newcomer_id: Str) -> (Text, Vouch)? {
+  @vouches.find(it => it.lent_to, newcomer_id)
+}
+
+pub fn State.sponsor_name(self, newcomer_id: Str) -> Text? {
+  (_, lent) = try @vouch_for(newcomer_id)
+  @name_of(lent.sponsor_id)
+}
+
+pub fn State.vouches_in_use(self, sponsor_id: Str) -> Int {
+  @vouches.count_by(it => it.lent_by, sponsor_id)
+}

@@ -1,0 +1,26 @@
+// Each time that a regular vouches for a newcomer is a row. Nothing else records who sponsors whom,
+// or how many vouches are free, so there are no counts to fall out of step.
+import server/store
+
+// A vouch is returned when its newcomer has earned trust.
+pub type VouchStatus = lent | returned(at: Moment)
+
+pub data Vouch { sponsor_id: Text, newcomer_id: Text, lent_at: Moment, status: VouchStatus = :lent }
+
+pub data VouchIndexes {
+  sponsor: store.Index<Text>,
+  newcomer: store.Index<Text>,
+  lent_by: store.Index<Text>,
+  lent_to: store.Index<Text>,
+}
+
+pub VouchIndexes is store.Indexes<Text, Vouch> {
+  fn add_keys(edit self, _id: Text, vouch: Vouch) {
+    @sponsor.add(vouch.sponsor_id)
+    @newcomer.add(vouch.newcomer_id)
+    if vouch.status is :lent {
+      @lent_by.add(vouch.sponsor_id)
+      @lent_to.add_unique(vouch.newcomer_id)
+    }
+  }
+}

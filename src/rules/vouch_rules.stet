@@ -1,0 +1,49 @@
+// The rules about vouches. `State.rules` and `State.invariants` hold every change to them. They
+// spell out the brief's numbers, so that a slip in share/terms.stet can't loosen them too.
+import server/saved_state { Tx }
+import ../rows/vouch { Vouch }
+import ../state { State }
+
+pub fn one_sponsor_at_most(before: State, after: State) -> Bool {
+  after.vouches.all_changes(before.vouches, (_, _, new_vouch) => {
+    vouch = new_vouch else return true
+    vouch.status is not :lent or after.vouches.count_by(it => it.lent_to, vouch.newcomer_id) <= 1
+  })
+}
+
+// A vouch is free if it's neither lent nor frozen. So the three add up to two unless more than two
+// are in use, and only a new row can add to those.
+pub fn two_vouches_each(before: State, after: State) -> Bool {
+  after.vouches.all_new_values(
+    before.vouches,
+    vouch => vouch.sponsor_id,
+    id => after.vouches_in_use(id) <= 2,
+  )
+}
+
+pub fn only_regulars_vouch(before: State, after: State, tx: Tx) -> Bool {
+  after.vouches.all_changes(before.vouches, (_, old_vouch, new_vouch) => {
+    vouch = new_vouch else return false
+    if old_vouch is some(earlier) { return vouch == Vouch { ..earlier, status: vouch.status } }
+    vouch.status is :lent
+      and vouch.sponsor_id == tx.user_id
+      and after.is_regular(vouch.sponsor_id)
+      and after.is_newcomer(vouch.newcomer_id)
+  })
+}
+
+pub fn regulars_have_no_sponsor(before: State, after: State) -> Bool {
+  after.people.all_changes(before.people, (id, _, _) => {
+    not (before.is_newcomer(id) and after.is_regular(id) and after.has_sponsor(id))
+  })
+}
+
+pub fn vouches_end_fairly(before: State, after: State, tx: Tx) -> Bool {
+  after.vouches.all_changes(before.vouches, (_, old_vouch, new_vouch) => {
+    (some(earlier), some(vouch)) = (old_vouch, new_vouch) else return true
+    match (earlier.status, vouch.status) {
+      (:lent, :returned(_)) => before.has_earned_trust(vouch.newcomer_id, tx.now)
+      (old_status, new_status) => old_status == new_status
+    }
+  })
+}

@@ -1,0 +1,40 @@
+// Lending a vouch.
+import calls { Seen }
+import server/backend { Tx, User }
+import ./access { Viewer }
+import ./publishing
+import ./rows/vouch { Vouch }
+import ./shown { PostVersion }
+import ./state { State }
+
+// A vouch publishes the newcomer's waiting posts, so it's only lent if its sponsor has seen them.
+pub data Stake { key newcomer_id: Text, waiting: List<PostVersion> }
+
+// `refusal` is why the user can't vouch for this newcomer just now.
+pub data Offer { stake: Stake, refusal: Text? }
+
+export query offer(user: User, db: State, newcomer_id: Text) -> Offer {
+  sponsor = access.regular_viewer(db, user)
+  Offer {
+    stake: stake(db, sponsor, newcomer_id),
+    refusal: access.vouch_refusal(db, sponsor, newcomer_id),
+  }
+}
+
+export mutation lend(user: User, edit db: State, edit tx: Tx, seen: Seen<Stake>) {
+  sponsor = access.regular_viewer(db, user)
+  newcomer_id = seen.value.newcomer_id
+  if access.vouch_refusal(db, sponsor, newcomer_id) is some(reason) { fail calls.invalid(reason) }
+  seen.check_unchanged(
+    stake(db, sponsor, newcomer_id),
+    message: "Their waiting posts have changed. Read them again before you vouch.",
+  )
+
+  db.vouches.insert(tx.new_id(), Vouch { sponsor_id: sponsor.id, newcomer_id, lent_at: tx.now })
+  publishing.publish_waiting(edit db, newcomer_id, tx.now)
+}
+
+fn stake(db: State, sponsor: Viewer, newcomer_id: Str) -> Stake {
+  waiting = db.waiting_post_ids(newcomer_id).filter_map(id => shown.post(db, sponsor, id)?.version)
+  Stake { newcomer_id, waiting }
+}
