@@ -58,3 +58,5 @@ The brief leaves these open. Each says what the forum does today.
 - A vouch is refused if the newcomer's waiting posts aren't the ones that the sponsor was shown.
 - Someone who has a sponsor can't be named a regular or a moderator, since that would return the
   vouch early.
+- After a freeze, any regular may vouch for that newcomer again, even the same one with their other
+  vouch. Declining a waiting post freezes nothing.

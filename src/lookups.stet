@@ -52,4 +52,5 @@ pub fn State.sponsor_name(self, newcomer_id: Str) -> Text? {
 
 pub fn State.vouches_in_use(self, sponsor_id: Str) -> Int {
   @vouches.count_by(it => it.lent_by, sponsor_id)
+    + @vouches.count_by(it => it.frozen_for, sponsor_id)
 }

@@ -2,9 +2,11 @@
 import calls { Seen }
 import server/backend { Staff, Tx, User }
 import ./access { Viewer }
+import ./freezing
 import ./publishing
 import ./rows/post { Post, Reason, Verdict }
 import ./shown { PostVersion, ShownPost, ShownStatus }
+import ./standing
 import ./state { State }
 
 const shown_at_once = 50
@@ -40,8 +42,12 @@ export mutation remove(
   seen: Seen<PostVersion>,
   reason: Reason,
 ) {
-  _ = post_to_judge(db, staff, seen, :published)
+  judged = post_to_judge(db, staff, seen, :published)
+
+  // The job may be late, and a vouch that has already been earned back mustn't be frozen.
+  standing.graduate_if_due(edit db, edit tx, judged.author_id)
   publishing.set_status(edit db, seen.value.id, :removed(verdict(tx, reason)))
+  freezing.freeze(edit db, edit tx, seen.value.id)
 }
 
 fn verdict(tx: Tx, reason: Reason) -> Verdict {

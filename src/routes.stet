@@ -4,6 +4,7 @@ import server/http
 import server/jobs
 import ./account
 import ./account_mail
+import ./freezing
 import ./home
 import ./moderating
 import ./people
@@ -38,6 +39,9 @@ pub fn add(edit router: backend.Router) {
       db => db.graduations.times(it => it.due),
       standing.graduate_if_due,
     )
+  )
+  router.background(
+    () => jobs.when_due(database, db => db.vouches.times(it => it.thaws), freezing.thaw_if_due)
   )
   router.background(() => account_mail.send_codes(database))
   router.background(() => account_mail.send_links(database))

@@ -25,7 +25,7 @@ fn check_name_is_free(db: State, id: Str, name: UserName) {
 
 // A job runs this at the time in `State.graduations`.
 pub fn graduate_if_due(edit db: State, edit tx: Tx, id: Str) {
-  if db.is_regular(id) or not db.has_earned_trust(id, tx.now) { return }
+  if not db.has_earned_trust(id, tx.now) { return }
   if db.vouch_for(id) is some((vouch_id, lent)) {
     db.vouches.put(vouch_id, Vouch { ..lent, status: :returned(tx.now) })
   }
@@ -43,10 +43,11 @@ pub fn name_regular(edit db: State, edit tx: Tx, id: Str) {
     )
   }
 
-  if not db.is_regular(id) { make_regular(edit db, edit tx, id) }
+  make_regular(edit db, edit tx, id)
 }
 
 fn make_regular(edit db: State, edit tx: Tx, id: Str) {
+  if db.is_regular(id) { return }
   db.people.put(id, Person { ..db.person(id), regular_since: tx.now })
   db.graduations.remove(id)
   publishing.publish_waiting(edit db, id, tx.now)

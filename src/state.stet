@@ -98,6 +98,12 @@ pub State is saved_state.Stored {
       vouch_rules.vouches_end_fairly(before, after, tx),
     )
     proved require kept_endings
+
+    kept_risk = tx.keeps_rule(
+      "a removal leaves the newcomer with no sponsor",
+      vouch_rules.removals_end_the_vouch(before, after),
+    )
+    proved require kept_risk
   }
 
   // These are also tested on all the saved rows when a new release starts.

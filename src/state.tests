@@ -143,3 +143,43 @@ test "a vouch comes back with its newcomer's fifth post's week, and not before" 
   expect broken(with_vouch(5), "", at: 168h, db => put_person(edit db, "nia", is_regular: true))
     == "a vouch comes back when its newcomer becomes a regular"
 }
+
+const ends_fairly = "a vouch only comes back, freezes or thaws when that's due"
+
+fn freeze_for(length: Duration) -> vouch.Freeze {
+  vouch.Freeze { post_id: "1", until: start + length }
+}
+
+fn remove_and_freeze(edit db: State, post_id: Str, until: Duration) {
+  put_post(edit db, post_id, "nia", removed())
+  put_vouch(edit db, "ann", "nia", :frozen(vouch.Freeze { post_id, until: start + until }))
+}
+
+test "a removal has to freeze the vouch for just a month, and nothing else may" {
+  expect broken(with_vouch(1), "mo", db => remove_and_freeze(edit db, "1", 720h)) == ""
+  expect broken(with_vouch(1), "mo", db => remove_and_freeze(edit db, "1", each(719h, 721h)))
+    == ends_fairly
+  expect broken(with_vouch(5), "mo", at: 168h, db => remove_and_freeze(edit db, "1", 888h))
+    == ends_fairly
+  expect broken(
+    with_vouch(1),
+    "mo",
+    db => put_vouch(edit db, "ann", "nia", :frozen(freeze_for(720h))),
+  ) == ends_fairly
+  expect broken(with_vouch(1), "mo", db => put_post(edit db, "1", "nia", removed()))
+    == "a removal leaves the newcomer with no sponsor"
+}
+
+test "a freeze is never lengthened or cut short, and counts as one of the two" {
+  var before = with_vouch(2)
+  remove_and_freeze(edit before, "1", 720h)
+  expect broken(before, "mo", at: 1h, db => remove_and_freeze(edit db, "2", 721h)) == ends_fairly
+  at = each(720h - 1ms, 720h)
+  rule =
+    broken(before, "", at: at, db => put_vouch(edit db, "ann", "nia", :thawed(freeze_for(720h))))
+  expect rule.is_empty() == (at == 720h)
+
+  put_vouch(edit before, "ann", "ola")
+  expect broken(before, "ann", db => put_vouch(edit db, "ann", "pip"))
+    == "free, lent and frozen vouches add up to two"
+}

@@ -2,8 +2,11 @@
 // or how many vouches are free, so there are no counts to fall out of step.
 import server/store
 
+// `post_id` is the post whose removal began it.
+pub data Freeze { post_id: Text, until: Moment }
+
 // A vouch is returned when its newcomer has earned trust.
-pub type VouchStatus = lent | returned(at: Moment)
+pub type VouchStatus = lent | returned(at: Moment) | frozen(Freeze) | thawed(Freeze)
 
 pub data Vouch { sponsor_id: Text, newcomer_id: Text, lent_at: Moment, status: VouchStatus = :lent }
 
@@ -12,6 +15,8 @@ pub data VouchIndexes {
   newcomer: store.Index<Text>,
   lent_by: store.Index<Text>,
   lent_to: store.Index<Text>,
+  frozen_for: store.Index<Text>,
+  thaws: store.Due,
 }
 
 pub VouchIndexes is store.Indexes<Text, Vouch> {
@@ -21,6 +26,11 @@ pub VouchIndexes is store.Indexes<Text, Vouch> {
     if vouch.status is :lent {
       @lent_by.add(vouch.sponsor_id)
       @lent_to.add_unique(vouch.newcomer_id)
+    }
+
+    if vouch.status is :frozen(freeze) {
+      @frozen_for.add(vouch.sponsor_id)
+      @thaws.add(freeze.until)
     }
   }
 }

@@ -43,7 +43,25 @@ pub fn vouches_end_fairly(before: State, after: State, tx: Tx) -> Bool {
     (some(earlier), some(vouch)) = (old_vouch, new_vouch) else return true
     match (earlier.status, vouch.status) {
       (:lent, :returned(_)) => before.has_earned_trust(vouch.newcomer_id, tx.now)
+      (:lent, :frozen(freeze)) => freeze.until == tx.now + 720h
+        and is_being_removed(before, after, freeze.post_id)
+        and after.posts.get(freeze.post_id)?.author_id == vouch.newcomer_id
+        and not before.has_earned_trust(vouch.newcomer_id, tx.now)
+      (:frozen(freeze), :thawed(_)) => freeze.until <= tx.now
+
+      // So nothing can freeze a vouch for a second time, or move the end of its freeze.
       (old_status, new_status) => old_status == new_status
     }
   })
+}
+
+pub fn removals_end_the_vouch(before: State, after: State) -> Bool {
+  after.posts.all_changes(before.posts, (id, _, new_post) => {
+    post = new_post else return true
+    not (is_being_removed(before, after, id) and after.has_sponsor(post.author_id))
+  })
+}
+
+fn is_being_removed(before: State, after: State, post_id: Str) -> Bool {
+  before.is_published(post_id) and after.posts.get(post_id)?.status is some(:removed(_))
 }

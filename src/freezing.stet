@@ -1,0 +1,21 @@
+// The sponsor's risk: a removal freezes their vouch for a month.
+import server/backend { Tx }
+import ../share/terms { month }
+import ./rows/vouch { Freeze, Vouch }
+import ./state { State }
+
+// Freezes the vouch that's lent to the author of this removed post. A frozen vouch is no longer
+// lent, which both puts the author back in the queue and leaves nothing for a later removal to
+// freeze.
+pub fn freeze(edit db: State, edit tx: Tx, post_id: Str) {
+  (id, lent) = db.vouch_for(db.post(post_id).author_id) else return
+  db.vouches.put(id, Vouch { ..lent, status: :frozen(Freeze { post_id, until: tx.now + month }) })
+}
+
+// A job runs this when a freeze ends.
+pub fn thaw_if_due(edit db: State, edit tx: Tx, id: Str) {
+  saved = db.vouches.get(id) else return
+  :frozen(ended) = saved.status else return
+  if tx.now < ended.until { return }
+  db.vouches.put(id, Vouch { ..saved, status: :thawed(ended) })
+}
