@@ -41,3 +41,12 @@ main.flow { max-width: 70rem }
   line-height: 1.2rem;
   text-align: center;
 }
+
+.quoted {
+  margin: 0;
+  padding: .1rem 0 .1rem .8rem;
+  border-inline-start: 3px solid var(--border);
+  color: var(--foreground);
+  white-space: pre-wrap;
+  overflow-wrap: anywhere;
+}

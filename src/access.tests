@@ -16,7 +16,7 @@ test "each route keeps users apart" with scenarios {
     :shared("/_calls/account/join"),
     :shared("/_calls/reset/*"),
     :shared("/_calls/reading/topics /_calls/reading/thread /_calls/posting/reply"),
-    :shared("/_calls/vouching/offer /_calls/vouching/lend"),
+    :shared("/_calls/vouching/offer /_calls/vouching/lend /_calls/sponsors/candidates"),
   ])
 }
 
@@ -74,7 +74,7 @@ fn set_up_users(name: Str) -> Customer {
     staff_only: ["/_calls/people/*", "/_calls/moderating/*"],
     refused: [
       (signed_out, "/_calls/home/me"),
-      (newcomer, "/_calls/vouching/*"),
+      (newcomer, "/_calls/vouching/* /_calls/sponsors/*"),
       (clerk, only_for_admins),
     ],
     leavers: [(leaver, admin.new_call(Server.people.set_disabled(leaver_id, true)))],

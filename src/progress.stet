@@ -4,7 +4,7 @@ import ../share/terms { posts_needed, week }
 import ./rows/post { Post }
 
 // When each published post has stood, or will have stood, for a week. The earliest comes first.
-pub fn week_ends(posts: [Post]) -> List<Moment> {
+fn week_ends(posts: [Post]) -> List<Moment> {
   posts.filter_map(post => post.standing_since()).map(since => since + week).sorted()
 }
 
@@ -22,6 +22,19 @@ fn has_stood(post: Post, now: Moment) -> Bool {
 
 // When `has_earned_trust` turns true, if these posts stay as they are.
 pub fn graduation_time(posts: [Post]) -> Moment? { week_ends(posts).get(posts_needed - 1) }
+
+// `days` has the whole days, up to seven, that each of the five oldest posts has stood.
+pub data Progress { days: List<Int>, stood: Int, due: Moment? }
+
+pub fn of(posts: [Post], now: Moment) -> Progress {
+  var ends = week_ends(posts)
+  ends.truncate(posts_needed)
+  Progress {
+    days: ends.map(end => ((now - (end - week)).ms() / 24h.ms()).clamp(0, 7)),
+    stood: ends.count(end => end <= now),
+    due: graduation_time(posts),
+  }
+}
 
 pub data GraduationIndexes { due: store.Due }
 

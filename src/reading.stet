@@ -10,7 +10,6 @@ import ./state { State }
 
 const topics_per_page = 20
 const posts_per_page = 30
-const excerpt_bytes = 240
 
 pub data ListedTopic {
   key id: Text,
@@ -46,7 +45,7 @@ fn listed(db: State, viewer: Viewer, id: Str, topic: Topic, search: Str) -> List
     id,
     board: topic.board,
     title: opening.topic_title,
-    excerpt: opening.version.words.body.first_bytes(excerpt_bytes),
+    excerpt: shown.excerpt(opening.version.words.body),
     author: opening.author,
     replies: published.size - 1,
     active_at: try topic.active_at,

@@ -11,6 +11,7 @@ import ./people
 import ./posting
 import ./reading
 import ./reset
+import ./sponsors
 import ./standing
 import ./state { database }
 import ./vouching
@@ -31,6 +32,7 @@ pub fn add(edit router: backend.Router) {
   posting.add_routes(edit router)
   reading.add_routes(edit router)
   reset.add_routes(edit router)
+  sponsors.add_routes(edit router)
   vouching.add_routes(edit router)
   backend.add_sign_out(edit router, database)
   router.background(

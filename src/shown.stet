@@ -71,3 +71,11 @@ fn verdict_on(db: State, saved: Post) -> ShownVerdict? {
     else => none
   }
 }
+
+const excerpt_bytes = 200
+
+// The start of a post, on one line.
+pub fn excerpt(body: Str) -> Text {
+  start = body.first_bytes(excerpt_bytes).replace("\n", " ")
+  if body.size > excerpt_bytes { "{start}…" } else { start }
+}

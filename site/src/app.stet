@@ -10,6 +10,7 @@ import ./post_forms
 import ./queue_screen
 import ./reset_screens
 import ./topic_screen
+import ./vouches_screen
 import ./welcome { Welcome }
 
 // The page's settings, which an ordinary app leaves as they are.

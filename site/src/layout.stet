@@ -40,6 +40,11 @@ pub view Shell(children: view()) in Layout {
         <a href="/" aria-current={if is_in("") or is_in("topics") { "page" }}>
           <Icon name={icons.messages_square}/>"Forum"
         </a>
+        if @me.is_regular {
+          <a href="/vouches" aria-current={if is_in("vouches") { "page" }}>
+            <Icon name={icons.ticket}/>"Vouches"
+          </a>
+        }
         if @me.is_moderator {
           <a href="/queue" aria-current={if is_in("queue") { "page" }}>
             <Icon name={icons.shield_check}/>"Queue"<Count count={@me.to_moderate}/>

@@ -16,8 +16,11 @@ pub data Person {
   has_left: Bool = false,
 }
 
-pub data PersonIndexes { name: store.Index<Text> }
+pub data PersonIndexes { name: store.Index<Text>, newcomers: store.Index<Moment> }
 
 pub PersonIndexes is store.Indexes<Text, Person> {
-  fn add_keys(edit self, _id: Text, person: Person) { @name.add(unicode.name_key(person.name)) }
+  fn add_keys(edit self, _id: Text, person: Person) {
+    @name.add(unicode.name_key(person.name))
+    if person.regular_since is none and not person.has_left { @newcomers.add(person.joined_at) }
+  }
 }

@@ -1,0 +1,22 @@
+.vouches { display: grid; grid-template-columns: repeat(auto-fit, minmax(min(100%, 19rem), 1fr)); gap: 1rem }
+
+.vouch {
+  display: grid;
+  gap: .5rem;
+  align-content: start;
+  justify-items: start;
+  padding: 1.1rem 1.25rem;
+  border: 1px solid color-mix(in oklab, var(--ink) 35%, var(--background));
+  border-radius: calc(var(--radius) * 1.5);
+  background: color-mix(in oklab, var(--ink) 7%, var(--background));
+  overflow-wrap: anywhere;
+}
+
+.free { --ink: light-dark(#2c6e49, #7fd1a0); border-style: dashed }
+.lent { --ink: var(--primary-text) }
+.frozen { --ink: light-dark(#1f6396, #8cc8f5) }
+
+.state { display: flex; gap: .4rem; align-items: center; color: var(--ink); font-size: .85rem; font-weight: 600 }
+h3 { font-size: 1.3rem }
+h3 a { color: inherit; text-decoration: none }
+h3 a:hover { text-decoration: underline }

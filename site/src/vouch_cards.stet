@@ -1,0 +1,41 @@
+// A regular's two vouches, each drawn as a card that's free, lent or frozen.
+import icons { Icon }
+import locale
+import ../../src/sponsors { OwnVouch, OwnVouches, Wallet }
+import ./progress_meter { ProgressMeter }
+
+pub view WalletLine(wallet: Wallet) {
+  <p class="wallet muted">"{wallet.free} free · {wallet.lent} lent · {wallet.frozen} frozen"</p>
+}
+
+pub view VouchCards(own: OwnVouches) {
+  <div class="vouches">
+    for vouch in own.current { <VouchInUse vouch={vouch}/> }
+    for _ in 0..own.wallet.free {
+      <div class="vouch free">
+        <p class="state"><Icon name={icons.ticket}/>"Free"</p>
+        <h3>"Ready to lend"</h3>
+        <p class="muted">"Let a newcomer skip the queue."</p>
+      </div>
+    }
+  </div>
+}
+
+view VouchInUse(vouch: OwnVouch) {
+  if vouch.outcome is :lent(progress) {
+    <div class="vouch lent">
+      <p class="state">
+        <Icon name={icons.heart_handshake}/>"Lent on {locale.moment_date(vouch.lent_at)}"
+      </p>
+      <h3>{vouch.newcomer.name}</h3>
+      <ProgressMeter progress={progress}/>
+    </div>
+  }
+  if vouch.outcome is :frozen(until, reason) {
+    <div class="vouch frozen">
+      <p class="state"><Icon name={icons.snowflake}/>"Frozen"</p>
+      <h3>"Thaws on {locale.moment_date(until)}"</h3>
+      <p class="why">"A moderator removed a post by {vouch.newcomer.name}: “{reason}”"</p>
+    </div>
+  }
+}

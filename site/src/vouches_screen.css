@@ -1,0 +1,14 @@
+.candidates {
+  display: grid;
+  grid-template-columns: repeat(auto-fill, minmax(min(100%, 19rem), 1fr));
+  gap: 1rem;
+  margin: 0;
+  padding: 0;
+  list-style: none;
+}
+
+.candidates li { display: flex; flex-direction: column; gap: .75rem; margin: 0; overflow-wrap: anywhere }
+.who { display: flex; gap: .75rem; align-items: center }
+.tally { --gap: .4rem; margin-top: auto }
+h3 a { color: inherit; text-decoration: none }
+h3 a:hover { text-decoration: underline }

@@ -1,0 +1,83 @@
+// Vouching, through the page. A scene starts on March 1, 2027.
+import test_tabs { css }
+import server/scenarios { day, wait }
+import ../account { joined, signed_in }
+import ../cast { approve, regular, remove, start_topic, start_topics, titles, vouch_for }
+import ../main { play }
+
+with scenarios, test_tabs
+
+test "a regular sees who needs a sponsor, reads what's waiting, and vouches" {
+  play(() => {
+    (mo, ann, nia, ola) = (signed_in("admin"), regular("ann"), joined("nia"), joined("ola"))
+    _ = (joined("pip"), joined("quin"))
+    vouch_for(mo, joined("rex"))
+    ids = start_topics(nia, 6)
+    for id in ids[..4] { approve(mo, id) }
+    remove(mo, ids[0])
+    _ = start_topic(ola, "Hello")
+
+    tab = ann.open_tab("/vouches")
+    expect tab.texts(css(".candidates h3")) == ["nia", "ola", "quin", "pip"]
+    expect tab.texts(css(".tally span"))
+      == ["2 waiting", "3 published", "1 declined or removed", "1 waiting"]
+    expect tab.is_visible("2 free · 0 lent · 0 frozen")
+    tab.click("Vouch for nia")
+    expect tab.texts(css("dialog blockquote p")) == ["About Topic 5", "About Topic 6"]
+    tab.click("Lend my vouch")
+    expect tab.is_visible("1 free · 1 lent · 0 frozen") and titles(ola).size == 5
+    expect tab.texts(css(".vouch h3")) == ["nia", "Ready to lend"] and tab.count(css("dialog")) == 0
+    expect tab.texts(css(".candidates h3")) == ["ola", "quin", "pip"]
+  })
+}
+
+test "of two regulars who press at once, the slower is told who got there first" {
+  play(() => {
+    (ann, bo, _) = (regular("ann"), regular("bo"), joined("nia"))
+    (quick, slow) = (ann.open_tab("/vouches"), bo.open_tab("/vouches"))
+    quick.click("Vouch for nia")
+    slow.click("Vouch for nia")
+    slow.set_network(:late_request(2s))
+    slow.click("Lend my vouch")
+    quick.click("Lend my vouch")
+    wait(10s)
+    expect slow.has_text(css("dialog"), "ann has already vouched for nia.")
+    slow.click("Not now")
+    expect slow.is_visible("2 free · 0 lent · 0 frozen")
+      and quick.is_visible("1 free · 1 lent · 0 frozen")
+  })
+}
+
+test "a sponsor watches one vouch come back, and the other freeze and thaw" {
+  play(() => {
+    (mo, ann, nia, ola) = (signed_in("admin"), regular("ann"), joined("nia"), joined("ola"))
+    vouch_for(ann, nia)
+    vouch_for(ann, ola)
+    (_, spam) = (start_topics(nia, 2), start_topics(ola, 2))
+    wait(day * 5)
+    _ = start_topic(nia, "Third")
+    remove(mo, spam[0])
+    wait(day * 3 + 1h)
+    remove(mo, spam[1])
+
+    tab = ann.open_tab("/vouches")
+    expect tab.is_visible("0 free · 1 lent · 1 frozen") and tab.is_disabled("Vouch for ola")
+    expect tab.texts(css(".vouch h3")) == ["nia", "Thaws on Apr 5, 2027"]
+    expect tab.is_visible("A moderator removed a post by ola: “Spam”")
+    expect tab.texts(css(".meter li"))
+      == ["A whole week", "A whole week", "3d", "Still to come", "Still to come"]
+    expect tab.attribute(css(".meter li:nth-child(3) .arc"), "stroke-dasharray") == "3 7"
+    expect tab.texts(css(".meter p"))
+      == ["2 of 5 posts have stood for a week", "2 more posts to get published"]
+    _ = start_topics(nia, 3)
+    wait(5s)
+    expect tab.is_visible("On course to be a regular on Mar 16, 2027")
+    tab.close()
+
+    wait(day * 27)
+    later = signed_in("ann").open_tab("/vouches")
+    expect later.is_visible("2 free · 0 lent · 0 frozen")
+    expect later.texts(css(".past .status"))
+      == ["Was frozen until Apr 5, 2027", "Became a regular on Mar 16, 2027"]
+  })
+}

@@ -1,0 +1,110 @@
+// What a regular sees: how their own newcomers are doing, and who needs a sponsor.
+import server/backend { Now, User }
+import ../share/terms { vouches_each }
+import ./access { Viewer }
+import ./progress { Progress }
+import ./rows/vouch { Vouch }
+import ./shown { Byline }
+import ./state { State }
+
+const candidates_shown = 30
+
+pub data Wallet { free: Int, lent: Int, frozen: Int }
+
+pub fn wallet(db: State, sponsor_id: Str) -> Wallet {
+  claim result.free + result.lent + result.frozen == 2
+
+  // `State.invariants` keeps the condition true, so the sum never rests on a negative count.
+  claim if db.vouches_in_use(sponsor_id) <= 2 { result.free >= 0 }
+
+  lent = db.vouches.count_by(it => it.lent_by, sponsor_id)
+  frozen = db.vouches.count_by(it => it.frozen_for, sponsor_id)
+  Wallet { free: vouches_each - lent - frozen, lent, frozen }
+}
+
+pub type Outcome =
+  | lent(Progress)
+  | frozen(until: Moment, reason: Text)
+  | returned(at: Moment)
+  | thawed(at: Moment)
+
+pub data OwnVouch { key id: Text, newcomer: Byline, lent_at: Moment, outcome: Outcome }
+
+// `current` has those that are lent or frozen, oldest first, and `past` has the rest, newest first.
+pub data OwnVouches { wallet: Wallet, current: List<OwnVouch>, past: List<OwnVouch> }
+
+export query mine(user: User, db: State, now: Now) -> OwnVouches {
+  sponsor = access.regular_viewer(db, user)
+  all = db.vouches
+    .all_with_key(it => it.sponsor, sponsor.id)
+    .map(row => own_vouch(db, row.key(), row.value(), now))
+  OwnVouches {
+    wallet: wallet(db, sponsor.id),
+    current: all.filter(it => is_in_use(it)),
+    past: all.filter(it => not is_in_use(it)).reversed(),
+  }
+}
+
+fn is_in_use(own: OwnVouch) -> Bool { own.outcome is :lent(_) | :frozen(_, _) }
+
+fn own_vouch(db: State, id: Str, saved: Vouch, now: Moment) -> OwnVouch {
+  outcome: Outcome = match saved.status {
+    :lent => :lent(progress.of(db.posts_by(saved.newcomer_id), now))
+    :frozen(freeze) => :frozen(freeze.until, removal_reason(db, freeze.post_id))
+    :returned(at) => :returned(at)
+    :thawed(freeze) => :thawed(freeze.until)
+  }
+
+  OwnVouch { id, newcomer: shown.byline(db, saved.newcomer_id), lent_at: saved.lent_at, outcome }
+}
+
+fn removal_reason(db: State, post_id: Str) -> Text {
+  :removed(verdict) = db.post(post_id).status else panic("a removed post stays removed")
+  verdict.reason
+}
+
+pub data Candidate {
+  key id: Text,
+  name: Text,
+  joined_at: Moment,
+  waiting: Int,
+  published: Int,
+  taken_down: Int,
+  latest_words: Text?,
+}
+
+pub data Candidates { first: List<Candidate>, total: Int }
+
+// Those who have a post waiting come first, by how long it has waited, and then the latest to join.
+export query candidates(user: User, db: State) -> Candidates {
+  sponsor = access.regular_viewer(db, user)
+  var ids =
+    db.people.all_by(it => it.newcomers).reversed().keys().filter(id => not db.has_sponsor(id))
+  ids.sort_by(id => place_in_queue(db, id))
+  total = ids.size
+  ids.truncate(candidates_shown)
+  Candidates { first: ids.map(id => candidate(db, sponsor, id)), total }
+}
+
+// A post's id sorts after those of earlier posts.
+fn place_in_queue(db: State, id: Str) -> (Bool, Text) {
+  waiting = db.waiting_post_ids(id)
+  (waiting.is_empty(), waiting.first() else "")
+}
+
+fn candidate(db: State, sponsor: Viewer, id: Str) -> Candidate {
+  (person, posts) = (db.person(id), db.posts_by(id))
+  readable = db.posts
+    .all_with_key(it => it.author, id)
+    .keys()
+    .filter_map(post_id => access.words(db, sponsor, post_id))
+  Candidate {
+    id,
+    name: person.name,
+    joined_at: person.joined_at,
+    waiting: posts.count(post => post.status is :waiting),
+    published: posts.count(post => post.status is :published(_)),
+    taken_down: posts.count(post => post.status is :declined(_) | :removed(_)),
+    latest_words: readable.last().map(words => shown.excerpt(words.body)),
+  }
+}
