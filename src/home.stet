@@ -1,9 +1,18 @@
 // What every screen shows about the person who is signed in.
-import server/backend { User }
+import server/backend { Now, User }
 import ./access
+import ./progress { Progress }
+import ./sponsors { Wallet }
 import ./state { State }
 
-pub data Me { id: Text, name: Text, is_regular: Bool, is_moderator: Bool, to_moderate: Int }
+pub data Me {
+  id: Text,
+  name: Text,
+  is_regular: Bool,
+  is_moderator: Bool,
+  sponsor: Text?,
+  to_moderate: Int,
+}
 
 export query me(user: User, db: State) -> Me {
   viewer = access.viewer(db, user)
@@ -12,6 +21,18 @@ export query me(user: User, db: State) -> Me {
     name: db.name_of(viewer.id),
     is_regular: viewer.is_regular,
     is_moderator: viewer.is_moderator,
+    sponsor: db.sponsor_name(viewer.id),
     to_moderate: if viewer.is_moderator { db.posts.all_by(it => it.waiting).count() } else { 0 },
+  }
+}
+
+pub type Standing = newcomer(progress: Progress, sponsor: Text?) | regular(wallet: Wallet)
+
+export query standing(user: User, db: State, now: Now) -> Standing {
+  viewer = access.viewer(db, user)
+  if viewer.is_regular {
+    :regular(sponsors.wallet(db, viewer.id))
+  } else {
+    :newcomer(progress.of(db.posts_by(viewer.id), now), db.sponsor_name(viewer.id))
   }
 }

@@ -54,3 +54,8 @@ pub fn State.vouches_in_use(self, sponsor_id: Str) -> Int {
   @vouches.count_by(it => it.lent_by, sponsor_id)
     + @vouches.count_by(it => it.frozen_for, sponsor_id)
 }
+
+// The newcomers who need a sponsor, with the latest to join first.
+pub fn State.unsponsored_ids(self) -> List<Text> {
+  @people.all_by(it => it.newcomers).reversed().keys().filter(id => not @has_sponsor(id))
+}

@@ -3,10 +3,10 @@ import ./access { Viewer }
 import ./rows/post { Body, Post, Title }
 import ./state { State }
 
-pub data Byline { key id: Text, name: Text, is_regular: Bool }
+pub data Byline { key id: Text, name: Text, is_regular: Bool, sponsor: Text? }
 
 pub fn byline(db: State, id: Str) -> Byline {
-  Byline { id, name: db.name_of(id), is_regular: db.is_regular(id) }
+  Byline { id, name: db.name_of(id), is_regular: db.is_regular(id), sponsor: db.sponsor_name(id) }
 }
 
 pub data Wording { title: Title? = none, body: Body }

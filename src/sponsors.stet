@@ -75,11 +75,15 @@ pub data Candidate {
 
 pub data Candidates { first: List<Candidate>, total: Int }
 
+export query candidate_count(user: User, db: State) -> Int {
+  _ = access.regular_viewer(db, user)
+  db.unsponsored_ids().size
+}
+
 // Those who have a post waiting come first, by how long it has waited, and then the latest to join.
 export query candidates(user: User, db: State) -> Candidates {
   sponsor = access.regular_viewer(db, user)
-  var ids =
-    db.people.all_by(it => it.newcomers).reversed().keys().filter(id => not db.has_sponsor(id))
+  var ids = db.unsponsored_ids()
   ids.sort_by(id => place_in_queue(db, id))
   total = ids.size
   ids.truncate(candidates_shown)

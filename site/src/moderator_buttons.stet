@@ -50,6 +50,11 @@ pub view ModeratorButtons(post: ShownPost) {
       on.close={@is_removing = false}
     >
       <p>"This can't be undone. They'll be told why."</p>
+      if post.author.sponsor is some(sponsor) {
+        <p class="alert warning">
+          "{sponsor}'s vouch will be frozen for 30 days, and {post.author.name} will return to the queue."
+        </p>
+      }
     </ReasonDialog>
   }
 }

@@ -28,7 +28,15 @@ pub view PostCard(post: ShownPost, with_topic: Bool = false, children: view()) {
 view Author(author: Byline) {
   <Avatar name={author.name}/>
   <span class="author">{author.name}</span>
-  if not author.is_regular { <span class="badge standing">"Newcomer"</span> }
+  <NewcomerBadge person={author}/>
+}
+
+pub view NewcomerBadge(person: Byline) {
+  if person.sponsor is some(sponsor) {
+    <span class="badge primary standing">"Vouched for by {sponsor}"</span>
+  } else if not person.is_regular {
+    <span class="badge standing">"Newcomer"</span>
+  }
 }
 
 view StatusBadge(post: ShownPost) {

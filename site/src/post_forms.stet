@@ -50,7 +50,9 @@ pub view ReplyForm(topic_id: Text, me: Me) {
 view SendButton(me: Me, label: Str) {
   <div class="row">
     <button class="primary">{label}</button>
-    if not me.is_regular {
+    if me.sponsor is some(sponsor) {
+      <small class="muted">"This appears at once, on {sponsor}'s word."</small>
+    } else if not me.is_regular {
       <small class="muted">"A moderator will read this before it appears."</small>
     }
   </div>

@@ -1,9 +1,56 @@
 // Tells the reader where they stand, beside the list of topics.
 import widgets/relative_time { RelativeTime }
+import ../../src/home
+import ../../src/progress { Progress }
 import ../../src/reading
+import ../../src/sponsors { Wallet }
+import ./progress_meter { ProgressMeter }
+import ./vouch_cards { WalletLine, WalletTokens }
 
 pub view StandingPanel() {
-  <aside class="stack"><WaitingPosts/></aside>
+  live standing = Server.home.standing()
+
+  <aside class="stack">
+    match @standing {
+      some(:newcomer(progress, sponsor)) => <NewcomerCard progress={progress} sponsor={sponsor}/>
+      some(:regular(wallet)) => <RegularCard wallet={wallet}/>
+      none => {}
+    }
+    <WaitingPosts/>
+  </aside>
+}
+
+view NewcomerCard(progress: Progress, sponsor: Text?) {
+  <div class="card stack">
+    if sponsor is some(name) {
+      <h2>"{name} has vouched for you"</h2>
+      <p class="muted">
+        "Your posts skip the queue. If a moderator removes one, {name}'s vouch is frozen for 30 days and you go back to waiting."
+      </p>
+    } else {
+      <h2>"You have no sponsor"</h2>
+      <p class="muted">
+        "Your posts wait for a moderator, unless a regular vouches for you. Regulars can read them while they wait, so say hello."
+      </p>
+    }
+    <ProgressMeter progress={progress}/>
+  </div>
+}
+
+view RegularCard(wallet: Wallet) {
+  live unsponsored = Server.sponsors.candidate_count()
+
+  <div class="card stack">
+    <h2>"Your vouches"</h2>
+    <div class="row"><WalletTokens wallet={wallet}/><WalletLine wallet={wallet}/></div>
+    <a class="button" href="/vouches">
+      if @unsponsored is some(count) and count > 0 {
+        "{count.with_noun("newcomer needs", "newcomers need")} a sponsor"
+      } else {
+        "See your vouches"
+      }
+    </a>
+  </div>
 }
 
 view WaitingPosts() {

@@ -20,3 +20,6 @@
 h3 { font-size: 1.3rem }
 h3 a { color: inherit; text-decoration: none }
 h3 a:hover { text-decoration: underline }
+
+.tokens { display: flex; gap: .35rem }
+.token { display: grid; place-items: center; width: 2.25rem; height: 2.25rem; border-radius: 50%; background: var(--ink); color: var(--background) }

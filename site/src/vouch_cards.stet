@@ -8,6 +8,20 @@ pub view WalletLine(wallet: Wallet) {
   <p class="wallet muted">"{wallet.free} free · {wallet.lent} lent · {wallet.frozen} frozen"</p>
 }
 
+pub view WalletTokens(wallet: Wallet) {
+  <span class="tokens" aria-hidden="true">
+    for _ in 0..wallet.free {
+      <span class="token free"><Icon name={icons.ticket}/></span>
+    }
+    for _ in 0..wallet.lent {
+      <span class="token lent"><Icon name={icons.heart_handshake}/></span>
+    }
+    for _ in 0..wallet.frozen {
+      <span class="token frozen"><Icon name={icons.snowflake}/></span>
+    }
+  </span>
+}
+
 pub view VouchCards(own: OwnVouches) {
   <div class="vouches">
     for vouch in own.current { <VouchInUse vouch={vouch}/> }

@@ -81,3 +81,32 @@ test "a sponsor watches one vouch come back, and the other freeze and thaw" {
       == ["Was frozen until Apr 5, 2027", "Became a regular on Mar 16, 2027"]
   })
 }
+
+test "everyone is told what's at stake, before a removal and after it" {
+  play(() => {
+    (ann, nia, _) = (regular("ann"), joined("nia"), joined("ola"))
+    (sponsor, newcomer) = (ann.open_tab("/"), nia.open_tab("/"))
+    vouch_for(ann, nia)
+    moderator = signed_in("admin").open_tab("/topics/{start_topic(nia, "Spam")}")
+    wait(5s)
+    expect newcomer.is_visible("ann has vouched for you")
+      and newcomer.is_visible("4 more posts to get published")
+    expect sponsor.is_visible("1 free · 1 lent · 0 frozen")
+      and sponsor.is_visible("1 newcomer needs a sponsor")
+    expect moderator.texts(css(".standing")) == ["Vouched for by ann"]
+
+    moderator.click("Remove")
+    expect moderator.is_visible(
+      "ann's vouch will be frozen for 30 days, and nia will return to the queue."
+    )
+    moderator.type("Reason", "No adverts.")
+    moderator.click("Remove post")
+    wait(5s)
+    expect newcomer.is_visible("You have no sponsor")
+      and newcomer.is_visible("5 more posts to get published")
+    expect sponsor.is_visible("1 free · 0 lent · 1 frozen")
+      and sponsor.is_visible("2 newcomers need a sponsor")
+    expect sponsor.count(css(".token")) == 2 and sponsor.count(css(".token.frozen")) == 1
+    expect moderator.texts(css(".standing")) == ["Newcomer"]
+  })
+}
