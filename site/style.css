@@ -50,3 +50,6 @@ main.flow { max-width: 70rem }
   white-space: pre-wrap;
   overflow-wrap: anywhere;
 }
+
+/* A card spaces its own parts. */
+:is(.card, .vouch) :is(h3, p), .post > :is(header, footer) { margin-block: 0 }

@@ -1,6 +1,7 @@
 // A post, wherever it's shown.
 import avatar { Avatar }
 import widgets/relative_time { RelativeTime }
+import ../../share/links
 import ../../src/shown { Byline, ShownPost }
 import ./moderator_buttons { ModeratorButtons }
 
@@ -14,7 +15,7 @@ pub view PostCard(post: ShownPost, with_topic: Bool = false, children: view()) {
       <StatusBadge post={post}/>
     </header>
     if with_topic { <TopicLine post={post}/> }
-    <p class="body">{post.version.words.body}</p>
+    <Body text={post.version.words.body}/>
     if post.verdict is some(verdict) {
       <p class="alert danger">"{verdict.moderator}: {verdict.reason}"</p>
     }
@@ -25,6 +26,18 @@ pub view PostCard(post: ShownPost, with_topic: Bool = false, children: view()) {
   </article>
 }
 
+view Body(text: Str) {
+  <p class="body">
+    for position, piece in links.split(text) key position {
+      if piece.is_link and safe_href(piece.text) is some(address) {
+        <a href={address} target="_blank" rel="nofollow noopener noreferrer ugc">{piece.text}</a>
+      } else {
+        {piece.text}
+      }
+    }
+  </p>
+}
+
 view Author(author: Byline) {
   <Avatar name={author.name}/>
   <span class="author">{author.name}</span>
@@ -33,7 +46,7 @@ view Author(author: Byline) {
 
 pub view NewcomerBadge(person: Byline) {
   if person.sponsor is some(sponsor) {
-    <span class="badge primary standing">"Vouched for by {sponsor}"</span>
+    <span class="badge success standing">"Vouched for by {sponsor}"</span>
   } else if not person.is_regular {
     <span class="badge standing">"Newcomer"</span>
   }

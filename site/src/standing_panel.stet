@@ -64,8 +64,11 @@ view WaitingPosts() {
           <li>
             <div>
               <a href="/topics/{post.topic_id}?at={post.id}#post-{post.id}">
-                if post.id != post.topic_id { "Reply to " }
-                {post.topic_title}
+                if post.id == post.topic_id {
+                  {post.topic_title}
+                } else {
+                  "Reply to “{post.topic_title}”"
+                }
               </a>
               <small><RelativeTime at={post.at} is_past={true}/></small>
             </div>

@@ -64,3 +64,14 @@ test "a reply is posted once whatever the network does, and appears for other re
     expect other.texts(css(".post .body")) == ["About Bread", "Rye"]
   })
 }
+
+test "an address in a post is a link, and markup is only text" {
+  play(() => {
+    ann = regular("ann")
+    bread = start_topic(ann, "Bread")
+    _ = reply(ann, bread, "<b>See</b> https://example.com/rye.")
+    tab = ann.open_tab("/topics/{bread}")
+    expect tab.texts(css(".post .body")) == ["About Bread", "<b>See</b> https://example.com/rye."]
+    expect tab.attribute(css(".body a"), "href") == "https://example.com/rye"
+  })
+}
