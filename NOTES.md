@@ -47,7 +47,7 @@ The brief leaves these open. Each says what the forum does today.
 
 ## Other rules
 - A week is 7 times 24 hours, and a month is 30 times 24 hours.
-- A post's week starts when it's published, and not when it's written.
+- A post's week starts when it's published, and not when it's written. An edit restarts it.
 - Nobody can join under a name that a present member has, whatever its case or spacing.
 - A newcomer can have ten posts waiting at most.
 - A topic takes replies only while its opening post is published. A reply takes its place in the
@@ -60,3 +60,7 @@ The brief leaves these open. Each says what the forum does today.
   vouch early.
 - After a freeze, any regular may vouch for that newcomer again, even the same one with their other
   vouch. Declining a waiting post freezes nothing.
+- Anyone can edit or withdraw their own waiting post. Editing a published one takes a sponsor or
+  being a regular. Only a regular can withdraw a published one, and not a topic that has replies.
+- Approving or declining is refused if the post was edited since the moderator read it. Removing
+  isn't, so that an author can't keep a bad post up by editing it.

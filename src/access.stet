@@ -39,6 +39,7 @@ fn may_read(reader: Viewer, saved: Post) -> Bool {
     :published(_) => true
     :waiting => reader.is_regular or reader.is_moderator
     :declined(_) | :removed(_) => reader.is_moderator
+    :withdrawn => false
   }
 }
 
@@ -74,6 +75,31 @@ pub fn posts_in_topic(db: State, reader: Viewer, topic_id: Str) -> List<Text> {
 pub fn check_can_reply(db: State, author: Viewer, topic_id: Str) {
   _ = posts_in_topic(db, author, topic_id)
   if not db.is_published(topic_id) { fail calls.invalid("This topic isn't open for replies.") }
+}
+
+pub type Revision = reword | withdraw
+
+// Returns the post if this is its author, and they may make that revision.
+pub fn own_post(db: State, author: Viewer, id: Str, revision: Revision) -> Post {
+  if revision_refusal(db, author, id, revision) is some(reason) { fail calls.forbidden(reason) }
+  db.post(id)
+}
+
+// The page asks this too, so it offers only what the server would allow.
+pub fn revision_refusal(db: State, author: Viewer, id: Str, revision: Revision) -> Text? {
+  if db.posts.get(id)?.author_id != author.id { return "That isn't a post of yours." }
+  match (db.post(id).status, revision) {
+    (:published(_), :reword) if not db.skips_queue(author.id) =>
+      "Without a sponsor, you can't edit a post that's been published."
+
+    // Otherwise a newcomer could take a bad post down just ahead of the moderators.
+    (:published(_), :withdraw) if not author.is_regular =>
+      "Only a regular can withdraw a post that's been published."
+    (:published(_), :withdraw) if db.published_ids_in(id).size > 1 =>
+      "A topic that has replies can't be withdrawn."
+    (:waiting | :published(_), _) => none
+    else => "That post has been taken down."
+  }
 }
 
 // ## Vouching

@@ -37,11 +37,9 @@ pub fn bodies(reader: TestClient, topic_id: Str) -> List<Text> {
   reader.send(Server.reading.thread(topic_id, "")).posts.map(post => Text(post.version.words.body))
 }
 
-// A topic's opening post, or one of its replies, as the reader sees it now.
-pub fn seen(reader: TestClient, topic_id: Str, reply_id: Str? = none) -> Seen<PostVersion> {
-  id = reply_id else topic_id
-  posts = reader.send(Server.reading.thread(topic_id, id)).posts
-  Seen.of((posts.first_where(post => post.id == id) else panic("they can't see it")).version)
+// A topic's opening post, as the reader sees it now.
+pub fn seen(reader: TestClient, topic_id: Str) -> Seen<PostVersion> {
+  Seen.of(reader.send(Server.reading.thread(topic_id, "")).posts[0].version)
 }
 
 pub fn approve(moderator: TestClient, topic_id: Str) {
@@ -49,7 +47,7 @@ pub fn approve(moderator: TestClient, topic_id: Str) {
 }
 
 pub fn remove(moderator: TestClient, topic_id: Str) {
-  moderator.send(Server.moderating.remove(seen(moderator, topic_id), "Spam"))
+  moderator.send(Server.moderating.remove(topic_id, "Spam"))
 }
 
 pub fn start_topics(author: TestClient, count: Size) -> List<Text> {

@@ -1,7 +1,7 @@
 import tasks
 import server/scenarios { day, kill, move_clock, start, wait }
 import ./account { joined, signed_in }
-import ./cast { is_regular, regular, remove, seen, start_topic, start_topics, titles, vouch_for }
+import ./cast { is_regular, regular, remove, start_topic, start_topics, titles, vouch_for }
 import ./main { play }
 import ./moderating
 
@@ -45,7 +45,7 @@ test "three removals at the same moment freeze one vouch" {
     (mo, ann, nia, ola, pip) =
       (signed_in("admin"), regular("ann"), joined("nia"), joined("ola"), joined("pip"))
     vouch_for(ann, nia)
-    removals = start_topics(nia, 3).map(id => Server.moderating.remove(seen(mo, id), "Spam"))
+    removals = start_topics(nia, 3).map(id => Server.moderating.remove(id, "Spam"))
     simulate(only: [], () => {
       replies = tasks.map_index(removals.size, i => mo.post_call(removals[i]))
       expect replies.all(reply => reply.status() == 200)
@@ -60,7 +60,7 @@ test "a removal just after the fifth post's week costs nothing, even if the job 
   play(() => {
     (mo, ann, nia) = (signed_in("admin"), regular("ann"), joined("nia"))
     vouch_for(ann, nia)
-    removal = Server.moderating.remove(seen(mo, start_topics(nia, 5)[0]), "Spam")
+    removal = Server.moderating.remove(start_topics(nia, 5)[0], "Spam")
     move_clock(day * 7)
     mo.send(removal)
     expect is_regular(nia)

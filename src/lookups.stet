@@ -25,6 +25,10 @@ pub fn State.is_published(self, post_id: Str) -> Bool {
   @posts.get(post_id) is some(found) and found.status is :published(_)
 }
 
+pub fn State.published_ids_in(self, topic_id: Str) -> List<Text> {
+  @posts.all_with_key(it => it.topic, topic_id).keys().filter(id => @is_published(id))
+}
+
 // The oldest comes first.
 pub fn State.waiting_post_ids(self, author_id: Str) -> List<Text> {
   @posts.all_with_key(it => it.waiting, author_id).keys()

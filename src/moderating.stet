@@ -20,7 +20,7 @@ export query queue(staff: Staff, db: State) -> List<ShownPost> {
 }
 
 export mutation approve(staff: Staff, edit db: State, edit tx: Tx, seen: Seen<PostVersion>) {
-  _ = post_to_judge(db, staff, seen, :waiting)
+  check_still_waiting(db, staff, seen)
   publishing.set_status(edit db, seen.value.id, :published(tx.now))
 }
 
@@ -31,40 +31,35 @@ export mutation decline(
   seen: Seen<PostVersion>,
   reason: Reason,
 ) {
-  _ = post_to_judge(db, staff, seen, :waiting)
+  check_still_waiting(db, staff, seen)
   publishing.set_status(edit db, seen.value.id, :declined(verdict(tx, reason)))
 }
 
-export mutation remove(
-  staff: Staff,
-  edit db: State,
-  edit tx: Tx,
-  seen: Seen<PostVersion>,
-  reason: Reason,
-) {
-  judged = post_to_judge(db, staff, seen, :published)
+// This doesn't ask which version the moderator saw, or an author could keep a bad post up by
+// editing it again and again.
+export mutation remove(_: Staff, edit db: State, edit tx: Tx, id: Text, reason: Reason) {
+  judged = post_with_status(db, id, :published)
 
   // The job may be late, and a vouch that has already been earned back mustn't be frozen.
   standing.graduate_if_due(edit db, edit tx, judged.author_id)
-  publishing.set_status(edit db, seen.value.id, :removed(verdict(tx, reason)))
-  freezing.freeze(edit db, edit tx, seen.value.id)
+  publishing.set_status(edit db, id, :removed(verdict(tx, reason)))
+  freezing.freeze(edit db, edit tx, id)
 }
 
 fn verdict(tx: Tx, reason: Reason) -> Verdict {
   Verdict { moderator_id: tx.user_id, reason, at: tx.now }
 }
 
-// Refuses unless the post has the status that the decision needs, and is just as the moderator saw
-// it.
-fn post_to_judge(db: State, staff: Staff, seen: Seen<PostVersion>, needed: ShownStatus) -> Post {
-  id = seen.value.id
+fn check_still_waiting(db: State, staff: Staff, seen: Seen<PostVersion>) {
+  _ = post_with_status(db, seen.value.id, :waiting)
+  moderator = access.viewer(db, User.of_staff(staff))
+  seen.check_unchanged(shown.version(db, moderator, seen.value.id))
+}
+
+fn post_with_status(db: State, id: Str, needed: ShownStatus) -> Post {
   saved = db.posts.get(id) else fail calls.not_found("There's no such post.")
   status = shown.status_of(saved)
   if status != needed { fail calls.invalid(too_late(status)) }
-  viewer = access.viewer(db, User.of_staff(staff))
-  current =
-    shown.post(db, viewer, id) else panic("a moderator reads all waiting and published posts")
-  seen.check_unchanged(current.version)
   saved
 }
 
@@ -73,4 +68,5 @@ table too_late(status: ShownStatus) -> Str {
   :published => "That post has already been published."
   :declined  => "A moderator has already declined that post."
   :removed   => "A moderator has already removed that post."
+  :withdrawn => "Its author has withdrawn that post."
 }

@@ -14,7 +14,8 @@ test "only a moderator sees the queue or judges a post" {
       expect member.send(Server.moderating.queue()) fails e and e.kind is :forbidden
       expect member.send(Server.moderating.approve(hello)) fails e and e.kind is :forbidden
       expect member.send(Server.moderating.decline(hello, "No")) fails e and e.kind is :forbidden
-      expect member.send(Server.moderating.remove(bread, "No")) fails e and e.kind is :forbidden
+      expect member.send(Server.moderating.remove(bread.value.id, "No")) fails e
+        and e.kind is :forbidden
     }
   })
 }
@@ -40,7 +41,7 @@ test "removing a reply lets its topic sink, and removing a topic leaves the repl
     _ = reply(bo, jam, "Plum")
     wait(1m)
     spam = reply(ann, bread, "Spam")
-    mo.send(Server.moderating.remove(seen(mo, bread, reply_id: spam), "No"))
+    mo.send(Server.moderating.remove(spam, "No"))
     expect titles(bo) == ["Jam", "Bread"] and bodies(bo, bread) == ["About Bread"]
 
     cast.remove(mo, jam)

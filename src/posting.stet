@@ -1,4 +1,4 @@
-// What authors do with their own posts.
+// Starting a topic, and replying to one.
 import calls
 import server/backend { Tx, User }
 import server/private_rows { Private }

@@ -38,7 +38,7 @@ export query topics(user: User, db: State, board: Board?, search: Text, after: T
 
 // Returns none unless one of the topic's published posts has `search` in it.
 fn listed(db: State, viewer: Viewer, id: Str, topic: Topic, search: Str) -> ListedTopic? {
-  published = db.posts.all_with_key(it => it.topic, id).keys().filter(it => db.is_published(it))
+  published = db.published_ids_in(id)
   if not published.any(post_id => mentions(db, viewer, post_id, search)) { return none }
   opening = try shown.post(db, viewer, id)
   ListedTopic {

@@ -11,6 +11,7 @@ import ./people
 import ./posting
 import ./reading
 import ./reset
+import ./revising
 import ./sponsors
 import ./standing
 import ./state { database }
@@ -32,6 +33,7 @@ pub fn add(edit router: backend.Router) {
   posting.add_routes(edit router)
   reading.add_routes(edit router)
   reset.add_routes(edit router)
+  revising.add_routes(edit router)
   sponsors.add_routes(edit router)
   vouching.add_routes(edit router)
   backend.add_sign_out(edit router, database)

@@ -14,7 +14,7 @@ pub data Wording { title: Title? = none, body: Body }
 // What a decision about a post rests on. The page passes it back, to show what the person saw.
 pub data PostVersion { key id: Text, words: Wording }
 
-pub type ShownStatus = waiting | published | declined | removed
+pub type ShownStatus = waiting | published | declined | removed | withdrawn
 
 pub data ShownVerdict { moderator: Text, reason: Text }
 
@@ -28,6 +28,9 @@ pub data ShownPost {
   status: ShownStatus,
   verdict: ShownVerdict?,
   is_in_topic: Bool,
+  is_edited: Bool,
+  may_reword: Bool,
+  may_withdraw: Bool,
   may_moderate: Bool,
 }
 
@@ -45,8 +48,16 @@ pub fn post(db: State, viewer: Viewer, id: Str) -> ShownPost? {
     status: status_of(saved),
     verdict: verdict_on(db, saved),
     is_in_topic: access.shows_in_topic(viewer, saved),
+    is_edited: saved.edited_at is not none,
+    may_reword: access.revision_refusal(db, viewer, id, :reword) is none,
+    may_withdraw: access.revision_refusal(db, viewer, id, :withdraw) is none,
     may_moderate: viewer.is_moderator,
   }
+}
+
+// For a post that the viewer is known to be allowed to read.
+pub fn version(db: State, viewer: Viewer, id: Str) -> PostVersion {
+  post(db, viewer, id)?.version else panic("the caller has checked that they may read it")
 }
 
 pub fn topic_title(db: State, viewer: Viewer, topic_id: Str) -> Text {
@@ -59,6 +70,7 @@ pub fn status_of(saved: Post) -> ShownStatus {
     :published(_) => :published
     :declined(_) => :declined
     :removed(_) => :removed
+    :withdrawn => :withdrawn
   }
 }
 

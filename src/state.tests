@@ -48,6 +48,7 @@ test "only its author writes a post" {
   var before = forum()
   put_post(edit before, "1", "ann", :published(start))
   before.words.put("1", Private("ann", Words { body: "Hello" }))
+  expect broken(before, "mo", db => put_post(edit db, "1", "mo", :published(start))) == rule
   forged = Private(each("ann", "mo"), Words { body: "Goodbye" })
   expect broken(before, "mo", db => db.words.put("1", forged)) == rule
   expect broken(before, "mo", db => put_post(edit db, "2", "ann", :published(start))) == rule
@@ -90,6 +91,13 @@ test "without a moderator, becoming a regular takes five posts and a whole week"
     db => put_person(edit db, "nia", is_regular: true),
   )
   expect rule.is_empty() == (count == 5 and at == 168h)
+}
+
+test "a newcomer can neither reword nor withdraw what a moderator has published" {
+  before = with_posts_by_nia(forum(), 1)
+  expect broken(before, "nia", db => db.words.put("1", Private("nia", Words { body: "Spam" })))
+    == "a newcomer with no sponsor is only published by a moderator"
+  expect broken(before, "nia", db => put_post(edit db, "1", "nia", :withdrawn)) != ""
 }
 
 // ## Vouches

@@ -1,5 +1,5 @@
-// What a moderator can do to a post. Each decision passes the version that they saw, so it's
-// refused if the post has changed since.
+// What a moderator can do to a post. Approving or declining passes the version that they saw, so
+// it's refused if the post has changed since.
 import calls
 import icons { Icon }
 import widgets/dialog
@@ -46,7 +46,7 @@ pub view ModeratorButtons(post: ShownPost) {
     <ReasonDialog
       title="Remove {post.author.name}'s post?"
       accept="Remove post"
-      on.send={await Server.moderating.remove(@decision.seen, value)}
+      on.send={await Server.moderating.remove(post.id, value)}
       on.close={@is_removing = false}
     >
       <p>"This can't be undone. They'll be told why."</p>

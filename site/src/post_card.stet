@@ -1,26 +1,41 @@
 // A post, wherever it's shown.
 import avatar { Avatar }
+import icons { Icon }
 import widgets/relative_time { RelativeTime }
 import ../../share/links
 import ../../src/shown { Byline, ShownPost }
+import ./author_tools { PostEditor, WithdrawButton }
 import ./moderator_buttons { ModeratorButtons }
 
 // Away from its topic, a post needs `with_topic` to say where it's from. `children` follow its
 // text.
 pub view PostCard(post: ShownPost, with_topic: Bool = false, children: view()) {
+  var is_editing = false
+
   <article id="post-{post.id}" class="post card {post.status.name}" tabindex="-1">
     <header>
       <Author author={post.author}/>
       <small class="muted"><RelativeTime at={post.at} is_past={true}/></small>
+      if post.is_edited { <small class="muted">"(edited)"</small> }
       <StatusBadge post={post}/>
     </header>
     if with_topic { <TopicLine post={post}/> }
-    <Body text={post.version.words.body}/>
+    if @is_editing {
+      <PostEditor post={post} on.close={@is_editing = false}/>
+    } else {
+      <Body text={post.version.words.body}/>
+    }
     if post.verdict is some(verdict) {
       <p class="alert danger">"{verdict.moderator}: {verdict.reason}"</p>
     }
     children()
     <footer>
+      if post.may_reword and not @is_editing {
+        <button class="small ghost" on.click={@is_editing = true}>
+          <Icon name={icons.pencil}/>"Edit"
+        </button>
+      }
+      if post.may_withdraw and not @is_editing { <WithdrawButton post={post}/> }
       if post.may_moderate { <ModeratorButtons post={post}/> }
     </footer>
   </article>
@@ -58,6 +73,7 @@ view StatusBadge(post: ShownPost) {
     :waiting => <span class="badge warning end">"Waiting for a moderator"</span>
     :declined => <span class="badge danger end">"Declined"</span>
     :removed => <span class="badge danger end">"Removed"</span>
+    :withdrawn => <span class="badge end">"Withdrawn"</span>
   }
 }
 

@@ -20,17 +20,38 @@ pub data Words { title: Title? = none, body: Body }
 
 pub data Verdict { moderator_id: Text, reason: Reason, at: Moment }
 
-// A moderator declines a post that's waiting, and removes one that was published.
-pub type PostStatus = waiting | published(at: Moment) | declined(Verdict) | removed(Verdict)
+// A moderator declines a post that's waiting, and removes one that was published. An author
+// withdraws their own.
+pub type PostStatus =
+  | waiting
+  | published(at: Moment)
+  | declined(Verdict)
+  | removed(Verdict)
+  | withdrawn
 
-pub data Post { topic_id: Text, author_id: Text, written_at: Moment, status: PostStatus }
+pub data Post {
+  topic_id: Text,
+  author_id: Text,
+  written_at: Moment,
+  edited_at: Moment? = none,
+  status: PostStatus,
+}
 
 pub fn Post.published_at(self) -> Moment? {
   if @status is :published(at) { at } else { none }
 }
 
-// When its week began, if it's published.
-pub fn Post.standing_since(self) -> Moment? { @published_at() }
+// When its week began, if it's published. An edit restarts it, since it's the words that have to
+// stand.
+pub fn Post.standing_since(self) -> Moment? {
+  claim (result is none) == (@status is not :published(_))
+  claim if result is some(since) and @status is :published(at) {
+    since == if @edited_at is some(edited) and edited > at { edited } else { at }
+  }
+
+  published = try @published_at()
+  max(published, @edited_at else published)
+}
 
 // `waiting` finds the waiting posts by their author.
 pub data PostIndexes {

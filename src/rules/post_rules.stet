@@ -4,19 +4,25 @@ import ../roles
 import ../state { State }
 
 pub fn only_authors_write(before: State, after: State, tx: Tx) -> Bool {
-  after.posts.all_new_values(before.posts, post => post.author_id, id => id == tx.user_id)
-    and after.words.all_changes(before.words, (_, old_words, new_words) => {
-      new_words?.owner == tx.user_id and (old_words is none or old_words?.owner == tx.user_id)
+  after.posts.all_changes(before.posts, (_, old_post, new_post) => {
+    new_post is none or new_post?.author_id == (old_post?.author_id else tx.user_id)
+  })
+    and after.words.all_changes(before.words, (id, _, words) => {
+      words is not none and after.posts.get(id)?.author_id == tx.user_id
     })
 }
 
 pub fn nobody_jumps_the_queue(before: State, after: State, tx: Tx) -> Bool {
-  after.posts.all_changes(before.posts, (_, _, new_post) => {
-    post = new_post else return true
-    post.status is not :published(_)
-      or after.skips_queue(post.author_id)
-      or roles.is_moderator(tx.role)
-  })
+  after.posts.all_changes(
+    before.posts,
+    (id, _, _) => roles.is_moderator(tx.role) or not needs_approval(after, id),
+  ) and after.words.all_changes(before.words, (id, _, _) => not needs_approval(after, id))
+}
+
+fn needs_approval(db: State, id: Str) -> Bool {
+  db.posts.get(id) is some(post)
+    and post.status is :published(_)
+    and not db.skips_queue(post.author_id)
 }
 
 pub fn posts_only_move_forward(before: State, after: State, tx: Tx) -> Bool {
@@ -28,6 +34,9 @@ pub fn posts_only_move_forward(before: State, after: State, tx: Tx) -> Bool {
       (none | some(:waiting), :published(at)) => at == tx.now
       (some(:waiting), :declined(_)) | (some(:published(_)), :removed(_)) =>
         roles.is_moderator(tx.role)
+      (some(:waiting), :withdrawn) => post.author_id == tx.user_id
+      (some(:published(_)), :withdrawn) =>
+        post.author_id == tx.user_id and after.is_regular(tx.user_id)
       else => false
     }
   })

@@ -1,0 +1,39 @@
+// What authors do to posts that they've already sent.
+import calls { Edit, Seen }
+import server/backend { Tx, User }
+import server/private_rows { Private }
+import ./access
+import ./publishing
+import ./rows/post { Post, Words }
+import ./shown { PostVersion, Wording }
+import ./state { State }
+
+export mutation reword(
+  user: User,
+  edit db: State,
+  edit tx: Tx,
+  id: Text,
+  change: Edit<Wording>,
+) -> Wording {
+  author = access.viewer(db, user)
+  saved = access.own_post(db, author, id, :reword)
+  current = shown.version(db, author, id).words
+  typed = change.over(current)
+  if (typed.title is none) != (current.title is none) {
+    fail calls.invalid("A topic needs a title, and a reply can't have one.")
+  }
+
+  // Saving the form as it was mustn't restart the post's week.
+  if typed == current { return typed }
+  db.words.put(id, Private(author.id, Words { title: typed.title, body: typed.body }))
+  db.posts.put(id, Post { ..saved, edited_at: tx.now })
+  publishing.follow_up(edit db, id)
+  typed
+}
+
+export mutation withdraw(user: User, edit db: State, seen: Seen<PostVersion>) {
+  (author, id) = (access.viewer(db, user), seen.value.id)
+  _ = access.own_post(db, author, id, :withdraw)
+  seen.check_unchanged(shown.version(db, author, id))
+  publishing.set_status(edit db, id, :withdrawn)
+}
