@@ -6,7 +6,8 @@ pub const vouches_each = 2
 pub const posts_needed = 5
 pub const week = 24h * 7
 
-// How long a vouch stays frozen.
+// How long a vouch stays frozen, and how long a newcomer has to be silent before it can be taken
+// back.
 pub const month = 24h * 30
 
 // This keeps one newcomer from burying the moderators.

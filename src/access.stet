@@ -2,9 +2,10 @@
 import calls
 import server/backend { User }
 import server/private_rows
-import ../share/terms { vouches_each }
+import ../share/terms { month, vouches_each }
 import ./roles
 import ./rows/post { Post, Words }
+import ./rows/vouch { Vouch }
 import ./state { State }
 
 // The person who is calling. Only this module can make one, so a query can't ask as someone else.
@@ -123,4 +124,24 @@ pub fn vouch_refusal(db: State, sponsor: Viewer, newcomer_id: Str) -> Text? {
 
   if db.vouches_in_use(sponsor.id) >= vouches_each { return "Both of your vouches are in use." }
   none
+}
+
+// Returns why this vouch can't be taken back, or none if it can. It takes a month of silence, so
+// that it's never a way to escape a freeze.
+pub fn take_back_refusal(db: State, sponsor: Viewer, lent: Vouch, now: Moment) -> Str? {
+  if lent.sponsor_id != sponsor.id { return not_your_vouch }
+  if lent.status is not :lent { return "That vouch is no longer lent." }
+  if not db.is_silent_for(lent, month, now) {
+    return "You can only take a vouch back once its newcomer has been silent for 30 days."
+  }
+
+  none
+}
+
+const not_your_vouch = "That isn't a vouch of yours."
+
+pub fn vouch_to_take_back(db: State, sponsor: Viewer, id: Str, now: Moment) -> Vouch {
+  lent = db.vouches.get(id) else fail calls.forbidden(not_your_vouch)
+  if take_back_refusal(db, sponsor, lent, now) is some(reason) { fail calls.forbidden(reason) }
+  lent
 }

@@ -63,3 +63,8 @@ pub fn State.vouches_in_use(self, sponsor_id: Str) -> Int {
 pub fn State.unsponsored_ids(self) -> List<Text> {
   @people.all_by(it => it.newcomers).reversed().keys().filter(id => not @has_sponsor(id))
 }
+
+// Whether the vouch has been lent for that long, and its newcomer has published and edited nothing.
+pub fn State.is_silent_for(self, lent: Vouch, length: Duration, now: Moment) -> Bool {
+  lent.lent_at + length <= now and progress.have_all_stood(@posts_by(lent.newcomer_id), length, now)
+}

@@ -20,6 +20,14 @@ fn has_stood(post: Post, now: Moment) -> Bool {
   post.standing_since() is some(since) and since + week <= now
 }
 
+pub fn have_all_stood(posts: [Post], length: Duration, now: Moment) -> Bool {
+  claim result == every post in posts {
+    if post.standing_since() is some(since) { since + length <= now }
+  }
+
+  not posts.any(post => post.standing_since() is some(since) and since + length > now)
+}
+
 // When `has_earned_trust` turns true, if these posts stay as they are.
 pub fn graduation_time(posts: [Post]) -> Moment? { week_ends(posts).get(posts_needed - 1) }
 

@@ -27,8 +27,15 @@ pub type Outcome =
   | frozen(until: Moment, reason: Text)
   | returned(at: Moment)
   | thawed(at: Moment)
+  | taken_back(at: Moment)
 
-pub data OwnVouch { key id: Text, newcomer: Byline, lent_at: Moment, outcome: Outcome }
+pub data OwnVouch {
+  key id: Text,
+  newcomer: Byline,
+  lent_at: Moment,
+  outcome: Outcome,
+  may_take_back: Bool,
+}
 
 // `current` has those that are lent or frozen, oldest first, and `past` has the rest, newest first.
 pub data OwnVouches { wallet: Wallet, current: List<OwnVouch>, past: List<OwnVouch> }
@@ -37,7 +44,7 @@ export query mine(user: User, db: State, now: Now) -> OwnVouches {
   sponsor = access.regular_viewer(db, user)
   all = db.vouches
     .all_with_key(it => it.sponsor, sponsor.id)
-    .map(row => own_vouch(db, row.key(), row.value(), now))
+    .map(row => own_vouch(db, sponsor, row.key(), row.value(), now))
   OwnVouches {
     wallet: wallet(db, sponsor.id),
     current: all.filter(it => is_in_use(it)),
@@ -47,15 +54,22 @@ export query mine(user: User, db: State, now: Now) -> OwnVouches {
 
 fn is_in_use(own: OwnVouch) -> Bool { own.outcome is :lent(_) | :frozen(_, _) }
 
-fn own_vouch(db: State, id: Str, saved: Vouch, now: Moment) -> OwnVouch {
+fn own_vouch(db: State, sponsor: Viewer, id: Str, saved: Vouch, now: Moment) -> OwnVouch {
   outcome: Outcome = match saved.status {
     :lent => :lent(progress.of(db.posts_by(saved.newcomer_id), now))
     :frozen(freeze) => :frozen(freeze.until, removal_reason(db, freeze.post_id))
     :returned(at) => :returned(at)
     :thawed(freeze) => :thawed(freeze.until)
+    :taken_back(at) => :taken_back(at)
   }
 
-  OwnVouch { id, newcomer: shown.byline(db, saved.newcomer_id), lent_at: saved.lent_at, outcome }
+  OwnVouch {
+    id,
+    newcomer: shown.byline(db, saved.newcomer_id),
+    lent_at: saved.lent_at,
+    outcome,
+    may_take_back: access.take_back_refusal(db, sponsor, saved, now) is none,
+  }
 }
 
 fn removal_reason(db: State, post_id: Str) -> Text {

@@ -191,3 +191,14 @@ test "a freeze is never lengthened or cut short, and counts as one of the two" {
   expect broken(before, "ann", db => put_vouch(edit db, "ann", "pip"))
     == "free, lent and frozen vouches add up to two"
 }
+
+test "only its sponsor takes a vouch back, after a whole month" {
+  (user_id, at) = (each("ann", "mo"), each(720h - 1ms, 720h))
+  rule = broken(
+    with_vouch(each(0, 1)),
+    user_id,
+    at: at,
+    db => put_vouch(edit db, "ann", "nia", :taken_back(start + at)),
+  )
+  expect rule.is_empty() == (user_id == "ann" and at == 720h)
+}

@@ -1,4 +1,4 @@
-// Lending a vouch.
+// Lending a vouch, and taking one back.
 import calls { Seen }
 import server/backend { Tx, User }
 import ./access { Viewer }
@@ -32,6 +32,11 @@ export mutation lend(user: User, edit db: State, edit tx: Tx, seen: Seen<Stake>)
 
   db.vouches.insert(tx.new_id(), Vouch { sponsor_id: sponsor.id, newcomer_id, lent_at: tx.now })
   publishing.publish_waiting(edit db, newcomer_id, tx.now)
+}
+
+export mutation take_back(user: User, edit db: State, edit tx: Tx, id: Text) {
+  lent = access.vouch_to_take_back(db, access.regular_viewer(db, user), id, tx.now)
+  db.vouches.put(id, Vouch { ..lent, status: :taken_back(tx.now) })
 }
 
 fn stake(db: State, sponsor: Viewer, newcomer_id: Str) -> Stake {

@@ -4,6 +4,7 @@ import ./account { joined, signed_in }
 import ./cast { id_of, is_regular, lending, regular, start_topic, start_topics, titles, vouch_for }
 import ./main { play }
 import ./people
+import ./sponsors
 
 with scenarios
 
@@ -110,5 +111,24 @@ test "a vouch is lent once, even if the server crashes or its disk fails" {
     same_caller.send(call)
     expect titles(ola) == ["Hello"]
     vouch_for(ann, ola)
+  })
+}
+
+test "only its sponsor can take a vouch back, and only after a month of silence" {
+  play(() => {
+    (ann, _, nia) = (regular("ann"), regular("bo"), joined("nia"))
+    vouch_for(ann, nia)
+    call = Server.vouching.take_back(ann.send(Server.sponsors.mine()).current[0].id)
+    expect ann.send(call) fails e and e.message.ends_with("silent for 30 days.")
+    wait(day * 5)
+    _ = start_topic(nia, "Hello")
+    wait(day * 30 - 1m)
+    expect signed_in("ann").send(call) fails e and e.message.ends_with("silent for 30 days.")
+    wait(2m)
+    expect signed_in("bo").send(call) fails e and e.message == "That isn't a vouch of yours."
+    signed_in("ann").send(call)
+    expect signed_in("ann").send(call) fails e and e.message == "That vouch is no longer lent."
+    _ = start_topic(signed_in("nia"), "I'm back")
+    expect titles(signed_in("bo")) == ["Hello"]
   })
 }

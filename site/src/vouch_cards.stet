@@ -1,7 +1,9 @@
 // A regular's two vouches, each drawn as a card that's free, lent or frozen.
 import icons { Icon }
 import locale
+import widgets/dialog
 import ../../src/sponsors { OwnVouch, OwnVouches, Wallet }
+import ../../src/vouching
 import ./progress_meter { ProgressMeter }
 
 pub view WalletLine(wallet: Wallet) {
@@ -43,6 +45,7 @@ view VouchInUse(vouch: OwnVouch) {
       </p>
       <h3>{vouch.newcomer.name}</h3>
       <ProgressMeter progress={progress}/>
+      if vouch.may_take_back { <TakeBack id={vouch.id} name={vouch.newcomer.name}/> }
     </div>
   }
   if vouch.outcome is :frozen(until, reason) {
@@ -52,4 +55,21 @@ view VouchInUse(vouch: OwnVouch) {
       <p class="why">"A moderator removed a post by {vouch.newcomer.name}: “{reason}”"</p>
     </div>
   }
+}
+
+view TakeBack(id: Text, name: Text) {
+  <div class="row">
+    <span>"They've been silent for a month."</span>
+    <button
+      class="small"
+      on.click={
+        detail = "If {name} comes back, their posts will wait for a moderator."
+        if await dialog.confirm("Take your vouch back?", detail: detail, accept: "Take it back") {
+          await Server.vouching.take_back(id)
+        }
+      }
+    >
+      "Take back my vouch"
+    </button>
+  </div>
 }

@@ -88,6 +88,7 @@ view PastVouch(vouch: OwnVouch) {
         "Became a regular on {locale.moment_date(at)}"
       </span>
       :thawed(at) => <span class="status">"Was frozen until {locale.moment_date(at)}"</span>
+      :taken_back(at) => <span class="status">"Taken back on {locale.moment_date(at)}"</span>
       :lent(_) | :frozen(_, _) => {}
     }
   </li>

@@ -5,8 +5,13 @@ import server/store
 // `post_id` is the post whose removal began it.
 pub data Freeze { post_id: Text, until: Moment }
 
-// A vouch is returned when its newcomer has earned trust.
-pub type VouchStatus = lent | returned(at: Moment) | frozen(Freeze) | thawed(Freeze)
+// A vouch is returned when its newcomer has earned trust, and taken back if they've gone silent.
+pub type VouchStatus =
+  | lent
+  | returned(at: Moment)
+  | frozen(Freeze)
+  | thawed(Freeze)
+  | taken_back(at: Moment)
 
 pub data Vouch { sponsor_id: Text, newcomer_id: Text, lent_at: Moment, status: VouchStatus = :lent }
 

@@ -48,6 +48,8 @@ pub fn vouches_end_fairly(before: State, after: State, tx: Tx) -> Bool {
         and after.posts.get(freeze.post_id)?.author_id == vouch.newcomer_id
         and not before.has_earned_trust(vouch.newcomer_id, tx.now)
       (:frozen(freeze), :thawed(_)) => freeze.until <= tx.now
+      (:lent, :taken_back(_)) =>
+        vouch.sponsor_id == tx.user_id and before.is_silent_for(earlier, 720h, tx.now)
 
       // So nothing can freeze a vouch for a second time, or move the end of its freeze.
       (old_status, new_status) => old_status == new_status

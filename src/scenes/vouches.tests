@@ -110,3 +110,19 @@ test "everyone is told what's at stake, before a removal and after it" {
     expect moderator.texts(css(".standing")) == ["Newcomer"]
   })
 }
+
+test "a sponsor is offered their vouch back once the newcomer has been silent for a month" {
+  play(() => {
+    ann = regular("ann")
+    vouch_for(ann, joined("nia"))
+    early = ann.open_tab("/vouches")
+    expect not early.is_visible("Take back my vouch")
+    early.close()
+    wait(day * 31)
+    tab = signed_in("ann").open_tab("/vouches")
+    tab.click("Take back my vouch")
+    tab.click("Take it back")
+    expect tab.is_visible("2 free · 0 lent · 0 frozen")
+      and tab.is_visible("Taken back on Apr 1, 2027")
+  })
+}
