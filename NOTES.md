@@ -64,3 +64,5 @@ The brief leaves these open. Each says what the forum does today.
   being a regular. Only a regular can withdraw a published one, and not a topic that has replies.
 - Approving or declining is refused if the post was edited since the moderator read it. Removing
   isn't, so that an author can't keep a bad post up by editing it.
+- A report keeps the words that it was about. It's closed when a moderator lets the post stand, or
+  the post comes down.

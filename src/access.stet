@@ -4,7 +4,7 @@ import server/backend { User }
 import server/private_rows
 import ../share/terms { month, vouches_each }
 import ./roles
-import ./rows/post { Post, Words }
+import ./rows/post { Post, Report, Words }
 import ./rows/vouch { Vouch }
 import ./state { State }
 
@@ -101,6 +101,22 @@ pub fn revision_refusal(db: State, author: Viewer, id: Str, revision: Revision) 
     (:waiting | :published(_), _) => none
     else => "That post has been taken down."
   }
+}
+
+// ## Reporting
+
+pub fn may_report(db: State, reporter: Viewer, post_id: Str) -> Bool {
+  db.is_published(post_id) and db.post(post_id).author_id != reporter.id
+}
+
+// Returns a post's open reports, each with its reporter's id.
+pub fn reports(db: State, reader: Viewer, post_id: Str) -> List<(Text, Report)> {
+  claim reader.is_moderator or result.is_empty()
+
+  if not reader.is_moderator { return [] }
+  db.reports.all().under(post_id).values().filter_map(stored => {
+    some((stored.owner, copy try stored.read(private_rows.read_as(stored.owner))))
+  })
 }
 
 // ## Vouching

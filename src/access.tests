@@ -7,6 +7,7 @@ import ./main { play }
 import ./people { invited }
 import ./posting
 import ./reading
+import ./reporting
 
 // This fails if a user can see or change what's another's, or use what's only for staff. It finds
 // each export by itself. What the forum is meant to share is listed here.
@@ -16,6 +17,7 @@ test "each route keeps users apart" with scenarios {
     :shared("/_calls/account/join"),
     :shared("/_calls/reset/*"),
     :shared("/_calls/reading/topics /_calls/reading/thread /_calls/posting/reply"),
+    :shared("/_calls/reporting/report"),
     :shared("/_calls/vouching/offer /_calls/vouching/lend"),
     :shared("/_calls/sponsors/candidates /_calls/sponsors/candidate_count"),
   ])
@@ -52,6 +54,36 @@ test "a newcomer can't tell what another's waiting post says" with scenarios {
   })
 }
 
+test "an author can't tell that their post has been reported" with scenarios {
+  set_time_limit(5m)
+  two_worlds.run(play, worlds => {
+    (ann, nia) = (regular("ann"), joined("nia"))
+    bread = start_topic(ann, "Bread")
+    _ = worlds.secretly(
+      owner: nia,
+      outsiders: [ann],
+      () => nia.post_call(Server.reporting.report(bread, "Rude")),
+    )
+  })
+}
+
+test "not even a sponsor can tell what a removed post said" with scenarios {
+  set_time_limit(5m)
+  two_worlds.run(play, worlds => {
+    (mo, ann, nia) = (signed_in("admin"), regular("ann"), joined("nia"))
+    vouch_for(ann, nia)
+    _ = worlds.secretly_either(
+      owner: nia,
+      outsiders: [ann],
+      () => nia.post_call(Server.posting.start_topic(:general, "Apples", "Crisp")),
+      () => nia.post_call(Server.posting.start_topic(:general, "Pears", "Soft")),
+    )
+    id = mo.send(Server.reading.topics(none, "", "")).topics[0].id
+    _ = reply(mo, id, "Please don't")
+    cast.remove(mo, id)
+  })
+}
+
 // List what a lower role may use after `except`, so that a route that's added later is refused too.
 const only_for_admins = """
   /_calls/people/* except /_calls/people/list /_calls/people/invite /_calls/people/withdraw
@@ -72,7 +104,11 @@ fn set_up_users(name: Str) -> Customer {
   Customer {
     people: [user, copy newcomer],
     staff: [copy admin, copy clerk],  // They may see every user's data.
-    staff_only: ["/_calls/people/*", "/_calls/moderating/*"],
+    staff_only: [
+      "/_calls/people/*",
+      "/_calls/moderating/*",
+      "/_calls/reporting/* except /_calls/reporting/report",
+    ],
     refused: [
       (signed_out, "/_calls/home/me"),
       (newcomer, "/_calls/vouching/* /_calls/sponsors/*"),

@@ -22,7 +22,11 @@ export query me(user: User, db: State) -> Me {
     is_regular: viewer.is_regular,
     is_moderator: viewer.is_moderator,
     sponsor: db.sponsor_name(viewer.id),
-    to_moderate: if viewer.is_moderator { db.posts.all_by(it => it.waiting).count() } else { 0 },
+    to_moderate: if viewer.is_moderator {
+      db.waiting_count() + db.reported_post_ids().size
+    } else {
+      0
+    },
   }
 }
 

@@ -68,3 +68,15 @@ pub fn State.unsponsored_ids(self) -> List<Text> {
 pub fn State.is_silent_for(self, lent: Vouch, length: Duration, now: Moment) -> Bool {
   lent.lent_at + length <= now and progress.have_all_stood(@posts_by(lent.newcomer_id), length, now)
 }
+
+pub fn State.waiting_count(self) -> Int { @posts.all_by(it => it.waiting).count() }
+
+// The oldest post comes first.
+pub fn State.reported_post_ids(self) -> List<Text> {
+  var ids = List<Text>()
+  for (post_id, _) in @reports.all().keys() {
+    if ids.last() != post_id { ids.push(post_id) }
+  }
+
+  ids
+}

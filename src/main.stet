@@ -17,8 +17,8 @@ import ./people
 import ./routes
 import ./state { database }
 
-// Whatever a query shows of a post has come through `access.words`.
-claim never uses private_rows.read_as except [access.words]
+// Only these two functions can look inside a saved post or report.
+claim never uses private_rows.read_as except [access.words, access.reports]
 
 fn main() {
   system.private_file_modes()  // so that this machine's other users can't read what it saves

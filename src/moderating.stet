@@ -4,6 +4,7 @@ import server/backend { Staff, Tx, User }
 import ./access { Viewer }
 import ./freezing
 import ./publishing
+import ./reporting
 import ./rows/post { Post, Reason, Verdict }
 import ./shown { PostVersion, ShownPost, ShownStatus }
 import ./standing
@@ -11,12 +12,41 @@ import ./state { State }
 
 const shown_at_once = 50
 
-// The posts that have waited longest come first.
-export query queue(staff: Staff, db: State) -> List<ShownPost> {
-  viewer = access.viewer(db, User.of_staff(staff))
-  var ids = db.posts.all_by(it => it.waiting).keys().sorted()
-  ids.truncate(shown_at_once)
-  ids.filter_map(id => shown.post(db, viewer, id))
+// `waiting` has the posts that have waited longest, and `vouched` the latest that a vouch let
+// through.
+pub data Queue {
+  waiting: List<ShownPost>,
+  vouched: List<ShownPost>,
+  waiting_count: Int,
+  reported_count: Int,
+}
+
+export query queue(staff: Staff, db: State) -> Queue {
+  moderator = access.viewer(db, User.of_staff(staff))
+  Queue {
+    waiting: first_posts(db, moderator, db.posts.all_by(it => it.waiting).keys().sorted()),
+    vouched: first_posts(db, moderator, vouched_post_ids(db)),
+    waiting_count: db.waiting_count(),
+    reported_count: db.reported_post_ids().size,
+  }
+}
+
+fn first_posts(db: State, moderator: Viewer, ids: [Text]) -> List<ShownPost> {
+  ids[..min(ids.size, shown_at_once)].filter_map(id => shown.post(db, moderator, id))
+}
+
+// The posts that were published or edited under a vouch that's still lent, with the latest first.
+fn vouched_post_ids(db: State) -> List<Text> {
+  var found = List<(Moment, Text)>()
+  for lent in db.vouches.all_by(it => it.lent_to).values() {
+    for row in db.posts.all_with_key(it => it.author, lent.newcomer_id) {
+      if row.value().standing_since() is some(since) and since >= lent.lent_at {
+        found.push((since, row.key()))
+      }
+    }
+  }
+
+  found.sorted().reversed().map(((_, id)) => id)
 }
 
 export mutation approve(staff: Staff, edit db: State, edit tx: Tx, seen: Seen<PostVersion>) {
@@ -43,6 +73,7 @@ export mutation remove(_: Staff, edit db: State, edit tx: Tx, id: Text, reason: 
   // The job may be late, and a vouch that has already been earned back mustn't be frozen.
   standing.graduate_if_due(edit db, edit tx, judged.author_id)
   publishing.set_status(edit db, id, :removed(verdict(tx, reason)))
+  reporting.close(edit db, id)
   freezing.freeze(edit db, edit tx, id)
 }
 

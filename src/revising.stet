@@ -4,6 +4,7 @@ import server/backend { Tx, User }
 import server/private_rows { Private }
 import ./access
 import ./publishing
+import ./reporting
 import ./rows/post { Post, Words }
 import ./shown { PostVersion, Wording }
 import ./state { State }
@@ -36,4 +37,5 @@ export mutation withdraw(user: User, edit db: State, seen: Seen<PostVersion>) {
   _ = access.own_post(db, author, id, :withdraw)
   seen.check_unchanged(shown.version(db, author, id))
   publishing.set_status(edit db, id, :withdrawn)
+  reporting.close(edit db, id)
 }

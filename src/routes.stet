@@ -10,6 +10,7 @@ import ./moderating
 import ./people
 import ./posting
 import ./reading
+import ./reporting
 import ./reset
 import ./revising
 import ./sponsors
@@ -32,6 +33,7 @@ pub fn add(edit router: backend.Router) {
   people.add_routes(edit router)
   posting.add_routes(edit router)
   reading.add_routes(edit router)
+  reporting.add_routes(edit router)
   reset.add_routes(edit router)
   revising.add_routes(edit router)
   sponsors.add_routes(edit router)

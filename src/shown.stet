@@ -31,6 +31,8 @@ pub data ShownPost {
   is_edited: Bool,
   may_reword: Bool,
   may_withdraw: Bool,
+  may_report: Bool,
+  is_reported_by_me: Bool,
   may_moderate: Bool,
 }
 
@@ -51,6 +53,8 @@ pub fn post(db: State, viewer: Viewer, id: Str) -> ShownPost? {
     is_edited: saved.edited_at is not none,
     may_reword: access.revision_refusal(db, viewer, id, :reword) is none,
     may_withdraw: access.revision_refusal(db, viewer, id, :withdraw) is none,
+    may_report: access.may_report(db, viewer, id),
+    is_reported_by_me: db.reports.has((id, viewer.id)),
     may_moderate: viewer.is_moderator,
   }
 }

@@ -9,7 +9,7 @@ import server/store { InMemory, Table }
 import ./progress { GraduationIndexes }
 import ./roles { Role }
 import ./rows/person { Person, PersonIndexes }
-import ./rows/post { Post, PostIndexes, Topic, TopicIndexes, Words }
+import ./rows/post { Post, PostIndexes, Report, Topic, TopicIndexes, Words }
 import ./rows/vouch { Vouch, VouchIndexes }
 import ./rules/people_rules
 import ./rules/post_rules
@@ -23,6 +23,9 @@ pub type State {
 
   // What each post says, by its id. Only `access.words` can look inside.
   pub words: Table<Text, Private<Words>> = Table(),
+
+  // The open reports, by the post's id and the reporter's. Only `access.reports` can look inside.
+  pub reports: Table<(Text, Text), Private<Report>> = Table(),
 
   // When each newcomer who has five published posts is due to become a regular. It only wakes the
   // job, which then counts their posts afresh.

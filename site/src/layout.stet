@@ -59,7 +59,7 @@ pub view Shell(children: view()) in Layout {
 
 fn is_in(section: Str) -> Bool { (router.segments().first() else "") == section }
 
-view Count(count: Int) {
+pub view Count(count: Int) {
   if count > 0 { <span class="count">"{count}"</span> }
 }
 

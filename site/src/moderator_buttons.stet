@@ -2,11 +2,10 @@
 // it's refused if the post has changed since.
 import calls
 import icons { Icon }
-import widgets/dialog
 import widgets/toasts
 import ../../src/moderating
-import ../../src/rows/post { Reason }
 import ../../src/shown { ShownPost }
+import ./reason_dialog { ReasonDialog }
 
 pub view ModeratorButtons(post: ShownPost) {
   live decision = calls.deciding_on(post.version)
@@ -57,25 +56,4 @@ pub view ModeratorButtons(post: ShownPost) {
       }
     </ReasonDialog>
   }
-}
-
-pub view ReasonDialog(title: Str, accept: Str, children: view(), on.send: Reason, on.close) {
-  action send(reason: Reason) {
-    skip if running
-
-    await on.send(reason)
-    await on.close()
-  }
-
-  <dialog.AlertDialog aria-label={title} on.close={on.close()}>
-    <form on.submit={send(form)}>
-      <h2>{title}</h2>
-      children()
-      <div><label>"Reason" <textarea name="reason" required autofocus></textarea></label></div>
-      <footer>
-        <button type="button" on.click={on.close()}>"Cancel"</button>
-        <button class="danger">{accept}</button>
-      </footer>
-    </form>
-  </dialog.AlertDialog>
 }

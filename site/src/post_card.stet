@@ -6,6 +6,7 @@ import ../../share/links
 import ../../src/shown { Byline, ShownPost }
 import ./author_tools { PostEditor, WithdrawButton }
 import ./moderator_buttons { ModeratorButtons }
+import ./report_button { ReportButton }
 
 // Away from its topic, a post needs `with_topic` to say where it's from. `children` follow its
 // text.
@@ -36,7 +37,11 @@ pub view PostCard(post: ShownPost, with_topic: Bool = false, children: view()) {
         </button>
       }
       if post.may_withdraw and not @is_editing { <WithdrawButton post={post}/> }
-      if post.may_moderate { <ModeratorButtons post={post}/> }
+      if post.may_moderate {
+        <ModeratorButtons post={post}/>
+      } else if post.may_report {
+        <ReportButton post={post}/>
+      }
     </footer>
   </article>
 }

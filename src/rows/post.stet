@@ -18,6 +18,13 @@ pub type Reason = Text
 // Only a post that opens a topic has a title.
 pub data Words { title: Title? = none, body: Body }
 
+pub fn Words.as_text(self) -> Text {
+  if @title is some(title) { "{title}\n{@body}" } else { @body }
+}
+
+// A report keeps the words that it's about, so that an edit can't hide them from the moderators.
+pub data Report { reason: Reason, words: Words }
+
 pub data Verdict { moderator_id: Text, reason: Reason, at: Moment }
 
 // A moderator declines a post that's waiting, and removes one that was published. An author

@@ -2,7 +2,7 @@
 import test_tabs { css }
 import server/scenarios { wait }
 import ../account { joined, signed_in }
-import ../cast { start_topic, titles }
+import ../cast { approve, regular, start_topic, titles, vouch_for }
 import ../main { play }
 
 with scenarios, test_tabs
@@ -21,5 +21,19 @@ test "a moderator works through the queue, oldest first, and the author learns w
     tab.click("Decline post")
     expect tab.is_visible("Nothing is waiting.") and titles(nia) == ["Hello"]
     expect nia.open_tab("/topics/{spam}").is_visible("Admin: No adverts, please.")
+  })
+}
+
+test "a moderator sees just the posts that a vouch let through, latest first" {
+  play(() => {
+    (mo, ann, nia) = (signed_in("admin"), regular("ann"), joined("nia"))
+    approve(mo, start_topic(nia, "Approved"))
+    _ = start_topic(nia, "Was waiting")
+    wait(1m)
+    vouch_for(ann, nia)
+    _ = (start_topic(nia, "Skipped"), start_topic(ann, "A regular's"))
+    tab = mo.open_tab("/queue")
+    tab.click("Skipped the queue")
+    expect tab.texts(css(".post h3")) == ["Skipped", "Was waiting"]
   })
 }

@@ -1,0 +1,9 @@
+.reports {
+  display: grid;
+  gap: .5rem;
+  justify-items: start;
+  padding: .8rem 1rem;
+  border-radius: var(--radius);
+  background: var(--tint);
+  overflow-wrap: anywhere;
+}
