@@ -53,3 +53,5 @@ main.flow { max-width: 70rem }
 
 /* A card spaces its own parts. */
 :is(.card, .vouch) :is(h3, p), .post > :is(header, footer) { margin-block: 0 }
+
+.person { display: flex; gap: .6rem; align-items: center }

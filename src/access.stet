@@ -71,6 +71,10 @@ pub fn posts_in_topic(db: State, reader: Viewer, topic_id: Str) -> List<Text> {
   rows.map(((id, _)) => id)
 }
 
+pub fn may_see_progress(db: State, reader: Viewer, id: Str) -> Bool {
+  db.is_newcomer(id) and (reader.is_regular or reader.id == id)
+}
+
 // ## Writing
 
 pub fn check_can_reply(db: State, author: Viewer, topic_id: Str) {

@@ -17,6 +17,7 @@ test "each route keeps users apart" with scenarios {
     :shared("/_calls/account/join"),
     :shared("/_calls/reset/*"),
     :shared("/_calls/reading/topics /_calls/reading/thread /_calls/posting/reply"),
+    :shared("/_calls/profiles/everyone /_calls/profiles/one"),
     :shared("/_calls/reporting/report"),
     :shared("/_calls/vouching/offer /_calls/vouching/lend"),
     :shared("/_calls/sponsors/candidates /_calls/sponsors/candidate_count"),

@@ -2,12 +2,13 @@
 import server/backend { Now, User }
 import ./access
 import ./progress { Progress }
+import ./rows/person { UserName }
 import ./sponsors { Wallet }
 import ./state { State }
 
 pub data Me {
   id: Text,
-  name: Text,
+  name: UserName,
   is_regular: Bool,
   is_moderator: Bool,
   sponsor: Text?,
@@ -18,7 +19,7 @@ export query me(user: User, db: State) -> Me {
   viewer = access.viewer(db, user)
   Me {
     id: viewer.id,
-    name: db.name_of(viewer.id),
+    name: db.person(viewer.id).name,
     is_regular: viewer.is_regular,
     is_moderator: viewer.is_moderator,
     sponsor: db.sponsor_name(viewer.id),

@@ -9,6 +9,7 @@ import ./home
 import ./moderating
 import ./people
 import ./posting
+import ./profiles
 import ./reading
 import ./reporting
 import ./reset
@@ -32,6 +33,7 @@ pub fn add(edit router: backend.Router) {
   moderating.add_routes(edit router)
   people.add_routes(edit router)
   posting.add_routes(edit router)
+  profiles.add_routes(edit router)
   reading.add_routes(edit router)
   reporting.add_routes(edit router)
   reset.add_routes(edit router)

@@ -8,15 +8,15 @@ import ./rows/person { Person, UserName }
 import ./rows/vouch { Vouch }
 import ./state { State }
 
-// People vouch for someone by their name, so no two may share one. Inviting someone again may
-// correct theirs.
+// Inviting someone again may correct their name.
 pub fn welcome(edit db: State, tx: Tx, id: Str, name: UserName) {
   check_name_is_free(db, id, name)
   known = db.people.get(id) else Person { name, joined_at: tx.now }
   db.people.put(id, Person { ..known, name })
 }
 
-fn check_name_is_free(db: State, id: Str, name: UserName) {
+// People vouch for someone by their name, so no two may share one.
+pub fn check_name_is_free(db: State, id: Str, name: UserName) {
   namesakes = db.people.all_with_key(it => it.name, unicode.name_key(name)).to_map()
   if namesakes.any((other_id, other) => other_id != id and not other.has_left) {
     fail error.conflict("Someone here already has that name.")

@@ -1,12 +1,19 @@
 // A user's own account.
+import editing { Draft }
+import widgets/toasts
 import ../../src/account
+import ../../src/home
+import ../../src/profiles
+import ../../src/rows/person { UserName }
 import ./layout { Field, Shell }
 
 view AccountScreen() at "/account" in Shell {
+  live me = await Server.home.me()
   var is_changed = false
 
-  <title>"Your account"</title>
-  <h1>"Your account"</h1>
+  <title>"Name and password"</title>
+  <h1>"Name and password"</h1>
+  <NameForm id={@me.id} name={@me.name}/>
   <form
     class="card short-form"
     on.submit={
@@ -34,5 +41,22 @@ view AccountScreen() at "/account" in Shell {
     <p role="status">
       if @is_changed { "Your password has been changed." }
     </p>
+  </form>
+}
+
+view NameForm(id: Text, name: UserName) {
+  var draft = Draft.of(name)
+
+  <form
+    class="card short-form"
+    edits={edit @draft}
+    key={id}
+    on.submit={
+      await Server.profiles.rename(form)
+      toasts.show("Your name has been changed.", kind: :success)
+    }
+  >
+    <Field label="Your name" value={edit @draft} required autocomplete="nickname"/>
+    <button>"Change name"</button>
   </form>
 }

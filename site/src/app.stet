@@ -5,8 +5,10 @@ import site
 import ./account_screen
 import ./forum_screen
 import ./layout { Layout }
+import ./members_screen
 import ./people_screen
 import ./post_forms
+import ./profile_screen
 import ./queue_screen
 import ./reset_screens
 import ./topic_screen

@@ -36,25 +36,32 @@ pub view Shell(children: view()) in Layout {
   <div class="shell">
     <header>
       <a class="brand" href="/"><Icon name={icons.heart_handshake}/>"Vouch"</a>
-      <nav>
-        <a href="/" aria-current={if is_in("") or is_in("topics") { "page" }}>
-          <Icon name={icons.messages_square}/>"Forum"
-        </a>
-        if @me.is_regular {
-          <a href="/vouches" aria-current={if is_in("vouches") { "page" }}>
-            <Icon name={icons.ticket}/>"Vouches"
-          </a>
-        }
-        if @me.is_moderator {
-          <a href="/queue" aria-current={if is_in("queue") { "page" }}>
-            <Icon name={icons.shield_check}/>"Queue"<Count count={@me.to_moderate}/>
-          </a>
-        }
-      </nav>
+      <Sections me={@me}/>
       <AccountMenu me={@me}/>
     </header>
     <main class="flow">children()</main>
   </div>
+}
+
+view Sections(me: Me) {
+  <nav>
+    <a href="/" aria-current={if is_in("") or is_in("topics") { "page" }}>
+      <Icon name={icons.messages_square}/>"Forum"
+    </a>
+    if me.is_regular {
+      <a href="/vouches" aria-current={if is_in("vouches") { "page" }}>
+        <Icon name={icons.ticket}/>"Vouches"
+      </a>
+    }
+    if me.is_moderator {
+      <a href="/queue" aria-current={if is_in("queue") { "page" }}>
+        <Icon name={icons.shield_check}/>"Queue"<Count count={me.to_moderate}/>
+      </a>
+    }
+    <a href="/members" aria-current={if is_in("members") { "page" }}>
+      <Icon name={icons.users}/>"Members"
+    </a>
+  </nav>
 }
 
 fn is_in(section: Str) -> Bool { (router.segments().first() else "") == section }
@@ -69,7 +76,8 @@ view AccountMenu(me: Me) {
       view label() {
         <Avatar name={me.name}/><span class="wide-only">{me.name}</span>
       }
-      <menus.MenuLink href="/account">"Change your password"</menus.MenuLink>
+      <menus.MenuLink href="/members/{me.id}">"Your posts"</menus.MenuLink>
+      <menus.MenuLink href="/account">"Name and password"</menus.MenuLink>
       if me.is_moderator {
         <menus.MenuLink href="/people">"Manage accounts"</menus.MenuLink>
       }

@@ -60,11 +60,11 @@ view Body(text: Str) {
 
 view Author(author: Byline) {
   <Avatar name={author.name}/>
-  <span class="author">{author.name}</span>
+  <a class="author" href="/members/{author.id}">{author.name}</a>
   <NewcomerBadge person={author}/>
 }
 
-pub view NewcomerBadge(person: Byline) {
+view NewcomerBadge(person: Byline) {
   if person.sponsor is some(sponsor) {
     <span class="badge success standing">"Vouched for by {sponsor}"</span>
   } else if not person.is_regular {

@@ -43,7 +43,7 @@ view VouchInUse(vouch: OwnVouch) {
       <p class="state">
         <Icon name={icons.heart_handshake}/>"Lent on {locale.moment_date(vouch.lent_at)}"
       </p>
-      <h3>{vouch.newcomer.name}</h3>
+      <h3><a href="/members/{vouch.newcomer.id}">{vouch.newcomer.name}</a></h3>
       <ProgressMeter progress={progress}/>
       if vouch.may_take_back { <TakeBack id={vouch.id} name={vouch.newcomer.name}/> }
     </div>

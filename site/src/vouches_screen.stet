@@ -30,7 +30,9 @@ view VouchesScreen() at "/vouches" in Shell {
       }
     </ul>
     if @candidates.total > @candidates.first.size {
-      <p class="muted">"And {@candidates.total - @candidates.first.size} more."</p>
+      <a href="/members">
+        "Find {@candidates.total - @candidates.first.size} more among the members"
+      </a>
     }
   </section>
   if not @own.past.is_empty() {
@@ -51,7 +53,7 @@ view CandidateCard(candidate: Candidate, can_vouch: Bool, on.choose) {
     <div class="who">
       <Avatar name={candidate.name}/>
       <div>
-        <h3>{candidate.name}</h3>
+        <h3><a href="/members/{candidate.id}">{candidate.name}</a></h3>
         <small class="muted">
           "Joined "<RelativeTime at={candidate.joined_at} is_past={true}/>
         </small>
@@ -82,7 +84,10 @@ view CandidateCard(candidate: Candidate, can_vouch: Bool, on.choose) {
 view PastVouch(vouch: OwnVouch) {
   <li>
     <Avatar name={vouch.newcomer.name}/>
-    <div>{vouch.newcomer.name}<small>"Lent on {locale.moment_date(vouch.lent_at)}"</small></div>
+    <div>
+      <a href="/members/{vouch.newcomer.id}">{vouch.newcomer.name}</a>
+      <small>"Lent on {locale.moment_date(vouch.lent_at)}"</small>
+    </div>
     match vouch.outcome {
       :returned(at) => <span class="status success">
         "Became a regular on {locale.moment_date(at)}"

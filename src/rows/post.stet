@@ -60,11 +60,12 @@ pub fn Post.standing_since(self) -> Moment? {
   max(published, @edited_at else published)
 }
 
-// `waiting` finds the waiting posts by their author.
+// `waiting` and `published` find those posts by their author.
 pub data PostIndexes {
   topic: store.Index<Text>,
   author: store.Index<Text>,
   waiting: store.Index<Text>,
+  published: store.Index<Text>,
 }
 
 pub PostIndexes is store.Indexes<Text, Post> {
@@ -72,6 +73,7 @@ pub PostIndexes is store.Indexes<Text, Post> {
     @topic.add(post.topic_id)
     @author.add(post.author_id)
     if post.status is :waiting { @waiting.add(post.author_id) }
+    if post.status is :published(_) { @published.add(post.author_id) }
   }
 }
 

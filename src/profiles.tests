@@ -1,0 +1,65 @@
+import test_tabs { css }
+import server/scenarios { day, wait }
+import ./account { joined, signed_in }
+import ./cast { approve, id_of, is_regular, regular, remove, start_topic, start_topics, vouch_for }
+import ./main { play }
+
+with scenarios, test_tabs
+
+test "the list has each member's standing, sponsor and published posts" {
+  play(() => {
+    (mo, ann, nia, ola, pip) =
+      (signed_in("admin"), regular("ann"), joined("nia"), joined("ola"), joined("pip"))
+    vouch_for(ann, nia)
+    vouch_for(ann, ola)
+    _ = start_topics(nia, 5)
+    remove(mo, start_topics(ola, 3)[0])
+    _ = start_topic(ola, "Waiting")
+    wait(day * 8)
+    vouch_for(nia, pip)
+
+    tab = pip.open_tab("/members")
+    expect tab.texts(css("tbody a")) == ["Admin", "ann", "nia", "ola", "pip"]
+    expect tab.texts(css("tbody .badge"))
+      == ["Regular", "Regular", "Regular", "Needs a sponsor", "Has a sponsor"]
+    expect tab.texts(css("tbody tr > :nth-child(3)")) == ["", "", "ann", "", "nia"]
+    expect tab.texts(css("tbody tr > :nth-child(4)")) == ["0", "0", "5", "2", "0"]
+    tab.click(css("a", text: "nia"))
+    expect tab.is_visible("A regular since Mar 8, 2027")
+    expect tab.texts(css("aside h2, aside a"))
+      == ["Vouched for by", "ann", "Has vouched for", "pip"]
+  })
+}
+
+test "a profile shows each kind of person what they may read and do" {
+  play(() => {
+    (mo, ann, nia) = (signed_in("admin"), regular("ann"), joined("nia"))
+    ids = start_topics(nia, 3)
+    for id in ids[..2] { approve(mo, id) }
+    remove(mo, ids[1])
+    address = "/members/{id_of(nia)}"
+    (newcomer, sponsor, moderator) =
+      (joined("ola").open_tab(address), ann.open_tab(address), mo.open_tab(address))
+    expect newcomer.texts(css(".post h3")) == ["Topic 1"] and newcomer.count(css(".meter")) == 0
+    expect sponsor.texts(css(".post h3")) == ["Topic 3", "Topic 1"]
+      and sponsor.is_visible("4 more posts to get published")
+    expect moderator.texts(css(".post h3")) == ["Topic 3", "Topic 2", "Topic 1"]
+    expect sponsor.is_visible("Vouch for them") and not newcomer.is_visible("Vouch for them")
+    expect not sponsor.is_visible("Make a regular")
+    moderator.click("Make a regular")
+    moderator.click("Make them a regular")
+    expect is_regular(nia)
+  })
+}
+
+test "someone changes their name, but not to another member's" {
+  play(() => {
+    tab = joined("nia").open_tab("/account")
+    tab.type("Your name", "admin")
+    tab.click("Change name")
+    expect tab.is_visible("Someone here already has that name.")
+    tab.type("Your name", "Nia O.")
+    tab.click("Change name")
+    expect tab.has_text("Your account", "Nia O.")
+  })
+}
