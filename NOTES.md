@@ -69,3 +69,5 @@ The brief leaves these open. Each says what the forum does today.
   the post comes down.
 - Every member can see a vouch that's lent or that ended well. Only its sponsor sees a frozen one,
   with the moderator's reason.
+- The inbox tells people of decisions on their posts, changes to their vouches, and replies in
+  topics that they've posted in. It keeps the latest 100, and sends no mail.

@@ -46,8 +46,8 @@ pub fn approve(moderator: TestClient, topic_id: Str) {
   moderator.send(Server.moderating.approve(seen(moderator, topic_id)))
 }
 
-pub fn remove(moderator: TestClient, topic_id: Str) {
-  moderator.send(Server.moderating.remove(topic_id, "Spam"))
+pub fn remove(moderator: TestClient, post_id: Str) {
+  moderator.send(Server.moderating.remove(post_id, "Spam"))
 }
 
 pub fn start_topics(author: TestClient, count: Size) -> List<Text> {

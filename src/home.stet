@@ -1,6 +1,7 @@
 // What every screen shows about the person who is signed in.
 import server/backend { Now, User }
 import ./access
+import ./inbox
 import ./progress { Progress }
 import ./rows/person { UserName }
 import ./sponsors { Wallet }
@@ -12,6 +13,7 @@ pub data Me {
   is_regular: Bool,
   is_moderator: Bool,
   sponsor: Text?,
+  unread: Int,
   to_moderate: Int,
 }
 
@@ -23,6 +25,7 @@ export query me(user: User, db: State) -> Me {
     is_regular: viewer.is_regular,
     is_moderator: viewer.is_moderator,
     sponsor: db.sponsor_name(viewer.id),
+    unread: inbox.unread_count(db, viewer),
     to_moderate: if viewer.is_moderator {
       db.waiting_count() + db.reported_post_ids().size
     } else {

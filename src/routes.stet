@@ -6,6 +6,7 @@ import ./account
 import ./account_mail
 import ./freezing
 import ./home
+import ./inbox
 import ./moderating
 import ./people
 import ./posting
@@ -30,6 +31,7 @@ pub fn config() -> http.Config {
 pub fn add(edit router: backend.Router) {
   account.add_routes(edit router)
   home.add_routes(edit router)
+  inbox.add_routes(edit router)
   moderating.add_routes(edit router)
   people.add_routes(edit router)
   posting.add_routes(edit router)

@@ -6,8 +6,10 @@ import server/members
 import server/private_rows { Private }
 import server/saved_state
 import server/store { InMemory, Table }
+import ./notifying
 import ./progress { GraduationIndexes }
 import ./roles { Role }
+import ./rows/notice { Notice }
 import ./rows/person { Person, PersonIndexes }
 import ./rows/post { Post, PostIndexes, Report, Topic, TopicIndexes, Words }
 import ./rows/vouch { Vouch, VouchIndexes }
@@ -26,6 +28,8 @@ pub type State {
 
   // The open reports, by the post's id and the reporter's. Only `access.reports` can look inside.
   pub reports: Table<(Text, Text), Private<Report>> = Table(),
+
+  pub notices: Table<(Text, Int), Notice> = Table(),  // by recipient and number
 
   // When each newcomer who has five published posts is due to become a regular. It only wakes the
   // job, which then counts their posts afresh.
@@ -50,6 +54,11 @@ pub State is saved_state.Stored {
   keeps_members = true
   keeps_jobs = true
   staff_role = Role.moderator.rank()  // The lowest rank for an export that takes `Staff`.
+
+  fn add_to_change(before: State, edit after: State, edit tx: saved_state.Tx) {
+    deliveries = notifying.deliveries(before, after)
+    notifying.deliver(edit after.notices, deliveries, tx.now)
+  }
 
   // This runs after every change, whichever mutation, job or sign-up made it. If a rule is broken,
   // nothing is saved. Each `proved require` has `stet prove` show that no change ever breaks it.

@@ -4,6 +4,7 @@ import calls { CallError }
 import site
 import ./account_screen
 import ./forum_screen
+import ./inbox_screen
 import ./layout { Layout }
 import ./members_screen
 import ./people_screen

@@ -61,6 +61,9 @@ view Sections(me: Me) {
     <a href="/members" aria-current={if is_in("members") { "page" }}>
       <Icon name={icons.users}/>"Members"
     </a>
+    <a href="/inbox" aria-current={if is_in("inbox") { "page" }}>
+      <Icon name={icons.bell}/>"Inbox"<Count count={me.unread}/>
+    </a>
   </nav>
 }
 

@@ -8,6 +8,10 @@ import ./author_tools { PostEditor, WithdrawButton }
 import ./moderator_buttons { ModeratorButtons }
 import ./report_button { ReportButton }
 
+pub fn post_address(topic_id: Str, post_id: Str) -> Href {
+  "/topics/{topic_id}?at={post_id}#post-{post_id}"
+}
+
 // Away from its topic, a post needs `with_topic` to say where it's from. `children` follow its
 // text.
 pub view PostCard(post: ShownPost, with_topic: Bool = false, children: view()) {
@@ -86,7 +90,7 @@ view TopicLine(post: ShownPost) {
   <h3>
     if post.id != post.topic_id { <span class="muted">"Reply to "</span> }
     if post.is_in_topic {
-      <a href="/topics/{post.topic_id}?at={post.id}#post-{post.id}">{post.topic_title}</a>
+      <a href={post_address(post.topic_id, post.id)}>{post.topic_title}</a>
     } else {
       {post.topic_title}
     }

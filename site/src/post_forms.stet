@@ -4,6 +4,7 @@ import ../../share/boards { Board }
 import ../../src/home { Me }
 import ../../src/posting
 import ./layout { Field, Shell }
+import ./post_card { post_address }
 
 view NewTopicScreen() at "/new" in Shell {
   live me = await Server.home.me()
@@ -38,7 +39,7 @@ pub view ReplyForm(topic_id: Text, me: Me) {
     on.submit={
       id = await Server.posting.reply(topic_id, form)
       form.reset()
-      router.replace("/topics/{topic_id}?at={id}#post-{id}")
+      router.replace(post_address(topic_id, id))
     }
   >
     <div><label>"Your reply" <textarea name="body" required></textarea></label></div>

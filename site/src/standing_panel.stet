@@ -4,6 +4,7 @@ import ../../src/home
 import ../../src/progress { Progress }
 import ../../src/reading
 import ../../src/sponsors { Wallet }
+import ./post_card { post_address }
 import ./progress_meter { ProgressMeter }
 import ./vouch_cards { WalletLine, WalletTokens }
 
@@ -63,7 +64,7 @@ view WaitingPosts() {
         for post in posts {
           <li>
             <div>
-              <a href="/topics/{post.topic_id}?at={post.id}#post-{post.id}">
+              <a href={post_address(post.topic_id, post.id)}>
                 if post.id == post.topic_id {
                   {post.topic_title}
                 } else {

@@ -2,7 +2,7 @@
 import ../../src/home
 import ../../src/reading
 import ./layout { Shell }
-import ./post_card { PostCard }
+import ./post_card { PostCard, post_address }
 import ./post_forms { ReplyForm }
 
 view TopicScreen(id: Text, at: Text = "") at "/topics/{id}" in Shell {
@@ -18,11 +18,11 @@ view TopicScreen(id: Text, at: Text = "") at "/topics/{id}" in Shell {
       <h1>{@thread.title}</h1>
     </hgroup>
     if @thread.earlier is some(earlier) {
-      <a href="/topics/{id}?at={earlier}#post-{earlier}">"Earlier posts"</a>
+      <a href={post_address(id, earlier)}>"Earlier posts"</a>
     }
     for post in @thread.posts { <PostCard post={post}></PostCard> }
     if @thread.later is some(later) {
-      <a href="/topics/{id}?at={later}#post-{later}">"Later posts"</a>
+      <a href={post_address(id, later)}>"Later posts"</a>
     }
     if @thread.takes_replies {
       <ReplyForm topic_id={id} me={@me}/>

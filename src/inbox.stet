@@ -1,0 +1,67 @@
+// Someone's own notices, in words.
+import server/backend { User }
+import ./access { Viewer }
+import ./rows/notice { Notice, PersonEvent, PostEvent }
+import ./shown
+import ./state { State }
+
+pub type Subject = post(topic_id: Text, post_id: Text) | person(id: Text)
+
+pub data ShownNotice { key number: Int, text: Text, subject: Subject, at: Moment, is_read: Bool }
+
+// The latest comes first.
+export query list(user: User, db: State) -> List<ShownNotice> {
+  viewer = access.viewer(db, user)
+  db.notices.all().under(viewer.id).reversed().to_list().filter_map(((key, notice)) => {
+    (text, subject) = try describe(db, viewer, notice)
+    some(ShownNotice { number: key.1, text, subject, at: notice.at, is_read: notice.is_read })
+  })
+}
+
+pub fn unread_count(db: State, viewer: Viewer) -> Int {
+  db.notices.all()
+    .under(viewer.id)
+    .values()
+    .count(notice => not notice.is_read and describe(db, viewer, notice) is not none)
+}
+
+// `through` is the latest that they've seen, so one that has come since stays unread.
+export mutation mark_read(user: User, edit db: State, through: Int) {
+  for (key, notice) in db.notices.all().under(user.id).to_list() {
+    if key.1 <= through and not notice.is_read {
+      db.notices.put(key, Notice { ..notice, is_read: true })
+    }
+  }
+}
+
+// Returns none if the notice is about a reply that has since come down.
+fn describe(db: State, viewer: Viewer, notice: Notice) -> (Text, Subject)? {
+  match notice.event {
+    :person(event, id) => (about_person(event, db.name_of(id)), :person(id))
+    :post(event, id) => {
+      post = try shown.post(db, viewer, id)
+      if event is :replied and post.status is not :published { return none }
+      (about_post(event, post.author.name, post.topic_title), :post(post.topic_id, id))
+    }
+  }
+}
+
+fn about_person(event: PersonEvent, name: Str) -> Text {
+  match event {
+    :vouched => "{name} vouched for you. Your posts now skip the queue."
+    :sponsor_lost => "{name} is no longer your sponsor, so your posts wait for a moderator again."
+    :vouch_returned => "{name} is now a regular, and your vouch is back."
+    :vouch_frozen => "A post by {name} was removed, so your vouch is frozen for 30 days."
+    :vouch_thawed => "The vouch that you lent to {name} has thawed."
+    :became_regular => "You're now a regular, with two vouches of your own."
+  }
+}
+
+fn about_post(event: PostEvent, author: Str, title: Str) -> Text {
+  match event {
+    :approved => "Your post in “{title}” was approved."
+    :declined => "Your post in “{title}” was declined."
+    :removed => "Your post in “{title}” was removed."
+    :replied => "{author} replied to “{title}”."
+  }
+}

@@ -1,0 +1,16 @@
+// What's in someone's inbox. A notice holds only ids, so it can't outlive a post's removal with a
+// copy of its words.
+
+pub type PostEvent = approved | declined | removed | replied
+
+pub type PersonEvent =
+  | vouched
+  | sponsor_lost
+  | vouch_returned
+  | vouch_frozen
+  | vouch_thawed
+  | became_regular
+
+pub type Event = post(PostEvent, post_id: Text) | person(PersonEvent, person_id: Text)
+
+pub data Notice { event: Event, at: Moment, is_read: Bool = false }
