@@ -48,8 +48,8 @@ The brief leaves these open. Each says what the forum does today.
 ## Other rules
 - A week is 7 times 24 hours, and a month is 30 times 24 hours.
 - A post's week starts when it's published, and not when it's written. An edit restarts it.
-- People can change their names, but nobody can take one that a present member has, whatever its
-  case or spacing.
+- People can change their names, but nobody can take one that another member has, even a disabled
+  one, whatever its case or spacing.
 - A newcomer can have ten posts waiting at most.
 - A topic takes replies only while its opening post is published. A reply takes its place in the
   topic, and lifts the topic in the list, when it's published.

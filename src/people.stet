@@ -75,10 +75,10 @@ Invitation is backend.Change {
   }
 }
 
-// Removes someone who hasn't accepted, which ends their link and frees their address.
+// Removes someone who hasn't accepted, which ends their link and frees their address and name.
 export mutation withdraw(staff: Staff, edit db: State, edit tx: Tx, id: Text) {
   members.withdraw_invitation(edit tx, id, members.as_staff(staff), database)
-  _ = db.people.update(id, invitee => { invitee.has_left = true })
+  db.people.put(id, Person { ..db.person(id), name: "Someone who never came", has_left: true })
 }
 
 export mutation set_role(staff: Staff, edit db: State, edit tx: Tx, id: Text, role: Role) {
@@ -106,5 +106,5 @@ export mutation set_disabled(
     members.enable(edit tx, id, members.as_staff(staff), database)
   }
 
-  _ = db.people.update(id, member => { member.has_left = is_disabled })
+  db.people.put(id, Person { ..db.person(id), has_left: is_disabled })
 }

@@ -17,8 +17,8 @@ pub fn welcome(edit db: State, tx: Tx, id: Str, name: UserName) {
 
 // People vouch for someone by their name, so no two may share one.
 pub fn check_name_is_free(db: State, id: Str, name: UserName) {
-  namesakes = db.people.all_with_key(it => it.name, unicode.name_key(name)).to_map()
-  if namesakes.any((other_id, other) => other_id != id and not other.has_left) {
+  namesakes = db.people.all_with_key(it => it.name, unicode.name_key(name)).keys()
+  if namesakes.any(other_id => other_id != id) {
     fail error.conflict("Someone here already has that name.")
   }
 }

@@ -64,3 +64,12 @@ test "a removed post doesn't count, and a week that ends while the server is dow
     expect is_regular(nia)
   })
 }
+
+test "nobody can pass for a member who has been disabled" {
+  play(() => {
+    admin = signed_in("admin")
+    admin.send(Server.people.set_disabled(id_of(joined("ann")), true))
+    expect admin.send(Server.people.invite("Ann", "other@example.com", :member)) fails e
+      and e.message == "Someone here already has that name."
+  })
+}
