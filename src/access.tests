@@ -2,12 +2,13 @@ import server/access_test { Customer }
 import server/scenarios { anonymous }
 import server/two_worlds
 import ./account { joined, signed_in }
-import ./cast { regular, reply, start_topic, vouch_for }
+import ./cast { regular, reply, seen, start_topic, vouch_for }
 import ./main { play }
 import ./people { invited }
 import ./posting
 import ./reading
 import ./reporting
+import ./revising { set_body }
 
 // This fails if a user can see or change what's another's, or use what's only for staff. It finds
 // each export by itself. What the forum is meant to share is listed here.
@@ -21,13 +22,15 @@ test "each route keeps users apart" with scenarios {
     :shared("/_calls/reporting/report"),
     :shared("/_calls/vouching/offer /_calls/vouching/lend"),
     :shared("/_calls/sponsors/candidates /_calls/sponsors/candidate_count"),
+
+    // It only works after a month, so vouching.tests tries it as someone else.
+    :untested("/_calls/vouching/take_back"),
   ])
 }
 
-// The test above lets a `:shared` route send anything. This one plays a scene twice, changing only
-// a secret, and fails if any route then sends an outsider something different. Copy it for each
-// thing that your app hides, such as a private title or a bid.
-test "only staff can tell what a member's email address is" with scenarios {
+// The test above lets a `:shared` route send anything. Each of the next ones plays a scene twice,
+// changing only a secret, and fails if any route then sends an outsider something different.
+test "only moderators can tell what a member's email address is" with scenarios {
   set_time_limit(5m)
   two_worlds.run(play, worlds => {
     (admin, (bo, _)) = (signed_in("admin"), invited("bo"))
@@ -52,6 +55,7 @@ test "a newcomer can't tell what another's waiting post says" with scenarios {
     )
     hidden = nia.send(Server.reading.my_waiting_posts())[0].id
     expect reply(ola, hidden, "Hello") fails e and e.kind is :not_found
+    expect ola.send(Server.reporting.report(hidden, "Rude")) fails e and e.kind is :invalid
   })
 }
 
@@ -94,7 +98,9 @@ const only_for_admins = """
 // This is called for each of two users, on one server. If the test can't make an export work, it
 // prints a line to add here, and a release waits for that.
 fn set_up_users(name: Str) -> Customer {
-  (user, signed_out, admin) = (regular(name), joined("old-{name}"), signed_in("admin"))
+  (first_session, signed_out, admin) = (regular(name), joined("old-{name}"), signed_in("admin"))
+  new_password = Server.account.change_password("a-password", "another-password")
+  user = first_session.with_login(first_session.post_call(new_password))
   expect signed_out.post("/_calls/sign_out", "").status() == 204
   ((clerk, _), (leaver, leaver_id)) =
     (invited("clerk-{name}", :moderator), invited("left-{name}", :moderator))
@@ -102,6 +108,9 @@ fn set_up_users(name: Str) -> Customer {
   vouch_for(user, vouched)
   _ = start_topic(newcomer, "Waiting {name}")
   admin.send(Server.people.invite("asked-{name}", "asked-{name}@example.com", :member))
+  draft = start_topic(user, "Draft {name}")
+  set_body(user, draft, "Second thoughts of {name}")
+  user.send(Server.revising.withdraw(seen(user, start_topic(user, "Mistake {name}"))))
   Customer {
     people: [user, copy newcomer],
     staff: [copy admin, copy clerk],  // They may see every user's data.
