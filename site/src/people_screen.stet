@@ -1,5 +1,8 @@
 // The moderators' list of accounts. For anyone else the query is refused, and they get the error
 // page.
+import icons { Icon }
+import extra/data_table
+import widgets/menus
 import ../../src/account
 import ../../src/people { Account }
 import ../../src/roles { Role }
@@ -8,12 +11,25 @@ import ./layout { Field, Shell }
 view PeopleScreen() at "/people" in Shell {
   live everyone = await Server.people.list()
   live is_admin = await Server.account.is_admin()
+  live columns = [
+    data_table.column("name", "Name"),
+    data_table.column("email", "Email"),
+    data_table.column("role", "Role", filter: true),
+    data_table.actions_column("Changes"),
+  ]
+  live accounts = data_table.table(@everyone, person => person.id, @columns, default_sort: "name")
 
   <title>"Accounts"</title>
   <h1>"Accounts"</h1>
-  <ul class="list">
-    for person in @everyone { <PersonRow person={person} is_admin={@is_admin}/> }
-  </ul>
+  <data_table.DataTable table={@accounts} label="Accounts">
+    view cell(person, field) {
+      match field {
+        "name" => <AccountName person={person}/>
+        "email" | "role" => "{@accounts.cell_text(person, field)}"
+        else => if person.may_change { <ChangeMenu person={person} is_admin={@is_admin}/> }
+      }
+    }
+  </data_table.DataTable>
   <h2>"Invite someone"</h2>
   <form
     class="card short-form"
@@ -39,39 +55,29 @@ view PeopleScreen() at "/people" in Shell {
   </form>
 }
 
-view PersonRow(person: Account, is_admin: Bool) {
-  <li tabindex="-1">
-    <div>
-      "{person.name} ({person.email})"
-      <small>
-        {person.role.name}
-        if person.is_invited { ", invited" }
-      </small>
-    </div>
-    if person.may_change {
-      for role in Role.all.filter(it => is_admin and it != person.role) key role {
-        <button
-          aria-label="Make {person.email} {role.name}"
-          on.click={await Server.people.set_role(person.id, role)}
-        >
-          "Make {role.name}"
-        </button>
-      }
-      verb = if person.is_disabled { "Enable" } else { "Disable" }
-      <button
-        aria-label="{verb} {person.email}"
-        on.click={await Server.people.set_disabled(person.id, not person.is_disabled)}
-      >
-        {verb}
-      </button>
-      if person.is_invited {
-        <button
-          aria-label="Delete {person.email}"
-          on.click={await Server.people.withdraw(person.id)}
-        >
-          "Delete"
-        </button>
-      }
+view AccountName(person: Account) {
+  <span class="person">
+    <a href="/members/{person.id}">{person.name}</a>
+    if person.is_invited { <span class="badge">"Invited"</span> }
+    if person.is_disabled { <span class="badge danger">"Disabled"</span> }
+  </span>
+}
+
+view ChangeMenu(person: Account, is_admin: Bool) {
+  <menus.Menu class="icon ghost" aria-label="Change {person.email}">
+    view label() { <Icon name={icons.ellipsis}/> }
+    for role in Role.all.filter(it => is_admin and it != person.role) key role {
+      <menus.MenuItem on.click={await Server.people.set_role(person.id, role)}>
+        "Make {role.name}"
+      </menus.MenuItem>
     }
-  </li>
+    <menus.MenuItem on.click={await Server.people.set_disabled(person.id, not person.is_disabled)}>
+      if person.is_disabled { "Enable" } else { "Disable" }
+    </menus.MenuItem>
+    if person.is_invited {
+      <menus.MenuItem on.click={await Server.people.withdraw(person.id)}>
+        "Withdraw the invitation"
+      </menus.MenuItem>
+    }
+  </menus.Menu>
 }
