@@ -55,3 +55,15 @@ main.flow { max-width: 70rem }
 :is(.card, .vouch) :is(h3, p), .post > :is(header, footer) { margin-block: 0 }
 
 .person { display: flex; gap: .6rem; align-items: center }
+
+/* With one column, a newcomer's progress goes above the list, where they'll see it. */
+@media (width < 56rem) {
+  .with-aside { gap: 1.25rem }
+  .with-aside aside:has(.meter) { order: -1 }
+}
+
+/* On a phone the links are icons along the bottom, and a count sits on its icon's corner. */
+@media (width < 48rem) {
+  .shell nav a { position: relative }
+  .shell nav .count { position: absolute; top: .1rem; inset-inline-start: calc(50% + .4rem) }
+}

@@ -53,6 +53,7 @@ pub view ModeratorButtons(post: ShownPost) {
         <p class="alert warning">
           "{sponsor}'s vouch will be frozen for 30 days, and {post.author.name} will return to the queue."
         </p>
+        <p>"{sponsor} will see your reason too."</p>
       }
     </ReasonDialog>
   }

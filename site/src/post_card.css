@@ -4,6 +4,7 @@
 
 header, footer { display: flex; flex-wrap: wrap; gap: .5rem; align-items: center }
 .post > footer { margin-block: -.35rem; padding: 0 }
+footer > :global(.ghost) { color: var(--muted-foreground) }
 footer:empty { display: none }
 
 .author { color: inherit; font-weight: 600; text-decoration: none }

@@ -7,3 +7,5 @@
   background: var(--tint);
   overflow-wrap: anywhere;
 }
+
+.reports button { background: var(--card) }

@@ -16,6 +16,7 @@ pub view VouchDialog(id: Text, name: Text, on.close) {
         <li>"If a moderator removes any of their posts first, it's frozen for 30 days."</li>
         <li>"You can't take it back, unless they're silent for 30 days."</li>
       </ul>
+      <a href="/members/{id}" on.click={on.close()}>"Read all of their posts"</a>
       if @offer is some(offer) {
         <Decision offer={offer} name={name} on.close={on.close()}/>
       }
