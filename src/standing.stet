@@ -50,5 +50,7 @@ fn make_regular(edit db: State, edit tx: Tx, id: Str) {
   if db.is_regular(id) { return }
   db.people.put(id, Person { ..db.person(id), regular_since: tx.now })
   db.graduations.remove(id)
-  publishing.publish_waiting(edit db, id, tx.now)
+
+  // What a disabled member left waiting may be why they were disabled.
+  if not db.person(id).has_left { publishing.publish_waiting(edit db, id, tx.now) }
 }

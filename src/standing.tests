@@ -73,3 +73,14 @@ test "nobody can pass for a member who has been disabled" {
       and e.message == "Someone here already has that name."
   })
 }
+
+test "what a disabled newcomer left waiting isn't published when their week is up" {
+  play(() => {
+    (mo, nia) = (signed_in("admin"), joined("nia"))
+    for id in start_topics(nia, 5) { approve(mo, id) }
+    _ = start_topic(nia, "Abuse")
+    mo.send(Server.people.set_disabled(id_of(nia), true))
+    wait(day * 8)
+    expect not titles(mo).has("Abuse")
+  })
+}
