@@ -46,9 +46,10 @@ fn may_read(reader: Viewer, saved: Post) -> Bool {
 
 // Returns what a post says, or none if it's hidden from the reader.
 pub fn words(db: State, reader: Viewer, post_id: Str) -> Words? {
-  // A newcomer reads nobody else's post unless it's published.
-  claim if result is not none and not reader.is_regular and not reader.is_moderator {
-    db.posts.get(post_id) is some(it) and (it.author_id == reader.id or it.status is :published(_))
+  claim if result is not none and db.posts.get(post_id) is some(it) and it.author_id != reader.id {
+    it.status is :published(_)
+      or (it.status is :waiting and reader.is_regular)
+      or (it.status is not :withdrawn and reader.is_moderator)
   }
 
   if not may_read(reader, try db.posts.get(post_id)) { return none }

@@ -8,6 +8,14 @@ import ./state { State }
 // lent, which both puts the author back in the queue and leaves nothing for a later removal to
 // freeze.
 pub fn freeze(edit db: State, edit tx: Tx, post_id: Str) {
+  // Nobody pays for a post unless they're its author's sponsor right now.
+  claim every other_id: Text {
+    if (old db).vouches.row(other_id) is some(other)
+        and (other.status is not :lent or db.posts.row(post_id)?.author_id != other.newcomer_id) {
+      db.vouches.row(other_id) == other
+    }
+  }
+
   (id, lent) = db.vouch_for(db.post(post_id).author_id) else return
   db.vouches.put(id, Vouch { ..lent, status: :frozen(Freeze { post_id, until: tx.now + month }) })
 }

@@ -46,6 +46,17 @@ pub fn State.has_sponsor(self, id: Str) -> Bool { @vouch_for(id) is not none }
 
 // The vouch that's lent to this newcomer, with its id.
 pub fn State.vouch_for(self, newcomer_id: Str) -> (Text, Vouch)? {
+  // The rules and the mutations both go by this index, so these claims tie it to the rows.
+  claim if result is some((id, found)) {
+    @vouches.row(id) == found and found.status is :lent and found.newcomer_id == newcomer_id
+  }
+
+  claim every id: Text {
+    if @vouches.row(id) is some(it) and it.status is :lent and it.newcomer_id == newcomer_id {
+      result is not none
+    }
+  }
+
   @vouches.find(it => it.lent_to, newcomer_id)
 }
 
