@@ -1,10 +1,12 @@
 // Reading and posting, through the page.
+import calls { Edit }
 import test_tabs { css, open_tab }
 import server/scenarios { wait }
 import ../account { join_by_form, joined }
-import ../cast { bodies, regular, reply, start_topic }
+import ../cast { bodies, regular, reply, start_topic, start_topics, vouch_for }
 import ../main { play }
 import ../posting
+import ../profiles
 
 with scenarios, test_tabs
 
@@ -73,5 +75,47 @@ test "an address in a post is a link, and markup is only text" {
     tab = ann.open_tab("/topics/{bread}")
     expect tab.texts(css(".post .body")) == ["About Bread", "<b>See</b> https://example.com/rye."]
     expect tab.attribute(css(".body a"), "href") == "https://example.com/rye"
+  })
+}
+
+test "a reply that had to wait appears at the end of its topic" {
+  play(() => {
+    (ann, nia) = (regular("ann"), joined("nia"))
+    bread = start_topic(ann, "Bread")
+    _ = (reply(nia, bread, "Written first"), reply(ann, bread, "Written second"))
+    wait(1h)
+    vouch_for(ann, nia)
+    expect ann.open_tab("/topics/{bread}").texts(css(".post .body"))
+      == ["About Bread", "Written second", "Written first"]
+  })
+}
+
+test "the links lead through a long list and a long topic" {
+  play(() => {
+    ann = regular("ann")
+    latest = start_topics(ann, 21)[20]
+    for number in 1..=30 { _ = reply(ann, latest, "{number}") }
+    tab = ann.open_tab("/")
+    tab.click("Older topics")
+    expect tab.texts(css(".topics h2")) == ["Topic 1"]
+    tab.click("Latest topics")
+    tab.click("Topic 21")
+    tab.type("Your reply", "31")
+    tab.click("Post reply")
+    expect tab.texts(css(".post .body")) == ["30", "31"]
+    tab.click("Earlier posts")
+    expect tab.count(css(".post")) == 30 and tab.is_visible("Later posts")
+  })
+}
+
+test "someone whose name is taken can pick another, with the same code" {
+  play(() => {
+    _ = joined("ann").send(Server.profiles.rename(Edit.of("ann", "Nia")))
+    tab = open_tab("/")
+    join_by_form(tab, "nia")
+    expect tab.is_visible("Someone here already has that name.")
+    tab.type("Name", "Nia O.")
+    tab.click("Join")
+    expect tab.is_visible("You have no sponsor")
   })
 }

@@ -4,6 +4,7 @@ import server/scenarios { wait }
 import ../account { joined, signed_in }
 import ../cast { approve, regular, start_topic, titles, vouch_for }
 import ../main { play }
+import ../revising { set_body }
 
 with scenarios, test_tabs
 
@@ -35,5 +36,20 @@ test "a moderator sees just the posts that a vouch let through, latest first" {
     tab = mo.open_tab("/queue")
     tab.click("Skipped the queue")
     expect tab.texts(css(".post h3")) == ["Skipped", "Was waiting"]
+  })
+}
+
+test "Approve is stopped once if the post changed while the moderator looked away" {
+  play(() => {
+    nia = joined("nia")
+    hello = start_topic(nia, "Hello")
+    tab = signed_in("admin").open_tab("/queue")
+    tab.hide()
+    set_body(nia, hello, "Buy now")
+    tab.show()
+    tab.click("Approve")
+    expect tab.has_text(css("body"), "has changed since") and titles(nia) == []
+    tab.click("Approve")
+    expect titles(nia) == ["Hello"]
   })
 }

@@ -2,8 +2,9 @@
 import test_tabs { css }
 import server/scenarios { day, wait }
 import ../account { joined, signed_in }
-import ../cast { approve, regular, remove, start_topic, start_topics, titles, vouch_for }
+import ../cast { approve, id_of, regular, remove, start_topic, start_topics, titles, vouch_for }
 import ../main { play }
+import ../people
 
 with scenarios, test_tabs
 
@@ -12,6 +13,7 @@ test "a regular sees who needs a sponsor, reads what's waiting, and vouches" {
     (mo, ann, nia, ola) = (signed_in("admin"), regular("ann"), joined("nia"), joined("ola"))
     _ = (joined("pip"), joined("quin"))
     vouch_for(mo, joined("rex"))
+    mo.send(Server.people.set_disabled(id_of(joined("sid")), true))
     ids = start_topics(nia, 6)
     for id in ids[..4] { approve(mo, id) }
     remove(mo, ids[0])
@@ -19,6 +21,7 @@ test "a regular sees who needs a sponsor, reads what's waiting, and vouches" {
 
     tab = ann.open_tab("/vouches")
     expect tab.texts(css(".candidates h3")) == ["nia", "ola", "quin", "pip"]
+    expect tab.texts(css(".candidates blockquote")) == ["About Topic 6", "About Hello"]
     expect tab.texts(css(".tally span"))
       == ["2 waiting", "3 published", "1 declined or removed", "1 waiting"]
     expect tab.is_visible("2 free · 0 lent · 0 frozen")
@@ -62,6 +65,7 @@ test "a sponsor watches one vouch come back, and the other freeze and thaw" {
 
     tab = ann.open_tab("/vouches")
     expect tab.is_visible("0 free · 1 lent · 1 frozen") and tab.is_disabled("Vouch for ola")
+    expect tab.texts(css(".vouch .state")) == ["Lent on Mar 1, 2027", "Frozen"]
     expect tab.texts(css(".vouch h3")) == ["nia", "Thaws on Apr 5, 2027"]
     expect tab.is_visible("A moderator removed a post by ola: “Spam”")
     expect tab.texts(css(".meter li"))
