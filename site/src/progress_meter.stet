@@ -34,7 +34,7 @@ view Ring(days: Int?) {
       some(7) => {
         <Icon name={icons.check}/><span class="sr-only">"A whole week"</span>
       }
-      some(count) => <span title="It has stood for {count} of 7 days">"{count}d"</span>
+      some(count) => <span data-tip="It has stood for {count} of 7 days">"{count}d"</span>
     }
   </li>
 }
