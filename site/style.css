@@ -67,3 +67,7 @@ main.flow { max-width: 70rem }
   .shell nav a { position: relative }
   .shell nav .count { position: absolute; top: .1rem; inset-inline-start: calc(50% + .4rem) }
 }
+
+@media (width < 68rem) {
+  .own-name { display: none }
+}

@@ -79,7 +79,7 @@ view AccountMenu(me: Me) {
   <div class="row">
     <menus.Menu class="ghost" aria-label="Your account">
       view label() {
-        <Avatar name={me.name}/><span class="wide-only">{me.name}</span>
+        <Avatar name={me.name}/><span class="own-name">{me.name}</span>
       }
       <menus.MenuLink href="/members/{me.id}">"Your posts"</menus.MenuLink>
       <menus.MenuLink href="/account">"Name and password"</menus.MenuLink>
