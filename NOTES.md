@@ -19,8 +19,8 @@ The brief leaves these open. Each says what the forum does today.
 ### Who may see and do what
 - A **visitor** can join or sign in, and sees nothing else.
 - A **newcomer** reads what's published, posts, and reports posts. Everyone who joins starts as one.
-- A **regular** also vouches, and sees who needs a sponsor, how far along each newcomer is, and the
-  posts that are waiting, since a vouch would publish them.
+- A **regular** also vouches, and sees how far along each newcomer is, and the posts that are
+  waiting, since a vouch would publish them.
 - A **moderator** is a regular who also approves, declines and removes posts, reads reports, names
   regulars, and invites and disables members.
 - An **admin** is a moderator who also gives out roles.
@@ -73,3 +73,6 @@ The brief leaves these open. Each says what the forum does today.
   with the moderator's reason.
 - The inbox tells people of decisions on their posts, changes to their vouches, and replies in
   topics that they've posted in. It keeps the latest 100, and sends no mail.
+- Those who need a sponsor are listed by whose post has waited longest, and then by who joined last.
+  An invited person is on that list, so a friend can vouch before they arrive.
+- Each of the moderators' lists shows 50 posts at a time.

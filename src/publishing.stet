@@ -20,6 +20,7 @@ pub fn publish_waiting(edit db: State, author_id: Str, now: Moment) {
   }
 }
 
+// The rules' proofs can't see through the loop above, so this says all that it may change.
 spec fn only_publishes(before: State, after: State, author_id: Str, now: Moment) -> Bool {
   identical(after, State {
     ..before,
