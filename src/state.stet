@@ -93,11 +93,23 @@ pub State is saved_state.Stored {
     )
     proved require kept_statuses
 
+    kept_edit_dates = tx.keeps_rule(
+      "an edit restarts a post's week, and nothing else does",
+      post_rules.edits_restart_the_week(before, after, tx),
+    )
+    proved require kept_edit_dates
+
     kept_lending = tx.keeps_rule(
       "a regular lends only their own vouch, and only to a newcomer",
       vouch_rules.only_regulars_vouch(before, after, tx),
     )
     proved require kept_lending
+
+    kept_vouch_dates = tx.keeps_rule(
+      "a vouch's dates are when it was lent and when it ended",
+      vouch_rules.vouches_are_dated_truly(before, after, tx),
+    )
+    proved require kept_vouch_dates
 
     kept_return = tx.keeps_rule(
       "a vouch comes back when its newcomer becomes a regular",

@@ -100,6 +100,38 @@ test "a newcomer can neither reword nor withdraw what a moderator has published"
   expect broken(before, "nia", db => put_post(edit db, "1", "nia", :withdrawn)) != ""
 }
 
+fn set_words(edit db: State, body: post.Body) { db.words.put("1", Private("ann", Words { body })) }
+
+fn set_edited(edit db: State, at: Duration?) {
+  db.posts.put("1", Post { ..db.post("1"), edited_at: at.map(it => start + it) })
+}
+
+test "an edit restarts a post's week, and nothing else does" {
+  var before = forum()
+  put_post(edit before, "1", "ann", :published(start))
+  set_words(edit before, "Hello")
+  set_edited(edit before, 1h)
+  (is_reworded, dated) = (each(false, true), each(none, some(1h), some(2h), some(3h), some(4h)))
+  rule = broken(before, "ann", at: 3h, db => {
+    if is_reworded { set_words(edit db, "Goodbye") }
+    set_edited(edit db, dated)
+  })
+
+  is_true = dated == if is_reworded { 3h } else { 1h }
+  expect rule == if is_true { "" } else { "an edit restarts a post's week, and nothing else does" }
+}
+
+test "a new post's week starts neither earlier nor later than it's published" {
+  expect broken(forum(), "ann", at: 1h, db => put_post(edit db, "1", "ann", :published(start)))
+    == "only a moderator declines or removes a post, and then it stays gone"
+  rule = broken(forum(), "ann", db => {
+    put_post(edit db, "1", "ann", :published(start))
+    set_edited(edit db, 1h)
+  })
+
+  expect rule == "an edit restarts a post's week, and nothing else does"
+}
+
 // ## Vouches
 
 fn put_vouch(edit db: State, sponsor_id: Str, newcomer_id: Str, status: vouch.VouchStatus = :lent) {
@@ -201,4 +233,19 @@ test "only its sponsor takes a vouch back, after a whole month" {
     db => put_vouch(edit db, "ann", "nia", :taken_back(start + at)),
   )
   expect rule.is_empty() == (user_id == "ann" and at == 720h)
+}
+
+test "a vouch can't be backdated, and nor can its end" {
+  rule = "a vouch's dates are when it was lent and when it ended"
+  expect broken(forum(), "ann", at: each(-1ms, 1ms, 720h), db => put_vouch(edit db, "ann", "nia"))
+    == rule
+  for status in [vouch.VouchStatus.returned(start), :taken_back(start)] {
+    expect broken(with_vouch(5), "ann", at: 720h, db => put_vouch(edit db, "ann", "nia", status))
+      == rule
+  }
+
+  var frozen = with_vouch(1)
+  remove_and_freeze(edit frozen, "1", 720h)
+  shortened = vouch.VouchStatus.thawed(freeze_for(1h))
+  expect broken(frozen, "", at: 720h, db => put_vouch(edit db, "ann", "nia", shortened)) == rule
 }

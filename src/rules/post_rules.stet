@@ -41,3 +41,16 @@ pub fn posts_only_move_forward(before: State, after: State, tx: Tx) -> Bool {
     }
   })
 }
+
+// A post's week is counted from `edited_at`. So new words have to move that to the present, and
+// nothing else may move it.
+pub fn edits_restart_the_week(before: State, after: State, tx: Tx) -> Bool {
+  after.words.all_changes(before.words, (id, _, _) => {
+    not before.posts.has(id) or after.posts.get(id)?.edited_at == tx.now
+  })
+    and after.posts.all_changes(before.posts, (id, old_post, new_post) => {
+      post = new_post else return true
+      earlier = old_post else return post.edited_at is none
+      post.edited_at == earlier.edited_at or after.words.get(id) != before.words.get(id)
+    })
+}

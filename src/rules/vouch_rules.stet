@@ -32,6 +32,20 @@ pub fn only_regulars_vouch(before: State, after: State, tx: Tx) -> Bool {
   })
 }
 
+// A month of silence is counted from `lent_at`, so a vouch that was backdated could be taken back
+// early.
+pub fn vouches_are_dated_truly(before: State, after: State, tx: Tx) -> Bool {
+  after.vouches.all_changes(before.vouches, (_, old_vouch, new_vouch) => {
+    vouch = new_vouch else return true
+    earlier = old_vouch else return vouch.lent_at == tx.now
+    vouch.lent_at == earlier.lent_at and match (earlier.status, vouch.status) {
+      (:lent, :returned(at) | :taken_back(at)) => at == tx.now
+      (:frozen(freeze), :thawed(ended)) => ended == freeze
+      else => true
+    }
+  })
+}
+
 pub fn regulars_have_no_sponsor(before: State, after: State) -> Bool {
   after.people.all_changes(before.people, (id, _, _) => {
     not (before.is_newcomer(id) and after.is_regular(id) and after.has_sponsor(id))
