@@ -128,6 +128,12 @@ pub State is saved_state.Stored {
       vouch_rules.removals_end_the_vouch(before, after),
     )
     proved require kept_risk
+
+    kept_cost = tx.keeps_rule(
+      "a removal freezes the vouch, unless it has been earned back",
+      vouch_rules.removals_cost_the_sponsor(before, after, tx),
+    )
+    proved require kept_cost
   }
 
   // These are also tested on all the saved rows when a new release starts.

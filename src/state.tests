@@ -210,6 +210,27 @@ test "a removal has to freeze the vouch for just a month, and nothing else may" 
     == "a removal leaves the newcomer with no sponsor"
 }
 
+test "a moderator who is the sponsor can't take their vouch back as they remove a post" {
+  var before = with_posts_by_nia(forum(), each(1, 5))
+  put_vouch(edit before, "mo", "nia")
+  rule = broken(before, "mo", at: 720h, db => {
+    put_post(edit db, "1", "nia", removed())
+    put_vouch(edit db, "mo", "nia", :taken_back(start + 720h))
+  })
+
+  expect rule == "a removal freezes the vouch, unless it has been earned back"
+}
+
+test "a removal returns a vouch that had just been earned back" {
+  rule = broken(with_vouch(5), "mo", at: 168h, db => {
+    put_post(edit db, "1", "nia", removed())
+    put_vouch(edit db, "ann", "nia", :returned(start + 168h))
+    put_person(edit db, "nia", is_regular: true)
+  })
+
+  expect rule == ""
+}
+
 test "a freeze is never lengthened or cut short, and counts as one of the two" {
   var before = with_vouch(2)
   remove_and_freeze(edit before, "1", 720h)

@@ -78,6 +78,21 @@ pub fn removals_end_the_vouch(before: State, after: State) -> Bool {
   })
 }
 
+// The rule above would be met if the vouch were just handed back.
+pub fn removals_cost_the_sponsor(before: State, after: State, tx: Tx) -> Bool {
+  after.posts.all_changes(before.posts, (id, _, new_post) => {
+    post = new_post else return true
+    if not is_being_removed(before, after, id) { return true }
+    (vouch_id, _) = before.vouch_for(post.author_id) else return true
+    status = after.vouches.get(vouch_id)?.status else return false
+    if before.has_earned_trust(post.author_id, tx.now) {
+      status is :returned(_)
+    } else {
+      status is :frozen(freeze) and freeze.until == tx.now + 720h
+    }
+  })
+}
+
 fn is_being_removed(before: State, after: State, post_id: Str) -> Bool {
   before.is_published(post_id) and after.posts.get(post_id)?.status is some(:removed(_))
 }
