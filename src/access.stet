@@ -16,6 +16,11 @@ pub check Viewer {
 }
 
 pub fn viewer(db: State, user: User) -> Viewer {
+  // The claims about who may read something all go by these three.
+  claim result.id == user.id
+  claim result.is_regular == (db.people.row(user.id)?.regular_since is not none)
+  claim result.is_moderator == (user.role >= 1)
+
   Viewer {
     id: user.id,
     is_regular: db.is_regular(user.id),

@@ -1,4 +1,6 @@
-// The questions about the State that the rules, the queries and the mutations all ask.
+// The questions about the State that the rules, the queries and the mutations all ask. A slip in an
+// answer would change a rule along with the code, so each one that a rule uses has a claim that
+// says what it means in terms of the rows alone.
 part of state
 
 pub fn State.person(self, id: Str) -> Person {
@@ -8,12 +10,22 @@ pub fn State.person(self, id: Str) -> Person {
 pub fn State.name_of(self, id: Str) -> Text { @person(id).name }
 
 pub fn State.is_regular(self, id: Str) -> Bool {
+  claim result == (@people.row(id)?.regular_since is not none)
+
   @people.get(id) is some(found) and found.regular_since is not none
 }
 
-pub fn State.is_newcomer(self, id: Str) -> Bool { @people.has(id) and not @is_regular(id) }
+pub fn State.is_newcomer(self, id: Str) -> Bool {
+  claim result == (@people.row(id) is some(it) and it.regular_since is none)
 
-pub fn State.skips_queue(self, id: Str) -> Bool { @is_regular(id) or @has_sponsor(id) }
+  @people.has(id) and not @is_regular(id)
+}
+
+pub fn State.skips_queue(self, id: Str) -> Bool {
+  claim result == (@people.row(id)?.regular_since is not none or @has_lent_row(id))
+
+  @is_regular(id) or @has_sponsor(id)
+}
 
 pub fn State.post(self, id: Str) -> Post { @posts.get(id) else panic("no post is ever deleted") }
 
@@ -22,6 +34,8 @@ pub fn State.topic(self, id: Str) -> Topic {
 }
 
 pub fn State.is_published(self, post_id: Str) -> Bool {
+  claim result == (@posts.row(post_id)?.status is some(:published(_)))
+
   @posts.get(post_id) is some(found) and found.status is :published(_)
 }
 
@@ -42,7 +56,17 @@ pub fn State.has_earned_trust(self, id: Str, now: Moment) -> Bool {
   progress.has_earned_trust(@posts_by(id), now)
 }
 
-pub fn State.has_sponsor(self, id: Str) -> Bool { @vouch_for(id) is not none }
+pub fn State.has_sponsor(self, id: Str) -> Bool {
+  claim result == @has_lent_row(id)
+
+  @vouch_for(id) is not none
+}
+
+spec fn State.has_lent_row(self, newcomer_id: Str) -> Bool {
+  any id: Text {
+    @vouches.row(id) is some(it) and it.status is :lent and it.newcomer_id == newcomer_id
+  }
+}
 
 // The vouch that's lent to this newcomer, with its id.
 pub fn State.vouch_for(self, newcomer_id: Str) -> (Text, Vouch)? {
@@ -77,6 +101,15 @@ pub fn State.unsponsored_ids(self) -> List<Text> {
 
 // Whether the vouch has been lent for that long, and its newcomer has published and edited nothing.
 pub fn State.is_silent_for(self, lent: Vouch, length: Duration, now: Moment) -> Bool {
+  claim result
+    == (lent.lent_at + length <= now and every id: Text {
+      if @posts.row(id) is some(it)
+          and it.author_id == lent.newcomer_id
+          and it.status is :published(at) {
+        at + length <= now and (it.edited_at else at) + length <= now
+      }
+    })
+
   lent.lent_at + length <= now and progress.have_all_stood(@posts_by(lent.newcomer_id), length, now)
 }
 

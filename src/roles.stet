@@ -15,7 +15,15 @@ pub fn with_rank(rank: Int) -> Role {
   Role.all.filter(role => role.rank() <= rank).max_by(role => role.rank()) else :member
 }
 
-pub fn is_moderator(rank: Int) -> Bool { rank >= Role.moderator.rank() }
+pub fn is_moderator(rank: Int) -> Bool {
+  // The rules and the code both call this, so only its claims would notice a mistake in it.
+  claim result == (rank >= 1)
+  claim every role: Role {
+    if rank == role.rank() { result == (role is :moderator | :admin) }
+  }
+
+  rank >= Role.moderator.rank()
+}
 
 pub fn check_at_least(rank: Int, least: Role) {
   if rank < least.rank() { fail calls.forbidden("You aren't allowed to do that.") }
