@@ -49,10 +49,19 @@ pub fn State.waiting_post_ids(self, author_id: Str) -> List<Text> {
 }
 
 pub fn State.posts_by(self, author_id: Str) -> List<Post> {
-  @posts.all_with_key(it => it.author, author_id).values()
+  spec own = @posts.entries().filter(row => row.1.author_id == author_id)
+  claim identical(result, own.map(row => row.1))
+
+  found = @posts.all_with_key(it => it.author, author_id).to_list()
+  prove every row in found { own.has(row) }
+  prove every row in own { found.has(row) }
+  proof same_members_sorted(found, own, (a, b) => a.0 < b.0)
+  found.map(row => row.1)
 }
 
 pub fn State.has_earned_trust(self, id: Str, now: Moment) -> Bool {
+  claim result == (@week_old_rows(id, now) >= 5)
+
   progress.has_earned_trust(@posts_by(id), now)
 }
 
@@ -90,8 +99,34 @@ pub fn State.sponsor_name(self, newcomer_id: Str) -> Text? {
 }
 
 pub fn State.vouches_in_use(self, sponsor_id: Str) -> Int {
-  @vouches.count_by(it => it.lent_by, sponsor_id)
-    + @vouches.count_by(it => it.frozen_for, sponsor_id)
+  @lent_count(sponsor_id) + @frozen_count(sponsor_id)
+}
+
+// The store counts no higher than 2^50.
+pub fn State.lent_count(self, sponsor_id: Str) -> Int {
+  claim result == min(@lent_rows(sponsor_id), 1 << 50)
+
+  count = @vouches.count_by(it => it.lent_by, sponsor_id)
+  spec found = @vouches.rows_with(it => it.lent_by, sponsor_id)
+  proof index_counts_rows(
+    @vouches.entries(),
+    found,
+    row => row.1.sponsor_id == sponsor_id and row.1.status is :lent,
+  )
+  count
+}
+
+pub fn State.frozen_count(self, sponsor_id: Str) -> Int {
+  claim result == min(@frozen_rows(sponsor_id), 1 << 50)
+
+  count = @vouches.count_by(it => it.frozen_for, sponsor_id)
+  spec found = @vouches.rows_with(it => it.frozen_for, sponsor_id)
+  proof index_counts_rows(
+    @vouches.entries(),
+    found,
+    row => row.1.sponsor_id == sponsor_id and row.1.status is :frozen(_),
+  )
+  count
 }
 
 // The newcomers who need a sponsor, with the latest to join first.

@@ -16,9 +16,11 @@ pub fn wallet(db: State, sponsor_id: Str) -> Wallet {
 
   // `State.invariants` keeps the condition true, so the sum never rests on a negative count.
   claim if db.vouches_in_use(sponsor_id) <= 2 { result.free >= 0 }
+  claim if result.free >= 0 {
+    result.lent == db.lent_rows(sponsor_id) and result.frozen == db.frozen_rows(sponsor_id)
+  }
 
-  lent = db.vouches.count_by(it => it.lent_by, sponsor_id)
-  frozen = db.vouches.count_by(it => it.frozen_for, sponsor_id)
+  (lent, frozen) = (db.lent_count(sponsor_id), db.frozen_count(sponsor_id))
   Wallet { free: vouches_each - lent - frozen, lent, frozen }
 }
 

@@ -1,6 +1,7 @@
 // What the server saves, and the rules that every change has to keep. Rows are held in memory, and
 // each change is synced to a log on disk before the reply is sent.
 part lookups
+part tallies
 
 import server/members
 import server/private_rows { Private }

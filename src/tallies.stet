@@ -1,0 +1,39 @@
+// The brief's counts, taken over every row with no index and no helper. Only claims use these, so
+// don't share any of it with the code.
+part of state
+
+pub spec fn State.lent_rows(self, sponsor_id: Str) -> Int {
+  @vouches.entries().count(row => row.1.sponsor_id == sponsor_id and row.1.status is :lent)
+}
+
+pub spec fn State.frozen_rows(self, sponsor_id: Str) -> Int {
+  @vouches.entries().count(row => row.1.sponsor_id == sponsor_id and row.1.status is :frozen(_))
+}
+
+// The author's posts that have been up for a week, and haven't been edited in that time.
+pub spec fn State.week_old_rows(self, author_id: Str, now: Moment) -> Int {
+  own = @posts.entries().filter(row => row.1.author_id == author_id).map(row => row.1)
+  own.count(it => {
+    it.status is :published(at) and at + 168h <= now and (it.edited_at else at) + 168h <= now
+  })
+}
+
+// If an index finds just the wanted rows, it finds as many as there are.
+proof fn index_counts_rows(
+  rows: [(Text, Vouch)],
+  found: SpecMap<Text, Vouch>,
+  is_wanted: fn((Text, Vouch)) -> Bool,
+) {
+  require rows.all_distinct(row => row.0)
+  require every row in rows { found.has(row.0) == is_wanted(row) }
+  require every id in found.keys() {
+    any row in rows { row.0 == id }
+  }
+
+  claim found.size() == rows.count(is_wanted)
+
+  wanted = rows.filter(is_wanted)
+  filter_is(rows, is_wanted)
+  pigeonhole(wanted, row => row.0, found.keys())
+  pigeonhole(found.keys(), id => id, wanted.map(row => row.0))
+}
