@@ -22,6 +22,16 @@ pub fn freeze(edit db: State, edit tx: Tx, post_id: Str) {
 
 // A job runs this when a freeze ends.
 pub fn thaw_if_due(edit db: State, edit tx: Tx, id: Str) {
+  // The rules would all hold if this did nothing, so this says what it has to do.
+  claim if (old db).vouches.row(id) is some(it)
+      and it.status is :frozen(due)
+      and due.until <= tx.now {
+    db.vouches.row(id) == Vouch { ..it, status: :thawed(due) }
+      and db.vouches.differs_only_at((old db).vouches, id)
+  } else {
+    identical(db, old db)
+  }
+
   saved = db.vouches.get(id) else return
   :frozen(ended) = saved.status else return
   if tx.now < ended.until { return }

@@ -68,6 +68,11 @@ export mutation decline(
 // This doesn't ask which version the moderator saw, or an author could keep a bad post up by
 // editing it again and again.
 export mutation remove(_: Staff, edit db: State, edit tx: Tx, id: Text, reason: Reason) {
+  claim succeeds == (old db).is_published(id)
+  claim if succeeds {
+    db.posts.row(id)?.status is some(:removed(it)) and it.reason == reason
+  }
+
   judged = post_with_status(db, id, :published)
 
   // The job may be late, and a vouch that has already been earned back mustn't be frozen.

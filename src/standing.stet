@@ -25,6 +25,17 @@ pub fn check_name_is_free(db: State, id: Str, name: UserName) {
 
 // A job runs this at the time in `State.graduations`.
 pub fn graduate_if_due(edit db: State, edit tx: Tx, id: Str) {
+  // The rules would all hold if this did nothing, so these say what it has to do.
+  spec is_due = (old db).week_old_rows(id, old tx.now) >= 5
+  claim if is_due { db.people.row(id)?.regular_since is not none } else { identical(db, old db) }
+  claim every vouch_id: Text {
+    if (old db).vouches.row(vouch_id) is some(it) {
+      comes_back = is_due and it.newcomer_id == id and it.status is :lent
+      db.vouches.row(vouch_id)
+        == if comes_back { Vouch { ..it, status: :returned(tx.now) } } else { it }
+    }
+  }
+
   if not db.has_earned_trust(id, tx.now) { return }
   if db.vouch_for(id) is some((vouch_id, lent)) {
     db.vouches.put(vouch_id, Vouch { ..lent, status: :returned(tx.now) })

@@ -35,6 +35,14 @@ export mutation lend(user: User, edit db: State, edit tx: Tx, seen: Seen<Stake>)
 }
 
 export mutation take_back(user: User, edit db: State, edit tx: Tx, id: Text) {
+  claim succeeds
+    == ((old db).is_regular(user.id)
+      and (old db).vouches.row(id) is some(it)
+      and it.sponsor_id == user.id
+      and it.status is :lent
+      and (old db).is_silent_for(it, 720h, tx.now))
+  claim if succeeds { db.vouches.row(id)?.status == :taken_back(tx.now) }
+
   lent = access.vouch_to_take_back(db, access.regular_viewer(db, user), id, tx.now)
   db.vouches.put(id, Vouch { ..lent, status: :taken_back(tx.now) })
 }
