@@ -56,7 +56,8 @@ The brief leaves these open. Each says what the forum does today.
 - A moderator gives a reason for declining or removing a post, and neither can be undone.
 - Removing an opening post unlists its topic and hides its title. The replies stay published.
 - When a newcomer is vouched for or becomes a regular, their waiting posts are published at once,
-  unless their account has been disabled.
+  unless their account has been disabled. Those go on waiting for a moderator even if it's enabled
+  again, but don't stop a regular from posting.
 - Disabling a sponsor or their newcomer leaves the vouch as it is.
 - A vouch is refused if the newcomer's waiting posts aren't the ones that the sponsor was shown.
 - Someone who has a sponsor can't be named a regular or a moderator, since that would return the

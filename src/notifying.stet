@@ -14,7 +14,7 @@ pub fn deliveries(before: State, after: State) -> List<Delivery> {
   var found = List<Delivery>()
   _ = after.posts.all_changes(before.posts, (id, old_post, new_post) => {
     if new_post is some(post) and old_post?.status != post.status {
-      found += about_post(after, id, post)
+      found += about_post(before, after, id, post)
     }
 
     true
@@ -50,14 +50,17 @@ fn about_vouch(vouch: Vouch) -> List<Delivery> {
   }
 }
 
-fn about_post(db: State, id: Str, post: Post) -> List<Delivery> {
+fn about_post(before: State, after: State, id: Str, post: Post) -> List<Delivery> {
   match post.status {
     :waiting | :withdrawn => []
     :declined(_) => [tell(post.author_id, :post(:declined, id))]
     :removed(_) => [tell(post.author_id, :post(:removed, id))]
     :published(_) => {
-      var found = others_in_topic(db, post).map(other => tell(other, :post(:replied, id)))
-      if not db.skips_queue(post.author_id) {
+      var found = others_in_topic(after, post).map(other => tell(other, :post(:replied, id)))
+
+      // A waiting post was approved, unless its author has just come to skip the queue.
+      was_waiting = before.posts.has(id)
+      if was_waiting and before.skips_queue(post.author_id) == after.skips_queue(post.author_id) {
         found.push(tell(post.author_id, :post(:approved, id)))
       }
 

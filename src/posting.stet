@@ -33,13 +33,14 @@ export mutation reply(user: User, edit db: State, edit tx: Tx, topic_id: Text, b
 
 fn add_post(edit db: State, edit tx: Tx, id: Str, topic_id: Str, words: Words) {
   author_id = copy tx.user_id
-  if db.posts.count_by(it => it.waiting, author_id) >= max_waiting_posts {
+  has_to_wait = not db.skips_queue(author_id)
+  if has_to_wait and db.posts.count_by(it => it.waiting, author_id) >= max_waiting_posts {
     fail calls.invalid(
       "You already have {max_waiting_posts} posts waiting. Give the moderators time to read them."
     )
   }
 
-  status: PostStatus = if db.skips_queue(author_id) { :published(tx.now) } else { :waiting }
+  status: PostStatus = if has_to_wait { :waiting } else { :published(tx.now) }
   db.posts.insert(id, Post { topic_id, author_id, written_at: tx.now, status })
   db.words.insert(id, Private(author_id, words))
   publishing.follow_up(edit db, id)

@@ -1,6 +1,7 @@
 import server/scenarios { day, kill, start, wait }
 import ./account { joined, signed_in }
 import ./cast { approve, id_of, is_regular, regular, remove, start_topic, start_topics, titles }
+import ./inbox
 import ./main { play }
 import ./people { invited }
 
@@ -82,5 +83,22 @@ test "what a disabled newcomer left waiting isn't published when their week is u
     mo.send(Server.people.set_disabled(id_of(nia), true))
     wait(day * 8)
     expect not titles(mo).has("Abuse")
+  })
+}
+
+test "someone who became a regular while disabled can post, though ten of their posts still wait" {
+  play(() => {
+    (mo, nia) = (signed_in("admin"), joined("nia"))
+    for id in start_topics(nia, 5) { approve(mo, id) }
+    (waiting, nia_id) = (start_topics(nia, 10), id_of(nia))
+    mo.send(Server.people.set_disabled(nia_id, true))
+    wait(day * 8)
+    mo.send(Server.people.set_disabled(nia_id, false))
+
+    back = signed_in("nia")
+    _ = start_topic(back, "I'm back")
+    expect is_regular(back) and titles(mo)[0] == "I'm back"
+    approve(mo, waiting[9])
+    expect back.send(Server.inbox.list())[0].text == "Your post in “Topic 10” was approved."
   })
 }
