@@ -17,6 +17,8 @@ export mutation start_topic(
   title: Title,
   body: Body,
 ) -> Text {
+  claim if (old db).skips_queue(tx.user_id) { succeeds and is_up(db, tx, result) }
+
   id = tx.new_id()
   db.topics.insert(id, Topic { board })
   add_post(edit db, edit tx, id, id, Words { title, body })
@@ -25,10 +27,20 @@ export mutation start_topic(
 
 // Returns the reply's id.
 export mutation reply(user: User, edit db: State, edit tx: Tx, topic_id: Text, body: Body) -> Text {
+  spec is_open = (old db).posts.row(topic_id) is some(it)
+    and it.topic_id == topic_id
+    and it.status is :published(_)
+  claim if is_open and (old db).skips_queue(tx.user_id) { succeeds and is_up(db, tx, result) }
+
   access.check_can_reply(db, access.viewer(db, user), topic_id)
   id = tx.new_id()
   add_post(edit db, edit tx, id, topic_id, Words { body })
   id
+}
+
+// The caller's post was published by this very change.
+spec fn is_up(db: State, tx: Tx, id: Str) -> Bool {
+  db.posts.row(id) is some(it) and it.author_id == tx.user_id and it.status == :published(tx.now)
 }
 
 fn add_post(edit db: State, edit tx: Tx, id: Str, topic_id: Str, words: Words) {

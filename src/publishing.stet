@@ -11,12 +11,24 @@ pub fn set_status(edit db: State, id: Str, status: PostStatus) {
 // For someone who has just come to skip the queue.
 pub fn publish_waiting(edit db: State, author_id: Str, now: Moment) {
   claim only_publishes(old db, db, author_id, now)
+  claim publishes_all(old db, db, author_id, now)
 
   spec before = db
-  for id in db.waiting_post_ids(author_id) {
+  ids = db.waiting_post_ids(author_id)
+  for done, id in ids {
     invariant only_publishes(before, db, author_id, now)
+    invariant every i in 0..done { db.posts.row(ids[i])?.status == :published(now) }
 
     set_status(edit db, id, :published(now))
+  }
+}
+
+// Every post that the author had waiting is now published.
+pub spec fn publishes_all(before: State, after: State, author_id: Str, now: Moment) -> Bool {
+  every id: Text {
+    if before.posts.row(id) is some(it) and it.author_id == author_id and it.status is :waiting {
+      after.posts.row(id)?.status == :published(now)
+    }
   }
 }
 

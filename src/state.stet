@@ -88,6 +88,12 @@ pub State is saved_state.Stored {
     )
     proved require kept_queue
 
+    kept_skipping = tx.keeps_rule(
+      "a new post by a regular or a vouched newcomer is published at once",
+      post_rules.the_trusted_never_wait(before, after),
+    )
+    proved require kept_skipping
+
     kept_statuses = tx.keeps_rule(
       "only a moderator declines or removes a post, and then it stays gone",
       post_rules.posts_only_move_forward(before, after, tx),

@@ -150,6 +150,18 @@ fn with_vouch(posts: Int) -> State {
   db
 }
 
+test "a new post by a regular or a vouched newcomer is published at once" {
+  author_id = each("ann", "nia")
+  expect broken(with_vouch(0), author_id, db => put_post(edit db, "1", author_id, :waiting))
+    == "a new post by a regular or a vouched newcomer is published at once"
+  expect broken(
+    with_vouch(0),
+    author_id,
+    db => put_post(edit db, "1", author_id, :published(start)),
+  ) == ""
+  expect broken(with_vouch(0), "ola", db => put_post(edit db, "1", "ola", :waiting)) == ""
+}
+
 test "a newcomer has one sponsor at most" {
   expect broken(with_vouch(0), "bo", db => put_vouch(edit db, "bo", "nia"))
     == "a newcomer has one sponsor at most"

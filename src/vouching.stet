@@ -22,6 +22,17 @@ export query offer(user: User, db: State, newcomer_id: Text) -> Offer {
 }
 
 export mutation lend(user: User, edit db: State, edit tx: Tx, seen: Seen<Stake>) {
+  claim if succeeds {
+    publishing.publishes_all(old db, db, seen.value.newcomer_id, tx.now)
+  }
+
+  claim fails or any id: Text {
+    db.vouches.row(id) is some(it)
+      and it.status is :lent
+      and it.sponsor_id == user.id
+      and it.newcomer_id == seen.value.newcomer_id
+  }
+
   sponsor = access.regular_viewer(db, user)
   newcomer_id = seen.value.newcomer_id
   if access.vouch_refusal(db, sponsor, newcomer_id) is some(reason) { fail calls.invalid(reason) }

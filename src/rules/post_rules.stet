@@ -19,6 +19,14 @@ pub fn nobody_jumps_the_queue(before: State, after: State, tx: Tx) -> Bool {
   ) and after.words.all_changes(before.words, (id, _, _) => not needs_approval(after, id))
 }
 
+// The rule above would hold if every post had to wait.
+pub fn the_trusted_never_wait(before: State, after: State) -> Bool {
+  after.posts.all_changes(before.posts, (_, old_post, new_post) => {
+    (none, some(post)) = (old_post, new_post) else return true
+    post.status is :published(_) or not after.skips_queue(post.author_id)
+  })
+}
+
 fn needs_approval(db: State, id: Str) -> Bool {
   db.posts.get(id) is some(post)
     and post.status is :published(_)
