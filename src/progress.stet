@@ -5,7 +5,23 @@ import ./rows/post { Post }
 
 // When each published post has stood, or will have stood, for a week. The earliest comes first.
 fn week_ends(posts: [Post]) -> List<Moment> {
-  posts.filter_map(post => post.standing_since()).map(since => since + week).sorted()
+  claim every now: Moment {
+    result.count(end => end <= now)
+      == posts.count(post => post.standing_since() is some(since) and since + 168h <= now)
+  }
+
+  starts = posts.filter_map(post => post.standing_since())
+  prove every now: Moment {
+    starts.count(since => since + 168h <= now)
+      == posts.count(post => post.standing_since() is some(since) and since + 168h <= now)
+  }
+
+  ends = starts.map(since => since + week)
+  prove every now: Moment {
+    ends.count(end => end <= now) == starts.count(since => since + 168h <= now)
+  }
+
+  ends.sorted()
 }
 
 pub fn has_earned_trust(posts: [Post], now: Moment) -> Bool {
@@ -29,7 +45,37 @@ pub fn have_all_stood(posts: [Post], length: Duration, now: Moment) -> Bool {
 }
 
 // When `has_earned_trust` turns true, if these posts stay as they are.
-pub fn graduation_time(posts: [Post]) -> Moment? { week_ends(posts).get(posts_needed - 1) }
+pub fn graduation_time(posts: [Post]) -> Moment? {
+  claim every now: Moment {
+    (result is some(due) and due <= now)
+      == (posts.count(post => post.standing_since() is some(since) and since + 168h <= now) >= 5)
+  }
+
+  ends = week_ends(posts)
+  prove every now: Moment {
+    (ends.size >= 5 and ends[4] <= now) == (ends.count(end => end <= now) >= 5)
+  } by {
+    passed_times_come_first(ends, 4, now)
+  }
+
+  ends.get(posts_needed - 1)
+}
+
+proof fn passed_times_come_first(times: [Moment], at: Size, now: Moment) {
+  require every i in 0..times.size {
+    every j in i..times.size { times[i] <= times[j] }
+  }
+
+  claim (at < times.size and times[at] <= now) == (times.count(time => time <= now) > at)
+
+  if at < times.size {
+    split = if times[at] <= now { at + 1 } else { at }
+    prove times == times[..split] + times[split..]
+    count_join(times[..split], times[split..], time => time <= now)
+    count_range(times[..split], time => time <= now)
+    count_range(times[split..], time => time <= now)
+  }
+}
 
 // `days` has the whole days, up to seven, that each of the five oldest posts has stood.
 pub data Progress { days: List<Int>, stood: Int, due: Moment? }

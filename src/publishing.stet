@@ -1,6 +1,7 @@
 // What follows when a post goes up or comes down.
 import ./progress
 import ./rows/post { Post, PostStatus, Topic }
+import ./rules/people_rules
 import ./state { State }
 
 pub fn set_status(edit db: State, id: Str, status: PostStatus) {
@@ -12,11 +13,13 @@ pub fn set_status(edit db: State, id: Str, status: PostStatus) {
 pub fn publish_waiting(edit db: State, author_id: Str, now: Moment) {
   claim only_publishes(old db, db, author_id, now)
   claim publishes_all(old db, db, author_id, now)
+  claim identical(db, old db) or people_rules.is_scheduled(db, author_id)
 
   spec before = db
   ids = db.waiting_post_ids(author_id)
   for done, id in ids {
     invariant only_publishes(before, db, author_id, now)
+    invariant identical(db, before) or people_rules.is_scheduled(db, author_id)
     invariant every i in 0..done { db.posts.row(ids[i])?.status == :published(now) }
 
     set_status(edit db, id, :published(now))
@@ -40,6 +43,9 @@ spec fn only_publishes(before: State, after: State, author_id: Str, now: Moment)
     topics: after.topics,
     graduations: after.graduations,
   })
+    and (every id: Text {
+      id == author_id or after.graduations.row(id) == before.graduations.row(id)
+    })
     and every id: Text {
       after.posts.row(id) == before.posts.row(id)
         or (before.posts.row(id) is some(it)

@@ -141,6 +141,12 @@ pub State is saved_state.Stored {
       vouch_rules.removals_cost_the_sponsor(before, after, tx),
     )
     proved require kept_cost
+
+    kept_schedule = tx.keeps_rule(
+      "a job is set for the end of each newcomer's fifth post's week",
+      people_rules.graduations_are_scheduled(before, after),
+    )
+    proved require kept_schedule
   }
 
   // These are also tested on all the saved rows when a new release starts.

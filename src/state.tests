@@ -196,6 +196,21 @@ test "a vouch comes back with its newcomer's fifth post's week, and not before" 
     == "a vouch comes back when its newcomer becomes a regular"
 }
 
+test "a job is set for the end of each newcomer's fifth post's week" {
+  rule = "a job is set for the end of each newcomer's fifth post's week"
+  due = each(none, some(168h - 1ms), some(168h), some(168h + 1ms))
+  after_fifth_post = broken(with_vouch(4), "nia", db => {
+    put_post(edit db, "5", "nia", :published(start))
+    if due is some(wait) { db.graduations.put("nia", start + wait) }
+  })
+
+  expect after_fifth_post == if due == 168h { "" } else { rule }
+
+  var scheduled = with_vouch(5)
+  scheduled.graduations.put("nia", start + 168h)
+  expect broken(scheduled, "mo", db => db.graduations.remove("nia")) == rule
+}
+
 const ends_fairly = "a vouch only comes back, freezes or thaws when that's due"
 
 fn freeze_for(length: Duration) -> vouch.Freeze {

@@ -1,5 +1,6 @@
 // The rules about who is a regular. `State.rules` holds every change to them.
 import server/saved_state { Tx }
+import ../progress
 import ../roles
 import ../state { State }
 
@@ -14,4 +15,16 @@ pub fn regulars_have_earned_it(before: State, after: State, tx: Tx) -> Bool {
     is_new_regular = after.is_regular(id) and not before.is_regular(id)
     not is_new_regular or before.has_earned_trust(id, tx.now) or roles.is_moderator(tx.role)
   })
+}
+
+// The job that returns a vouch only runs at the time that's saved for it.
+pub fn graduations_are_scheduled(before: State, after: State) -> Bool {
+  after.posts.all_changes(before.posts, (_, _, new_post) => {
+    post = new_post else return true
+    is_scheduled(after, post.author_id)
+  }) and after.graduations.all_changes(before.graduations, (id, _, _) => is_scheduled(after, id))
+}
+
+pub fn is_scheduled(db: State, id: Str) -> Bool {
+  db.is_regular(id) or db.graduations.get(id) == progress.graduation_time(db.posts_by(id))
 }
