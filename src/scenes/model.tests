@@ -1,179 +1,153 @@
-// Plays long random histories against the real server, and against a plain model of the brief in
-// which each regular holds two tokens. They have to agree after every step.
-import random
-import server/scenarios { TestClient, day, kill, start, wait }
-import ../account { joined, signed_in }
-import ../cast
-import ../home
-import ../main { play }
-import ../reading
-import ../sponsors
-import ../vouching
+// A plain model of the brief and NOTES.md, in which each regular holds two tokens. histories.tests
+// compares it with the server, so it mustn't use any of the server's code.
 
-const sponsor_names: List<Text> = ["ann", "bo"]
-const newcomer_names: List<Text> = ["nia", "ola", "pip", "quin"]
+// Members, posts and loans are known by their positions in the model's lists, and a time is how
+// long the scene has run.
+pub type Token = free | lent(to: Int, on: Duration, loan: Int) | frozen(until: Duration)
+pub type Fate = waiting | up(since: Duration) | removed
 
-// Times are in days, and people are positions in the lists above.
-type Token = free | lent(to: Int, on: Int) | frozen(until: Int)
-type Fate = waiting | up(since: Int) | gone
-data ModelPost { id: Text, author: Int, fate: Fate = :waiting }
+pub data Member { name: Text, is_regular: Bool, tokens: List<Token> = [:free, :free] }
+pub data ModelPost { author: Int, fate: Fate }
 
-data Model {
-  today: Int = 0,
-  tokens: List<Token> = [:free, :free, :free, :free],  // Ann's two, and then Bo's
-  graduates: List<Int> = [],
+pub data Model {
+  now: Duration = 0s,
+  members: List<Member>,
   posts: List<ModelPost> = [],
+  loans: Int = 0,
 }
 
-fn Model.token_for(self, newcomer: Int) -> Int? {
-  @tokens.find_where(token => token is :lent(to, _) and to == newcomer)
-}
+pub type Step =
+  | start_topic(by: Int)
+  | vouch(by: Int, newcomer: Int)
+  | take_back(by: Int, loan: Int)
+  | approve(post: Int)
+  | remove(post: Int)
 
-fn Model.stood(self, newcomer: Int) -> Int {
-  @posts.count(post => post.author == newcomer and post.fate is :up(since) and since + 7 <= @today)
-}
+pub type Answer = done | invalid | forbidden
 
-// Does all that happens by itself.
-fn Model.settle(edit self) {
-  today = @today
-  for newcomer in 0..newcomer_names.size {
-    if @graduates.has(newcomer) or @stood(newcomer) < 5 { continue }
-    @graduates.push(newcomer)
-    if @token_for(newcomer) is some(at) { @tokens[at] = :free }
-  }
+const week = 168h
+const month = 720h
 
-  for edit token in @tokens {
-    if token is :frozen(until) and until <= today { token = :free }
-  }
-
-  for at in 0..@posts.size {
-    author = @posts[at].author
-    is_trusted = @graduates.has(author) or @token_for(author) is not none
-    if is_trusted and @posts[at].fate is :waiting { @posts[at].fate = :up(today) }
-  }
-}
-
-data Clients { moderator: TestClient, sponsors: List<TestClient>, newcomers: List<TestClient> }
-
-fn sign_everyone_in() -> Clients {
-  Clients {
-    moderator: signed_in("admin"),
-    sponsors: sponsor_names.map(name => signed_in(name)),
-    newcomers: newcomer_names.map(name => signed_in(name)),
-  }
-}
-
-fn vouch(edit model: Model, clients: Clients, sponsor: Int, newcomer: Int) {
-  free = [sponsor * 2, sponsor * 2 + 1].first_where(at => model.tokens[at] is :free)
-  is_needed = model.token_for(newcomer) is none and not model.graduates.has(newcomer)
-  if is_needed and free is some(at) {
-    cast.vouch_for(clients.sponsors[sponsor], clients.newcomers[newcomer])
-    model.tokens[at] = :lent(newcomer, model.today)
-  } else {
-    expect cast.vouch_for(clients.sponsors[sponsor], clients.newcomers[newcomer]) fails e
-      and e.kind is :invalid
-  }
-}
-
-fn take_back(edit model: Model, clients: Clients, newcomer: Int) {
-  at = model.token_for(newcomer) else return
-  sponsor = clients.sponsors[at / 2]
-  own = sponsor.send(Server.sponsors.mine()).current
-  lent = own.filter(it => it.newcomer.name == newcomer_names[newcomer] and it.outcome is :lent(_))
-  call = Server.vouching.take_back(lent[0].id)
-  month_ago = model.today - 30
-  has_spoken = model.posts.any(
-    post => post.author == newcomer and post.fate is :up(since) and since > month_ago
-  )
-  if model.tokens[at] is :lent(_, lent_on) and lent_on <= month_ago and not has_spoken {
-    sponsor.send(call)
-    model.tokens[at] = :free
-  } else {
-    expect sponsor.send(call) fails e and e.kind is :forbidden
-  }
-}
-
-// Approves the post if it's waiting, and removes it if it's up.
-fn moderate(edit model: Model, clients: Clients, at: Int) {
-  post = copy (model.posts.get(at) else return)
-  match post.fate {
-    :waiting => {
-      cast.approve(clients.moderator, post.id)
-      model.posts[at].fate = :up(model.today)
-    }
-    :up(_) => {
-      cast.remove(clients.moderator, post.id)
-      model.posts[at].fate = :gone
-      if model.token_for(post.author) is some(lent) {
-        model.tokens[lent] = :frozen(model.today + 30)
-      }
-    }
-    :gone => {
-      expect cast.remove(clients.moderator, post.id) fails e and e.kind is :invalid
+// Returns the sponsor, and which of their tokens is lent.
+pub fn Model.token_for(self, newcomer: Int) -> (Int, Int)? {
+  for sponsor, member in @members {
+    if member.tokens.find_where(it => it is :lent(to, _, _) and to == newcomer) is some(token) {
+      return (sponsor, token)
     }
   }
+
+  none
 }
 
-fn pass_days(edit model: Model, edit clients: Clients, days: Int, is_down: Bool) {
-  if is_down { kill() }
-  wait(day * days)
-  if is_down { start([]) }
-  wait(1m)
-  clients = sign_everyone_in()
-  for _ in 0..days {
-    model.today += 1
-    if not is_down { model.settle() }
+fn Model.is_trusted(self, member: Int) -> Bool {
+  @members[member].is_regular or @token_for(member) is not none
+}
+
+pub fn Model.stood(self, author: Int) -> Int {
+  @posts.count(post => post.author == author and post.fate is :up(since) and since + week <= @now)
+}
+
+// ## What people do
+
+pub fn Model.apply(edit self, step: Step) -> Answer {
+  match step {
+    :start_topic(author) => @write(author)
+    :vouch(sponsor, newcomer) => @vouch(sponsor, newcomer)
+    :take_back(sponsor, loan) => @take_back(sponsor, loan)
+    :approve(post) => @judge(post, :up(@now))
+    :remove(post) => @remove(post)
   }
 }
 
-fn compare(model: Model, clients: Clients) {
-  for at, sponsor in clients.sponsors {
-    (wallet, tokens) =
-      (sponsor.send(Server.sponsors.mine()).wallet, model.tokens[at * 2..at * 2 + 2])
-    expect wallet.free == tokens.count(token => token is :free)
-    expect wallet.lent == tokens.count(token => token is :lent(_, _))
-    expect wallet.frozen == tokens.count(token => token is :frozen(_))
-  }
-
-  for at, newcomer in clients.newcomers {
-    waiting = model.posts.filter(post => post.author == at and post.fate is :waiting)
-    expect newcomer.send(Server.reading.my_waiting_posts()).map(it => it.id)
-      == waiting.map(it => it.id)
-    standing = newcomer.send(Server.home.standing())
-    expect (standing is :regular(_)) == model.graduates.has(at)
-    :newcomer(progress, sponsor) = standing else continue
-    expect progress.stood == model.stood(at)
-    expect sponsor == model.token_for(at).map(token => sponsor_names[token / 2])
-  }
+fn Model.write(edit self, author: Int) -> Answer {
+  fate: Fate = if @is_trusted(author) { :up(@now) } else { :waiting }
+  waiting = @posts.count(post => post.author == author and post.fate is :waiting)
+  if fate is :waiting and waiting >= 10 { return :invalid }
+  @posts.push(ModelPost { author, fate })
+  :done
 }
 
-test "the server does just what a plain model of the brief does" with scenarios {
-  set_time_limit(5m)
-  seed = each(1..=8)
-  play(() => {
-    for name in sponsor_names { _ = cast.regular(name) }
-    for name in newcomer_names { _ = joined(name) }
-    var model = Model {}, clients = sign_everyone_in(), dice = random.new(seed)
-    for _ in 0..100 {
-      newcomer = dice.below(newcomer_names.size)
-      match dice.below(12) {
-        0..=3 => model.posts.push(ModelPost {
-          id: cast.start_topic(clients.newcomers[newcomer], "Hello"),
-          author: newcomer,
-        })
-        4..=6 => vouch(edit model, clients, dice.below(2), newcomer)
-        7..=8 => moderate(edit model, clients, dice.below(model.posts.size + 1))
-        9 => take_back(edit model, clients, newcomer)
-        else => pass_days(
-          edit model,
-          edit clients,
-          [1, 1, 6, 7, 23, 30][dice.below(6)],
-          dice.below(4) == 0,
-        )
-      }
+fn Model.vouch(edit self, sponsor: Int, newcomer: Int) -> Answer {
+  if not @members[sponsor].is_regular { return :forbidden }
+  if @is_trusted(newcomer) { return :invalid }
+  token = @members[sponsor].tokens.find(:free) else return :invalid
+  @members[sponsor].tokens[token] = :lent(newcomer, @now, @loans)
+  @loans += 1
+  @publish_waiting(newcomer)
+  :done
+}
 
-      model.settle()
-      compare(model, clients)
+fn Model.take_back(edit self, sponsor: Int, loan: Int) -> Answer {
+  month_ago = @now - month
+  for token in 0..2 {
+    :lent(to, on, number) = @members[sponsor].tokens[token] else continue
+    has_spoken = @posts.any(it => it.author == to and it.fate is :up(since) and since > month_ago)
+    if number == loan and on <= month_ago and not has_spoken {
+      @members[sponsor].tokens[token] = :free
+      return :done
     }
-  })
+  }
+
+  :forbidden
+}
+
+fn Model.judge(edit self, post: Int, fate: Fate) -> Answer {
+  if @posts[post].fate is not :waiting { return :invalid }
+  @posts[post].fate = fate
+  :done
+}
+
+fn Model.remove(edit self, post: Int) -> Answer {
+  if @posts[post].fate is not :up(_) { return :invalid }
+  @posts[post].fate = :removed
+  if @token_for(@posts[post].author) is some((sponsor, token)) {
+    @members[sponsor].tokens[token] = :frozen(@now + month)
+  }
+
+  :done
+}
+
+fn Model.publish_waiting(edit self, author: Int) {
+  now = @now
+  for edit post in @posts {
+    if post.author == author and post.fate is :waiting { post.fate = :up(now) }
+  }
+}
+
+// ## What happens by itself
+
+pub fn Model.move_to(edit self, now: Duration) {
+  @now = now
+  for member in 0..@members.size {
+    if not @members[member].is_regular and @stood(member) >= 5 {
+      if @token_for(member) is some((sponsor, token)) { @members[sponsor].tokens[token] = :free }
+      @make_regular(member)
+    }
+
+    for edit token in @members[member].tokens {
+      if token is :frozen(until) and until <= now { token = :free }
+    }
+  }
+}
+
+fn Model.make_regular(edit self, member: Int) {
+  @members[member].is_regular = true
+  @publish_waiting(member)
+}
+
+// Each time at which a week or a month ends that might matter, with the earliest first.
+pub fn Model.deadlines(self) -> List<Duration> {
+  var times = List<Duration>()
+  for post in @posts {
+    :up(since) = post.fate else continue
+    if not @members[post.author].is_regular { times.push(since + week) }
+    if @token_for(post.author) is not none { times.push(since + month) }
+  }
+
+  for token in @members.flat_map(member => copy member.tokens) {
+    if token is :lent(_, on, _) { times.push(on + month) }
+    if token is :frozen(until) { times.push(until) }
+  }
+
+  times.sorted()
 }
