@@ -1,6 +1,6 @@
 // Plays long random histories against the real server, and against the plain model in model.tests.
 // They have to agree after every step.
-import calls { Seen }
+import calls { Edit, Seen }
 import random { Rng }
 import server/scenarios { TestClient, day, kill, start, wait }
 import ../account { joined, signed_in }
@@ -8,11 +8,14 @@ import ../cast
 import ../home
 import ../main { play }
 import ../moderating
+import ../people
+import ../posting
 import ../reading
-import ../shown { PostVersion, Wording }
+import ../revising
+import ../shown { PostVersion, ShownStatus, Wording }
 import ../sponsors
 import ../vouching { Stake }
-import ./model { Answer, Member, Model, Step }
+import ./model { Answer, Fate, Member, Model, Step }
 
 const first_regulars: List<Text> = ["ann", "bo"]
 const names: List<Text> = first_regulars + ["nia", "ola", "pip", "quin", "rex", "sid"]
@@ -35,9 +38,9 @@ test "the server does just what a plain model of the brief does" with scenarios 
     member_ids = clients.map(client => cast.id_of(client))
     var forum = Forum { moderator: signed_in("admin"), clients, member_ids }
     var plain = Model { members }, dice = random.new(seed)
-    for _ in 0..200 {
-      if dice.below(6) == 0 {
-        pass_time(edit forum, some_time(plain, edit dice), dice.below(4) == 0)
+    for _ in 0..300 {
+      if dice.below(8) == 0 {
+        pass_time(edit forum, plain, some_time(plain, edit dice), dice.below(4) == 0)
       } else if some_step(plain, edit dice) is some(step) {
         answer = answer_to(edit forum, plain, step)
         expected = plain.apply(step)
@@ -46,7 +49,12 @@ test "the server does just what a plain model of the brief does" with scenarios 
 
       catch_up(edit plain)
       compare_members(forum, plain)
+      if dice.choice(plain.posts) is some(post) {
+        compare_thread(forum, plain, dice.below(names.size), post.topic)
+      }
     }
+
+    for post in plain.posts { compare_thread(forum, plain, post.author, post.topic) }
   })
 }
 
@@ -57,19 +65,29 @@ fn some_step(plain: Model, edit dice: Rng) -> Step? {
   (anyone, is_stranger) = (dice.below(names.size), dice.below(5) == 0)
   newcomer = pick(edit dice, names.size, at => not plain.members[at].is_regular) else anyone
   regular = pick(edit dice, names.size, at => plain.members[at].is_regular) else anyone
-  post = pick(edit dice, plain.posts.size, at => is_stranger or plain.posts[at].author == newcomer)
-  match dice.below(12) {
-    0..=4 => :start_topic(if is_stranger { anyone } else { newcomer })
-    5..=7 if is_stranger => :vouch(anyone, dice.below(names.size))
-    5..=7 => :vouch(regular, newcomer)
-    8..=9 if is_stranger => :take_back(anyone, try pick(edit dice, plain.loans, _ => true))
-    8..=9 => {
+  author = if dice.below(4) == 0 { regular } else { newcomer }
+  own = pick(edit dice, plain.posts.size, at => is_stranger or plain.posts[at].author == author)
+  waiting = pick(edit dice, plain.posts.size, at => is_stranger or plain.posts[at].fate is :waiting)
+  match dice.below(40) {
+    0..=6 => :start_topic(author)
+    7..=13 => :reply(author, try dice.choice(plain.posts)?.topic)
+    14..=17 => :reword(author, try own)
+    18..=19 => :withdraw(author, try own)
+    20..=25 if is_stranger => :vouch(anyone, author)
+    20..=25 => :vouch(regular, newcomer)
+    26..=29 if is_stranger => :take_back(anyone, try pick(edit dice, plain.loans, _ => true))
+    26..=29 => {
       (sponsor, token) = try plain.token_for(newcomer)
       :lent(_, _, loan) = plain.members[sponsor].tokens[token] else panic("it was found as lent")
       :take_back(sponsor, loan)
     }
-    10 => :approve(try post)
-    else => :remove(try post)
+    30..=31 => :approve(try waiting)
+    32 => :decline(try waiting)
+    33..=35 => :remove(try own)
+    36 if is_stranger => :name_regular(author)
+    37 => :set_disabled(author, true)
+    else =>
+      :set_disabled(try pick(edit dice, names.size, at => plain.members[at].is_disabled), false)
   }
 }
 
@@ -103,13 +121,15 @@ fn catch_up(edit plain: Model) {
   plain.move_to(Duration.from_ms(scenarios.now()))
 }
 
-fn pass_time(edit forum: Forum, time: Duration, is_down: Bool) {
+fn pass_time(edit forum: Forum, plain: Model, time: Duration, is_down: Bool) {
   if is_down { kill() }
   wait(time)
   if is_down { start([]) }
   wait(3s)  // for the jobs to notice
   forum.moderator = signed_in("admin")
-  forum.clients = names.map(name => signed_in(name))
+  for at, member in plain.members {
+    if not member.is_disabled { forum.clients[at] = signed_in(member.name) }
+  }
 }
 
 // ## Asking the server
@@ -125,7 +145,19 @@ fn answer_to(edit forum: Forum, plain: Model, step: Step) -> Answer {
 // What a call says that its sender has seen comes from the model, so the server checks that too.
 fn send(edit forum: Forum, plain: Model, step: Step) {
   match step {
-    :start_topic(author) => forum.post_ids.push(cast.start_topic(forum.clients[author], "Hello"))
+    :start_topic(author) => {
+      call = Server.posting.start_topic(:general, "Hello", "Version 0")
+      forum.post_ids.push(forum.clients[author].send(call))
+    }
+    :reply(author, topic) =>
+      forum.post_ids.push(cast.reply(forum.clients[author], forum.post_ids[topic], "Version 0"))
+    :reword(member, post) => {
+      PostVersion { id, words } = version(forum, plain, post)
+      typed = Wording { ..words, body: "Version {plain.posts[post].edits + 1}" }
+      _ = forum.clients[member].send(Server.revising.reword(id, Edit.of(words, typed)))
+    }
+    :withdraw(member, post) =>
+      forum.clients[member].send(Server.revising.withdraw(Seen.of(version(forum, plain, post))))
     :vouch(sponsor, newcomer) => {
       waiting = waiting_versions(forum, plain, newcomer)
       stake = Stake { newcomer_id: forum.member_ids[newcomer], waiting }
@@ -135,19 +167,30 @@ fn send(edit forum: Forum, plain: Model, step: Step) {
     }
     :take_back(sponsor, loan) =>
       forum.clients[sponsor].send(Server.vouching.take_back(forum.loan_ids[loan]))
-    :approve(post) => forum.moderator.send(Server.moderating.approve(Seen.of(version(forum, post))))
+    :approve(post) =>
+      forum.moderator.send(Server.moderating.approve(Seen.of(version(forum, plain, post))))
+    :decline(post) =>
+      forum.moderator.send(Server.moderating.decline(Seen.of(version(forum, plain, post)), "No"))
     :remove(post) => cast.remove(forum.moderator, forum.post_ids[post])
+    :name_regular(member) =>
+      forum.moderator.send(Server.people.name_regular(forum.member_ids[member]))
+    :set_disabled(member, is_disabled) => {
+      forum.moderator.send(Server.people.set_disabled(forum.member_ids[member], is_disabled))
+      if not is_disabled { forum.clients[member] = signed_in(names[member]) }
+    }
   }
 }
 
-fn version(forum: Forum, post: Int) -> PostVersion {
-  PostVersion { id: forum.post_ids[post], words: Wording { title: "Hello", body: "About Hello" } }
+fn version(forum: Forum, plain: Model, at: Int) -> PostVersion {
+  var words = Wording { body: "Version {plain.posts[at].edits}" }
+  if plain.posts[at].topic == at { words.title = "Hello" }
+  PostVersion { id: forum.post_ids[at], words }
 }
 
 fn waiting_versions(forum: Forum, plain: Model, author: Int) -> List<PostVersion> {
   var found = List<PostVersion>()
   for at, post in plain.posts {
-    if post.author == author and post.fate is :waiting { found.push(version(forum, at)) }
+    if post.author == author and post.fate is :waiting { found.push(version(forum, plain, at)) }
   }
 
   found
@@ -155,6 +198,7 @@ fn waiting_versions(forum: Forum, plain: Model, author: Int) -> List<PostVersion
 
 fn compare_members(forum: Forum, plain: Model) {
   for at, member in plain.members {
+    if member.is_disabled { continue }
     client = forum.clients[at]
     expect client.send(Server.reading.my_waiting_posts()).map(post => post.version)
       == waiting_versions(forum, plain, at)
@@ -172,4 +216,25 @@ fn compare_members(forum: Forum, plain: Model) {
       }
     }
   }
+}
+
+fn compare_thread(forum: Forum, plain: Model, reader: Int, topic: Int) {
+  if plain.members[reader].is_disabled { return }
+  (call, expected) = (Server.reading.thread(forum.post_ids[topic], ""), plain.thread(reader, topic))
+  if expected.is_empty() {
+    expect forum.clients[reader].send(call) fails e and e.kind is :not_found
+    return
+  }
+
+  posts = forum.clients[reader].send(call).posts.sorted_by(post => copy post.id)
+  expect posts.map(post => post.version) == expected.map(at => version(forum, plain, at))
+  expect posts.map(post => post.status) == expected.map(at => shown_as(plain.posts[at].fate))
+}
+
+table shown_as(fate: Fate) -> ShownStatus {
+  :waiting   => :waiting
+  :up(_)     => :published
+  :declined  => :declined
+  :removed   => :removed
+  :withdrawn => :withdrawn
 }

@@ -4,10 +4,12 @@
 // Members, posts and loans are known by their positions in the model's lists, and a time is how
 // long the scene has run.
 pub type Token = free | lent(to: Int, on: Duration, loan: Int) | frozen(until: Duration)
-pub type Fate = waiting | up(since: Duration) | removed
+pub type Fate = waiting | up(since: Duration) | declined | removed | withdrawn
 
-pub data Member { name: Text, is_regular: Bool, tokens: List<Token> = [:free, :free] }
-pub data ModelPost { author: Int, fate: Fate }
+pub data Member { name: Text, is_regular: Bool = false, is_disabled: Bool = false, tokens: List<Token> = [:free, :free] }
+
+// `topic` is the post that opens its topic.
+pub data ModelPost { author: Int, topic: Int, fate: Fate, edits: Int = 0 }
 
 pub data Model {
   now: Duration = 0s,
@@ -18,12 +20,18 @@ pub data Model {
 
 pub type Step =
   | start_topic(by: Int)
+  | reply(by: Int, topic: Int)
+  | reword(by: Int, post: Int)
+  | withdraw(by: Int, post: Int)
   | vouch(by: Int, newcomer: Int)
   | take_back(by: Int, loan: Int)
   | approve(post: Int)
+  | decline(post: Int)
   | remove(post: Int)
+  | name_regular(member: Int)
+  | set_disabled(member: Int, is_disabled: Bool)
 
-pub type Answer = done | invalid | forbidden
+pub type Answer = done | invalid | forbidden | not_found | signed_out
 
 const week = 168h
 const month = 720h
@@ -47,29 +55,73 @@ pub fn Model.stood(self, author: Int) -> Int {
   @posts.count(post => post.author == author and post.fate is :up(since) and since + week <= @now)
 }
 
+// The posts that a member who isn't a moderator sees in a topic.
+pub fn Model.thread(self, reader: Int, topic: Int) -> List<Int> {
+  List.filled_by(@posts.size, at => at).filter(at => {
+    @posts[at].topic == topic and (@posts[at].fate is :up(_) or @posts[at].author == reader)
+  })
+}
+
 // ## What people do
 
 pub fn Model.apply(edit self, step: Step) -> Answer {
   match step {
-    :start_topic(author) => @write(author)
+    :start_topic(member) | :reply(member, _) | :reword(member, _) | :withdraw(member, _) | :vouch(member, _) | :take_back(member, _) if @members[member].is_disabled => :signed_out
+    :start_topic(author) => @write(author, @posts.size)
+    :reply(author, topic) => @reply(author, topic)
+    :reword(member, post) => @reword(member, post)
+    :withdraw(member, post) => @withdraw(member, post)
     :vouch(sponsor, newcomer) => @vouch(sponsor, newcomer)
     :take_back(sponsor, loan) => @take_back(sponsor, loan)
     :approve(post) => @judge(post, :up(@now))
+    :decline(post) => @judge(post, :declined)
     :remove(post) => @remove(post)
+    :name_regular(member) => @name_regular(member)
+    :set_disabled(member, is_disabled) => {
+      @members[member].is_disabled = is_disabled
+      :done
+    }
   }
 }
 
-fn Model.write(edit self, author: Int) -> Answer {
+fn Model.write(edit self, author: Int, topic: Int) -> Answer {
   fate: Fate = if @is_trusted(author) { :up(@now) } else { :waiting }
   waiting = @posts.count(post => post.author == author and post.fate is :waiting)
   if fate is :waiting and waiting >= 10 { return :invalid }
-  @posts.push(ModelPost { author, fate })
+  @posts.push(ModelPost { author, topic, fate })
+  :done
+}
+
+fn Model.reply(edit self, author: Int, topic: Int) -> Answer {
+  if @thread(author, topic).is_empty() { return :not_found }
+  if @posts[topic].fate is not :up(_) { return :invalid }
+  @write(author, topic)
+}
+
+fn Model.reword(edit self, member: Int, post: Int) -> Answer {
+  if @posts[post].author != member { return :forbidden }
+  match @posts[post].fate {
+    :waiting => {}
+    :up(_) if @is_trusted(member) => @posts[post].fate = :up(@now)
+    else => return :forbidden
+  }
+
+  @posts[post].edits += 1
+  :done
+}
+
+fn Model.withdraw(edit self, member: Int, post: Int) -> Answer {
+  if @posts[post].author != member { return :forbidden }
+  has_replies = @posts[post + 1..].any(it => it.topic == post and it.fate is :up(_))
+  may_come_down = @posts[post].fate is :up(_) and @members[member].is_regular and not has_replies
+  if @posts[post].fate is not :waiting and not may_come_down { return :forbidden }
+  @posts[post].fate = :withdrawn
   :done
 }
 
 fn Model.vouch(edit self, sponsor: Int, newcomer: Int) -> Answer {
   if not @members[sponsor].is_regular { return :forbidden }
-  if @is_trusted(newcomer) { return :invalid }
+  if @is_trusted(newcomer) or @members[newcomer].is_disabled { return :invalid }
   token = @members[sponsor].tokens.find(:free) else return :invalid
   @members[sponsor].tokens[token] = :lent(newcomer, @now, @loans)
   @loans += 1
@@ -107,6 +159,12 @@ fn Model.remove(edit self, post: Int) -> Answer {
   :done
 }
 
+fn Model.name_regular(edit self, member: Int) -> Answer {
+  if @token_for(member) is not none { return :invalid }
+  if not @members[member].is_regular { @make_regular(member) }
+  :done
+}
+
 fn Model.publish_waiting(edit self, author: Int) {
   now = @now
   for edit post in @posts {
@@ -132,7 +190,7 @@ pub fn Model.move_to(edit self, now: Duration) {
 
 fn Model.make_regular(edit self, member: Int) {
   @members[member].is_regular = true
-  @publish_waiting(member)
+  if not @members[member].is_disabled { @publish_waiting(member) }
 }
 
 // Each time at which a week or a month ends that might matter, with the earliest first.
