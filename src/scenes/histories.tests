@@ -12,13 +12,12 @@ import ../people
 import ../posting
 import ../reading
 import ../revising
-import ../shown { PostVersion, ShownStatus, Wording }
+import ../shown { PostVersion, ShownPost, ShownStatus, Wording }
 import ../sponsors
 import ../vouching { Stake }
-import ./model { Answer, Fate, Member, Model, Step }
+import ./model { Answer, Fate, Member, Model, Step, Turn }
 
 const first_regulars: List<Text> = ["ann", "bo"]
-const names: List<Text> = first_regulars + ["nia", "ola", "pip", "quin", "rex", "sid"]
 
 // The server's side of a history. Each list is in the model's order.
 data Forum {
@@ -33,12 +32,13 @@ test "the server does just what a plain model of the brief does" with scenarios 
   set_time_limit(10m)
   seed = each(1..=8)
   play(() => {
-    members = names.map(name => Member { name, is_regular: first_regulars.has(name) })
-    clients = members.map(it => if it.is_regular { cast.regular(it.name) } else { joined(it.name) })
+    members = first_regulars.map(name => Member { name, is_regular: true })
+    clients = first_regulars.map(name => cast.regular(name))
     member_ids = clients.map(client => cast.id_of(client))
     var forum = Forum { moderator: signed_in("admin"), clients, member_ids }
     var plain = Model { members }, dice = random.new(seed)
-    for _ in 0..300 {
+    for count in 0..1000 {
+      if count >= 200 and plain.turns.size == Turn.all.size { break }
       if dice.below(8) == 0 {
         pass_time(edit forum, plain, some_time(plain, edit dice), dice.below(4) == 0)
       } else if some_step(plain, edit dice) is some(step) {
@@ -50,11 +50,12 @@ test "the server does just what a plain model of the brief does" with scenarios 
       catch_up(edit plain)
       compare_members(forum, plain)
       if dice.choice(plain.posts) is some(post) {
-        compare_thread(forum, plain, dice.below(names.size), post.topic)
+        compare_thread(forum, plain, dice.below(plain.members.size), post.topic)
       }
     }
 
     for post in plain.posts { compare_thread(forum, plain, post.author, post.topic) }
+    expect Turn.all.filter(turn => not plain.turns.has(turn)) == []
   })
 }
 
@@ -62,9 +63,10 @@ test "the server does just what a plain model of the brief does" with scenarios 
 
 // Mostly it's the right person who tries something, and now and then it's anyone.
 fn some_step(plain: Model, edit dice: Rng) -> Step? {
-  (anyone, is_stranger) = (dice.below(names.size), dice.below(5) == 0)
-  newcomer = pick(edit dice, names.size, at => not plain.members[at].is_regular) else anyone
-  regular = pick(edit dice, names.size, at => plain.members[at].is_regular) else anyone
+  if plain.members.count(it => not it.is_regular) < 4 { return :join("new{plain.members.size}") }
+  (anyone, is_stranger) = (dice.below(plain.members.size), dice.below(5) == 0)
+  newcomer = pick(edit dice, plain.members.size, at => not plain.members[at].is_regular) else anyone
+  regular = pick(edit dice, plain.members.size, at => plain.members[at].is_regular) else anyone
   author = if dice.below(4) == 0 { regular } else { newcomer }
   own = pick(edit dice, plain.posts.size, at => is_stranger or plain.posts[at].author == author)
   waiting = pick(edit dice, plain.posts.size, at => is_stranger or plain.posts[at].fate is :waiting)
@@ -85,10 +87,21 @@ fn some_step(plain: Model, edit dice: Rng) -> Step? {
     32 => :decline(try waiting)
     33..=35 => :remove(try own)
     36 if is_stranger => :name_regular(author)
+    36 => :set_disabled(
+      try pick(edit dice, plain.members.size, at => is_on_course(plain, at)),
+      true,
+    )
     37 => :set_disabled(author, true)
-    else =>
-      :set_disabled(try pick(edit dice, names.size, at => plain.members[at].is_disabled), false)
+    else => :set_disabled(
+      try pick(edit dice, plain.members.size, at => plain.members[at].is_disabled),
+      false,
+    )
   }
+}
+
+fn is_on_course(plain: Model, member: Int) -> Bool {
+  not plain.members[member].is_regular
+    and plain.posts.count(post => post.author == member and post.fate is :up(_)) >= 5
 }
 
 // Returns one of the positions below `count` that suit, if any does.
@@ -145,6 +158,11 @@ fn answer_to(edit forum: Forum, plain: Model, step: Step) -> Answer {
 // What a call says that its sender has seen comes from the model, so the server checks that too.
 fn send(edit forum: Forum, plain: Model, step: Step) {
   match step {
+    :join(name) => {
+      client = joined(name)
+      forum.member_ids.push(cast.id_of(client))
+      forum.clients.push(client)
+    }
     :start_topic(author) => {
       call = Server.posting.start_topic(:general, "Hello", "Version 0")
       forum.post_ids.push(forum.clients[author].send(call))
@@ -176,7 +194,9 @@ fn send(edit forum: Forum, plain: Model, step: Step) {
       forum.moderator.send(Server.people.name_regular(forum.member_ids[member]))
     :set_disabled(member, is_disabled) => {
       forum.moderator.send(Server.people.set_disabled(forum.member_ids[member], is_disabled))
-      if not is_disabled { forum.clients[member] = signed_in(names[member]) }
+      if not is_disabled {
+        forum.clients[member] = signed_in(plain.members[member].name)
+      }
     }
   }
 }
@@ -212,7 +232,7 @@ fn compare_members(forum: Forum, plain: Model) {
       }
       :newcomer(progress, sponsor) => {
         expect progress.stood == plain.stood(at)
-        expect sponsor == plain.token_for(at).map(((lender, _)) => names[lender])
+        expect sponsor == plain.token_for(at).map(((lender, _)) => copy plain.members[lender].name)
       }
     }
   }
@@ -220,13 +240,20 @@ fn compare_members(forum: Forum, plain: Model) {
 
 fn compare_thread(forum: Forum, plain: Model, reader: Int, topic: Int) {
   if plain.members[reader].is_disabled { return }
-  (call, expected) = (Server.reading.thread(forum.post_ids[topic], ""), plain.thread(reader, topic))
+  (id, expected) = (forum.post_ids[topic], plain.thread(reader, topic))
   if expected.is_empty() {
-    expect forum.clients[reader].send(call) fails e and e.kind is :not_found
+    expect cast.bodies(forum.clients[reader], id) fails e and e.kind is :not_found
     return
   }
 
-  posts = forum.clients[reader].send(call).posts.sorted_by(post => copy post.id)
+  var posts = List<ShownPost>(), next: Text? = ""
+  while next is some(at) {
+    page = forum.clients[reader].send(Server.reading.thread(id, at))
+    posts += page.posts
+    next = page.later
+  }
+
+  posts.sort_by(post => copy post.id)
   expect posts.map(post => post.version) == expected.map(at => version(forum, plain, at))
   expect posts.map(post => post.status) == expected.map(at => shown_as(plain.posts[at].fate))
 }

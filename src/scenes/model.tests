@@ -6,7 +6,7 @@
 pub type Token = free | lent(to: Int, on: Duration, loan: Int) | frozen(until: Duration)
 pub type Fate = waiting | up(since: Duration) | declined | removed | withdrawn
 
-pub data Member { name: Text, is_regular: Bool = false, is_disabled: Bool = false, tokens: List<Token> = [:free, :free] }
+pub data Member { name: Text, is_regular: Bool = false, is_disabled: Bool = false, was_vouched_for: Bool = false, tokens: List<Token> = [:free, :free] }
 
 // `topic` is the post that opens its topic.
 pub data ModelPost { author: Int, topic: Int, fate: Fate, edits: Int = 0 }
@@ -16,9 +16,14 @@ pub data Model {
   members: List<Member>,
   posts: List<ModelPost> = [],
   loans: Int = 0,
+  turns: Set<Turn> = Set(),
 }
 
+// The events that take many steps to set up. A history that had none would test little.
+pub type Turn = returned | frozen | thawed | taken_back | week_restarted | lent_by_former_newcomer | regular_while_disabled
+
 pub type Step =
+  | join(name: Text)
   | start_topic(by: Int)
   | reply(by: Int, topic: Int)
   | reword(by: Int, post: Int)
@@ -67,6 +72,10 @@ pub fn Model.thread(self, reader: Int, topic: Int) -> List<Int> {
 pub fn Model.apply(edit self, step: Step) -> Answer {
   match step {
     :start_topic(member) | :reply(member, _) | :reword(member, _) | :withdraw(member, _) | :vouch(member, _) | :take_back(member, _) if @members[member].is_disabled => :signed_out
+    :join(name) => {
+      @members.push(Member { name })
+      :done
+    }
     :start_topic(author) => @write(author, @posts.size)
     :reply(author, topic) => @reply(author, topic)
     :reword(member, post) => @reword(member, post)
@@ -102,7 +111,10 @@ fn Model.reword(edit self, member: Int, post: Int) -> Answer {
   if @posts[post].author != member { return :forbidden }
   match @posts[post].fate {
     :waiting => {}
-    :up(_) if @is_trusted(member) => @posts[post].fate = :up(@now)
+    :up(_) if @is_trusted(member) => {
+      @posts[post].fate = :up(@now)
+      if not @members[member].is_regular { @turns.add(:week_restarted) }
+    }
     else => return :forbidden
   }
 
@@ -125,6 +137,8 @@ fn Model.vouch(edit self, sponsor: Int, newcomer: Int) -> Answer {
   token = @members[sponsor].tokens.find(:free) else return :invalid
   @members[sponsor].tokens[token] = :lent(newcomer, @now, @loans)
   @loans += 1
+  if @members[sponsor].was_vouched_for { @turns.add(:lent_by_former_newcomer) }
+  @members[newcomer].was_vouched_for = true
   @publish_waiting(newcomer)
   :done
 }
@@ -136,6 +150,7 @@ fn Model.take_back(edit self, sponsor: Int, loan: Int) -> Answer {
     has_spoken = @posts.any(it => it.author == to and it.fate is :up(since) and since > month_ago)
     if number == loan and on <= month_ago and not has_spoken {
       @members[sponsor].tokens[token] = :free
+      @turns.add(:taken_back)
       return :done
     }
   }
@@ -154,6 +169,7 @@ fn Model.remove(edit self, post: Int) -> Answer {
   @posts[post].fate = :removed
   if @token_for(@posts[post].author) is some((sponsor, token)) {
     @members[sponsor].tokens[token] = :frozen(@now + month)
+    @turns.add(:frozen)
   }
 
   :done
@@ -178,19 +194,25 @@ pub fn Model.move_to(edit self, now: Duration) {
   @now = now
   for member in 0..@members.size {
     if not @members[member].is_regular and @stood(member) >= 5 {
-      if @token_for(member) is some((sponsor, token)) { @members[sponsor].tokens[token] = :free }
+      if @token_for(member) is some((sponsor, token)) {
+        @members[sponsor].tokens[token] = :free
+        @turns.add(:returned)
+      }
       @make_regular(member)
     }
 
     for edit token in @members[member].tokens {
-      if token is :frozen(until) and until <= now { token = :free }
+      if token is :frozen(until) and until <= now {
+        token = :free
+        @turns.add(:thawed)
+      }
     }
   }
 }
 
 fn Model.make_regular(edit self, member: Int) {
   @members[member].is_regular = true
-  if not @members[member].is_disabled { @publish_waiting(member) }
+  if @members[member].is_disabled { @turns.add(:regular_while_disabled) } else { @publish_waiting(member) }
 }
 
 // Each time at which a week or a month ends that might matter, with the earliest first.
