@@ -1,14 +1,20 @@
+import calls { Edit, Seen }
 import server/access_test { Customer }
-import server/scenarios { anonymous }
+import server/scenarios { Reply, TestClient, anonymous }
 import server/two_worlds
 import ./account { joined, signed_in }
-import ./cast { regular, reply, seen, start_topic, vouch_for }
+import ./cast { id_of, regular, reply, seen, start_topic, vouch_for }
 import ./main { play }
+import ./moderating
 import ./people { invited }
 import ./posting
+import ./profiles
 import ./reading
-import ./reporting
+import ./reporting { Complaint }
 import ./revising { set_body }
+import ./rows/post { Body, Reason, Title }
+import ./shown { PostVersion, Wording }
+import ./vouching { Stake }
 
 // This fails if a user can see or change what's another's, or use what's only for staff. It finds
 // each export by itself. What the forum is meant to share is listed here.
@@ -47,6 +53,7 @@ test "a newcomer can't tell what another's waiting post says" with scenarios {
   set_time_limit(5m)
   two_worlds.run(play, worlds => {
     (nia, ola) = (joined("nia"), joined("ola"))
+    report_a_post(signed_in("admin"), [ola])
     _ = worlds.secretly_either(
       owner: nia,
       outsiders: [ola, anonymous()],
@@ -56,6 +63,7 @@ test "a newcomer can't tell what another's waiting post says" with scenarios {
     hidden = nia.send(Server.reading.my_waiting_posts())[0].id
     expect reply(ola, hidden, "Hello") fails e and e.kind is :not_found
     expect ola.send(Server.reporting.report(hidden, "Rude")) fails e and e.kind is :invalid
+    guess_at_latest_post(ola, nia)
   })
 }
 
@@ -86,7 +94,101 @@ test "not even a sponsor can tell what a removed post said" with scenarios {
     id = mo.send(Server.reading.topics(none, "", "")).topics[0].id
     _ = reply(mo, id, "Please don't")
     cast.remove(mo, id)
+    guess_at_latest_post(ann, nia)
+    report_a_post(mo, [ann])
   })
+}
+
+test "only its author and the moderators can tell what a declined post said, or why"
+    with scenarios {
+  set_time_limit(5m)
+  two_worlds.run(play, worlds => {
+    (mo, ann, nia, ola) = (signed_in("admin"), regular("ann"), joined("nia"), joined("ola"))
+    report_a_post(mo, [ann, ola])
+    _ = worlds.secretly_either(
+      owner: nia,
+      outsiders: [ann, ola, anonymous()],
+      () => decline(mo, post_about(nia, "Apples"), "Too crisp"),
+      () => decline(mo, post_about(nia, "Pears"), "Too soft"),
+    )
+    for outsider in [copy ola, copy ann] { guess_at_latest_post(outsider, nia) }
+  })
+}
+
+test "not even a moderator can tell what a withdrawn post said" with scenarios {
+  set_time_limit(5m)
+  was_published = each(false, true)
+  two_worlds.run(play, worlds => {
+    (mo, ann, ola) = (signed_in("admin"), regular("ann"), joined("ola"))
+    nia = if was_published { regular("nia") } else { joined("nia") }
+    _ = start_topic(nia, "Bread")
+    report_a_post(ann, [mo, ola])
+    _ = worlds.secretly_either(
+      owner: nia,
+      outsiders: [mo, ann, ola],
+      () => withdraw(nia, post_about(nia, "Apples")),
+      () => withdraw(nia, post_about(nia, "Pears")),
+    )
+    for outsider in [copy ola, copy ann, copy mo] { guess_at_latest_post(outsider, nia) }
+  })
+}
+
+test "a newcomer can't tell that there was a reply that's been declined or withdrawn"
+    with scenarios {
+  set_time_limit(5m)
+  two_worlds.run(play, worlds => {
+    (mo, nia, ola) = (signed_in("admin"), joined("nia"), joined("ola"))
+    bread = start_topic(ola, "Bread")
+    cast.approve(mo, bread)
+    report_a_post(mo, [ola])
+    _ = worlds.secretly(owner: nia, outsiders: [ola], () => {
+      _ = decline(
+        mo,
+        PostVersion { id: reply(nia, bread, "Rye"), words: Wording { body: "Rye" } },
+        "No",
+      )
+      oat = PostVersion { id: reply(nia, bread, "Oat"), words: Wording { body: "Oat" } }
+      nia.post_call(Server.revising.withdraw(Seen.of(oat)))
+    })
+  })
+}
+
+// `two_worlds` only tries reporting if it has seen a report that works.
+fn report_a_post(author: TestClient, reporters: [TestClient]) {
+  jam = start_topic(author, "Jam")
+  for reporter in reporters { reporter.send(Server.reporting.report(jam, "Sticky")) }
+}
+
+fn post_about(author: TestClient, title: Title) -> PostVersion {
+  seen(author, start_topic(author, title)).value
+}
+
+fn decline(moderator: TestClient, version: PostVersion, reason: Reason) -> Reply {
+  moderator.post_call(Server.moderating.decline(Seen.of(version), reason))
+}
+
+// Someone reports it first if they can, since a report keeps a copy of the words.
+fn withdraw(author: TestClient, version: PostVersion) -> Reply {
+  _ = joined("pip").post_call(Server.reporting.report(version.id, "Rude"))
+  author.post_call(Server.revising.withdraw(Seen.of(version)))
+}
+
+// Sends each write that says what a post's words are. The guess is right in just one of the worlds.
+fn guess_at_latest_post(outsider: TestClient, author: TestClient) {
+  author_id = id_of(author)
+  id = author.send(Server.profiles.one(author_id, "")).posts[0].id
+  guess = PostVersion { id, words: Wording { title: "Apples", body: "About Apples" } }
+  _ = outsider.post_call(Server.revising.reword(id, Edit.of(guess.words, guess.words)))
+  for call in [
+    Server.revising.withdraw(Seen.of(guess)),
+    Server.moderating.approve(Seen.of(guess)),
+    Server.moderating.decline(Seen.of(guess), "No"),
+    Server.reporting.report(id, "Rude"),
+    Server.reporting.dismiss(Seen.of(Complaint { post_id: id, reports: [] })),
+    Server.vouching.lend(Seen.of(Stake { newcomer_id: author_id, waiting: [guess] })),
+  ] {
+    expect outsider.post_call(call).status() is 400..=499
+  }
 }
 
 // List what a lower role may use after `except`, so that a route that's added later is refused too.
