@@ -1,6 +1,6 @@
 import calls { Edit, Seen }
 import server/access_test { Customer }
-import server/scenarios { Reply, TestClient, anonymous }
+import server/scenarios { Reply, TestClient, anonymous, day, wait }
 import server/two_worlds
 import ./account { joined, signed_in }
 import ./cast { id_of, regular, reply, seen, start_topic, vouch_for }
@@ -14,6 +14,7 @@ import ./reporting { Complaint }
 import ./revising { set_body }
 import ./rows/post { Body, Reason, Title }
 import ./shown { PostVersion, Wording }
+import ./sponsors
 import ./vouching { Stake }
 
 // This fails if a user can see or change what's another's, or use what's only for staff. It finds
@@ -150,6 +151,51 @@ test "a newcomer can't tell that there was a reply that's been declined or withd
       oat = PostVersion { id: reply(nia, bread, "Oat"), words: Wording { body: "Oat" } }
       nia.post_call(Server.revising.withdraw(Seen.of(oat)))
     })
+  })
+}
+
+test "not even the newcomer's next sponsor can tell why a vouch was frozen" with scenarios {
+  set_time_limit(5m)
+  two_worlds.run(play, worlds => {
+    (mo, ann, bo) = (signed_in("admin"), regular("ann"), regular("bo"))
+    (nia, ola) = (joined("nia"), joined("ola"))
+    vouch_for(ann, nia)
+    spam = start_topic(nia, "Spam")
+    report_a_post(nia, [bo, ola])
+    _ = worlds.secretly_either(
+      owner: ann,
+      outsiders: [bo, ola],
+      () => mo.post_call(Server.moderating.remove(spam, "An advert")),
+      () => mo.post_call(Server.moderating.remove(spam, "Rude")),
+    )
+    vouch_for(bo, nia)
+  })
+}
+
+// Anyone can see that a vouch has ended and that a post has gone, so both happen in both worlds.
+test "not even a moderator can tell a frozen vouch from one that was taken back" with scenarios {
+  set_time_limit(5m)
+  two_worlds.run(play, worlds => {
+    nia = joined("nia")
+    vouch_for(regular("ann"), nia)
+    spam = start_topic(nia, "Spam")
+    wait(day * 31, jumps: 1)
+    (mo, ann, bo, ola) = (signed_in("admin"), signed_in("ann"), regular("bo"), joined("ola"))
+    (clerk, _) = invited("clerk", :moderator)
+    report_a_post(ann, [clerk, bo, ola])
+    taking_back = Server.vouching.take_back(ann.send(Server.sponsors.mine()).current[0].id)
+    removal = Server.moderating.remove(spam, "An advert")
+    _ = worlds.secretly_either(
+      owner: ann,
+      outsiders: [clerk, bo, ola],
+      () => mo.post_call(removal),
+      () => {
+        ann.send(taking_back)
+        mo.post_call(removal)
+      },
+    )
+
+    expect bo.send(taking_back) fails e and e.kind is :forbidden
   })
 }
 
