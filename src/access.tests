@@ -4,6 +4,7 @@ import server/scenarios { Reply, TestClient, anonymous, day, wait }
 import server/two_worlds
 import ./account { joined, signed_in }
 import ./cast { id_of, regular, reply, seen, start_topic, vouch_for }
+import ./home
 import ./main { play }
 import ./moderating
 import ./people { invited }
@@ -12,7 +13,7 @@ import ./profiles
 import ./reading
 import ./reporting { Complaint }
 import ./revising { set_body }
-import ./rows/post { Body, Reason, Title }
+import ./rows/post { Reason, Title }
 import ./shown { PostVersion, Wording }
 import ./sponsors
 import ./vouching { Stake }
@@ -21,7 +22,7 @@ import ./vouching { Stake }
 // each export by itself. What the forum is meant to share is listed here.
 test "each route keeps users apart" with scenarios {
   set_time_limit(5m)
-  access_test.run(play, set_up_users, [
+  access_test.run(play_a_month_in, set_up_users, [
     :shared("/_calls/account/join"),
     :shared("/_calls/reset/*"),
     :shared("/_calls/reading/topics /_calls/reading/thread /_calls/posting/reply"),
@@ -29,9 +30,6 @@ test "each route keeps users apart" with scenarios {
     :shared("/_calls/reporting/report"),
     :shared("/_calls/vouching/offer /_calls/vouching/lend"),
     :shared("/_calls/sponsors/candidates /_calls/sponsors/candidate_count"),
-
-    // It only works after a month, so vouching.tests tries it as someone else.
-    :untested("/_calls/vouching/take_back"),
   ])
 }
 
@@ -243,24 +241,41 @@ const only_for_admins = """
   /_calls/people/set_disabled /_calls/people/name_regular
   """
 
+// A vouch can only be taken back after a month. That passes before either user is set up, since it
+// would end the first one's sessions.
+fn play_a_month_in(scene: fn()) {
+  play(() => {
+    for name in access_test.names {
+      sponsor = regular(name)
+      for newcomer in ["quiet-{name}", "silent-{name}"] { vouch_for(sponsor, joined(newcomer)) }
+    }
+
+    wait(day * 31, jumps: 1)
+    scene()
+  })
+}
+
 // This is called for each of two users, on one server. If the test can't make an export work, it
 // prints a line to add here, and a release waits for that.
 fn set_up_users(name: Str) -> Customer {
-  (first_session, signed_out, admin) = (regular(name), joined("old-{name}"), signed_in("admin"))
+  (first_session, signed_out, admin) = (signed_in(name), joined("old-{name}"), signed_in("admin"))
   new_password = Server.account.change_password("a-password", "another-password")
   user = first_session.with_login(first_session.post_call(new_password))
   expect signed_out.post("/_calls/sign_out", "").status() == 204
-  ((clerk, _), (leaver, leaver_id)) =
-    (invited("clerk-{name}", :moderator), invited("left-{name}", :moderator))
+  ((clerk, clerk_id), (leaver, leaver_id)) =
+    (invited("clerk-{name}"), invited("left-{name}", :moderator))
+  admin.send(Server.people.set_role(clerk_id, :moderator))
   (newcomer, vouched) = (joined("new-{name}"), joined("vouched-{name}"))
+  user.send(Server.vouching.take_back(user.send(Server.sponsors.mine()).current[0].id))
   vouch_for(user, vouched)
   _ = start_topic(newcomer, "Waiting {name}")
+  _ = (newcomer.send(Server.reading.my_waiting_posts()), vouched.send(Server.home.standing()))
   admin.send(Server.people.invite("asked-{name}", "asked-{name}@example.com", :member))
   draft = start_topic(user, "Draft {name}")
   set_body(user, draft, "Second thoughts of {name}")
   user.send(Server.revising.withdraw(seen(user, start_topic(user, "Mistake {name}"))))
   Customer {
-    people: [user, copy newcomer],
+    people: [user, vouched, copy newcomer],
     staff: [copy admin, copy clerk],  // They may see every user's data.
     staff_only: [
       "/_calls/people/*",
