@@ -57,6 +57,15 @@ pub fn words(db: State, reader: Viewer, post_id: Str) -> Words? {
       or (it.status is not :withdrawn and reader.is_moderator)
   }
 
+  // The claim above would hold if nobody could read anything.
+  claim if db.posts.row(post_id) is some(it) and db.words.row(post_id) is not none {
+    is_open = it.author_id == reader.id
+      or it.status is :published(_)
+      or (it.status is :waiting and reader.is_regular)
+      or (it.status is not :withdrawn and reader.is_moderator)
+    result is not none or not is_open
+  }
+
   if not may_read(reader, try db.posts.get(post_id)) { return none }
   stored = try db.words.get(post_id)
   copy try stored.read(private_rows.read_as(stored.owner))
