@@ -70,7 +70,8 @@ fn some_step(plain: Model, edit dice: Rng) -> Step? {
   author = if dice.below(4) == 0 { regular } else { newcomer }
   own = pick(edit dice, plain.posts.size, at => is_stranger or plain.posts[at].author == author)
   waiting = pick(edit dice, plain.posts.size, at => is_stranger or plain.posts[at].fate is :waiting)
-  match dice.below(40) {
+  disabled = pick(edit dice, plain.members.size, at => plain.members[at].is_disabled)
+  match dice.below(43) {
     0..=6 => :start_topic(author)
     7..=13 => :reply(author, try dice.choice(plain.posts)?.topic)
     14..=17 => :reword(author, try own)
@@ -91,17 +92,21 @@ fn some_step(plain: Model, edit dice: Rng) -> Step? {
       try pick(edit dice, plain.members.size, at => is_on_course(plain, at)),
       true,
     )
-    37 => :set_disabled(author, true)
-    else => :set_disabled(
-      try pick(edit dice, plain.members.size, at => plain.members[at].is_disabled),
-      false,
-    )
+    37..=38 => :set_disabled(plain.posts[try waiting].author, true)
+    39..=40 => :name_regular(try pick(edit dice, plain.members.size, at => is_stranded(plain, at)))
+    else => :set_disabled(try disabled, false)
   }
 }
 
 fn is_on_course(plain: Model, member: Int) -> Bool {
   not plain.members[member].is_regular
     and plain.posts.count(post => post.author == member and post.fate is :up(_)) >= 5
+}
+
+fn is_stranded(plain: Model, member: Int) -> Bool {
+  plain.members[member].is_disabled
+    and not plain.members[member].is_regular
+    and plain.posts.any(post => post.author == member and post.fate is :waiting)
 }
 
 // Returns one of the positions below `count` that suit, if any does.

@@ -6,7 +6,13 @@
 pub type Token = free | lent(to: Int, on: Duration, loan: Int) | frozen(until: Duration)
 pub type Fate = waiting | up(since: Duration) | declined | removed | withdrawn
 
-pub data Member { name: Text, is_regular: Bool = false, is_disabled: Bool = false, was_vouched_for: Bool = false, tokens: List<Token> = [:free, :free] }
+pub data Member {
+  name: Text,
+  is_regular: Bool = false,
+  is_disabled: Bool = false,
+  was_vouched_for: Bool = false,
+  tokens: List<Token> = [:free, :free],
+}
 
 // `topic` is the post that opens its topic.
 pub data ModelPost { author: Int, topic: Int, fate: Fate, edits: Int = 0 }
@@ -20,7 +26,14 @@ pub data Model {
 }
 
 // The events that take many steps to set up. A history that had none would test little.
-pub type Turn = returned | frozen | thawed | taken_back | week_restarted | lent_by_former_newcomer | regular_while_disabled
+pub type Turn =
+  | returned
+  | frozen
+  | thawed
+  | taken_back
+  | week_restarted
+  | lent_by_former_newcomer
+  | regular_left_waiting
 
 pub type Step =
   | join(name: Text)
@@ -71,7 +84,12 @@ pub fn Model.thread(self, reader: Int, topic: Int) -> List<Int> {
 
 pub fn Model.apply(edit self, step: Step) -> Answer {
   match step {
-    :start_topic(member) | :reply(member, _) | :reword(member, _) | :withdraw(member, _) | :vouch(member, _) | :take_back(member, _) if @members[member].is_disabled => :signed_out
+    :start_topic(member)
+        | :reply(member, _)
+        | :reword(member, _)
+        | :withdraw(member, _)
+        | :vouch(member, _)
+        | :take_back(member, _) if @members[member].is_disabled => :signed_out
     :join(name) => {
       @members.push(Member { name })
       :done
@@ -198,6 +216,7 @@ pub fn Model.move_to(edit self, now: Duration) {
         @members[sponsor].tokens[token] = :free
         @turns.add(:returned)
       }
+
       @make_regular(member)
     }
 
@@ -212,7 +231,10 @@ pub fn Model.move_to(edit self, now: Duration) {
 
 fn Model.make_regular(edit self, member: Int) {
   @members[member].is_regular = true
-  if @members[member].is_disabled { @turns.add(:regular_while_disabled) } else { @publish_waiting(member) }
+  if not @members[member].is_disabled { @publish_waiting(member) }
+  if @posts.any(post => post.author == member and post.fate is :waiting) {
+    @turns.add(:regular_left_waiting)
+  }
 }
 
 // Each time at which a week or a month ends that might matter, with the earliest first.
