@@ -13,6 +13,9 @@ The brief leaves these open. Each says what the forum does today.
    and removing one freezes the vouch. A regular can read them all before vouching.
 4. **Who is a regular?** Anyone with five posts that have stood for a week, with a sponsor or
    without. A new forum has nobody like that, so a moderator can also name regulars.
+5. **How secret is a freeze?** No screen shows one to anyone but its sponsor. But a member who saw
+   the vouch, and then sees it and a post go together, can work it out. Regulars are also shown how
+   many of a newcomer's posts were declined or removed, though not the words or the reasons.
 
 ## Rules that always hold
 
@@ -40,14 +43,15 @@ The brief leaves these open. Each says what the forum does today.
 
 ### Posts and people
 - Nothing by a newcomer who has no sponsor is published unless a moderator approves it.
+- A new post by a regular or a vouched newcomer is published at once.
 - Only its author can write or change a post's words.
+- A post's week starts when it's published, and not when it's written. Only an edit restarts it.
 - Only a moderator can decline or remove a post, and a post that's gone stays gone.
 - A newcomer becomes a regular only by five posts that have stood for a week, or on a moderator's
   word. A regular stays one, and has no sponsor.
 
 ## Other rules
 - A week is 7 times 24 hours, and a month is 30 times 24 hours.
-- A post's week starts when it's published, and not when it's written. An edit restarts it.
 - People can change their names, but nobody can take one that another member has, even a disabled
   one, whatever its case or spacing.
 - A newcomer can have ten posts waiting at most.
@@ -71,7 +75,7 @@ The brief leaves these open. Each says what the forum does today.
 - A report keeps the words that it was about. It's closed when a moderator lets the post stand, or
   the post comes down.
 - Every member can see a vouch that's lent or that ended well. Only its sponsor sees a frozen one,
-  with the moderator's reason.
+  with the moderator's reason. The post's author and the moderators read that reason on the post.
 - The inbox tells people of decisions on their posts, changes to their vouches, and replies in
   topics that they've posted in. It keeps the latest 100, and sends no mail.
 - Those who need a sponsor are listed by whose post has waited longest, and then by who joined last.

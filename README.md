@@ -24,35 +24,61 @@ No mutation or job can break these rules. They're also checked on every change a
 
 - A newcomer has one sponsor at most, and loses that sponsor on becoming a regular.
 - A regular never has more than two vouches lent or frozen, so those and the free ones add up to two.
-- Only a regular lends a vouch, only their own, and only to a newcomer.
+- Only a regular lends a vouch, only their own, and only to a newcomer. It can't be backdated.
 - A lent vouch comes back only after five posts have stood for a week, or if its sponsor takes it
-  back after 30 days of silence.
-- A removal leaves the post's author with no sponsor. A vouch is frozen only by the removal of its
-  own newcomer's post, and not once it's been earned back.
+  back. That takes 30 days since it was lent, and since the newcomer last published or edited a post.
+- A removal leaves the post's author with no sponsor, and freezes the vouch that was lent to them.
+  If that had been earned back, it's returned instead. Nothing else freezes a vouch.
 - A freeze is set for 30 days. It's never repeated, lengthened or ended early.
-- A newcomer with no sponsor is published only by a moderator, and can't then change the words.
+- A newcomer with no sponsor is published only by a moderator, and can't then change the words. A
+  new post by a regular or a vouched newcomer never waits.
+- A post's week starts when it's published. New words restart it, and nothing else does.
 - Only its author writes a post. Only a moderator declines or removes one, and it stays gone.
-- Becoming a regular takes five posts that have stood for a week, or a moderator.
+- Becoming a regular takes five posts that have stood for a week, or a moderator. Whenever a
+  newcomer's posts change, their job's time is set to just when five will have stood.
 
-Two more things are proved of single functions. The one that decides on a vouch accepts every fair
-offer. And the only two that can open a saved post or report never give it to a reader who
-shouldn't see it (NOTES.md says who may).
+A server that refused everything would keep those rules, so these are proved of single functions.
+
+- When its job runs, a vouch that's been earned comes back and its newcomer becomes a regular, and
+  one whose freeze is over thaws.
+- A regular or a vouched newcomer can always start a topic or reply to a published one.
+- Lending a vouch publishes all that the newcomer had waiting, and the function that decides on a
+  vouch accepts every fair offer.
+- Any published post can be removed, and a sponsor can take back a vouch after the month of silence.
+- Only two functions can open a saved post or report. They never give it to a reader who shouldn't
+  see it (NOTES.md says who may), and a post is given to everyone who should.
+
+The rules ask some of the same questions as the code, such as how many vouches are in use, whether
+five posts have stood, and who is a regular, a moderator, sponsored or silent. Each answer is proved
+to match a second definition, which uses no index and none of those helpers.
+
+### Where the proofs stop
+
+- They cover calls that return. A call that panics saves nothing, and that none does is only tested.
+- They take the store's word for how tables and indexes work, and the server's for the time and for
+  who is calling.
+- They're about changes. Of the rows that another release saved, a start checks only that each
+  newcomer has one sponsor and each regular two vouches.
 
 ## What's only tested
 
-- That vouches do come back and thaw on time, even across a restart. The proofs only say "never early".
-- That the indexes find the right rows when a sponsor's vouches and a newcomer's posts are counted.
-  Long random histories are compared with a plain model of the brief, in src/scenes/model.tests.
-- That an edit restarts a post's week, and the one-line helpers that say who is a moderator, who is a
-  regular and who skips the queue, which the rules share with the code.
-- That each query asks as the person who is signed in, and that no count or search gives away a
-  hidden post, a report or an email address.
+- That each job is woken at the time that's saved for it, even across a restart.
+- That the other fair requests are accepted: lending once it's been decided on, approving, declining,
+  editing and withdrawing.
+- That it all adds up to the brief. src/scenes/histories.tests compares the server with a plain
+  model, over random histories in which people join, post, reply, edit, withdraw, vouch and are
+  moderated and disabled. Those come within 20 seconds of deadlines.
+- That each query asks as the person who is signed in, and that nobody can use another's vouch or post.
+- That no reply to an outsider depends on a secret: the words of a waiting, declined, removed or
+  withdrawn post, a moderator's reason, whether a vouch is frozen, a report or an email address.
+  These tests don't compare how long a reply takes, and they list the writes that they couldn't try.
 - People acting at once, screens that are out of date, lost replies and crashes.
 - The inbox, reports, search, names and accounts, and everything on the page.
 
 ## Finding your way
 
 - src/state.stet lists the tables and the rules. The rows are in src/rows/, and the rules' bodies in src/rules/.
+- src/lookups.stet has the questions that the rules share with the code, and src/tallies.stet the counts that they're proved against.
 - src/access.stet says who may see and do what.
 - src/vouching.stet lends a vouch, src/standing.stet returns it, and src/freezing.stet freezes it.
 - site/src/ is the page, and share/ has what both sides use, such as the boards.
