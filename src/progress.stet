@@ -61,6 +61,7 @@ pub fn graduation_time(posts: [Post]) -> Moment? {
   ends.get(posts_needed - 1)
 }
 
+// In a sorted list, the time at a position has passed just when more than that many have.
 proof fn passed_times_come_first(times: [Moment], at: Size, now: Moment) {
   require every i in 0..times.size {
     every j in i..times.size { times[i] <= times[j] }

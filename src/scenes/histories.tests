@@ -37,6 +37,8 @@ test "the server does just what a plain model of the brief does" with scenarios 
     member_ids = clients.map(client => cast.id_of(client))
     var forum = Forum { moderator: signed_in("admin"), clients, member_ids }
     var plain = Model { members }, dice = random.new(seed)
+
+    // A history goes on until it has been through each of the rare turns.
     for count in 0..1000 {
       if count >= 200 and plain.turns.size == Turn.all.size { break }
       if dice.below(8) == 0 {
@@ -98,11 +100,13 @@ fn some_step(plain: Model, edit dice: Rng) -> Step? {
   }
 }
 
+// A newcomer who only has to wait for their fifth post's week.
 fn is_on_course(plain: Model, member: Int) -> Bool {
   not plain.members[member].is_regular
     and plain.posts.count(post => post.author == member and post.fate is :up(_)) >= 5
 }
 
+// A newcomer who was disabled with posts still waiting.
 fn is_stranded(plain: Model, member: Int) -> Bool {
   plain.members[member].is_disabled
     and not plain.members[member].is_regular
