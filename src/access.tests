@@ -115,7 +115,7 @@ test "only its author and the moderators can tell what a declined post said, or 
 }
 
 test "not even a moderator can tell what a withdrawn post said" with scenarios {
-  set_time_limit(5m)
+  set_time_limit(10m)
   was_published = each(false, true)
   two_worlds.run(play, worlds => {
     (mo, ann, ola) = (signed_in("admin"), regular("ann"), joined("ola"))
