@@ -1,5 +1,5 @@
 import test_tabs { css }
-import server/scenarios { TestClient, day, wait }
+import server/scenarios { TestClient, day, move_clock, wait }
 import ./account { joined, signed_in }
 import ./cast {
   approve, is_regular, regular, reply, seen, start_topic, start_topics, titles, vouch_for,
@@ -40,6 +40,19 @@ test "an edit restarts a post's week, but saving it unchanged doesn't" {
     expect not is_regular(nia)
     wait(2m)
     expect is_regular(nia)
+  })
+}
+
+test "an edit just after the fifth post's week costs nothing, even if the job is late" {
+  play(() => {
+    (ann, nia) = (regular("ann"), joined("nia"))
+    vouch_for(ann, nia)
+    ids = start_topics(nia, 5)
+    move_clock(day * 7)
+    set_body(nia, ids[0], "Changed")
+    wait(1m)
+    expect is_regular(nia)
+    for name in ["ola", "pip"] { vouch_for(ann, joined(name)) }
   })
 }
 
