@@ -147,6 +147,12 @@ pub State is saved_state.Stored {
       people_rules.graduations_are_scheduled(before, after),
     )
     proved require kept_schedule
+
+    kept_trust = tx.keeps_rule(
+      "once five posts have stood for a week, nothing sets their author back",
+      people_rules.earned_trust_is_kept(before, after, tx),
+    )
+    proved require kept_trust
   }
 
   // These are also tested on all the saved rows when a new release starts.

@@ -93,6 +93,17 @@ test "without a moderator, becoming a regular takes five posts and a whole week"
   expect rule.is_empty() == (count == 5 and at == 168h)
 }
 
+test "once five posts have stood for a week, nothing sets their author back" {
+  (at, graduates) = (each(168h - 1ms, 168h), each(false, true))
+  rule = broken(with_posts_by_nia(forum(), 5), "mo", at: at, db => {
+    put_post(edit db, "1", "nia", removed())
+    put_person(edit db, "nia", is_regular: graduates)
+  })
+
+  setback = "once five posts have stood for a week, nothing sets their author back"
+  expect rule == if at == 168h and not graduates { setback } else { "" }
+}
+
 test "a newcomer can neither reword nor withdraw what a moderator has published" {
   before = with_posts_by_nia(forum(), 1)
   expect broken(before, "nia", db => db.words.put("1", Private("nia", Words { body: "Spam" })))

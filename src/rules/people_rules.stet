@@ -17,6 +17,16 @@ pub fn regulars_have_earned_it(before: State, after: State, tx: Tx) -> Bool {
   })
 }
 
+// The job may be late, and nothing that happens to a post in the meantime may undo its week.
+pub fn earned_trust_is_kept(before: State, after: State, tx: Tx) -> Bool {
+  after.posts.all_changes(before.posts, (_, old_post, _) => {
+    post = old_post else return true
+    post.status is not :published(_)
+      or after.is_regular(post.author_id)
+      or not before.has_earned_trust(post.author_id, tx.now)
+  })
+}
+
 // The job that returns a vouch only runs at the time that's saved for it.
 pub fn graduations_are_scheduled(before: State, after: State) -> Bool {
   after.posts.all_changes(before.posts, (_, _, new_post) => {
