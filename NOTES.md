@@ -48,7 +48,7 @@ The brief leaves these open. Each says what the forum does today.
 - A post's week starts when it's published, and not when it's written. Only an edit restarts it.
 - Only a moderator can decline or remove a post, and a post that's gone stays gone.
 - A newcomer becomes a regular only by five posts that have stood for a week, or on a moderator's
-  word. A regular stays one, and has no sponsor.
+  word. Once five have stood, nothing sets them back. A regular stays one, and has no sponsor.
 
 ## Other rules
 - A week is 7 times 24 hours, and a month is 30 times 24 hours.

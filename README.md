@@ -35,7 +35,8 @@ No mutation or job can break these rules. They're also checked on every change a
 - A post's week starts when it's published. New words restart it, and nothing else does.
 - Only its author writes a post. Only a moderator declines or removes one, and it stays gone.
 - Becoming a regular takes five posts that have stood for a week, or a moderator. Whenever a
-  newcomer's posts change, their job's time is set to just when five will have stood.
+  newcomer's posts change, their job's time is set to just when five will have stood. Once they
+  have, no edit or removal sets the newcomer back, however late that job is.
 
 A server that refused everything would keep those rules, so these are proved of single functions.
 

@@ -7,6 +7,7 @@ import ./publishing
 import ./reporting
 import ./rows/post { Post, Words }
 import ./shown { PostVersion, Wording }
+import ./standing
 import ./state { State }
 
 export mutation reword(
@@ -26,6 +27,9 @@ export mutation reword(
 
   // Saving the form as it was mustn't restart the post's week.
   if typed == current { return typed }
+
+  // The job may be late, and a week that has already made them a regular mustn't be restarted.
+  if saved.status is :published(_) { standing.graduate_if_due(edit db, edit tx, author.id) }
   db.words.put(id, Private(author.id, Words { title: typed.title, body: typed.body }))
   db.posts.put(id, Post { ..saved, edited_at: tx.now })
   publishing.follow_up(edit db, id)
