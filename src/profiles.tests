@@ -63,3 +63,12 @@ test "someone changes their name, but not to another member's" {
     expect tab.has_text("Your account", "Nia O.")
   })
 }
+
+test "nobody can take a name that looks just like another's, or like none at all" {
+  name: UserName = each("Ann  Lee", "Admin\u{200b}", "\u{202e}nimdA", "\u{3164}")
+  play(() => {
+    _ = joined("ann").send(Server.profiles.rename(Edit.of("ann", "Ann Lee")))
+    expect joined("nia").send(Server.profiles.rename(Edit.of("nia", name))) fails e
+      and e.kind is :invalid
+  })
+}
