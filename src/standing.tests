@@ -35,6 +35,44 @@ test "nobody can take a name that's in use, but a withdrawn invitation frees its
   })
 }
 
+fn is_free_beside_ann_lee(name: UserName) -> Bool {
+  var db = State {}
+  db.people.put("ann", Person { name: "Ann Lée", joined_at: Moment.epoch() })
+  check_name_is_free(db, "nia", name) catch _ { return false }
+  true
+}
+
+// Every character that Unicode says is a space, a control or invisible.
+fn unseen_characters() -> List<Char> {
+  var found = List<Char>()
+  for property in ["White_Space", "Cc", "Default_Ignorable_Code_Point"] {
+    ranges = unicode.property_ranges(property) else panic("Unicode has that property")
+    for range in ranges.chunks(2) {
+      for code in range[0]..=range[1] { found.push(Char(u32(code))) }
+    }
+  }
+
+  found
+}
+
+test "no character that can't be seen makes a name a new one, or makes a name by itself" {
+  for unseen in unseen_characters() {
+    for typed in ["{unseen}Ann Lée", "Ann{unseen}Lée", "Ann Le{unseen}\u{301}e", "{unseen}"] {
+      name = UserName.of(typed) else continue
+      expect (name, is_free_beside_ann_lee(name)) == (name, false)
+    }
+  }
+}
+
+test "a name is a new one if its letters differ, and not just their style" {
+  expect not is_free_beside_ann_lee(
+    each("ANN LÉE", "AnnLée", "Ａnn Lée", "𝖠nn Lée", "Ann\u{2800}Lée")
+  )
+
+  // Persian and emoji both need characters that can't be seen.
+  expect is_free_beside_ann_lee(each("Ann Lee", "Ann L.", "李安", "علی\u{200c}رضا", "👩\u{200d}🍳"))
+}
+
 test "a newcomer is a regular a week after five approvals, and what was waiting is published" {
   play(() => {
     (mo, nia) = (signed_in("admin"), joined("nia"))
