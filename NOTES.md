@@ -53,7 +53,8 @@ The brief leaves these open. Each says what the forum does today.
 ## Other rules
 - A week is 7 times 24 hours, and a month is 30 times 24 hours.
 - People can change their names, but nobody can take one that another member has, even a disabled
-  one, whatever its case or spacing.
+  one, whatever its case, spacing, style of letter or invisible characters. A name that's wholly
+  invisible is refused, and so is one with a character that overrides the direction of its text.
 - A newcomer can have ten posts waiting at most.
 - A topic takes replies only while its opening post is published. A reply takes its place in the
   topic, and lifts the topic in the list, when it's published.

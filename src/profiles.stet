@@ -94,7 +94,7 @@ export query one(user: User, db: State, now: Now, id: Text, after: Text) -> Prof
 export mutation rename(user: User, edit db: State, change: Edit<UserName>) -> UserName {
   person = db.person(user.id)
   name = change.over(person.name)
-  standing.check_name_is_free(db, user.id, name)
+  standing.check_new_name(db, user.id, name)
   db.people.put(user.id, Person { ..person, name })
   name
 }

@@ -1,8 +1,8 @@
 // How someone's place in the forum changes, from joining to becoming a regular.
 import calls
 import error
-import unicode
 import server/backend { Tx }
+import ./names
 import ./publishing
 import ./rows/person { Person, UserName }
 import ./rows/vouch { Vouch }
@@ -10,14 +10,18 @@ import ./state { State }
 
 // Inviting someone again may correct their name.
 pub fn welcome(edit db: State, tx: Tx, id: Str, name: UserName) {
-  check_name_is_free(db, id, name)
+  check_new_name(db, id, name)
   known = db.people.get(id) else Person { name, joined_at: tx.now }
   db.people.put(id, Person { ..known, name })
 }
 
 // People vouch for someone by their name, so no two may share one.
-pub fn check_name_is_free(db: State, id: Str, name: UserName) {
-  namesakes = db.people.all_with_key(it => it.name, unicode.name_key(name)).keys()
+pub fn check_new_name(db: State, id: Str, name: UserName) {
+  if not names.is_legible(name) {
+    fail error.bad_request("Enter a name with no hidden characters.")
+  }
+
+  namesakes = db.people.all_with_key(it => it.name, names.key(name)).keys()
   if namesakes.any(other_id => other_id != id) {
     fail error.conflict("Someone here already has that name.")
   }

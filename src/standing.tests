@@ -1,3 +1,4 @@
+import unicode
 import server/scenarios { day, kill, start, wait }
 import ./account { joined, signed_in }
 import ./cast { approve, id_of, is_regular, regular, remove, start_topic, start_topics, titles }
@@ -38,7 +39,7 @@ test "nobody can take a name that's in use, but a withdrawn invitation frees its
 fn is_free_beside_ann_lee(name: UserName) -> Bool {
   var db = State {}
   db.people.put("ann", Person { name: "Ann Lée", joined_at: Moment.epoch() })
-  check_name_is_free(db, "nia", name) catch _ { return false }
+  check_new_name(db, "nia", name) catch _ { return false }
   true
 }
 

@@ -1,6 +1,7 @@
 // What the forum knows about each account. The server library keeps the address and the role.
 import unicode
 import server/store
+import ../names
 
 // A form shows the message that follows each `where`.
 pub type UserName = Text
@@ -20,7 +21,7 @@ pub data PersonIndexes { name: store.Index<Text>, newcomers: store.Index<Moment>
 
 pub PersonIndexes is store.Indexes<Text, Person> {
   fn add_keys(edit self, _id: Text, person: Person) {
-    @name.add(unicode.name_key(person.name))
+    @name.add(names.key(person.name))
     if person.regular_since is none and not person.has_left { @newcomers.add(person.joined_at) }
   }
 }
