@@ -1,5 +1,5 @@
 import test_tabs { open_tab }
-import server/scenarios { TestClient, anonymous, checkpoint }
+import server/scenarios { TestClient, anonymous, checkpoint, kill, start }
 import ./account { mailed_code, signed_in }
 import ./main { play }
 import ./people
@@ -59,5 +59,17 @@ test "an admin can disable another, even the first, but not themselves" with sce
     ann.send(Server.people.set_disabled(id_of(ann, "admin"), true))
     expect first.send(Server.people.list()) fails e and e.kind is :signed_out
     expect ann.send(Server.people.set_disabled(ann_id, true)) fails e and e.kind is :forbidden
+  })
+}
+
+test "each admin that ADMIN_EMAIL adds has a name of their own" with scenarios {
+  play(() => {
+    for name in ["second", "third"] {
+      kill()
+      start(["ADMIN_EMAIL={name}@example.com"])
+    }
+
+    expect signed_in("third").send(Server.people.list()).map(it => it.name)
+      == ["Admin", "Admin 2", "Admin 3"]
   })
 }
