@@ -153,6 +153,12 @@ pub State is saved_state.Stored {
       people_rules.earned_trust_is_kept(before, after, tx),
     )
     proved require kept_trust
+
+    kept_names = tx.keeps_rule(
+      "nobody takes another member's name",
+      people_rules.new_names_are_unique(before, after),
+    )
+    proved require kept_names
   }
 
   // These are also tested on all the saved rows when a new release starts.

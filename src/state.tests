@@ -37,6 +37,17 @@ test "only a moderator can name a regular" {
     == "becoming a regular takes five posts or a moderator"
 }
 
+test "nobody takes another member's name" {
+  var before = forum()
+  before.people.put("quin", Person { name: "Quin", joined_at: start })
+  name: person.UserName = each("QUIN", "Quinn")
+  rule = broken(before, "mo", db => {
+    db.people.put(each("nia", "new"), Person { name, joined_at: start })
+  })
+
+  expect rule == if name == "QUIN" { "nobody takes another member's name" } else { "" }
+}
+
 // ## Posts
 
 fn put_post(edit db: State, id: Str, author_id: Str, status: post.PostStatus) {

@@ -1,5 +1,6 @@
 // The rules about who is a regular. `State.rules` holds every change to them.
 import server/saved_state { Tx }
+import ../names
 import ../progress
 import ../roles
 import ../state { State }
@@ -7,6 +8,16 @@ import ../state { State }
 pub fn nobody_loses_their_place(before: State, after: State) -> Bool {
   after.people.all_changes(before.people, (id, _, person) => {
     person is not none and (after.is_regular(id) or not before.is_regular(id))
+  })
+}
+
+// Those whose invitations were withdrawn are all given the same name.
+pub fn new_names_are_unique(before: State, after: State) -> Bool {
+  after.people.all_changes(before.people, (_, old_person, new_person) => {
+    person = new_person else return true
+    old_person?.name == person.name
+      or person.has_left
+      or after.people.count_by(it => it.name, names.key(person.name)) <= 1
   })
 }
 
