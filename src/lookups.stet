@@ -9,6 +9,10 @@ pub fn State.person(self, id: Str) -> Person {
 
 pub fn State.name_of(self, id: Str) -> Text { @person(id).name }
 
+pub fn State.count_named(self, name: Str) -> Int {
+  @people.count_by(it => it.name, names.key(name))
+}
+
 pub fn State.is_regular(self, id: Str) -> Bool {
   claim result == (@people.row(id)?.regular_since is not none)
 

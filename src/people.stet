@@ -25,12 +25,24 @@ pub fn add_first_admin() {
     (draft, admin) => {
       now = draft.tx.now
       draft.state.people.insert(admin.id, Person {
-        name: "Admin",
+        name: unused_admin_name(draft.state),
         joined_at: now,
         regular_since: now,
       })
     },
   )
+}
+
+fn unused_admin_name(db: State) -> UserName {
+  claim db.count_named(result) == 0
+
+  var name: UserName = "Admin", number = 1
+  while db.count_named(name) > 0 {
+    number += 1
+    name = UserName.of("Admin {number}") else panic("that's short enough")
+  }
+
+  name
 }
 
 pub data Account {

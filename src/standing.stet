@@ -21,8 +21,8 @@ pub fn check_new_name(db: State, id: Str, name: UserName) {
     fail error.bad_request("Enter a name with no hidden characters.")
   }
 
-  namesakes = db.people.all_with_key(it => it.name, names.key(name)).keys()
-  if namesakes.any(other_id => other_id != id) {
+  is_own = db.people.get(id) is some(person) and names.key(person.name) == names.key(name)
+  if db.count_named(name) > if is_own { 1 } else { 0 } {
     fail error.conflict("Someone here already has that name.")
   }
 }

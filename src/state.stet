@@ -7,6 +7,7 @@ import server/members
 import server/private_rows { Private }
 import server/saved_state
 import server/store { InMemory, Table }
+import ./names
 import ./notifying
 import ./progress { GraduationIndexes }
 import ./roles { Role }
