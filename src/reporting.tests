@@ -1,5 +1,6 @@
+import calls { ExportCall }
 import test_tabs { css }
-import server/scenarios
+import server/scenarios { TestClient }
 import ./account { joined, signed_in }
 import ./cast { regular, remove, start_topic, titles }
 import ./main { play }
@@ -34,14 +35,46 @@ test "a report isn't dismissed unread, and a removal closes them all" {
     (mo, ann, nia) = (signed_in("admin"), regular("ann"), joined("nia"))
     bread = start_topic(ann, "Bread")
     nia.send(Server.reporting.report(bread, "Dull"))
-    dismissal = Server.reporting.dismiss(Seen.of(mo.send(Server.reporting.open())[0].complaint))
-    expect ann.send(dismissal) fails e and e.kind is :forbidden
+    call = dismissal(mo)
+    expect ann.send(call) fails e and e.kind is :forbidden
     joined("ola").send(Server.reporting.report(bread, "A threat"))
-    expect mo.send(dismissal) fails e and e.code == "changed_elsewhere"
+    expect mo.send(call) fails e and e.code == "changed_elsewhere"
     remove(mo, bread)
-    expect mo.send(dismissal) fails e and e.message == "Those reports have already been dealt with."
+    expect mo.send(call) fails e and e.message == "Those reports have already been dealt with."
     for id in [bread, start_topic(ann, "Mine"), start_topic(nia, "Waiting")] {
       expect ann.send(Server.reporting.report(id, "Bad")) fails e and e.kind is :invalid
     }
+  })
+}
+
+pub fn dismissal(moderator: TestClient) -> ExportCall<()> {
+  Server.reporting.dismiss(Seen.of(moderator.send(Server.reporting.open())[0].complaint))
+}
+
+test "a moderator who has read an apology doesn't let the abuse that replaced it stand" {
+  play(() => {
+    (mo, ann) = (signed_in("admin"), regular("ann"))
+    bread = start_topic(ann, "Bread")
+    joined("nia").send(Server.reporting.report(bread, "Rude"))
+    set_body(ann, bread, "Sorry")
+    out_of_date = dismissal(mo)
+    set_body(ann, bread, "Abuse")
+    expect mo.send(out_of_date) fails e and e.code == "changed_elsewhere"
+  })
+}
+
+test "the longest post can be left standing, though a crowd reported it before an edit" {
+  set_time_limit(2m)
+  play(() => {
+    (mo, ann) = (signed_in("admin"), regular("ann"))
+    bread = start_topic(ann, "Bread")
+    set_body(ann, bread, "🍞".repeat(10_000))
+    for number in 1..=51 {
+      joined("reader{number}").send(Server.reporting.report(bread, "Long"))
+    }
+
+    set_body(ann, bread, "Sorry")
+    mo.send(dismissal(mo))
+    expect mo.send(Server.reporting.open()) == []
   })
 }
