@@ -71,8 +71,8 @@ The brief leaves these open. Each says what the forum does today.
   vouch. Declining a waiting post freezes nothing.
 - Anyone can edit or withdraw their own waiting post. Editing a published one takes a sponsor or
   being a regular. Only a regular can withdraw a published one, and not a topic that has replies.
-- Approving or declining is refused if the post was edited since the moderator read it. Removing
-  isn't, so that an author can't keep a bad post up by editing it.
+- Approving a post, declining it or letting it stand is refused if it was edited since the moderator
+  read it. Removing isn't, so that an author can't keep a bad post up by editing it.
 - A report keeps the words that it was about. It's closed when a moderator lets the post stand, or
   the post comes down.
 - Every member can see a vouch that's lent or that ended well. Only its sponsor sees a frozen one,

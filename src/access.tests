@@ -228,7 +228,7 @@ fn guess_at_latest_post(outsider: TestClient, author: TestClient) {
     Server.moderating.approve(Seen.of(guess)),
     Server.moderating.decline(Seen.of(guess), "No"),
     Server.reporting.report(id, "Rude"),
-    Server.reporting.dismiss(Seen.of(Complaint { post_id: id, reports: [] })),
+    Server.reporting.dismiss(Seen.of(Complaint { post_id: id, digest: "" })),
     Server.vouching.lend(Seen.of(Stake { newcomer_id: author_id, waiting: [guess] })),
   ] {
     expect outsider.post_call(call).status() is 400..=499

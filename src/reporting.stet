@@ -1,6 +1,9 @@
 // Members point the moderators to posts that are already up. A vouch lets posts skip the queue, so
 // this is how most bad ones are found.
 import calls { Seen }
+import codec
+import json
+import sha256
 import server/backend { Staff, Tx, User }
 import server/private_rows { Private }
 import ./access { Viewer }
@@ -23,8 +26,12 @@ export mutation report(user: User, edit db: State, id: Text, reason: Reason) {
 
 // `earlier_text` is what the post said when it was reported, if it has been edited since.
 pub data ShownReport { key reporter_id: Text, reporter: Text, reason: Text, earlier_text: Text? }
-pub data Complaint { key post_id: Text, reports: List<ShownReport> }
-pub data ReportedPost { post: ShownPost, complaint: Complaint }
+
+// What letting a post stand rests on: its words, and each report. There can be more of those than
+// fit in a request, so the page passes back only their digest.
+pub data Complaint { key post_id: Text, digest: Text }
+
+pub data ReportedPost { post: ShownPost, reports: List<ShownReport>, complaint: Complaint }
 
 export query open(staff: Staff, db: State) -> List<ReportedPost> {
   moderator = access.viewer(db, User.of_staff(staff))
@@ -32,31 +39,40 @@ export query open(staff: Staff, db: State) -> List<ReportedPost> {
   ids.truncate(shown_at_once)
   ids.filter_map(id => some(ReportedPost {
     post: try shown.post(db, moderator, id),
+    reports: shown_reports(db, moderator, id),
     complaint: complaint(db, moderator, id),
   }))
 }
 
 // Leaves the post up, and closes its reports.
 export mutation dismiss(staff: Staff, edit db: State, seen: Seen<Complaint>) {
-  current = complaint(db, access.viewer(db, User.of_staff(staff)), seen.value.post_id)
-  if current.reports.is_empty() {
+  post_id = seen.value.post_id
+  if db.reports.count_under(post_id) == 0 {
     fail calls.invalid("Those reports have already been dealt with.")
   }
 
-  seen.check_unchanged(current)
-  close(edit db, current.post_id)
+  seen.check_unchanged(complaint(db, access.viewer(db, User.of_staff(staff)), post_id))
+  close(edit db, post_id)
 }
 
 pub fn close(edit db: State, post_id: Str) { _ = db.reports.remove_range(:under(post_id)) }
 
-fn complaint(db: State, moderator: Viewer, post_id: Str) -> Complaint {
+fn shown_reports(db: State, moderator: Viewer, post_id: Str) -> List<ShownReport> {
   current = access.words(db, moderator, post_id)
-  reports = access.reports(db, moderator, post_id).map(((reporter_id, saved)) => ShownReport {
+  access.reports(db, moderator, post_id).map(((reporter_id, saved)) => ShownReport {
     reporter_id,
     reporter: db.name_of(reporter_id),
     reason: saved.reason,
     earlier_text: if current == saved.words { none } else { saved.words.as_text() },
   })
+}
 
-  Complaint { post_id, reports }
+fn complaint(db: State, moderator: Viewer, post_id: Str) -> Complaint {
+  words = access.words(db, moderator, post_id) else panic("only a published post has open reports")
+  var parts: List<Text> = [words.as_text()]
+  for (reporter_id, saved) in access.reports(db, moderator, post_id) {
+    parts.extend([reporter_id, saved.reason, saved.words.as_text()])
+  }
+
+  Complaint { post_id, digest: codec.hex(sha256.sha256(json.encode(parts))) }
 }

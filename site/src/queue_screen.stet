@@ -2,7 +2,7 @@
 import calls
 import widgets/tabs
 import ../../src/moderating
-import ../../src/reporting { Complaint }
+import ../../src/reporting { Complaint, ShownReport }
 import ../../src/shown { ShownPost }
 import ./layout { Count, Shell }
 import ./post_card { PostCard }
@@ -41,7 +41,7 @@ view QueueScreen(edit tray: Tray = :waiting) at "/queue" in Shell {
           if @reported.is_empty() { <p class="empty">"Nothing has been reported."</p> }
           for entry in @reported key entry.post.id {
             <PostCard post={entry.post} with_topic={true}>
-              <Reports complaint={entry.complaint}/>
+              <Reports reports={entry.reports} complaint={entry.complaint}/>
             </PostCard>
           }
         }
@@ -55,11 +55,11 @@ view Posts(posts: List<ShownPost>, if_empty: Str) {
   for post in posts { <PostCard post={post} with_topic={true}></PostCard> }
 }
 
-view Reports(complaint: Complaint) {
+view Reports(reports: List<ShownReport>, complaint: Complaint) {
   live decision = calls.deciding_on(complaint)
 
   <div class="reports">
-    for report in complaint.reports {
+    for report in reports {
       <p><strong>"{report.reporter}: "</strong>{report.reason}</p>
       if report.earlier_text is some(text) {
         <blockquote class="quoted">"When they reported it, it said: {text}"</blockquote>
