@@ -1,0 +1,62 @@
+#!/usr/bin/env python3
+"""Sends the built server the longest text that fits in a request, and fails if a read is slow."""
+import http.client
+import json
+import os
+import subprocess
+import time
+
+POSTS = 2000
+LONGEST = "é" * 900_000
+
+# Each read takes some 50 ms. One that went through the text again for each post would take 25 s.
+SECONDS_ALLOWED = 5
+
+ADMIN = {"email": "admin@example.com", "password": "a-long-password"}
+connection = http.client.HTTPConnection("127.0.0.1", int(os.environ["PORT"]), timeout=60)
+headers = {"content-type": "application/json", "origin": os.environ["URL"]}
+
+
+def call(export, status=200, **arguments):
+    body = json.dumps(arguments, ensure_ascii=False).encode()
+    connection.request("POST", f"/_calls/{export}", body, headers)
+    reply = connection.getresponse()
+    answer = reply.read()
+    assert reply.status == status, f"{export} got {reply.status}: {answer[:200]}"
+    if cookie := reply.getheader("set-cookie"):
+        headers["cookie"] = cookie.split(";")[0]
+    return json.loads(answer)
+
+
+def wait_for_server():
+    for _ in range(300):
+        try:
+            return connection.connect()
+        except ConnectionRefusedError:
+            time.sleep(0.1)
+    raise SystemExit("the server didn't start")
+
+
+def check_is_quick(export, status=200, **arguments):
+    started = time.monotonic()
+    call(export, status, **arguments)
+    seconds = time.monotonic() - started
+    assert seconds < SECONDS_ALLOWED, f"{export} took {seconds:.0f} s"
+
+
+settings = {"ADMIN_EMAIL": ADMIN["email"], "ADMIN_PASSWORD": ADMIN["password"]}
+with open("server.log", "w") as log:
+    server = subprocess.Popen([os.environ["PROGRAM"]], env=os.environ | settings, stderr=log)
+
+try:
+    wait_for_server()
+    call("account/sign_in", **ADMIN)
+    for _ in range(POSTS // 100):
+        topic = call("posting/start_topic", board="general", title="Bread", body="About bread")
+        for _ in range(99):
+            call("posting/reply", topic_id=topic, body="Rye")
+
+    check_is_quick("reading/topics", board=None, search=LONGEST, after="")
+finally:
+    server.terminate()
+    server.wait()
