@@ -56,6 +56,13 @@ try:
         for _ in range(99):
             call("posting/reply", topic_id=topic, body="Rye")
 
+    # These are all the texts that a query takes.
+    check_is_quick("profiles/one", 404, id=LONGEST, after="")
+    check_is_quick("profiles/one", id=call("home/me")["id"], after=LONGEST)
+    check_is_quick("reading/thread", 404, id=LONGEST, at="")
+    check_is_quick("reading/thread", id=topic, at=LONGEST)
+    check_is_quick("vouching/offer", newcomer_id=LONGEST)
+    check_is_quick("reading/topics", board=None, search="", after=LONGEST)
     check_is_quick("reading/topics", board=None, search=LONGEST, after="")
 finally:
     server.terminate()
