@@ -27,19 +27,20 @@ pub data TopicList { topics: List<ListedTopic>, next: Text? }
 // Lists the published topics, with the most recently active first.
 export query topics(user: User, db: State, board: Board?, search: Text, after: Text) -> TopicList {
   viewer = access.viewer(db, user)
+  folded_search = text_search.fold(search.trim())  // just once, since it can be long
   latest_first = db.topics.all_by(it => it.activity).reversed()
   page = latest_first.page(after, topics_per_page, (id, topic) => {
     if board is some(wanted) and wanted != topic.board { return none }
-    listed(db, viewer, id, topic, search.trim())
+    listed(db, viewer, id, topic, folded_search)
   })
 
   TopicList { topics: page.items, next: page.next }
 }
 
-// Returns none unless one of the topic's published posts has `search` in it.
-fn listed(db: State, viewer: Viewer, id: Str, topic: Topic, search: Str) -> ListedTopic? {
+// Returns none unless one of the topic's published posts has `folded_search` in it.
+fn listed(db: State, viewer: Viewer, id: Str, topic: Topic, folded_search: Str) -> ListedTopic? {
   published = db.published_ids_in(id)
-  if not published.any(post_id => mentions(db, viewer, post_id, search)) { return none }
+  if not published.any(post_id => mentions(db, viewer, post_id, folded_search)) { return none }
   opening = try shown.post(db, viewer, id)
   ListedTopic {
     id,
@@ -52,11 +53,11 @@ fn listed(db: State, viewer: Viewer, id: Str, topic: Topic, search: Str) -> List
   }
 }
 
-fn mentions(db: State, viewer: Viewer, post_id: Str, search: Str) -> Bool {
-  if search.is_empty() { return true }
+fn mentions(db: State, viewer: Viewer, post_id: Str, folded_search: Str) -> Bool {
+  if folded_search.is_empty() { return true }
   words = access.words(db, viewer, post_id) else return false
-  text_search.contains(words.body, search)
-    or (words.title is some(title) and text_search.contains(title, search))
+  text_search.fold(words.body).contains(folded_search)
+    or (words.title is some(title) and text_search.fold(title).contains(folded_search))
 }
 
 pub data Thread {
