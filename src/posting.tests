@@ -1,7 +1,8 @@
-import server/scenarios { kill, start }
-import ./account { joined }
-import ./cast { regular, titles }
+import server/scenarios { TestClient, kill, start }
+import ./account { joined, signed_in }
+import ./cast { regular, seen, titles }
 import ./main { play }
+import ./revising
 
 with scenarios
 
@@ -34,5 +35,20 @@ test "a newcomer can have ten posts waiting, and no more" {
     for number in 1..=10 { _ = cast.start_topic(nia, "{number}") }
     expect cast.start_topic(nia, "11") fails e
       and e.message.starts_with("You already have 10 posts waiting.")
+  })
+}
+
+fn write_and_withdraw(author: TestClient, count: Int) {
+  for _ in 0..count {
+    author.send(Server.revising.withdraw(seen(author, cast.start_topic(author, "Filler"))))
+  }
+}
+
+test "a newcomer can't go on saving posts by withdrawing each one" {
+  play(() => {
+    (nia, bread) = (joined("nia"), cast.start_topic(signed_in("admin"), "Bread"))
+    write_and_withdraw(nia, 30)
+    expect cast.start_topic(nia, "More") fails e and e.message.contains("30 posts today")
+    expect cast.reply(nia, bread, "More") fails e and e.message.contains("30 posts today")
   })
 }
