@@ -160,6 +160,12 @@ pub State is saved_state.Stored {
       people_rules.new_names_are_unique(before, after),
     )
     proved require kept_names
+
+    kept_room = tx.keeps_rule(
+      "a newcomer with no sponsor writes 30 unjudged posts a day at most",
+      post_rules.strangers_write_little(before, after, tx),
+    )
+    proved require kept_room
   }
 
   // These are also tested on all the saved rows when a new release starts.

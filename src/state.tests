@@ -73,6 +73,15 @@ test "a newcomer with no sponsor is only published by a moderator" {
     == "a newcomer with no sponsor is only published by a moderator"
 }
 
+test "a newcomer with no sponsor writes 30 unjudged posts a day at most" {
+  (count, status) = (each(29, 30), each(post.PostStatus.waiting, :withdrawn))
+  var before = forum()
+  for number in 1..=count { put_post(edit before, "{number}", "nia", status) }
+  rule = broken(before, "nia", db => put_post(edit db, "next", "nia", :waiting))
+  too_many = "a newcomer with no sponsor writes 30 unjudged posts a day at most"
+  expect rule == if count == 30 { too_many } else { "" }
+}
+
 fn removed() -> post.PostStatus {
   :removed(post.Verdict { moderator_id: "mo", reason: "Spam", at: start })
 }

@@ -1,4 +1,5 @@
 // Posts, and the topics that they make up. A topic has the id of the post that opens it.
+import time
 import unicode
 import server/store
 import ../../share/boards { Board }
@@ -60,12 +61,14 @@ pub fn Post.standing_since(self) -> Moment? {
   max(published, @edited_at else published)
 }
 
-// `waiting` and `published` find those posts by their author.
+// `waiting` and `published` find those posts by their author. `unjudged` finds those that are
+// waiting or withdrawn, by their author and the day that they were written.
 pub data PostIndexes {
   topic: store.Index<Text>,
   author: store.Index<Text>,
   waiting: store.Index<Text>,
   published: store.Index<Text>,
+  unjudged: store.Index<(Text, time.Date)>,
 }
 
 pub PostIndexes is store.Indexes<Text, Post> {
@@ -74,6 +77,9 @@ pub PostIndexes is store.Indexes<Text, Post> {
     @author.add(post.author_id)
     if post.status is :waiting { @waiting.add(post.author_id) }
     if post.status is :published(_) { @published.add(post.author_id) }
+    if post.status is :waiting | :withdrawn {
+      @unjudged.add((post.author_id, time.date(post.written_at)))
+    }
   }
 }
 

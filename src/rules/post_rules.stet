@@ -1,4 +1,5 @@
 // The rules about posts. `State.rules` holds every change to them.
+import time
 import server/saved_state { Tx }
 import ../roles
 import ../state { State }
@@ -24,6 +25,17 @@ pub fn the_trusted_never_wait(before: State, after: State) -> Bool {
   after.posts.all_changes(before.posts, (_, old_post, new_post) => {
     (none, some(post)) = (old_post, new_post) else return true
     post.status is :published(_) or not after.skips_queue(post.author_id)
+  })
+}
+
+// Anyone can join and no post is ever deleted, so this limits what a stranger can make the server
+// keep, unless a moderator or a sponsor takes part.
+pub fn strangers_write_little(before: State, after: State, tx: Tx) -> Bool {
+  after.posts.all_changes(before.posts, (_, old_post, new_post) => {
+    (none, some(post)) = (old_post, new_post) else return true
+    after.skips_queue(post.author_id)
+      or (post.written_at == tx.now
+        and after.posts.count_by(it => it.unjudged, (post.author_id, time.date(tx.now))) <= 30)
   })
 }
 
