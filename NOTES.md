@@ -55,7 +55,8 @@ The brief leaves these open. Each says what the forum does today.
 - People can change their names, but nobody can take one that another member has, even a disabled
   one, whatever its case, spacing, style of letter or invisible characters. A name that's wholly
   invisible is refused, and so is one with a character that overrides the direction of its text.
-- A newcomer can have ten posts waiting at most.
+- A newcomer can have ten posts waiting at most. Without a sponsor, they also can't post again on a
+  day (in UTC) once 30 of the posts that they wrote on it are waiting or withdrawn.
 - A topic takes replies only while its opening post is published. A reply takes its place in the
   topic, and lifts the topic in the list, when it's published.
 - A moderator gives a reason for declining or removing a post, and neither can be undone.

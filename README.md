@@ -32,6 +32,7 @@ No mutation or job can break these rules. They're also checked on every change a
 - A freeze is set for 30 days. It's never repeated, lengthened or ended early.
 - A newcomer with no sponsor is published only by a moderator, and can't then change the words. A
   new post by a regular or a vouched newcomer never waits.
+- A newcomer with no sponsor can't add a post once 30 of that day's are waiting or withdrawn.
 - A post's week starts when it's published. New words restart it, and nothing else does.
 - Only its author writes a post. Only a moderator declines or removes one, and it stays gone.
 - Becoming a regular takes five posts that have stood for a week, or a moderator. Whenever a

@@ -12,3 +12,7 @@ pub const month = 24h * 30
 
 // This keeps one newcomer from burying the moderators.
 pub const max_waiting_posts = 10
+
+// A withdrawn post makes room for another, but it's kept. So this limits how many of those that a
+// newcomer wrote on one day can be waiting or withdrawn.
+pub const max_daily_unjudged_posts = 30

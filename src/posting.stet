@@ -1,9 +1,10 @@
 // Starting a topic, and replying to one.
 import calls
+import time
 import server/backend { Tx, User }
 import server/private_rows { Private }
 import ../share/boards { Board }
-import ../share/terms { max_waiting_posts }
+import ../share/terms { max_daily_unjudged_posts, max_waiting_posts }
 import ./access
 import ./publishing
 import ./rows/post { Body, Post, PostStatus, Title, Topic, Words }
@@ -46,14 +47,21 @@ spec fn is_up(db: State, tx: Tx, id: Str) -> Bool {
 fn add_post(edit db: State, edit tx: Tx, id: Str, topic_id: Str, words: Words) {
   author_id = copy tx.user_id
   has_to_wait = not db.skips_queue(author_id)
-  if has_to_wait and db.posts.count_by(it => it.waiting, author_id) >= max_waiting_posts {
+  if has_to_wait { check_room_in_queue(db, author_id, tx.now) }
+  status: PostStatus = if has_to_wait { :waiting } else { :published(tx.now) }
+  db.posts.insert(id, Post { topic_id, author_id, written_at: tx.now, status })
+  db.words.insert(id, Private(author_id, words))
+  publishing.follow_up(edit db, id)
+}
+
+fn check_room_in_queue(db: State, author_id: Text, now: Moment) {
+  if db.posts.count_by(it => it.waiting, author_id) >= max_waiting_posts {
     fail calls.invalid(
       "You already have {max_waiting_posts} posts waiting. Give the moderators time to read them."
     )
   }
 
-  status: PostStatus = if has_to_wait { :waiting } else { :published(tx.now) }
-  db.posts.insert(id, Post { topic_id, author_id, written_at: tx.now, status })
-  db.words.insert(id, Private(author_id, words))
-  publishing.follow_up(edit db, id)
+  if db.posts.count_by(it => it.unjudged, (author_id, time.date(now))) >= max_daily_unjudged_posts {
+    fail calls.invalid("You've written {max_daily_unjudged_posts} posts today. Try again tomorrow.")
+  }
 }

@@ -1,6 +1,6 @@
-import server/scenarios { TestClient, kill, start }
+import server/scenarios { TestClient, day, kill, start, wait }
 import ./account { joined, signed_in }
-import ./cast { regular, seen, titles }
+import ./cast { approve, regular, seen, start_topics, titles, vouch_for }
 import ./main { play }
 import ./revising
 
@@ -50,5 +50,19 @@ test "a newcomer can't go on saving posts by withdrawing each one" {
     write_and_withdraw(nia, 30)
     expect cast.start_topic(nia, "More") fails e and e.message.contains("30 posts today")
     expect cast.reply(nia, bread, "More") fails e and e.message.contains("30 posts today")
+  })
+}
+
+test "the day's limit leaves out approved posts, and ends with the day or with a vouch" {
+  play(() => {
+    (mo, nia) = (signed_in("admin"), joined("nia"))
+    for _ in 0..4 {
+      for id in start_topics(nia, 10) { approve(mo, id) }
+    }
+
+    write_and_withdraw(nia, 30)
+    _ = cast.start_topic(joined("ola"), "Someone else's")
+    if each(false, true) { wait(day) } else { vouch_for(mo, nia) }
+    _ = start_topics(nia, 10)
   })
 }
