@@ -48,8 +48,9 @@ A server that refused everything would keep those rules, so these are proved of 
 - Lending a vouch publishes all that the newcomer had waiting, and the function that decides on a
   vouch accepts every fair offer.
 - Any published post can be removed, and a sponsor can take back a vouch after the month of silence.
+- Approving or declining changes just the post that was chosen, and a removal takes down no other.
 - Only two functions can open a saved post or report. They never give it to a reader who shouldn't
-  see it (NOTES.md says who may), and a post is given to everyone who should.
+  see it (NOTES.md says who may), and a post is given, in its own words, to everyone who should.
 
 The rules ask some of the same questions as the code, such as how many vouches are in use, whether
 five posts have stood, and who is a regular, a moderator, sponsored or silent. Each answer is proved
@@ -60,6 +61,9 @@ to match a second definition, which uses no index and none of those helpers.
 - They cover calls that return. A call that panics saves nothing, and that none does is only tested.
 - They take the store's word for how tables and indexes work, and the server's for the time and for
   who is calling.
+- They trust whatever a moderator's call does. That their other mutations, such as disabling someone,
+  publish no post and name no regular isn't proved.
+- A report holds a copy of its post. That withdrawing the post deletes the copy is only tested.
 - They're about changes. Of the rows that another release saved, a start checks only that each
   newcomer has one sponsor and each regular two vouches.
 

@@ -66,6 +66,13 @@ pub fn words(db: State, reader: Viewer, post_id: Str) -> Words? {
     result is not none or not is_open
   }
 
+  // And both would hold if this gave out some other post's words.
+  claim if result is some(found) {
+    db.posts.row(post_id) is not none
+      and db.words.row(post_id) is some(it)
+      and it.read(private_rows.read_as(it.owner)) == found
+  }
+
   if not may_read(reader, try db.posts.get(post_id)) { return none }
   stored = try db.words.get(post_id)
   copy try stored.read(private_rows.read_as(stored.owner))

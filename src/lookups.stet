@@ -102,11 +102,13 @@ pub fn State.sponsor_name(self, newcomer_id: Str) -> Text? {
   @name_of(lent.sponsor_id)
 }
 
+// The store counts no higher than 2^50.
 pub fn State.vouches_in_use(self, sponsor_id: Str) -> Int {
+  claim min(result, 1 << 50) == min(@lent_rows(sponsor_id) + @frozen_rows(sponsor_id), 1 << 50)
+
   @lent_count(sponsor_id) + @frozen_count(sponsor_id)
 }
 
-// The store counts no higher than 2^50.
 pub fn State.lent_count(self, sponsor_id: Str) -> Int {
   claim result == min(@lent_rows(sponsor_id), 1 << 50)
 

@@ -5,7 +5,7 @@ import ./access { Viewer }
 import ./freezing
 import ./publishing
 import ./reporting
-import ./rows/post { Post, Reason, Verdict }
+import ./rows/post { Post, PostStatus, Reason, Verdict }
 import ./shown { PostVersion, ShownPost, ShownStatus }
 import ./standing
 import ./state { State }
@@ -50,6 +50,8 @@ fn vouched_post_ids(db: State) -> List<Text> {
 }
 
 export mutation approve(staff: Staff, edit db: State, edit tx: Tx, seen: Seen<PostVersion>) {
+  claim if succeeds { decides_only(old db, db, seen.value.id, :published(tx.now)) }
+
   check_still_waiting(db, staff, seen)
   publishing.set_status(edit db, seen.value.id, :published(tx.now))
 }
@@ -61,8 +63,22 @@ export mutation decline(
   seen: Seen<PostVersion>,
   reason: Reason,
 ) {
+  claim if succeeds {
+    given = Verdict { moderator_id: tx.user_id, reason, at: tx.now }
+    decides_only(old db, db, seen.value.id, :declined(given))
+  }
+
   check_still_waiting(db, staff, seen)
   publishing.set_status(edit db, seen.value.id, :declined(verdict(tx, reason)))
+}
+
+// The rules let a moderator's change publish or decline any post, so this says that it's just the
+// one that they chose.
+spec fn decides_only(before: State, after: State, id: Str, status: PostStatus) -> Bool {
+  before.posts.row(id) is some(it)
+    and it.status is :waiting
+    and after.posts.row(id) == Post { ..it, status }
+    and after.posts.differs_only_at(before.posts, id)
 }
 
 // This doesn't ask which version the moderator saw, or an author could keep a bad post up by
@@ -71,6 +87,12 @@ export mutation remove(_: Staff, edit db: State, edit tx: Tx, id: Text, reason: 
   claim succeeds == (old db).is_published(id)
   claim if succeeds {
     db.posts.row(id)?.status is some(:removed(it)) and it.reason == reason
+  }
+
+  claim every other_id: Text {
+    if other_id != id and (old db).posts.row(other_id) is some(it) and it.status is :published(_) {
+      db.posts.row(other_id) == it
+    }
   }
 
   judged = post_with_status(db, id, :published)
