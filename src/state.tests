@@ -303,6 +303,15 @@ test "a freeze is never lengthened or cut short, and counts as one of the two" {
     == "free, lent and frozen vouches add up to two"
 }
 
+// "Add up to two" only counts when a row is added, so it rests on this.
+test "a vouch that has ended is never lent or frozen again" {
+  ended = each(vouch.VouchStatus.returned(start), :thawed(freeze_for(0s)), :taken_back(start))
+  var before = with_posts_by_nia(forum(), 1)
+  put_vouch(edit before, "ann", "nia", ended)
+  expect broken(before, "ann", db => put_vouch(edit db, "ann", "nia")) == ends_fairly
+  expect broken(before, "mo", db => remove_and_freeze(edit db, "1", 720h)) == ends_fairly
+}
+
 test "only its sponsor takes a vouch back, after a whole month" {
   (user_id, at) = (each("ann", "mo"), each(720h - 1ms, 720h))
   rule = broken(
