@@ -12,6 +12,7 @@ import ./posting
 import ./profiles
 import ./reading
 import ./reporting { Complaint }
+import ./reset
 import ./revising { set_body }
 import ./rows/post { Reason, Title }
 import ./shown { PostVersion, Wording }
@@ -38,19 +39,32 @@ test "each route keeps users apart" with scenarios {
 test "only moderators can tell what a member's email address is" with scenarios {
   set_time_limit(5m)
   two_worlds.run(play, worlds => {
-    (admin, (bo, _)) = (signed_in("admin"), invited("bo"))
+    (admin, (bo, bo_id)) = (signed_in("admin"), invited("bo"))
+    admin.send(Server.people.name_regular(bo_id))
+    (nia, _) = invited("nia")
+    report_a_post(admin, [bo, nia])
+    cast.approve(admin, start_topic(nia, "Hello"))
+    _ = decline(admin, post_about(nia, "Spam"), "No")
     _ = worlds.secretly_either(
       owner: admin,
-      outsiders: [bo, anonymous()],
+      outsiders: [bo, nia, anonymous()],
       () => admin.post_call(Server.people.invite("Ann", "ann@example.com", :member)),
       () => admin.post_call(Server.people.invite("Ann", "amy@example.com", :member)),
     )
+
+    // Each of these has the address that's right in just one of the worlds.
+    _ = anonymous().post_call(Server.account.join("Guess", "ann@example.com", "a-password", none))
+    _ = anonymous().post_call(Server.account.sign_in("ann@example.com", "a-password"))
+    _ = anonymous().post_call(Server.reset.send_link("ann@example.com"))
+
+    invitee = bo.send(Server.sponsors.candidates()).first[0]
+    bo.send(Server.vouching.lend(Seen.of(Stake { newcomer_id: invitee.id, waiting: [] })))
   })
 }
 
 test "a newcomer can't tell what another's waiting post says" with scenarios {
   set_time_limit(5m)
-  two_worlds.run(play, worlds => {
+  two_worlds.run(play_after_an_invitation, worlds => {
     (nia, ola) = (joined("nia"), joined("ola"))
     report_a_post(signed_in("admin"), [ola])
     _ = worlds.secretly_either(
@@ -63,12 +77,13 @@ test "a newcomer can't tell what another's waiting post says" with scenarios {
     expect reply(ola, hidden, "Hello") fails e and e.kind is :not_found
     expect ola.send(Server.reporting.report(hidden, "Rude")) fails e and e.kind is :invalid
     guess_at_latest_post(ola, nia)
+    _ = ola.send(Server.profiles.rename(Edit.of("ola", "Apples")))
   })
 }
 
 test "an author can't tell that their post has been reported" with scenarios {
   set_time_limit(5m)
-  two_worlds.run(play, worlds => {
+  two_worlds.run(play_after_an_invitation, worlds => {
     (ann, nia) = (regular("ann"), joined("nia"))
     bread = start_topic(ann, "Bread")
     _ = worlds.secretly(
@@ -81,7 +96,7 @@ test "an author can't tell that their post has been reported" with scenarios {
 
 test "not even a sponsor can tell what a removed post said" with scenarios {
   set_time_limit(5m)
-  two_worlds.run(play, worlds => {
+  two_worlds.run(play_after_an_invitation, worlds => {
     (mo, ann, nia) = (signed_in("admin"), regular("ann"), joined("nia"))
     vouch_for(ann, nia)
     _ = worlds.secretly_either(
@@ -101,7 +116,7 @@ test "not even a sponsor can tell what a removed post said" with scenarios {
 test "only its author and the moderators can tell what a declined post said, or why"
     with scenarios {
   set_time_limit(5m)
-  two_worlds.run(play, worlds => {
+  two_worlds.run(play_after_an_invitation, worlds => {
     (mo, ann, nia, ola) = (signed_in("admin"), regular("ann"), joined("nia"), joined("ola"))
     report_a_post(mo, [ann, ola])
     _ = worlds.secretly_either(
@@ -135,7 +150,7 @@ test "not even a moderator can tell what a withdrawn post said" with scenarios {
 test "a newcomer can't tell that there was a reply that's been declined or withdrawn"
     with scenarios {
   set_time_limit(5m)
-  two_worlds.run(play, worlds => {
+  two_worlds.run(play_after_an_invitation, worlds => {
     (mo, nia, ola) = (signed_in("admin"), joined("nia"), joined("ola"))
     bread = start_topic(ola, "Bread")
     cast.approve(mo, bread)
@@ -154,7 +169,7 @@ test "a newcomer can't tell that there was a reply that's been declined or withd
 
 test "not even the newcomer's next sponsor can tell why a vouch was frozen" with scenarios {
   set_time_limit(5m)
-  two_worlds.run(play, worlds => {
+  two_worlds.run(play_after_an_invitation, worlds => {
     (mo, ann, bo) = (signed_in("admin"), regular("ann"), regular("bo"))
     (nia, ola) = (joined("nia"), joined("ola"))
     vouch_for(ann, nia)
@@ -197,7 +212,14 @@ test "not even a moderator can tell a frozen vouch from one that was taken back"
   })
 }
 
-// `two_worlds` only tries reporting if it has seen a report that works.
+// `two_worlds` only tries a write if it has seen one that works, so the next two each show it one.
+fn play_after_an_invitation(scene: fn()) {
+  play(() => {
+    _ = invited("pia")
+    scene()
+  })
+}
+
 fn report_a_post(author: TestClient, reporters: [TestClient]) {
   jam = start_topic(author, "Jam")
   for reporter in reporters { reporter.send(Server.reporting.report(jam, "Sticky")) }
