@@ -5,10 +5,14 @@ The brief leaves these open. Each says what the forum does today.
 
 1. **What if a vouched newcomer never comes back?** By the brief alone the vouch would stay lent for
    ever, and two such newcomers would use up a regular for good. So a sponsor may take a vouch back
-   once the newcomer has been silent under it for 30 days. That's never quicker than a freeze.
+   once the newcomer has been silent under it for 30 days. A newcomer who edits one post every 29
+   days can still hold it for ever. And a sponsor can take it back while an old post has been
+   reported, so that its removal freezes nothing. Edits could be left out of the silence, and an
+   open report could hold the vouch, though that would tell the sponsor of the report.
 2. **Should a removal restart the count of five?** It doesn't. The removed post stops counting, and
    the newcomer's others still count. Someone with five others nearly a week old is only back in
-   the queue briefly, unless a moderator removes those too.
+   the queue briefly, unless a moderator removes those too. They then become a regular for good,
+   even if they've been disabled, while their sponsor's vouch is still frozen.
 3. **Does a sponsor answer for posts from before their vouch?** Yes. Those count toward the five,
    and removing one freezes the vouch. A regular can read them all before vouching.
 4. **Who is a regular?** Anyone with five posts that have stood for a week, with a sponsor or
@@ -16,6 +20,19 @@ The brief leaves these open. Each says what the forum does today.
 5. **How secret is a freeze?** No screen shows one to anyone but its sponsor. But a member who saw
    the vouch, and then sees it and a post go together, can work it out. Regulars are also shown how
    many of a newcomer's posts were declined or removed, though not the words or the reasons.
+6. **Should a regular be able to withdraw a post that's been reported?** They can. That closes its
+   reports, and no moderator can then read it. The reports could stay open instead.
+7. **Should withdrawing an invitation return a vouch that was lent to it?** It doesn't, so a
+   mistyped address costs the sponsor 30 days. It could come back at once.
+8. **What if a topic comes down while a reply to it is waiting?** The reply can still be approved,
+   and a vouch publishes it. It then counts toward the five, though the topic isn't listed. It could
+   be left waiting, or declined.
+9. **How much may one person store?** Regulars and vouched newcomers have no limit, each report
+   keeps a copy of its post, and anyone with many addresses can have many accounts. So someone who
+   is determined can fill the server, and nothing erases a post. That would take a quota for
+   everyone and a way to erase an account's posts, or joining by invitation only.
+10. **Should look-alike letters make the same name?** They don't, so "Admin" with a Cyrillic А is
+    free. Refusing names that mix alphabets would stop most of those, and some real names too.
 
 ## Rules that always hold
 
@@ -44,6 +61,7 @@ The brief leaves these open. Each says what the forum does today.
 ### Posts and people
 - Nothing by a newcomer who has no sponsor is published unless a moderator approves it.
 - A new post by a regular or a vouched newcomer is published at once.
+- Nobody takes a name that another member has.
 - Only its author can write or change a post's words.
 - A post's week starts when it's published, and not when it's written. Only an edit restarts it.
 - Only a moderator can decline or remove a post, and a post that's gone stays gone.

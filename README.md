@@ -16,7 +16,8 @@ else can create an account, with a code that `stet run` prints in place of maili
 forum going, open a few people's profiles under Members and make them regulars. The server also
 starts with no settings, but then nobody can approve or vouch until there's an admin.
 
-`stet prove` and `stet test --scripts` check it. The tests and `--watch` need Node 22.15 or later.
+`stet prove` and `stet test --scripts` check it. The tests and `--watch` need Node 22.15 or later,
+and the scripts need Python 3.9 too.
 
 ## What's proved
 
@@ -71,7 +72,9 @@ to match a second definition, which uses no index and none of those helpers.
 
 - That each job is woken at the time that's saved for it, even across a restart.
 - That the other fair requests are accepted: lending once it's been decided on, approving, declining,
-  editing and withdrawing.
+  editing, withdrawing, renaming, and posting without a sponsor.
+- That a decision is refused if the post was edited after it was read.
+- That the longest text that fits in a request slows no query, by test/largest_inputs.py.
 - That it all adds up to the brief. src/scenes/histories.tests compares the server with a plain
   model, over random histories in which people join, post, reply, edit, withdraw, vouch and are
   moderated and disabled. Those come within 20 seconds of deadlines.

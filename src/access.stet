@@ -169,7 +169,7 @@ pub fn vouch_refusal(db: State, sponsor: Viewer, newcomer_id: Str) -> Text? {
 }
 
 // Returns why this vouch can't be taken back, or none if it can. It takes a month of silence, so
-// that it's never a way to escape a freeze.
+// that the moderators have had that long to remove a post.
 pub fn take_back_refusal(db: State, sponsor: Viewer, lent: Vouch, now: Moment) -> Str? {
   if lent.sponsor_id != sponsor.id { return not_your_vouch }
   if lent.status is not :lent { return "That vouch is no longer lent." }
