@@ -33,6 +33,9 @@ export mutation lend(user: User, edit db: State, edit tx: Tx, seen: Seen<Stake>)
       and it.newcomer_id == seen.value.newcomer_id
   }
 
+  // The rule of two vouches each is too slow to prove without this.
+  claim fails or db.vouches_in_use(user.id) <= 2
+
   sponsor = access.regular_viewer(db, user)
   newcomer_id = seen.value.newcomer_id
   if access.vouch_refusal(db, sponsor, newcomer_id) is some(reason) { fail calls.invalid(reason) }
