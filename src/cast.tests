@@ -64,3 +64,9 @@ pub fn lending(sponsor: TestClient, newcomer: TestClient) -> ExportCall<()> {
 pub fn vouch_for(sponsor: TestClient, newcomer: TestClient) {
   sponsor.send(lending(sponsor, newcomer))
 }
+
+// How many of a regular's vouches are free, lent and frozen.
+pub fn wallet(sponsor: TestClient) -> (Int, Int, Int) {
+  :regular(it) = sponsor.send(Server.home.standing()) else panic("only a regular has vouches")
+  (it.free, it.lent, it.frozen)
+}
