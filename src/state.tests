@@ -82,8 +82,8 @@ test "a newcomer with no sponsor writes 30 unjudged posts a day at most" {
   expect rule == if count == 30 { too_many } else { "" }
 }
 
-fn removed() -> post.PostStatus {
-  :removed(post.Verdict { moderator_id: "mo", reason: "Spam", at: start })
+fn removed(at: Duration = 0s) -> post.PostStatus {
+  :removed(post.Verdict { moderator_id: "mo", reason: "Spam", at: start + at })
 }
 
 test "only a moderator removes a post, and then it stays gone" {
@@ -93,6 +93,7 @@ test "only a moderator removes a post, and then it stays gone" {
   put_post(edit before, "2", "ann", removed())
   expect broken(before, "mo", db => put_post(edit db, "1", "ann", removed())) == ""
   expect broken(before, "bo", db => put_post(edit db, "1", "ann", removed())) == rule
+  expect broken(before, "mo", at: 1h, db => put_post(edit db, "1", "ann", removed())) == rule
   expect broken(before, "mo", db => put_post(edit db, "2", "ann", :published(start))) == rule
   expect broken(before, "mo", db => db.posts.remove("2")) == rule
 }
@@ -116,7 +117,7 @@ test "without a moderator, becoming a regular takes five posts and a whole week"
 test "once five posts have stood for a week, nothing sets their author back" {
   (at, graduates) = (each(168h - 1ms, 168h), each(false, true))
   rule = broken(with_posts_by_nia(forum(), 5), "mo", at: at, db => {
-    put_post(edit db, "1", "nia", removed())
+    put_post(edit db, "1", "nia", removed(at: at))
     put_person(edit db, "nia", is_regular: graduates)
   })
 
@@ -227,6 +228,27 @@ test "a vouch comes back with its newcomer's fifth post's week, and not before" 
     == "a vouch comes back when its newcomer becomes a regular"
 }
 
+test "a post only makes a regular, or earns a vouch back, if it's later than every removal" {
+  (removed_at, was_edited) = (each(-1ms, 0s, 1ms), each(false, true))
+  var before = with_vouch(5)
+  put_post(edit before, "earlier", "nia", removed(at: -1h))
+  put_post(edit before, "latest", "nia", removed(at: removed_at))
+  put_post(edit before, "not hers", "ola", removed(at: 1h))
+  if was_edited {
+    for id in ["1", "2", "3", "4", "5"] {
+      before.posts.put(id, Post { ..before.post(id), edited_at: start + 1h })
+    }
+  }
+
+  graduates = each(false, true)
+  rule = broken(before, "", at: 200h, db => {
+    put_vouch(edit db, "ann", "nia", :returned(start + 200h))
+    put_person(edit db, "nia", is_regular: graduates)
+  })
+
+  expect rule.is_empty() == (removed_at < 0s)
+}
+
 test "a job is set for the end of each newcomer's fifth post's week" {
   rule = "a job is set for the end of each newcomer's fifth post's week"
   due = each(none, some(168h - 1ms), some(168h), some(168h + 1ms))
@@ -248,8 +270,8 @@ fn freeze_for(length: Duration) -> vouch.Freeze {
   vouch.Freeze { post_id: "1", until: start + length }
 }
 
-fn remove_and_freeze(edit db: State, post_id: Str, until: Duration) {
-  put_post(edit db, post_id, "nia", removed())
+fn remove_and_freeze(edit db: State, post_id: Str, until: Duration, at: Duration = 0s) {
+  put_post(edit db, post_id, "nia", removed(at: at))
   put_vouch(edit db, "ann", "nia", :frozen(vouch.Freeze { post_id, until: start + until }))
 }
 
@@ -257,8 +279,12 @@ test "a removal has to freeze the vouch for just a month, and nothing else may" 
   expect broken(with_vouch(1), "mo", db => remove_and_freeze(edit db, "1", 720h)) == ""
   expect broken(with_vouch(1), "mo", db => remove_and_freeze(edit db, "1", each(719h, 721h)))
     == ends_fairly
-  expect broken(with_vouch(5), "mo", at: 168h, db => remove_and_freeze(edit db, "1", 888h))
-    == ends_fairly
+  expect broken(
+    with_vouch(5),
+    "mo",
+    at: 168h,
+    db => remove_and_freeze(edit db, "1", 888h, at: 168h),
+  ) == ends_fairly
   expect broken(
     with_vouch(1),
     "mo",
@@ -272,7 +298,7 @@ test "a moderator who is the sponsor can't take their vouch back as they remove 
   var before = with_posts_by_nia(forum(), each(1, 5))
   put_vouch(edit before, "mo", "nia")
   rule = broken(before, "mo", at: 720h, db => {
-    put_post(edit db, "1", "nia", removed())
+    put_post(edit db, "1", "nia", removed(at: 720h))
     put_vouch(edit db, "mo", "nia", :taken_back(start + 720h))
   })
 
@@ -281,7 +307,7 @@ test "a moderator who is the sponsor can't take their vouch back as they remove 
 
 test "a removal returns a vouch that had just been earned back" {
   rule = broken(with_vouch(5), "mo", at: 168h, db => {
-    put_post(edit db, "1", "nia", removed())
+    put_post(edit db, "1", "nia", removed(at: 168h))
     put_vouch(edit db, "ann", "nia", :returned(start + 168h))
     put_person(edit db, "nia", is_regular: true)
   })
@@ -292,7 +318,8 @@ test "a removal returns a vouch that had just been earned back" {
 test "a freeze is never lengthened or cut short, and counts as one of the two" {
   var before = with_vouch(2)
   remove_and_freeze(edit before, "1", 720h)
-  expect broken(before, "mo", at: 1h, db => remove_and_freeze(edit db, "2", 721h)) == ends_fairly
+  expect broken(before, "mo", at: 1h, db => remove_and_freeze(edit db, "2", 721h, at: 1h))
+    == ends_fairly
   at = each(720h - 1ms, 720h)
   rule =
     broken(before, "", at: at, db => put_vouch(edit db, "ann", "nia", :thawed(freeze_for(720h))))

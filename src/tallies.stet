@@ -10,11 +10,17 @@ pub spec fn State.frozen_rows(self, sponsor_id: Str) -> Int {
   @vouches.entries().count(row => row.1.sponsor_id == sponsor_id and row.1.status is :frozen(_))
 }
 
-// The author's posts that have been up for a week, and haven't been edited in that time.
+// The author's posts that have been up for a week, haven't been edited in that time, and were
+// published after every removal of a post of theirs.
 pub spec fn State.week_old_rows(self, author_id: Str, now: Moment) -> Int {
   own = @posts.entries().filter(row => row.1.author_id == author_id).map(row => row.1)
   own.count(it => {
-    it.status is :published(at) and at + 168h <= now and (it.edited_at else at) + 168h <= now
+    it.status is :published(at)
+      and at + 168h <= now
+      and (it.edited_at else at) + 168h <= now
+      and every other in own {
+        if other.status is :removed(verdict) { verdict.at < at }
+      }
   })
 }
 

@@ -52,8 +52,11 @@ pub fn posts_only_move_forward(before: State, after: State, tx: Tx) -> Bool {
     match (old_post?.status, post.status) {
       (none, :waiting) => true
       (none | some(:waiting), :published(at)) => at == tx.now
-      (some(:waiting), :declined(_)) | (some(:published(_)), :removed(_)) =>
-        roles.is_moderator(tx.role)
+      (some(:waiting), :declined(_)) => roles.is_moderator(tx.role)
+
+      // A newcomer's count restarts from this date, so it can't be backdated.
+      (some(:published(_)), :removed(verdict)) =>
+        roles.is_moderator(tx.role) and verdict.at == tx.now
       (some(:waiting), :withdrawn) => post.author_id == tx.user_id
       (some(:published(_)), :withdrawn) =>
         post.author_id == tx.user_id and after.is_regular(tx.user_id)

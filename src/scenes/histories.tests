@@ -103,7 +103,8 @@ fn some_step(plain: Model, edit dice: Rng) -> Step? {
 // A newcomer who only has to wait for their fifth post's week.
 fn is_on_course(plain: Model, member: Int) -> Bool {
   not plain.members[member].is_regular
-    and plain.posts.count(post => post.author == member and post.fate is :up(_)) >= 5
+    and plain.posts.count(post => post.author == member and post.counts and post.fate is :up(_))
+      >= 5
 }
 
 // A newcomer who was disabled with posts still waiting.

@@ -14,8 +14,9 @@ pub data Member {
   tokens: List<Token> = [:free, :free],
 }
 
-// `topic` is the post that opens its topic.
-pub data ModelPost { author: Int, topic: Int, fate: Fate, edits: Int = 0 }
+// `topic` is the post that opens its topic. It stops counting if it's up when another of its
+// author's is removed.
+pub data ModelPost { author: Int, topic: Int, fate: Fate, edits: Int = 0, counts: Bool = true }
 
 pub data Model {
   now: Duration = 0s,
@@ -32,6 +33,7 @@ pub type Turn =
   | thawed
   | taken_back
   | week_restarted
+  | regular_after_restart
   | lent_by_former_newcomer
   | regular_left_waiting
 
@@ -70,7 +72,9 @@ fn Model.is_trusted(self, member: Int) -> Bool {
 }
 
 pub fn Model.stood(self, author: Int) -> Int {
-  @posts.count(post => post.author == author and post.fate is :up(since) and since + week <= @now)
+  @posts.count(post => {
+    post.author == author and post.counts and post.fate is :up(since) and since + week <= @now
+  })
 }
 
 // The posts that a member who isn't a moderator sees in a topic.
@@ -185,7 +189,12 @@ fn Model.judge(edit self, post: Int, fate: Fate) -> Answer {
 fn Model.remove(edit self, post: Int) -> Answer {
   if @posts[post].fate is not :up(_) { return :invalid }
   @posts[post].fate = :removed
-  if @token_for(@posts[post].author) is some((sponsor, token)) {
+  author = @posts[post].author
+  for edit other in @posts {
+    if other.author == author and other.fate is :up(_) { other.counts = false }
+  }
+
+  if @token_for(author) is some((sponsor, token)) {
     @members[sponsor].tokens[token] = :frozen(@now + month)
     @turns.add(:frozen)
   }
@@ -215,6 +224,10 @@ pub fn Model.move_to(edit self, now: Duration) {
       if @token_for(member) is some((sponsor, token)) {
         @members[sponsor].tokens[token] = :free
         @turns.add(:returned)
+      }
+
+      if @posts.any(post => post.author == member and not post.counts) {
+        @turns.add(:regular_after_restart)
       }
 
       @make_regular(member)
