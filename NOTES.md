@@ -9,10 +9,6 @@ The brief leaves these open. Each says what the forum does today.
    days can still hold it for ever. And a sponsor can take it back while an old post has been
    reported, so that its removal freezes nothing. Edits could be left out of the silence, and an
    open report could hold the vouch, though that would tell the sponsor of the report.
-2. **Should a removal restart the count of five?** It doesn't. The removed post stops counting, and
-   the newcomer's others still count. Someone with five others nearly a week old is only back in
-   the queue briefly, unless a moderator removes those too. They then become a regular for good,
-   even if they've been disabled, while their sponsor's vouch is still frozen.
 3. **Does a sponsor answer for posts from before their vouch?** Yes. Those count toward the five,
    and removing one freezes the vouch. A regular can read them all before vouching.
 4. **Who is a regular?** Anyone with five posts that have stood for a week, with a sponsor or
@@ -67,6 +63,8 @@ The brief leaves these open. Each says what the forum does today.
 - Only a moderator can decline or remove a post, and a post that's gone stays gone.
 - A newcomer becomes a regular only by five posts that have stood for a week, or on a moderator's
   word. Once five have stood, nothing sets them back. A regular stays one, and has no sponsor.
+- Each removal restarts a newcomer's count, with a sponsor or without. No post that was published
+  before their latest removal helps to make them a regular, or to earn a vouch back.
 
 ## Other rules
 - A week is 7 times 24 hours, and a month is 30 times 24 hours.
@@ -78,6 +76,8 @@ The brief leaves these open. Each says what the forum does today.
 - A topic takes replies only while its opening post is published. A reply takes its place in the
   topic, and lifts the topic in the list, when it's published.
 - A moderator gives a reason for declining or removing a post, and neither can be undone.
+- After a removal, a newcomer's earlier posts stay up. Editing one doesn't make it count, and
+  removing one restarts the count again and freezes a vouch that's lent. A decline restarts nothing.
 - Removing an opening post unlists its topic and hides its title. The replies stay published.
 - When a newcomer is vouched for or becomes a regular, their waiting posts are published at once,
   unless their account has been disabled. Those go on waiting for a moderator even if it's enabled

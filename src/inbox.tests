@@ -17,6 +17,7 @@ test "a newcomer and their sponsors are told of each turn, and of a freeze only 
     vouch_for(ann, nia)
     for id in start_topics(nia, 6)[..2] { remove(mo, id) }
     vouch_for(bo, nia)
+    _ = start_topics(nia, 5)
     wait(day * 31)
     expect news(signed_in("nia")) == [
       "Your post in “Hello” was approved.",

@@ -42,7 +42,7 @@ test "a profile shows each kind of person what they may read and do" {
       (joined("ola").open_tab(address), ann.open_tab(address), mo.open_tab(address))
     expect newcomer.texts(css(".post h3")) == ["Topic 1"] and newcomer.count(css(".meter")) == 0
     expect sponsor.texts(css(".post h3")) == ["Topic 3", "Topic 1"]
-      and sponsor.is_visible("4 more posts to get published")
+      and sponsor.is_visible("5 more posts to get published")
     expect moderator.texts(css(".post h3")) == ["Topic 3", "Topic 2", "Topic 1"]
     expect sponsor.is_visible("Vouch for them") and not newcomer.is_visible("Vouch for them")
     expect not sponsor.is_visible("Make a regular")

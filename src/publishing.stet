@@ -62,7 +62,7 @@ pub fn follow_up(edit db: State, id: Str) {
   schedule_graduation(edit db, changed.author_id)
 }
 
-fn schedule_graduation(edit db: State, id: Str) {
+pub fn schedule_graduation(edit db: State, id: Str) {
   if not db.is_regular(id) and progress.graduation_time(db.posts_by(id)) is some(due) {
     db.graduations.put(id, due)
   } else {

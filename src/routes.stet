@@ -47,7 +47,7 @@ pub fn add(edit router: backend.Router) {
     () => jobs.when_due(
       database,
       db => db.graduations.times(it => it.due),
-      standing.graduate_if_due,
+      standing.graduate_or_reschedule,
     )
   )
   router.background(

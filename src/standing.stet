@@ -27,7 +27,17 @@ pub fn check_new_name(db: State, id: Str, name: UserName) {
   }
 }
 
-// A job runs this at the time in `State.graduations`.
+// A job runs this at the time in `State.graduations`. That's too early if it was saved by a release
+// in which a removal didn't restart the count, so the time is then set afresh.
+pub fn graduate_or_reschedule(edit db: State, edit tx: Tx, id: Str) {
+  claim if (old db).week_old_rows(id, old tx.now) >= 5 {
+    db.people.row(id)?.regular_since is not none
+  }
+
+  graduate_if_due(edit db, edit tx, id)
+  publishing.schedule_graduation(edit db, id)
+}
+
 pub fn graduate_if_due(edit db: State, edit tx: Tx, id: Str) {
   // The rules would all hold if this did nothing, so these say what it has to do.
   spec is_due = (old db).week_old_rows(id, old tx.now) >= 5

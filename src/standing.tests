@@ -1,10 +1,12 @@
 import unicode
+import server/saved_state
 import server/scenarios { day, kill, start, wait }
 import ./account { joined, signed_in }
 import ./cast { approve, id_of, is_regular, regular, remove, start_topic, start_topics, titles }
 import ./inbox
 import ./main { play }
 import ./people { invited }
+import ./rows/post { Post, PostStatus, Verdict }
 
 with scenarios
 
@@ -92,8 +94,9 @@ test "a removed post doesn't count, and a week that ends while the server is dow
   play(() => {
     (mo, nia) = (signed_in("admin"), joined("nia"))
     ids = start_topics(nia, 6)
-    for id in ids[..5] { approve(mo, id) }
+    approve(mo, ids[0])
     remove(mo, ids[0])
+    for id in ids[1..5] { approve(mo, id) }
     wait(day * 8)
     expect not is_regular(nia)
     approve(mo, ids[5])
@@ -103,6 +106,24 @@ test "a removed post doesn't count, and a week that ends while the server is dow
     wait(1m)
     expect is_regular(nia)
   })
+}
+
+test "a job that was set before removals restarted the count makes no regular, and is set again" {
+  (posts_since, began) = (each(4, 5), Moment.epoch())
+  removal = Verdict { moderator_id: "mo", reason: "Spam", at: began + 100h }
+  statuses = List.filled(5, PostStatus.published(began))
+    + [PostStatus.removed(removal)]
+    + List.filled(posts_since, PostStatus.published(began + 101h))
+  var db = State {}, tx = saved_state.fake_tx("", began + 168h)
+  db.people.put("nia", Person { name: "Nia", joined_at: began })
+  for at, status in statuses {
+    db.posts.put("{at}", Post { topic_id: "0", author_id: "nia", written_at: began, status })
+  }
+
+  db.graduations.put("nia", began + 168h)
+  graduate_or_reschedule(edit db, edit tx, "nia")
+  expect db.is_newcomer("nia")
+  expect db.graduations.get("nia") == if posts_since == 5 { some(began + 269h) } else { none }
 }
 
 test "nobody can pass for a member who has been disabled" {

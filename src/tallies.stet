@@ -10,10 +10,14 @@ pub spec fn State.frozen_rows(self, sponsor_id: Str) -> Int {
   @vouches.entries().count(row => row.1.sponsor_id == sponsor_id and row.1.status is :frozen(_))
 }
 
-// The author's posts that have been up for a week, haven't been edited in that time, and were
-// published after every removal of a post of theirs.
 pub spec fn State.week_old_rows(self, author_id: Str, now: Moment) -> Int {
   own = @posts.entries().filter(row => row.1.author_id == author_id).map(row => row.1)
+  week_old_count(own, now)
+}
+
+// How many of one author's posts have been up for a week, haven't been edited in that time, and
+// were published after every removal among them.
+pub spec fn week_old_count(own: [Post], now: Moment) -> Int {
   own.count(it => {
     it.status is :published(at)
       and at + 168h <= now

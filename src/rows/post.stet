@@ -49,6 +49,10 @@ pub fn Post.published_at(self) -> Moment? {
   if @status is :published(at) { at } else { none }
 }
 
+pub fn Post.removed_at(self) -> Moment? {
+  if @status is :removed(verdict) { verdict.at } else { none }
+}
+
 // When its week began, if it's published. An edit restarts it, since it's the words that have to
 // stand.
 pub fn Post.standing_since(self) -> Moment? {

@@ -2,10 +2,11 @@
 import server/scenarios { TestClient, wait }
 import ../account { joined, signed_in }
 import ../cast {
-  approve, is_regular, regular, remove, start_topic, start_topics, titles, vouch_for, wallet,
+  approve, is_regular, regular, remove, seen, start_topic, start_topics, titles, vouch_for, wallet,
 }
 import ../home
 import ../main { play }
+import ../moderating
 import ../reading
 import ../revising { set_body }
 
@@ -61,5 +62,17 @@ test "each removal restarts the count, even with no sponsor and of a post that n
     remove(mo, first[1])
     wait(200h)
     expect stood(ola) == 0 and titles(mo).size == 9
+  })
+}
+
+test "a decline restarts nothing" {
+  play(() => {
+    (mo, ola) = (signed_in("admin"), joined("ola"))
+    ids = start_topics(ola, 6)
+    for id in ids[..5] { approve(mo, id) }
+    wait(167h)
+    mo.send(Server.moderating.decline(seen(mo, ids[5]), "No"))
+    wait(1h + 1m)
+    expect is_regular(ola)
   })
 }
