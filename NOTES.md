@@ -78,6 +78,7 @@ The brief leaves these open. Each says what the forum does today.
 - A moderator gives a reason for declining or removing a post, and neither can be undone.
 - After a removal, a newcomer's earlier posts stay up. Editing one doesn't make it count, and
   removing one restarts the count again and freezes a vouch that's lent. A decline restarts nothing.
+  The newcomer is told why in their inbox, and beside their progress.
 - Removing an opening post unlists its topic and hides its title. The replies stay published.
 - When a newcomer is vouched for or becomes a regular, their waiting posts are published at once,
   unless their account has been disabled. Those go on waiting for a moderator even if it's enabled

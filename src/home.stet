@@ -34,13 +34,17 @@ export query me(user: User, db: State) -> Me {
   }
 }
 
-pub type Standing = newcomer(progress: Progress, sponsor: Text?) | regular(wallet: Wallet)
+// `restarted_at` isn't part of `Progress`, since regulars see that too.
+pub type Standing =
+  | newcomer(progress: Progress, sponsor: Text?, restarted_at: Moment?)
+  | regular(wallet: Wallet)
 
 export query standing(user: User, db: State, now: Now) -> Standing {
   viewer = access.viewer(db, user)
   if viewer.is_regular {
     :regular(sponsors.wallet(db, viewer.id))
   } else {
-    :newcomer(progress.of(db.posts_by(viewer.id), now), db.sponsor_name(viewer.id))
+    posts = db.posts_by(viewer.id)
+    :newcomer(progress.of(posts, now), db.sponsor_name(viewer.id), progress.restarted_at(posts))
   }
 }

@@ -62,6 +62,7 @@ fn about_post(event: PostEvent, author: Str, title: Str) -> Text {
     :approved => "Your post in “{title}” was approved."
     :declined => "Your post in “{title}” was declined."
     :removed => "Your post in “{title}” was removed."
+    :restarted_count => "Your post in “{title}” was removed, so your count of five posts restarted."
     :replied => "{author} replied to “{title}”."
   }
 }

@@ -22,9 +22,9 @@ test "a newcomer and their sponsors are told of each turn, and of a freeze only 
     expect news(signed_in("nia")) == [
       "Your post in “Hello” was approved.",
       "ann vouched for you. Your posts now skip the queue.",
-      "Your post in “Topic 1” was removed.",
+      "Your post in “Topic 1” was removed, so your count of five posts restarted.",
       "ann is no longer your sponsor, so your posts wait for a moderator again.",
-      "Your post in “Topic 2” was removed.",
+      "Your post in “Topic 2” was removed, so your count of five posts restarted.",
       "bo vouched for you. Your posts now skip the queue.",
       "You're now a regular, with two vouches of your own.",
     ]
@@ -33,6 +33,14 @@ test "a newcomer and their sponsors are told of each turn, and of a freeze only 
       "The vouch that you lent to nia has thawed.",
     ]
     expect news(signed_in("bo"))[1..] == ["nia is now a regular, and your vouch is back."]
+  })
+}
+
+test "a regular has no count, so they're only told that their post was removed" {
+  play(() => {
+    ann = regular("ann")
+    remove(signed_in("admin"), start_topic(ann, "Spam"))
+    expect news(ann)[1..] == ["Your post in “Spam” was removed."]
   })
 }
 

@@ -54,6 +54,8 @@ fn about_post(before: State, after: State, id: Str, post: Post) -> List<Delivery
   match post.status {
     :waiting | :withdrawn => []
     :declined(_) => [tell(post.author_id, :post(:declined, id))]
+    :removed(_) if after.is_newcomer(post.author_id) =>
+      [tell(post.author_id, :post(:restarted_count, id))]
     :removed(_) => [tell(post.author_id, :post(:removed, id))]
     :published(_) => {
       var found = others_in_topic(after, post).map(other => tell(other, :post(:replied, id)))

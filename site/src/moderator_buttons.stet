@@ -49,6 +49,7 @@ pub view ModeratorButtons(post: ShownPost) {
       on.close={@is_removing = false}
     >
       <p>"This can't be undone. They'll be told why."</p>
+      if not post.author.is_regular { <p>"Their count of five posts will restart."</p> }
       if post.author.sponsor is some(sponsor) {
         <p class="alert warning">
           "{sponsor}'s vouch will be frozen for 30 days, and {post.author.name} will return to the queue."

@@ -1,4 +1,5 @@
 // Tells the reader where they stand, beside the list of topics.
+import locale
 import widgets/relative_time { RelativeTime }
 import ../../src/home
 import ../../src/progress { Progress }
@@ -13,7 +14,8 @@ pub view StandingPanel() {
 
   <aside class="stack">
     match @standing {
-      some(:newcomer(progress, sponsor)) => <NewcomerCard progress={progress} sponsor={sponsor}/>
+      some(:newcomer(progress, sponsor, restarted_at)) =>
+        <NewcomerCard progress={progress} sponsor={sponsor} restarted_at={restarted_at}/>
       some(:regular(wallet)) => <RegularCard wallet={wallet}/>
       none => {}
     }
@@ -21,7 +23,7 @@ pub view StandingPanel() {
   </aside>
 }
 
-view NewcomerCard(progress: Progress, sponsor: Text?) {
+view NewcomerCard(progress: Progress, sponsor: Text?, restarted_at: Moment?) {
   <div class="card stack">
     if sponsor is some(name) {
       <h2>"{name} has vouched for you"</h2>
@@ -35,6 +37,11 @@ view NewcomerCard(progress: Progress, sponsor: Text?) {
       </p>
     }
     <ProgressMeter progress={progress}/>
+    if restarted_at is some(at) {
+      <p class="restart muted">
+        "Your count restarted on {locale.moment_date(at)}, when a moderator removed one of your posts. Only those published since then count."
+      </p>
+    }
   </div>
 }
 

@@ -13,6 +13,7 @@ pub view VouchDialog(id: Text, name: Text, on.close) {
       <ul class="terms">
         <li>"Their posts will skip the queue."</li>
         <li>"Your vouch comes back once five of their posts have stood for a week."</li>
+        <li>"If they've had a post removed, only those published since then count."</li>
         <li>"If a moderator removes any of their posts first, it's frozen for 30 days."</li>
         <li>"You can't take it back, unless they're silent for 30 days."</li>
       </ul>

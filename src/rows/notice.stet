@@ -1,7 +1,7 @@
 // What's in someone's inbox. A notice holds only ids, so it can't outlive a post's removal with a
 // copy of its words.
 
-pub type PostEvent = approved | declined | removed | replied
+pub type PostEvent = approved | declined | removed | replied | restarted_count
 
 pub type PersonEvent =
   | vouched

@@ -240,7 +240,7 @@ fn compare_members(forum: Forum, plain: Model) {
         expect wallet.lent == member.tokens.count(token => token is :lent(_, _, _))
         expect wallet.frozen == member.tokens.count(token => token is :frozen(_))
       }
-      :newcomer(progress, sponsor) => {
+      :newcomer(progress, sponsor, _) => {
         expect progress.stood == plain.stood(at)
         expect sponsor == plain.token_for(at).map(((lender, _)) => copy plain.members[lender].name)
       }

@@ -1,4 +1,5 @@
 // A removal restarts a newcomer's count of five posts.
+import test_tabs { css }
 import server/scenarios { TestClient, wait }
 import ../account { joined, signed_in }
 import ../cast {
@@ -14,7 +15,11 @@ with scenarios
 
 // How many of their five posts have stood, or none if they're a regular.
 fn stood(member: TestClient) -> Int? {
-  if member.send(Server.home.standing()) is :newcomer(progress, _) { progress.stood } else { none }
+  if member.send(Server.home.standing()) is :newcomer(progress, _, _) {
+    progress.stood
+  } else {
+    none
+  }
 }
 
 test "only what's published after a removal makes a regular, or earns the next vouch back" {
@@ -74,5 +79,26 @@ test "a decline restarts nothing" {
     mo.send(Server.moderating.decline(seen(mo, ids[5]), "No"))
     wait(1h + 1m)
     expect is_regular(ola)
+  })
+}
+
+test "the moderator is warned of a restart, and the newcomer is told when and why" with test_tabs {
+  play(() => {
+    (mo, ola) = (signed_in("admin"), joined("ola"))
+    ids = start_topics(ola, 3)
+    for id in ids { approve(mo, id) }
+    remove(mo, ids[0])
+    wait(48h)
+    (moderator, newcomer) = (mo.open_tab("/topics/{ids[1]}"), ola.open_tab("/"))
+    moderator.click("Remove")
+    expect moderator.is_visible("Their count of five posts will restart.")
+    moderator.type("Reason", "No adverts.")
+    moderator.click("Remove post")
+    wait(5s)
+    expect newcomer.texts(css(".restart")) == [
+      "Your count restarted on Mar 3, 2027, when a moderator removed one of your posts. Only those published since then count.",
+    ]
+    expect newcomer.is_visible("5 more posts to get published")
+    expect joined("nia").open_tab("/").count(css(".restart")) == 0
   })
 }
