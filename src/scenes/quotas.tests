@@ -1,0 +1,48 @@
+// What one member can have the server keep.
+import server/scenarios { TestClient, hour, wait }
+import ../account { joined, signed_in }
+import ../cast { regular, reply, seen, start_topic, start_topics }
+import ../main { play }
+import ../reporting { dismissal }
+import ../revising
+
+with scenarios
+
+const too_many_posts =
+  "You've written 100 posts today, which is the limit. Try again after midnight UTC."
+
+const too_many_reports =
+  "You have 30 reports open, which is the limit. Give the moderators time to read them."
+
+// A scene starts just after 09:00 UTC.
+test "a regular writes 100 posts on a day, though one was withdrawn, and more after midnight" {
+  play(() => {
+    ann = regular("ann")
+    ids = start_topics(ann, 100)
+    ann.send(Server.revising.withdraw(seen(ann, ids[0])))
+    wait(hour * 15 - 1m)
+    expect start_topic(ann, "More") fails e and e.message == too_many_posts
+    expect reply(ann, ids[1], "More") fails e and e.message == too_many_posts
+    _ = reply(regular("bo"), ids[1], "Someone else's")
+    wait(1m)
+    _ = start_topic(ann, "More")
+  })
+}
+
+fn report(reporter: TestClient, id: Str) { reporter.send(Server.reporting.report(id, "Rude")) }
+
+test "a member has 30 reports open at most, and can always replace one" {
+  play(() => {
+    (mo, ann) = (signed_in("admin"), regular("ann"))
+    ids = start_topics(regular("bo"), 31)
+    for id in ids[..30] { report(ann, id) }
+    expect report(ann, ids[30]) fails e and e.message == too_many_reports
+    ann.send(Server.reporting.report(ids[0], "Worse than I thought"))
+    expect mo.send(Server.reporting.open())[0].reports.map(it => it.reason)
+      == ["Worse than I thought"]
+    report(joined("nia"), ids[30])
+    mo.send(dismissal(mo))
+    report(ann, ids[30])
+    expect report(ann, ids[0]) fails e and e.message == too_many_reports
+  })
+}
