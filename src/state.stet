@@ -13,10 +13,11 @@ import ./progress { GraduationIndexes }
 import ./roles { Role }
 import ./rows/notice { Notice }
 import ./rows/person { Person, PersonIndexes }
-import ./rows/post { Post, PostIndexes, Report, Topic, TopicIndexes, Words }
+import ./rows/post { Post, PostIndexes, Report, ReportIndexes, Topic, TopicIndexes, Words }
 import ./rows/vouch { Vouch, VouchIndexes }
 import ./rules/people_rules
 import ./rules/post_rules
+import ./rules/report_rules
 import ./rules/vouch_rules
 
 pub type State {
@@ -29,7 +30,7 @@ pub type State {
   pub words: Table<Text, Private<Words>> = Table(),
 
   // The open reports, by the post's id and the reporter's. Only `access.reports` can look inside.
-  pub reports: Table<(Text, Text), Private<Report>> = Table(),
+  pub reports: Table<(Text, Text), Private<Report>, InMemory, ReportIndexes> = Table(),
 
   pub notices: Table<(Text, Int), Notice> = Table(),  // by recipient and number
 
@@ -166,6 +167,18 @@ pub State is saved_state.Stored {
       post_rules.strangers_write_little(before, after, tx),
     )
     proved require kept_room
+
+    kept_post_quota = tx.keeps_rule(
+      "nobody writes more than 100 posts on a day",
+      post_rules.a_hundred_a_day(before, after, tx),
+    )
+    proved require kept_post_quota
+
+    kept_report_quota = tx.keeps_rule(
+      "nobody has more than 30 reports open",
+      report_rules.thirty_open_at_most(before, after),
+    )
+    proved require kept_report_quota
   }
 
   // These are also tested on all the saved rows when a new release starts.

@@ -82,6 +82,26 @@ test "a newcomer with no sponsor writes 30 unjudged posts a day at most" {
   expect rule == if count == 30 { too_many } else { "" }
 }
 
+test "nobody writes more than 100 posts on a day" {
+  rule = "nobody writes more than 100 posts on a day"
+  count = each(99, 100)
+  status = each(post.PostStatus.published(start), :withdrawn, removed())
+  var before = forum()
+  for number in 1..=count { put_post(edit before, "{number}", "ann", status) }
+  expect broken(before, "ann", db => put_post(edit db, "next", "ann", :published(start)))
+    == if count == 100 { rule } else { "" }
+  expect broken(
+    before,
+    "ann",
+    at: 24h,
+    db => put_post(edit db, "next", "ann", :published(start + 24h)),
+  ) == rule
+  expect broken(before, "ann", db => db.posts.put("1", Post {
+    ..db.post("1"),
+    written_at: start - 24h,
+  })) == rule
+}
+
 fn removed(at: Duration = 0s) -> post.PostStatus {
   :removed(post.Verdict { moderator_id: "mo", reason: "Spam", at: start + at })
 }
@@ -162,6 +182,23 @@ test "a new post's week starts neither earlier nor later than it's published" {
   })
 
   expect rule == "an edit restarts a post's week, and nothing else does"
+}
+
+// ## Reports
+
+fn put_report(edit db: State, post_id: Str, reporter_id: Str, reason: post.Reason = "Rude") {
+  report = Report { reason, words: Words { body: "Hello" } }
+  db.reports.put((post_id, reporter_id), Private(reporter_id, report))
+}
+
+test "nobody has more than 30 reports open, but any can be replaced" {
+  count = each(29, 30, 31)
+  var before = forum()
+  for number in 1..=count { put_report(edit before, "{number}", "ann") }
+  expect broken(before, "ann", db => put_report(edit db, "next", "ann"))
+    == if count >= 30 { "nobody has more than 30 reports open" } else { "" }
+  expect broken(before, "ann", db => put_report(edit db, "1", "ann", reason: "Worse")) == ""
+  expect broken(before, "bo", db => put_report(edit db, "1", "bo")) == ""
 }
 
 // ## Vouches

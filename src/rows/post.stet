@@ -1,6 +1,7 @@
 // Posts, and the topics that they make up. A topic has the id of the post that opens it.
 import time
 import unicode
+import server/private_rows { Private }
 import server/store
 import ../../share/boards { Board }
 
@@ -25,6 +26,12 @@ pub fn Words.as_text(self) -> Text {
 
 // A report keeps the words that it's about, so that an edit can't hide them from the moderators.
 pub data Report { reason: Reason, words: Words }
+
+pub data ReportIndexes { reporter: store.Index<Text> }
+
+pub ReportIndexes is store.Indexes<(Text, Text), Private<Report>> {
+  fn add_keys(edit self, key: (Text, Text), _report: Private<Report>) { @reporter.add(key.1) }
+}
 
 pub data Verdict { moderator_id: Text, reason: Reason, at: Moment }
 
@@ -65,13 +72,14 @@ pub fn Post.standing_since(self) -> Moment? {
   max(published, @edited_at else published)
 }
 
-// `waiting` and `published` find those posts by their author. `unjudged` finds those that are
-// waiting or withdrawn, by their author and the day that they were written.
+// `waiting` and `published` find those posts by their author. `written` finds every post by its
+// author and the day that it was written, and `unjudged` just those that are waiting or withdrawn.
 pub data PostIndexes {
   topic: store.Index<Text>,
   author: store.Index<Text>,
   waiting: store.Index<Text>,
   published: store.Index<Text>,
+  written: store.Index<(Text, time.Date)>,
   unjudged: store.Index<(Text, time.Date)>,
 }
 
@@ -81,6 +89,7 @@ pub PostIndexes is store.Indexes<Text, Post> {
     @author.add(post.author_id)
     if post.status is :waiting { @waiting.add(post.author_id) }
     if post.status is :published(_) { @published.add(post.author_id) }
+    @written.add((post.author_id, time.date(post.written_at)))
     if post.status is :waiting | :withdrawn {
       @unjudged.add((post.author_id, time.date(post.written_at)))
     }

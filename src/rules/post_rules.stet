@@ -39,6 +39,16 @@ pub fn strangers_write_little(before: State, after: State, tx: Tx) -> Bool {
   })
 }
 
+// A post counts whatever becomes of it, so it can't be moved to another day.
+pub fn a_hundred_a_day(before: State, after: State, tx: Tx) -> Bool {
+  after.posts.all_changes(before.posts, (_, old_post, new_post) => {
+    post = new_post else return true
+    if old_post is some(earlier) { return post.written_at == earlier.written_at }
+    post.written_at == tx.now
+      and after.posts.count_by(it => it.written, (post.author_id, time.date(tx.now))) <= 100
+  })
+}
+
 fn needs_approval(db: State, id: Str) -> Bool {
   db.posts.get(id) is some(post)
     and post.status is :published(_)
