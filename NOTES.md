@@ -23,10 +23,6 @@ The brief leaves these open. Each says what the forum does today.
 8. **What if a topic comes down while a reply to it is waiting?** The reply can still be approved,
    and a vouch publishes it. It then counts toward the five, though the topic isn't listed. It could
    be left waiting, or declined.
-9. **How much may one person store?** Regulars and vouched newcomers have no limit, each report
-   keeps a copy of its post, and anyone with many addresses can have many accounts. So someone who
-   is determined can fill the server, and nothing erases a post. That would take a quota for
-   everyone and a way to erase an account's posts, or joining by invitation only.
 10. **Should look-alike letters make the same name?** They don't, so "Admin" with a Cyrillic А is
     free. Refusing names that mix alphabets would stop most of those, and some real names too.
 
@@ -57,6 +53,8 @@ The brief leaves these open. Each says what the forum does today.
 ### Posts and people
 - Nothing by a newcomer who has no sponsor is published unless a moderator approves it.
 - A new post by a regular or a vouched newcomer is published at once.
+- Nobody writes more than 100 posts on a day (in UTC), whatever becomes of them.
+- Nobody opens a report while they have 30 open. They can always replace one of those.
 - Nobody takes a name that another member has.
 - Only its author can write or change a post's words.
 - A post's week starts when it's published, and not when it's written. Only an edit restarts it.

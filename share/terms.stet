@@ -16,3 +16,7 @@ pub const max_waiting_posts = 10
 // A withdrawn post makes room for another, but it's kept. So this limits how many of those that a
 // newcomer wrote on one day can be waiting or withdrawn.
 pub const max_daily_unjudged_posts = 30
+
+// These limit what any one member can have the server keep. A day is one in UTC.
+pub const max_daily_posts = 100
+pub const max_open_reports = 30

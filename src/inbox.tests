@@ -68,7 +68,10 @@ test "only the latest hundred notices are kept" {
   play(() => {
     (mo, bo) = (signed_in("admin"), regular("bo"))
     bread = start_topic(mo, "Bread")
-    for _ in 0..102 { _ = reply(bo, bread, "Rye") }
+    for author in [bo, regular("cy")] {
+      for _ in 0..51 { _ = reply(author, bread, "Rye") }
+    }
+
     kept = mo.send(Server.inbox.list())
     expect kept.size == 100 and kept[0].number == 102
   })

@@ -63,6 +63,20 @@ pub fn State.posts_by(self, author_id: Str) -> List<Post> {
   found.map(row => row.1)
 }
 
+// How many posts they wrote on that day, whatever became of them.
+pub fn State.written_count(self, author_id: Text, day: time.Date) -> Int {
+  claim result == min(@written_rows(author_id, day), 1 << 50)
+
+  count = @posts.count_by(it => it.written, (author_id, day))
+  spec found = @posts.rows_with(it => it.written, (author_id, day))
+  proof index_counts_rows(
+    @posts.entries(),
+    found,
+    row => row.1.author_id == author_id and time.date(row.1.written_at) == day,
+  )
+  count
+}
+
 pub fn State.has_earned_trust(self, id: Str, now: Moment) -> Bool {
   claim result == (@week_old_rows(id, now) >= 5)
 
@@ -155,6 +169,15 @@ pub fn State.is_silent_for(self, lent: Vouch, length: Duration, now: Moment) -> 
 }
 
 pub fn State.waiting_count(self) -> Int { @posts.all_by(it => it.waiting).count() }
+
+pub fn State.open_report_count(self, reporter_id: Str) -> Int {
+  claim result == min(@report_rows(reporter_id), 1 << 50)
+
+  count = @reports.count_by(it => it.reporter, reporter_id)
+  spec found = @reports.rows_with(it => it.reporter, reporter_id)
+  proof index_counts_rows(@reports.entries(), found, row => row.0.1 == reporter_id)
+  count
+}
 
 // The oldest post comes first.
 pub fn State.reported_post_ids(self) -> List<Text> {

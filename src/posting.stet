@@ -4,7 +4,7 @@ import time
 import server/backend { Tx, User }
 import server/private_rows { Private }
 import ../share/boards { Board }
-import ../share/terms { max_daily_unjudged_posts, max_waiting_posts }
+import ../share/terms { max_daily_posts, max_daily_unjudged_posts, max_waiting_posts }
 import ./access
 import ./publishing
 import ./rows/post { Body, Post, PostStatus, Title, Topic, Words }
@@ -18,7 +18,7 @@ export mutation start_topic(
   title: Title,
   body: Body,
 ) -> Text {
-  claim if (old db).skips_queue(tx.user_id) { succeeds and is_up(db, tx, result) }
+  claim if may_publish(old db, tx) { succeeds and is_up(db, tx, result) }
 
   id = tx.new_id()
   db.topics.insert(id, Topic { board })
@@ -31,12 +31,16 @@ export mutation reply(user: User, edit db: State, edit tx: Tx, topic_id: Text, b
   spec is_open = (old db).posts.row(topic_id) is some(it)
     and it.topic_id == topic_id
     and it.status is :published(_)
-  claim if is_open and (old db).skips_queue(tx.user_id) { succeeds and is_up(db, tx, result) }
+  claim if is_open and may_publish(old db, tx) { succeeds and is_up(db, tx, result) }
 
   access.check_can_reply(db, access.viewer(db, user), topic_id)
   id = tx.new_id()
   add_post(edit db, edit tx, id, topic_id, Words { body })
   id
+}
+
+spec fn may_publish(db: State, tx: Tx) -> Bool {
+  db.skips_queue(tx.user_id) and db.written_rows(tx.user_id, time.date(tx.now)) < 100
 }
 
 // The caller's post was published by this very change.
@@ -45,7 +49,16 @@ spec fn is_up(db: State, tx: Tx, id: Str) -> Bool {
 }
 
 fn add_post(edit db: State, edit tx: Tx, id: Str, topic_id: Str, words: Words) {
+  // The rule of 100 posts a day isn't proved for a reply without this.
+  claim fails or db.posts.count_by(it => it.written, (tx.user_id, time.date(tx.now))) <= 100
+
   author_id = copy tx.user_id
+  if db.written_count(author_id, time.date(tx.now)) >= max_daily_posts {
+    fail calls.invalid(
+      "You've written {max_daily_posts} posts today, which is the limit. Try again after midnight UTC."
+    )
+  }
+
   has_to_wait = not db.skips_queue(author_id)
   if has_to_wait { check_room_in_queue(db, author_id, tx.now) }
   status: PostStatus = if has_to_wait { :waiting } else { :published(tx.now) }

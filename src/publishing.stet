@@ -5,6 +5,12 @@ import ./rules/people_rules
 import ./state { State }
 
 pub fn set_status(edit db: State, id: Str, status: PostStatus) {
+  claim db.posts.differs_only_at((old db).posts, id)
+  claim (old db).posts.row(id) is some(it)
+    and db.posts.row(id) == Post { ..it, status }
+    and db.graduations.differs_only_at((old db).graduations, it.author_id)
+    and people_rules.is_scheduled(db, it.author_id)
+
   db.posts.put(id, Post { ..db.post(id), status })
   follow_up(edit db, id)
 }

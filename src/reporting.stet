@@ -6,6 +6,7 @@ import json
 import sha256
 import server/backend { Staff, Tx, User }
 import server/private_rows { Private }
+import ../share/terms { max_open_reports }
 import ./access { Viewer }
 import ./rows/post { Reason, Report }
 import ./shown { ShownPost }
@@ -15,9 +16,20 @@ const shown_at_once = 50
 
 // Reporting a post again replaces the earlier report.
 export mutation report(user: User, edit db: State, id: Text, reason: Reason) {
+  claim if (old db).is_published(id) and (old db).posts.row(id)?.author_id != user.id {
+    succeeds == ((old db).reports.has((id, user.id)) or (old db).report_rows(user.id) < 30)
+  }
+
   reporter = access.viewer(db, user)
   if not access.may_report(db, reporter, id) {
     fail calls.invalid("You can only report someone else's post, while it's published.")
+  }
+
+  is_new = not db.reports.has((id, reporter.id))
+  if is_new and db.open_report_count(reporter.id) >= max_open_reports {
+    fail calls.invalid(
+      "You have {max_open_reports} reports open, which is the limit. Give the moderators time to read them."
+    )
   }
 
   words = access.words(db, reporter, id) else panic("anyone may read a published post")

@@ -3,6 +3,7 @@
 part lookups
 part tallies
 
+import time
 import server/members
 import server/private_rows { Private }
 import server/saved_state

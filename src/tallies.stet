@@ -10,6 +10,14 @@ pub spec fn State.frozen_rows(self, sponsor_id: Str) -> Int {
   @vouches.entries().count(row => row.1.sponsor_id == sponsor_id and row.1.status is :frozen(_))
 }
 
+pub spec fn State.written_rows(self, author_id: Str, day: time.Date) -> Int {
+  @posts.entries().count(row => row.1.author_id == author_id and time.date(row.1.written_at) == day)
+}
+
+pub spec fn State.report_rows(self, reporter_id: Str) -> Int {
+  @reports.entries().count(row => row.0.1 == reporter_id)
+}
+
 pub spec fn State.week_old_rows(self, author_id: Str, now: Moment) -> Int {
   own = @posts.entries().filter(row => row.1.author_id == author_id).map(row => row.1)
   week_old_count(own, now)
@@ -29,10 +37,10 @@ pub spec fn week_old_count(own: [Post], now: Moment) -> Int {
 }
 
 // If an index finds just the wanted rows, it finds as many as there are.
-proof fn index_counts_rows(
-  rows: [(Text, Vouch)],
-  found: SpecMap<Text, Vouch>,
-  is_wanted: fn((Text, Vouch)) -> Bool,
+proof fn index_counts_rows<K: Key, V>(
+  rows: [(K, V)],
+  found: SpecMap<K, V>,
+  is_wanted: fn((K, V)) -> Bool,
 ) {
   require rows.all_distinct(row => row.0)
   require every row in rows { found.has(row.0) == is_wanted(row) }

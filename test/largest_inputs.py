@@ -1,5 +1,6 @@
 #!/usr/bin/env python3
 """Sends the built server the longest text that fits in a request, and fails if a read is slow."""
+import contextlib
 import http.client
 import json
 import os
@@ -12,7 +13,7 @@ LONGEST = "é" * 900_000
 # Each read takes some 50 ms. One that went through the text again for each post would take 25 s.
 SECONDS_ALLOWED = 5
 
-ADMIN = {"email": "admin@example.com", "password": "a-long-password"}
+PASSWORD = "a-long-password"
 connection = http.client.HTTPConnection("127.0.0.1", int(os.environ["PORT"]), timeout=60)
 headers = {"content-type": "application/json", "origin": os.environ["URL"]}
 
@@ -44,26 +45,37 @@ def check_is_quick(export, status=200, **arguments):
     assert seconds < SECONDS_ALLOWED, f"{export} took {seconds:.0f} s"
 
 
-settings = {"ADMIN_EMAIL": ADMIN["email"], "ADMIN_PASSWORD": ADMIN["password"]}
-with open("server.log", "w") as log:
-    server = subprocess.Popen([os.environ["PROGRAM"]], env=os.environ | settings, stderr=log)
+@contextlib.contextmanager
+def signed_in_as_new_admin(name):
+    """Starts the server with another ADMIN_EMAIL, which adds a member without any mail."""
+    email = f"{name}@example.com"
+    settings = {"ADMIN_EMAIL": email, "ADMIN_PASSWORD": PASSWORD}
+    with open("server.log", "a") as log:
+        server = subprocess.Popen([os.environ["PROGRAM"]], env=os.environ | settings, stderr=log)
+    try:
+        wait_for_server()
+        call("account/sign_in", email=email, password=PASSWORD)
+        yield
+    finally:
+        connection.close()
+        server.terminate()
+        server.wait()
 
-try:
-    wait_for_server()
-    call("account/sign_in", **ADMIN)
-    for _ in range(POSTS // 100):
+
+# Each author writes all that one may in a day.
+for number in range(POSTS // 100):
+    with signed_in_as_new_admin(f"author{number}"):
+        author = call("home/me")["id"]
         topic = call("posting/start_topic", board="general", title="Bread", body="About bread")
         for _ in range(99):
             call("posting/reply", topic_id=topic, body="Rye")
 
+with signed_in_as_new_admin("reader"):
     # These are all the texts that a query takes.
     check_is_quick("profiles/one", 404, id=LONGEST, after="")
-    check_is_quick("profiles/one", id=call("home/me")["id"], after=LONGEST)
+    check_is_quick("profiles/one", id=author, after=LONGEST)
     check_is_quick("reading/thread", 404, id=LONGEST, at="")
     check_is_quick("reading/thread", id=topic, at=LONGEST)
     check_is_quick("vouching/offer", newcomer_id=LONGEST)
     check_is_quick("reading/topics", board=None, search="", after=LONGEST)
     check_is_quick("reading/topics", board=None, search=LONGEST, after="")
-finally:
-    server.terminate()
-    server.wait()

@@ -16,7 +16,7 @@ pub data Member {
 
 // `topic` is the post that opens its topic. It stops counting if it's up when another of its
 // author's is removed.
-pub data ModelPost { author: Int, topic: Int, fate: Fate, edits: Int = 0, counts: Bool = true }
+pub data ModelPost { author: Int, topic: Int, day: Int, fate: Fate, edits: Int = 0, counts: Bool = true }
 
 pub data Model {
   now: Duration = 0s,
@@ -119,7 +119,9 @@ fn Model.write(edit self, author: Int, topic: Int) -> Answer {
   fate: Fate = if @is_trusted(author) { :up(@now) } else { :waiting }
   waiting = @posts.count(post => post.author == author and post.fate is :waiting)
   if fate is :waiting and waiting >= 10 { return :invalid }
-  @posts.push(ModelPost { author, topic, fate })
+  day = (@now + 9h).ms() / 24h.ms()  // A scene starts at 09:00 UTC.
+  if @posts.count(post => post.author == author and post.day == day) >= 100 { return :invalid }
+  @posts.push(ModelPost { author, topic, day, fate })
   :done
 }
 

@@ -1,8 +1,10 @@
 // What one member can have the server keep.
+import tasks
 import server/scenarios { TestClient, hour, wait }
 import ../account { joined, signed_in }
-import ../cast { regular, reply, seen, start_topic, start_topics }
+import ../cast { approve, regular, reply, seen, start_topic, start_topics, vouch_for }
 import ../main { play }
+import ../posting
 import ../reporting { dismissal }
 import ../revising
 
@@ -29,6 +31,20 @@ test "a regular writes 100 posts on a day, though one was withdrawn, and more af
   })
 }
 
+test "a newcomer has the same limit, with a sponsor or with every post approved" {
+  has_sponsor = each(false, true)
+  play(() => {
+    (mo, nia) = (signed_in("admin"), joined("nia"))
+    if has_sponsor { vouch_for(mo, nia) }
+    for _ in 0..100 {
+      id = start_topic(nia, "Hello")
+      if not has_sponsor { approve(mo, id) }
+    }
+
+    expect start_topic(nia, "More") fails e and e.message == too_many_posts
+  })
+}
+
 fn report(reporter: TestClient, id: Str) { reporter.send(Server.reporting.report(id, "Rude")) }
 
 test "a member has 30 reports open at most, and can always replace one" {
@@ -44,5 +60,27 @@ test "a member has 30 reports open at most, and can always replace one" {
     mo.send(dismissal(mo))
     report(ann, ids[30])
     expect report(ann, ids[0]) fails e and e.message == too_many_reports
+  })
+}
+
+test "of three posts and three reports at the same moment, just one of each takes the last place" {
+  play(() => {
+    ann = regular("ann")
+    ids = start_topics(regular("bo"), 32)
+    for id in ids[..29] { report(ann, id) }
+    _ = start_topics(ann, 99)
+    simulate(only: [], () => {
+      replies = tasks.map_index(6, i => {
+        if i < 3 {
+          return ann.post_call(Server.reporting.report(ids[29 + i], "Rude"))
+        }
+
+        ann.post_call(Server.posting.start_topic(:general, "Last", "Number {i}"))
+      })
+
+      expect replies.count(it => it.status() == 200) == 2
+      expect replies.count(it => it.contains(too_many_posts)) == 2
+      expect replies.count(it => it.contains(too_many_reports)) == 2
+    })
   })
 }
