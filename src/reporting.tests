@@ -30,6 +30,21 @@ test "a moderator sees what was reported even after an edit, and lets it stand" 
   })
 }
 
+test "someone who has reported a post is offered a way to replace their report" with test_tabs {
+  play(() => {
+    reader = joined("nia").open_tab("/topics/{start_topic(regular("ann"), "Bread")}")
+    expect not reader.is_visible("Report again")
+    for (button, reason) in [("Report", "Dull"), ("Report again", "Rude")] {
+      reader.click(button)
+      reader.type("Reason", reason)
+      reader.click("Send report")
+    }
+
+    tab = signed_in("admin").open_tab("/queue?tray=reported")
+    expect tab.texts(css(".reports p")) == ["nia: Rude"]
+  })
+}
+
 test "a report isn't dismissed unread, and a removal closes them all" {
   play(() => {
     (mo, ann, nia) = (signed_in("admin"), regular("ann"), joined("nia"))

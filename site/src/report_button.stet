@@ -12,6 +12,9 @@ pub view ReportButton(post: ShownPost) {
     <Icon name={icons.flag}/>
     if post.is_reported_by_me { "Reported" } else { "Report" }
   </button>
+  if post.is_reported_by_me {
+    <button class="small ghost" on.click={@is_asking = true}>"Report again"</button>
+  }
   if @is_asking {
     <ReasonDialog
       title="Report {post.author.name}'s post?"
@@ -23,6 +26,7 @@ pub view ReportButton(post: ShownPost) {
       on.close={@is_asking = false}
     >
       <p>"Only moderators see who reported it."</p>
+      if post.is_reported_by_me { <p>"This replaces your earlier report."</p> }
     </ReasonDialog>
   }
 }
