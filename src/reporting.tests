@@ -2,8 +2,10 @@ import calls { ExportCall }
 import test_tabs { css }
 import server/scenarios { TestClient }
 import ./account { joined, signed_in }
-import ./cast { regular, remove, start_topic, titles }
+import ./cast { bodies, regular, remove, seen, start_topic, titles }
 import ./main { play }
+import ./posting
+import ./reading
 import ./revising { set_body }
 
 with scenarios
@@ -64,6 +66,30 @@ test "a report isn't dismissed unread, and a removal closes them all" {
 
 pub fn dismissal(moderator: TestClient) -> ExportCall<()> {
   Server.reporting.dismiss(Seen.of(moderator.send(Server.reporting.open())[0].complaint))
+}
+
+test "a withdrawn post's report stays open, with just the words that it was about" with test_tabs {
+  play(() => {
+    (mo, ann, bo) = (signed_in("admin"), regular("ann"), regular("bo"))
+    id = bo.send(Server.posting.start_topic(:general, "Bread", "first words"))
+    ann.send(Server.reporting.report(id, "Rude"))
+    set_body(bo, id, "second words")
+    bo.send(Server.revising.withdraw(seen(bo, id)))
+
+    tab = mo.open_tab("/queue?tray=reported")
+    expect tab.texts(css(".reports p")) == ["ann: Rude"]
+    expect tab.texts(css(".post .author, .post .badge")) == ["bo", "Withdrawn"]
+    expect tab.texts(css(".reports blockquote"))
+      == ["When they reported it, it said: Bread first words"]
+    expect tab.received_text().contains("first words")
+      and not tab.received_text().contains("second words")
+    for other in [copy mo, copy ann] { expect bodies(other, id) fails e and e.kind is :not_found }
+
+    tab.click("Close the reports")
+    expect tab.is_visible("Nothing has been reported.")
+    expect bo.send(Server.reading.thread(id, "")).posts[0].status is :withdrawn
+    expect bodies(bo, id) == ["second words"] and titles(ann) == []
+  })
 }
 
 test "a moderator who has read an apology doesn't let the abuse that replaced it stand" {
