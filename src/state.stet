@@ -180,6 +180,12 @@ pub State is saved_state.Stored {
       report_rules.thirty_open_at_most(before, after),
     )
     proved require kept_report_quota
+
+    kept_reports = tx.keeps_rule(
+      "only a moderator closes a report",
+      report_rules.only_moderators_close(before, after, tx),
+    )
+    proved require kept_reports
   }
 
   // These are also tested on all the saved rows when a new release starts.

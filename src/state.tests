@@ -201,6 +201,21 @@ test "nobody has more than 30 reports open, but any can be replaced" {
   expect broken(before, "bo", db => put_report(edit db, "1", "bo")) == ""
 }
 
+test "only a moderator closes a report, and not by withdrawing the post" {
+  rule = "only a moderator closes a report"
+  var before = forum()
+  put_post(edit before, "1", "mo", :published(start))
+  put_report(edit before, "1", "ann")
+  expect broken(before, "mo", db => db.reports.remove(("1", "ann"))) == ""
+  expect broken(before, each("ann", "bo", ""), db => db.reports.remove(("1", "ann"))) == rule
+  expect broken(before, "mo", db => put_report(edit db, "1", "ann", reason: "Fine")) == rule
+  status = each(removed(), :withdrawn)
+  expect broken(before, "mo", db => {
+    put_post(edit db, "1", "mo", status)
+    db.reports.remove(("1", "ann"))
+  }) == if status is :withdrawn { rule } else { "" }
+}
+
 // ## Vouches
 
 fn put_vouch(edit db: State, sponsor_id: Str, newcomer_id: Str, status: vouch.VouchStatus = :lent) {

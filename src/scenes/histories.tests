@@ -11,6 +11,7 @@ import ../moderating
 import ../people
 import ../posting
 import ../reading
+import ../reporting { Complaint }
 import ../revising
 import ../shown { PostVersion, ShownPost, ShownStatus, Wording }
 import ../sponsors
@@ -51,6 +52,7 @@ test "the server does just what a plain model of the brief does" with scenarios 
 
       catch_up(edit plain)
       compare_members(forum, plain)
+      compare_reports(forum, plain)
       if dice.choice(plain.posts) is some(post) {
         compare_thread(forum, plain, dice.below(plain.members.size), post.topic)
       }
@@ -73,7 +75,7 @@ fn some_step(plain: Model, edit dice: Rng) -> Step? {
   own = pick(edit dice, plain.posts.size, at => is_stranger or plain.posts[at].author == author)
   waiting = pick(edit dice, plain.posts.size, at => is_stranger or plain.posts[at].fate is :waiting)
   disabled = pick(edit dice, plain.members.size, at => plain.members[at].is_disabled)
-  match dice.below(43) {
+  match dice.below(49) {
     0..=6 => :start_topic(author)
     7..=13 => :reply(author, try dice.choice(plain.posts)?.topic)
     14..=17 => :reword(author, try own)
@@ -96,7 +98,18 @@ fn some_step(plain: Model, edit dice: Rng) -> Step? {
     )
     37..=38 => :set_disabled(plain.posts[try waiting].author, true)
     39..=40 => :name_regular(try pick(edit dice, plain.members.size, at => is_stranded(plain, at)))
-    else => :set_disabled(try disabled, false)
+    41..=42 => :set_disabled(try disabled, false)
+    43..=45 => :report(anyone, try own)
+    46 => {
+      open = try dice.choice(plain.reports)
+      :report(open.by, open.post)
+    }
+    47 => {
+      post = try dice.choice(plain.reports)?.post
+      :withdraw(plain.posts[post].author, post)
+    }
+    _ if is_stranger => :close_reports(try own)
+    else => :close_reports(try dice.choice(plain.reports)?.post)
   }
 }
 
@@ -195,6 +208,15 @@ fn send(edit forum: Forum, plain: Model, step: Step) {
     }
     :take_back(sponsor, loan) =>
       forum.clients[sponsor].send(Server.vouching.take_back(forum.loan_ids[loan]))
+    :report(member, post) =>
+      forum.clients[member].send(Server.reporting.report(forum.post_ids[post], "Rude"))
+    :close_reports(post) => {
+      post_id = forum.post_ids[post]
+      listed = forum.moderator.send(Server.reporting.open()).map(it => it.complaint)
+      complaint = listed.first_where(it => it.post_id == post_id)
+        else Complaint { post_id, digest: "" }
+      forum.moderator.send(Server.reporting.dismiss(Seen.of(complaint)))
+    }
     :approve(post) =>
       forum.moderator.send(Server.moderating.approve(Seen.of(version(forum, plain, post))))
     :decline(post) =>
@@ -246,6 +268,25 @@ fn compare_members(forum: Forum, plain: Model) {
       }
     }
   }
+}
+
+// A report's own words are shown unless the moderator can read the same ones in the post.
+fn compare_reports(forum: Forum, plain: Model) {
+  listed = forum.moderator.send(Server.reporting.open()).flat_map(entry => {
+    entry.reports.map(
+      it => (copy entry.complaint.post_id, copy it.reporter_id, copy it.earlier_text)
+    )
+  })
+
+  expected = plain.reports.map(report => {
+    post = plain.posts[report.post]
+    title = if post.topic == report.post { "Hello\n" } else { "" }
+    is_current = post.fate is :up(_) and post.edits == report.edits
+    words: Text? = if is_current { none } else { "{title}Version {report.edits}" }
+    (copy forum.post_ids[report.post], copy forum.member_ids[report.by], words)
+  })
+
+  expect listed == expected.sorted_by(it => (copy it.0, copy it.1))
 }
 
 fn compare_thread(forum: Forum, plain: Model, reader: Int, topic: Int) {

@@ -18,10 +18,14 @@ pub data Member {
 // author's is removed.
 pub data ModelPost { author: Int, topic: Int, day: Int, fate: Fate, edits: Int = 0, counts: Bool = true }
 
+// `edits` is how many the post had had when it was reported.
+pub data ModelReport { post: Int, by: Int, edits: Int }
+
 pub data Model {
   now: Duration = 0s,
   members: List<Member>,
   posts: List<ModelPost> = [],
+  reports: List<ModelReport> = [],
   loans: Int = 0,
   turns: Set<Turn> = Set(),
 }
@@ -36,6 +40,7 @@ pub type Turn =
   | regular_after_restart
   | lent_by_former_newcomer
   | regular_left_waiting
+  | reported_post_withdrawn
 
 pub type Step =
   | join(name: Text)
@@ -45,6 +50,8 @@ pub type Step =
   | withdraw(by: Int, post: Int)
   | vouch(by: Int, newcomer: Int)
   | take_back(by: Int, loan: Int)
+  | report(by: Int, post: Int)
+  | close_reports(post: Int)
   | approve(post: Int)
   | decline(post: Int)
   | remove(post: Int)
@@ -92,6 +99,7 @@ pub fn Model.apply(edit self, step: Step) -> Answer {
         | :reply(member, _)
         | :reword(member, _)
         | :withdraw(member, _)
+        | :report(member, _)
         | :vouch(member, _)
         | :take_back(member, _) if @members[member].is_disabled => :signed_out
     :join(name) => {
@@ -104,6 +112,8 @@ pub fn Model.apply(edit self, step: Step) -> Answer {
     :withdraw(member, post) => @withdraw(member, post)
     :vouch(sponsor, newcomer) => @vouch(sponsor, newcomer)
     :take_back(sponsor, loan) => @take_back(sponsor, loan)
+    :report(member, post) => @report(member, post)
+    :close_reports(post) => @close_reports(post)
     :approve(post) => @judge(post, :up(@now))
     :decline(post) => @judge(post, :declined)
     :remove(post) => @remove(post)
@@ -152,6 +162,26 @@ fn Model.withdraw(edit self, member: Int, post: Int) -> Answer {
   may_come_down = @posts[post].fate is :up(_) and @members[member].is_regular and not has_replies
   if @posts[post].fate is not :waiting and not may_come_down { return :forbidden }
   @posts[post].fate = :withdrawn
+  if @reports.any(it => it.post == post) { @turns.add(:reported_post_withdrawn) }
+  :done
+}
+
+fn Model.report(edit self, member: Int, post: Int) -> Answer {
+  (is_up, edits) = (@posts[post].fate is :up(_), @posts[post].edits)
+  if @reports.find_where(it => it.post == post and it.by == member) is some(earlier) {
+    if is_up { @reports[earlier].edits = edits }
+    return :done
+  }
+
+  if not is_up or @posts[post].author == member { return :invalid }
+  if @reports.count(it => it.by == member) >= 30 { return :invalid }
+  @reports.push(ModelReport { post, by: member, edits })
+  :done
+}
+
+fn Model.close_reports(edit self, post: Int) -> Answer {
+  if not @reports.any(it => it.post == post) { return :invalid }
+  @reports.retain(it => it.post != post)
   :done
 }
 
@@ -191,6 +221,7 @@ fn Model.judge(edit self, post: Int, fate: Fate) -> Answer {
 fn Model.remove(edit self, post: Int) -> Answer {
   if @posts[post].fate is not :up(_) { return :invalid }
   @posts[post].fate = :removed
+  @reports.retain(it => it.post != post)
   author = @posts[post].author
   for edit other in @posts {
     if other.author == author and other.fate is :up(_) { other.counts = false }
