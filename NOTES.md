@@ -16,8 +16,6 @@ The brief leaves these open. Each says what the forum does today.
 5. **How secret is a freeze?** No screen shows one to anyone but its sponsor. But a member who saw
    the vouch, and then sees it and a post go together, can work it out. Regulars are also shown how
    many of a newcomer's posts were declined or removed, though not the words or the reasons.
-6. **Should a regular be able to withdraw a post that's been reported?** They can. That closes its
-   reports, and no moderator can then read it. The reports could stay open instead.
 7. **Should withdrawing an invitation return a vouch that was lent to it?** It doesn't, so a
    mistyped address costs the sponsor 30 days. It could come back at once.
 8. **What if a topic comes down while a reply to it is waiting?** The reply can still be approved,
@@ -37,8 +35,9 @@ The brief leaves these open. Each says what the forum does today.
   regulars, and invites and disables members.
 - An **admin** is a moderator who also gives out roles.
 - A waiting post is hidden from other newcomers. A declined or removed post can be read only by its
-  author and the moderators, and a withdrawn one only by its author.
-- Only moderators see email addresses, and who reported a post.
+  author and the moderators, and a withdrawn one only by its author, apart from the words that an
+  open report was about.
+- Only moderators see email addresses. Only they can read a report, or close one.
 
 ### Vouches
 - A newcomer has one sponsor at most, even if two offer at the same moment.
@@ -91,8 +90,11 @@ The brief leaves these open. Each says what the forum does today.
   being a regular. Only a regular can withdraw a published one, and not a topic that has replies.
 - Approving a post, declining it or letting it stand is refused if it was edited since the moderator
   read it. Removing isn't, so that an author can't keep a bad post up by editing it.
-- A report keeps the words that it was about. It's closed when a moderator lets the post stand, or
-  the post comes down.
+- A report keeps the words that it was about. It's closed when a moderator lets the post stand or
+  removes it. Reporting the post again replaces the reason, and the words too if it's still up.
+- A withdrawal looks the same to its author whether or not the post was reported, and leaves its
+  reports open until a moderator closes them. Moderators see the author, that it was withdrawn, and
+  each report with its words, but no other version. Those reports count toward their reporters' 30.
 - Every member can see a vouch that's lent or that ended well. Only its sponsor sees a frozen one,
   with the moderator's reason. The post's author and the moderators read that reason on the post.
 - The inbox tells people of decisions on their posts, changes to their vouches, and replies in

@@ -1,10 +1,10 @@
 // Who may see and do what. Queries and mutations ask here, and don't test the user themselves.
 import calls
 import server/backend { User }
-import server/private_rows
+import server/private_rows { Private }
 import ../share/terms { month, vouches_each }
 import ./roles
-import ./rows/post { Post, Report, Words }
+import ./rows/post { Post, Reason, Report, Words }
 import ./rows/vouch { Vouch }
 import ./state { State }
 
@@ -143,6 +143,14 @@ pub fn reports(db: State, reader: Viewer, post_id: Str) -> List<(Text, Report)> 
   db.reports.all().under(post_id).values().filter_map(stored => {
     some((stored.owner, copy try stored.read(private_rows.read_as(stored.owner))))
   })
+}
+
+// Changes a report's reason and keeps its words, without showing either to the caller.
+pub fn with_reason(stored: Private<Report>, reason: Reason) -> Private<Report> {
+  claim result.owner == stored.owner
+
+  saved = stored.read(private_rows.read_as(stored.owner)) else panic("that's its owner")
+  Private(stored.owner, Report { reason, words: saved.words })
 }
 
 // ## Vouching

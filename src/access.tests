@@ -81,16 +81,19 @@ test "a newcomer can't tell what another's waiting post says" with scenarios {
   })
 }
 
-test "an author can't tell that their post has been reported" with scenarios {
+test "an author can't tell that their post has been reported, even by withdrawing it"
+    with scenarios {
   set_time_limit(5m)
+  withdraws = each(false, true)
   two_worlds.run(play_after_an_invitation, worlds => {
     (ann, nia) = (regular("ann"), joined("nia"))
     bread = start_topic(ann, "Bread")
     _ = worlds.secretly(
-      owner: nia,
+      owner: if withdraws { signed_in("admin") } else { copy nia },
       outsiders: [ann],
       () => nia.post_call(Server.reporting.report(bread, "Rude")),
     )
+    if withdraws { ann.send(Server.revising.withdraw(seen(ann, bread))) }
   })
 }
 
@@ -129,7 +132,8 @@ test "only its author and the moderators can tell what a declined post said, or 
   })
 }
 
-test "not even a moderator can tell what a withdrawn post said" with scenarios {
+test "not even a moderator can tell what a withdrawn post said, unless that was reported"
+    with scenarios {
   set_time_limit(10m)
   was_published = each(false, true)
   two_worlds.run(play, worlds => {
@@ -140,8 +144,8 @@ test "not even a moderator can tell what a withdrawn post said" with scenarios {
     _ = worlds.secretly_either(
       owner: nia,
       outsiders: [mo, ann, ola],
-      () => withdraw(nia, post_about(nia, "Apples")),
-      () => withdraw(nia, post_about(nia, "Pears")),
+      () => withdraw_post_about(nia, "Apples"),
+      () => withdraw_post_about(nia, "Pears"),
     )
     for outsider in [copy ola, copy ann, copy mo] { guess_at_latest_post(outsider, nia) }
   })
@@ -233,10 +237,19 @@ fn decline(moderator: TestClient, version: PostVersion, reason: Reason) -> Reply
   moderator.post_call(Server.moderating.decline(Seen.of(version), reason))
 }
 
-// Someone reports it first if they can, since a report keeps a copy of the words.
-fn withdraw(author: TestClient, version: PostVersion) -> Reply {
-  _ = joined("pip").post_call(Server.reporting.report(version.id, "Rude"))
-  author.post_call(Server.revising.withdraw(Seen.of(version)))
+// A report keeps a copy of the words. So if they can, someone reports an earlier version, and then
+// reports the post again once it's withdrawn.
+fn withdraw_post_about(author: TestClient, title: Title) -> Reply {
+  (pip, PostVersion { id, words }) = (joined("pip"), post_about(author, "Bread"))
+  _ = pip.post_call(Server.reporting.report(id, "Rude"))
+  _ = author.send(Server.revising.reword(id, Edit.of(words, Wording {
+    title,
+    body: "About {title}",
+  })))
+
+  answer = author.post_call(Server.revising.withdraw(seen(author, id)))
+  _ = pip.post_call(Server.reporting.report(id, "Still rude"))
+  answer
 }
 
 // Sends each write that says what a post's words are. The guess is right in just one of the worlds.

@@ -17,8 +17,8 @@ import ./people
 import ./routes
 import ./state { database }
 
-// Only these two functions can look inside a saved post or report.
-claim never uses private_rows.read_as except [access.words, access.reports]
+// Only these functions can look inside a saved post or report, and the last gives out nothing of it.
+claim never uses private_rows.read_as except [access.words, access.reports, access.with_reason]
 
 fn main() {
   system.private_file_modes()  // so that this machine's other users can't read what it saves

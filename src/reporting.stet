@@ -8,8 +8,8 @@ import server/backend { Staff, Tx, User }
 import server/private_rows { Private }
 import ../share/terms { max_open_reports }
 import ./access { Viewer }
-import ./rows/post { Reason, Report }
-import ./shown { ShownPost }
+import ./rows/post { Reason, Report, Words }
+import ./shown { Byline, ShownPost }
 import ./state { State }
 
 const shown_at_once = 50
@@ -21,6 +21,13 @@ export mutation report(user: User, edit db: State, id: Text, reason: Reason) {
   }
 
   reporter = access.viewer(db, user)
+
+  // The post has been withdrawn, and its last words may not be those that were reported.
+  if not db.is_published(id) and db.reports.get((id, reporter.id)) is some(earlier) {
+    db.reports.put((id, reporter.id), access.with_reason(earlier, reason))
+    return
+  }
+
   if not access.may_report(db, reporter, id) {
     fail calls.invalid("You can only report someone else's post, while it's published.")
   }
@@ -36,27 +43,35 @@ export mutation report(user: User, edit db: State, id: Text, reason: Reason) {
   db.reports.put((id, reporter.id), Private(reporter.id, Report { reason, words }))
 }
 
-// `earlier_text` is what the post said when it was reported, if it has been edited since.
+// `earlier_text` is what the post said when it was reported, if it has since been edited or
+// withdrawn.
 pub data ShownReport { key reporter_id: Text, reporter: Text, reason: Text, earlier_text: Text? }
 
 // What letting a post stand rests on: its words, and each report. There can be more of those than
 // fit in a request, so the page passes back only their digest.
 pub data Complaint { key post_id: Text, digest: Text }
 
-pub data ReportedPost { post: ShownPost, reports: List<ShownReport>, complaint: Complaint }
+// `post` is none if it has been withdrawn.
+pub data ReportedPost {
+  author: Byline,
+  post: ShownPost?,
+  reports: List<ShownReport>,
+  complaint: Complaint,
+}
 
 export query open(staff: Staff, db: State) -> List<ReportedPost> {
   moderator = access.viewer(db, User.of_staff(staff))
   var ids = db.reported_post_ids()
   ids.truncate(shown_at_once)
-  ids.filter_map(id => some(ReportedPost {
-    post: try shown.post(db, moderator, id),
+  ids.map(id => ReportedPost {
+    author: shown.byline(db, db.post(id).author_id),
+    post: if db.is_published(id) { shown.post(db, moderator, id) } else { none },
     reports: shown_reports(db, moderator, id),
     complaint: complaint(db, moderator, id),
-  }))
+  })
 }
 
-// Leaves the post up, and closes its reports.
+// Closes a post's reports, and leaves it as it is.
 export mutation dismiss(staff: Staff, edit db: State, seen: Seen<Complaint>) {
   post_id = seen.value.post_id
   if db.reports.count_under(post_id) == 0 {
@@ -69,8 +84,13 @@ export mutation dismiss(staff: Staff, edit db: State, seen: Seen<Complaint>) {
 
 pub fn close(edit db: State, post_id: Str) { _ = db.reports.remove_range(:under(post_id)) }
 
+// The list is the same for every moderator, even one who wrote the post and has withdrawn it.
+fn published_words(db: State, moderator: Viewer, post_id: Str) -> Words? {
+  if db.is_published(post_id) { access.words(db, moderator, post_id) } else { none }
+}
+
 fn shown_reports(db: State, moderator: Viewer, post_id: Str) -> List<ShownReport> {
-  current = access.words(db, moderator, post_id)
+  current = published_words(db, moderator, post_id)
   access.reports(db, moderator, post_id).map(((reporter_id, saved)) => ShownReport {
     reporter_id,
     reporter: db.name_of(reporter_id),
@@ -80,8 +100,7 @@ fn shown_reports(db: State, moderator: Viewer, post_id: Str) -> List<ShownReport
 }
 
 fn complaint(db: State, moderator: Viewer, post_id: Str) -> Complaint {
-  words = access.words(db, moderator, post_id) else panic("only a published post has open reports")
-  var parts: List<Text> = [words.as_text()]
+  var parts: List<Text> = [published_words(db, moderator, post_id)?.as_text() else ""]
   for (reporter_id, saved) in access.reports(db, moderator, post_id) {
     parts.extend([reporter_id, saved.reason, saved.words.as_text()])
   }

@@ -92,6 +92,25 @@ test "a withdrawn post's report stays open, with just the words that it was abou
   })
 }
 
+test "a report can be replaced once its post is withdrawn, but gains no later words" {
+  play(() => {
+    (mo, nia) = (signed_in("admin"), joined("nia"))
+    author = if each(false, true) { copy mo } else { regular("bo") }
+    bread = start_topic(author, "Bread")
+    nia.send(Server.reporting.report(bread, "Dull"))
+    set_body(author, bread, "Abuse")
+    author.send(Server.revising.withdraw(seen(author, bread)))
+    nia.send(Server.reporting.report(bread, "Rude"))
+    expect joined("ola").send(Server.reporting.report(bread, "Rude")) fails e and e.kind is :invalid
+
+    entry = mo.send(Server.reporting.open())[0]
+    expect entry.post is none and entry.reports.map(it => it.reason) == ["Rude"]
+    expect entry.reports[0].earlier_text == "Bread\nAbout Bread"
+    mo.send(dismissal(mo))
+    expect nia.send(Server.reporting.report(bread, "Rude")) fails e and e.kind is :invalid
+  })
+}
+
 test "a moderator who has read an apology doesn't let the abuse that replaced it stand" {
   play(() => {
     (mo, ann) = (signed_in("admin"), regular("ann"))

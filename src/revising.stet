@@ -4,7 +4,6 @@ import server/backend { Tx, User }
 import server/private_rows { Private }
 import ./access
 import ./publishing
-import ./reporting
 import ./rows/post { Post, Words }
 import ./shown { PostVersion, Wording }
 import ./standing
@@ -36,10 +35,10 @@ export mutation reword(
   typed
 }
 
+// Any reports stay open, and nothing here depends on them, so the author learns nothing of them.
 export mutation withdraw(user: User, edit db: State, seen: Seen<PostVersion>) {
   (author, id) = (access.viewer(db, user), seen.value.id)
   _ = access.own_post(db, author, id, :withdraw)
   seen.check_unchanged(shown.version(db, author, id))
   publishing.set_status(edit db, id, :withdrawn)
-  reporting.close(edit db, id)
 }

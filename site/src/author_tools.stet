@@ -38,7 +38,7 @@ pub view WithdrawButton(post: ShownPost) {
   <button
     class="small ghost"
     on.click={
-      detail = "Only you will be able to read it. This can't be undone."
+      detail = "Only you will be able to read it, though the moderators keep any words that were reported. This can't be undone."
       if await dialog.confirm(
         "Withdraw this post?",
         detail: detail,

@@ -50,6 +50,14 @@ pub view PostCard(post: ShownPost, with_topic: Bool = false, children: view()) {
   </article>
 }
 
+// Stands in for a post that its author has withdrawn, which the reader can't see.
+pub view WithdrawnCard(author: Byline, children: view()) {
+  <article class="post card withdrawn">
+    <header><Author author={author}/><span class="badge end">"Withdrawn"</span></header>
+    children()
+  </article>
+}
+
 view Body(text: Str) {
   <p class="body">
     for position, piece in links.split(text) key position {

@@ -2,10 +2,10 @@
 import calls
 import widgets/tabs
 import ../../src/moderating
-import ../../src/reporting { Complaint, ShownReport }
+import ../../src/reporting { ReportedPost }
 import ../../src/shown { ShownPost }
 import ./layout { Count, Shell }
-import ./post_card { PostCard }
+import ./post_card { PostCard, WithdrawnCard }
 
 table Tray | label: Str {
   waiting  | "Waiting"
@@ -39,10 +39,12 @@ view QueueScreen(edit tray: Tray = :waiting) at "/queue" in Shell {
         :vouched => <Posts posts={@queue.vouched} if_empty="No sponsored newcomer has posted."/>
         :reported => {
           if @reported.is_empty() { <p class="empty">"Nothing has been reported."</p> }
-          for entry in @reported key entry.post.id {
-            <PostCard post={entry.post} with_topic={true}>
-              <Reports reports={entry.reports} complaint={entry.complaint}/>
-            </PostCard>
+          for entry in @reported key entry.complaint.post_id {
+            if entry.post is some(post) {
+              <PostCard post={post} with_topic={true}><Reports entry={entry}/></PostCard>
+            } else {
+              <WithdrawnCard author={entry.author}><Reports entry={entry}/></WithdrawnCard>
+            }
           }
         }
       }
@@ -55,18 +57,18 @@ view Posts(posts: List<ShownPost>, if_empty: Str) {
   for post in posts { <PostCard post={post} with_topic={true}></PostCard> }
 }
 
-view Reports(reports: List<ShownReport>, complaint: Complaint) {
-  live decision = calls.deciding_on(complaint)
+view Reports(entry: ReportedPost) {
+  live decision = calls.deciding_on(entry.complaint)
 
   <div class="reports">
-    for report in reports {
+    for report in entry.reports {
       <p><strong>"{report.reporter}: "</strong>{report.reason}</p>
       if report.earlier_text is some(text) {
         <blockquote class="quoted">"When they reported it, it said: {text}"</blockquote>
       }
     }
     <button class="small" on.click={await Server.reporting.dismiss(@decision.seen)}>
-      "Let it stand"
+      if entry.post is none { "Close the reports" } else { "Let it stand" }
     </button>
   </div>
 }
