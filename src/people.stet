@@ -92,6 +92,8 @@ Invitation is backend.Change {
 
 // Removes someone who hasn't accepted, which ends their link and frees their address and name.
 export mutation withdraw(staff: Staff, edit db: State, edit tx: Tx, id: Text) {
+  claim if succeeds { not db.has_sponsor(id) }
+
   members.withdraw_invitation(edit tx, id, members.as_staff(staff), database)
   db.people.put(id, Person { ..db.person(id), name: "Someone who never came", has_left: true })
 }

@@ -127,6 +127,12 @@ pub State is saved_state.Stored {
     )
     proved require kept_return
 
+    // A proof can't see into the library's accounts, so this one is only checked.
+    tx.guard_rule(
+      "a withdrawn invitation holds no vouch",
+      vouch_rules.only_accounts_hold_vouches(before, after, tx),
+    )
+
     kept_endings = tx.keeps_rule(
       "a vouch only comes back, freezes or thaws when that's due",
       vouch_rules.vouches_end_fairly(before, after, tx),

@@ -402,6 +402,17 @@ test "only its sponsor takes a vouch back, after a whole month" {
   expect rule.is_empty() == (user_id == "ann" and at == 720h)
 }
 
+// Nobody has an account in these tests, so whoever has left was never more than invited.
+fn set_left(edit db: State, id: Str) {
+  db.people.put(id, Person { ..db.person(id), has_left: true })
+}
+
+test "a withdrawn invitation holds no vouch" {
+  expect broken(with_vouch(0), "mo", db => set_left(edit db, "ola")) == ""
+  expect broken(with_vouch(0), "mo", db => set_left(edit db, "nia"))
+    == "a withdrawn invitation holds no vouch"
+}
+
 test "a vouch can't be backdated, and nor can its end" {
   rule = "a vouch's dates are when it was lent and when it ended"
   expect broken(forum(), "ann", at: each(-1ms, 1ms, 720h), db => put_vouch(edit db, "ann", "nia"))

@@ -52,6 +52,14 @@ pub fn regulars_have_no_sponsor(before: State, after: State) -> Bool {
   })
 }
 
+// Withdrawing an invitation deletes its account, where disabling someone doesn't.
+pub fn only_accounts_hold_vouches(before: State, after: State, tx: Tx) -> Bool {
+  after.people.all_changes(before.people, (id, old_person, person) => {
+    is_leaving = person?.has_left == true and old_person?.has_left != true
+    not (is_leaving and tx.members.get(id) is none and after.has_sponsor(id))
+  })
+}
+
 pub fn vouches_end_fairly(before: State, after: State, tx: Tx) -> Bool {
   after.vouches.all_changes(before.vouches, (_, old_vouch, new_vouch) => {
     (some(earlier), some(vouch)) = (old_vouch, new_vouch) else return true

@@ -2,7 +2,7 @@
 // They have to agree after every step.
 import calls { Edit, Seen }
 import random { Rng }
-import server/scenarios { TestClient, day, kill, start, wait }
+import server/scenarios { TestClient, anonymous, day, kill, start, wait }
 import ../account { joined, signed_in }
 import ../cast
 import ../home
@@ -67,15 +67,20 @@ test "the server does just what a plain model of the brief does" with scenarios 
 
 // Mostly it's the right person who tries something, and now and then it's anyone.
 fn some_step(plain: Model, edit dice: Rng) -> Step? {
-  if plain.members.count(it => not it.is_regular) < 4 { return :join("new{plain.members.size}") }
+  if plain.members.count(it => is_joined_newcomer(it)) < 4 {
+    return :join("new{plain.members.size}")
+  }
+
   (anyone, is_stranger) = (dice.below(plain.members.size), dice.below(5) == 0)
-  newcomer = pick(edit dice, plain.members.size, at => not plain.members[at].is_regular) else anyone
+  newcomer =
+    pick(edit dice, plain.members.size, at => is_joined_newcomer(plain.members[at])) else anyone
   regular = pick(edit dice, plain.members.size, at => plain.members[at].is_regular) else anyone
   author = if dice.below(4) == 0 { regular } else { newcomer }
   own = pick(edit dice, plain.posts.size, at => is_stranger or plain.posts[at].author == author)
   waiting = pick(edit dice, plain.posts.size, at => is_stranger or plain.posts[at].fate is :waiting)
   disabled = pick(edit dice, plain.members.size, at => plain.members[at].is_disabled)
-  match dice.below(49) {
+  invitee = plain.members.find_where(it => it.account is :invited)
+  match dice.below(53) {
     0..=6 => :start_topic(author)
     7..=13 => :reply(author, try dice.choice(plain.posts)?.topic)
     14..=17 => :reword(author, try own)
@@ -108,9 +113,16 @@ fn some_step(plain: Model, edit dice: Rng) -> Step? {
       post = try dice.choice(plain.reports)?.post
       :withdraw(plain.posts[post].author, post)
     }
-    _ if is_stranger => :close_reports(try own)
-    else => :close_reports(try dice.choice(plain.reports)?.post)
+    48 if is_stranger => :close_reports(try own)
+    48 => :close_reports(try dice.choice(plain.reports)?.post)
+    _ if invitee is none => :invite("guest{plain.members.size}")
+    49..=51 => :vouch(regular, try invitee)
+    else => :withdraw_invitation(try invitee)
   }
+}
+
+fn is_joined_newcomer(member: Member) -> Bool {
+  member.account is :joined and not member.is_regular
 }
 
 // A newcomer who only has to wait for their fifth post's week.
@@ -164,7 +176,7 @@ fn pass_time(edit forum: Forum, plain: Model, time: Duration, is_down: Bool) {
   wait(3s)  // for the jobs to notice
   forum.moderator = signed_in("admin")
   for at, member in plain.members {
-    if not member.is_disabled { forum.clients[at] = signed_in(member.name) }
+    if member.can_sign_in() { forum.clients[at] = signed_in(member.name) }
   }
 }
 
@@ -186,6 +198,16 @@ fn send(edit forum: Forum, plain: Model, step: Step) {
       forum.member_ids.push(cast.id_of(client))
       forum.clients.push(client)
     }
+    :invite(name) => {
+      forum.moderator.send(Server.people.invite(name, "{name}@example.com", :member))
+      accounts = forum.moderator.send(Server.people.list())
+      forum.member_ids.push(
+        accounts.first_where(it => it.name == name)?.id else panic("not listed")
+      )
+      forum.clients.push(anonymous())
+    }
+    :withdraw_invitation(member) =>
+      forum.moderator.send(Server.people.withdraw(forum.member_ids[member]))
     :start_topic(author) => {
       call = Server.posting.start_topic(:general, "Hello", "Version 0")
       forum.post_ids.push(forum.clients[author].send(call))
@@ -250,7 +272,7 @@ fn waiting_versions(forum: Forum, plain: Model, author: Int) -> List<PostVersion
 
 fn compare_members(forum: Forum, plain: Model) {
   for at, member in plain.members {
-    if member.is_disabled { continue }
+    if not member.can_sign_in() { continue }
     client = forum.clients[at]
     expect client.send(Server.reading.my_waiting_posts()).map(post => post.version)
       == waiting_versions(forum, plain, at)
@@ -290,7 +312,7 @@ fn compare_reports(forum: Forum, plain: Model) {
 }
 
 fn compare_thread(forum: Forum, plain: Model, reader: Int, topic: Int) {
-  if plain.members[reader].is_disabled { return }
+  if not plain.members[reader].can_sign_in() { return }
   (id, expected) = (forum.post_ids[topic], plain.thread(reader, topic))
   if expected.is_empty() {
     expect cast.bodies(forum.clients[reader], id) fails e and e.kind is :not_found

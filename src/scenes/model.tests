@@ -6,13 +6,19 @@
 pub type Token = free | lent(to: Int, on: Duration, loan: Int) | frozen(until: Duration)
 pub type Fate = waiting | up(since: Duration) | declined | removed | withdrawn
 
+// Nobody in a history accepts an invitation.
+pub type Account = joined | invited | withdrawn
+
 pub data Member {
   name: Text,
+  account: Account = :joined,
   is_regular: Bool = false,
   is_disabled: Bool = false,
   was_vouched_for: Bool = false,
   tokens: List<Token> = [:free, :free],
 }
+
+pub fn Member.can_sign_in(self) -> Bool { @account is :joined and not @is_disabled }
 
 // `topic` is the post that opens its topic. It stops counting if it's up when another of its
 // author's is removed.
@@ -36,6 +42,7 @@ pub type Turn =
   | frozen
   | thawed
   | taken_back
+  | released
   | week_restarted
   | regular_after_restart
   | lent_by_former_newcomer
@@ -44,6 +51,8 @@ pub type Turn =
 
 pub type Step =
   | join(name: Text)
+  | invite(name: Text)
+  | withdraw_invitation(member: Int)
   | start_topic(by: Int)
   | reply(by: Int, topic: Int)
   | reword(by: Int, post: Int)
@@ -101,11 +110,16 @@ pub fn Model.apply(edit self, step: Step) -> Answer {
         | :withdraw(member, _)
         | :report(member, _)
         | :vouch(member, _)
-        | :take_back(member, _) if @members[member].is_disabled => :signed_out
+        | :take_back(member, _) if not @members[member].can_sign_in() => :signed_out
     :join(name) => {
       @members.push(Member { name })
       :done
     }
+    :invite(name) => {
+      @members.push(Member { name, account: :invited })
+      :done
+    }
+    :withdraw_invitation(member) => @withdraw_invitation(member)
     :start_topic(author) => @write(author, @posts.size)
     :reply(author, topic) => @reply(author, topic)
     :reword(member, post) => @reword(member, post)
@@ -123,6 +137,16 @@ pub fn Model.apply(edit self, step: Step) -> Answer {
       :done
     }
   }
+}
+
+fn Model.withdraw_invitation(edit self, member: Int) -> Answer {
+  @members[member].account = :withdrawn
+  if @token_for(member) is some((sponsor, token)) {
+    @members[sponsor].tokens[token] = :free
+    @turns.add(:released)
+  }
+
+  :done
 }
 
 fn Model.write(edit self, author: Int, topic: Int) -> Answer {
@@ -188,6 +212,7 @@ fn Model.close_reports(edit self, post: Int) -> Answer {
 fn Model.vouch(edit self, sponsor: Int, newcomer: Int) -> Answer {
   if not @members[sponsor].is_regular { return :forbidden }
   if @is_trusted(newcomer) or @members[newcomer].is_disabled { return :invalid }
+  if @members[newcomer].account is :withdrawn { return :invalid }
   token = @members[sponsor].tokens.find(:free) else return :invalid
   @members[sponsor].tokens[token] = :lent(newcomer, @now, @loans)
   @loans += 1
