@@ -16,8 +16,6 @@ The brief leaves these open. Each says what the forum does today.
 5. **How secret is a freeze?** No screen shows one to anyone but its sponsor. But a member who saw
    the vouch, and then sees it and a post go together, can work it out. Regulars are also shown how
    many of a newcomer's posts were declined or removed, though not the words or the reasons.
-7. **Should withdrawing an invitation return a vouch that was lent to it?** It doesn't, so a
-   mistyped address costs the sponsor 30 days. It could come back at once.
 8. **What if a topic comes down while a reply to it is waiting?** The reply can still be approved,
    and a vouch publishes it. It then counts toward the five, though the topic isn't listed. It could
    be left waiting, or declined.
@@ -44,7 +42,8 @@ The brief leaves these open. Each says what the forum does today.
 - A regular's free, lent and frozen vouches always add up to two.
 - Only a regular can lend a vouch, only their own, and only to a newcomer.
 - A lent vouch comes back when its newcomer has five posts that have stood for a week. The only
-  other way is for its sponsor to take it back after the newcomer has been silent for a month.
+  other ways are for its sponsor to take it back after the newcomer has been silent for a month, and
+  for the newcomer's invitation to be withdrawn, which frees it at once.
 - If a moderator removes one of the newcomer's posts first, the vouch is frozen for a month, and the
   newcomer returns to the queue. Nothing else freezes a vouch.
 - Several removals under the same vouch freeze it only once. A freeze is never lengthened or cut short.
@@ -95,6 +94,8 @@ The brief leaves these open. Each says what the forum does today.
 - A withdrawal looks the same to its author whether or not the post was reported, and leaves its
   reports open until a moderator closes them. Moderators see the author, that it was withdrawn, and
   each report with its words, but no other version. Those reports count toward their reporters' 30.
+- When an invitation is withdrawn, its sponsor's inbox and past vouches say so, and no profile lists
+  the vouch. One that an earlier release left lent is freed when the server starts.
 - Every member can see a vouch that's lent or that ended well. Only its sponsor sees a frozen one,
   with the moderator's reason. The post's author and the moderators read that reason on the post.
 - The inbox tells people of decisions on their posts, changes to their vouches, and replies in

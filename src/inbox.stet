@@ -53,6 +53,8 @@ fn about_person(event: PersonEvent, name: Str) -> Text {
     :vouch_returned => "{name} is now a regular, and your vouch is back."
     :vouch_frozen => "A post by {name} was removed, so your vouch is frozen for 30 days."
     :vouch_thawed => "The vouch that you lent to {name} has thawed."
+    :vouch_released =>
+      "Someone you vouched for had their invitation withdrawn, so your vouch is free again."
     :became_regular => "You're now a regular, with two vouches of your own."
   }
 }

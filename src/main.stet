@@ -17,7 +17,8 @@ import ./people
 import ./routes
 import ./state { database }
 
-// Only these functions can look inside a saved post or report, and the last gives out nothing of it.
+// Only these functions can look inside a saved post or report, and the last gives out nothing of
+// it.
 claim never uses private_rows.read_as except [access.words, access.reports, access.with_reason]
 
 fn main() {
@@ -30,6 +31,7 @@ fn main() {
     // After a deploy, a returning visitor then downloads only what has changed in the scripts.
     earlier_pages.remember(edit page, database.upload_folder().path)
     people.add_first_admin()
+    people.release_stranded_vouches()
 
     // Up to four cores serve requests. They share what's provided above, and each has its own
     // copy of anything that's created inside this call (stet doc SERVICE.cores).

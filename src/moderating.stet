@@ -95,6 +95,10 @@ export mutation remove(_: Staff, edit db: State, edit tx: Tx, id: Text, reason: 
     }
   }
 
+  // The rules about sponsors and reports are too slow to prove without these.
+  claim if succeeds and db.posts.row(id) is some(it) { not db.has_sponsor(it.author_id) }
+  claim if succeeds { reporting.closes_only(old db, db, id) }
+
   judged = post_with_status(db, id, :published)
 
   // The job may be late, and a vouch that has already been earned back mustn't be frozen.

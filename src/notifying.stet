@@ -47,6 +47,7 @@ fn about_vouch(vouch: Vouch) -> List<Delivery> {
     :frozen(_) => [tell(sponsor_id, :person(:vouch_frozen, newcomer_id)), sponsor_lost]
     :thawed(_) => [tell(sponsor_id, :person(:vouch_thawed, newcomer_id))]
     :taken_back(_) => [sponsor_lost]
+    :released(_) => [tell(sponsor_id, :person(:vouch_released, newcomer_id))]
   }
 }
 
@@ -54,8 +55,9 @@ fn about_post(before: State, after: State, id: Str, post: Post) -> List<Delivery
   match post.status {
     :waiting | :withdrawn => []
     :declined(_) => [tell(post.author_id, :post(:declined, id))]
-    :removed(_) if after.is_newcomer(post.author_id) =>
-      [tell(post.author_id, :post(:restarted_count, id))]
+    :removed(_) if after.is_newcomer(post.author_id) => [
+      tell(post.author_id, :post(:restarted_count, id)),
+    ]
     :removed(_) => [tell(post.author_id, :post(:removed, id))]
     :published(_) => {
       var found = others_in_topic(after, post).map(other => tell(other, :post(:replied, id)))

@@ -8,9 +8,11 @@ import fields
 import server/backend { After, Staff, Tx }
 import server/members
 import server/password_reset
+import server/rules
 import ./account_mail
 import ./roles { Role }
 import ./rows/person { Person, UserName }
+import ./rows/vouch { Vouch }
 import ./standing
 import ./state { database, State }
 
@@ -90,12 +92,32 @@ Invitation is backend.Change {
   }
 }
 
-// Removes someone who hasn't accepted, which ends their link and frees their address and name.
+// Removes someone who hasn't accepted, which ends their link and frees their address, their name
+// and any vouch that was lent to them.
 export mutation withdraw(staff: Staff, edit db: State, edit tx: Tx, id: Text) {
   claim if succeeds { not db.has_sponsor(id) }
 
   members.withdraw_invitation(edit tx, id, members.as_staff(staff), database)
   db.people.put(id, Person { ..db.person(id), name: "Someone who never came", has_left: true })
+  release_vouch(edit db, tx, id)
+}
+
+fn release_vouch(edit db: State, tx: Tx, newcomer_id: Str) {
+  (id, lent) = db.vouch_for(newcomer_id) else return
+  db.vouches.put(id, Vouch { ..lent, status: :released(tx.now) })
+}
+
+// An earlier release left a vouch lent when its invitation was withdrawn, so each start frees any
+// of those. If that can't be saved, the server still starts, and the next start tries again.
+pub fn release_stranded_vouches() {
+  for id in database.state().vouches.all_by(it => it.lent_to).map(row => row.value().newcomer_id) {
+    if database.members().get(id) is not none { continue }
+    database.change(rules.no_caller(), (db, tx) => {
+      if db.person(id).has_left { release_vouch(edit db, tx, id) }
+    }) catch e {
+      Log.line("couldn't free a vouch for a withdrawn invitation: {e}")
+    }
+  }
 }
 
 export mutation set_role(staff: Staff, edit db: State, edit tx: Tx, id: Text, role: Role) {

@@ -84,6 +84,13 @@ export mutation dismiss(staff: Staff, edit db: State, seen: Seen<Complaint>) {
 
 pub fn close(edit db: State, post_id: Str) { _ = db.reports.remove_range(:under(post_id)) }
 
+// The post's reports have all been closed, and no other has changed.
+pub spec fn closes_only(before: State, after: State, post_id: Str) -> Bool {
+  every key: (Text, Text) {
+    after.reports.row(key) == if key.0 == post_id { none } else { before.reports.row(key) }
+  }
+}
+
 // The list is the same for every moderator, even one who wrote the post and has withdrawn it.
 fn published_words(db: State, moderator: Viewer, post_id: Str) -> Words? {
   if db.is_published(post_id) { access.words(db, moderator, post_id) } else { none }

@@ -30,6 +30,7 @@ pub type Outcome =
   | returned(at: Moment)
   | thawed(at: Moment)
   | taken_back(at: Moment)
+  | released(at: Moment)
 
 pub data OwnVouch {
   key id: Text,
@@ -63,6 +64,7 @@ fn own_vouch(db: State, sponsor: Viewer, id: Str, saved: Vouch, now: Moment) -> 
     :returned(at) => :returned(at)
     :thawed(freeze) => :thawed(freeze.until)
     :taken_back(at) => :taken_back(at)
+    :released(at) => :released(at)
   }
 
   OwnVouch {

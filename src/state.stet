@@ -129,8 +129,8 @@ pub State is saved_state.Stored {
 
     // A proof can't see into the library's accounts, so this one is only checked.
     tx.guard_rule(
-      "a withdrawn invitation holds no vouch",
-      vouch_rules.only_accounts_hold_vouches(before, after, tx),
+      "a vouch is released just when its newcomer's invitation is withdrawn",
+      vouch_rules.releases_follow_withdrawals(before, after, tx),
     )
 
     kept_endings = tx.keeps_rule(

@@ -384,7 +384,12 @@ test "a freeze is never lengthened or cut short, and counts as one of the two" {
 
 // "Add up to two" only counts when a row is added, so it rests on this.
 test "a vouch that has ended is never lent or frozen again" {
-  ended = each(vouch.VouchStatus.returned(start), :thawed(freeze_for(0s)), :taken_back(start))
+  ended = each(
+    vouch.VouchStatus.returned(start),
+    :thawed(freeze_for(0s)),
+    :taken_back(start),
+    :released(start),
+  )
   var before = with_posts_by_nia(forum(), 1)
   put_vouch(edit before, "ann", "nia", ended)
   expect broken(before, "ann", db => put_vouch(edit db, "ann", "nia")) == ends_fairly
@@ -407,10 +412,17 @@ fn set_left(edit db: State, id: Str) {
   db.people.put(id, Person { ..db.person(id), has_left: true })
 }
 
-test "a withdrawn invitation holds no vouch" {
+test "a vouch is released just when its newcomer's invitation is withdrawn" {
   expect broken(with_vouch(0), "mo", db => set_left(edit db, "ola")) == ""
   expect broken(with_vouch(0), "mo", db => set_left(edit db, "nia"))
-    == "a withdrawn invitation holds no vouch"
+    == "a vouch is released just when its newcomer's invitation is withdrawn"
+  has_left = each(false, true)
+  rule = broken(with_vouch(0), "mo", db => {
+    if has_left { set_left(edit db, "nia") }
+    put_vouch(edit db, "ann", "nia", :released(start))
+  })
+
+  expect rule == if has_left { "" } else { ends_fairly }
 }
 
 test "a vouch can't be backdated, and nor can its end" {

@@ -14,8 +14,11 @@ pub view StandingPanel() {
 
   <aside class="stack">
     match @standing {
-      some(:newcomer(progress, sponsor, restarted_at)) =>
-        <NewcomerCard progress={progress} sponsor={sponsor} restarted_at={restarted_at}/>
+      some(:newcomer(progress, sponsor, restarted_at)) => <NewcomerCard
+        progress={progress}
+        sponsor={sponsor}
+        restarted_at={restarted_at}
+      />
       some(:regular(wallet)) => <RegularCard wallet={wallet}/>
       none => {}
     }

@@ -94,6 +94,9 @@ view PastVouch(vouch: OwnVouch) {
       </span>
       :thawed(at) => <span class="status">"Was frozen until {locale.moment_date(at)}"</span>
       :taken_back(at) => <span class="status">"Taken back on {locale.moment_date(at)}"</span>
+      :released(at) => <span class="status">
+        "Invitation withdrawn on {locale.moment_date(at)}"
+      </span>
       :lent(_) | :frozen(_, _) => {}
     }
   </li>

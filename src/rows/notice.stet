@@ -10,6 +10,7 @@ pub type PersonEvent =
   | vouch_frozen
   | vouch_thawed
   | became_regular
+  | vouch_released
 
 pub type Event = post(PostEvent, post_id: Text) | person(PersonEvent, person_id: Text)
 

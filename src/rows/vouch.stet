@@ -5,13 +5,15 @@ import server/store
 // `post_id` is the post whose removal began it.
 pub data Freeze { post_id: Text, until: Moment }
 
-// A vouch is returned when its newcomer has earned trust, and taken back if they've gone silent.
+// A vouch is returned when its newcomer has earned trust, taken back if they've gone silent, and
+// released if their invitation is withdrawn.
 pub type VouchStatus =
   | lent
   | returned(at: Moment)
   | frozen(Freeze)
   | thawed(Freeze)
   | taken_back(at: Moment)
+  | released(at: Moment)
 
 pub data Vouch { sponsor_id: Text, newcomer_id: Text, lent_at: Moment, status: VouchStatus = :lent }
 

@@ -39,7 +39,7 @@ pub fn vouches_are_dated_truly(before: State, after: State, tx: Tx) -> Bool {
     vouch = new_vouch else return true
     earlier = old_vouch else return vouch.lent_at == tx.now
     vouch.lent_at == earlier.lent_at and match (earlier.status, vouch.status) {
-      (:lent, :returned(at) | :taken_back(at)) => at == tx.now
+      (:lent, :returned(at) | :taken_back(at) | :released(at)) => at == tx.now
       (:frozen(freeze), :thawed(ended)) => ended == freeze
       else => true
     }
@@ -53,11 +53,15 @@ pub fn regulars_have_no_sponsor(before: State, after: State) -> Bool {
 }
 
 // Withdrawing an invitation deletes its account, where disabling someone doesn't.
-pub fn only_accounts_hold_vouches(before: State, after: State, tx: Tx) -> Bool {
+pub fn releases_follow_withdrawals(before: State, after: State, tx: Tx) -> Bool {
   after.people.all_changes(before.people, (id, old_person, person) => {
     is_leaving = person?.has_left == true and old_person?.has_left != true
     not (is_leaving and tx.members.get(id) is none and after.has_sponsor(id))
   })
+    and after.vouches.all_changes(before.vouches, (_, _, new_vouch) => {
+      vouch = new_vouch else return true
+      vouch.status is not :released(_) or tx.members.get(vouch.newcomer_id) is none
+    })
 }
 
 pub fn vouches_end_fairly(before: State, after: State, tx: Tx) -> Bool {
@@ -72,6 +76,7 @@ pub fn vouches_end_fairly(before: State, after: State, tx: Tx) -> Bool {
       (:frozen(freeze), :thawed(_)) => freeze.until <= tx.now
       (:lent, :taken_back(_)) =>
         vouch.sponsor_id == tx.user_id and before.is_silent_for(earlier, 720h, tx.now)
+      (:lent, :released(_)) => after.people.get(vouch.newcomer_id)?.has_left == true
 
       // So nothing can freeze a vouch for a second time, or move the end of its freeze.
       (old_status, new_status) => old_status == new_status

@@ -22,7 +22,14 @@ pub fn Member.can_sign_in(self) -> Bool { @account is :joined and not @is_disabl
 
 // `topic` is the post that opens its topic. It stops counting if it's up when another of its
 // author's is removed.
-pub data ModelPost { author: Int, topic: Int, day: Int, fate: Fate, edits: Int = 0, counts: Bool = true }
+pub data ModelPost {
+  author: Int,
+  topic: Int,
+  day: Int,
+  fate: Fate,
+  edits: Int = 0,
+  counts: Bool = true,
+}
 
 // `edits` is how many the post had had when it was reported.
 pub data ModelReport { post: Int, by: Int, edits: Int }
