@@ -2,7 +2,7 @@ import calls { ExportCall }
 import test_tabs { css }
 import server/scenarios { TestClient }
 import ./account { joined, signed_in }
-import ./cast { bodies, regular, remove, seen, start_topic, titles }
+import ./cast { approve, bodies, is_regular, regular, remove, seen, start_topic, titles }
 import ./main { play }
 import ./posting
 import ./reading
@@ -44,6 +44,18 @@ test "someone who has reported a post is offered a way to replace their report" 
 
     tab = signed_in("admin").open_tab("/queue?tray=reported")
     expect tab.texts(css(".reports p")) == ["nia: Rude"]
+  })
+}
+
+test "letting a newcomer's post stand publishes no other, and doesn't make them a regular" {
+  play(() => {
+    (mo, ann, ola) = (signed_in("admin"), regular("ann"), joined("ola"))
+    (bread, jam) = (start_topic(ola, "Bread"), start_topic(ola, "Jam"))
+    approve(mo, bread)
+    ann.send(Server.reporting.report(bread, "Dull"))
+    mo.send(dismissal(mo))
+    expect ola.send(Server.reading.my_waiting_posts()).map(it => it.id) == [jam]
+    expect titles(ann) == ["Bread"] and not is_regular(ola)
   })
 }
 
