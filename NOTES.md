@@ -50,6 +50,8 @@ The brief leaves these open. Each says what the forum does today.
 
 ### Posts and people
 - Nothing by a newcomer who has no sponsor is published unless a moderator approves it.
+- A waiting post is published only when it's approved, or its author is vouched for or becomes a
+  regular. No other action of a moderator's publishes one.
 - A new post by a regular or a vouched newcomer is published at once.
 - Nobody writes more than 100 posts on a day (in UTC), whatever becomes of them.
 - Nobody opens a report while they have 30 open. They can always replace one of those.
@@ -58,7 +60,8 @@ The brief leaves these open. Each says what the forum does today.
 - A post's week starts when it's published, and not when it's written. Only an edit restarts it.
 - Only a moderator can decline or remove a post, and a post that's gone stays gone.
 - A newcomer becomes a regular only by five posts that have stood for a week, or on a moderator's
-  word. Once five have stood, nothing sets them back. A regular stays one, and has no sponsor.
+  word, which is naming them one or making them a moderator or an admin. Once five have stood,
+  nothing sets them back. A regular stays one, and has no sponsor.
 - Each removal restarts a newcomer's count, with a sponsor or without. No post that was published
   before their latest removal helps to make them a regular, or to earn a vouch back.
 

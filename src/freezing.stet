@@ -8,6 +8,8 @@ import ./state { State }
 // lent, which both puts the author back in the queue and leaves nothing for a later removal to
 // freeze.
 pub fn freeze(edit db: State, edit tx: Tx, post_id: Str) {
+  claim if db.posts.row(post_id) is some(it) { not db.has_sponsor(it.author_id) }
+
   // Nobody pays for a post unless they're its author's sponsor right now.
   claim every other_id: Text {
     if (old db).vouches.row(other_id) is some(other)

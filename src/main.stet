@@ -13,13 +13,30 @@ import server/http
 import server/private_rows
 import server/saved_state
 import ./access
+import ./moderating
 import ./people
 import ./routes
+import ./rows/ruling
 import ./state { database }
 
 // Only these functions can look inside a saved post or report, and the last gives out nothing of
 // it.
 claim never uses private_rows.read_as except [access.words, access.reports, access.with_reason]
+
+// Only these can publish a post, or make a regular, on a moderator's word.
+claim never uses ruling.approval except [moderating.approve]
+
+claim never uses ruling.naming except [
+  people.name_regular,
+  people.set_role,
+  people.Invitation.save,
+  people.add_first_admin,
+]
+
+// An export can also be called as a function, which would get round those lists.
+claim never uses moderating.approve except [moderating.add_routes]
+claim never uses people.name_regular except [people.add_routes]
+claim never uses people.set_role except [people.add_routes]
 
 fn main() {
   system.private_file_modes()  // so that this machine's other users can't read what it saves

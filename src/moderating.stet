@@ -6,6 +6,7 @@ import ./freezing
 import ./publishing
 import ./reporting
 import ./rows/post { Post, PostStatus, Reason, Verdict }
+import ./rows/ruling
 import ./shown { PostVersion, ShownPost, ShownStatus }
 import ./standing
 import ./state { State }
@@ -53,6 +54,7 @@ export mutation approve(staff: Staff, edit db: State, edit tx: Tx, seen: Seen<Po
   claim if succeeds { decides_only(old db, db, seen.value.id, :published(tx.now)) }
 
   check_still_waiting(db, staff, seen)
+  db.rulings.put(tx.user_id, ruling.approval(seen.value.id))
   publishing.set_status(edit db, seen.value.id, :published(tx.now))
 }
 
@@ -72,7 +74,7 @@ export mutation decline(
   publishing.set_status(edit db, seen.value.id, :declined(verdict(tx, reason)))
 }
 
-// The rules let a moderator's change publish or decline any post, so this says that it's just the
+// The rules let a moderator approve or decline any post, so this says that it's just the
 // one that they chose.
 spec fn decides_only(before: State, after: State, id: Str, status: PostStatus) -> Bool {
   before.posts.row(id) is some(it)
@@ -84,6 +86,7 @@ spec fn decides_only(before: State, after: State, id: Str, status: PostStatus) -
 // This doesn't ask which version the moderator saw, or an author could keep a bad post up by
 // editing it again and again.
 export mutation remove(_: Staff, edit db: State, edit tx: Tx, id: Text, reason: Reason) {
+  claim never uses ruling.approval
   claim succeeds == (old db).is_published(id)
   claim if succeeds {
     db.posts.row(id)?.status is some(:removed(it)) and it.reason == reason
@@ -94,10 +97,6 @@ export mutation remove(_: Staff, edit db: State, edit tx: Tx, id: Text, reason: 
       db.posts.row(other_id) == it
     }
   }
-
-  // The rules about sponsors and reports are too slow to prove without these.
-  claim if succeeds and db.posts.row(id) is some(it) { not db.has_sponsor(it.author_id) }
-  claim if succeeds { reporting.closes_only(old db, db, id) }
 
   judged = post_with_status(db, id, :published)
 

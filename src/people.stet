@@ -12,6 +12,7 @@ import server/rules
 import ./account_mail
 import ./roles { Role }
 import ./rows/person { Person, UserName }
+import ./rows/ruling
 import ./rows/vouch { Vouch }
 import ./standing
 import ./state { database, State }
@@ -26,6 +27,7 @@ pub fn add_first_admin() {
     Role.admin.rank(),
     (draft, admin) => {
       now = draft.tx.now
+      draft.state.rulings.put(draft.tx.user_id, ruling.naming(admin.id))
       draft.state.people.insert(admin.id, Person {
         name: unused_admin_name(draft.state),
         joined_at: now,
@@ -84,6 +86,8 @@ data Invitation { name: UserName, email: Text, role: Role }
 
 Invitation is backend.Change {
   fn save(self, staff: Staff, edit db: State, edit tx: Tx) {
+    claim if @role is :member { promotes_only(old db, db, none) }
+
     if @role is not :member { roles.check_at_least(staff.role, :admin) }
     member = password_reset.invite(edit tx, @email, members.as_staff(staff), database)
     members.set_role(edit tx, member.id, @role.rank(), members.as_staff(staff), database)
@@ -96,6 +100,7 @@ Invitation is backend.Change {
 // and any vouch that was lent to them.
 export mutation withdraw(staff: Staff, edit db: State, edit tx: Tx, id: Text) {
   claim if succeeds { not db.has_sponsor(id) }
+  claim never uses ruling.naming
 
   members.withdraw_invitation(edit tx, id, members.as_staff(staff), database)
   db.people.put(id, Person { ..db.person(id), name: "Someone who never came", has_left: true })
@@ -121,6 +126,8 @@ pub fn release_stranded_vouches() {
 }
 
 export mutation set_role(staff: Staff, edit db: State, edit tx: Tx, id: Text, role: Role) {
+  claim promotes_only(old db, db, if role is :member { none } else { some(id) })
+
   roles.check_at_least(staff.role, :admin)
   members.set_role(edit tx, id, role.rank(), members.as_staff(staff), database)
   if role is not :member { standing.name_regular(edit db, edit tx, id) }
@@ -128,7 +135,17 @@ export mutation set_role(staff: Staff, edit db: State, edit tx: Tx, id: Text, ro
 
 // A new forum has nobody who could vouch, so a moderator can skip the five posts for someone.
 export mutation name_regular(_: Staff, edit db: State, edit tx: Tx, id: Text) {
+  claim promotes_only(old db, db, id)
+  claim if succeeds { db.is_regular(id) }
+
   standing.name_regular(edit db, edit tx, id)
+}
+
+// The rules let these mutations name any regular, so this says that it's nobody but the chosen one.
+spec fn promotes_only(before: State, after: State, chosen: Text?) -> Bool {
+  every id: Text {
+    chosen == id or after.people.row(id)?.regular_since == before.people.row(id)?.regular_since
+  }
 }
 
 // For someone who has left. They're signed out and can't sign in, and their rows stay.
@@ -139,6 +156,8 @@ export mutation set_disabled(
   id: Text,
   is_disabled: Bool,
 ) {
+  claim never uses ruling.naming
+
   if is_disabled {
     members.disable(edit tx, id, members.as_staff(staff), database)
   } else {

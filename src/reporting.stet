@@ -82,13 +82,12 @@ export mutation dismiss(staff: Staff, edit db: State, seen: Seen<Complaint>) {
   close(edit db, post_id)
 }
 
-pub fn close(edit db: State, post_id: Str) { _ = db.reports.remove_range(:under(post_id)) }
-
-// The post's reports have all been closed, and no other has changed.
-pub spec fn closes_only(before: State, after: State, post_id: Str) -> Bool {
-  every key: (Text, Text) {
-    after.reports.row(key) == if key.0 == post_id { none } else { before.reports.row(key) }
+pub fn close(edit db: State, post_id: Str) {
+  claim every key: (Text, Text) {
+    db.reports.row(key) == if key.0 == post_id { none } else { (old db).reports.row(key) }
   }
+
+  _ = db.reports.remove_range(:under(post_id))
 }
 
 // The list is the same for every moderator, even one who wrote the post and has withdrawn it.

@@ -5,6 +5,7 @@ import server/backend { Tx }
 import ./names
 import ./publishing
 import ./rows/person { Person, UserName }
+import ./rows/ruling
 import ./rows/vouch { Vouch }
 import ./state { State }
 
@@ -68,6 +69,7 @@ pub fn name_regular(edit db: State, edit tx: Tx, id: Str) {
     )
   }
 
+  db.rulings.put(tx.user_id, ruling.naming(id))
   make_regular(edit db, edit tx, id)
 }
 

@@ -7,7 +7,7 @@ import time
 import server/members
 import server/private_rows { Private }
 import server/saved_state
-import server/store { InMemory, Table }
+import server/store { InMemory, Table, Unsaved }
 import ./names
 import ./notifying
 import ./progress { GraduationIndexes }
@@ -15,6 +15,7 @@ import ./roles { Role }
 import ./rows/notice { Notice }
 import ./rows/person { Person, PersonIndexes }
 import ./rows/post { Post, PostIndexes, Report, ReportIndexes, Topic, TopicIndexes, Words }
+import ./rows/ruling { Ruling }
 import ./rows/vouch { Vouch, VouchIndexes }
 import ./rules/people_rules
 import ./rules/post_rules
@@ -38,6 +39,9 @@ pub type State {
   // When each newcomer who has five published posts is due to become a regular. It only wakes the
   // job, which then counts their posts afresh.
   pub graduations: Table<Text, Moment, InMemory, GraduationIndexes> = Table(),
+
+  // Each moderator's latest, which only the rules read.
+  pub rulings: Table<Text, Ruling, Unsaved> = Table(),
 }
 
 pub State is store.Tables
@@ -90,6 +94,12 @@ pub State is saved_state.Stored {
       post_rules.nobody_jumps_the_queue(before, after, tx),
     )
     proved require kept_queue
+
+    kept_waiting = tx.keeps_rule(
+      "a post waits until it's approved, or its author is vouched for or becomes a regular",
+      post_rules.waiting_ends_for_a_reason(before, after, tx),
+    )
+    proved require kept_waiting
 
     kept_skipping = tx.keeps_rule(
       "a new post by a regular or a vouched newcomer is published at once",

@@ -31,10 +31,17 @@ test "nobody is forgotten, and a regular stays one" {
   expect broken(forum(), "mo", db => put_person(edit db, "ann")) == rule
 }
 
-test "only a moderator can name a regular" {
-  expect broken(forum(), "mo", db => put_person(edit db, "nia", is_regular: true)) == ""
-  expect broken(forum(), each("nia", "ann", ""), db => put_person(edit db, "nia", is_regular: true))
-    == "becoming a regular takes five posts or a moderator"
+test "only a moderator can name a regular, and only the one that their ruling names" {
+  user_id = each("mo", "nia", "ann", "")
+  given =
+    each(none, some(ruling.naming("nia")), some(ruling.naming("ola")), some(ruling.approval("nia")))
+  rule = broken(forum(), user_id, db => {
+    if given is some(it) { db.rulings.put(user_id, it) }
+    put_person(edit db, "nia", is_regular: true)
+  })
+
+  is_meant = user_id == "mo" and given == ruling.naming("nia")
+  expect rule == if is_meant { "" } else { "becoming a regular takes five posts or a moderator" }
 }
 
 test "nobody takes another member's name" {
@@ -65,10 +72,27 @@ test "only its author writes a post" {
   expect broken(before, "mo", db => put_post(edit db, "2", "ann", :published(start))) == rule
 }
 
+fn approve(edit db: State, id: Str) {
+  db.rulings.put("mo", ruling.approval(id))
+  db.posts.put(id, Post { ..db.post(id), status: :published(start) })
+}
+
+test "a post waits until it's approved, or its author is vouched for or becomes a regular" {
+  rule = "a post waits until it's approved, or its author is vouched for or becomes a regular"
+  author_id = each("nia", "ann")  // A regular's post still waits if they were disabled.
+  var before = forum()
+  for id in ["1", "2"] { put_post(edit before, id, author_id, :waiting) }
+  approves_another = each(false, true)
+  expect broken(before, "mo", db => {
+    if approves_another { approve(edit db, "2") }
+    put_post(edit db, "1", author_id, :published(start))
+  }) == rule
+}
+
 test "a newcomer with no sponsor is only published by a moderator" {
   var before = forum()
   put_post(edit before, "1", "nia", :waiting)
-  expect broken(before, "mo", db => put_post(edit db, "1", "nia", :published(start))) == ""
+  expect broken(before, "mo", db => approve(edit db, "1")) == ""
   expect broken(before, "nia", db => put_post(edit db, each("1", "2"), "nia", :published(start)))
     == "a newcomer with no sponsor is only published by a moderator"
 }
@@ -138,6 +162,7 @@ test "once five posts have stood for a week, nothing sets their author back" {
   (at, graduates) = (each(168h - 1ms, 168h), each(false, true))
   rule = broken(with_posts_by_nia(forum(), 5), "mo", at: at, db => {
     put_post(edit db, "1", "nia", removed(at: at))
+    db.rulings.put("mo", ruling.naming("nia"))
     put_person(edit db, "nia", is_regular: graduates)
   })
 

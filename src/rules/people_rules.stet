@@ -24,7 +24,9 @@ pub fn new_names_are_unique(before: State, after: State) -> Bool {
 pub fn regulars_have_earned_it(before: State, after: State, tx: Tx) -> Bool {
   after.people.all_changes(before.people, (id, _, _) => {
     is_new_regular = after.is_regular(id) and not before.is_regular(id)
-    not is_new_regular or before.has_earned_trust(id, tx.now) or roles.is_moderator(tx.role)
+    is_named =
+      roles.is_moderator(tx.role) and after.rulings.get(tx.user_id) is some(it) and it.names(id)
+    not is_new_regular or is_named or before.has_earned_trust(id, tx.now)
   })
 }
 

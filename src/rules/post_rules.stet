@@ -20,7 +20,17 @@ pub fn nobody_jumps_the_queue(before: State, after: State, tx: Tx) -> Bool {
   ) and after.words.all_changes(before.words, (id, _, _) => not needs_approval(after, id))
 }
 
-// The rule above would hold if every post had to wait.
+pub fn waiting_ends_for_a_reason(before: State, after: State, tx: Tx) -> Bool {
+  after.posts.all_changes(before.posts, (id, old_post, new_post) => {
+    (some(earlier), some(post)) = (old_post, new_post) else return true
+    if not (earlier.status is :waiting and post.status is :published(_)) { return true }
+    (roles.is_moderator(tx.role) and after.rulings.get(tx.user_id) is some(it) and it.approves(id))
+      or (after.has_sponsor(post.author_id) and not before.has_sponsor(post.author_id))
+      or (after.is_regular(post.author_id) and not before.is_regular(post.author_id))
+  })
+}
+
+// The rules above would hold if every post had to wait.
 pub fn the_trusted_never_wait(before: State, after: State) -> Bool {
   after.posts.all_changes(before.posts, (_, old_post, new_post) => {
     (none, some(post)) = (old_post, new_post) else return true
