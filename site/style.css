@@ -17,7 +17,10 @@
 .sign-in-again::backdrop { background: var(--background) }
 fieldset[name=code] { display: contents }
 
-h1 { overflow-wrap: anywhere }
+/* A name can be 40 letters with no space, and is shown in all kinds of places. */
+body { overflow-wrap: anywhere }
+.own-name { overflow: hidden; max-width: 10rem; text-overflow: ellipsis; white-space: nowrap }
+
 textarea { min-height: 6rem }
 textarea.tall { min-height: 14rem }
 main.flow { max-width: 70rem }
@@ -48,13 +51,12 @@ main.flow { max-width: 70rem }
   border-inline-start: 3px solid var(--border);
   color: var(--foreground);
   white-space: pre-wrap;
-  overflow-wrap: anywhere;
 }
 
 /* A card spaces its own parts. */
 :is(.card, .vouch) :is(h3, p), .post > :is(header, footer) { margin-block: 0 }
 
-.person { display: flex; gap: .6rem; align-items: center }
+.person { display: flex; gap: .6rem; align-items: center; white-space: normal; overflow-wrap: anywhere }
 
 /* With one column, a newcomer's progress goes above the list, where they'll see it. */
 @media (width < 56rem) {

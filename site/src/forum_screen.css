@@ -15,7 +15,7 @@
 }
 
 .topics li:hover { background: var(--muted) }
-h2 { font-size: 1.15rem; overflow-wrap: anywhere }
+h2 { font-size: 1.15rem }
 h2 a { color: inherit; text-decoration: none }
 
 /* The title's link covers its whole row. */

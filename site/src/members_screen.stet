@@ -39,6 +39,7 @@ view MembersScreen() at "/members" in Shell {
         >
           {label_of(member.place)}
         </span>
+        "sponsor" if not member.sponsor.is_empty() => <span class="person">{member.sponsor}</span>
         "joined_at" => "{locale.moment_date(member.joined_at)}"
         else => "{@members.cell_text(member, field)}"
       }

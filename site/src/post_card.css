@@ -8,7 +8,8 @@ footer > :global(.ghost) { color: var(--muted-foreground) }
 footer:empty { display: none }
 
 .author { color: inherit; font-weight: 600; text-decoration: none }
-h3 { font-size: 1.05rem; overflow-wrap: anywhere }
+.standing { max-width: 100%; white-space: normal }
+h3 { font-size: 1.05rem }
 h3 a { color: inherit; text-decoration: none }
 a:hover { text-decoration: underline }
-.body { line-height: 1.6; white-space: pre-wrap; overflow-wrap: anywhere }
+.body { line-height: 1.6; white-space: pre-wrap }

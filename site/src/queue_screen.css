@@ -5,7 +5,6 @@
   padding: .8rem 1rem;
   border-radius: var(--radius);
   background: var(--tint);
-  overflow-wrap: anywhere;
 }
 
 .reports button { background: var(--card) }

@@ -9,7 +9,6 @@
   border: 1px solid color-mix(in oklab, var(--ink) 35%, var(--background));
   border-radius: calc(var(--radius) * 1.5);
   background: color-mix(in oklab, var(--ink) 7%, var(--background));
-  overflow-wrap: anywhere;
 }
 
 .free { --ink: light-dark(#2c6e49, #7fd1a0); border-style: dashed }

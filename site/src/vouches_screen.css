@@ -7,8 +7,12 @@
   list-style: none;
 }
 
-.candidates li { display: flex; flex-direction: column; gap: .75rem; margin: 0; overflow-wrap: anywhere }
+.candidates li { display: flex; flex-direction: column; gap: .75rem; margin: 0 }
 .who { display: flex; gap: .75rem; align-items: center }
 .tally { --gap: .4rem; margin-top: auto }
 h3 a { color: inherit; text-decoration: none }
 h3 a:hover { text-decoration: underline }
+
+/* On a phone, how it ended goes below the name, which would otherwise be left no room. */
+.past li { flex-wrap: wrap; row-gap: .25rem }
+.past li > div { flex: 1 1 12rem }

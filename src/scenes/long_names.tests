@@ -33,9 +33,12 @@ test "a name of 40 Ws fits the vouch dialog on a phone" {
   })
 }
 
-// All that can hold a name. An excerpt is left out, since it's meant to be cut off.
-const boxes =
-  "html header main aside dialog article li td h1 h2 h3 p:not(.excerpt) .card .row .badge"
+// All that can hold a name. An excerpt is meant to be cut off, and a table's menu button to be
+// wider than its cell.
+const boxes = """
+  html header main aside dialog article li h1 h2 h3 p:not(.excerpt) .card .row .badge
+  div:has(>table) td:not(:has(button))
+  """
 
 fn check_fit(tab: BrowserTab, screen: Str) {
   expect tab.has_text(css("body"), widest[1..])
@@ -80,11 +83,11 @@ test "the widest names fit on every screen and in every dialog" {
       widely_named(joined("pip"), "P"),
     )
     vouch_for(ann, pip)
-    (bread, jam) = (start_topic(ann, "Bread"), start_topic(ann, "Jam"))
+    (bread, jam) = (start_topic(ann, widest.repeat(3)), start_topic(ann, widest.repeat(3)))
     vouch_for(ann, ola)
     spam = start_topic(ola, "Spam")
     remove(mo, spam)
-    _ = (reply(pip, bread, "Rye"), start_topic(nia, "Hello"))
+    _ = (reply(pip, bread, "Rye"), start_topic(nia, widest.repeat(3)))
     hi = start_topic(pip, "Hi")
     for id in [copy bread, copy jam] { pip.send(Server.reporting.report(id, "Dull")) }
     ann.send(Server.revising.withdraw(seen(ann, jam)))
@@ -113,7 +116,8 @@ test "the widest names fit on every screen and in every dialog" {
     for tab in [sponsor, moderator] { tab.close() }
 
     wait(day * 31, jumps: 1)
-    later = check_screens(signed_in("ann"), width, ["/vouches"])
+    later = check_screens(signed_in("ann"), width, ["/vouches"])  // with one that has thawed
+    expect later.bounding_box(css(".past a")).width > 200.0
     check_dialog(later, "/vouches", "Take back my vouch")
   })
 }
