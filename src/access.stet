@@ -147,7 +147,8 @@ pub fn reports(db: State, reader: Viewer, post_id: Str) -> List<(Text, Report)> 
 
 // Changes a report's reason and keeps its words, without showing either to the caller.
 pub fn with_reason(stored: Private<Report>, reason: Reason) -> Private<Report> {
-  claim result.owner == stored.owner
+  claim stored.read(private_rows.read_as(stored.owner)) is some(it)
+    and result.read(private_rows.read_as(stored.owner)) == Report { ..it, reason }
 
   saved = stored.read(private_rows.read_as(stored.owner)) else panic("that's its owner")
   Private(stored.owner, Report { reason, words: saved.words })
