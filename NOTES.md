@@ -1,27 +1,5 @@
 # Notes
 
-## Open questions
-The brief leaves these open. Each says what the forum does today.
-
-1. **What if a vouched newcomer never comes back?** By the brief alone the vouch would stay lent for
-   ever, and two such newcomers would use up a regular for good. So a sponsor may take a vouch back
-   once the newcomer has been silent under it for 30 days. A newcomer who edits one post every 29
-   days can still hold it for ever. And a sponsor can take it back while an old post has been
-   reported, so that its removal freezes nothing. Edits could be left out of the silence, and an
-   open report could hold the vouch, though that would tell the sponsor of the report.
-3. **Does a sponsor answer for posts from before their vouch?** Yes. Those count toward the five,
-   and removing one freezes the vouch. A regular can read them all before vouching.
-4. **Who is a regular?** Anyone with five posts that have stood for a week, with a sponsor or
-   without. A new forum has nobody like that, so a moderator can also name regulars.
-5. **How secret is a freeze?** No screen shows one to anyone but its sponsor. But a member who saw
-   the vouch, and then sees it and a post go together, can work it out. Regulars are also shown how
-   many of a newcomer's posts were declined or removed, though not the words or the reasons.
-8. **What if a topic comes down while a reply to it is waiting?** The reply can still be approved,
-   and a vouch publishes it. It then counts toward the five, though the topic isn't listed. It could
-   be left waiting, or declined.
-10. **Should look-alike letters make the same name?** They don't, so "Admin" with a Cyrillic А is
-    free. Refusing names that mix alphabets would stop most of those, and some real names too.
-
 ## Rules that always hold
 
 ### Who may see and do what
@@ -70,8 +48,13 @@ The brief leaves these open. Each says what the forum does today.
 - People can change their names, but nobody can take one that another member has, even a disabled
   one, whatever its case, spacing, style of letter or invisible characters. A name that's wholly
   invisible is refused, and so is one with a character that overrides the direction of its text.
+  Look-alike letters, such as a Cyrillic А, make a different name.
+- A name fits wherever it's shown, by wrapping. Only one's own, in the header, is cut short.
+- Anyone with five posts that have stood for a week is a regular, with a sponsor or without. A new
+  forum has nobody like that, so a moderator can also name regulars.
 - A newcomer can have ten posts waiting at most. Without a sponsor, they also can't post again on a
-  day (in UTC) once 30 of the posts that they wrote on it are waiting or withdrawn.
+  day (in UTC) once 30 of the posts that they wrote on it are waiting or withdrawn. A refusal says
+  which limit was met.
 - A topic takes replies only while its opening post is published. A reply takes its place in the
   topic, and lifts the topic in the list, when it's published.
 - A moderator gives a reason for declining or removing a post, and neither can be undone.
@@ -79,9 +62,16 @@ The brief leaves these open. Each says what the forum does today.
   removing one restarts the count again and freezes a vouch that's lent. A decline restarts nothing.
   The newcomer is told why in their inbox, and beside their progress.
 - Removing an opening post unlists its topic and hides its title. The replies stay published.
+- A reply that's waiting when its topic comes down can still be approved, and a vouch publishes it.
+  It then counts toward the five, though the topic isn't listed.
 - When a newcomer is vouched for or becomes a regular, their waiting posts are published at once,
   unless their account has been disabled. Those go on waiting for a moderator even if it's enabled
   again, but don't stop a regular from posting.
+- A sponsor answers for posts from before their vouch too, and can read them first. Those count
+  toward the five like any others, and removing one freezes the vouch.
+- A newcomer is silent while they publish and edit nothing, so one edit every 29 days holds a vouch.
+  An open report doesn't stop a sponsor from taking a vouch back, and a later removal then freezes
+  nothing.
 - Disabling a sponsor or their newcomer leaves the vouch as it is.
 - A vouch is refused if the newcomer's waiting posts aren't the ones that the sponsor was shown.
 - Someone who has a sponsor can't be named a regular or a moderator, since that would return the
@@ -101,6 +91,8 @@ The brief leaves these open. Each says what the forum does today.
   the vouch. One that an earlier release left lent is freed when the server starts.
 - Every member can see a vouch that's lent or that ended well. Only its sponsor sees a frozen one,
   with the moderator's reason. The post's author and the moderators read that reason on the post.
+- A member who saw a vouch, and then sees it and a post go together, can work out the freeze.
+  Regulars see how many of a newcomer's posts were declined or removed, but not the words or reasons.
 - The inbox tells people of decisions on their posts, changes to their vouches, and replies in
   topics that they've posted in. It keeps the latest 100, and sends no mail.
 - Those who need a sponsor are listed by whose post has waited longest, and then by who joined last.

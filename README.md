@@ -2,10 +2,11 @@
 
 A forum where a newcomer skips the approval queue when a regular vouches for them and takes on the
 risk. Each regular has two vouches. One comes back when its newcomer has five posts that have stood
-for a week, and is frozen for a month if a moderator removes one of their posts first.
+for a week, and is frozen for a month if a moderator removes one of their posts first. A removal also
+restarts the newcomer's count.
 
 Around that are boards, search, editing, reports, profiles and an inbox. SPEC.md is the brief, and
-NOTES.md has the rules and the open questions.
+NOTES.md has the rules.
 
 ## Starting it
 
@@ -17,7 +18,15 @@ forum going, open a few people's profiles under Members and make them regulars. 
 starts with no settings, but then nobody can approve or vouch until there's an admin.
 
 `stet prove` and `stet test --scripts` check it. The tests and `--watch` need Node 22.15 or later,
-and the scripts need Python 3.9 too.
+the tests of layout need Chromium, and the scripts need Python 3.9.
+
+## Its limits
+
+- One member can write 100 posts a day and have 30 reports open. Many accounts, or many days, can
+  still fill the server.
+- Nothing erases posts, even those that were withdrawn or removed.
+- Calls aren't limited, so one account can make as many as it likes.
+- Look-alike letters make a different name, so "Admin" with a Cyrillic А is free.
 
 ## What's proved
 
@@ -26,32 +35,45 @@ No mutation or job can break these rules. They're also checked on every change a
 - A newcomer has one sponsor at most, and loses that sponsor on becoming a regular.
 - A regular never has more than two vouches lent or frozen, so those and the free ones add up to two.
 - Only a regular lends a vouch, only their own, and only to a newcomer. It can't be backdated.
-- A lent vouch comes back only after five posts have stood for a week, or if its sponsor takes it
-  back. That takes 30 days since it was lent, and since the newcomer last published or edited a post.
+- A lent vouch comes back only after five posts have stood for a week, if its newcomer is no longer
+  a member, or if its sponsor takes it back. That takes 30 days since it was lent, and since the
+  newcomer last published or edited a post.
+- No post that was published before a newcomer's latest removal is one of those five, or helps to
+  make them a regular, even if it's edited. A removal can't be backdated.
 - A removal leaves the post's author with no sponsor, and freezes the vouch that was lent to them.
   If that had been earned back, it's returned instead. Nothing else freezes a vouch.
 - A freeze is set for 30 days. It's never repeated, lengthened or ended early.
 - A newcomer with no sponsor is published only by a moderator, and can't then change the words. A
   new post by a regular or a vouched newcomer never waits.
-- A newcomer with no sponsor can't add a post once 30 of that day's are waiting or withdrawn.
+- A waiting post is published only when a moderator approves that very post, or its author is
+  vouched for or becomes a regular.
+- Nobody writes more than 100 posts on a day, or opens a report while they have 30 open. A newcomer
+  with no sponsor can't add a post once 30 of that day's are waiting or withdrawn.
+- Only a moderator closes a report, and withdrawing a post closes none. Only its reporter replaces it.
 - A post's week starts when it's published. New words restart it, and nothing else does.
 - Only its author writes a post. Only a moderator declines or removes one, and it stays gone.
-- Becoming a regular takes five posts that have stood for a week, or a moderator. Whenever a
-  newcomer's posts change, their job's time is set to just when five will have stood. Once they
-  have, no edit or removal sets the newcomer back, however late that job is.
+- Becoming a regular takes five posts that have stood for a week, or a moderator who names that very
+  person. Whenever a newcomer's posts change, their job's time is set to just when five will have
+  stood. Once they have, no edit or removal sets the newcomer back, however late that job is.
+- Only `moderating.approve` approves a post. A regular is only named by `people.name_regular`, by
+  giving or inviting someone to a role above a member's, or by ADMIN_EMAIL.
 - Nobody takes a name that another member has. Which names count as the same is only tested.
 
 A server that refused everything would keep those rules, so these are proved of single functions.
 
 - When its job runs, a vouch that's been earned comes back and its newcomer becomes a regular, and
   one whose freeze is over thaws.
-- A regular or a vouched newcomer can always start a topic or reply to a published one.
+- A regular or a vouched newcomer can always start a topic or reply to a published one, until they've
+  written that day's 100.
+- Anyone can report another's published post if they have under 30 open, or are replacing a report.
+- Withdrawing an invitation leaves no vouch lent to it.
 - Lending a vouch publishes all that the newcomer had waiting, and the function that decides on a
   vouch accepts every fair offer.
 - Any published post can be removed, and a sponsor can take back a vouch after the month of silence.
 - Approving or declining changes just the post that was chosen, and a removal takes down no other.
-- Only two functions can open a saved post or report. They never give it to a reader who shouldn't
-  see it (NOTES.md says who may), and a post is given, in its own words, to everyone who should.
+- Only two functions can give out a saved post or report. They never give it to a reader who
+  shouldn't see it (NOTES.md says who may), and a post is given, in its own words, to everyone who
+  should. A third opens a report just to change its reason.
 
 The rules ask some of the same questions as the code, such as how many vouches are in use, whether
 five posts have stood, and who is a regular, a moderator, sponsored or silent. Each answer is proved
@@ -61,10 +83,11 @@ to match a second definition, which uses no index and none of those helpers.
 
 - They cover calls that return. A call that panics saves nothing, and that none does is only tested.
 - They take the store's word for how tables and indexes work, and the server's for the time and for
-  who is calling.
-- They trust whatever a moderator's call does. That their other mutations, such as disabling someone,
-  publish no post and name no regular isn't proved.
-- A report holds a copy of its post. That withdrawing the post deletes the copy is only tested.
+  who is calling. Which came first, a post or a removal, goes by that clock.
+- They can't see into the accounts. That a vouch is freed for a withdrawn invitation, and not for a
+  disabled member, is checked on every change.
+- A report holds a copy of its post. That moderators see that copy of a withdrawn post, and no later
+  version, is only tested.
 - They're about changes. Of the rows that another release saved, a start checks only that each
   newcomer has one sponsor and each regular two vouches.
 
@@ -72,23 +95,30 @@ to match a second definition, which uses no index and none of those helpers.
 
 - That each job is woken at the time that's saved for it, even across a restart.
 - That the other fair requests are accepted: lending once it's been decided on, approving, declining,
-  editing, withdrawing, renaming, and posting without a sponsor.
+  editing, withdrawing, renaming, posting without a sponsor, closing reports, and replacing a report
+  of a withdrawn post.
 - That a decision is refused if the post was edited after it was read.
 - That the longest text that fits in a request slows no query, by test/largest_inputs.py.
 - That it all adds up to the brief. src/scenes/histories.tests compares the server with a plain
-  model, over random histories in which people join, post, reply, edit, withdraw, vouch and are
-  moderated and disabled. Those come within 20 seconds of deadlines.
+  model, over random histories in which people join, post, reply, edit, withdraw, report, vouch and
+  are invited, moderated and disabled. Those come within 20 seconds of deadlines.
 - That each query asks as the person who is signed in, and that nobody can use another's vouch or post.
-- That no reply to an outsider depends on a secret: the words of a waiting, declined, removed or
-  withdrawn post, a moderator's reason, whether a vouch is frozen, a report or an email address.
-  These tests don't compare how long a reply takes, and they list the writes that they couldn't try.
+- That no reply to an outsider depends on a secret: the words of a waiting, declined or removed
+  post, a withdrawn post's unless they were reported, a moderator's reason, whether a vouch is
+  frozen, a report or an email address. These tests don't compare how long a reply takes, and they
+  list the writes that they couldn't try.
 - People acting at once, screens that are out of date, lost replies and crashes.
-- The inbox, reports, search, names and accounts, and everything on the page.
+- The inbox, reports, search, names and accounts, and everything on the page. That the widest names
+  fit is tested in Chromium, at three widths.
+
+That a start frees the vouches which an earlier release left with withdrawn invitations was only
+tried by hand, on that release's data.
 
 ## Finding your way
 
 - src/state.stet lists the tables and the rules. The rows are in src/rows/, and the rules' bodies in src/rules/.
 - src/lookups.stet has the questions that the rules share with the code, and src/tallies.stet the counts that they're proved against.
+- src/rows/ruling.stet is how the rules know that a moderator meant to approve a post or name a regular.
 - src/access.stet says who may see and do what.
 - src/vouching.stet lends a vouch, src/standing.stet returns it, and src/freezing.stet freezes it.
 - site/src/ is the page, and share/ has what both sides use, such as the boards.
