@@ -92,7 +92,7 @@
 - Every member can see a vouch that's lent or that ended well. Only its sponsor sees a frozen one,
   with the moderator's reason. The post's author and the moderators read that reason on the post.
 - A member who saw a vouch, and then sees it and a post go together, can work out the freeze.
-  Regulars see how many of a newcomer's posts were declined or removed, but not the words or reasons.
+  Regulars see how many of a newcomer's posts were declined or removed, but not what or why.
 - The inbox tells people of decisions on their posts, changes to their vouches, and replies in
   topics that they've posted in. It keeps the latest 100, and sends no mail.
 - Those who need a sponsor are listed by whose post has waited longest, and then by who joined last.

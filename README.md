@@ -35,9 +35,9 @@ No mutation or job can break these rules. They're also checked on every change a
 - A newcomer has one sponsor at most, and loses that sponsor on becoming a regular.
 - A regular never has more than two vouches lent or frozen, so those and the free ones add up to two.
 - Only a regular lends a vouch, only their own, and only to a newcomer. It can't be backdated.
-- A lent vouch comes back only after five posts have stood for a week, if its newcomer is no longer
-  a member, or if its sponsor takes it back. That takes 30 days since it was lent, and since the
-  newcomer last published or edited a post.
+- A vouch that's lent to a member comes back only after five posts have stood for a week, or if its
+  sponsor takes it back. That takes 30 days since it was lent, and since the newcomer last published
+  or edited a post. It can be freed sooner only if they're no longer a member (see below).
 - No post that was published before a newcomer's latest removal is one of those five, or helps to
   make them a regular, even if it's edited. A removal can't be backdated.
 - A removal leaves the post's author with no sponsor, and freezes the vouch that was lent to them.

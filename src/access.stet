@@ -100,6 +100,12 @@ pub fn may_see_progress(db: State, reader: Viewer, id: Str) -> Bool {
 // ## Writing
 
 pub fn check_can_reply(db: State, author: Viewer, topic_id: Str) {
+  claim if db.posts.row(topic_id) is some(it)
+      and it.topic_id == topic_id
+      and it.status is :published(_) {
+    succeeds
+  }
+
   _ = posts_in_topic(db, author, topic_id)
   if not db.is_published(topic_id) { fail calls.invalid("This topic isn't open for replies.") }
 }
