@@ -1,5 +1,13 @@
 # Notes
 
+## Open questions
+- Should an overturned post lift its topic in the list? It does, since it's up "as if approved at
+  that moment", and the ticket's exceptions name only its place in the topic and the notice.
+- Is "any sponsor whose vouch it held" told of a decision that comes after their vouch has thawed?
+  Only if they appealed. By then they can't read the post, and the decision costs them nothing.
+- May a moderator reject an appeal that they made, or one about their own post? They may, unless
+  they removed it, since the ticket only stops them from overturning.
+
 ## Rules that always hold
 
 ### Who may see and do what
@@ -7,12 +15,14 @@
 - A **newcomer** reads what's published, posts, and reports posts. Everyone who joins starts as one.
 - A **regular** also vouches, and sees how far along each newcomer is, and the posts that are
   waiting, since a vouch would publish them.
-- A **moderator** is a regular who also approves, declines and removes posts, reads reports, names
-  regulars, and invites and disables members.
+- A **moderator** is a regular who also approves, declines and removes posts, overturns removals,
+  reads reports and appeals, names regulars, and invites and disables members.
 - An **admin** is a moderator who also gives out roles.
-- A waiting post is hidden from other newcomers. A declined or removed post can be read only by its
-  author and the moderators, and a withdrawn one only by its author, apart from the words that an
-  open report was about.
+- A waiting post is hidden from other newcomers. A declined post can be read only by its author and
+  the moderators, and a withdrawn one only by its author, apart from the words that an open report
+  was about.
+- A removed post is read only by its author, the moderators and a sponsor whose vouch it holds.
+- An appeal's reason is read only by whoever gave it, and the moderators.
 - Only moderators see email addresses. Only they can read a report, or close one.
 
 ### Vouches
@@ -24,7 +34,18 @@
   for the newcomer's invitation to be withdrawn, which frees it at once.
 - If a moderator removes one of the newcomer's posts first, the vouch is frozen for a month, and the
   newcomer returns to the queue. Nothing else freezes a vouch.
-- Several removals under the same vouch freeze it only once. A freeze is never lengthened or cut short.
+- Several removals under the same vouch freeze it only once. A freeze is never lengthened.
+- A frozen vouch is *held* by the removal that froze it, and by each later removal of a post that
+  the same newcomer wrote before that freeze. No vouch is freed early while a standing removal holds it.
+
+### Appeals
+- A removed post comes back, or a freeze ends early, only when a moderator overturns a removal, and
+  never one of their own post or holding their own vouch. That goes for admins too.
+- Overturning frees at once each vouch that the removal held, unless another holds it.
+- A removal can be appealed once, until 14 days after it, by the post's author or by a sponsor whose
+  vouch it holds. A decline can't be.
+- An appeal stays open until a moderator rejects it or overturns the removal. The one who removed
+  the post can't reject it, unless they're an admin.
 
 ### Posts and people
 - Nothing by a newcomer who has no sponsor is published unless a moderator approves it.
@@ -35,13 +56,14 @@
 - Nobody opens a report while they have 30 open. They can always replace one of those.
 - Nobody takes a name that another member has.
 - Only its author can write or change a post's words.
-- A post's week starts when it's published, and not when it's written. Only an edit restarts it.
-- Only a moderator can decline or remove a post, and a post that's gone stays gone.
+- A post's week starts when it's published, and not when it's written. Only an edit restarts it,
+  or an overturned removal, which publishes it afresh.
+- Only a moderator can decline or remove a post. One that's declined or withdrawn stays gone.
 - A newcomer becomes a regular only by five posts that have stood for a week, or on a moderator's
   word, which is naming them one or making them a moderator or an admin. Once five have stood,
   nothing sets them back. A regular stays one, and has no sponsor.
 - Each removal restarts a newcomer's count, with a sponsor or without. No post that was published
-  before their latest removal helps to make them a regular, or to earn a vouch back.
+  before their latest standing removal helps to make them a regular, or to earn a vouch back.
 
 ## Other rules
 - A week is 7 times 24 hours, and a month is 30 times 24 hours.
@@ -57,7 +79,23 @@
   which limit was met.
 - A topic takes replies only while its opening post is published. A reply takes its place in the
   topic, and lifts the topic in the list, when it's published.
-- A moderator gives a reason for declining or removing a post, and neither can be undone.
+- A moderator gives a reason for declining or removing a post, or for rejecting an appeal. Like an
+  appeal's own, it has up to 300 characters. A decline can't be undone.
+- A removal can be overturned at any time, whether it's unappealed, appealed or its appeal was
+  rejected, and even by the one who made it. The post's reports stay closed.
+- An overturned post has its old place in its topic, and shows its old date. If an earlier release
+  removed it, those go by when it was written. It's not announced as a new reply, or listed as
+  having skipped the queue. Like an approval, it lifts its topic and ends its author's silence.
+- An overturned removal no longer restarts the count, or counts among "declined or removed". If five
+  posts have then stood for a week, the newcomer is a regular at once.
+- A vouch that's freed by overturning isn't lent again. Its sponsor's past vouches say why it ended,
+  and no profile lists it. One that's still held keeps its thaw date.
+- A post that's removed again has a new removal, with its own appeal. An appeal or a decision from a
+  screen that showed the earlier one is refused.
+- Whoever can read a removed post sees the deadline for appealing, and whether an appeal is open or
+  was rejected, and why. A sponsor isn't told which moderator removed it.
+- A post that's written in the same millisecond as a freeze counts as written before it, and a
+  removal in that millisecond as later.
 - After a removal, a newcomer's earlier posts stay up. Editing one doesn't make it count, and
   removing one restarts the count again and freezes a vouch that's lent. A decline restarts nothing.
   The newcomer is told why in their inbox, and beside their progress.
@@ -90,11 +128,15 @@
 - When an invitation is withdrawn, its sponsor's inbox and past vouches say so, and no profile lists
   the vouch. One that an earlier release left lent is freed when the server starts.
 - Every member can see a vouch that's lent or that ended well. Only its sponsor sees a frozen one,
-  with the moderator's reason. The post's author and the moderators read that reason on the post.
+  with the reason for each removal that holds it. A sponsor who appeals is named to the moderators.
 - A member who saw a vouch, and then sees it and a post go together, can work out the freeze.
-  Regulars see how many of a newcomer's posts were declined or removed, but not what or why.
+  Regulars see how many of a newcomer's posts were declined or removed, but not what or why. On the
+  profile they also see that the count restarted, but not when. No newcomer sees either there.
 - The inbox tells people of decisions on their posts, changes to their vouches, and replies in
   topics that they've posted in. It keeps the latest 100, and sends no mail.
+- A rejection, with its reason, or an overturning is told once each to the author, the appellant and
+  any sponsor whose vouch the removal held until then.
 - Those who need a sponsor are listed by whose post has waited longest, and then by who joined last.
   An invited person is on that list, so a friend can vouch before they arrive.
-- Each of the moderators' lists shows 50 posts at a time.
+- Each of the moderators' lists shows 50 posts at a time. Open appeals are listed oldest first, and
+  count in the queue's badge.
