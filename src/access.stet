@@ -97,6 +97,10 @@ pub fn may_see_progress(db: State, reader: Viewer, id: Str) -> Bool {
   db.is_newcomer(id) and (reader.is_regular or reader.id == id)
 }
 
+pub fn may_see_setbacks(db: State, reader: Viewer, id: Str) -> Bool {
+  db.is_newcomer(id) and reader.is_regular
+}
+
 // ## Writing
 
 pub fn check_can_reply(db: State, author: Viewer, topic_id: Str) {

@@ -5,6 +5,7 @@ import server/backend { Now, User }
 import ./access
 import ./progress { Progress }
 import ./rows/person { Person, UserName }
+import ./rows/post { Post }
 import ./rows/vouch { Vouch }
 import ./shown { Byline, ShownPost }
 import ./standing
@@ -50,6 +51,16 @@ fn sponsor_of(db: State, id: Str) -> Byline? {
   shown.byline(db, vouch.sponsor_id)
 }
 
+// Why a newcomer's count may be lower than their posts suggest. It doesn't say what, why or when.
+pub data Setbacks { taken_down: Int, has_restarted: Bool }
+
+fn setbacks(posts: [Post]) -> Setbacks {
+  Setbacks {
+    taken_down: posts.count(post => post.is_taken_down()),
+    has_restarted: progress.restarted_at(posts) is not none,
+  }
+}
+
 pub data Profile {
   name: Text,
   joined_at: Moment,
@@ -58,6 +69,7 @@ pub data Profile {
   sponsor: Byline?,
   vouched_for: List<Byline>,
   progress: Progress?,
+  setbacks: Setbacks?,
   may_offer_vouch: Bool,
   may_name_regular: Bool,
   posts: List<ShownPost>,
@@ -81,6 +93,11 @@ export query one(user: User, db: State, now: Now, id: Text, after: Text) -> Prof
     vouched_for: vouches.map(vouch => shown.byline(db, vouch.newcomer_id)),
     progress: if access.may_see_progress(db, viewer, id) {
       some(progress.of(db.posts_by(id), now))
+    } else {
+      none
+    },
+    setbacks: if access.may_see_setbacks(db, viewer, id) {
+      some(setbacks(db.posts_by(id)))
     } else {
       none
     },

@@ -3,6 +3,8 @@ import server/scenarios { day, wait }
 import ./account { joined, signed_in }
 import ./cast { approve, id_of, is_regular, regular, remove, start_topic, start_topics, vouch_for }
 import ./main { play }
+import ./moderating
+import ./people
 
 with scenarios, test_tabs
 
@@ -42,13 +44,38 @@ test "a profile shows each kind of person what they may read and do" {
       (joined("ola").open_tab(address), ann.open_tab(address), mo.open_tab(address))
     expect newcomer.texts(css(".post h3")) == ["Topic 1"] and newcomer.count(css(".meter")) == 0
     expect sponsor.texts(css(".post h3")) == ["Topic 3", "Topic 1"]
-      and sponsor.is_visible("5 more posts to get published")
+      and sponsor.is_visible("5 more posts needed to become a regular")
     expect moderator.texts(css(".post h3")) == ["Topic 3", "Topic 2", "Topic 1"]
     expect sponsor.is_visible("Vouch for them") and not newcomer.is_visible("Vouch for them")
     expect not sponsor.is_visible("Make a regular")
     moderator.click("Make a regular")
     moderator.click("Make them a regular")
     expect is_regular(nia)
+  })
+}
+
+test "a newcomer's profile tells regulars what was taken down, and whether the count restarted" {
+  play(() => {
+    (mo, ann, nia, ola) = (signed_in("admin"), regular("ann"), joined("nia"), joined("ola"))
+    (ids, address) = (start_topics(nia, 3), "/members/{id_of(nia)}")
+    tab = ann.open_tab(address)
+    expect tab.count(css(".setback")) == 0
+    mo.send(Server.moderating.decline(cast.seen(mo, ids[0]), "No"))
+    wait(5s)
+    expect tab.texts(css(".setback")) == ["1 post was declined or removed."]
+    approve(mo, ids[1])
+    remove(mo, ids[1])
+    wait(5s)
+    expect tab.texts(css(".setback")) == [
+      "2 posts were declined or removed.",
+      "Their count restarted at the latest removal, so only posts published since then count.",
+    ]
+    for newcomer in [copy nia, ola] {
+      expect newcomer.send(Server.profiles.one(id_of(nia), "")).setbacks is none
+    }
+
+    mo.send(Server.people.name_regular(id_of(nia)))
+    expect ann.send(Server.profiles.one(id_of(nia), "")).setbacks is none
   })
 }
 

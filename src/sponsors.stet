@@ -126,7 +126,7 @@ fn candidate(db: State, sponsor: Viewer, id: Str) -> Candidate {
     joined_at: person.joined_at,
     waiting: posts.count(post => post.status is :waiting),
     published: posts.count(post => post.status is :published(_)),
-    taken_down: posts.count(post => post.status is :declined(_) | :removed(_)),
+    taken_down: posts.count(post => post.is_taken_down()),
     latest_words: readable.last().map(words => shown.excerpt(words.body)),
   }
 }

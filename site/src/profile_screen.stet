@@ -3,7 +3,7 @@ import avatar { Avatar }
 import locale
 import widgets/dialog
 import ../../src/people
-import ../../src/profiles { Profile }
+import ../../src/profiles { Profile, Setbacks }
 import ../../src/shown { Byline }
 import ./layout { Shell }
 import ./post_card { PostCard }
@@ -32,6 +32,7 @@ view ProfileScreen(id: Text, after: Text = "") at "/members/{id}" in Shell {
       if @profile.progress is some(progress) {
         <div class="card stack">
           <h2>"Becoming a regular"</h2><ProgressMeter progress={progress}/>
+          if @profile.setbacks is some(setbacks) { <SetbackLines setbacks={setbacks}/> }
         </div>
       }
       if @profile.sponsor is some(sponsor) {
@@ -52,6 +53,19 @@ fn summary(profile: Profile) -> Text {
   since = profile.regular_since
     else return "A newcomer, who joined on {locale.moment_date(profile.joined_at)}"
   "A regular since {locale.moment_date(since)}"
+}
+
+view SetbackLines(setbacks: Setbacks) {
+  if setbacks.taken_down > 0 {
+    <p class="setback">
+      "{setbacks.taken_down.with_noun("post was", "posts were")} declined or removed."
+    </p>
+  }
+  if setbacks.has_restarted {
+    <p class="setback muted">
+      "Their count restarted at the latest removal, so only posts published since then count."
+    </p>
+  }
 }
 
 view PeopleCard(title: Str, people: List<Byline>) {

@@ -14,7 +14,7 @@ pub view ProgressMeter(progress: Progress) {
       if progress.due is some(due) {
         "On course to be a regular on {locale.moment_date(due)}"
       } else {
-        "{(posts_needed - progress.days.size).with_noun("more post", "more posts")} to get published"
+        "{(posts_needed - progress.days.size).with_noun("more post", "more posts")} needed to become a regular"
       }
     </p>
   </div>

@@ -60,6 +60,8 @@ pub fn Post.removed_at(self) -> Moment? {
   if @status is :removed(verdict) { verdict.at } else { none }
 }
 
+pub fn Post.is_taken_down(self) -> Bool { @status is :declined(_) | :removed(_) }
+
 // When its week began, if it's published. An edit restarts it, since it's the words that have to
 // stand.
 pub fn Post.standing_since(self) -> Moment? {

@@ -98,7 +98,7 @@ test "the moderator is warned of a restart, and the newcomer is told when and wh
     expect newcomer.texts(css(".restart")) == [
       "Your count restarted on Mar 3, 2027, when a moderator removed one of your posts. Only those published since then count.",
     ]
-    expect newcomer.is_visible("5 more posts to get published")
+    expect newcomer.is_visible("5 more posts needed to become a regular")
     expect joined("nia").open_tab("/").count(css(".restart")) == 0
   })
 }

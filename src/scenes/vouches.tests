@@ -72,7 +72,7 @@ test "a sponsor watches one vouch come back, and the other freeze and thaw" {
       == ["A whole week", "A whole week", "3d", "Still to come", "Still to come"]
     expect tab.attribute(css(".meter li:nth-child(3) .arc"), "stroke-dasharray") == "3 7"
     expect tab.texts(css(".meter p"))
-      == ["2 of 5 posts have stood for a week", "2 more posts to get published"]
+      == ["2 of 5 posts have stood for a week", "2 more posts needed to become a regular"]
     _ = start_topics(nia, 3)
     wait(5s)
     expect tab.is_visible("On course to be a regular on Mar 16, 2027")
@@ -94,7 +94,7 @@ test "everyone is told what's at stake, before a removal and after it" {
     moderator = signed_in("admin").open_tab("/topics/{start_topic(nia, "Spam")}")
     wait(5s)
     expect newcomer.is_visible("ann has vouched for you")
-      and newcomer.is_visible("4 more posts to get published")
+      and newcomer.is_visible("4 more posts needed to become a regular")
     expect sponsor.is_visible("1 free · 1 lent · 0 frozen")
       and sponsor.is_visible("1 newcomer needs a sponsor")
     expect moderator.texts(css(".standing")) == ["Vouched for by ann"]
@@ -107,7 +107,7 @@ test "everyone is told what's at stake, before a removal and after it" {
     moderator.click("Remove post")
     wait(5s)
     expect newcomer.is_visible("You have no sponsor")
-      and newcomer.is_visible("5 more posts to get published")
+      and newcomer.is_visible("5 more posts needed to become a regular")
     expect sponsor.is_visible("1 free · 0 lent · 1 frozen")
       and sponsor.is_visible("2 newcomers need a sponsor")
     expect sponsor.count(css(".token")) == 2 and sponsor.count(css(".token.frozen")) == 1
