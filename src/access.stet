@@ -40,11 +40,12 @@ pub fn regular_viewer(db: State, user: User) -> Viewer {
 
 // ## Reading
 
-fn may_read(reader: Viewer, saved: Post) -> Bool {
+fn may_read(db: State, reader: Viewer, post_id: Str, saved: Post) -> Bool {
   saved.author_id == reader.id or match saved.status {
     :published(_) => true
     :waiting => reader.is_regular or reader.is_moderator
-    :declined(_) | :removed(_) => reader.is_moderator
+    :declined(_) => reader.is_moderator
+    :removed(_) => reader.is_moderator or db.holds_vouch_of(post_id, reader.id)
     :withdrawn => false
   }
 }
@@ -55,6 +56,7 @@ pub fn words(db: State, reader: Viewer, post_id: Str) -> Words? {
     it.status is :published(_)
       or (it.status is :waiting and reader.is_regular)
       or (it.status is not :withdrawn and reader.is_moderator)
+      or db.holds_row_of(post_id, reader.id)
   }
 
   // The claim above would hold if nobody could read anything.
@@ -63,6 +65,7 @@ pub fn words(db: State, reader: Viewer, post_id: Str) -> Words? {
       or it.status is :published(_)
       or (it.status is :waiting and reader.is_regular)
       or (it.status is not :withdrawn and reader.is_moderator)
+      or db.holds_row_of(post_id, reader.id)
     result is not none or not is_open
   }
 
@@ -73,24 +76,29 @@ pub fn words(db: State, reader: Viewer, post_id: Str) -> Words? {
       and it.read(private_rows.read_as(it.owner)) == found
   }
 
-  if not may_read(reader, try db.posts.get(post_id)) { return none }
+  if not may_read(db, reader, post_id, try db.posts.get(post_id)) { return none }
   stored = try db.words.get(post_id)
   copy try stored.read(private_rows.read_as(stored.owner))
 }
 
 // A regular reads a waiting post to decide on a vouch, and not as part of the conversation.
-pub fn shows_in_topic(reader: Viewer, saved: Post) -> Bool {
-  may_read(reader, saved)
+pub fn shows_in_topic(db: State, reader: Viewer, post_id: Str, saved: Post) -> Bool {
+  may_read(db, reader, post_id, saved)
     and (saved.status is not :waiting or saved.author_id == reader.id or reader.is_moderator)
 }
 
 // Returns the ids of the posts that the reader sees in a topic, in the order that they appeared.
 pub fn posts_in_topic(db: State, reader: Viewer, topic_id: Str) -> List<Text> {
   var rows = db.posts.all_with_key(it => it.topic, topic_id).to_list()
-  rows.retain(((_, saved)) => shows_in_topic(reader, saved))
+  rows.retain(((id, saved)) => shows_in_topic(db, reader, id, saved))
   if rows.is_empty() { fail calls.not_found("There's no such topic.") }
   rows.sort_by(((id, saved)) => (id != topic_id, saved.published_at() else saved.written_at))
   rows.map(((id, _)) => id)
+}
+
+// A sponsor is given the reason for a removal, but not the moderator's name.
+pub fn may_see_who_judged(reader: Viewer, saved: Post) -> Bool {
+  reader.is_moderator or saved.author_id == reader.id
 }
 
 pub fn may_see_progress(db: State, reader: Viewer, id: Str) -> Bool {

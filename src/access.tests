@@ -97,11 +97,15 @@ test "an author can't tell that their post has been reported, even by withdrawin
   })
 }
 
-test "not even a sponsor can tell what a removed post said" with scenarios {
+test "not even a sponsor can tell what a removed post said, unless it holds their vouch" with scenarios {
   set_time_limit(5m)
   two_worlds.run(play_after_an_invitation, worlds => {
-    (mo, ann, nia) = (signed_in("admin"), regular("ann"), joined("nia"))
+    (mo, ann, bo, nia) = (signed_in("admin"), regular("ann"), regular("bo"), joined("nia"))
+
+    // Ann's vouch is frozen before the post is written, and it's Bo's that the removal holds.
     vouch_for(ann, nia)
+    cast.remove(mo, start_topic(nia, "Spam"))
+    vouch_for(bo, nia)
     _ = worlds.secretly_either(
       owner: nia,
       outsiders: [ann],

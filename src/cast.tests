@@ -7,7 +7,9 @@ import ./moderating
 import ./people
 import ./posting
 import ./reading
+import ./rows/post { Reason }
 import ./shown { PostVersion }
+import ./sponsors
 import ./vouching
 
 pub fn id_of(member: TestClient) -> Text { member.send(Server.home.me()).id }
@@ -37,6 +39,24 @@ pub fn bodies(reader: TestClient, topic_id: Str) -> List<Text> {
   reader.send(Server.reading.thread(topic_id, "")).posts.map(post => Text(post.version.words.body))
 }
 
+// Whether the reader is shown a topic's opening post.
+pub fn can_read(reader: TestClient, topic_id: Str) -> Bool {
+  thread = reader.send(Server.reading.thread(topic_id, "")) catch e {
+    expect e.kind is :not_found
+    return false
+  }
+
+  thread.posts[0].id == topic_id
+}
+
+// The reasons for the removals that hold each of a sponsor's frozen vouches.
+pub fn holds(sponsor: TestClient) -> List<List<Text>> {
+  sponsor.send(Server.sponsors.mine()).current.filter_map(own => {
+    :frozen(_, found) = own.outcome else return none
+    some(found.map(hold => copy hold.reason))
+  })
+}
+
 // A topic's opening post, as the reader sees it now.
 pub fn seen(reader: TestClient, topic_id: Str) -> Seen<PostVersion> {
   Seen.of(reader.send(Server.reading.thread(topic_id, "")).posts[0].version)
@@ -46,8 +66,8 @@ pub fn approve(moderator: TestClient, topic_id: Str) {
   moderator.send(Server.moderating.approve(seen(moderator, topic_id)))
 }
 
-pub fn remove(moderator: TestClient, post_id: Str) {
-  moderator.send(Server.moderating.remove(post_id, "Spam"))
+pub fn remove(moderator: TestClient, post_id: Str, reason: Reason = "Spam") {
+  moderator.send(Server.moderating.remove(post_id, reason))
 }
 
 pub fn start_topics(author: TestClient, count: Size) -> List<Text> {

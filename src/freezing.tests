@@ -1,7 +1,10 @@
 import tasks
+import test_tabs { css }
 import server/scenarios { day, kill, move_clock, start, wait }
 import ./account { joined, signed_in }
-import ./cast { is_regular, regular, remove, start_topic, start_topics, titles, vouch_for }
+import ./cast {
+  can_read, holds, is_regular, regular, remove, start_topic, start_topics, titles, vouch_for,
+}
 import ./main { play }
 import ./moderating
 
@@ -65,5 +68,48 @@ test "a removal just after the fifth post's week costs nothing, even if the job 
     mo.send(removal)
     expect is_regular(nia)
     for name in ["ola", "pip"] { vouch_for(ann, joined(name)) }
+  })
+}
+
+test "a sponsor reads just the removed posts that hold their vouch, and only until it thaws" {
+  play(() => {
+    (mo, ann, bo, nia) = (signed_in("admin"), regular("ann"), regular("bo"), joined("nia"))
+    earlier = start_topic(nia, "Before the vouch")
+    cast.approve(mo, earlier)
+    remove(mo, earlier, reason: "Earlier")
+    vouch_for(bo, nia)
+    ids = start_topics(nia, 3)
+    remove(mo, ids[0], reason: "First")
+    later = start_topic(nia, "After the freeze")
+    remove(mo, ids[1], reason: "Second")
+    wait(day)
+    vouch_for(ann, nia)
+    remove(mo, later, reason: "Later")
+    remove(mo, ids[2], reason: "Third")
+
+    expect holds(bo) == [["First", "Second", "Third"]] and holds(ann) == [["Third", "Later"]]
+    all: List<Text> = [earlier, ids[0], ids[1], ids[2], later]
+    expect all.map(id => can_read(bo, id)) == [false, true, true, true, false]
+    expect all.map(id => can_read(ann, id)) == [false, false, false, true, true]
+    wait(day * 29 + 1m)
+    (bo_again, ann_again) = (signed_in("bo"), signed_in("ann"))
+    expect not all.any(id => can_read(bo_again, id)) and can_read(ann_again, ids[2])
+  })
+}
+
+test "a frozen vouch leads to each post that holds it, with its reason" with test_tabs {
+  play(() => {
+    (mo, bo, nia) = (signed_in("admin"), regular("bo"), joined("nia"))
+    vouch_for(bo, nia)
+    ids = start_topics(nia, 2)
+    remove(mo, ids[0], reason: "An advert")
+    remove(mo, ids[1], reason: "Rude")
+    tab = bo.open_tab("/vouches")
+    expect tab.texts(css(".why")) == [
+      "A moderator removed a post by nia: “An advert”",
+      "A moderator removed a post by nia: “Rude”",
+    ]
+    tab.click(css(".hold:last-child a"))
+    expect tab.texts(css(".post .body, .post .alert")) == ["About Topic 2", "A moderator: Rude"]
   })
 }

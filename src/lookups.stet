@@ -149,6 +149,23 @@ pub fn State.frozen_count(self, sponsor_id: Str) -> Int {
   count
 }
 
+// Whether this post is removed, and that holds one of the sponsor's vouches.
+pub fn State.holds_vouch_of(self, post_id: Str, sponsor_id: Str) -> Bool {
+  claim result == @holds_row_of(post_id, sponsor_id)
+
+  removed = @posts.get(post_id) else return false
+  frozen = @vouches.all_with_key(it => it.frozen_for, sponsor_id).to_list()
+  frozen.any(row => row.1.is_held_by(post_id, removed))
+}
+
+// The posts whose removals hold this vouch, with the oldest first.
+pub fn State.holding_post_ids(self, frozen: Vouch) -> List<Text> {
+  claim every id: Text { result.has(id) == @holds_row(id, frozen) }
+
+  own = @posts.all_with_key(it => it.author, frozen.newcomer_id).to_list()
+  own.filter(row => frozen.is_held_by(row.0, row.1)).map(row => copy row.0)
+}
+
 // The newcomers who need a sponsor, with the latest to join first.
 pub fn State.unsponsored_ids(self) -> List<Text> {
   @people.all_by(it => it.newcomers).reversed().keys().filter(id => not @has_sponsor(id))

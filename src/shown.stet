@@ -48,8 +48,8 @@ pub fn post(db: State, viewer: Viewer, id: Str) -> ShownPost? {
     at: saved.published_at() else saved.written_at,
     version: PostVersion { id, words: Wording { title: words.title, body: words.body } },
     status: status_of(saved),
-    verdict: verdict_on(db, saved),
-    is_in_topic: access.shows_in_topic(viewer, saved),
+    verdict: verdict_on(db, viewer, saved),
+    is_in_topic: access.shows_in_topic(db, viewer, id, saved),
     is_edited: saved.edited_at is not none,
     may_reword: access.revision_refusal(db, viewer, id, :reword) is none,
     may_withdraw: access.revision_refusal(db, viewer, id, :withdraw) is none,
@@ -78,10 +78,10 @@ pub fn status_of(saved: Post) -> ShownStatus {
   }
 }
 
-fn verdict_on(db: State, saved: Post) -> ShownVerdict? {
+fn verdict_on(db: State, viewer: Viewer, saved: Post) -> ShownVerdict? {
   match saved.status {
     :declined(verdict) | :removed(verdict) => ShownVerdict {
-      moderator: db.name_of(verdict.moderator_id),
+      moderator: if access.may_see_who_judged(viewer, saved) { db.name_of(verdict.moderator_id) } else { "A moderator" },
       reason: verdict.reason,
     }
     else => none

@@ -24,9 +24,12 @@ pub fn wallet(db: State, sponsor_id: Str) -> Wallet {
   Wallet { free: vouches_each - lent - frozen, lent, frozen }
 }
 
+// A removal that holds a frozen vouch. The post itself is read in its topic.
+pub data Hold { key post_id: Text, topic_id: Text, reason: Text }
+
 pub type Outcome =
   | lent(Progress)
-  | frozen(until: Moment, reason: Text)
+  | frozen(until: Moment, holds: List<Hold>)
   | returned(at: Moment)
   | thawed(at: Moment)
   | taken_back(at: Moment)
@@ -60,7 +63,7 @@ fn is_in_use(own: OwnVouch) -> Bool { own.outcome is :lent(_) | :frozen(_, _) }
 fn own_vouch(db: State, sponsor: Viewer, id: Str, saved: Vouch, now: Moment) -> OwnVouch {
   outcome: Outcome = match saved.status {
     :lent => :lent(progress.of(db.posts_by(saved.newcomer_id), now))
-    :frozen(freeze) => :frozen(freeze.until, removal_reason(db, freeze.post_id))
+    :frozen(freeze) => :frozen(freeze.until, db.holding_post_ids(saved).map(post_id => hold(db, post_id)))
     :returned(at) => :returned(at)
     :thawed(freeze) => :thawed(freeze.until)
     :taken_back(at) => :taken_back(at)
@@ -76,9 +79,10 @@ fn own_vouch(db: State, sponsor: Viewer, id: Str, saved: Vouch, now: Moment) -> 
   }
 }
 
-fn removal_reason(db: State, post_id: Str) -> Text {
-  :removed(verdict) = db.post(post_id).status else panic("a removed post stays removed")
-  verdict.reason
+fn hold(db: State, post_id: Str) -> Hold {
+  removed = db.post(post_id)
+  :removed(verdict) = removed.status else panic("only a removed post holds a vouch")
+  Hold { post_id, topic_id: removed.topic_id, reason: verdict.reason }
 }
 
 pub data Candidate {

@@ -36,6 +36,22 @@ pub spec fn week_old_count(own: [Post], now: Moment) -> Int {
   })
 }
 
+// Whether the post's removal froze this vouch, or came later though the post was written before.
+pub spec fn State.holds_row(self, post_id: Str, held: Vouch) -> Bool {
+  held.status is :frozen(freeze)
+    and @posts.row(post_id) is some(it)
+    and it.author_id == held.newcomer_id
+    and it.status is :removed(verdict)
+    and (freeze.post_id == post_id
+      or (it.written_at <= freeze.until - 720h and verdict.at >= freeze.until - 720h))
+}
+
+pub spec fn State.holds_row_of(self, post_id: Str, sponsor_id: Str) -> Bool {
+  any id: Text {
+    @vouches.row(id) is some(it) and it.sponsor_id == sponsor_id and @holds_row(post_id, it)
+  }
+}
+
 // If an index finds just the wanted rows, it finds as many as there are.
 proof fn index_counts_rows<K: Key, V>(
   rows: [(K, V)],

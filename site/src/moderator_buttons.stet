@@ -54,8 +54,8 @@ pub view ModeratorButtons(post: ShownPost) {
         <p class="alert warning">
           "{sponsor}'s vouch will be frozen for 30 days, and {post.author.name} will return to the queue."
         </p>
-        <p>"{sponsor} will see your reason too."</p>
       }
+      <p>"A sponsor whose frozen vouch this holds can read the post and your reason."</p>
     </ReasonDialog>
   }
 }

@@ -4,6 +4,7 @@ import locale
 import widgets/dialog
 import ../../src/sponsors { OwnVouch, OwnVouches, Wallet }
 import ../../src/vouching
+import ./post_card { post_address }
 import ./progress_meter { ProgressMeter }
 
 pub view WalletLine(wallet: Wallet) {
@@ -48,11 +49,16 @@ view VouchInUse(vouch: OwnVouch) {
       if vouch.may_take_back { <TakeBack id={vouch.id} name={vouch.newcomer.name}/> }
     </div>
   }
-  if vouch.outcome is :frozen(until, reason) {
+  if vouch.outcome is :frozen(until, holds) {
     <div class="vouch frozen">
       <p class="state"><Icon name={icons.snowflake}/>"Frozen"</p>
       <h3>"Thaws on {locale.moment_date(until)}"</h3>
-      <p class="why">"A moderator removed a post by {vouch.newcomer.name}: “{reason}”"</p>
+      for hold in holds {
+        <div class="hold">
+          <p class="why">"A moderator removed a post by {vouch.newcomer.name}: “{hold.reason}”"</p>
+          <a href={post_address(hold.topic_id, hold.post_id)}>"Read the post"</a>
+        </div>
+      }
     </div>
   }
 }

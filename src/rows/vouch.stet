@@ -1,6 +1,8 @@
 // Each time that a regular vouches for a newcomer is a row. Nothing else records who sponsors whom,
 // or how many vouches are free, so there are no counts to fall out of step.
 import server/store
+import ../../share/terms { month }
+import ./post { Post }
 
 // `post_id` is the post whose removal began it.
 pub data Freeze { post_id: Text, until: Moment }
@@ -16,6 +18,15 @@ pub type VouchStatus =
   | released(at: Moment)
 
 pub data Vouch { sponsor_id: Text, newcomer_id: Text, lent_at: Moment, status: VouchStatus = :lent }
+
+// A frozen vouch is held by the removal that froze it, and by each later removal of a post that its
+// newcomer wrote before that freeze.
+pub fn Vouch.is_held_by(self, post_id: Str, post: Post) -> Bool {
+  (:frozen(freeze), some(removed_at)) = (@status, post.removed_at()) else return false
+  frozen_at = freeze.until - month
+  post.author_id == @newcomer_id
+    and (post_id == freeze.post_id or post.written_at <= frozen_at <= removed_at)
+}
 
 pub data VouchIndexes {
   sponsor: store.Index<Text>,

@@ -283,6 +283,7 @@ fn compare_members(forum: Forum, plain: Model) {
         expect wallet.free == member.tokens.count(token => token is :free)
         expect wallet.lent == member.tokens.count(token => token is :lent(_, _, _))
         expect wallet.frozen == member.tokens.count(token => token is :frozen(_))
+        if wallet.frozen > 0 { compare_holds(forum, client, member) }
       }
       :newcomer(progress, sponsor, _) => {
         expect progress.stood == plain.stood(at)
@@ -290,6 +291,20 @@ fn compare_members(forum: Forum, plain: Model) {
       }
     }
   }
+}
+
+fn compare_holds(forum: Forum, client: TestClient, sponsor: Member) {
+  listed = client.send(Server.sponsors.mine()).current.filter_map(own => {
+    :frozen(_, holds) = own.outcome else return none
+    some(holds.map(hold => copy hold.post_id))
+  })
+
+  expected = sponsor.tokens.filter_map(token => {
+    :frozen(frost) = token else return none
+    some(frost.held_by.sorted().map(post => copy forum.post_ids[post]))
+  })
+
+  expect listed.sorted() == expected.sorted()
 }
 
 // A report's own words are shown unless the moderator can read the same ones in the post.

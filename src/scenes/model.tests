@@ -3,7 +3,12 @@
 
 // Members, posts and loans are known by their positions in the model's lists, and a time is how
 // long the scene has run.
-pub type Token = free | lent(to: Int, on: Duration, loan: Int) | frozen(until: Duration)
+pub type Token = free | lent(to: Int, on: Duration, loan: Int) | frozen(Frost)
+
+// `covers` has the posts that the newcomer had written when the token froze, and `held_by` those of
+// them that were removed then or since.
+pub data Frost { until: Duration, covers: List<Int>, held_by: List<Int> = [] }
+
 pub type Fate = waiting | up(since: Duration) | declined | removed | withdrawn
 
 // Nobody in a history accepts an invitation.
@@ -103,8 +108,14 @@ pub fn Model.stood(self, author: Int) -> Int {
 // The posts that a member who isn't a moderator sees in a topic.
 pub fn Model.thread(self, reader: Int, topic: Int) -> List<Int> {
   List.filled_by(@posts.size, at => at).filter(at => {
-    @posts[at].topic == topic and (@posts[at].fate is :up(_) or @posts[at].author == reader)
+    @posts[at].topic == topic and (@posts[at].fate is :up(_) or @is_party(reader, at))
   })
+}
+
+// Whether the member wrote the post, or has a token that its removal holds.
+fn Model.is_party(self, member: Int, post: Int) -> Bool {
+  @posts[post].author == member
+    or @members[member].tokens.any(token => token is :frozen(frost) and frost.held_by.has(post))
 }
 
 // ## What people do
@@ -260,8 +271,15 @@ fn Model.remove(edit self, post: Int) -> Answer {
   }
 
   if @token_for(author) is some((sponsor, token)) {
-    @members[sponsor].tokens[token] = :frozen(@now + month)
+    covers = List.filled_by(@posts.size, at => at).filter(at => @posts[at].author == author)
+    @members[sponsor].tokens[token] = :frozen(Frost { until: @now + month, covers })
     @turns.add(:frozen)
+  }
+
+  for edit member in @members {
+    for edit token in member.tokens {
+      if edit token is :frozen(frost) and frost.covers.has(post) { frost.held_by.push(post) }
+    }
   }
 
   :done
@@ -299,7 +317,7 @@ pub fn Model.move_to(edit self, now: Duration) {
     }
 
     for edit token in @members[member].tokens {
-      if token is :frozen(until) and until <= now {
+      if token is :frozen(frost) and frost.until <= now {
         token = :free
         @turns.add(:thawed)
       }
@@ -326,7 +344,7 @@ pub fn Model.deadlines(self) -> List<Duration> {
 
   for token in @members.flat_map(member => copy member.tokens) {
     if token is :lent(_, on, _) { times.push(on + month) }
-    if token is :frozen(until) { times.push(until) }
+    if token is :frozen(frost) { times.push(frost.until) }
   }
 
   times.sorted()
