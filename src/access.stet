@@ -92,7 +92,7 @@ pub fn posts_in_topic(db: State, reader: Viewer, topic_id: Str) -> List<Text> {
   var rows = db.posts.all_with_key(it => it.topic, topic_id).to_list()
   rows.retain(((id, saved)) => shows_in_topic(db, reader, id, saved))
   if rows.is_empty() { fail calls.not_found("There's no such topic.") }
-  rows.sort_by(((id, saved)) => (id != topic_id, saved.published_at() else saved.written_at))
+  rows.sort_by(((id, saved)) => (id != topic_id, saved.placed_at() else saved.written_at))
   rows.map(((id, _)) => id)
 }
 
@@ -170,6 +170,22 @@ pub fn with_reason(stored: Private<Report>, reason: Reason) -> Private<Report> {
 
   saved = stored.read(private_rows.read_as(stored.owner)) else panic("that's its owner")
   Private(stored.owner, Report { reason, words: saved.words })
+}
+
+// ## Removals
+
+// Returns why the removal of this post can't be overturned by them, or none if it can.
+pub fn overturn_refusal(db: State, judge: Viewer, post_id: Str) -> Str? {
+  if not judge.is_moderator { return "Only a moderator can overturn a removal." }
+  if db.post(post_id).author_id == judge.id {
+    return "You can't overturn the removal of your own post."
+  }
+
+  if db.holds_vouch_of(post_id, judge.id) {
+    return "You can't overturn a removal that holds your own vouch."
+  }
+
+  none
 }
 
 // ## Vouching

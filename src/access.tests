@@ -319,6 +319,7 @@ fn set_up_users(name: Str) -> Customer {
     staff_only: [
       "/_calls/people/*",
       "/_calls/moderating/*",
+      "/_calls/overturning/*",
       "/_calls/reporting/* except /_calls/reporting/report",
     ],
     refused: [

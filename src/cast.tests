@@ -3,10 +3,13 @@ import calls { ExportCall, Seen }
 import server/scenarios { TestClient }
 import ./account { joined, signed_in }
 import ./home
+import ./inbox
 import ./moderating
+import ./overturning
 import ./people
 import ./posting
 import ./reading
+import ./removals { Removal }
 import ./rows/post { Reason }
 import ./shown { PostVersion }
 import ./sponsors
@@ -68,6 +71,34 @@ pub fn approve(moderator: TestClient, topic_id: Str) {
 
 pub fn remove(moderator: TestClient, post_id: Str, reason: Reason = "Spam") {
   moderator.send(Server.moderating.remove(post_id, reason))
+}
+
+// Has someone join, and the admin make them a moderator.
+pub fn new_moderator(name: Str) -> TestClient {
+  member = joined(name)
+  signed_in("admin").send(Server.people.set_role(id_of(member), :moderator))
+  member
+}
+
+// A post's first removal, or a later one, as a screen would have shown it.
+pub fn removal(post_id: Str, number: Int = 0) -> Seen<Removal> { Seen.of(Removal { post_id, number }) }
+
+pub fn overturn(judge: TestClient, post_id: Str, number: Int = 0) {
+  judge.send(Server.overturning.overturn(removal(post_id, number: number)))
+}
+
+// How many of their five posts have stood, or none if they're a regular.
+pub fn stood(member: TestClient) -> Int? {
+  if member.send(Server.home.standing()) is :newcomer(progress, _, _) {
+    progress.stood
+  } else {
+    none
+  }
+}
+
+// What their inbox says, with the oldest first.
+pub fn news(member: TestClient) -> List<Text> {
+  member.send(Server.inbox.list()).map(it => it.text).reversed()
 }
 
 pub fn start_topics(author: TestClient, count: Size) -> List<Text> {

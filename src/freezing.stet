@@ -1,4 +1,4 @@
-// The sponsor's risk: a removal freezes their vouch for a month.
+// The sponsor's risk: a removal freezes their vouch for a month, unless it's overturned.
 import server/backend { Tx }
 import ../share/terms { month }
 import ./rows/vouch { Freeze, Vouch }
@@ -38,4 +38,13 @@ pub fn thaw_if_due(edit db: State, edit tx: Tx, id: Str) {
   :frozen(ended) = saved.status else return
   if tx.now < ended.until { return }
   db.vouches.put(id, Vouch { ..saved, status: :thawed(ended) })
+}
+
+// Takes the vouches that an overturned removal held, and frees those that no other removal holds.
+pub fn clear(edit db: State, held: [(Text, Vouch)], now: Moment) {
+  for (id, frozen) in held {
+    if db.holding_post_ids(frozen).is_empty() {
+      db.vouches.put(id, Vouch { ..frozen, status: :cleared(now) })
+    }
+  }
 }

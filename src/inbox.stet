@@ -43,7 +43,30 @@ fn describe(db: State, viewer: Viewer, notice: Notice) -> (Text, Subject)? {
       if event is :replied and post.status is not :published { return none }
       (about_post(event, post.author.name, post.topic_title), :post(post.topic_id, id))
     }
+    :overturned(id, frees_vouch) => {
+      (removal, subject) = removal_of(db, viewer, id)
+      outcome = if frees_vouch { ", so your vouch is free again" } else { "" }
+      ("A moderator overturned {removal}{outcome}.", subject)
+    }
   }
+}
+
+// A sponsor keeps this news even once they can't read the post, so theirs names only its author.
+fn removal_of(db: State, viewer: Viewer, post_id: Str) -> (Text, Subject) {
+  saved = db.post(post_id)
+  whose = if saved.author_id == viewer.id {
+    "your post in “{shown.topic_title(db, viewer, saved.topic_id)}”"
+  } else {
+    "a post by {db.name_of(saved.author_id)}"
+  }
+
+  subject: Subject = if access.shows_in_topic(db, viewer, post_id, saved) {
+    :post(saved.topic_id, post_id)
+  } else {
+    :person(saved.author_id)
+  }
+
+  ("the removal of {whose}", subject)
 }
 
 fn about_person(event: PersonEvent, name: Str) -> Text {

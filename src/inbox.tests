@@ -1,14 +1,10 @@
 import test_tabs { css }
-import server/scenarios { TestClient, day, wait }
+import server/scenarios { day, wait }
 import ./account { joined, signed_in }
-import ./cast { approve, regular, remove, reply, start_topic, start_topics, vouch_for }
+import ./cast { approve, news, regular, remove, reply, start_topic, start_topics, vouch_for }
 import ./main { play }
 
 with scenarios
-
-fn news(member: TestClient) -> List<Text> {
-  member.send(Server.inbox.list()).map(it => it.text).reversed()
-}
 
 test "a newcomer and their sponsors are told of each turn, and of a freeze only once" {
   play(() => {

@@ -158,6 +158,18 @@ pub fn State.holds_vouch_of(self, post_id: Str, sponsor_id: Str) -> Bool {
   frozen.any(row => row.1.is_held_by(post_id, removed))
 }
 
+// The vouches that this post's removal holds, with their ids.
+pub fn State.vouches_held_by(self, post_id: Str) -> List<(Text, Vouch)> {
+  claim every row in result { @vouches.row(row.0) == row.1 and @holds_row(post_id, row.1) }
+  claim every id: Text {
+    if @vouches.row(id) is some(it) and @holds_row(post_id, it) { result.has((id, it)) }
+  }
+
+  removed = @post(post_id)
+  all = @vouches.all_with_key(it => it.newcomer, removed.author_id).to_list()
+  all.filter(row => row.1.is_held_by(post_id, removed))
+}
+
 // The posts whose removals hold this vouch, with the oldest first.
 pub fn State.holding_post_ids(self, frozen: Vouch) -> List<Text> {
   claim every id: Text { result.has(id) == @holds_row(id, frozen) }

@@ -14,6 +14,7 @@ import server/private_rows
 import server/saved_state
 import ./access
 import ./moderating
+import ./overturning
 import ./people
 import ./routes
 import ./rows/ruling
@@ -23,8 +24,9 @@ import ./state { database }
 // it.
 claim never uses private_rows.read_as except [access.words, access.reports, access.with_reason]
 
-// Only these can publish a post, or make a regular, on a moderator's word.
+// Only these can publish a post, bring one back, or make a regular, on a moderator's word.
 claim never uses ruling.approval except [moderating.approve]
+claim never uses ruling.overturning except [overturning.overturn]
 
 claim never uses ruling.naming except [
   people.name_regular,
@@ -35,6 +37,7 @@ claim never uses ruling.naming except [
 
 // An export can also be called as a function, which would get round those lists.
 claim never uses moderating.approve except [moderating.add_routes]
+claim never uses overturning.overturn except [overturning.add_routes]
 claim never uses people.name_regular except [people.add_routes]
 claim never uses people.set_role except [people.add_routes]
 

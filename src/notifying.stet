@@ -48,6 +48,7 @@ fn about_vouch(vouch: Vouch) -> List<Delivery> {
     :thawed(_) => [tell(sponsor_id, :person(:vouch_thawed, newcomer_id))]
     :taken_back(_) => [sponsor_lost]
     :released(_) => [tell(sponsor_id, :person(:vouch_released, newcomer_id))]
+    :cleared(_) => []  // The news of the overturning says so.
   }
 }
 
@@ -59,6 +60,11 @@ fn about_post(before: State, after: State, id: Str, post: Post) -> List<Delivery
       tell(post.author_id, :post(:restarted_count, id)),
     ]
     :removed(_) => [tell(post.author_id, :post(:removed, id))]
+    :published(_) if before.posts.get(id)?.status is some(:removed(_)) => {
+      parties(before, id).map(party => {
+        tell(party, :overturned(id, after.frozen_count(party) < before.frozen_count(party)))
+      })
+    }
     :published(_) => {
       var found = others_in_topic(after, post).map(other => tell(other, :post(:replied, id)))
 
@@ -71,6 +77,16 @@ fn about_post(before: State, after: State, id: Str, post: Post) -> List<Delivery
       found
     }
   }
+}
+
+// Those who are told of a decision on the post's removal, once each.
+fn parties(before: State, post_id: Str) -> List<Text> {
+  var found: List<Text> = [before.post(post_id).author_id]
+  for (_, held) in before.vouches_held_by(post_id) {
+    if not found.has(held.sponsor_id) { found.push(held.sponsor_id) }
+  }
+
+  found
 }
 
 fn others_in_topic(db: State, post: Post) -> List<Text> {

@@ -8,6 +8,7 @@ import ./freezing
 import ./home
 import ./inbox
 import ./moderating
+import ./overturning
 import ./people
 import ./posting
 import ./profiles
@@ -33,6 +34,7 @@ pub fn add(edit router: backend.Router) {
   home.add_routes(edit router)
   inbox.add_routes(edit router)
   moderating.add_routes(edit router)
+  overturning.add_routes(edit router)
   people.add_routes(edit router)
   posting.add_routes(edit router)
   profiles.add_routes(edit router)

@@ -45,7 +45,7 @@ pub fn post(db: State, viewer: Viewer, id: Str) -> ShownPost? {
     topic_id: saved.topic_id,
     topic_title: topic_title(db, viewer, saved.topic_id),
     author: byline(db, saved.author_id),
-    at: saved.published_at() else saved.written_at,
+    at: saved.placed_at() else saved.written_at,
     version: PostVersion { id, words: Wording { title: words.title, body: words.body } },
     status: status_of(saved),
     verdict: verdict_on(db, viewer, saved),

@@ -34,6 +34,7 @@ pub type Outcome =
   | thawed(at: Moment)
   | taken_back(at: Moment)
   | released(at: Moment)
+  | cleared(at: Moment)
 
 pub data OwnVouch {
   key id: Text,
@@ -68,6 +69,7 @@ fn own_vouch(db: State, sponsor: Viewer, id: Str, saved: Vouch, now: Moment) -> 
     :thawed(freeze) => :thawed(freeze.until)
     :taken_back(at) => :taken_back(at)
     :released(at) => :released(at)
+    :cleared(at) => :cleared(at)
   }
 
   OwnVouch {

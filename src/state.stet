@@ -19,6 +19,7 @@ import ./rows/ruling { Ruling }
 import ./rows/vouch { Vouch, VouchIndexes }
 import ./rules/people_rules
 import ./rules/post_rules
+import ./rules/removal_rules
 import ./rules/report_rules
 import ./rules/vouch_rules
 
@@ -108,10 +109,22 @@ pub State is saved_state.Stored {
     proved require kept_skipping
 
     kept_statuses = tx.keeps_rule(
-      "only a moderator declines or removes a post, and then it stays gone",
+      "only a moderator declines or removes a post, and only a removed one comes back",
       post_rules.posts_only_move_forward(before, after, tx),
     )
     proved require kept_statuses
+
+    kept_overturning = tx.keeps_rule(
+      "a removed post only comes back when a moderator with no stake in it overturns that removal",
+      removal_rules.overturned_impartially(before, after, tx),
+    )
+    proved require kept_overturning
+
+    kept_freezes = tx.keeps_rule(
+      "a freeze only ends early when the last removal that holds it is overturned",
+      removal_rules.freezes_end_early_by_overturning(before, after, tx),
+    )
+    proved require kept_freezes
 
     kept_edit_dates = tx.keeps_rule(
       "an edit restarts a post's week, and nothing else does",

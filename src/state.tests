@@ -126,20 +126,25 @@ test "nobody writes more than 100 posts on a day" {
   })) == rule
 }
 
-fn removed(at: Duration = 0s) -> post.PostStatus {
-  :removed(post.Verdict { moderator_id: "mo", reason: "Spam", at: start + at })
+fn verdict_by(moderator_id: Str, at: Duration = 0s) -> post.Verdict {
+  post.Verdict { moderator_id, reason: "Spam", at: start + at }
 }
 
-test "only a moderator removes a post, and then it stays gone" {
-  rule = "only a moderator declines or removes a post, and then it stays gone"
+fn removed(at: Duration = 0s) -> post.PostStatus { :removed(verdict_by("mo", at: at)) }
+
+test "only a moderator removes a post, and it stays gone unless that's overturned" {
+  rule = "only a moderator declines or removes a post, and only a removed one comes back"
   var before = forum()
   put_post(edit before, "1", "ann", :published(start))
   put_post(edit before, "2", "ann", removed())
   expect broken(before, "mo", db => put_post(edit db, "1", "ann", removed())) == ""
   expect broken(before, "bo", db => put_post(edit db, "1", "ann", removed())) == rule
   expect broken(before, "mo", at: 1h, db => put_post(edit db, "1", "ann", removed())) == rule
-  expect broken(before, "mo", db => put_post(edit db, "2", "ann", :published(start))) == rule
+  expect broken(before, "mo", db => put_post(edit db, "2", "ann", :published(start))) == impartial
   expect broken(before, "mo", db => db.posts.remove("2")) == rule
+  expect broken(before, "mo", at: 1h, db => overturn(edit db, "2", "mo")) == rule  // backdated
+  put_post(edit before, "3", "ann", each(post.PostStatus.withdrawn, :declined(verdict_by("mo"))))
+  expect broken(before, "mo", db => overturn(edit db, "3", "mo")) == rule
 }
 
 fn with_posts_by_nia(take db: State, count: Int) -> State {
@@ -200,7 +205,7 @@ test "an edit restarts a post's week, and nothing else does" {
 
 test "a new post's week starts neither earlier nor later than it's published" {
   expect broken(forum(), "ann", at: 1h, db => put_post(edit db, "1", "ann", :published(start)))
-    == "only a moderator declines or removes a post, and then it stays gone"
+    == "only a moderator declines or removes a post, and only a removed one comes back"
   rule = broken(forum(), "ann", db => {
     put_post(edit db, "1", "ann", :published(start))
     set_edited(edit db, 1h)
@@ -392,7 +397,7 @@ test "a removal returns a vouch that had just been earned back" {
   expect rule == ""
 }
 
-test "a freeze is never lengthened or cut short, and counts as one of the two" {
+test "a freeze is never lengthened and doesn't thaw early, and counts as one of the two" {
   var before = with_vouch(2)
   remove_and_freeze(edit before, "1", 720h)
   expect broken(before, "mo", at: 1h, db => remove_and_freeze(edit db, "2", 721h, at: 1h))
@@ -414,6 +419,7 @@ test "a vouch that has ended is never lent or frozen again" {
     :thawed(freeze_for(0s)),
     :taken_back(start),
     :released(start),
+    :cleared(start),
   )
   var before = with_posts_by_nia(forum(), 1)
   put_vouch(edit before, "ann", "nia", ended)
@@ -463,4 +469,93 @@ test "a vouch can't be backdated, and nor can its end" {
   remove_and_freeze(edit frozen, "1", 720h)
   shortened = vouch.VouchStatus.thawed(freeze_for(1h))
   expect broken(frozen, "", at: 720h, db => put_vouch(edit db, "ann", "nia", shortened)) == rule
+}
+
+// ## Overturning
+
+const impartial =
+  "a removed post only comes back when a moderator with no stake in it overturns that removal"
+
+fn overturn(edit db: State, id: Str, user_id: Str) {
+  saved = db.post(id)
+  db.rulings.put(user_id, ruling.overturning(id, saved.overturns))
+  db.posts.put(id, Post { ..saved, status: :published(start), overturns: saved.overturns + 1 })
+}
+
+test "only a moderator overturns a removal, and not of their own post" {
+  (user_id, author_id) = (each("mo", "bo", ""), each("ann", "mo"))
+  var before = forum()
+  put_post(edit before, "1", author_id, removed())
+  expect broken(before, user_id, db => overturn(edit db, "1", user_id))
+    == if user_id == "mo" and author_id == "ann" { "" } else { impartial }
+}
+
+test "a post only comes back by a ruling on that very removal, which is then counted" {
+  var before = forum()
+  put_post(edit before, "1", "ann", removed())
+  before.posts.put("1", Post { ..before.post("1"), overturns: 1 })
+  given = each(ruling.overturning("1", 0), ruling.overturning("2", 1), ruling.approval("1"))
+  expect broken(before, "mo", db => {
+    overturn(edit db, "1", "mo")
+    db.rulings.put("mo", given)
+  }) == impartial
+
+  expect broken(before, "mo", db => {
+    overturn(edit db, "1", "mo")
+    db.posts.put("1", Post { ..db.post("1"), overturns: 1 })
+  }) == impartial
+
+  expect broken(before, "mo", db => db.posts.put("1", Post { ..db.post("1"), overturns: 2 }))
+    == impartial
+}
+
+// The removal of Nia's post "1" froze the sponsor's vouch an hour before the start. Her post "2"
+// was written and removed at these times.
+fn with_two_removals(sponsor_id: Str, written: Duration, removed_at: Duration) -> State {
+  var db = forum()
+  put_post(edit db, "1", "nia", removed(at: -1h))
+  put_post(edit db, "2", "nia", removed(at: removed_at))
+  db.posts.put("2", Post { ..db.post("2"), written_at: start + written })
+  put_vouch(edit db, sponsor_id, "nia", :frozen(freeze_for(719h)))
+  db
+}
+
+const ends_early = "a freeze only ends early when the last removal that holds it is overturned"
+
+test "a vouch stays held by a later removal of an earlier post, and by no other" {
+  (written, removed_at) = (each(-2h, -1h, -1h + 1ms), each(-1h - 1ms, -1h, 0s))
+  holds = written <= -1h and removed_at >= -1h
+  expect broken(with_two_removals("ann", written, removed_at), "mo", db => {
+    overturn(edit db, "1", "mo")
+    put_vouch(edit db, "ann", "nia", :cleared(start))
+  }) == if holds { ends_early } else { "" }
+
+  own = with_two_removals("mo", written, removed_at)
+  expect broken(own, "mo", db => overturn(edit db, "1", "mo")) == impartial
+  expect broken(own, "mo", db => overturn(edit db, "2", "mo")) == if holds { impartial } else { "" }
+}
+
+test "a freeze doesn't end early unless a removal that holds it is overturned just then" {
+  var before = with_two_removals("ann", 0s, 0s)
+  if each(false, true) { put_post(edit before, "1", "nia", :published(start)) }
+  expect broken(before, "mo", db => {
+    if each(false, true) { overturn(edit db, "2", "mo") }
+    put_vouch(edit db, "ann", "nia", :cleared(start))
+  }) == ends_early
+
+  expect broken(with_vouch(0), "mo", db => put_vouch(edit db, "ann", "nia", :cleared(start)))
+    == ends_fairly
+}
+
+test "a post that an earlier release removed comes back in the place where it was written" {
+  var db = forum()
+  db.posts.put("1", Post {
+    topic_id: "1",
+    author_id: "ann",
+    written_at: start - 5h,
+    status: removed(),
+  })
+
+  overturn(edit db, "1", "mo")
+  expect db.post("1").placed_at() == start - 5h
 }

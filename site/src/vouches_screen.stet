@@ -97,6 +97,7 @@ view PastVouch(vouch: OwnVouch) {
       :released(at) => <span class="status">
         "Invitation withdrawn on {locale.moment_date(at)}"
       </span>
+      :cleared(at) => <span class="status">"Removal overturned on {locale.moment_date(at)}"</span>
       :lent(_) | :frozen(_, _) => {}
     }
   </li>

@@ -12,6 +12,9 @@ pub type PersonEvent =
   | became_regular
   | vouch_released
 
-pub type Event = post(PostEvent, post_id: Text) | person(PersonEvent, person_id: Text)
+pub type Event =
+  | post(PostEvent, post_id: Text)
+  | person(PersonEvent, person_id: Text)
+  | overturned(post_id: Text, frees_vouch: Bool)
 
 pub data Notice { event: Event, at: Moment, is_read: Bool = false }

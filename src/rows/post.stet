@@ -50,10 +50,23 @@ pub data Post {
   written_at: Moment,
   edited_at: Moment? = none,
   status: PostStatus,
+
+  // How many of its removals have been overturned. That's also the number of the one that stands,
+  // or is next to come.
+  overturns: Int = 0,
+
+  // The place in its topic that it had when it was removed. Earlier releases didn't save this.
+  old_place: Moment? = none,
 }
 
 pub fn Post.published_at(self) -> Moment? {
   if @status is :published(at) { at } else { none }
+}
+
+// Its place in its topic, if it's published. That's when it went up, unless it has come back.
+pub fn Post.placed_at(self) -> Moment? {
+  published = try @published_at()
+  if @overturns == 0 { published } else { @old_place else @written_at }
 }
 
 pub fn Post.removed_at(self) -> Moment? {

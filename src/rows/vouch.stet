@@ -8,7 +8,8 @@ import ./post { Post }
 pub data Freeze { post_id: Text, until: Moment }
 
 // A vouch is returned when its newcomer has earned trust, taken back if they've gone silent, and
-// released if their invitation is withdrawn.
+// released if their invitation is withdrawn. A frozen one is cleared when the last removal that
+// holds it is overturned.
 pub type VouchStatus =
   | lent
   | returned(at: Moment)
@@ -16,6 +17,7 @@ pub type VouchStatus =
   | thawed(Freeze)
   | taken_back(at: Moment)
   | released(at: Moment)
+  | cleared(at: Moment)
 
 pub data Vouch { sponsor_id: Text, newcomer_id: Text, lent_at: Moment, status: VouchStatus = :lent }
 

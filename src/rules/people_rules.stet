@@ -26,7 +26,9 @@ pub fn regulars_have_earned_it(before: State, after: State, tx: Tx) -> Bool {
     is_new_regular = after.is_regular(id) and not before.is_regular(id)
     is_named =
       roles.is_moderator(tx.role) and after.rulings.get(tx.user_id) is some(it) and it.names(id)
-    not is_new_regular or is_named or before.has_earned_trust(id, tx.now)
+
+    // A removal brings their count down, and overturning one can bring it up.
+    not is_new_regular or is_named or before.has_earned_trust(id, tx.now) or after.has_earned_trust(id, tx.now)
   })
 }
 

@@ -77,6 +77,7 @@ pub fn posts_only_move_forward(before: State, after: State, tx: Tx) -> Bool {
       // A newcomer's count restarts from this date, so it can't be backdated.
       (some(:published(_)), :removed(verdict)) =>
         roles.is_moderator(tx.role) and verdict.at == tx.now
+      (some(:removed(_)), :published(at)) => at == tx.now  // removal_rules.stet says by whom.
       (some(:waiting), :withdrawn) => post.author_id == tx.user_id
       (some(:published(_)), :withdrawn) =>
         post.author_id == tx.user_id and after.is_regular(tx.user_id)

@@ -40,6 +40,7 @@ pub fn vouches_are_dated_truly(before: State, after: State, tx: Tx) -> Bool {
     earlier = old_vouch else return vouch.lent_at == tx.now
     vouch.lent_at == earlier.lent_at and match (earlier.status, vouch.status) {
       (:lent, :returned(at) | :taken_back(at) | :released(at)) => at == tx.now
+      (:frozen(_), :cleared(at)) => at == tx.now
       (:frozen(freeze), :thawed(ended)) => ended == freeze
       else => true
     }
@@ -69,11 +70,13 @@ pub fn vouches_end_fairly(before: State, after: State, tx: Tx) -> Bool {
     (some(earlier), some(vouch)) = (old_vouch, new_vouch) else return true
     match (earlier.status, vouch.status) {
       (:lent, :returned(_)) => before.has_earned_trust(vouch.newcomer_id, tx.now)
+        or after.has_earned_trust(vouch.newcomer_id, tx.now)  // once a removal is overturned
       (:lent, :frozen(freeze)) => freeze.until == tx.now + 720h
         and is_being_removed(before, after, freeze.post_id)
         and after.posts.get(freeze.post_id)?.author_id == vouch.newcomer_id
         and not before.has_earned_trust(vouch.newcomer_id, tx.now)
       (:frozen(freeze), :thawed(_)) => freeze.until <= tx.now
+      (:frozen(_), :cleared(_)) => true  // removal_rules.stet says when.
       (:lent, :taken_back(_)) =>
         vouch.sponsor_id == tx.user_id and before.is_silent_for(earlier, 720h, tx.now)
       (:lent, :released(_)) => after.people.get(vouch.newcomer_id)?.has_left == true

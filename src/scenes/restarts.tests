@@ -1,26 +1,17 @@
 // A removal restarts a newcomer's count of five posts.
 import test_tabs { css }
-import server/scenarios { TestClient, wait }
+import server/scenarios { wait }
 import ../account { joined, signed_in }
 import ../cast {
-  approve, is_regular, regular, remove, seen, start_topic, start_topics, titles, vouch_for, wallet,
+  approve, is_regular, regular, remove, seen, start_topic, start_topics, stood, titles, vouch_for,
+  wallet,
 }
-import ../home
 import ../main { play }
 import ../moderating
 import ../reading
 import ../revising { set_body }
 
 with scenarios
-
-// How many of their five posts have stood, or none if they're a regular.
-fn stood(member: TestClient) -> Int? {
-  if member.send(Server.home.standing()) is :newcomer(progress, _, _) {
-    progress.stood
-  } else {
-    none
-  }
-}
 
 test "only what's published after a removal makes a regular, or earns the next vouch back" {
   play(() => {
