@@ -1,5 +1,6 @@
 // People and posts as the page gets them.
 import ./access { Viewer }
+import ./removals { Removal }
 import ./rows/post { Body, Post, Title }
 import ./state { State }
 
@@ -18,6 +19,9 @@ pub type ShownStatus = waiting | published | declined | removed | withdrawn
 
 pub data ShownVerdict { moderator: Text, reason: Text }
 
+// A removal that stands, and what the viewer can do about it.
+pub data ShownRemoval { which: Removal, may_overturn: Bool }
+
 pub data ShownPost {
   key id: Text,
   topic_id: Text,
@@ -27,6 +31,7 @@ pub data ShownPost {
   version: PostVersion,
   status: ShownStatus,
   verdict: ShownVerdict?,
+  removal: ShownRemoval?,
   is_in_topic: Bool,
   is_edited: Bool,
   may_reword: Bool,
@@ -49,6 +54,7 @@ pub fn post(db: State, viewer: Viewer, id: Str) -> ShownPost? {
     version: PostVersion { id, words: Wording { title: words.title, body: words.body } },
     status: status_of(saved),
     verdict: verdict_on(db, viewer, saved),
+    removal: removal_of(db, viewer, id, saved),
     is_in_topic: access.shows_in_topic(db, viewer, id, saved),
     is_edited: saved.edited_at is not none,
     may_reword: access.revision_refusal(db, viewer, id, :reword) is none,
@@ -85,6 +91,14 @@ fn verdict_on(db: State, viewer: Viewer, saved: Post) -> ShownVerdict? {
       reason: verdict.reason,
     }
     else => none
+  }
+}
+
+fn removal_of(db: State, viewer: Viewer, id: Str, saved: Post) -> ShownRemoval? {
+  if saved.status is not :removed(_) { return none }
+  ShownRemoval {
+    which: Removal { post_id: id, number: saved.overturns },
+    may_overturn: access.overturn_refusal(db, viewer, id) is none,
   }
 }
 

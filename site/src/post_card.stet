@@ -6,6 +6,7 @@ import ../../share/links
 import ../../src/shown { Byline, ShownPost }
 import ./author_tools { PostEditor, WithdrawButton }
 import ./moderator_buttons { ModeratorButtons }
+import ./removal_tools { RemovalButtons }
 import ./report_button { ReportButton }
 
 pub fn post_address(topic_id: Str, post_id: Str) -> Href {
@@ -41,6 +42,9 @@ pub view PostCard(post: ShownPost, with_topic: Bool = false, children: view()) {
         </button>
       }
       if post.may_withdraw and not @is_editing { <WithdrawButton post={post}/> }
+      if post.removal is some(removal) {
+        <RemovalButtons key={removal.which.number} removal={removal} author={post.author.name}/>
+      }
       if post.may_moderate {
         <ModeratorButtons post={post}/>
       } else if post.may_report {

@@ -1,0 +1,56 @@
+// Appealing and overturning, through the page. A scene starts on March 1, 2027.
+import test_tabs { css }
+import server/scenarios { wait }
+import ../account { joined }
+import ../cast { new_moderator, overturn, regular, remove, start_topic, titles, vouch_for }
+import ../main { play }
+
+with scenarios, test_tabs
+
+test "a moderator undoes their own removal, and the sponsor sees why their vouch is free" {
+  play(() => {
+    (mo, bo, nia) = (new_moderator("mo"), regular("bo"), joined("nia"))
+    vouch_for(bo, nia)
+    address = "/topics/{start_topic(nia, "Hello")}"
+    earlier = mo.open_tab(address)
+    earlier.click("Remove")
+    expect not earlier.has_text(css("dialog"), "undone")
+    earlier.type("Reason", "Spam")
+    earlier.click("Remove post")
+    earlier.close()
+    wait(48h)
+    (tab, sponsor) = (mo.open_tab(address), bo.open_tab(address))
+    expect not sponsor.is_visible("Overturn")
+    tab.click("Overturn")
+    tab.click("Overturn removal")
+    expect titles(bo) == ["Hello"] and tab.count(css(".post.published")) == 1
+    expect tab.texts(css(".post time")) == ["2 days ago"]
+    sponsor.visit("/vouches")
+    expect sponsor.is_visible("2 free · 0 lent · 0 frozen")
+    expect sponsor.texts(css(".past .status")) == ["Removal overturned on Mar 3, 2027"]
+  })
+}
+
+test "Overturn leaves alone a removal that came while the moderator was being asked" {
+  is_following = each(false, true)
+  play(() => {
+    (mo, max, ann) = (new_moderator("mo"), new_moderator("max"), regular("ann"))
+    bread = start_topic(ann, "Bread")
+    remove(mo, bread)
+    tab = max.open_tab("/topics/{bread}")
+    tab.click("Overturn")
+    if not is_following { tab.set_network(:late_request(20s)) }
+    overturn(mo, bread)
+    remove(mo, bread, reason: "It was spam after all")
+    if not is_following { tab.click("Overturn removal") }
+    wait(1m)
+    expect titles(ann) == [] and tab.is_visible("mo: It was spam after all")
+    refusal = if is_following {
+      "changed before you could answer"
+    } else {
+      "already been overturned"
+    }
+
+    expect tab.has_text(css("body"), refusal) and not tab.is_visible("Overturn removal")
+  })
+}
