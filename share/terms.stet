@@ -10,6 +10,9 @@ pub const week = 24h * 7
 // back.
 pub const month = 24h * 30
 
+// How long a removal can be appealed for.
+pub const time_to_appeal = 24h * 14
+
 // This keeps one newcomer from burying the moderators.
 pub const max_waiting_posts = 10
 

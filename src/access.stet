@@ -4,6 +4,7 @@ import server/backend { User }
 import server/private_rows { Private }
 import ../share/terms { month, vouches_each }
 import ./roles
+import ./rows/appeal { Appeal }
 import ./rows/post { Post, Reason, Report, Words }
 import ./rows/vouch { Vouch }
 import ./state { State }
@@ -173,6 +174,19 @@ pub fn with_reason(stored: Private<Report>, reason: Reason) -> Private<Report> {
 }
 
 // ## Removals
+
+// Whether a removal of this post is theirs to appeal.
+pub fn is_party(db: State, member: Viewer, post_id: Str) -> Bool {
+  db.posts.get(post_id)?.author_id == member.id or db.holds_vouch_of(post_id, member.id)
+}
+
+// Returns none unless the reader gave the reason, or is a moderator.
+pub fn appeal_reason(reader: Viewer, saved: Appeal) -> Text? {
+  claim (result is not none) == (reader.is_moderator or reader.id == saved.plea.owner)
+
+  owner = if reader.is_moderator { saved.plea.owner } else { reader.id }
+  Text(try saved.plea.read(private_rows.read_as(owner))?.reason)
+}
 
 // Returns why the removal of this post can't be overturned by them, or none if it can.
 pub fn overturn_refusal(db: State, judge: Viewer, post_id: Str) -> Str? {

@@ -97,7 +97,8 @@ test "an author can't tell that their post has been reported, even by withdrawin
   })
 }
 
-test "not even a sponsor can tell what a removed post said, unless it holds their vouch" with scenarios {
+test "not even a sponsor can tell what a removed post said, unless it holds their vouch"
+    with scenarios {
   set_time_limit(5m)
   two_worlds.run(play_after_an_invitation, worlds => {
     (mo, ann, bo, nia) = (signed_in("admin"), regular("ann"), regular("bo"), joined("nia"))

@@ -2,6 +2,7 @@
 import calls { ExportCall, Seen }
 import server/scenarios { TestClient }
 import ./account { joined, signed_in }
+import ./appealing
 import ./home
 import ./inbox
 import ./moderating
@@ -11,7 +12,7 @@ import ./posting
 import ./reading
 import ./removals { Removal }
 import ./rows/post { Reason }
-import ./shown { PostVersion }
+import ./shown { PostVersion, ShownRemoval }
 import ./sponsors
 import ./vouching
 
@@ -81,7 +82,18 @@ pub fn new_moderator(name: Str) -> TestClient {
 }
 
 // A post's first removal, or a later one, as a screen would have shown it.
-pub fn removal(post_id: Str, number: Int = 0) -> Seen<Removal> { Seen.of(Removal { post_id, number }) }
+pub fn removal(post_id: Str, number: Int = 0) -> Seen<Removal> {
+  Seen.of(Removal { post_id, number })
+}
+
+pub fn appeal(party: TestClient, post_id: Str, number: Int = 0, reason: Reason = "It's fine") {
+  party.send(Server.appealing.appeal(removal(post_id, number: number), reason))
+}
+
+// The removal of a topic's opening post, as the reader sees it now.
+pub fn shown_removal(reader: TestClient, topic_id: Str) -> ShownRemoval {
+  reader.send(Server.reading.thread(topic_id, "")).posts[0].removal else panic("it isn't removed")
+}
 
 pub fn overturn(judge: TestClient, post_id: Str, number: Int = 0) {
   judge.send(Server.overturning.overturn(removal(post_id, number: number)))

@@ -20,9 +20,14 @@ import ./routes
 import ./rows/ruling
 import ./state { database }
 
-// Only these functions can look inside a saved post or report, and the last gives out nothing of
-// it.
-claim never uses private_rows.read_as except [access.words, access.reports, access.with_reason]
+// Only these functions can look inside a saved post, appeal or report, and the last gives out
+// nothing of it.
+claim never uses private_rows.read_as except [
+  access.words,
+  access.appeal_reason,
+  access.reports,
+  access.with_reason,
+]
 
 // Only these can publish a post, bring one back, or make a regular, on a moderator's word.
 claim never uses ruling.approval except [moderating.approve]

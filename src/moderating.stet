@@ -103,7 +103,12 @@ export mutation remove(_: Staff, edit db: State, edit tx: Tx, id: Text, reason: 
 
   // The job may be late, and a vouch that has already been earned back mustn't be frozen.
   standing.graduate_if_due(edit db, edit tx, judged.author_id)
-  db.posts.put(id, Post { ..judged, status: :removed(verdict(tx, reason)), old_place: judged.placed_at() })
+  db.posts.put(id, Post {
+    ..judged,
+    status: :removed(verdict(tx, reason)),
+    old_place: judged.placed_at(),
+  })
+
   publishing.follow_up(edit db, id)
   reporting.close(edit db, id)
   freezing.freeze(edit db, edit tx, id)

@@ -80,12 +80,15 @@ fn about_post(before: State, after: State, id: Str, post: Post) -> List<Delivery
 }
 
 // Those who are told of a decision on the post's removal, once each.
-fn parties(before: State, post_id: Str) -> List<Text> {
-  var found: List<Text> = [before.post(post_id).author_id]
-  for (_, held) in before.vouches_held_by(post_id) {
-    if not found.has(held.sponsor_id) { found.push(held.sponsor_id) }
+fn parties(before: State, post_id: Str) -> Set<Text> {
+  removed = before.post(post_id)
+  var found = Set<Text>()
+  found.add(removed.author_id)
+  if before.appeals.get((post_id, removed.overturns)) is some(appeal) {
+    found.add(appeal.appellant_id())
   }
 
+  for (_, held) in before.vouches_held_by(post_id) { found.add(held.sponsor_id) }
   found
 }
 

@@ -2,6 +2,7 @@
 import calls { Seen }
 import server/backend { Staff, Tx, User }
 import ./access
+import ./appealing
 import ./freezing
 import ./publishing
 import ./removals { Removal }
@@ -20,6 +21,7 @@ export mutation overturn(staff: Staff, edit db: State, edit tx: Tx, seen: Seen<R
   db.rulings.put(tx.user_id, ruling.overturning(id, removed.overturns))
   db.posts.put(id, Post { ..removed, status: :published(tx.now), overturns: removed.overturns + 1 })
   publishing.follow_up(edit db, id)
+  appealing.grant_if_open(edit db, id, removed.overturns)
   freezing.clear(edit db, held, tx.now)
 
   // Their earlier posts may count again.

@@ -8,7 +8,6 @@ import ./cast {
 import ./main { play }
 import ./moderating
 import ./profiles { Setbacks }
-import ./reading
 import ./reporting
 import ./sponsors
 

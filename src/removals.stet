@@ -11,7 +11,10 @@ pub data Removal { key post_id: Text, number: Int }
 pub fn standing(db: State, seen: Seen<Removal>) -> (Post, Verdict) {
   Removal { post_id, number } = seen.value
   saved = db.posts.get(post_id) else fail calls.not_found("There's no such post.")
-  if number < saved.overturns { fail calls.invalid("That removal has already been overturned.") }
+  if number < saved.overturns {
+    fail calls.invalid("That removal has already been overturned.")
+  }
+
   :removed(verdict) = saved.status else fail calls.invalid("That post hasn't been removed.")
   seen.check_unchanged(Removal { post_id, number: saved.overturns })
   (copy saved, verdict)

@@ -4,6 +4,7 @@ import server/http
 import server/jobs
 import ./account
 import ./account_mail
+import ./appealing
 import ./freezing
 import ./home
 import ./inbox
@@ -31,6 +32,7 @@ pub fn config() -> http.Config {
 // A file's add_routes serves its queries and mutations.
 pub fn add(edit router: backend.Router) {
   account.add_routes(edit router)
+  appealing.add_routes(edit router)
   home.add_routes(edit router)
   inbox.add_routes(edit router)
   moderating.add_routes(edit router)

@@ -1,6 +1,8 @@
 // People and posts as the page gets them.
+import ../share/terms { time_to_appeal }
 import ./access { Viewer }
 import ./removals { Removal }
+import ./rows/appeal { Appeal }
 import ./rows/post { Body, Post, Title }
 import ./state { State }
 
@@ -19,8 +21,19 @@ pub type ShownStatus = waiting | published | declined | removed | withdrawn
 
 pub data ShownVerdict { moderator: Text, reason: Text }
 
-// A removal that stands, and what the viewer can do about it.
-pub data ShownRemoval { which: Removal, may_overturn: Bool }
+// Only the appellant and the moderators get a plea.
+pub data ShownPlea { appellant: Text, reason: Text }
+
+pub data ShownAppeal { plea: ShownPlea? }
+
+// A removal that stands, and what the viewer can do about it. `may_appeal` lasts until `deadline`.
+pub data ShownRemoval {
+  which: Removal,
+  deadline: Moment,
+  appeal: ShownAppeal?,
+  may_appeal: Bool,
+  may_overturn: Bool,
+}
 
 pub data ShownPost {
   key id: Text,
@@ -87,7 +100,11 @@ pub fn status_of(saved: Post) -> ShownStatus {
 fn verdict_on(db: State, viewer: Viewer, saved: Post) -> ShownVerdict? {
   match saved.status {
     :declined(verdict) | :removed(verdict) => ShownVerdict {
-      moderator: if access.may_see_who_judged(viewer, saved) { db.name_of(verdict.moderator_id) } else { "A moderator" },
+      moderator: if access.may_see_who_judged(viewer, saved) {
+        db.name_of(verdict.moderator_id)
+      } else {
+        "A moderator"
+      },
       reason: verdict.reason,
     }
     else => none
@@ -95,10 +112,21 @@ fn verdict_on(db: State, viewer: Viewer, saved: Post) -> ShownVerdict? {
 }
 
 fn removal_of(db: State, viewer: Viewer, id: Str, saved: Post) -> ShownRemoval? {
-  if saved.status is not :removed(_) { return none }
+  removed_at = try saved.removed_at()
+  appealed = db.appeals.get((id, saved.overturns))
   ShownRemoval {
     which: Removal { post_id: id, number: saved.overturns },
+    deadline: removed_at + time_to_appeal,
+    appeal: appealed.map(it => appeal_of(db, viewer, it)),
+    may_appeal: appealed is none and access.is_party(db, viewer, id),
     may_overturn: access.overturn_refusal(db, viewer, id) is none,
+  }
+}
+
+fn appeal_of(db: State, viewer: Viewer, saved: Appeal) -> ShownAppeal {
+  ShownAppeal {
+    plea: access.appeal_reason(viewer, saved)
+      .map(reason => ShownPlea { appellant: db.name_of(saved.appellant_id()), reason }),
   }
 }
 

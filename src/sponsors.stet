@@ -64,7 +64,8 @@ fn is_in_use(own: OwnVouch) -> Bool { own.outcome is :lent(_) | :frozen(_, _) }
 fn own_vouch(db: State, sponsor: Viewer, id: Str, saved: Vouch, now: Moment) -> OwnVouch {
   outcome: Outcome = match saved.status {
     :lent => :lent(progress.of(db.posts_by(saved.newcomer_id), now))
-    :frozen(freeze) => :frozen(freeze.until, db.holding_post_ids(saved).map(post_id => hold(db, post_id)))
+    :frozen(freeze) =>
+      :frozen(freeze.until, db.holding_post_ids(saved).map(post_id => hold(db, post_id)))
     :returned(at) => :returned(at)
     :thawed(freeze) => :thawed(freeze.until)
     :taken_back(at) => :taken_back(at)

@@ -12,6 +12,7 @@ import ./names
 import ./notifying
 import ./progress { GraduationIndexes }
 import ./roles { Role }
+import ./rows/appeal { Appeal, AppealIndexes }
 import ./rows/notice { Notice }
 import ./rows/person { Person, PersonIndexes }
 import ./rows/post { Post, PostIndexes, Report, ReportIndexes, Topic, TopicIndexes, Words }
@@ -34,6 +35,9 @@ pub type State {
 
   // The open reports, by the post's id and the reporter's. Only `access.reports` can look inside.
   pub reports: Table<(Text, Text), Private<Report>, InMemory, ReportIndexes> = Table(),
+
+  // By the post's id and the removal's number.
+  pub appeals: Table<(Text, Int), Appeal, InMemory, AppealIndexes> = Table(),
 
   pub notices: Table<(Text, Int), Notice> = Table(),  // by recipient and number
 
@@ -125,6 +129,18 @@ pub State is saved_state.Stored {
       removal_rules.freezes_end_early_by_overturning(before, after, tx),
     )
     proved require kept_freezes
+
+    kept_appellants = tx.keeps_rule(
+      "only its author or a sponsor whose vouch it holds appeals a removal, within 14 days",
+      removal_rules.appealed_by_a_party(before, after, tx),
+    )
+    proved require kept_appellants
+
+    kept_appeals = tx.keeps_rule(
+      "an appeal stays open until it's decided, and there's never a second",
+      removal_rules.appeals_await_a_decision(before, after),
+    )
+    proved require kept_appeals
 
     kept_edit_dates = tx.keeps_rule(
       "an edit restarts a post's week, and nothing else does",

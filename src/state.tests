@@ -559,3 +559,50 @@ test "a post that an earlier release removed comes back in the place where it wa
   overturn(edit db, "1", "mo")
   expect db.post("1").placed_at() == start - 5h
 }
+
+// ## Appeals
+
+fn put_appeal(
+  edit db: State,
+  key: (Text, Int),
+  appellant_id: Str,
+  status: appeal.AppealStatus = :open,
+  at: Duration = 0s,
+) {
+  plea = Private(appellant_id, appeal.Plea { reason: "It's fine" })
+  db.appeals.put(key, Appeal { plea, at: start + at, status })
+}
+
+test "only its author or a sponsor whose vouch it holds appeals a removal, within 14 days" {
+  rule = "only its author or a sponsor whose vouch it holds appeals a removal, within 14 days"
+  (user_id, holds, at) = (each("nia", "ann", "bo", "mo"), each(false, true), each(336h - 1ms, 336h))
+  before = with_two_removals("ann", if holds { -2h } else { 0s }, 0s)
+  is_fair = at < 336h and (user_id == "nia" or (user_id == "ann" and holds))
+  expect broken(before, user_id, at: at, db => put_appeal(edit db, ("2", 0), user_id, at: at))
+    == if is_fair { "" } else { rule }
+}
+
+test "an appeal is in its sender's name, against the removal that stands, and starts out open" {
+  rule = "only its author or a sponsor whose vouch it holds appeals a removal, within 14 days"
+  var before = with_two_removals("ann", 0s, 0s)
+  put_post(edit before, "3", "nia", :declined(verdict_by("mo")))
+  expect broken(before, "nia", db => put_appeal(edit db, ("1", 0), "ann")) == rule
+  expect broken(before, "nia", db => put_appeal(edit db, ("1", 1), "nia")) == rule
+  expect broken(before, "nia", db => put_appeal(edit db, ("3", 0), "nia")) == rule
+  expect broken(before, "nia", db => put_appeal(edit db, ("1", 0), "nia", at: -1ms)) == rule
+  expect broken(before, "nia", db => put_appeal(edit db, ("1", 0), "nia", :granted)) == rule
+}
+
+const awaits_decision = "an appeal stays open until it's decided, and there's never a second"
+
+test "an appeal stays open until it's decided, and overturning closes it" {
+  var before = with_two_removals("ann", -2h, 0s)
+  put_appeal(edit before, ("1", 0), "nia")
+  expect broken(before, each("nia", "mo"), db => db.appeals.remove(("1", 0))) == awaits_decision
+  expect broken(before, "ann", db => put_appeal(edit db, ("1", 0), "ann")) == awaits_decision
+  (overturns, grants) = (each(false, true), each(false, true))
+  expect broken(before, "mo", db => {
+    if overturns { overturn(edit db, "1", "mo") }
+    if grants { put_appeal(edit db, ("1", 0), "nia", :granted) }
+  }) == if overturns == grants { "" } else { awaits_decision }
+}

@@ -48,7 +48,7 @@ pub view ModeratorButtons(post: ShownPost) {
       on.send={await Server.moderating.remove(post.id, value)}
       on.close={@is_removing = false}
     >
-      <p>"They'll be told why. A moderator can overturn this later."</p>
+      <p>"They'll be told why, and can appeal for 14 days."</p>
       if not post.author.is_regular { <p>"Their count of five posts will restart."</p> }
       if post.author.sponsor is some(sponsor) {
         <p class="alert warning">

@@ -6,7 +6,7 @@ import ../../share/links
 import ../../src/shown { Byline, ShownPost }
 import ./author_tools { PostEditor, WithdrawButton }
 import ./moderator_buttons { ModeratorButtons }
-import ./removal_tools { RemovalButtons }
+import ./removal_tools { AppealNote, RemovalButtons }
 import ./report_button { ReportButton }
 
 pub fn post_address(topic_id: Str, post_id: Str) -> Href {
@@ -34,6 +34,7 @@ pub view PostCard(post: ShownPost, with_topic: Bool = false, children: view()) {
     if post.verdict is some(verdict) {
       <p class="alert danger">"{verdict.moderator}: {verdict.reason}"</p>
     }
+    if post.removal is some(removal) { <AppealNote removal={removal}/> }
     children()
     <footer>
       if post.may_reword and not @is_editing {

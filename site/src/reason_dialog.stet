@@ -1,4 +1,5 @@
-// Asks for the reason for declining, removing or reporting a post.
+// Asks for the reason for declining, removing or reporting a post, or for an appeal or its
+// rejection.
 import widgets/dialog
 import ../../src/rows/post { Reason }
 

@@ -56,7 +56,7 @@ view VouchInUse(vouch: OwnVouch) {
       for hold in holds {
         <div class="hold">
           <p class="why">"A moderator removed a post by {vouch.newcomer.name}: “{hold.reason}”"</p>
-          <a href={post_address(hold.topic_id, hold.post_id)}>"Read the post"</a>
+          <a href={post_address(hold.topic_id, hold.post_id)}>"Read the post, or appeal"</a>
         </div>
       }
     </div>

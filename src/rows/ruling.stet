@@ -10,7 +10,9 @@ pub fn approval(post_id: Str) -> Ruling { Ruling { subject: :post(post_id) } }
 
 pub fn naming(person_id: Str) -> Ruling { Ruling { subject: :person(person_id) } }
 
-pub fn overturning(post_id: Str, number: Int) -> Ruling { Ruling { subject: :removal(post_id, number) } }
+pub fn overturning(post_id: Str, number: Int) -> Ruling {
+  Ruling { subject: :removal(post_id, number) }
+}
 
 pub fn Ruling.approves(self, post_id: Str) -> Bool { @subject is :post(id) and id == post_id }
 

@@ -28,7 +28,10 @@ pub fn regulars_have_earned_it(before: State, after: State, tx: Tx) -> Bool {
       roles.is_moderator(tx.role) and after.rulings.get(tx.user_id) is some(it) and it.names(id)
 
     // A removal brings their count down, and overturning one can bring it up.
-    not is_new_regular or is_named or before.has_earned_trust(id, tx.now) or after.has_earned_trust(id, tx.now)
+    not is_new_regular
+      or is_named
+      or before.has_earned_trust(id, tx.now)
+      or after.has_earned_trust(id, tx.now)
   })
 }
 

@@ -1,6 +1,7 @@
-// The rules about undoing a removal. `State.rules` holds every change to them.
+// The rules about appealing a removal, and undoing one. `State.rules` holds every change to them.
 import server/saved_state { Tx }
 import ../roles
+import ../rows/appeal { Appeal }
 import ../state { State }
 
 // Each overturning is counted, so a ruling on one removal is no good for the next.
@@ -25,6 +26,41 @@ pub fn freezes_end_early_by_overturning(before: State, after: State, tx: Tx) -> 
       and before.holding_post_ids(earlier).any(id => is_being_overturned(before, after, id))
       and after.holding_post_ids(earlier).is_empty()
   })
+}
+
+pub fn appealed_by_a_party(before: State, after: State, tx: Tx) -> Bool {
+  after.appeals.all_changes(before.appeals, (key, old_appeal, new_appeal) => {
+    (none, some(appeal)) = (old_appeal, new_appeal) else return true
+    (post_id, number) = key
+    post = after.posts.get(post_id) else return false
+    :removed(verdict) = post.status else return false
+    number == post.overturns
+      and appeal.status is :open
+      and appeal.at == tx.now
+      and tx.now < verdict.at + 336h
+      and appeal.plea.owner == tx.user_id
+      and (post.author_id == tx.user_id or before.holds_vouch_of(post_id, tx.user_id))
+  })
+}
+
+pub fn appeals_await_a_decision(before: State, after: State) -> Bool {
+  after.appeals.all_changes(before.appeals, (key, old_appeal, new_appeal) => {
+    (post_id, number) = key
+    earlier = old_appeal else return true
+    appeal = new_appeal else return false
+    post = before.posts.get(post_id) else return false
+    appeal == Appeal { ..earlier, status: appeal.status }
+      and match (earlier.status, appeal.status) {
+        (:open, :granted) =>
+          number == post.overturns and is_being_overturned(before, after, post_id)
+        (old_status, new_status) => old_status == new_status
+      }
+  })
+    and after.posts.all_changes(before.posts, (id, old_post, _) => {
+      earlier = old_post else return true
+      not is_being_overturned(before, after, id)
+        or after.appeals.get((id, earlier.overturns))?.status is not some(:open)
+    })
 }
 
 fn is_being_overturned(before: State, after: State, post_id: Str) -> Bool {

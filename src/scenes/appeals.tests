@@ -54,3 +54,41 @@ test "Overturn leaves alone a removal that came while the moderator was being as
     expect tab.has_text(css("body"), refusal) and not tab.is_visible("Overturn removal")
   })
 }
+
+test "a sponsor appeals from their frozen vouch, and the author sees only that an appeal is open" {
+  play(() => {
+    (mo, bo, nia) = (new_moderator("mo"), regular("bo"), joined("nia"))
+    vouch_for(bo, nia)
+    hello = start_topic(nia, "Hello")
+    remove(mo, hello)
+    (sponsor, author) = (bo.open_tab("/vouches"), nia.open_tab("/topics/{hello}"))
+    sponsor.click("Read the post, or appeal")
+    deadline = "The deadline for appealing is Mar 15, 2027, 9:00 AM."
+    expect sponsor.texts(css(".appeal p")) == [deadline]
+      and author.texts(css(".appeal p")) == [deadline]
+    expect author.is_visible("Appeal") and not mo.open_tab("/topics/{hello}").is_visible("Appeal")
+    sponsor.click("Appeal")
+    sponsor.type("Reason", "x".repeat(301))
+    sponsor.click("Send appeal")
+    expect sponsor.is_visible("Give a reason, in up to 300 characters.")
+    sponsor.type("Reason", "It's her own bakery")
+    sponsor.click("Send appeal")
+    wait(5s)
+    expect sponsor.texts(css(".appeal p"))
+      == ["An appeal is open.", "bo appealed: It's her own bakery", deadline]
+    expect author.texts(css(".appeal p")) == ["An appeal is open.", deadline]
+    expect not author.is_visible("Appeal") and not sponsor.is_visible("Appeal")
+  })
+}
+
+test "Appeal isn't offered once the deadline has passed" {
+  play(() => {
+    ann = regular("ann")
+    bread = start_topic(ann, "Bread")
+    remove(new_moderator("mo"), bread)
+    wait(336h + 1m)
+    tab = ann.open_tab("/topics/{bread}")
+    expect tab.texts(css(".appeal p")) == ["The deadline for appealing was Mar 15, 2027, 9:00 AM."]
+    expect not tab.is_visible("Appeal")
+  })
+}

@@ -1,0 +1,1 @@
+.appeal { display: grid; gap: .4rem }
