@@ -3,9 +3,9 @@ import calls
 import server/backend { User }
 import server/private_rows { Private }
 import ../share/terms { month, vouches_each }
-import ./roles
+import ./roles { Role }
 import ./rows/appeal { Appeal }
-import ./rows/post { Post, Reason, Report, Words }
+import ./rows/post { Post, Reason, Report, Verdict, Words }
 import ./rows/vouch { Vouch }
 import ./state { State }
 
@@ -14,18 +14,21 @@ pub check Viewer {
   pub readonly id: Text,
   pub readonly is_regular: Bool,
   pub readonly is_moderator: Bool,
+  pub readonly is_admin: Bool,
 }
 
 pub fn viewer(db: State, user: User) -> Viewer {
-  // The claims about who may read something all go by these three.
+  // The claims about who may read or decide something all go by these.
   claim result.id == user.id
   claim result.is_regular == (db.people.row(user.id)?.regular_since is not none)
   claim result.is_moderator == (user.role >= 1)
+  claim result.is_admin == (user.role >= 5)
 
   Viewer {
     id: user.id,
     is_regular: db.is_regular(user.id),
     is_moderator: roles.is_moderator(user.role),
+    is_admin: user.role >= Role.admin.rank(),
   }
 }
 
@@ -186,6 +189,10 @@ pub fn appeal_reason(reader: Viewer, saved: Appeal) -> Text? {
 
   owner = if reader.is_moderator { saved.plea.owner } else { reader.id }
   Text(try saved.plea.read(private_rows.read_as(owner))?.reason)
+}
+
+pub fn may_reject_appeal(judge: Viewer, removal: Verdict) -> Bool {
+  judge.is_admin or (judge.is_moderator and removal.moderator_id != judge.id)
 }
 
 // Returns why the removal of this post can't be overturned by them, or none if it can.

@@ -321,6 +321,7 @@ fn set_up_users(name: Str) -> Customer {
       "/_calls/people/*",
       "/_calls/moderating/*",
       "/_calls/overturning/*",
+      "/_calls/appealing/* except /_calls/appealing/appeal",
       "/_calls/reporting/* except /_calls/reporting/report",
     ],
     refused: [

@@ -1,12 +1,12 @@
 // Asking the moderators to think again about a removal.
 import calls { Seen }
-import server/backend { Tx, User }
+import server/backend { Staff, Tx, User }
 import server/private_rows { Private }
 import ../share/terms { time_to_appeal }
 import ./access
 import ./removals { Removal }
 import ./rows/appeal { Appeal, Plea }
-import ./rows/post { Reason }
+import ./rows/post { Reason, Verdict }
 import ./state { State }
 
 export mutation appeal(
@@ -38,6 +38,25 @@ export mutation appeal(
     plea: Private(user.id, Plea { reason }),
     at: tx.now,
   })
+}
+
+export mutation reject(
+  staff: Staff,
+  edit db: State,
+  edit tx: Tx,
+  seen: Seen<Removal>,
+  reason: Reason,
+) {
+  key = (copy seen.value.post_id, seen.value.number)
+  (_, removal) = removals.standing(db, seen)
+  saved = db.appeals.get(key) else fail calls.invalid("That removal hasn't been appealed.")
+  if saved.status is not :open { fail calls.invalid("That appeal has already been rejected.") }
+  if not access.may_reject_appeal(access.viewer(db, User.of_staff(staff)), removal) {
+    fail calls.forbidden("You removed this post, so only another moderator can reject its appeal.")
+  }
+
+  verdict = Verdict { moderator_id: tx.user_id, reason, at: tx.now }
+  db.appeals.put(key, Appeal { ..saved, status: :rejected(verdict) })
 }
 
 // For a removal that's being overturned. An appeal that was rejected stays so.

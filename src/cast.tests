@@ -90,6 +90,10 @@ pub fn appeal(party: TestClient, post_id: Str, number: Int = 0, reason: Reason =
   party.send(Server.appealing.appeal(removal(post_id, number: number), reason))
 }
 
+pub fn reject(judge: TestClient, post_id: Str, number: Int = 0, reason: Reason = "No") {
+  judge.send(Server.appealing.reject(removal(post_id, number: number), reason))
+}
+
 // The removal of a topic's opening post, as the reader sees it now.
 pub fn shown_removal(reader: TestClient, topic_id: Str) -> ShownRemoval {
   reader.send(Server.reading.thread(topic_id, "")).posts[0].removal else panic("it isn't removed")

@@ -27,7 +27,7 @@ export query me(user: User, db: State) -> Me {
     sponsor: db.sponsor_name(viewer.id),
     unread: inbox.unread_count(db, viewer),
     to_moderate: if viewer.is_moderator {
-      db.waiting_count() + db.reported_post_ids().size
+      db.waiting_count() + db.reported_post_ids().size + db.open_appeal_count()
     } else {
       0
     },

@@ -48,6 +48,12 @@ fn describe(db: State, viewer: Viewer, notice: Notice) -> (Text, Subject)? {
       outcome = if frees_vouch { ", so your vouch is free again" } else { "" }
       ("A moderator overturned {removal}{outcome}.", subject)
     }
+    :rejected(id, number) => {
+      (removal, subject) = removal_of(db, viewer, id)
+      some(:rejected(verdict)) =
+        db.appeals.get((id, number))?.status else panic("an appeal that's rejected stays so")
+      ("The appeal against {removal} was rejected: “{verdict.reason}”", subject)
+    }
   }
 }
 

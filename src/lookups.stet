@@ -199,6 +199,8 @@ pub fn State.is_silent_for(self, lent: Vouch, length: Duration, now: Moment) -> 
 
 pub fn State.waiting_count(self) -> Int { @posts.all_by(it => it.waiting).count() }
 
+pub fn State.open_appeal_count(self) -> Int { @appeals.all_by(it => it.open).count() }
+
 pub fn State.open_report_count(self, reporter_id: Str) -> Int {
   claim result == min(@report_rows(reporter_id), 1 << 50)
 

@@ -13,22 +13,26 @@ import ./state { State }
 
 const shown_at_once = 50
 
-// `waiting` has the posts that have waited longest, and `vouched` the latest that a vouch let
-// through.
+// `waiting` has the posts that have waited longest, `appealed` those with the oldest open appeals,
+// and `vouched` the latest that a vouch let through.
 pub data Queue {
   waiting: List<ShownPost>,
+  appealed: List<ShownPost>,
   vouched: List<ShownPost>,
   waiting_count: Int,
   reported_count: Int,
+  appealed_count: Int,
 }
 
 export query queue(staff: Staff, db: State) -> Queue {
   moderator = access.viewer(db, User.of_staff(staff))
   Queue {
     waiting: first_posts(db, moderator, db.posts.all_by(it => it.waiting).keys().sorted()),
+    appealed: first_posts(db, moderator, db.appeals.all_by(it => it.open).map(row => row.key().0)),
     vouched: first_posts(db, moderator, vouched_post_ids(db)),
     waiting_count: db.waiting_count(),
     reported_count: db.reported_post_ids().size,
+    appealed_count: db.open_appeal_count(),
   }
 }
 

@@ -20,6 +20,14 @@ pub fn deliveries(before: State, after: State) -> List<Delivery> {
     true
   })
 
+  _ = after.appeals.all_changes(before.appeals, (key, _, new_appeal) => {
+    if new_appeal?.status is some(:rejected(_)) {
+      found += parties(before, key.0).map(party => tell(party, :rejected(key.0, key.1)))
+    }
+
+    true
+  })
+
   _ = after.vouches.all_changes(before.vouches, (_, _, new_vouch) => {
     if new_vouch is some(vouch) { found += about_vouch(vouch) }
     true

@@ -24,7 +24,8 @@ pub data ShownVerdict { moderator: Text, reason: Text }
 // Only the appellant and the moderators get a plea.
 pub data ShownPlea { appellant: Text, reason: Text }
 
-pub data ShownAppeal { plea: ShownPlea? }
+// It's open unless it has a `rejection`, which is the reason for that.
+pub data ShownAppeal { plea: ShownPlea?, rejection: Text? }
 
 // A removal that stands, and what the viewer can do about it. `may_appeal` lasts until `deadline`.
 pub data ShownRemoval {
@@ -32,6 +33,7 @@ pub data ShownRemoval {
   deadline: Moment,
   appeal: ShownAppeal?,
   may_appeal: Bool,
+  may_reject: Bool,
   may_overturn: Bool,
 }
 
@@ -112,19 +114,21 @@ fn verdict_on(db: State, viewer: Viewer, saved: Post) -> ShownVerdict? {
 }
 
 fn removal_of(db: State, viewer: Viewer, id: Str, saved: Post) -> ShownRemoval? {
-  removed_at = try saved.removed_at()
+  :removed(verdict) = saved.status else return none
   appealed = db.appeals.get((id, saved.overturns))
   ShownRemoval {
     which: Removal { post_id: id, number: saved.overturns },
-    deadline: removed_at + time_to_appeal,
+    deadline: verdict.at + time_to_appeal,
     appeal: appealed.map(it => appeal_of(db, viewer, it)),
     may_appeal: appealed is none and access.is_party(db, viewer, id),
+    may_reject: appealed?.status is some(:open) and access.may_reject_appeal(viewer, verdict),
     may_overturn: access.overturn_refusal(db, viewer, id) is none,
   }
 }
 
 fn appeal_of(db: State, viewer: Viewer, saved: Appeal) -> ShownAppeal {
   ShownAppeal {
+    rejection: if saved.status is :rejected(verdict) { some(Text(verdict.reason)) } else { none },
     plea: access.appeal_reason(viewer, saved)
       .map(reason => ShownPlea { appellant: db.name_of(saved.appellant_id()), reason }),
   }

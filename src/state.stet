@@ -138,7 +138,7 @@ pub State is saved_state.Stored {
 
     kept_appeals = tx.keeps_rule(
       "an appeal stays open until it's decided, and there's never a second",
-      removal_rules.appeals_await_a_decision(before, after),
+      removal_rules.appeals_await_a_decision(before, after, tx),
     )
     proved require kept_appeals
 

@@ -18,7 +18,12 @@ fn put_person(edit db: State, id: Str, is_regular: Bool = false) {
 
 // Returns the rule that `user_id` breaks by making this edit, or "" if there's none.
 fn broken(before: State, user_id: Str, at: Duration = 0s, make_edit: fn(edit State)) -> Text {
-  role = if user_id == "mo" { Role.moderator } else { Role.member }
+  role: Role = match user_id {
+    "mo" => :moderator
+    "admin" => :admin
+    else => :member
+  }
+
   var after = copy before, tx = saved_state.fake_tx(user_id, start + at, role.rank())
   make_edit(edit after)
   saved_state.run_rules(before, after, edit tx)
@@ -605,4 +610,17 @@ test "an appeal stays open until it's decided, and overturning closes it" {
     if overturns { overturn(edit db, "1", "mo") }
     if grants { put_appeal(edit db, ("1", 0), "nia", :granted) }
   }) == if overturns == grants { "" } else { awaits_decision }
+}
+
+test "a moderator rejects an appeal, once, but only an admin if they removed the post" {
+  (user_id, remover_id) = (each("nia", "mo", "admin"), each("mo", "admin"))
+  var before = forum()
+  put_post(edit before, "1", "nia", :removed(verdict_by(remover_id)))
+  put_appeal(edit before, ("1", 0), "nia")
+  rejected = appeal.AppealStatus.rejected(verdict_by(user_id))
+  is_fair = user_id == "admin" or (user_id == "mo" and remover_id == "admin")
+  expect broken(before, user_id, db => put_appeal(edit db, ("1", 0), "nia", rejected))
+    == if is_fair { "" } else { awaits_decision }
+  put_appeal(edit before, ("1", 0), "nia", rejected)
+  expect broken(before, user_id, db => put_appeal(edit db, ("1", 0), "nia")) == awaits_decision
 }

@@ -10,6 +10,7 @@ import ./post_card { PostCard, WithdrawnCard }
 table Tray | label: Str {
   waiting  | "Waiting"
   reported | "Reported"
+  appealed | "Appeals"
   vouched  | "Skipped the queue"
 }
 
@@ -31,11 +32,13 @@ view QueueScreen(edit tray: Tray = :waiting) at "/queue" in Shell {
         {choice.label}
         if choice is :waiting { <Count count={@queue.waiting_count}/> }
         if choice is :reported { <Count count={@queue.reported_count}/> }
+        if choice is :appealed { <Count count={@queue.appealed_count}/> }
       }
     </tabs.Tabs>
     <tabs.Panel id="trays" class="stack">
       match @tray {
         :waiting => <Posts posts={@queue.waiting} if_empty="Nothing is waiting."/>
+        :appealed => <Posts posts={@queue.appealed} if_empty="No appeal is open."/>
         :vouched => <Posts posts={@queue.vouched} if_empty="No sponsored newcomer has posted."/>
         :reported => {
           if @reported.is_empty() { <p class="empty">"Nothing has been reported."</p> }

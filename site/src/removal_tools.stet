@@ -17,7 +17,11 @@ pub view AppealNote(removal: ShownRemoval) {
   <div class="appeal">
     deadline = locale.date_time(removal.deadline)
     if removal.appeal is some(appeal) {
-      <p><strong>"An appeal is open."</strong></p>
+      if appeal.rejection is some(reason) {
+        <p><strong>"The appeal was rejected: "</strong>{reason}</p>
+      } else {
+        <p><strong>"An appeal is open."</strong></p>
+      }
       if appeal.plea is some(plea) {
         <p class="quoted">"{plea.appellant} appealed: {plea.reason}"</p>
       }
@@ -36,6 +40,7 @@ pub view RemovalButtons(removal: ShownRemoval, author: Text) {
   live decision = calls.deciding_on(removal.which)
   var drawn_at = Clock.now()
   var is_appealing = false
+  var is_rejecting = false
 
   if removal.may_appeal and @drawn_at < removal.deadline {
     <button class="small" on.click={@is_appealing = true}>
@@ -71,5 +76,22 @@ pub view RemovalButtons(removal: ShownRemoval, author: Text) {
     >
       <Icon name={icons.rotate_ccw}/>"Overturn"
     </button>
+  }
+  if removal.may_reject {
+    <button class="small ghost" on.click={@is_rejecting = true}>
+      <Icon name={icons.x}/>"Reject"
+    </button>
+  }
+  if @is_rejecting {
+    <ReasonDialog
+      title="Reject the appeal for {author}'s post?"
+      accept="Reject appeal"
+      on.send={await Server.appealing.reject(@decision.seen, value)}
+      on.close={@is_rejecting = false}
+    >
+      <p>
+        "The post stays removed. Its author, the appellant and any sponsor whose vouch it holds will be told why."
+      </p>
+    </ReasonDialog>
   }
 }

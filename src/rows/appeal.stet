@@ -1,10 +1,10 @@
 // An appeal against a removal. Its row stays once it's decided, since there can't be a second.
 import server/private_rows { Private }
 import server/store
-import ./post { Reason }
+import ./post { Reason, Verdict }
 
 // An appeal is granted when its removal is overturned.
-pub type AppealStatus = open | granted
+pub type AppealStatus = open | granted | rejected(Verdict)
 
 pub data Plea { reason: Reason }
 

@@ -16,5 +16,6 @@ pub type Event =
   | post(PostEvent, post_id: Text)
   | person(PersonEvent, person_id: Text)
   | overturned(post_id: Text, frees_vouch: Bool)
+  | rejected(post_id: Text, removal_number: Int)
 
 pub data Notice { event: Event, at: Moment, is_read: Bool = false }

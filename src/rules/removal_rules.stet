@@ -43,7 +43,7 @@ pub fn appealed_by_a_party(before: State, after: State, tx: Tx) -> Bool {
   })
 }
 
-pub fn appeals_await_a_decision(before: State, after: State) -> Bool {
+pub fn appeals_await_a_decision(before: State, after: State, tx: Tx) -> Bool {
   after.appeals.all_changes(before.appeals, (key, old_appeal, new_appeal) => {
     (post_id, number) = key
     earlier = old_appeal else return true
@@ -53,6 +53,11 @@ pub fn appeals_await_a_decision(before: State, after: State) -> Bool {
       and match (earlier.status, appeal.status) {
         (:open, :granted) =>
           number == post.overturns and is_being_overturned(before, after, post_id)
+        (:open, :rejected(given)) => roles.is_moderator(tx.role)
+          and given.moderator_id == tx.user_id
+          and number == post.overturns
+          and post.status is :removed(verdict)
+          and (verdict.moderator_id != tx.user_id or tx.role >= 5)  // an admin's rank
         (old_status, new_status) => old_status == new_status
       }
   })

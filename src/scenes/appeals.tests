@@ -2,7 +2,7 @@
 import test_tabs { css }
 import server/scenarios { wait }
 import ../account { joined }
-import ../cast { new_moderator, overturn, regular, remove, start_topic, titles, vouch_for }
+import ../cast { appeal, new_moderator, overturn, regular, remove, start_topic, titles, vouch_for }
 import ../main { play }
 
 with scenarios, test_tabs
@@ -90,5 +90,43 @@ test "Appeal isn't offered once the deadline has passed" {
     tab = ann.open_tab("/topics/{bread}")
     expect tab.texts(css(".appeal p")) == ["The deadline for appealing was Mar 15, 2027, 9:00 AM."]
     expect not tab.is_visible("Appeal")
+  })
+}
+
+test "moderators work through the appeals, oldest first, and each is offered what they may do" {
+  play(() => {
+    (mo, max, ann, nia) = (new_moderator("mo"), new_moderator("max"), regular("ann"), joined("nia"))
+    vouch_for(max, nia)
+    (hello, bread) = (start_topic(nia, "Hello"), start_topic(ann, "Bread"))
+    remove(mo, hello, reason: "Spam")
+    remove(mo, bread, reason: "An advert")
+    appeal(ann, bread, reason: "I sell nothing")
+    wait(1m)
+    appeal(max, hello, reason: "She meant well")
+    _ = start_topic(nia, "Waiting")
+    (remover, other) = (mo.open_tab("/queue?tray=appealed"), max.open_tab("/queue?tray=appealed"))
+    expect other.texts(css("a[href='/queue'] .count")) == ["3"]
+    expect other.texts(css("[aria-selected=true] .count")) == ["2"]
+    expect other.texts(css(".post .body, .post .alert, .post .quoted")) == [
+      "About Bread", "mo: An advert", "ann appealed: I sell nothing",
+      "About Hello", "mo: Spam", "max appealed: She meant well",
+    ]
+    expect remover.texts(css(".post button")) == ["Overturn", "Overturn"]
+    expect other.texts(css(".post button")) == ["Overturn", "Reject", "Reject"]
+
+    other.click(css("#post-{bread} button", text: "Reject"))
+    other.type("Reason", "It links to your shop")
+    other.click("Reject appeal")
+    wait(5s)
+    remover.click("Overturn")
+    remover.click("Overturn removal")
+    expect remover.is_visible("No appeal is open.") and titles(ann) == ["Hello"]
+    expect remover.texts(css("a[href='/queue'] .count")) == ["1"]
+    author = ann.open_tab("/inbox")
+    author.click(
+      "The appeal against the removal of your post in “Bread” was rejected: “It links to your shop”"
+    )
+    expect author.texts(css(".appeal p"))[0] == "The appeal was rejected: It links to your shop"
+    expect not author.is_visible("Appeal")
   })
 }
