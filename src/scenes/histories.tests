@@ -16,7 +16,7 @@ import ../revising
 import ../shown { PostVersion, ShownPost, ShownStatus, Wording }
 import ../sponsors
 import ../vouching { Stake }
-import ./model { Answer, Fate, Member, Model, Step, Turn }
+import ./model { Answer, Fate, Member, Model, ModelAppeal, ModelPost, Step, Turn }
 
 const first_regulars: List<Text> = ["ann", "bo"]
 
@@ -31,7 +31,32 @@ data Forum {
 
 test "the server does just what a plain model of the brief does" with scenarios {
   set_time_limit(10m)
-  seed = each(1..=8)
+  play_history(each(1..=8), :brief)
+}
+
+test "and it does in histories that are thick with removals, appeals and overturnings"
+    with scenarios {
+  set_time_limit(10m)
+  play_history(each(1..=4), :removals)
+}
+
+// Time passes once in so many goes. It has to pass slowly for much to happen within one freeze.
+table Focus | time_odds: Int {
+  brief     | 8
+  removals  | 24
+}
+
+table focus_for(turn: Turn) -> Focus {
+  :cleared or :still_held or :regular_by_overturning or :removed_again => :removals
+  :appealed_by_sponsor or :appealed_too_late or :rejected => :removals
+  else => :brief
+}
+
+fn missing_turns(plain: Model, focus: Focus) -> List<Turn> {
+  Turn.all.filter(turn => focus_for(turn) == focus and not plain.turns.has(turn))
+}
+
+fn play_history(seed: Int, focus: Focus) {
   play(() => {
     members = first_regulars.map(name => Member { name, is_regular: true })
     clients = first_regulars.map(name => cast.regular(name))
@@ -41,10 +66,10 @@ test "the server does just what a plain model of the brief does" with scenarios 
 
     // A history goes on until it has been through each of the rare turns.
     for count in 0..1000 {
-      if count >= 200 and plain.turns.size == Turn.all.size { break }
-      if dice.below(8) == 0 {
+      if count >= 200 and missing_turns(plain, focus).is_empty() { break }
+      if dice.below(focus.time_odds) == 0 {
         pass_time(edit forum, plain, some_time(plain, edit dice), dice.below(4) == 0)
-      } else if some_step(plain, edit dice) is some(step) {
+      } else if some_step(plain, edit dice, focus) is some(step) {
         answer = answer_to(edit forum, plain, step)
         expected = plain.apply(step)
         expect (step, answer) == (step, expected)
@@ -53,25 +78,30 @@ test "the server does just what a plain model of the brief does" with scenarios 
       catch_up(edit plain)
       compare_members(forum, plain)
       compare_reports(forum, plain)
+      compare_appeals(forum, plain)
       if dice.choice(plain.posts) is some(post) {
         compare_thread(forum, plain, dice.below(plain.members.size), post.topic)
       }
     }
 
     for post in plain.posts { compare_thread(forum, plain, post.author, post.topic) }
-    expect Turn.all.filter(turn => not plain.turns.has(turn)) == []
+    expect missing_turns(plain, focus) == []
   })
 }
 
 // ## Choosing what happens
 
 // Mostly it's the right person who tries something, and now and then it's anyone.
-fn some_step(plain: Model, edit dice: Rng) -> Step? {
+fn some_step(plain: Model, edit dice: Rng, focus: Focus) -> Step? {
   if plain.members.count(it => is_joined_newcomer(it)) < 4 {
     return :join("new{plain.members.size}")
   }
 
   (anyone, is_stranger) = (dice.below(plain.members.size), dice.below(5) == 0)
+  if focus is :removals and dice.below(3) == 0 {
+    return some_removal_step(plain, edit dice, is_stranger)
+  }
+
   newcomer =
     pick(edit dice, plain.members.size, at => is_joined_newcomer(plain.members[at])) else anyone
   regular = pick(edit dice, plain.members.size, at => plain.members[at].is_regular) else anyone
@@ -121,6 +151,58 @@ fn some_step(plain: Model, edit dice: Rng) -> Step? {
   }
 }
 
+fn some_removal_step(plain: Model, edit dice: Rng, is_stranger: Bool) -> Step? {
+  posts = plain.posts
+  costly = pick(edit dice, posts.size, at => is_costly_removal(plain, at))
+  if costly is some(it) and not plain.turns.has(:regular_by_overturning) { return :overturn(it) }
+  post = try pick(edit dice, posts.size, at => is_stranger or posts[at].fate is :removed(_))
+  frosts = plain.members.flat_map(member => {
+    member.tokens.filter_map(token => if token is :frozen(frost) { some(copy frost) } else { none })
+  })
+
+  match dice.below(14) {
+    0..=3 => {
+      // A removal that holds a vouch is usually still in time.
+      chosen = if dice.below(4) > 0 and dice.choice(frosts) is some(frost) {
+        try frost.held_by.last()
+      } else {
+        post
+      }
+
+      :appeal(
+        try pick(edit dice, plain.members.size, at => is_stranger or plain.is_party(at, chosen)),
+        chosen,
+      )
+    }
+    4..=5 if is_stranger => :reject(post)
+    4..=5 => :reject(try pick(edit dice, posts.size, at => appeal_of(posts[at]) is not none))
+    6 => :overturn(post)
+    7..=8 => :overturn(try frosts.max_by(frost => frost.held_by.size)?.held_by[0])
+    9..=10 => :remove(
+      try pick(
+        edit dice,
+        posts.size,
+        at => posts[at].fate is :up(_) and frosts.any(frost => frost.covers.has(at)),
+      )
+    )
+    11..=12 => :remove(
+      try pick(
+        edit dice,
+        posts.size,
+        at => plain.counts(posts[at]) and plain.token_for(posts[at].author) is not none,
+      )
+    )
+    else => :remove(
+      try pick(
+        edit dice,
+        posts.size,
+        at => plain.counts(posts[at])
+          and (posts[at].overturns > 0 or is_on_course(plain, posts[at].author)),
+      )
+    )
+  }
+}
+
 fn is_joined_newcomer(member: Member) -> Bool {
   member.account is :joined and not member.is_regular
 }
@@ -128,8 +210,21 @@ fn is_joined_newcomer(member: Member) -> Bool {
 // A newcomer who only has to wait for their fifth post's week.
 fn is_on_course(plain: Model, member: Int) -> Bool {
   not plain.members[member].is_regular
-    and plain.posts.count(post => post.author == member and post.counts and post.fate is :up(_))
-      >= 5
+    and plain.posts.count(post => post.author == member and plain.counts(post)) >= 5
+}
+
+// A removal of a post by a newcomer who has five others that are a week old.
+fn is_costly_removal(plain: Model, post: Int) -> Bool {
+  author = plain.posts[post].author
+  plain.posts[post].fate is :removed(_)
+    and not plain.members[author].is_regular
+    and plain.posts.count(
+      it => it.author == author and it.fate is :up(since) and since + 168h <= plain.now
+    ) >= 5
+}
+
+fn appeal_of(post: ModelPost) -> ModelAppeal? {
+  if post.fate is :removed(removal) { copy removal.appeal } else { none }
 }
 
 // A newcomer who was disabled with posts still waiting.
@@ -244,6 +339,12 @@ fn send(edit forum: Forum, plain: Model, step: Step) {
     :decline(post) =>
       forum.moderator.send(Server.moderating.decline(Seen.of(version(forum, plain, post)), "No"))
     :remove(post) => cast.remove(forum.moderator, forum.post_ids[post])
+    :appeal(member, post) =>
+      cast.appeal(forum.clients[member], forum.post_ids[post], number: plain.posts[post].overturns)
+    :reject(post) =>
+      cast.reject(forum.moderator, forum.post_ids[post], number: plain.posts[post].overturns)
+    :overturn(post) =>
+      cast.overturn(forum.moderator, forum.post_ids[post], number: plain.posts[post].overturns)
     :name_regular(member) =>
       forum.moderator.send(Server.people.name_regular(forum.member_ids[member]))
     :set_disabled(member, is_disabled) => {
@@ -326,6 +427,19 @@ fn compare_reports(forum: Forum, plain: Model) {
   expect listed == expected.sorted_by(it => (copy it.0, copy it.1))
 }
 
+fn compare_appeals(forum: Forum, plain: Model) {
+  var open = List<(Int, Text, Text)>()
+  for at, post in plain.posts {
+    if appeal_of(post) is some(appeal) and not appeal.is_rejected {
+      open.push((appeal.step, forum.post_ids[at], plain.members[appeal.by].name))
+    }
+  }
+
+  tray = forum.moderator.send(Server.moderating.queue()).appealed
+  expect tray.map(post => (copy post.id, Text(post.removal?.appeal?.plea?.appellant else "")))
+    == open.sorted().map(((_, id, appellant)) => (copy id, copy appellant))
+}
+
 fn compare_thread(forum: Forum, plain: Model, reader: Int, topic: Int) {
   if not plain.members[reader].can_sign_in() { return }
   (id, expected) = (forum.post_ids[topic], plain.thread(reader, topic))
@@ -344,12 +458,17 @@ fn compare_thread(forum: Forum, plain: Model, reader: Int, topic: Int) {
   posts.sort_by(post => copy post.id)
   expect posts.map(post => post.version) == expected.map(at => version(forum, plain, at))
   expect posts.map(post => post.status) == expected.map(at => shown_as(plain.posts[at].fate))
+
+  // Whether each appeal was rejected, and whether the reader is given its reason.
+  expect posts.map(
+    post => post.removal?.appeal.map(it => (it.rejection is not none, it.plea is not none))
+  ) == expected.map(at => appeal_of(plain.posts[at]).map(it => (it.is_rejected, it.by == reader)))
 }
 
 table shown_as(fate: Fate) -> ShownStatus {
-  :waiting   => :waiting
-  :up(_)     => :published
-  :declined  => :declined
-  :removed   => :removed
-  :withdrawn => :withdrawn
+  :waiting    => :waiting
+  :up(_)      => :published
+  :declined   => :declined
+  :removed(_) => :removed
+  :withdrawn  => :withdrawn
 }

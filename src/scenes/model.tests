@@ -9,7 +9,11 @@ pub type Token = free | lent(to: Int, on: Duration, loan: Int) | frozen(Frost)
 // them that were removed then or since.
 pub data Frost { until: Duration, covers: List<Int>, held_by: List<Int> = [] }
 
-pub type Fate = waiting | up(since: Duration) | declined | removed | withdrawn
+pub type Fate = waiting | up(since: Duration) | declined | removed(ModelRemoval) | withdrawn
+
+// A `step` is how many steps came before something, which tells what happened first.
+pub data ModelRemoval { on: Duration, step: Int, appeal: ModelAppeal? = none }
+pub data ModelAppeal { by: Int, step: Int, is_rejected: Bool = false }
 
 // Nobody in a history accepts an invitation.
 pub type Account = joined | invited | withdrawn
@@ -25,15 +29,15 @@ pub data Member {
 
 pub fn Member.can_sign_in(self) -> Bool { @account is :joined and not @is_disabled }
 
-// `topic` is the post that opens its topic. It stops counting if it's up when another of its
-// author's is removed.
+// `topic` is the post that opens its topic, and `went_up` the step that last published it.
 pub data ModelPost {
   author: Int,
   topic: Int,
   day: Int,
   fate: Fate,
   edits: Int = 0,
-  counts: Bool = true,
+  went_up: Int = 0,
+  overturns: Int = 0,
 }
 
 // `edits` is how many the post had had when it was reported.
@@ -41,6 +45,7 @@ pub data ModelReport { post: Int, by: Int, edits: Int }
 
 pub data Model {
   now: Duration = 0s,
+  step: Int = 0,
   members: List<Member>,
   posts: List<ModelPost> = [],
   reports: List<ModelReport> = [],
@@ -60,6 +65,13 @@ pub type Turn =
   | lent_by_former_newcomer
   | regular_left_waiting
   | reported_post_withdrawn
+  | cleared
+  | still_held
+  | regular_by_overturning
+  | appealed_by_sponsor
+  | appealed_too_late
+  | rejected
+  | removed_again
 
 pub type Step =
   | join(name: Text)
@@ -76,12 +88,16 @@ pub type Step =
   | approve(post: Int)
   | decline(post: Int)
   | remove(post: Int)
+  | appeal(by: Int, post: Int)
+  | reject(post: Int)
+  | overturn(post: Int)
   | name_regular(member: Int)
   | set_disabled(member: Int, is_disabled: Bool)
 
 pub type Answer = done | invalid | forbidden | not_found | signed_out
 
 const week = 168h
+const fortnight = 336h
 const month = 720h
 
 // Returns the sponsor, and which of their tokens is lent.
@@ -99,9 +115,16 @@ fn Model.is_trusted(self, member: Int) -> Bool {
   @members[member].is_regular or @token_for(member) is not none
 }
 
+// Whether a post is up, and has gone up since each removal of its author's that still stands.
+pub fn Model.counts(self, post: ModelPost) -> Bool {
+  post.fate is :up(_) and not @posts.any(other => {
+    other.author == post.author and other.fate is :removed(removal) and removal.step > post.went_up
+  })
+}
+
 pub fn Model.stood(self, author: Int) -> Int {
   @posts.count(post => {
-    post.author == author and post.counts and post.fate is :up(since) and since + week <= @now
+    post.author == author and post.fate is :up(since) and since + week <= @now and @counts(post)
   })
 }
 
@@ -113,7 +136,7 @@ pub fn Model.thread(self, reader: Int, topic: Int) -> List<Int> {
 }
 
 // Whether the member wrote the post, or has a token that its removal holds.
-fn Model.is_party(self, member: Int, post: Int) -> Bool {
+pub fn Model.is_party(self, member: Int, post: Int) -> Bool {
   @posts[post].author == member
     or @members[member].tokens.any(token => token is :frozen(frost) and frost.held_by.has(post))
 }
@@ -121,12 +144,14 @@ fn Model.is_party(self, member: Int, post: Int) -> Bool {
 // ## What people do
 
 pub fn Model.apply(edit self, step: Step) -> Answer {
+  @step += 1
   match step {
     :start_topic(member)
         | :reply(member, _)
         | :reword(member, _)
         | :withdraw(member, _)
         | :report(member, _)
+        | :appeal(member, _)
         | :vouch(member, _)
         | :take_back(member, _) if not @members[member].can_sign_in() => :signed_out
     :join(name) => {
@@ -149,6 +174,9 @@ pub fn Model.apply(edit self, step: Step) -> Answer {
     :approve(post) => @judge(post, :up(@now))
     :decline(post) => @judge(post, :declined)
     :remove(post) => @remove(post)
+    :appeal(member, post) => @appeal(member, post)
+    :reject(post) => @reject(post)
+    :overturn(post) => @overturn(post)
     :name_regular(member) => @name_regular(member)
     :set_disabled(member, is_disabled) => {
       @members[member].is_disabled = is_disabled
@@ -173,7 +201,7 @@ fn Model.write(edit self, author: Int, topic: Int) -> Answer {
   if fate is :waiting and waiting >= 10 { return :invalid }
   day = (@now + 9h).ms() / 24h.ms()  // A scene starts at 09:00 UTC.
   if @posts.count(post => post.author == author and post.day == day) >= 100 { return :invalid }
-  @posts.push(ModelPost { author, topic, day, fate })
+  @posts.push(ModelPost { author, topic, day, fate, went_up: @step })
   :done
 }
 
@@ -258,18 +286,16 @@ fn Model.take_back(edit self, sponsor: Int, loan: Int) -> Answer {
 fn Model.judge(edit self, post: Int, fate: Fate) -> Answer {
   if @posts[post].fate is not :waiting { return :invalid }
   @posts[post].fate = fate
+  @posts[post].went_up = @step
   :done
 }
 
 fn Model.remove(edit self, post: Int) -> Answer {
   if @posts[post].fate is not :up(_) { return :invalid }
-  @posts[post].fate = :removed
+  @posts[post].fate = :removed(ModelRemoval { on: @now, step: @step })
+  if @posts[post].overturns > 0 { @turns.add(:removed_again) }
   @reports.retain(it => it.post != post)
   author = @posts[post].author
-  for edit other in @posts {
-    if other.author == author and other.fate is :up(_) { other.counts = false }
-  }
-
   if @token_for(author) is some((sponsor, token)) {
     covers = List.filled_by(@posts.size, at => at).filter(at => @posts[at].author == author)
     @members[sponsor].tokens[token] = :frozen(Frost { until: @now + month, covers })
@@ -285,6 +311,54 @@ fn Model.remove(edit self, post: Int) -> Answer {
   :done
 }
 
+fn Model.appeal(edit self, member: Int, post: Int) -> Answer {
+  if not @is_party(member, post) { return :forbidden }
+  :removed(removal) = copy @posts[post].fate else return :invalid
+  if removal.appeal is not none { return :invalid }
+  if @now >= removal.on + fortnight {
+    @turns.add(:appealed_too_late)
+    return :invalid
+  }
+
+  @posts[post].fate = :removed(ModelRemoval { ..removal, appeal: ModelAppeal { by: member, step: @step } })
+  if member != @posts[post].author { @turns.add(:appealed_by_sponsor) }
+  :done
+}
+
+// The moderator in a history is an admin, who neither posts nor vouches.
+fn Model.reject(edit self, post: Int) -> Answer {
+  if edit @posts[post].fate is :removed(removal) {
+    if edit removal.appeal is some(appeal) and not appeal.is_rejected {
+      appeal.is_rejected = true
+      @turns.add(:rejected)
+      return :done
+    }
+  }
+
+  :invalid
+}
+
+fn Model.overturn(edit self, post: Int) -> Answer {
+  if @posts[post].fate is not :removed(_) { return :invalid }
+  @posts[post].fate = :up(@now)
+  @posts[post].went_up = @step
+  @posts[post].overturns += 1
+  for edit member in @members {
+    for edit token in member.tokens {
+      :frozen(frost) = copy token else continue
+      if not frost.held_by.has(post) { continue }
+      held_by = frost.held_by.filter(other => other != post)
+      token = if held_by.is_empty() { :free } else { :frozen(Frost { ..frost, held_by }) }
+      @turns.add(if held_by.is_empty() { :cleared } else { :still_held })
+    }
+  }
+
+  // `move_to` then makes them one, with no time passing.
+  author = @posts[post].author
+  if not @members[author].is_regular and @stood(author) >= 5 { @turns.add(:regular_by_overturning) }
+  :done
+}
+
 fn Model.name_regular(edit self, member: Int) -> Answer {
   if @token_for(member) is not none { return :invalid }
   if not @members[member].is_regular { @make_regular(member) }
@@ -292,9 +366,12 @@ fn Model.name_regular(edit self, member: Int) -> Answer {
 }
 
 fn Model.publish_waiting(edit self, author: Int) {
-  now = @now
+  (now, step) = (@now, @step)
   for edit post in @posts {
-    if post.author == author and post.fate is :waiting { post.fate = :up(now) }
+    if post.author == author and post.fate is :waiting {
+      post.fate = :up(now)
+      post.went_up = step
+    }
   }
 }
 
@@ -309,7 +386,7 @@ pub fn Model.move_to(edit self, now: Duration) {
         @turns.add(:returned)
       }
 
-      if @posts.any(post => post.author == member and not post.counts) {
+      if @posts.any(post => post.author == member and post.fate is :up(_) and not @counts(post)) {
         @turns.add(:regular_after_restart)
       }
 
@@ -333,10 +410,11 @@ fn Model.make_regular(edit self, member: Int) {
   }
 }
 
-// Each time at which a week or a month ends that might matter, with the earliest first.
+// Each time at which a week, a fortnight or a month ends that might matter, with the earliest first.
 pub fn Model.deadlines(self) -> List<Duration> {
   var times = List<Duration>()
   for post in @posts {
+    if post.fate is :removed(removal) { times.push(removal.on + fortnight) }
     :up(since) = post.fate else continue
     if not @members[post.author].is_regular { times.push(since + week) }
     if @token_for(post.author) is not none { times.push(since + month) }
