@@ -1,4 +1,4 @@
-import calls { Edit, Seen }
+import calls { Edit, ExportCall, Seen }
 import server/access_test { Customer }
 import server/scenarios { Reply, TestClient, anonymous, day, wait }
 import server/two_worlds
@@ -18,6 +18,7 @@ import ./rows/post { Reason, Title }
 import ./shown { PostVersion, Wording }
 import ./sponsors
 import ./vouching { Stake }
+import ./appealing
 
 // This fails if a user can see or change what's another's, or use what's only for staff. It finds
 // each export by itself. What the forum is meant to share is listed here.
@@ -194,6 +195,45 @@ test "not even the newcomer's next sponsor can tell why a vouch was frozen" with
   })
 }
 
+test "neither an author nor a sponsor can tell the other's reason for appealing" with scenarios {
+  set_time_limit(5m)
+  by_sponsor = each(false, true)
+  two_worlds.run(play_after_an_invitation, worlds => {
+    (mo, bo, nia) = (signed_in("admin"), regular("bo"), joined("nia"))
+    vouch_for(bo, nia)
+    spam = start_topic(nia, "Spam")
+    cast.remove(mo, spam)
+    (appellant, other) = if by_sponsor { (bo, nia) } else { (nia, bo) }
+    report_a_post(mo, [copy other])
+    _ = worlds.secretly_either(
+      owner: appellant,
+      outsiders: [other],
+      () => appellant.post_call(Server.appealing.appeal(cast.removal(spam), "It's fine")),
+      () => appellant.post_call(Server.appealing.appeal(cast.removal(spam), "A joke")),
+    )
+    cast.reject(mo, spam)
+  })
+}
+
+test "not even the newcomer's next sponsor can tell that an appeal was made and rejected"
+    with scenarios {
+  set_time_limit(5m)
+  two_worlds.run(play_after_an_invitation, worlds => {
+    (mo, ann, bo, nia) = (signed_in("admin"), regular("ann"), regular("bo"), joined("nia"))
+    vouch_for(bo, nia)
+    spam = start_topic(nia, "Spam")
+    cast.remove(mo, spam)
+    vouch_for(ann, nia)
+    report_a_post(mo, [ann])
+    _ = worlds.secretly(owner: nia, outsiders: [ann], () => {
+      cast.appeal(nia, spam)
+      mo.post_call(Server.appealing.reject(cast.removal(spam), "An advert"))
+    })
+
+    expect cast.appeal(ann, spam) fails e and e.kind is :forbidden
+  })
+}
+
 // Anyone can see that a vouch has ended and that a post has gone, so both happen in both worlds.
 test "not even a moderator can tell a frozen vouch from one that was taken back" with scenarios {
   set_time_limit(5m)
@@ -207,18 +247,26 @@ test "not even a moderator can tell a frozen vouch from one that was taken back"
     report_a_post(ann, [clerk, bo, ola])
     taking_back = Server.vouching.take_back(ann.send(Server.sponsors.mine()).current[0].id)
     removal = Server.moderating.remove(spam, "An advert")
+
+    // Its deadline tells a moderator when a removal was made, so that's the same in both worlds.
+    due = scenarios.now() + 1000
     _ = worlds.secretly_either(
       owner: ann,
       outsiders: [clerk, bo, ola],
-      () => mo.post_call(removal),
+      () => send_at(due, mo, removal),
       () => {
         ann.send(taking_back)
-        mo.post_call(removal)
+        send_at(due, mo, removal)
       },
     )
 
     expect bo.send(taking_back) fails e and e.kind is :forbidden
   })
+}
+
+fn send_at(due_ms: Int, sender: TestClient, call: ExportCall<()>) -> Reply {
+  wait(Duration.from_ms(due_ms - scenarios.now()))
+  sender.post_call(call)
 }
 
 // `two_worlds` only tries a write if it has seen one that works, so the next two each show it one.
@@ -268,6 +316,7 @@ fn guess_at_latest_post(outsider: TestClient, author: TestClient) {
     Server.moderating.approve(Seen.of(guess)),
     Server.moderating.decline(Seen.of(guess), "No"),
     Server.reporting.report(id, "Rude"),
+    Server.appealing.appeal(cast.removal(id), "It's fine"),
     Server.reporting.dismiss(Seen.of(Complaint { post_id: id, digest: "" })),
     Server.vouching.lend(Seen.of(Stake { newcomer_id: author_id, waiting: [guess] })),
   ] {
@@ -314,6 +363,15 @@ fn set_up_users(name: Str) -> Customer {
   draft = start_topic(user, "Draft {name}")
   set_body(user, draft, "Second thoughts of {name}")
   user.send(Server.revising.withdraw(seen(user, start_topic(user, "Mistake {name}"))))
+  removed =
+    ["Appealed", "Rejected", "Overturned", "Removed"].map(it => start_topic(user, "{it} {name}"))
+  for id in removed { cast.remove(admin, id) }
+  for id in removed[..2] {
+    cast.appeal(user, id, reason: Reason.of("Unfair to {name}") else panic("it's short"))
+  }
+
+  cast.reject(admin, removed[1])
+  cast.overturn(admin, removed[2])
   Customer {
     people: [user, vouched, copy newcomer],
     staff: [copy admin, copy clerk],  // They may see every user's data.

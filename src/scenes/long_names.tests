@@ -3,7 +3,7 @@ import calls { Edit }
 import test_tabs { BrowserTab, css }
 import server/scenarios { TestClient, day, wait }
 import ../account { joined, signed_in }
-import ../cast { id_of, regular, remove, reply, seen, start_topic, vouch_for }
+import ../cast { appeal, id_of, regular, remove, reply, seen, start_topic, vouch_for }
 import ../home
 import ../main { play }
 import ../people
@@ -86,7 +86,10 @@ test "the widest names fit on every screen and in every dialog" {
     (bread, jam) = (start_topic(ann, widest.repeat(3)), start_topic(ann, widest.repeat(3)))
     vouch_for(ann, ola)
     spam = start_topic(ola, "Spam")
-    remove(mo, spam)
+    remove(mo, spam, reason: widest.repeat(7))
+    junk = start_topic(ann, "Junk")
+    remove(mo, junk)
+    appeal(ann, spam, reason: widest.repeat(7))
     _ = (reply(pip, bread, "Rye"), start_topic(nia, widest.repeat(3)))
     hi = start_topic(pip, "Hi")
     for id in [copy bread, copy jam] { pip.send(Server.reporting.report(id, "Dull")) }
@@ -106,8 +109,13 @@ test "the widest names fit on every screen and in every dialog" {
     _ = check_screens(ola, width, ["/topics/{spam}"])
     sponsor = check_screens(ann, width, ["/vouches", "/inbox"])
     check_dialog(sponsor, "/topics/{hi}", "Report")
-    moderator = check_screens(mo, width, ["/queue", "/queue?tray=reported", "/people"])
+    check_dialog(sponsor, "/topics/{junk}", "Appeal")
+    moderator = check_screens(mo, width, [
+      "/queue", "/queue?tray=reported", "/queue?tray=appealed", "/people",
+    ])
     check_dialog(moderator, "/queue", "Decline")
+    check_dialog(moderator, "/queue?tray=appealed", "Reject")
+    check_dialog(moderator, "/queue?tray=appealed", "Overturn")
     check_dialog(moderator, "/topics/{hi}", "Remove")
     check_dialog(moderator, of_nia, "Make a regular")
     check_dialog(moderator, of_nia, "Vouch for them")

@@ -320,7 +320,8 @@ fn Model.appeal(edit self, member: Int, post: Int) -> Answer {
     return :invalid
   }
 
-  @posts[post].fate = :removed(ModelRemoval { ..removal, appeal: ModelAppeal { by: member, step: @step } })
+  @posts[post].fate =
+    :removed(ModelRemoval { ..removal, appeal: ModelAppeal { by: member, step: @step } })
   if member != @posts[post].author { @turns.add(:appealed_by_sponsor) }
   :done
 }
@@ -410,7 +411,8 @@ fn Model.make_regular(edit self, member: Int) {
   }
 }
 
-// Each time at which a week, a fortnight or a month ends that might matter, with the earliest first.
+// Each time at which a week, a fortnight or a month ends that might matter, with the earliest
+// first.
 pub fn Model.deadlines(self) -> List<Duration> {
   var times = List<Duration>()
   for post in @posts {
