@@ -1,6 +1,6 @@
 // Who may see and do what. Queries and mutations ask here, and don't test the user themselves.
 import calls
-import server/backend { User }
+import server/backend { Tx, User }
 import server/private_rows { Private }
 import ../share/terms { month, vouches_each }
 import ./roles { Role }
@@ -29,6 +29,16 @@ pub fn viewer(db: State, user: User) -> Viewer {
     is_regular: db.is_regular(user.id),
     is_moderator: roles.is_moderator(user.role),
     is_admin: user.role >= Role.admin.rank(),
+  }
+}
+
+// For a mutation that takes `Staff`. The rules go by `tx`, and a proof can't tell that they agree.
+pub fn judge(db: State, tx: Tx) -> Viewer {
+  Viewer {
+    id: tx.user_id,
+    is_regular: db.is_regular(tx.user_id),
+    is_moderator: roles.is_moderator(tx.role),
+    is_admin: tx.role >= Role.admin.rank(),
   }
 }
 
@@ -191,18 +201,18 @@ pub fn appeal_reason(reader: Viewer, saved: Appeal) -> Text? {
   Text(try saved.plea.read(private_rows.read_as(owner))?.reason)
 }
 
-pub fn may_reject_appeal(judge: Viewer, removal: Verdict) -> Bool {
-  judge.is_admin or (judge.is_moderator and removal.moderator_id != judge.id)
+pub fn may_reject_appeal(decider: Viewer, removal: Verdict) -> Bool {
+  decider.is_admin or (decider.is_moderator and removal.moderator_id != decider.id)
 }
 
 // Returns why the removal of this post can't be overturned by them, or none if it can.
-pub fn overturn_refusal(db: State, judge: Viewer, post_id: Str) -> Str? {
-  if not judge.is_moderator { return "Only a moderator can overturn a removal." }
-  if db.post(post_id).author_id == judge.id {
+pub fn overturn_refusal(db: State, decider: Viewer, post_id: Str) -> Str? {
+  if not decider.is_moderator { return "Only a moderator can overturn a removal." }
+  if db.post(post_id).author_id == decider.id {
     return "You can't overturn the removal of your own post."
   }
 
-  if db.holds_vouch_of(post_id, judge.id) {
+  if db.holds_vouch_of(post_id, decider.id) {
     return "You can't overturn a removal that holds your own vouch."
   }
 

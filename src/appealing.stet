@@ -16,6 +16,9 @@ export mutation appeal(
   seen: Seen<Removal>,
   reason: Reason,
 ) {
+  // The rules would all hold if every appeal were refused.
+  claim succeeds == may_appeal(old db, user.id, seen.value, tx.now)
+
   Removal { post_id, number } = seen.value
 
   // This comes first, so that nobody else learns what became of the post.
@@ -40,23 +43,40 @@ export mutation appeal(
   })
 }
 
-export mutation reject(
-  staff: Staff,
-  edit db: State,
-  edit tx: Tx,
-  seen: Seen<Removal>,
-  reason: Reason,
-) {
+spec fn may_appeal(db: State, user_id: Str, removal: Removal, now: Moment) -> Bool {
+  db.posts.row(removal.post_id) is some(it)
+    and it.status is :removed(verdict)
+    and it.overturns == removal.number
+    and now < verdict.at + 336h
+    and db.appeals.row((removal.post_id, removal.number)) is none
+    and (it.author_id == user_id or db.holds_row_of(removal.post_id, user_id))
+}
+
+export mutation reject(_: Staff, edit db: State, edit tx: Tx, seen: Seen<Removal>, reason: Reason) {
+  claim succeeds == may_reject(old db, tx, seen.value)
+  claim if succeeds {
+    db.appeals.row((seen.value.post_id, seen.value.number))?.status is some(:rejected(it))
+      and it.reason == reason
+  }
+
   key = (copy seen.value.post_id, seen.value.number)
   (_, removal) = removals.standing(db, seen)
   saved = db.appeals.get(key) else fail calls.invalid("That removal hasn't been appealed.")
   if saved.status is not :open { fail calls.invalid("That appeal has already been rejected.") }
-  if not access.may_reject_appeal(access.viewer(db, User.of_staff(staff)), removal) {
+  if not access.may_reject_appeal(access.judge(db, tx), removal) {
     fail calls.forbidden("You removed this post, so only another moderator can reject its appeal.")
   }
 
   verdict = Verdict { moderator_id: tx.user_id, reason, at: tx.now }
   db.appeals.put(key, Appeal { ..saved, status: :rejected(verdict) })
+}
+
+spec fn may_reject(db: State, tx: Tx, removal: Removal) -> Bool {
+  db.posts.row(removal.post_id) is some(it)
+    and it.status is :removed(verdict)
+    and it.overturns == removal.number
+    and db.appeals.row((removal.post_id, removal.number))?.status is some(:open)
+    and (tx.role >= 5 or (tx.role >= 1 and verdict.moderator_id != tx.user_id))
 }
 
 // For a removal that's being overturned. An appeal that was rejected stays so.

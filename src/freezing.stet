@@ -41,10 +41,30 @@ pub fn thaw_if_due(edit db: State, edit tx: Tx, id: Str) {
 }
 
 // Takes the vouches that an overturned removal held, and frees those that no other removal holds.
-pub fn clear(edit db: State, held: [(Text, Vouch)], now: Moment) {
-  for (id, frozen) in held {
-    if db.holding_post_ids(frozen).is_empty() {
-      db.vouches.put(id, Vouch { ..frozen, status: :cleared(now) })
+pub fn clear(edit db: State, ids: [Text], now: Moment) {
+  claim clears(old db, db, ids, now)
+
+  spec before = db
+  for done, id in ids {
+    invariant clears(before, db, ids[..done], now)
+
+    saved = db.vouch(id)
+    if not db.is_held(saved) and saved.status is :frozen(_) {
+      db.vouches.put(id, Vouch { ..saved, status: :cleared(now) })
+    }
+  }
+}
+
+// The rules' proofs can't see through the loop above, so this says all that it changes.
+spec fn clears(before: State, after: State, ids: [Text], now: Moment) -> Bool {
+  identical(after, State { ..before, vouches: after.vouches }) and every id: Text {
+    if before.vouches.row(id) is some(it)
+        and ids.has(id)
+        and it.status is :frozen(_)
+        and not before.is_held(it) {
+      after.vouches.row(id) == Vouch { ..it, status: :cleared(now) }
+    } else {
+      after.vouches.row(id) == before.vouches.row(id)
     }
   }
 }

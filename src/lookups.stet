@@ -158,16 +158,19 @@ pub fn State.holds_vouch_of(self, post_id: Str, sponsor_id: Str) -> Bool {
   frozen.any(row => row.1.is_held_by(post_id, removed))
 }
 
-// The vouches that this post's removal holds, with their ids.
-pub fn State.vouches_held_by(self, post_id: Str) -> List<(Text, Vouch)> {
-  claim every row in result { @vouches.row(row.0) == row.1 and @holds_row(post_id, row.1) }
+// The vouches that this post's removal holds.
+pub fn State.held_vouch_ids(self, post_id: Str) -> List<Text> {
   claim every id: Text {
-    if @vouches.row(id) is some(it) and @holds_row(post_id, it) { result.has((id, it)) }
+    result.has(id) == (@vouches.row(id) is some(it) and @holds_row(post_id, it))
   }
 
   removed = @post(post_id)
   all = @vouches.all_with_key(it => it.newcomer, removed.author_id).to_list()
-  all.filter(row => row.1.is_held_by(post_id, removed))
+  all.filter(row => row.1.is_held_by(post_id, removed)).map(row => copy row.0)
+}
+
+pub fn State.vouch(self, id: Str) -> Vouch {
+  @vouches.get(id) else panic("no vouch is ever deleted")
 }
 
 // The posts whose removals hold this vouch, with the oldest first.
@@ -176,6 +179,12 @@ pub fn State.holding_post_ids(self, frozen: Vouch) -> List<Text> {
 
   own = @posts.all_with_key(it => it.author, frozen.newcomer_id).to_list()
   own.filter(row => frozen.is_held_by(row.0, row.1)).map(row => copy row.0)
+}
+
+pub fn State.is_held(self, frozen: Vouch) -> Bool {
+  claim result == any id: Text { @holds_row(id, frozen) }
+
+  not @holding_post_ids(frozen).is_empty()
 }
 
 // The newcomers who need a sponsor, with the latest to join first.

@@ -96,7 +96,7 @@ fn parties(before: State, post_id: Str) -> Set<Text> {
     found.add(appeal.appellant_id())
   }
 
-  for (_, held) in before.vouches_held_by(post_id) { found.add(held.sponsor_id) }
+  for id in before.held_vouch_ids(post_id) { found.add(before.vouch(id).sponsor_id) }
   found
 }
 

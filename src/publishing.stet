@@ -19,6 +19,7 @@ pub fn set_status(edit db: State, id: Str, status: PostStatus) {
 pub fn publish_waiting(edit db: State, author_id: Str, now: Moment) {
   claim only_publishes(old db, db, author_id, now)
   claim publishes_all(old db, db, author_id, now)
+  claim db.week_old_rows(author_id, now) >= (old db).week_old_rows(author_id, now)
   claim identical(db, old db) or people_rules.is_scheduled(db, author_id)
 
   spec before = db
@@ -30,6 +31,8 @@ pub fn publish_waiting(edit db: State, author_id: Str, now: Moment) {
 
     set_status(edit db, id, :published(now))
   }
+
+  proof state.publishing_keeps_count(before, db, author_id, now)
 }
 
 // Every post that the author had waiting is now published.

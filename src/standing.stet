@@ -43,6 +43,7 @@ pub fn graduate_if_due(edit db: State, edit tx: Tx, id: Str) {
   // The rules would all hold if this did nothing, so these say what it has to do.
   spec is_due = (old db).week_old_rows(id, old tx.now) >= 5
   claim if is_due { db.people.row(id)?.regular_since is not none } else { identical(db, old db) }
+  claim if is_due { db.week_old_rows(id, tx.now) >= 5 }
   claim every vouch_id: Text {
     if (old db).vouches.row(vouch_id) is some(it) {
       comes_back = is_due and it.newcomer_id == id and it.status is :lent

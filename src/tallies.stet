@@ -23,17 +23,54 @@ pub spec fn State.week_old_rows(self, author_id: Str, now: Moment) -> Int {
   week_old_count(own, now)
 }
 
-// How many of one author's posts have been up for a week, haven't been edited in that time, and
-// were published after every removal among them.
 pub spec fn week_old_count(own: [Post], now: Moment) -> Int {
-  own.count(it => {
-    it.status is :published(at)
-      and at + 168h <= now
-      and (it.edited_at else at) + 168h <= now
-      and every other in own {
-        if other.status is :removed(verdict) { verdict.at < at }
-      }
-  })
+  own.count(it => is_week_old(it, own, now))
+}
+
+// Whether one of an author's posts has been up for a week, hasn't been edited in that time, and was
+// published after every removal among them.
+spec fn is_week_old(it: Post, own: [Post], now: Moment) -> Bool {
+  it.status is :published(at)
+    and at + 168h <= now
+    and (it.edited_at else at) + 168h <= now
+    and every other in own {
+      if other.status is :removed(verdict) { verdict.at < at }
+    }
+}
+
+// Publishing what was waiting takes nothing from anyone's count.
+pub proof fn publishing_keeps_count(before: State, after: State, author_id: Str, now: Moment) {
+  require every id: Text {
+    after.posts.row(id) == before.posts.row(id)
+      or (before.posts.row(id)?.status is some(:waiting) and after.is_published(id))
+  }
+
+  claim after.week_old_rows(author_id, now) >= before.week_old_rows(author_id, now)
+
+  old_rows = before.posts.entries().filter(row => row.1.author_id == author_id)
+  new_rows = after.posts.entries().filter(row => row.1.author_id == author_id)
+  (old_own, new_own) = (old_rows.map(row => row.1), new_rows.map(row => row.1))
+  prove every row in new_rows {
+    if row.1.status is :removed(_) { old_rows.has(row) }
+  }
+
+  prove every it in new_own {
+    if it.status is :removed(_) { old_own.has(it) }
+  }
+
+  prove every row in old_rows {
+    if row.1.status is :published(_) { new_rows.has(row) }
+  }
+
+  old_counted = old_rows.filter(row => is_week_old(row.1, old_own, now))
+  new_counted = new_rows.filter(row => is_week_old(row.1, new_own, now))
+  prove every row in old_counted { new_counted.has(row) }
+  prove before.posts.entries().all_distinct(row => row.0)
+  prove old_rows.all_distinct(row => row.0)
+  prove old_counted.all_distinct(row => row.0)
+  pigeonhole(old_counted, row => row.0, new_counted.map(row => row.0))
+  prove old_counted.size == week_old_count(old_own, now)
+  prove new_counted.size == week_old_count(new_own, now)
 }
 
 // Whether the post's removal froze this vouch, or came later though the post was written before.

@@ -18,13 +18,12 @@ pub fn overturned_impartially(before: State, after: State, tx: Tx) -> Bool {
   })
 }
 
+// A removal only stops holding a frozen vouch when it's overturned.
 pub fn freezes_end_early_by_overturning(before: State, after: State, tx: Tx) -> Bool {
   after.vouches.all_changes(before.vouches, (_, old_vouch, new_vouch) => {
     (some(earlier), some(vouch)) = (old_vouch, new_vouch) else return true
     if not (earlier.status is :frozen(_) and vouch.status is :cleared(_)) { return true }
-    earlier.sponsor_id != tx.user_id
-      and before.holding_post_ids(earlier).any(id => is_being_overturned(before, after, id))
-      and after.holding_post_ids(earlier).is_empty()
+    earlier.sponsor_id != tx.user_id and before.is_held(earlier) and not after.is_held(earlier)
   })
 }
 
