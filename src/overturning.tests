@@ -112,6 +112,18 @@ test "an overturned post is in its old place, isn't news, and reopens its topic"
   })
 }
 
+test "a reply that comes back lifts its topic, as approving it would" {
+  play(() => {
+    (mo, ann) = (new_moderator("mo"), regular("ann"))
+    rye = reply(ann, start_topic(ann, "Bread"), "Rye")
+    remove(mo, rye)
+    _ = start_topic(ann, "Jam")
+    wait(1m)
+    cast.overturn(mo, rye)
+    expect titles(ann) == ["Bread", "Jam"]
+  })
+}
+
 test "a reply that had waited keeps the place where it was published, through two removals" {
   play(() => {
     (mo, ann, nia) = (new_moderator("mo"), regular("ann"), joined("nia"))

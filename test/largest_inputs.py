@@ -1,5 +1,5 @@
 #!/usr/bin/env python3
-"""Sends the built server the longest text that fits in a request, and fails if a read is slow."""
+"""Sends the built server the longest text that fits in a request, and fails if a call is slow."""
 import contextlib
 import http.client
 import json
@@ -79,3 +79,13 @@ with signed_in_as_new_admin("reader"):
     check_is_quick("vouching/offer", newcomer_id=LONGEST)
     check_is_quick("reading/topics", board=None, search="", after=LONGEST)
     check_is_quick("reading/topics", board=None, search=LONGEST, after="")
+
+    # A removal is named by a post's id, and an appeal or its rejection has a reason.
+    unknown, real = {"post_id": LONGEST, "number": 0}, {"post_id": topic, "number": 0}
+    check_is_quick("appealing/appeal", 403, seen=unknown, reason="Why?")
+    check_is_quick("appealing/reject", 404, seen=unknown, reason="No")
+    check_is_quick("overturning/overturn", 404, seen=unknown)
+    call("moderating/remove", id=topic, reason="é" * 300)
+    check_is_quick("appealing/appeal", 400, seen=real, reason=LONGEST)
+    check_is_quick("appealing/reject", 400, seen=real, reason=LONGEST)
+    check_is_quick("overturning/overturn", seen=real)
