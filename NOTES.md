@@ -36,7 +36,8 @@
   newcomer returns to the queue. Nothing else freezes a vouch.
 - Several removals under the same vouch freeze it only once. A freeze is never lengthened.
 - A frozen vouch is *held* by the removal that froze it, and by each later removal of a post that
-  the same newcomer wrote before that freeze. No vouch is freed early while a standing removal holds it.
+  the same newcomer wrote before that freeze. No vouch is freed early while a standing removal
+  holds it.
 
 ### Appeals
 - A removed post comes back, or a freeze ends early, only when a moderator overturns a removal, and
@@ -48,7 +49,8 @@
   the post can't reject it, unless they're an admin.
 
 ### Posts and people
-- Nothing by a newcomer who has no sponsor is published unless a moderator approves it.
+- Nothing by a newcomer who has no sponsor is published unless a moderator approves it, or
+  overturns its removal.
 - A waiting post is published only when it's approved, or its author is vouched for or becomes a
   regular. No other action of a moderator's publishes one.
 - A new post by a regular or a vouched newcomer is published at once.
@@ -130,8 +132,9 @@
 - Every member can see a vouch that's lent or that ended well. Only its sponsor sees a frozen one,
   with the reason for each removal that holds it. A sponsor who appeals is named to the moderators.
 - A member who saw a vouch, and then sees it and a post go together, can work out the freeze.
-  Regulars see how many of a newcomer's posts were declined or removed, but not what or why. On the
-  profile they also see that the count restarted, but not when. No newcomer sees either there.
+  Other regulars see how many of a newcomer's posts were declined or removed, but not what or why.
+  The profile also tells regulars that the count restarted, but not when. No newcomer sees either
+  there.
 - The inbox tells people of decisions on their posts, changes to their vouches, and replies in
   topics that they've posted in. It keeps the latest 100, and sends no mail.
 - A rejection, with its reason, or an overturning is told once each to the author, the appellant and

@@ -3,7 +3,8 @@
 A forum where a newcomer skips the approval queue when a regular vouches for them and takes on the
 risk. Each regular has two vouches. One comes back when its newcomer has five posts that have stood
 for a week, and is frozen for a month if a moderator removes one of their posts first. A removal also
-restarts the newcomer's count.
+restarts the newcomer's count. The author or the sponsor can appeal it, and a moderator can
+overturn it.
 
 Around that are boards, search, editing, reports, profiles and an inbox. SPEC.md is the brief, and
 NOTES.md has the rules.
@@ -25,6 +26,7 @@ the tests of layout need Chromium, and the scripts need Python 3.9.
 - One member can write 100 posts a day and have 30 reports open. Many accounts, or many days, can
   still fill the server.
 - Nothing erases posts, even those that were withdrawn or removed.
+- The page goes by its device's clock to stop offering Appeal. The server goes by its own.
 - Calls aren't limited, so one account can make as many as it likes.
 - Look-alike letters make a different name, so "Admin" with a Cyrillic А is free.
 
@@ -38,11 +40,17 @@ No mutation or job can break these rules. They're also checked on every change a
 - A vouch that's lent to a member comes back only after five posts have stood for a week, or if its
   sponsor takes it back. That takes 30 days since it was lent, and since the newcomer last published
   or edited a post. It can be freed sooner only if they're no longer a member (see below).
-- No post that was published before a newcomer's latest removal is one of those five, or helps to
-  make them a regular, even if it's edited. A removal can't be backdated.
+- No post that was published before a newcomer's latest standing removal is one of those five, or
+  helps to make them a regular, even if it's edited. A removal can't be backdated.
 - A removal leaves the post's author with no sponsor, and freezes the vouch that was lent to them.
   If that had been earned back, it's returned instead. Nothing else freezes a vouch.
-- A freeze is set for 30 days. It's never repeated, lengthened or ended early.
+- A freeze is set for 30 days. It's never repeated or lengthened. It ends early only when the last
+  removal that holds it is overturned, and never by its own sponsor.
+- A removed post comes back only when a moderator overturns that very removal, and never one of
+  their own post or holding their own vouch. Only `overturning.overturn` does that.
+- A removal is appealed once at most, within 14 days, by its author or a sponsor whose vouch it holds.
+- An appeal stays open until its removal is overturned, which always closes it, or a moderator
+  rejects it. That's not the one who removed the post, unless they're an admin.
 - A newcomer with no sponsor is published only by a moderator, and can't then change the words. A
   new post by a regular or a vouched newcomer never waits.
 - A waiting post is published only when a moderator approves that very post, or its author is
@@ -50,8 +58,10 @@ No mutation or job can break these rules. They're also checked on every change a
 - Nobody writes more than 100 posts on a day, or opens a report while they have 30 open. A newcomer
   with no sponsor can't add a post once 30 of that day's are waiting or withdrawn.
 - Only a moderator closes a report, and withdrawing a post closes none. Only its reporter replaces it.
-- A post's week starts when it's published. New words restart it, and nothing else does.
-- Only its author writes a post. Only a moderator declines or removes one, and it stays gone.
+- A post's week starts when it's published. New words or an overturned removal restart it, and
+  nothing else does.
+- Only its author writes a post. Only a moderator declines or removes one. One that's declined or
+  withdrawn stays gone.
 - Becoming a regular takes five posts that have stood for a week, or a moderator who names that very
   person. Whenever a newcomer's posts change, their job's time is set to just when five will have
   stood. Once they have, no edit or removal sets the newcomer back, however late that job is.
@@ -70,20 +80,27 @@ A server that refused everything would keep those rules, so these are proved of 
 - Lending a vouch publishes all that the newcomer had waiting, and the function that decides on a
   vouch accepts every fair offer.
 - Any published post can be removed, and a sponsor can take back a vouch after the month of silence.
+- Every appeal, rejection and overturning that the rules allow is accepted, and one that names an
+  earlier removal of the post is refused.
+- Overturning puts the post up, and frees each vouch that the removal held, unless another holds it.
+  That one keeps its thaw date. If five posts have then stood, the newcomer is a regular at once.
 - Approving or declining changes just the post that was chosen, and a removal takes down no other.
 - Only two functions can give out a saved post or report. They never give it to a reader who
   shouldn't see it (NOTES.md says who may), and a post is given, in its own words, to everyone who
-  should. A third opens a report just to change its reason.
+  should. So a removed post goes just to its author, the moderators and a sponsor whose vouch it
+  holds. A third opens a report just to change its reason, and a fourth gives an appeal's reason just
+  to the appellant and the moderators.
 
 The rules ask some of the same questions as the code, such as how many vouches are in use, whether
-five posts have stood, and who is a regular, a moderator, sponsored or silent. Each answer is proved
-to match a second definition, which uses no index and none of those helpers.
+five posts have stood, which removals hold a vouch, and who is a regular, a moderator, sponsored or
+silent. Each answer is proved to match a second definition, which uses no index and none of those
+helpers.
 
 ### Where the proofs stop
 
 - They cover calls that return. A call that panics saves nothing, and that none does is only tested.
 - They take the store's word for how tables and indexes work, and the server's for the time and for
-  who is calling. Which came first, a post or a removal, goes by that clock.
+  who is calling. Which came first, a post, a removal or a freeze, goes by that clock.
 - They can't see into the accounts. That a vouch is freed for a withdrawn invitation, and not for a
   disabled member, is checked on every change.
 - A report holds a copy of its post. That moderators see that copy of a withdrawn post, and no later
@@ -98,29 +115,33 @@ to match a second definition, which uses no index and none of those helpers.
   editing, withdrawing, renaming, posting without a sponsor, closing reports, and replacing a report
   of a withdrawn post.
 - That a decision is refused if the post was edited after it was read.
-- That the longest text that fits in a request slows no query, by test/largest_inputs.py.
+- That an overturned post is in its old place, lists its topic again and isn't announced, and who is
+  told of a decision.
+- That the longest text that fits in a request slows no query or appeal, by test/largest_inputs.py.
 - That it all adds up to the brief. src/scenes/histories.tests compares the server with a plain
   model, over random histories in which people join, post, reply, edit, withdraw, report, vouch and
-  are invited, moderated and disabled. Those come within 20 seconds of deadlines.
+  appeal, and are invited, moderated and disabled. Those come within 20 seconds of deadlines.
 - That each query asks as the person who is signed in, and that nobody can use another's vouch or post.
 - That no reply to an outsider depends on a secret: the words of a waiting, declined or removed
   post, a withdrawn post's unless they were reported, a moderator's reason, whether a vouch is
-  frozen, a report or an email address. These tests don't compare how long a reply takes, and they
-  list the writes that they couldn't try.
+  frozen, an appeal, a report or an email address. These tests don't compare how long a reply takes,
+  and they list the writes that they couldn't try.
 - People acting at once, screens that are out of date, lost replies and crashes.
-- The inbox, reports, search, names and accounts, and everything on the page. That the widest names
+- The inbox, reports, the tray of appeals, search, names and accounts, and everything on the page. That the widest names
   fit is tested in Chromium, at three widths.
 
 That a start frees the vouches which an earlier release left with withdrawn invitations was only
-tried by hand, on that release's data.
+tried by hand, on that release's data. So was appealing and overturning a removal that an earlier
+release saved.
 
 ## Finding your way
 
 - src/state.stet lists the tables and the rules. The rows are in src/rows/, and the rules' bodies in src/rules/.
 - src/lookups.stet has the questions that the rules share with the code, and src/tallies.stet the counts that they're proved against.
-- src/rows/ruling.stet is how the rules know that a moderator meant to approve a post or name a regular.
+- src/rows/ruling.stet is how the rules know that a moderator meant to approve a post, overturn a removal or name a regular.
 - src/access.stet says who may see and do what.
 - src/vouching.stet lends a vouch, src/standing.stet returns it, and src/freezing.stet freezes it.
+- src/appealing.stet makes and rejects appeals, and src/overturning.stet undoes a removal.
 - site/src/ is the page, and share/ has what both sides use, such as the boards.
 - Tests sit beside the code that they test, and those that cross features are in src/scenes/.
 
