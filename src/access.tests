@@ -165,6 +165,10 @@ test "a newcomer can't tell that there was a reply that's been declined or withd
     bread = start_topic(ola, "Bread")
     cast.approve(mo, bread)
     report_a_post(mo, [ola])
+    own = start_topic(ola, "Spam")
+    cast.approve(mo, own)
+    cast.remove(mo, own)
+    cast.appeal(ola, own)
     _ = worlds.secretly(owner: nia, outsiders: [ola], () => {
       _ = decline(
         mo,
@@ -261,6 +265,8 @@ test "not even a moderator can tell a frozen vouch from one that was taken back"
     )
 
     expect bo.send(taking_back) fails e and e.kind is :forbidden
+    cast.appeal(signed_in("nia"), spam)
+    cast.reject(clerk, spam)
   })
 }
 
