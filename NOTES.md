@@ -1,12 +1,11 @@
 # Notes
 
 ## Open questions
-- Should an overturned post lift its topic in the list? It does, since it's up "as if approved at
-  that moment", and the ticket's exceptions name only its place in the topic and the notice.
-- Is "any sponsor whose vouch it held" told of a decision that comes after their vouch has thawed?
-  Only if they appealed. By then they can't read the post, and the decision costs them nothing.
-- May a moderator reject an appeal that they made, or one about their own post? They may, unless
-  they removed it, since the ticket only stops them from overturning.
+- Should a quote outlive the removal or withdrawal of the post that it quotes? The ticket says that a
+  quote keeps its words, but the rules below say who may read such a post, and they win. So everyone
+  else is told only that the quoted post was taken down, until a removal is overturned.
+- Is a reply's quote among "the words that an open report was about"? It is, so the moderators still
+  see it with the reports of a reply that's been withdrawn.
 
 ## Rules that always hold
 
@@ -22,6 +21,7 @@
   the moderators, and a withdrawn one only by its author, apart from the words that an open report
   was about.
 - A removed post is read only by its author, the moderators and a sponsor whose vouch it holds.
+- A quote is read only by those who may read both the reply and the post that it quotes.
 - An appeal's reason is read only by whoever gave it, and the moderators.
 - Only moderators see email addresses. Only they can read a report, or close one.
 
@@ -47,6 +47,13 @@
   vouch it holds. A decline can't be.
 - An appeal stays open until a moderator rejects it or overturns the removal. The one who removed
   the post can't reject it, unless they're an admin.
+
+### Quotes
+- A quote has only words that its author really wrote in that post. Nobody can forge or alter one.
+- A reply quotes one post at most, which is in its own topic and published when the reply is sent.
+- A quote is the post's first 200 characters as they were then, without its title or its own quote.
+  The reply is refused if the post was edited after Quote was pressed.
+- A reply with a quote waits, counts and is limited just like one without.
 
 ### Posts and people
 - Nothing by a newcomer who has no sponsor is published unless a moderator approves it, or
@@ -85,6 +92,8 @@
   appeal's own, it has up to 300 characters. A decline can't be undone.
 - A removal can be overturned at any time, whether it's unappealed, appealed or its appeal was
   rejected, and even by the one who made it. The post's reports stay closed.
+- A moderator may reject an appeal that they made, or one about their own post, unless they removed
+  the post and aren't an admin.
 - An overturned post has its old place in its topic, and shows its old date. If an earlier release
   removed it, those go by when it was written. It's not announced as a new reply, or listed as
   having skipped the queue. Like an approval, it lifts its topic and ends its author's silence.
@@ -122,6 +131,15 @@
   being a regular. Only a regular can withdraw a published one, and not a topic that has replies.
 - Approving a post, declining it or letting it stand is refused if it was edited since the moderator
   read it. Removing isn't, so that an author can't keep a bad post up by editing it.
+- Quote is offered on a topic's own pages, where the reply form is. The choice lasts from page to
+  page of that topic, but not through a reload.
+- A quote's characters are counted like a post's 10,000, by code point. It's plain text, since an
+  address in it may have been cut short. It's shown in the queue and the vouch dialog too.
+- Any edit marks a quote "edited since", or gets its reply refused, even one to the title, past the
+  200th character, or that's later undone. A reply that waits keeps the words from when it was sent.
+- A quote of a post that's been taken down doesn't say whose that was, or whether it was removed or
+  withdrawn. Whoever may still read the post sees the quote, marked "taken down since".
+- Search ignores quotes. They don't count toward a reply's 10,000 characters, or send a notice.
 - A report keeps the words that it was about. It's closed when a moderator lets the post stand or
   removes it. Reporting the post again replaces the reason, and the words too if it's still up.
 - A withdrawal looks the same to its author whether or not the post was reported, and leaves its
@@ -130,7 +148,8 @@
 - When an invitation is withdrawn, its sponsor's inbox and past vouches say so, and no profile lists
   the vouch. One that an earlier release left lent is freed when the server starts.
 - Every member can see a vouch that's lent or that ended well. Only its sponsor sees a frozen one,
-  with the reason for each removal that holds it. A sponsor who appeals is named to the moderators.
+  with the reason for each removal that holds it. Its link to the post says "or appeal" only while
+  they still can. A sponsor who appeals is named to the moderators.
 - A member who saw a vouch, and then sees it and a post go together, can work out the freeze.
   Other regulars see how many of a newcomer's posts were declined or removed, but not what or why.
   The profile also tells regulars that the count restarted, but not when. No newcomer sees either
@@ -138,7 +157,8 @@
 - The inbox tells people of decisions on their posts, changes to their vouches, and replies in
   topics that they've posted in. It keeps the latest 100, and sends no mail.
 - A rejection, with its reason, or an overturning is told once each to the author, the appellant and
-  any sponsor whose vouch the removal held until then.
+  any sponsor whose vouch the removal held until then. A sponsor whose vouch has already thawed is
+  told only if they appealed.
 - Those who need a sponsor are listed by whose post has waited longest, and then by who joined last.
   An invited person is on that list, so a friend can vouch before they arrive.
 - Each of the moderators' lists shows 50 posts at a time. Open appeals are listed oldest first, and
