@@ -9,7 +9,10 @@
 
 .candidates li { display: flex; flex-direction: column; gap: .75rem; margin: 0 }
 .who { display: flex; gap: .75rem; align-items: center }
-.tally { --gap: .4rem; margin-top: auto }
+
+/* This takes up the slack, so that a row's buttons line up. It has to outrank `.card p`. */
+.candidates .tally { --gap: .4rem; margin-top: auto }
+
 h3 a { color: inherit; text-decoration: none }
 h3 a:hover { text-decoration: underline }
 

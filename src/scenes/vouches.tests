@@ -5,6 +5,7 @@ import ../account { joined, signed_in }
 import ../cast { approve, id_of, regular, remove, start_topic, start_topics, titles, vouch_for }
 import ../main { play }
 import ../people
+import ../posting
 
 with scenarios, test_tabs
 
@@ -31,6 +32,20 @@ test "a regular sees who needs a sponsor, reads what's waiting, and vouches" {
     expect tab.is_visible("1 free · 1 lent · 0 frozen") and titles(ola).size == 5
     expect tab.texts(css(".vouch h3")) == ["nia", "Ready to lend"] and tab.count(css("dialog")) == 0
     expect tab.texts(css(".candidates h3")) == ["ola", "quin", "pip"]
+  })
+}
+
+test "the Vouch buttons line up in each row, however much is above them" {
+  play(() => {
+    (ann, nia, ola, _) = (regular("ann"), joined("nia"), joined("ola"), joined("pip"))
+    _ = nia.send(Server.posting.start_topic(:general, "Hello", "I bake a lot of bread. ".repeat(9)))
+    _ = start_topic(ola, "Hi")
+    tab = ann.open_tab("/vouches")
+    tab.resize(1200, 900)
+    (cards, buttons) =
+      (tab.bounding_boxes(css(".candidates li")), tab.bounding_boxes(css(".candidates button")))
+    expect cards.map(box => box.y) == List.filled(3, cards[0].y)
+    expect buttons.map(box => box.y) == List.filled(3, buttons[0].y)
   })
 }
 
