@@ -1,6 +1,6 @@
 // What a regular sees: how their own newcomers are doing, and who needs a sponsor.
 import server/backend { Now, User }
-import ../share/terms { vouches_each }
+import ../share/terms { time_to_appeal, vouches_each }
 import ./access { Viewer }
 import ./progress { Progress }
 import ./rows/vouch { Vouch }
@@ -25,7 +25,7 @@ pub fn wallet(db: State, sponsor_id: Str) -> Wallet {
 }
 
 // A removal that holds a frozen vouch. The post itself is read in its topic.
-pub data Hold { key post_id: Text, topic_id: Text, reason: Text }
+pub data Hold { key post_id: Text, topic_id: Text, reason: Text, may_appeal: Bool }
 
 pub type Outcome =
   | lent(Progress)
@@ -65,7 +65,7 @@ fn own_vouch(db: State, sponsor: Viewer, id: Str, saved: Vouch, now: Moment) -> 
   outcome: Outcome = match saved.status {
     :lent => :lent(progress.of(db.posts_by(saved.newcomer_id), now))
     :frozen(freeze) =>
-      :frozen(freeze.until, db.holding_post_ids(saved).map(post_id => hold(db, post_id)))
+      :frozen(freeze.until, db.holding_post_ids(saved).map(post_id => hold(db, post_id, now)))
     :returned(at) => :returned(at)
     :thawed(freeze) => :thawed(freeze.until)
     :taken_back(at) => :taken_back(at)
@@ -82,10 +82,11 @@ fn own_vouch(db: State, sponsor: Viewer, id: Str, saved: Vouch, now: Moment) -> 
   }
 }
 
-fn hold(db: State, post_id: Str) -> Hold {
+fn hold(db: State, post_id: Str, now: Moment) -> Hold {
   removed = db.post(post_id)
   :removed(verdict) = removed.status else panic("only a removed post holds a vouch")
-  Hold { post_id, topic_id: removed.topic_id, reason: verdict.reason }
+  may_appeal = now < verdict.at + time_to_appeal and not db.appeals.has((post_id, removed.overturns))
+  Hold { post_id, topic_id: removed.topic_id, reason: verdict.reason, may_appeal }
 }
 
 pub data Candidate {

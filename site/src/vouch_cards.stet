@@ -56,7 +56,9 @@ view VouchInUse(vouch: OwnVouch) {
       for hold in holds {
         <div class="hold">
           <p class="why">"A moderator removed a post by {vouch.newcomer.name}: “{hold.reason}”"</p>
-          <a href={post_address(hold.topic_id, hold.post_id)}>"Read the post, or appeal"</a>
+          <a href={post_address(hold.topic_id, hold.post_id)}>
+            if hold.may_appeal { "Read the post, or appeal" } else { "Read the post" }
+          </a>
         </div>
       }
     </div>

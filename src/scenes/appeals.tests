@@ -1,8 +1,10 @@
 // Appealing and overturning, through the page. A scene starts on March 1, 2027.
 import test_tabs { css }
 import server/scenarios { wait }
-import ../account { joined }
-import ../cast { appeal, new_moderator, overturn, regular, remove, start_topic, titles, vouch_for }
+import ../account { joined, signed_in }
+import ../cast {
+  appeal, new_moderator, overturn, regular, reject, remove, start_topic, titles, vouch_for,
+}
 import ../main { play }
 
 with scenarios, test_tabs
@@ -91,6 +93,37 @@ test "Appeal isn't offered once the deadline has passed" {
     expect tab.texts(css(".appeal p")) == ["The deadline for appealing was Mar 15, 2027, 9:00 AM."]
     expect not tab.is_visible("Appeal")
   })
+}
+
+test "a frozen vouch's link says “or appeal” only while its sponsor still can" {
+  play(() => {
+    (mo, bo, nia) = (signed_in("admin"), regular("bo"), joined("nia"))
+    vouch_for(bo, nia)
+    (first, second) = (start_topic(nia, "First"), start_topic(nia, "Second"))
+    for id in [copy first, copy second] { remove(mo, id) }
+    (open, closed) = ("Read the post, or appeal", "Read the post")
+    expect hold_links("bo") == [open, open]
+    appeal(each(copy nia, copy bo), second)
+    expect hold_links("bo") == [open, closed]
+    reject(mo, second)
+    expect hold_links("bo") == [open, closed]
+
+    // A new removal has an appeal and a deadline of its own.
+    wait(1h)
+    overturn(mo, second)
+    remove(mo, second)
+    wait(335h - 1m)
+    expect hold_links("bo") == [open, open]
+    wait(2m)
+    expect hold_links("bo") == [closed, open]
+  })
+}
+
+fn hold_links(sponsor: Str) -> List<Text> {
+  tab = signed_in(sponsor).open_tab("/vouches")
+  links = tab.texts(css(".hold a"))
+  tab.close()
+  links
 }
 
 test "moderators work through the appeals, oldest first, and each is offered what they may do" {
