@@ -13,6 +13,9 @@ pub const month = 24h * 30
 // How long a removal can be appealed for.
 pub const time_to_appeal = 24h * 14
 
+// How much of a post a quote has.
+pub const quoted_characters = 200
+
 // This keeps one newcomer from burying the moderators.
 pub const max_waiting_posts = 10
 

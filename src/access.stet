@@ -2,6 +2,7 @@
 import calls
 import server/backend { Tx, User }
 import server/private_rows { Private }
+import ../share/quotes { Passage }
 import ../share/terms { month, vouches_each }
 import ./roles { Role }
 import ./rows/appeal { Appeal }
@@ -93,6 +94,15 @@ pub fn words(db: State, reader: Viewer, post_id: Str) -> Words? {
   if not may_read(db, reader, post_id, try db.posts.get(post_id)) { return none }
   stored = try db.words.get(post_id)
   copy try stored.read(private_rows.read_as(stored.owner))
+}
+
+// Returns the words that a reply quotes. They're still the quoted post's, so they're hidden
+// whenever that is, as well as whenever the reply is.
+pub fn quoted_passage(db: State, reader: Viewer, reply_id: Str) -> Passage? {
+  saved = try db.quotes.get(reply_id)
+  if not may_read(db, reader, reply_id, try db.posts.get(reply_id)) { return none }
+  if not may_read(db, reader, saved.post_id, try db.posts.get(saved.post_id)) { return none }
+  copy try saved.passage.read(private_rows.read_as(saved.passage.owner))
 }
 
 // A regular reads a waiting post to decide on a vouch, and not as part of the conversation.

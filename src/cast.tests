@@ -8,11 +8,11 @@ import ./inbox
 import ./moderating
 import ./overturning
 import ./people
-import ./posting
+import ./posting { Quoting }
 import ./reading
 import ./removals { Removal }
 import ./rows/post { Reason }
-import ./shown { PostVersion, ShownRemoval }
+import ./shown { PostVersion, ShownQuote, ShownRemoval }
 import ./sponsors
 import ./vouching
 
@@ -32,7 +32,17 @@ pub fn start_topic(author: TestClient, title: Str) -> Text {
 }
 
 pub fn reply(author: TestClient, topic_id: Str, body: Str) -> Text {
-  author.send(Server.posting.reply(topic_id, body))
+  author.send(Server.posting.reply(topic_id, none, body))
+}
+
+// Replies with a quote of a post, as it was after that many edits.
+pub fn quote(author: TestClient, topic_id: Str, post_id: Str, body: Str, edits: Int = 0) -> Text {
+  author.send(Server.posting.reply(topic_id, Quoting { post_id, edits }, body))
+}
+
+// The quotes that the reader is shown on a topic's first page.
+pub fn quotes_in(reader: TestClient, topic_id: Str) -> List<ShownQuote> {
+  reader.send(Server.reading.thread(topic_id, "")).posts.filter_map(post => copy post.quote)
 }
 
 pub fn titles(reader: TestClient, search: Str = "") -> List<Text> {

@@ -20,10 +20,11 @@ import ./routes
 import ./rows/ruling
 import ./state { database }
 
-// Only these functions can look inside a saved post, appeal or report, and the last gives out
-// nothing of it.
+// Only these functions can look inside a saved post, quote, appeal or report, and the last gives
+// out nothing of it.
 claim never uses private_rows.read_as except [
   access.words,
+  access.quoted_passage,
   access.appeal_reason,
   access.reports,
   access.with_reason,

@@ -4,10 +4,12 @@ import time
 import server/backend { Tx, User }
 import server/private_rows { Private }
 import ../share/boards { Board }
+import ../share/quotes
 import ../share/terms { max_daily_posts, max_daily_unjudged_posts, max_waiting_posts }
-import ./access
+import ./access { Viewer }
 import ./publishing
 import ./rows/post { Body, Post, PostStatus, Title, Topic, Words }
+import ./rows/quote { Quote }
 import ./state { State }
 
 // Returns the topic's id.
@@ -26,17 +28,65 @@ export mutation start_topic(
   id
 }
 
+// The post that the writer pressed Quote on, and how many edits it had had. The page sends none of
+// its words.
+pub data Quoting { post_id: Text, edits: Int }
+
 // Returns the reply's id.
-export mutation reply(user: User, edit db: State, edit tx: Tx, topic_id: Text, body: Body) -> Text {
+export mutation reply(
+  user: User,
+  edit db: State,
+  edit tx: Tx,
+  topic_id: Text,
+  quoting: Quoting?,
+  body: Body,
+) -> Text {
   spec is_open = (old db).posts.row(topic_id) is some(it)
     and it.topic_id == topic_id
     and it.status is :published(_)
-  claim if is_open and may_publish(old db, tx) { succeeds and is_up(db, tx, result) }
+  claim if is_open and may_quote(old db, topic_id, quoting) and may_publish(old db, tx) {
+    succeeds and is_up(db, tx, result)
+  }
 
-  access.check_can_reply(db, access.viewer(db, user), topic_id)
+  author = access.viewer(db, user)
+  access.check_can_reply(db, author, topic_id)
+  quote = if quoting is some(chosen) { some(quote_of(db, author, topic_id, chosen)) } else { none }
   id = tx.new_id()
   add_post(edit db, edit tx, id, topic_id, Words { body })
+  if quote is some(it) { db.quotes.insert(id, it) }
   id
+}
+
+fn quote_of(db: State, reader: Viewer, topic_id: Str, chosen: Quoting) -> Quote {
+  Quoting { post_id, edits } = chosen
+
+  // One refusal for all of these, so that nobody learns of a post that's hidden from them.
+  if not db.is_published(post_id) or db.post(post_id).topic_id != topic_id {
+    fail calls.invalid(
+      "The post that you quoted isn't up in this topic. Drop the quote, or choose another."
+    )
+  }
+
+  quoted = db.post(post_id)
+  if quoted.edits != edits {
+    fail calls.invalid(
+      "The post that you quoted has been edited since. Read it and press Quote again, or drop the quote."
+    )
+  }
+
+  words = access.words(db, reader, post_id) else panic("anyone may read a published post")
+  Quote { post_id, edits, passage: Private(quoted.author_id, quotes.passage(words.body)) }
+}
+
+spec fn may_quote(db: State, topic_id: Str, quoting: Quoting?) -> Bool {
+  if quoting is some(chosen) {
+    db.posts.row(chosen.post_id) is some(it)
+      and it.topic_id == topic_id
+      and it.status is :published(_)
+      and it.edits == chosen.edits
+  } else {
+    true
+  }
 }
 
 spec fn may_publish(db: State, tx: Tx) -> Bool {

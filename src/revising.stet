@@ -30,7 +30,7 @@ export mutation reword(
   // The job may be late, and a week that has already made them a regular mustn't be restarted.
   if saved.status is :published(_) { standing.graduate_if_due(edit db, edit tx, author.id) }
   db.words.put(id, Private(author.id, Words { title: typed.title, body: typed.body }))
-  db.posts.put(id, Post { ..saved, edited_at: tx.now })
+  db.posts.put(id, Post { ..saved, edited_at: tx.now, edits: saved.edits + 1 })
   publishing.follow_up(edit db, id)
   typed
 }

@@ -37,6 +37,19 @@ pub data ShownRemoval {
   may_overturn: Bool,
 }
 
+// `is_edited` and `is_up` are about the quoted post as it is now.
+pub data QuotedPost {
+  id: Text,
+  topic_id: Text,
+  author: Text,
+  text: Text,
+  is_edited: Bool,
+  is_up: Bool,
+}
+
+// One that's hidden doesn't say whose post was taken down, or how.
+pub type ShownQuote = hidden | of(QuotedPost)
+
 pub data ShownPost {
   key id: Text,
   topic_id: Text,
@@ -44,6 +57,8 @@ pub data ShownPost {
   author: Byline,
   at: Moment,
   version: PostVersion,
+  edits: Int,
+  quote: ShownQuote?,
   status: ShownStatus,
   verdict: ShownVerdict?,
   removal: ShownRemoval?,
@@ -67,6 +82,8 @@ pub fn post(db: State, viewer: Viewer, id: Str) -> ShownPost? {
     author: byline(db, saved.author_id),
     at: saved.placed_at() else saved.written_at,
     version: PostVersion { id, words: Wording { title: words.title, body: words.body } },
+    edits: saved.edits,
+    quote: quote_in(db, viewer, id),
     status: status_of(saved),
     verdict: verdict_on(db, viewer, saved),
     removal: removal_of(db, viewer, id, saved),
@@ -83,6 +100,21 @@ pub fn post(db: State, viewer: Viewer, id: Str) -> ShownPost? {
 // For a post that the viewer is known to be allowed to read.
 pub fn version(db: State, viewer: Viewer, id: Str) -> PostVersion {
   post(db, viewer, id)?.version else panic("the caller has checked that they may read it")
+}
+
+// For a reply that the viewer is known to be allowed to read. Returns none if it quotes nothing.
+pub fn quote_in(db: State, viewer: Viewer, reply_id: Str) -> ShownQuote? {
+  saved = try db.quotes.get(reply_id)
+  passage = access.quoted_passage(db, viewer, reply_id) else return :hidden
+  quoted = db.post(saved.post_id)
+  :of(QuotedPost {
+    id: saved.post_id,
+    topic_id: quoted.topic_id,
+    author: db.name_of(quoted.author_id),
+    text: passage.as_text(),
+    is_edited: quoted.edits != saved.edits,
+    is_up: quoted.status is :published(_),
+  })
 }
 
 pub fn topic_title(db: State, viewer: Viewer, topic_id: Str) -> Text {

@@ -85,7 +85,8 @@ fn own_vouch(db: State, sponsor: Viewer, id: Str, saved: Vouch, now: Moment) -> 
 fn hold(db: State, post_id: Str, now: Moment) -> Hold {
   removed = db.post(post_id)
   :removed(verdict) = removed.status else panic("only a removed post holds a vouch")
-  may_appeal = now < verdict.at + time_to_appeal and not db.appeals.has((post_id, removed.overturns))
+  may_appeal =
+    now < verdict.at + time_to_appeal and not db.appeals.has((post_id, removed.overturns))
   Hold { post_id, topic_id: removed.topic_id, reason: verdict.reason, may_appeal }
 }
 

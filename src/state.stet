@@ -16,6 +16,7 @@ import ./rows/appeal { Appeal, AppealIndexes }
 import ./rows/notice { Notice }
 import ./rows/person { Person, PersonIndexes }
 import ./rows/post { Post, PostIndexes, Report, ReportIndexes, Topic, TopicIndexes, Words }
+import ./rows/quote { Quote }
 import ./rows/ruling { Ruling }
 import ./rows/vouch { Vouch, VouchIndexes }
 import ./rules/people_rules
@@ -32,6 +33,8 @@ pub type State {
 
   // What each post says, by its id. Only `access.words` can look inside.
   pub words: Table<Text, Private<Words>> = Table(),
+
+  pub quotes: Table<Text, Quote> = Table(),  // by the id of the reply that has it
 
   // The open reports, by the post's id and the reporter's. Only `access.reports` can look inside.
   pub reports: Table<(Text, Text), Private<Report>, InMemory, ReportIndexes> = Table(),

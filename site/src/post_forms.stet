@@ -37,7 +37,7 @@ pub view ReplyForm(topic_id: Text, me: Me) {
   <form
     key={topic_id}
     on.submit={
-      id = await Server.posting.reply(topic_id, form)
+      id = await Server.posting.reply(topic_id, none, form)
       form.reset()
       router.replace(post_address(topic_id, id))
     }

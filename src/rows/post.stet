@@ -57,6 +57,9 @@ pub data Post {
 
   // The place in its topic that it had when it was removed. Earlier releases didn't save this.
   old_place: Moment? = none,
+
+  // This tells its versions apart, even within a millisecond. Earlier releases didn't count edits.
+  edits: Int = 0,
 }
 
 pub fn Post.published_at(self) -> Moment? {
