@@ -6,6 +6,7 @@ import ../../share/links
 import ../../src/shown { Byline, ShownPost }
 import ./author_tools { PostEditor, WithdrawButton }
 import ./moderator_buttons { ModeratorButtons }
+import ./quote_block { QuoteBlock }
 import ./removal_tools { AppealNote, RemovalButtons }
 import ./report_button { ReportButton }
 
@@ -15,7 +16,13 @@ pub fn post_address(topic_id: Str, post_id: Str) -> Href {
 
 // Away from its topic, a post needs `with_topic` to say where it's from. `children` follow its
 // text.
-pub view PostCard(post: ShownPost, with_topic: Bool = false, children: view()) {
+pub view PostCard(
+  post: ShownPost,
+  with_topic: Bool = false,
+  may_quote: Bool = false,
+  on.quote,
+  children: view(),
+) {
   var is_editing = false
 
   <article id="post-{post.id}" class="post card {post.status.name}" tabindex="-1">
@@ -26,6 +33,7 @@ pub view PostCard(post: ShownPost, with_topic: Bool = false, children: view()) {
       <StatusBadge post={post}/>
     </header>
     if with_topic { <TopicLine post={post}/> }
+    if post.quote is some(quote) { <QuoteBlock quote={quote}/> }
     if @is_editing {
       <PostEditor post={post} on.close={@is_editing = false}/>
     } else {
@@ -37,6 +45,9 @@ pub view PostCard(post: ShownPost, with_topic: Bool = false, children: view()) {
     if post.removal is some(removal) { <AppealNote removal={removal}/> }
     children()
     <footer>
+      if may_quote {
+        <button class="small ghost" on.click={on.quote()}><Icon name={icons.quote}/>"Quote"</button>
+      }
       if post.may_reword and not @is_editing {
         <button class="small ghost" on.click={@is_editing = true}>
           <Icon name={icons.pencil}/>"Edit"

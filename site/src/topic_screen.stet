@@ -1,6 +1,7 @@
 // One topic: its posts, and a form to reply.
 import ../../src/home
 import ../../src/reading
+import ../../src/shown { ShownPost }
 import ./layout { Shell }
 import ./post_card { PostCard, post_address }
 import ./post_forms { ReplyForm }
@@ -8,6 +9,9 @@ import ./post_forms { ReplyForm }
 view TopicScreen(id: Text, at: Text = "") at "/topics/{id}" in Shell {
   live thread = await Server.reading.thread(id, at)
   live me = await Server.home.me()
+
+  // The post as it was when Quote was pressed, so that the server can tell if it's edited after.
+  var quoted: ShownPost? = none
 
   <title>{@thread.title}</title>
   <div class="reading-column stack">
@@ -20,12 +24,21 @@ view TopicScreen(id: Text, at: Text = "") at "/topics/{id}" in Shell {
     if @thread.earlier is some(earlier) {
       <a href={post_address(id, earlier)}>"Earlier posts"</a>
     }
-    for post in @thread.posts { <PostCard post={post}></PostCard> }
+    for post in @thread.posts {
+      <PostCard
+        post={post}
+        may_quote={@thread.takes_replies and post.status is :published}
+        on.quote={
+          @quoted = post
+          Window.focus("reply")
+        }
+      ></PostCard>
+    }
     if @thread.later is some(later) {
       <a href={post_address(id, later)}>"Later posts"</a>
     }
     if @thread.takes_replies {
-      <ReplyForm topic_id={id} me={@me}/>
+      <ReplyForm topic_id={id} me={@me} quoted={edit @quoted}/>
     } else {
       <p class="muted">"This topic isn't open for replies."</p>
     }
