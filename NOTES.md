@@ -21,7 +21,8 @@
   the moderators, and a withdrawn one only by its author, apart from the words that an open report
   was about.
 - A removed post is read only by its author, the moderators and a sponsor whose vouch it holds.
-- A quote is read only by those who may read both the reply and the post that it quotes.
+- A quote is read only by those who may read both the post that it quotes and the reply, or an open
+  report of the reply.
 - An appeal's reason is read only by whoever gave it, and the moderators.
 - Only moderators see email addresses. Only they can read a report, or close one.
 

@@ -97,10 +97,14 @@ pub fn words(db: State, reader: Viewer, post_id: Str) -> Words? {
 }
 
 // Returns the words that a reply quotes. They're still the quoted post's, so they're hidden
-// whenever that is, as well as whenever the reply is.
+// whenever that is, as well as whenever the reply is. A report of a reply is about its quote too.
 pub fn quoted_passage(db: State, reader: Viewer, reply_id: Str) -> Passage? {
   saved = try db.quotes.get(reply_id)
-  if not may_read(db, reader, reply_id, try db.posts.get(reply_id)) { return none }
+  reads_report = reader.is_moderator and db.reports.count_under(reply_id) > 0
+  if not (may_read(db, reader, reply_id, try db.posts.get(reply_id)) or reads_report) {
+    return none
+  }
+
   if not may_read(db, reader, saved.post_id, try db.posts.get(saved.post_id)) { return none }
   copy try saved.passage.read(private_rows.read_as(saved.passage.owner))
 }

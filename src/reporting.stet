@@ -9,7 +9,7 @@ import server/private_rows { Private }
 import ../share/terms { max_open_reports }
 import ./access { Viewer }
 import ./rows/post { Reason, Report, Words }
-import ./shown { Byline, ShownPost }
+import ./shown { Byline, ShownPost, ShownQuote }
 import ./state { State }
 
 const shown_at_once = 50
@@ -51,10 +51,11 @@ pub data ShownReport { key reporter_id: Text, reporter: Text, reason: Text, earl
 // fit in a request, so the page passes back only their digest.
 pub data Complaint { key post_id: Text, digest: Text }
 
-// `post` is none if it has been withdrawn.
+// `post` is none if it has been withdrawn. Its `quote` is still the one that was reported.
 pub data ReportedPost {
   author: Byline,
   post: ShownPost?,
+  quote: ShownQuote?,
   reports: List<ShownReport>,
   complaint: Complaint,
 }
@@ -66,6 +67,7 @@ export query open(staff: Staff, db: State) -> List<ReportedPost> {
   ids.map(id => ReportedPost {
     author: shown.byline(db, db.post(id).author_id),
     post: if db.is_published(id) { shown.post(db, moderator, id) } else { none },
+    quote: shown.quote_in(db, moderator, id),
     reports: shown_reports(db, moderator, id),
     complaint: complaint(db, moderator, id),
   })

@@ -102,7 +102,8 @@ pub fn version(db: State, viewer: Viewer, id: Str) -> PostVersion {
   post(db, viewer, id)?.version else panic("the caller has checked that they may read it")
 }
 
-// For a reply that the viewer is known to be allowed to read. Returns none if it quotes nothing.
+// For a reply that the viewer is known to be allowed to read, if only in a report. Returns none if
+// it quotes nothing.
 pub fn quote_in(db: State, viewer: Viewer, reply_id: Str) -> ShownQuote? {
   saved = try db.quotes.get(reply_id)
   passage = access.quoted_passage(db, viewer, reply_id) else return :hidden

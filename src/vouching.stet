@@ -4,19 +4,26 @@ import server/backend { Tx, User }
 import ./access { Viewer }
 import ./publishing
 import ./rows/vouch { Vouch }
-import ./shown { PostVersion }
+import ./shown { PostVersion, ShownQuote }
 import ./state { State }
 
 // A vouch publishes the newcomer's waiting posts, so it's only lent if its sponsor has seen them.
 pub data Stake { key newcomer_id: Text, waiting: List<PostVersion> }
 
-// `refusal` is why the user can't vouch for this newcomer just now.
-pub data Offer { stake: Stake, refusal: Text? }
+// `quotes` has those of the waiting posts, by their ids. They aren't part of the stake, since they
+// can't change. `refusal` is why the user can't vouch for this newcomer just now.
+pub data Offer { stake: Stake, quotes: Map<Text, ShownQuote>, refusal: Text? }
 
 export query offer(user: User, db: State, newcomer_id: Text) -> Offer {
   sponsor = access.regular_viewer(db, user)
+  var quotes = Map<Text, ShownQuote>()
+  for id in db.waiting_post_ids(newcomer_id) {
+    if shown.quote_in(db, sponsor, id) is some(quote) { quotes[id] = quote }
+  }
+
   Offer {
     stake: stake(db, sponsor, newcomer_id),
+    quotes,
     refusal: access.vouch_refusal(db, sponsor, newcomer_id),
   }
 }

@@ -6,6 +6,7 @@ import ../../src/reporting { ReportedPost }
 import ../../src/shown { ShownPost }
 import ./layout { Count, Shell }
 import ./post_card { PostCard, WithdrawnCard }
+import ./quote_block { QuoteBlock }
 
 table Tray | label: Str {
   waiting  | "Waiting"
@@ -46,7 +47,10 @@ view QueueScreen(edit tray: Tray = :waiting) at "/queue" in Shell {
             if entry.post is some(post) {
               <PostCard post={post} with_topic={true}><Reports entry={entry}/></PostCard>
             } else {
-              <WithdrawnCard author={entry.author}><Reports entry={entry}/></WithdrawnCard>
+              <WithdrawnCard author={entry.author}>
+                if entry.quote is some(quote) { <QuoteBlock quote={quote}/> }
+                <Reports entry={entry}/>
+              </WithdrawnCard>
             }
           }
         }

@@ -3,6 +3,7 @@ import calls
 import widgets/dialog
 import widgets/toasts
 import ../../src/vouching { Offer }
+import ./quote_block { QuoteBlock }
 
 pub view VouchDialog(id: Text, name: Text, on.close) {
   live offer = Server.vouching.offer(id)
@@ -38,6 +39,7 @@ view Decision(offer: Offer, name: Text, on.close) {
   for post in offer.stake.waiting {
     <blockquote class="quoted">
       if post.words.title is some(title) { <strong>{title}</strong> }
+      if offer.quotes.get(post.id) is some(quote) { <QuoteBlock quote={quote}/> }
       <p>{post.words.body}</p>
     </blockquote>
   }

@@ -1,12 +1,16 @@
 // Quoting, through the page.
-import calls { Edit }
+import calls { Edit, Seen }
 import test_tabs { BrowserTab, css }
 import server/scenarios { wait }
 import ../account { joined, signed_in }
-import ../cast { bodies, id_of, quote, quotes_in, regular, remove, reply, start_topic, vouch_for }
+import ../cast {
+  bodies, id_of, quote, quotes_in, regular, remove, reply, start_topic, stood, vouch_for,
+}
 import ../main { play }
 import ../profiles
+import ../reporting
 import ../revising { set_body }
+import ../shown { PostVersion, Wording }
 import ./quotes { start_bread }
 
 with scenarios, test_tabs
@@ -186,5 +190,53 @@ test "once a post is removed, it can't be quoted, and a quote of it says only th
       == ["Use rye.", "The post that this quotes has been taken down.", "No", "Never"]
     expect lines(mo.open_tab("/members/{id_of(bo)}"))
       == ["Never", "ann wrote", "taken down since", "Buy mine", "No", "Use rye."]
+  })
+}
+
+test "a newcomer's reply waits with its quote, which a moderator and a sponsor see, and then counts" {
+  play(() => {
+    (ann, bo, nia) = (regular("ann"), regular("bo"), joined("nia"))
+    bread = start_bread(ann)
+    writer = nia.open_tab("/topics/{bread}")
+    press_quote(writer, bread)
+    send(writer, "Which kind?")
+    expect writer.is_visible("Waiting for a moderator") and quotes_in(ann, bread) == []
+    writer.close()
+    moderator = signed_in("admin").open_tab("/queue")
+    expect lines(moderator) == ["ann wrote", "Use rye.", "Which kind?"]
+    moderator.close()
+
+    sponsor = bo.open_tab("/vouches")
+    sponsor.click("Vouch for nia")
+    expect sponsor.texts(css("dialog .quoted :is(a, blockquote, p)"))
+      == ["ann wrote", "Use rye.", "Which kind?"]
+    sponsor.click("Lend my vouch")
+    sponsor.visit("/topics/{bread}")
+    expect lines(sponsor) == ["Use rye.", "ann wrote", "Use rye.", "Which kind?"]
+    sponsor.close()
+    wait(168h - 1m)
+    expect stood(nia) == 0
+    wait(2m)
+    expect nia.open_tab("/").is_visible("1 of 5 posts have stood for a week")
+  })
+}
+
+test "a moderator sees a reported reply's quote, even once the reply is withdrawn" {
+  play(() => {
+    (ann, bo) = (regular("ann"), regular("bo"))
+    bread = start_bread(ann)
+    rude = PostVersion { id: quote(bo, bread, bread, "Fool"), words: Wording { body: "Fool" } }
+    ann.send(Server.reporting.report(rude.id, "Rude"))
+    tab = signed_in("admin").open_tab("/queue?tray=reported")
+    expect lines(tab) == ["ann wrote", "Use rye.", "Fool"]
+    bo.send(Server.revising.withdraw(Seen.of(rude)))
+    wait(5s)
+    expect lines(tab) == ["ann wrote", "Use rye."]
+    expect tab.is_visible("When they reported it, it said: Fool")
+
+    // The report wasn't about the quoted post, so it doesn't keep that one's words.
+    ann.send(Server.revising.withdraw(cast.seen(ann, bread)))
+    wait(5s)
+    expect lines(tab) == ["The post that this quotes has been taken down."]
   })
 }
