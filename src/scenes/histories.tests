@@ -9,14 +9,14 @@ import ../home
 import ../main { play }
 import ../moderating
 import ../people
-import ../posting
+import ../posting { Quoting }
 import ../reading
 import ../reporting { Complaint }
 import ../revising
-import ../shown { PostVersion, ShownPost, ShownStatus, Wording }
+import ../shown { PostVersion, QuotedPost, ShownPost, ShownQuote, ShownStatus, Wording }
 import ../sponsors
 import ../vouching { Stake }
-import ./model { Answer, Fate, Member, Model, ModelAppeal, ModelPost, Step, Turn }
+import ./model { Answer, Fate, Member, Model, ModelAppeal, ModelPost, ModelQuote, Step, Turn }
 
 const first_regulars: List<Text> = ["ann", "bo"]
 
@@ -48,7 +48,7 @@ table Focus | time_odds: Int {
 
 table focus_for(turn: Turn) -> Focus {
   :cleared or :still_held or :regular_by_overturning or :removed_again => :removals
-  :appealed_by_sponsor or :appealed_too_late or :rejected => :removals
+  :appealed_by_sponsor or :appealed_too_late or :rejected or :quoted_post_removed => :removals
   else => :brief
 }
 
@@ -110,9 +110,22 @@ fn some_step(plain: Model, edit dice: Rng, focus: Focus) -> Step? {
   waiting = pick(edit dice, plain.posts.size, at => is_stranger or plain.posts[at].fate is :waiting)
   disabled = pick(edit dice, plain.members.size, at => plain.members[at].is_disabled)
   invitee = plain.members.find_where(it => it.account is :invited)
-  match dice.below(53) {
+  match dice.below(56) {
     0..=6 => :start_topic(author)
-    7..=13 => :reply(author, try dice.choice(plain.posts)?.topic)
+    7..=9 => :reply(author, try dice.choice(plain.posts)?.topic, none)
+    10..=13 => {
+      post =
+        try pick(edit dice, plain.posts.size, at => is_stranger or plain.posts[at].fate is :up(_))
+      topic = if is_stranger {
+        try dice.choice(plain.posts)?.topic
+      } else {
+        plain.posts[post].topic
+      }
+
+      latest = plain.posts[post].edits
+      edits = if dice.below(3) == 0 { dice.below(latest + 1) } else { latest }
+      :reply(author, topic, ModelQuote { post, edits })
+    }
     14..=17 => :reword(author, try own)
     18..=19 => :withdraw(author, try own)
     20..=25 if is_stranger => :vouch(anyone, author)
@@ -145,6 +158,14 @@ fn some_step(plain: Model, edit dice: Rng, focus: Focus) -> Step? {
     }
     48 if is_stranger => :close_reports(try own)
     48 => :close_reports(try dice.choice(plain.reports)?.post)
+    53..=55 => {
+      post = try dice.choice(plain.posts.filter_map(it => it.quote?.post))
+      if is_stranger {
+        :withdraw(plain.posts[post].author, post)
+      } else {
+        :reword(plain.posts[post].author, post)
+      }
+    }
     _ if invitee is none => :invite("guest{plain.members.size}")
     49..=51 => :vouch(regular, try invitee)
     else => :withdraw_invitation(try invitee)
@@ -307,8 +328,11 @@ fn send(edit forum: Forum, plain: Model, step: Step) {
       call = Server.posting.start_topic(:general, "Hello", "Version 0")
       forum.post_ids.push(forum.clients[author].send(call))
     }
-    :reply(author, topic) =>
-      forum.post_ids.push(cast.reply(forum.clients[author], forum.post_ids[topic], "Version 0"))
+    :reply(author, topic, quote) => {
+      quoting = quote.map(it => Quoting { post_id: forum.post_ids[it.post], edits: it.edits })
+      call = Server.posting.reply(forum.post_ids[topic], quoting, "Version 0")
+      forum.post_ids.push(forum.clients[author].send(call))
+    }
     :reword(member, post) => {
       PostVersion { id, words } = version(forum, plain, post)
       typed = Wording { ..words, body: "Version {plain.posts[post].edits + 1}" }
@@ -458,11 +482,26 @@ fn compare_thread(forum: Forum, plain: Model, reader: Int, topic: Int) {
   posts.sort_by(post => copy post.id)
   expect posts.map(post => post.version) == expected.map(at => version(forum, plain, at))
   expect posts.map(post => post.status) == expected.map(at => shown_as(plain.posts[at].fate))
+  expect posts.map(post => post.quote)
+    == expected.map(at => plain.posts[at].quote.map(it => quote_for(forum, plain, reader, it)))
 
   // Whether each appeal was rejected, and whether the reader is given its reason.
   expect posts.map(
     post => post.removal?.appeal.map(it => (it.rejection is not none, it.plea is not none))
   ) == expected.map(at => appeal_of(plain.posts[at]).map(it => (it.is_rejected, it.by == reader)))
+}
+
+fn quote_for(forum: Forum, plain: Model, reader: Int, quote: ModelQuote) -> ShownQuote {
+  quoted = plain.posts[quote.post]
+  if quoted.fate is not :up(_) and not plain.is_party(reader, quote.post) { return :hidden }
+  :of(QuotedPost {
+    id: forum.post_ids[quote.post],
+    topic_id: forum.post_ids[quoted.topic],
+    author: plain.members[quoted.author].name,
+    text: "Version {quote.edits}",
+    is_edited: quoted.edits > quote.edits,
+    is_up: quoted.fate is :up(_),
+  })
 }
 
 table shown_as(fate: Fate) -> ShownStatus {

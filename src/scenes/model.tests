@@ -38,7 +38,11 @@ pub data ModelPost {
   edits: Int = 0,
   went_up: Int = 0,
   overturns: Int = 0,
+  quote: ModelQuote? = none,
 }
+
+// `edits` is how many the post had had when Quote was pressed.
+pub data ModelQuote { post: Int, edits: Int }
 
 // `edits` is how many the post had had when it was reported.
 pub data ModelReport { post: Int, by: Int, edits: Int }
@@ -72,13 +76,15 @@ pub type Turn =
   | appealed_too_late
   | rejected
   | removed_again
+  | quoted_post_edited
+  | quoted_post_removed
 
 pub type Step =
   | join(name: Text)
   | invite(name: Text)
   | withdraw_invitation(member: Int)
   | start_topic(by: Int)
-  | reply(by: Int, topic: Int)
+  | reply(by: Int, topic: Int, quote: ModelQuote?)
   | reword(by: Int, post: Int)
   | withdraw(by: Int, post: Int)
   | vouch(by: Int, newcomer: Int)
@@ -147,7 +153,7 @@ pub fn Model.apply(edit self, step: Step) -> Answer {
   @step += 1
   match step {
     :start_topic(member)
-        | :reply(member, _)
+        | :reply(member, _, _)
         | :reword(member, _)
         | :withdraw(member, _)
         | :report(member, _)
@@ -164,7 +170,7 @@ pub fn Model.apply(edit self, step: Step) -> Answer {
     }
     :withdraw_invitation(member) => @withdraw_invitation(member)
     :start_topic(author) => @write(author, @posts.size)
-    :reply(author, topic) => @reply(author, topic)
+    :reply(author, topic, quote) => @reply(author, topic, quote)
     :reword(member, post) => @reword(member, post)
     :withdraw(member, post) => @withdraw(member, post)
     :vouch(sponsor, newcomer) => @vouch(sponsor, newcomer)
@@ -205,10 +211,19 @@ fn Model.write(edit self, author: Int, topic: Int) -> Answer {
   :done
 }
 
-fn Model.reply(edit self, author: Int, topic: Int) -> Answer {
+fn Model.reply(edit self, author: Int, topic: Int, quote: ModelQuote?) -> Answer {
   if @thread(author, topic).is_empty() { return :not_found }
   if @posts[topic].fate is not :up(_) { return :invalid }
-  @write(author, topic)
+  if quote is some(it) {
+    quoted = @posts[it.post]
+    if quoted.topic != topic or quoted.fate is not :up(_) or quoted.edits != it.edits {
+      return :invalid
+    }
+  }
+
+  answer = @write(author, topic)
+  if answer is :done { @posts[@posts.size - 1].quote = quote }
+  answer
 }
 
 fn Model.reword(edit self, member: Int, post: Int) -> Answer {
@@ -223,6 +238,7 @@ fn Model.reword(edit self, member: Int, post: Int) -> Answer {
   }
 
   @posts[post].edits += 1
+  if @posts.any(it => it.quote?.post == post) { @turns.add(:quoted_post_edited) }
   :done
 }
 
@@ -293,6 +309,7 @@ fn Model.judge(edit self, post: Int, fate: Fate) -> Answer {
 fn Model.remove(edit self, post: Int) -> Answer {
   if @posts[post].fate is not :up(_) { return :invalid }
   @posts[post].fate = :removed(ModelRemoval { on: @now, step: @step })
+  if @posts.any(it => it.quote?.post == post) { @turns.add(:quoted_post_removed) }
   if @posts[post].overturns > 0 { @turns.add(:removed_again) }
   @reports.retain(it => it.post != post)
   author = @posts[post].author
