@@ -8,7 +8,7 @@ import ./home
 import ./main { play }
 import ./moderating
 import ./people { invited }
-import ./posting
+import ./posting { Quoting }
 import ./profiles
 import ./reading
 import ./reporting { Complaint }
@@ -178,6 +178,60 @@ test "a newcomer can't tell that there was a reply that's been declined or withd
       oat = PostVersion { id: reply(nia, bread, "Oat"), words: Wording { body: "Oat" } }
       nia.post_call(Server.revising.withdraw(Seen.of(oat)))
     })
+  })
+}
+
+test "a quote tells not even its writer what a post said, once that's taken down" with scenarios {
+  set_time_limit(10m)
+  is_withdrawn = each(false, true)
+  two_worlds.run(play_after_an_invitation, worlds => {
+    (mo, ann, bo, ola) = (signed_in("admin"), regular("ann"), regular("bo"), joined("ola"))
+    bread = start_topic(mo, "Bread")
+    report_a_post(mo, [bo, ola])
+    _ = worlds.secretly_either(
+      owner: ann,
+      outsiders: if is_withdrawn { [copy bo, copy ola, copy mo] } else { [copy bo, copy ola] },
+      () => ann.post_call(Server.posting.reply(bread, none, "Apples")),
+      () => ann.post_call(Server.posting.reply(bread, none, "Pears")),
+    )
+    quoted = ann.send(Server.reading.thread(bread, "")).posts[1].version
+
+    // One of these is published and reported, and the other waits in the queue.
+    answer = cast.quote(bo, bread, quoted.id, "Why?")
+    _ = cast.quote(ola, bread, quoted.id, "Which?")
+    ola.send(Server.reporting.report(answer, "Rude"))
+    if is_withdrawn {
+      ann.send(Server.revising.withdraw(Seen.of(quoted)))
+    } else {
+      cast.remove(mo, quoted.id)
+    }
+
+    for outsider in [copy bo, copy ola] {
+      expect cast.quotes_in(outsider, bread).all(it => it is :hidden)
+      _ = outsider.send(Server.profiles.one(id_of(bo), ""))
+      expect cast.titles(outsider, search: "Apples") == []
+      expect cast.quote(outsider, bread, quoted.id, "Again") fails e and e.kind is :invalid
+      expect cast.appeal(outsider, quoted.id) fails e and e.kind is :forbidden
+    }
+
+    _ = ola.send(Server.profiles.rename(Edit.of("ola", "Apples")))
+  })
+}
+
+test "a newcomer can't tell what another's waiting reply quotes" with scenarios {
+  set_time_limit(5m)
+  two_worlds.run(play_after_an_invitation, worlds => {
+    (mo, nia, ola) = (signed_in("admin"), joined("nia"), joined("ola"))
+    bread = start_topic(mo, "Bread")
+    report_a_post(mo, [ola])
+    _ = worlds.secretly_either(
+      owner: nia,
+      outsiders: [ola, anonymous()],
+      () => nia.post_call(Server.posting.reply(bread, Quoting { post_id: bread, edits: 0 }, "Hi")),
+      () => nia.post_call(Server.posting.reply(bread, none, "Hi")),
+    )
+    guess_at_latest_post(ola, nia)
+    _ = ola.send(Server.profiles.rename(Edit.of("ola", "Hi")))
   })
 }
 

@@ -80,6 +80,17 @@ with signed_in_as_new_admin("reader"):
     check_is_quick("reading/topics", board=None, search="", after=LONGEST)
     check_is_quick("reading/topics", board=None, search=LONGEST, after="")
 
+    # A quote is named by a post's id. The longest reply can quote the longest post.
+    longest = {"topic_id": topic, "body": "😀" * 10_000}
+    quoted = call("posting/reply", **longest)
+    check_is_quick("posting/reply", 400, **longest, quoting={"post_id": LONGEST, "edits": 0})
+    check_is_quick("posting/reply", 400, **longest, quoting={"post_id": quoted, "edits": 2**53 - 1})
+    for _ in range(59):
+        last = call("posting/reply", **longest, quoting={"post_id": quoted, "edits": 0})
+    check_is_quick("reading/thread", id=topic, at=quoted)
+    page = call("reading/thread", id=topic, at=last)
+    assert f'"{"😀" * 200}…"' in json.dumps(page["posts"][-1]["quote"], ensure_ascii=False)
+
     # A removal is named by a post's id, and an appeal or its rejection has a reason.
     unknown, real = {"post_id": LONGEST, "number": 0}, {"post_id": topic, "number": 0}
     check_is_quick("appealing/appeal", 403, seen=unknown, reason="Why?")

@@ -3,7 +3,7 @@ import calls { Edit }
 import test_tabs { BrowserTab, css }
 import server/scenarios { TestClient, day, wait }
 import ../account { joined, signed_in }
-import ../cast { appeal, id_of, regular, remove, reply, seen, start_topic, vouch_for }
+import ../cast { appeal, id_of, quote, regular, remove, reply, seen, start_topic, vouch_for }
 import ../home
 import ../main { play }
 import ../people
@@ -37,7 +37,7 @@ test "a name of 40 Ws fits the vouch dialog on a phone" {
 // wider than its cell.
 const boxes = """
   html header main aside dialog article li h1 h2 h3 p:not(.excerpt) .card .row .badge
-  div:has(>table) td:not(:has(button))
+  figure div:has(>table) td:not(:has(button))
   """
 
 fn check_fit(tab: BrowserTab, screen: Str) {
@@ -90,7 +90,9 @@ test "the widest names fit on every screen and in every dialog" {
     junk = start_topic(ann, "Junk")
     remove(mo, junk)
     appeal(ann, spam, reason: widest.repeat(7))
-    _ = (reply(pip, bread, "Rye"), start_topic(nia, widest.repeat(3)))
+    (_, waiting) = (reply(pip, bread, "Rye"), start_topic(nia, widest.repeat(3)))
+    long = reply(ann, bread, widest.repeat(6))
+    for writer in [copy pip, copy nia] { _ = quote(writer, bread, long, "Why?") }
     hi = start_topic(pip, "Hi")
     for id in [copy bread, copy jam] { pip.send(Server.reporting.report(id, "Dull")) }
     ann.send(Server.revising.withdraw(seen(ann, jam)))
@@ -108,12 +110,15 @@ test "the widest names fit on every screen and in every dialog" {
     ])
     _ = check_screens(ola, width, ["/topics/{spam}"])
     sponsor = check_screens(ann, width, ["/vouches", "/inbox"])
+    sponsor.visit("/topics/{bread}")
+    sponsor.click(css("#post-{long} button", text: "Quote"))
+    check_fit(sponsor, "the reply form")
     check_dialog(sponsor, "/topics/{hi}", "Report")
     check_dialog(sponsor, "/topics/{junk}", "Appeal")
     moderator = check_screens(mo, width, [
       "/queue", "/queue?tray=reported", "/queue?tray=appealed", "/people",
     ])
-    check_dialog(moderator, "/queue", "Decline")
+    check_dialog(moderator, "/queue", css("#post-{waiting} button", text: "Decline"))
     check_dialog(moderator, "/queue?tray=appealed", "Reject")
     check_dialog(moderator, "/queue?tray=appealed", "Overturn")
     check_dialog(moderator, "/topics/{hi}", "Remove")
