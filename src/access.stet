@@ -99,6 +99,17 @@ pub fn words(db: State, reader: Viewer, post_id: Str) -> Words? {
 // Returns the words that a reply quotes. They're still the quoted post's, so they're hidden
 // whenever that is, as well as whenever the reply is. A report of a reply is about its quote too.
 pub fn quoted_passage(db: State, reader: Viewer, reply_id: Str) -> Passage? {
+  claim (result is not none)
+    == (db.quotes.row(reply_id) is some(it)
+      and is_open_to(db, reader, it.post_id)
+      and db.posts.row(reply_id) is not none
+      and (is_open_to(db, reader, reply_id)
+        or (reader.is_moderator and db.reports.count_under(reply_id) > 0)))
+  claim if result is some(found) {
+    db.quotes.row(reply_id) is some(it)
+      and it.passage.read(private_rows.read_as(it.passage.owner)) == found
+  }
+
   saved = try db.quotes.get(reply_id)
   reads_report = reader.is_moderator and db.reports.count_under(reply_id) > 0
   if not (may_read(db, reader, reply_id, try db.posts.get(reply_id)) or reads_report) {
@@ -107,6 +118,15 @@ pub fn quoted_passage(db: State, reader: Viewer, reply_id: Str) -> Passage? {
 
   if not may_read(db, reader, saved.post_id, try db.posts.get(saved.post_id)) { return none }
   copy try saved.passage.read(private_rows.read_as(saved.passage.owner))
+}
+
+spec fn is_open_to(db: State, reader: Viewer, post_id: Str) -> Bool {
+  db.posts.row(post_id) is some(it)
+    and (it.author_id == reader.id
+      or it.status is :published(_)
+      or (it.status is :waiting and reader.is_regular)
+      or (it.status is not :withdrawn and reader.is_moderator)
+      or db.holds_row_of(post_id, reader.id))
 }
 
 // A regular reads a waiting post to decide on a vouch, and not as part of the conversation.

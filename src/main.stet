@@ -18,17 +18,21 @@ import ./overturning
 import ./people
 import ./routes
 import ./rows/ruling
+import ./rules/quote_rules
 import ./state { database }
 
-// Only these functions can look inside a saved post, quote, appeal or report, and the last gives
-// out nothing of it.
+// Only these functions can look inside a saved post, quote, appeal or report, and the last two
+// give out none of its words.
 claim never uses private_rows.read_as except [
   access.words,
   access.quoted_passage,
   access.appeal_reason,
   access.reports,
   access.with_reason,
+  quote_rules.is_faithful,
 ]
+
+claim never uses quote_rules.is_faithful except [state.State.rules]
 
 // Only these can publish a post, bring one back, or make a regular, on a moderator's word.
 claim never uses ruling.approval except [moderating.approve]

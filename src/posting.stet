@@ -10,6 +10,7 @@ import ./access { Viewer }
 import ./publishing
 import ./rows/post { Body, Post, PostStatus, Title, Topic, Words }
 import ./rows/quote { Quote }
+import ./rules/quote_rules
 import ./state { State }
 
 // Returns the topic's id.
@@ -48,6 +49,28 @@ export mutation reply(
     succeeds and is_up(db, tx, result)
   }
 
+  // A fair quote has no bearing on whether the reply is taken, or on the post that it becomes.
+  claim if is_open {
+    succeeds == (may_quote(old db, topic_id, quoting) and has_room(old db, tx))
+  }
+
+  claim if succeeds {
+    status: PostStatus = if (old db).skips_queue(tx.user_id) {
+      :published(tx.now)
+    } else {
+      :waiting
+    }
+
+    db.posts.row(result) == Post { topic_id, author_id: tx.user_id, written_at: tx.now, status }
+  }
+
+  // The rules would all hold if the quote were dropped, or were of some other post.
+  claim if succeeds and quoting is some(chosen) {
+    db.quotes.row(result) is some(it) and it.post_id == chosen.post_id and it.edits == chosen.edits
+  }
+
+  claim if quoting is none { identical(db.quotes, (old db).quotes) }
+
   author = access.viewer(db, user)
   access.check_can_reply(db, author, topic_id)
   quote = if quoting is some(chosen) { some(quote_of(db, author, topic_id, chosen)) } else { none }
@@ -58,6 +81,8 @@ export mutation reply(
 }
 
 fn quote_of(db: State, reader: Viewer, topic_id: Str, chosen: Quoting) -> Quote {
+  claim if succeeds { quote_rules.is_faithful(db, result) }
+
   Quoting { post_id, edits } = chosen
 
   // One refusal for all of these, so that nobody learns of a post that's hidden from them.
@@ -91,6 +116,13 @@ spec fn may_quote(db: State, topic_id: Str, quoting: Quoting?) -> Bool {
 
 spec fn may_publish(db: State, tx: Tx) -> Bool {
   db.skips_queue(tx.user_id) and db.written_rows(tx.user_id, time.date(tx.now)) < 100
+}
+
+spec fn has_room(db: State, tx: Tx) -> Bool {
+  db.written_rows(tx.user_id, time.date(tx.now)) < 100
+    and (db.skips_queue(tx.user_id)
+      or (db.posts.count_by(it => it.waiting, tx.user_id) < 10
+        and db.posts.count_by(it => it.unjudged, (tx.user_id, time.date(tx.now))) < 30))
 }
 
 // The caller's post was published by this very change.

@@ -21,6 +21,7 @@ import ./rows/ruling { Ruling }
 import ./rows/vouch { Vouch, VouchIndexes }
 import ./rules/people_rules
 import ./rules/post_rules
+import ./rules/quote_rules
 import ./rules/removal_rules
 import ./rules/report_rules
 import ./rules/vouch_rules
@@ -150,6 +151,24 @@ pub State is saved_state.Stored {
       post_rules.edits_restart_the_week(before, after, tx),
     )
     proved require kept_edit_dates
+
+    kept_edit_counts = tx.keeps_rule(
+      "each edit is counted, and nothing else is",
+      quote_rules.edits_are_counted(before, after),
+    )
+    proved require kept_edit_counts
+
+    kept_quotes = tx.keeps_rule(
+      "a quote comes with a new reply, is of a post that's up in its topic, and never changes",
+      quote_rules.come_with_a_reply(before, after),
+    )
+    proved require kept_quotes
+
+    kept_passages = tx.keeps_rule(
+      "a quote is the first 200 characters that its post had then",
+      quote_rules.are_faithful(before, after),
+    )
+    proved require kept_passages
 
     kept_lending = tx.keeps_rule(
       "a regular lends only their own vouch, and only to a newcomer",

@@ -1,5 +1,6 @@
 // These tests break each rule on purpose. The mutations never do, so nothing else would notice if a
 // rule were weakened or removed.
+import ../share/quotes { Passage }
 
 const start = Moment.epoch()
 
@@ -187,7 +188,10 @@ test "a newcomer can neither reword nor withdraw what a moderator has published"
   expect broken(before, "nia", db => put_post(edit db, "1", "nia", :withdrawn)) != ""
 }
 
-fn set_words(edit db: State, body: post.Body) { db.words.put("1", Private("ann", Words { body })) }
+fn set_words(edit db: State, body: post.Body) {
+  db.words.put("1", Private("ann", Words { body }))
+  db.posts.put("1", Post { ..db.post("1"), edits: db.post("1").edits + 1 })
+}
 
 fn set_edited(edit db: State, at: Duration?) {
   db.posts.put("1", Post { ..db.post("1"), edited_at: at.map(it => start + it) })
@@ -217,6 +221,80 @@ test "a new post's week starts neither earlier nor later than it's published" {
   })
 
   expect rule == "an edit restarts a post's week, and nothing else does"
+}
+
+// ## Quotes
+
+// Ann's topic "1", which has had one edit.
+fn with_topic(body: post.Body) -> State {
+  var db = forum()
+  put_post(edit db, "1", "ann", :published(start))
+  set_words(edit db, body)
+  db
+}
+
+fn quote_of(text: Str, has_more: Bool = false, owner: Str = "ann") -> Quote {
+  Quote { post_id: "1", edits: 1, passage: Private(owner, Passage { start: text, has_more }) }
+}
+
+fn put_reply(edit db: State, quote: Quote?, topic_id: Str = "1") {
+  db.posts.put("2", Post {
+    topic_id,
+    author_id: "bo",
+    written_at: start,
+    status: :published(start),
+  })
+
+  if quote is some(it) { db.quotes.put("2", it) }
+}
+
+test "each edit is counted, and nothing else is" {
+  (is_reworded, edits) = (each(false, true), each(0, 1, 2))
+  rule = broken(with_topic("Hello"), "ann", db => {
+    if is_reworded {
+      set_words(edit db, "Goodbye")
+      set_edited(edit db, 0s)
+    }
+
+    db.posts.put("1", Post { ..db.post("1"), edits })
+  })
+
+  is_true = edits == if is_reworded { 2 } else { 1 }
+  expect rule == if is_true { "" } else { "each edit is counted, and nothing else is" }
+}
+
+test "a quote comes with a new reply, is of a post that's up in its topic, and never changes" {
+  rule = "a quote comes with a new reply, is of a post that's up in its topic, and never changes"
+  (before, fair) = (with_topic("Use rye."), quote_of("Use rye."))
+  expect broken(before, "bo", db => put_reply(edit db, fair)) == ""
+  expect broken(before, "bo", db => put_reply(edit db, fair, topic_id: "2")) == rule
+  expect broken(before, "bo", db => db.quotes.put("2", fair)) == rule
+  var hidden = copy before, plain = copy before, quoting = copy before
+  put_post(edit hidden, "1", "ann", each(removed(), :withdrawn, :waiting))
+  expect broken(hidden, "bo", db => put_reply(edit db, fair)) == rule
+  put_reply(edit plain, none)
+  expect broken(plain, "bo", db => db.quotes.put("2", fair)) == rule
+  put_reply(edit quoting, quote_of("Use oats."))
+  expect broken(quoting, "bo", db => db.quotes.put("2", fair)) == rule
+  expect broken(quoting, "mo", db => db.quotes.remove("2")) == rule
+}
+
+test "a quote is the first 200 characters that its post had then" {
+  rule = "a quote is the first 200 characters that its post had then"
+  for forged in [
+    quote_of("Use oat."),
+    quote_of("Use"),
+    quote_of("Use rye.", has_more: true),
+    quote_of("Use rye.", owner: "bo"),
+    Quote { ..quote_of("Use rye."), edits: 0 },
+  ] {
+    expect broken(with_topic("Use rye."), "bo", db => put_reply(edit db, forged)) == rule
+  }
+
+  (count, has_more) = (each(199, 200, 201), each(false, true))
+  cut = quote_of("é".repeat(count), has_more: has_more)
+  expect broken(with_topic("é".repeat(201)), "bo", db => put_reply(edit db, cut))
+    == if count == 200 and has_more { "" } else { rule }
 }
 
 // ## Reports
