@@ -133,7 +133,7 @@
 - Approving a post, declining it or letting it stand is refused if it was edited since the moderator
   read it. Removing isn't, so that an author can't keep a bad post up by editing it.
 - Quote is offered on a topic's own pages, where the reply form is. The choice lasts from page to
-  page of that topic, but not through a reload.
+  page of that topic. A reload drops it, and gives what was typed back in a notice.
 - A quote's characters are counted like a post's 10,000, by code point. It's plain text, since an
   address in it may have been cut short. It's shown in the queue and the vouch dialog too.
 - Any edit marks a quote "edited since", or gets its reply refused, even one to the title, past the

@@ -6,8 +6,8 @@ for a week, and is frozen for a month if a moderator removes one of their posts 
 restarts the newcomer's count. The author or the sponsor can appeal it, and a moderator can
 overturn it.
 
-Around that are boards, search, editing, reports, profiles and an inbox. SPEC.md is the brief, and
-NOTES.md has the rules.
+Around that are boards, search, editing, quotes, reports, profiles and an inbox. SPEC.md is the
+brief, and NOTES.md has the rules.
 
 ## Starting it
 
@@ -26,7 +26,9 @@ the tests of layout need Chromium, and the scripts need Python 3.9.
 - One member can write 100 posts a day and have 30 reports open. Many accounts, or many days, can
   still fill the server.
 - Nothing erases posts, even those that were withdrawn or removed.
-- The page goes by its device's clock to stop offering Appeal. The server goes by its own.
+- The page goes by its device's clock to stop offering Appeal. The server goes by its own, and so
+  does a frozen vouch's link.
+- Editing a post doesn't take its old words out of quotes. Only removing or withdrawing it hides those.
 - Calls aren't limited, so one account can make as many as it likes.
 - Look-alike letters make a different name, so "Admin" with a Cyrillic А is free.
 
@@ -62,6 +64,10 @@ No mutation or job can break these rules. They're also checked on every change a
   nothing else does.
 - Only its author writes a post. Only a moderator declines or removes one. One that's declined or
   withdrawn stays gone.
+- A quote has just the first 200 characters that its post had when the reply was sent, and that post
+  was then published in the same topic. It's never added later, changed or deleted.
+- Each edit raises its post's count of edits, and nothing else changes that. A quote has the count
+  from when it was taken.
 - Becoming a regular takes five posts that have stood for a week, or a moderator who names that very
   person. Whenever a newcomer's posts change, their job's time is set to just when five will have
   stood. Once they have, no edit or removal sets the newcomer back, however late that job is.
@@ -74,7 +80,10 @@ A server that refused everything would keep those rules, so these are proved of 
 - When its job runs, a vouch that's been earned comes back and its newcomer becomes a regular, and
   one whose freeze is over thaws.
 - A regular or a vouched newcomer can always start a topic or reply to a published one, until they've
-  written that day's 100.
+  written that day's 100. If the reply has a quote, that has to be fair too.
+- A quote is fair if its post is published in that topic, with the count of edits that the writer
+  sent. Any other is refused. A reply with a fair one is saved with it, meets the same limits as one
+  without, and becomes the same post, so it waits and counts in the same way.
 - Anyone can report another's published post if they have under 30 open, or are replacing a report.
 - Withdrawing an invitation leaves no vouch lent to it.
 - Lending a vouch publishes all that the newcomer had waiting, and the function that decides on a
@@ -90,6 +99,8 @@ A server that refused everything would keep those rules, so these are proved of 
   should. So a removed post goes just to its author, the moderators and a sponsor whose vouch it
   holds. A third opens a report just to change its reason, and a fourth gives an appeal's reason just
   to the appellant and the moderators.
+- Only one function can give out a quote's words. It gives them to just those who may read both the
+  quoted post and the reply, or an open report of the reply.
 
 The rules ask some of the same questions as the code, such as how many vouches are in use, whether
 five posts have stood, which removals hold a vouch, and who is a regular, a moderator, sponsored or
@@ -115,24 +126,26 @@ helpers.
   editing, withdrawing, renaming, posting without a sponsor, closing reports, and replacing a report
   of a withdrawn post.
 - That a decision is refused if the post was edited after it was read.
+- That the page sends the count of edits from when Quote was pressed, and shows a quote with the
+  right name, link, "…" and marks. Also that search and the inbox ignore quotes.
 - That an overturned post is in its old place, lists its topic again and isn't announced, and who is
   told of a decision.
-- That the longest text that fits in a request slows no query or appeal, by test/largest_inputs.py.
+- That the longest text that fits in a request slows no query, quote or appeal, by test/largest_inputs.py.
 - That it all adds up to the brief. src/scenes/histories.tests compares the server with a plain
-  model, over random histories in which people join, post, reply, edit, withdraw, report, vouch and
-  appeal, and are invited, moderated and disabled. Those come within 20 seconds of deadlines.
+  model, over random histories in which people join, post, reply, quote, edit, withdraw, report,
+  vouch and appeal, and are invited, moderated and disabled. Those come within 20 seconds of deadlines.
 - That each query asks as the person who is signed in, and that nobody can use another's vouch or post.
 - That no reply to an outsider depends on a secret: the words of a waiting, declined or removed
-  post, a withdrawn post's unless they were reported, a moderator's reason, whether a vouch is
-  frozen, an appeal, a report or an email address. These tests don't compare how long a reply takes,
-  and they list the writes that they couldn't try.
+  post, a withdrawn post's unless they were reported, a quote of or in a hidden post, a moderator's
+  reason, whether a vouch is frozen, an appeal, a report or an email address. These tests don't
+  compare how long a reply takes, and they list the writes that they couldn't try.
 - People acting at once, screens that are out of date, lost replies and crashes.
 - The inbox, reports, the tray of appeals, search, names and accounts, and everything on the page. That the widest names
   fit is tested in Chromium, at three widths.
 
 That a start frees the vouches which an earlier release left with withdrawn invitations was only
 tried by hand, on that release's data. So was appealing and overturning a removal that an earlier
-release saved.
+release saved, and quoting a post that one saved.
 
 ## Finding your way
 
@@ -142,6 +155,7 @@ release saved.
 - src/access.stet says who may see and do what.
 - src/vouching.stet lends a vouch, src/standing.stet returns it, and src/freezing.stet freezes it.
 - src/appealing.stet makes and rejects appeals, and src/overturning.stet undoes a removal.
+- src/posting.stet takes a quote, src/rules/quote_rules.stet checks it, and src/shown.stet shows or hides it.
 - site/src/ is the page, and share/ has what both sides use, such as the boards.
 - Tests sit beside the code that they test, and those that cross features are in src/scenes/.
 
