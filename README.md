@@ -34,16 +34,19 @@ the tests of layout need Chromium, and the scripts need Python 3.9.
 
 ## What's proved
 
-No mutation or job can break these rules. They're also checked on every change as the server runs.
+No request or background job can break these rules. The server also checks each change before saving
+it. A removal *stands* until it's overturned. It *holds* a frozen vouch if it froze it, or if it came
+later and is of a post that the same newcomer wrote before the freeze.
 
 - A newcomer has one sponsor at most, and loses that sponsor on becoming a regular.
 - A regular never has more than two vouches lent or frozen, so those and the free ones add up to two.
 - Only a regular lends a vouch, only their own, and only to a newcomer. It can't be backdated.
-- A vouch that's lent to a member comes back only after five posts have stood for a week, or if its
-  sponsor takes it back. That takes 30 days since it was lent, and since the newcomer last published
-  or edited a post. It can be freed sooner only if they're no longer a member (see below).
-- No post that was published before a newcomer's latest standing removal is one of those five, or
-  helps to make them a regular, even if it's edited. A removal can't be backdated.
+- A lent vouch comes back only when five posts have stood for a week, its sponsor takes it back, or
+  its newcomer is no longer a member (see below).
+- A sponsor can take a vouch back only once it has been lent for 30 days, and the newcomer has
+  published and edited nothing in the last 30.
+- Only posts published after a newcomer's latest standing removal count toward their five. Editing
+  an earlier one doesn't make it count. A removal can't be backdated.
 - A removal leaves the post's author with no sponsor, and freezes the vouch that was lent to them.
   If that had been earned back, it's returned instead. Nothing else freezes a vouch.
 - A freeze is set for 30 days. It's never repeated or lengthened. It ends early only when the last
@@ -52,13 +55,15 @@ No mutation or job can break these rules. They're also checked on every change a
   their own post or holding their own vouch. Only `overturning.overturn` does that.
 - A removal is appealed once at most, within 14 days, by its author or a sponsor whose vouch it holds.
 - An appeal stays open until its removal is overturned, which always closes it, or a moderator
-  rejects it. That's not the one who removed the post, unless they're an admin.
+  rejects it. The moderator named on the removal can't reject it, unless they're an admin. That a
+  removal names the one who made it is only tested.
 - A newcomer with no sponsor is published only by a moderator, and can't then change the words. A
   new post by a regular or a vouched newcomer never waits.
 - A waiting post is published only when a moderator approves that very post, or its author is
   vouched for or becomes a regular.
-- Nobody writes more than 100 posts on a day, or opens a report while they have 30 open. A newcomer
-  with no sponsor can't add a post once 30 of that day's are waiting or withdrawn.
+- Nobody writes more than 100 posts on a day, or opens a report while they have 30 open.
+- A newcomer with no sponsor can't add a post once 30 of that day's are counted as waiting or
+  withdrawn. Counting those is only tested.
 - Only a moderator closes a report, and withdrawing a post closes none. Only its reporter replaces it.
 - A post's week starts when it's published. New words or an overturned removal restart it, and
   nothing else does.
@@ -69,47 +74,51 @@ No mutation or job can break these rules. They're also checked on every change a
 - Each edit raises its post's count of edits, and nothing else changes that. A quote has the count
   from when it was taken.
 - Becoming a regular takes five posts that have stood for a week, or a moderator who names that very
-  person. Whenever a newcomer's posts change, their job's time is set to just when five will have
-  stood. Once they have, no edit or removal sets the newcomer back, however late that job is.
+  person.
+- The job that makes a newcomer a regular is always set for just when five posts will have stood.
+  Once they have, no edit or removal sets the newcomer back, however late that job is.
 - Only `moderating.approve` approves a post. A regular is only named by `people.name_regular`, by
   giving or inviting someone to a role above a member's, or by ADMIN_EMAIL.
-- Nobody takes a name that another member has. Which names count as the same is only tested.
+- Nobody takes a name that another member is found to have. Finding that member, and which names
+  count as the same, are only tested.
 
-A server that refused everything would keep those rules, so these are proved of single functions.
+A server that refused everything would keep those rules, so these are proved too.
 
 - When its job runs, a vouch that's been earned comes back and its newcomer becomes a regular, and
   one whose freeze is over thaws.
 - A regular or a vouched newcomer can always start a topic or reply to a published one, until they've
-  written that day's 100. If the reply has a quote, that has to be fair too.
-- A quote is fair if its post is published in that topic, with the count of edits that the writer
-  sent. Any other is refused. A reply with a fair one is saved with it, meets the same limits as one
-  without, and becomes the same post, so it waits and counts in the same way.
+  written that day's 100. If the reply has a quote, that has to be accepted too.
+- A quote is refused just when its post isn't published in that topic, or has been edited since the
+  version that the page sent. Otherwise it's saved with the reply, which waits, counts and is limited
+  just like one without.
 - Anyone can report another's published post if they have under 30 open, or are replacing a report.
 - Withdrawing an invitation leaves no vouch lent to it.
-- Lending a vouch publishes all that the newcomer had waiting, and the function that decides on a
-  vouch accepts every fair offer.
+- The check of who may be vouched for never turns down a regular with a free vouch, if the newcomer
+  is still a member and has no sponsor. Lending a vouch publishes all that the newcomer had waiting.
 - Any published post can be removed, and a sponsor can take back a vouch after the month of silence.
 - Every appeal, rejection and overturning that the rules allow is accepted, and one that names an
   earlier removal of the post is refused.
 - Overturning puts the post up, and frees each vouch that the removal held, unless another holds it.
   That one keeps its thaw date. If five posts have then stood, the newcomer is a regular at once.
 - Approving or declining changes just the post that was chosen, and a removal takes down no other.
-- Only two functions can give out a saved post or report. They never give it to a reader who
-  shouldn't see it (NOTES.md says who may), and a post is given, in its own words, to everyone who
-  should. So a removed post goes just to its author, the moderators and a sponsor whose vouch it
-  holds. A third opens a report just to change its reason, and a fourth gives an appeal's reason just
-  to the appellant and the moderators.
-- Only one function can give out a quote's words. It gives them to just those who may read both the
-  quoted post and the reply, or an open report of the reply.
+
+Posts, quotes, reports and appeals are each read through one function, and who gets them is proved.
+
+- A post's words go to just those who may read it, as NOTES.md lists. So a removed post goes just to
+  its author, the moderators and a sponsor whose vouch it holds.
+- A quote goes to just those who may read the quoted post, and also the reply or an open report of it.
+- A report goes only to moderators, and an appeal's reason just to them and whoever gave it.
 
 The rules ask some of the same questions as the code, such as how many vouches are in use, whether
 five posts have stood, which removals hold a vouch, and who is a regular, a moderator, sponsored or
-silent. Each answer is proved to match a second definition, which uses no index and none of those
-helpers.
+silent. Each of those answers is proved to match a second, plainer definition that shares none of its
+code.
 
 ### Where the proofs stop
 
 - They cover calls that return. A call that panics saves nothing, and that none does is only tested.
+- They don't cover saving what was typed. That a post or an edit is saved with the words that were
+  sent is only tested. So is that a report or an appeal, once accepted, is saved at all.
 - They take the store's word for how tables and indexes work, and the server's for the time and for
   who is calling. Which came first, a post, a removal or a freeze, goes by that clock.
 - They can't see into the accounts. That a vouch is freed for a withdrawn invitation, and not for a
@@ -122,12 +131,12 @@ helpers.
 ## What's only tested
 
 - That each job is woken at the time that's saved for it, even across a restart.
-- That the other fair requests are accepted: lending once it's been decided on, approving, declining,
+- That the other allowed requests are accepted: lending a vouch, approving, declining,
   editing, withdrawing, renaming, posting without a sponsor, closing reports, and replacing a report
   of a withdrawn post.
 - That a decision is refused if the post was edited after it was read.
 - That the page sends the count of edits from when Quote was pressed, and shows a quote with the
-  right name, link, "…" and marks. Also that search and the inbox ignore quotes.
+  right words, name, link, "…" and marks. Also that search and the inbox ignore quotes.
 - That an overturned post is in its old place, lists its topic again and isn't announced, and who is
   told of a decision.
 - That the longest text that fits in a request slows no query, quote or appeal, by test/largest_inputs.py.
