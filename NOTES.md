@@ -1,11 +1,7 @@
 # Notes
 
 ## Open questions
-- Should a quote outlive the removal or withdrawal of the post that it quotes? The ticket says that a
-  quote keeps its words, but the rules below say who may read such a post, and they win. So everyone
-  else is told only that the quoted post was taken down, until a removal is overturned.
-- Is a reply's quote among "the words that an open report was about"? It is, so the moderators still
-  see it with the reports of a reply that's been withdrawn.
+None.
 
 ## Rules that always hold
 
@@ -22,7 +18,10 @@
   was about.
 - A removed post is read only by its author, the moderators and a sponsor whose vouch it holds.
 - A quote is read only by those who may read both the post that it quotes and the reply, or an open
-  report of the reply.
+  report of the reply. So it doesn't outlive that post's removal or withdrawal: everyone else is told
+  only that the post was taken down, until a removal is overturned.
+- A reply's quote is among the words that an open report was about, so the moderators still see it
+  with the reports of a reply that's been withdrawn.
 - An appeal's reason is read only by whoever gave it, and the moderators.
 - Only moderators see email addresses. Only they can read a report, or close one.
 
