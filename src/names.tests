@@ -4,7 +4,9 @@ import ./account { joined, mailed_code, signed_in }
 import ./main { play }
 import ./people
 import ./profiles
-import ./rows/person { UserName }
+import ./rows/person { Person, UserName }
+import ./standing
+import ./state { State }
 
 type Way = joining | inviting | renaming
 
@@ -78,4 +80,80 @@ test "a name in any script is accepted, with the joiners that it needs" with sce
       expect all_names().has(name)
     }
   })
+}
+
+// ## Every invisible character
+// These go by Unicode's properties, and not by the code's idea of what's invisible.
+
+fn characters_with(properties: [Str]) -> List<Char> {
+  var found = List<Char>()
+  for property in properties {
+    ranges = unicode.property_ranges(property) else panic("there's no such property")
+    for range in ranges.chunks(2) {
+      for code in range[0]..=range[1] { found.push(Char(u32(code))) }
+    }
+  }
+
+  found
+}
+
+fn invisible_characters() -> List<Char> {
+  var found = characters_with(["White_Space", "Cc", "Cf", "Default_Ignorable_Code_Point"])
+
+  // A few format characters are signs that are drawn, and a few symbols and letters are blank.
+  signs = "\u{600}\u{601}\u{602}\u{603}\u{604}\u{605}\u{6dd}\u{70f}\u{890}\u{891}\u{8e2}\u{110bd}\u{110cd}"
+  found.retain(it => not signs.contains("{it}"))
+  for blank in "\u{2800}\u{fffc}\u{13441}\u{13442}\u{16fe4}\u{1d159}".chars { found.push(blank) }
+  found
+}
+
+// The invisible characters that have no say in the order of their neighbors, as their Bidi_Class is
+// BN or NSM. This leaves out the controls and the blanks, which no name needs.
+fn is_skipped_in_ordering(character: Char) -> Bool {
+  character is '\u{ad}' | '\u{34f}' | '\u{17b4}'..='\u{17b5}' | '\u{180b}'..='\u{180f}'
+    or character is '\u{200b}'..='\u{200d}' | '\u{2060}'..='\u{2065}' | '\u{206a}'..='\u{206f}'
+    or character is '\u{fe00}'..='\u{fe0f}' | '\u{feff}' | '\u{fff0}'..='\u{fff8}'
+    or character is '\u{1bca0}'..='\u{1bca3}' | '\u{1d173}'..='\u{1d17a}'
+    or character is '\u{e0000}'..='\u{e0fff}'
+}
+
+fn forum_of(saved: [UserName]) -> State {
+  var db = State {}
+  for number, name in saved {
+    db.people.put("{number}", Person { name, joined_at: Moment.epoch() })
+  }
+
+  db
+}
+
+fn may_take(db: State, typed: Str, id: Str = "new") -> Bool {
+  name = UserName.of(typed) else return false
+  standing.check_new_name(db, id, name) catch _ { return false }
+  true
+}
+
+test "no invisible character makes a taken name free, or is a name by itself" {
+  db = forum_of(["Admin", "שרה"])
+  for it in invisible_characters() {
+    copies: List<Text> = ["{it}", "{it}Admin", "Ad{it}min", "Admin{it}", "שר{it}ה"]
+    expect copies.filter(name => may_take(db, name)) == []
+  }
+}
+
+// Names are compared in the order that they're written, so that has to settle how they're drawn.
+test "no invisible character can change the order in which a name is drawn" {
+  db = forum_of([])
+
+  // These can reorder even a name in Latin letters.
+  expect characters_with(["Bidi_Control"]).filter(it => may_take(db, "Ann{it}4{it}8")) == []
+
+  for it in invisible_characters() {
+    is_harmless = is_skipped_in_ordering(it) or it is ' ' | '\u{a0}'
+    reordered: List<Text> = ["ה{it}ר{it}ש", "שרה8{it}4"]
+    expect reordered.filter(name => may_take(db, name) != is_harmless) == []
+  }
+
+  scripts: [Str] = ["Hebrew", "Arabic", "Syriac", "Thaana", "Nko", "Phoenician", "Adlam"]
+  letters = characters_with(scripts).filter(it => unicode.is_letter(it))
+  expect letters.filter(it => may_take(db, "{it}8\u{fffc}4")) == []
 }
