@@ -63,7 +63,7 @@ None.
 - A new post by a regular or a vouched newcomer is published at once.
 - Nobody writes more than 100 posts on a day (in UTC), whatever becomes of them.
 - Nobody opens a report while they have 30 open. They can always replace one of those.
-- Nobody takes a name that another member has.
+- Nobody takes a name that another member has, and no invisible character lets them.
 - Only its author can write or change a post's words.
 - A post's week starts when it's published, and not when it's written. Only an edit restarts it,
   or an overturned removal, which publishes it afresh.
@@ -78,8 +78,13 @@ None.
 - A week is 7 times 24 hours, and a month is 30 times 24 hours.
 - People can change their names, but nobody can take one that another member has, even a disabled
   one, whatever its case, spacing, style of letter or invisible characters. A name that's wholly
-  invisible is refused, and so is one with a character that overrides the direction of its text.
-  Look-alike letters, such as a Cyrillic А, make a different name.
+  invisible is refused. U+FFF9 to U+FFFC count as invisible. Look-alike letters, such as a Cyrillic
+  А, make a different name.
+- A name is refused, even if it copies nobody, if it has a direction mark (U+200E, U+200F or U+061C)
+  or a character that overrides the direction of its text. So is one in a right-to-left script with
+  an invisible character that could reorder it, such as U+FFFC, a Hangul filler or a thin space.
+  Joiners, and ordinary and no-break spaces, are allowed.
+- Someone whose name an earlier release allowed can carry on with it, and can change it.
 - A name fits wherever it's shown, by wrapping. Only one's own, in the header, is cut short.
 - Anyone with five posts that have stood for a week is a regular, with a sponsor or without. A new
   forum has nobody like that, so a moderator can also name regulars.

@@ -157,3 +157,14 @@ test "no invisible character can change the order in which a name is drawn" {
   letters = characters_with(scripts).filter(it => unicode.is_letter(it))
   expect letters.filter(it => may_take(db, "{it}8\u{fffc}4")) == []
 }
+
+test "someone whose name an earlier release allowed can keep it or change it, but not copy another" {
+  saved: List<UserName> = ["Admin", "Admin\u{fffc}", "Zed\u{200e}"]
+  db = forum_of(saved)
+  for number, name in saved {
+    expect may_take(db, name, id: "{number}") and may_take(db, "Eve", id: "{number}")
+  }
+
+  expect not may_take(db, "Admin", id: "1") and not may_take(db, "Admin\u{fffb}", id: "1")
+  expect may_take(db, "Zed", id: "2") and not may_take(db, "Zed")
+}

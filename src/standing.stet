@@ -18,6 +18,9 @@ pub fn welcome(edit db: State, tx: Tx, id: Str, name: UserName) {
 
 // People vouch for someone by their name, so no two may share one.
 pub fn check_new_name(db: State, id: Str, name: UserName) {
+  // An earlier release may have allowed it, and they can carry on with it.
+  if db.people.get(id)?.name == name { return }
+
   if not names.is_legible(name) {
     fail error.bad_request("Enter a name with no hidden characters.")
   }

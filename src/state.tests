@@ -61,6 +61,18 @@ test "nobody takes another member's name" {
   expect rule == if name == "QUIN" { "nobody takes another member's name" } else { "" }
 }
 
+test "two names that an earlier release told apart stop neither member's row from changing" {
+  var before = forum()
+  copier = Person { name: "Admin\u{fffc}", joined_at: start }
+  before.people.put("admin", Person { name: "Admin", joined_at: start })
+  before.people.put("eve", copier)
+  expect broken(before, "mo", db => db.people.put("eve", Person { ..copier, name: "Eve" })) == ""
+  expect broken(before, "mo", db => {
+    db.rulings.put("mo", ruling.naming("eve"))
+    db.people.put("eve", Person { ..copier, regular_since: start })
+  }) == ""
+}
+
 // ## Posts
 
 fn put_post(edit db: State, id: Str, author_id: Str, status: post.PostStatus) {

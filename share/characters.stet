@@ -1,0 +1,20 @@
+// Which characters a reader can't see. Names and links both go by this.
+import unicode
+
+// That includes every kind of space.
+pub fn is_invisible(character: Char) -> Bool {
+  character.is_space()
+    or unicode.is_default_ignorable(character)
+    or unicode.category(character) is :control
+    or is_blank(character)
+}
+
+// These are drawn as nothing, or as a gap, though Unicode doesn't call them ignorable.
+table is_blank(character: Char) -> Bool {
+  '\u{2800}'                  => true  // Braille with no dots
+  '\u{fff9}'..='\u{fffc}'     => true  // the marks for annotations and objects
+  '\u{13430}'..='\u{1343f}'   => true  // the controls that lay out hieroglyphs
+  '\u{13441}'..='\u{13442}'   => true  // blank hieroglyphs
+  '\u{16fe4}' or '\u{1d159}'  => true  // a Khitan filler, and a note with no head
+  else                        => false
+}
