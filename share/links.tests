@@ -1,3 +1,6 @@
+import unicode
+import ./characters { characters_with, invisible_characters }
+
 fn links_in(text: Str) -> List<Text> { split(text).filter(it => it.is_link).map(it => it.text) }
 
 test "a link stops short of the punctuation around it" {
@@ -23,6 +26,48 @@ test "a link keeps its own brackets, and letters of any script" {
     == ["https://example.com/wiki/Rye_(grain)"]
   address = each("https://example.com/?a[0]=1", "https://example.com/wiki/ライ麦")
   expect links_in(address) == [address]
+}
+
+test "each character ends a link or stays in it, as README.md says" {
+  var endings = Set.of(invisible_characters())
+  for it in characters_with(["P"]).filter(it => it > '\u{7f}') { endings.add(it) }
+  for it in "<>\")]".chars { endings.add(it) }
+  for it in characters_with(["L", "M", "N", "P", "S"]) + invisible_characters() {
+    expect links_in("{rye}{it}more") == [if endings.has(it) { Text(rye) } else { "{rye}{it}more" }]
+  }
+}
+
+// Each bracket in one of these is closed.
+type Part = word | foreign_word | round(List<Part>) | square(List<Part>)
+
+fn written(parts: [Part]) -> Text {
+  parts
+    .map(part => match part {
+      :word => "/a.b,c?d='e"
+      :foreign_word => "/שלום/ライ麦"
+      :round(inner) => "({written(inner)})"
+      :square(inner) => "[{written(inner)}]"
+    })
+    .join("")
+}
+
+type Pick = Int where 0 <= it < 8
+
+test "whatever a sentence puts around an address, its link is just that address" (
+  parts: List<Part>,
+  opening: Pick,
+  stops: List<Pick>,
+  ending: Pick,
+) {
+  address = rye + written(parts)
+  before = ["", "(", "[", "“", "((", "a) ", "see ", "\u{202e}"][opening]
+  marks = stops.map(stop => Text([".", ",", ";", ":", "!", "?", "'", ""][stop])).join("")
+  after = ["", ")", "]", "))x", "](x)", "”x", " (x)", "\u{200b})"][ending]
+  expect links_in("{before}{address}{marks}{after}") == [address]
+}
+
+test "a bracket is only closed by one of its own kind, and needn't be closed" {
+  expect links_in("{rye}(a]b) {rye}[a)b]") == ["{rye}(a", "{rye}[a"]
 }
 
 test "no text is lost or added" (start: Text, middle: Text, end: Text) {
