@@ -21,6 +21,20 @@ starts with no settings, but then nobody can approve or vouch until there's an a
 `stet prove` and `stet test --scripts` check it. The tests and `--watch` need Node 22.15 or later,
 the tests of layout need Chromium, and the scripts need Python 3.9.
 
+## Links
+
+An address in a post that starts with http:// or https:// is a link. It ends before the first of these:
+
+- a space of any kind, or an invisible character
+- <, > or ", or any punctuation mark that isn't ASCII
+- a ) or ] that closes nothing opened in the link
+
+Any . , ; : ! ? or ' at its end is then left off. Letters of every script stay in.
+
+That rule can't always tell an address from what follows it. An address that really has one of those
+characters, such as the dash in `/wiki/Bose–Einstein`, is cut short unless that's percent-encoded. And
+a word, a symbol or an emoji that follows with no space is taken in, as in `https://example.com/を見て`.
+
 ## Its limits
 
 - One member can write 100 posts a day and have 30 reports open. Many accounts, or many days, can

@@ -1,4 +1,6 @@
 // Finds the web addresses in a post, so that the page can make them links.
+import unicode
+import ./characters { is_invisible }
 
 pub data Piece { text: Text, is_link: Bool = false }
 
@@ -15,17 +17,35 @@ pub fn split(text: Str) -> List<Piece> {
   pieces
 }
 
-const ends_a_link = ascii_set(" \t\r\n<>\"")
 const ends_a_sentence = ascii_set(".,;:!?'")
 
 fn next_link(text: Str) -> (Int, Int)? {
   start = try ["http://", "https://"].filter_map(scheme => text.bytes.find_bytes(scheme)).min()
-  tail = text.bytes[start..]
-  var size = tail.find_in(ends_a_link) else tail.size
-  has_bracket = tail[..size].has('(')
-  while ends_a_sentence.has(tail[size - 1]) or (tail[size - 1] == ')' and not has_bracket) {
-    size -= 1
+  var end = start + size_before_ending(text[start..])
+  while ends_a_sentence.has(text[end - 1]) { end -= 1 }
+  (start, end)
+}
+
+// Finds the first character that can't be in a link, or bracket that closes nothing in it.
+fn size_before_ending(tail: Str) -> Int {
+  var open_round = 0, open_square = 0
+  for (at, character) in unicode.char_indices(tail) {
+    match character {
+      '(' => open_round += 1
+      ')' => open_round -= 1
+      '[' => open_square += 1
+      ']' => open_square -= 1
+      else => {}
+    }
+
+    if ends_a_link(character) or open_round < 0 or open_square < 0 { return at }
   }
 
-  (start, start + size)
+  tail.size
+}
+
+fn ends_a_link(character: Char) -> Bool {
+  is_invisible(character)
+    or character is '<' | '>' | '"'
+    or (character > '\u{7f}' and unicode.category(character).label.starts_with("P"))
 }

@@ -78,6 +78,27 @@ test "an address in a post is a link, and markup is only text" {
   })
 }
 
+test "each link leads to just its address, and the post's words are as they were written" {
+  addresses: List<Text> = [
+    "https://example.com/wiki/Rye_(grain)",
+    "https://example.com/?a[0]=1",
+    "https://example.com/wiki/ライ麦",
+    "https://example.com/wiki/Bose%E2%80%93Einstein",
+  ]
+
+  play(() => {
+    ann = regular("ann")
+    bread = start_topic(ann, "Bread")
+    for address in addresses {
+      body = "Try rye (see “{address}”, or {address})."
+      id = reply(ann, bread, body)
+      tab = ann.open_tab("/topics/{bread}")
+      expect tab.texts(css("#post-{id} .body")) == [body]
+      expect tab.texts(css("#post-{id} .body a[href='{address}']")) == [address, address]
+    }
+  })
+}
+
 test "a reply that had to wait appears at the end of its topic" {
   play(() => {
     (ann, nia) = (regular("ann"), joined("nia"))
