@@ -1,5 +1,5 @@
 #!/usr/bin/env python3
-"""Fails unless each link is drawn from left to right, as the address that it leads to."""
+"""Fails unless each link is drawn as the address that it leads to, wherever its post is shown."""
 import bisect
 import http.client
 import json
@@ -12,10 +12,21 @@ import chromium
 
 PASSWORD = "a-long-password"
 
-# Each is a post, as the text before its address, the address, and the text after.
+DISGUISED = "https://evil.example/#/moc.elpmaxe//:sptth"
+
+# Each is a post, as the text before its address, the address, and the text after. A newcomer can
+# have ten waiting.
 POSTS = [
-    ("\u202e", "https://evil.example/#/moc.elpmaxe//:sptth", ""),
+    ("\u202e", DISGUISED, ""),
     ("ראו את ", "https://example.com/rye", " בבקשה"),
+    ("\u202e" * 63, DISGUISED, ""),  # So many leave a browser no room to isolate anything.
+    ("\u2069\u202c\u2067\u202e", DISGUISED, "\u202c\u2069 after"),
+    ("\u2068\u200f", "https://example.com/rye/", "\u200f"),
+    ("\u202b", "https://example.com/#/", "\u202e" + "elpmaxe.live"),
+    ("\u061c", "https://10.0.0.1/2/3/", " 4 \u061c"),
+    ("", "https://אב.גד/הו.זח/1/2", ""),
+    ("\u202b", "https://evil.example/אב/https://example.com", ""),
+    ("\u202e", DISGUISED + "/rye" * 30, " long enough to wrap"),
 ]
 
 # For each element, gives its text and the left and top of each character.
@@ -32,6 +43,10 @@ MEASURE = """[...document.querySelectorAll(%s)].map(element => {
   }
   return [element.textContent, places]
 })"""
+
+# A press does nothing until the page's script has come, so this is tried until it works.
+OPEN_VOUCH_DIALOG = """document.querySelector('dialog') ? true
+  : [...document.querySelectorAll('button')].find(it => it.textContent == 'Vouch for them')?.click()"""
 
 
 class Member:
@@ -73,20 +88,25 @@ def as_drawn(text, places):
     return "".join(character for _, _, character in sorted(placed))
 
 
-def check(tab, screen, selector):
-    tab.wait_for(f"document.querySelectorAll({json.dumps(selector)}).length == {len(POSTS)}")
+def check(tab, screen, selector, count=len(POSTS)):
+    tab.wait_for(f"document.querySelectorAll({json.dumps(selector)}).length == {count}")
     for text, places in tab.evaluate(MEASURE % json.dumps(selector)):
-        address = next(address for _, address, _ in POSTS if address in text)
-        drawn = as_drawn(address, places[text.index(address) :][: len(address)])
-        assert drawn == address, f"in {screen}, {address} reads {drawn}"
+        # A quote or an excerpt may have just the start of its address.
+        start = text.index("https://")
+        address = max((os.path.commonprefix([text[start:], it]) for _, it, _ in POSTS), key=len)
+
+        # A Hebrew word runs from right to left, but has to stay in its own part of the address.
+        expected = re.sub("[א-ת]+", lambda word: word[0][::-1], address)
+        drawn = as_drawn(address, places[start : start + len(address)])
+        assert drawn == expected, f"in {screen}, {expected} reads {drawn}"
 
 
-def check_posts(tab, screen):
-    """Checks the newcomer's posts, in which each address also has to be a link."""
+def check_posts(tab, screen, posts):
+    """Checks whole posts, in which each address also has to be a link."""
     tab.visit(screen)
-    check(tab, screen, ".post:has(.standing) .body")
+    check(tab, screen, ".post .body", len(posts))
     links = tab.evaluate("[...document.querySelectorAll('.body a')].map(a => a.getAttribute('href'))")
-    assert sorted(links) == sorted(address for _, address, _ in POSTS), links
+    assert sorted(links) == sorted(address for _, address, _ in posts), links
 
 
 def check_every_screen(tab):
@@ -95,14 +115,36 @@ def check_every_screen(tab):
     name, value = admin.cookie.split("=", 1)
     tab.send("Network.setCookie", name=name, value=value, url=os.environ["URL"])
     nia = joined("nia")
-    topic = admin.call("posting/start_topic", board="general", title="Bread", body="About bread")
-    for post in POSTS:
-        nia.call("posting/reply", topic_id=topic, body="".join(post))
+    admin_id, nia_id = admin.call("home/me")["id"], nia.call("home/me")["id"]
+    ids = [nia.call("posting/start_topic", board="general", title="Hi", body="".join(it)) for it in POSTS]
 
-    check_posts(tab, "/queue")
-    for post in admin.call("moderating/queue")["waiting"]:
+    check_posts(tab, "/queue", POSTS)
+    check_posts(tab, f"/members/{nia_id}", POSTS)
+    tab.wait_for(OPEN_VOUCH_DIALOG)
+    check(tab, "the vouch dialog", "dialog .quoted p")
+
+    waiting = admin.call("moderating/queue")["waiting"]
+    for post in waiting:
         admin.call("moderating/approve", seen=post["version"])
-    check_posts(tab, f"/topics/{topic}")
+    for id, post in zip(ids, POSTS):
+        check_posts(tab, f"/topics/{id}", [post])
+    tab.visit("/")
+    check(tab, "the list of topics", ".excerpt")
+
+    for id in ids:
+        admin.call("posting/reply", topic_id=id, quoting={"post_id": id, "edits": 0}, body="Why?")
+        admin.call("reporting/report", id=id, reason="Spam")
+    tab.visit(f"/members/{admin_id}")
+    check(tab, "a quote", ".quote blockquote")
+
+    # Once a post is withdrawn, its report has the words.
+    admin.call("people/name_regular", id=nia_id)
+    for reply in admin.call("profiles/one", id=admin_id, after="")["posts"]:
+        admin.call("revising/withdraw", seen=reply["version"])
+    for post in waiting:
+        nia.call("revising/withdraw", seen=post["version"])
+    tab.visit("/queue?tray=reported")
+    check(tab, "a report", ".reports blockquote")
 
 
 if not chromium.PROGRAM:
