@@ -64,6 +64,8 @@ None.
 - Nobody writes more than 100 posts on a day (in UTC), whatever becomes of them.
 - Nobody opens a report while they have 30 open. They can always replace one of those.
 - Nobody takes a name that another member has, and no invisible character lets them.
+- Wherever a post's words are shown, each link in them reads as the address that it leads to,
+  whatever is around it.
 - Only its author can write or change a post's words.
 - A post's week starts when it's published, and not when it's written. Only an edit restarts it,
   or an overturned removal, which publishes it afresh.
@@ -85,6 +87,9 @@ None.
   an invisible character that could reorder it, such as U+FFFC, a Hangul filler or a thin space.
   Joiners, and ordinary and no-break spaces, are allowed.
 - Someone whose name an earlier release allowed can carry on with it, and can change it.
+- An address is drawn from left to right in a box of its own, so a long one starts a new line. A word
+  in a right-to-left script runs its own way, within its part of the address. That also goes for
+  quotes, excerpts, reports and the vouch dialog, where an address can't be followed.
 - A name fits wherever it's shown, by wrapping. Only one's own, in the header, is cut short.
 - Anyone with five posts that have stood for a week is a regular, with a sponsor or without. A new
   forum has nobody like that, so a moderator can also name regulars.

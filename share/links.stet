@@ -17,6 +17,23 @@ pub fn split(text: Str) -> List<Piece> {
   pieces
 }
 
+// Cuts an address after each part of it that isn't all ASCII. Drawn as one text, two parts in a
+// right-to-left script would swap places, and a folder could pass for the host.
+pub fn parts(address: Str) -> List<Text> {
+  var found = List<Text>(), start = 0, is_ascii = true
+  for (at, character) in unicode.char_indices(address) {
+    if character > '\u{7f}' { is_ascii = false }
+    if not is_ascii and character is '/' | '.' | ':' | '@' | '?' | '&' | '=' | '#' {
+      found.push(address[start..at + 1])
+      start = at + 1
+      is_ascii = true
+    }
+  }
+
+  if start < address.size { found.push(address[start..]) }
+  found
+}
+
 const ends_a_sentence = ascii_set(".,;:!?'")
 
 fn next_link(text: Str) -> (Int, Int)? {

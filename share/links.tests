@@ -73,4 +73,5 @@ test "a bracket is only closed by one of its own kind, and needn't be closed" {
 test "no text is lost or added" (start: Text, middle: Text, end: Text) {
   text = "{start}https://{middle} http://{end}"
   expect split(text).map(piece => piece.text).join("") == text
+  expect parts(text).join("") == text
 }

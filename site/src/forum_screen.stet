@@ -5,6 +5,7 @@ import widgets/relative_time { RelativeTime }
 import ../../share/boards { Board }
 import ../../src/reading { ListedTopic }
 import ./layout { Shell }
+import ./post_text { PostText }
 import ./standing_panel { StandingPanel }
 
 view ForumScreen(
@@ -86,7 +87,7 @@ view TopicRow(topic: ListedTopic) {
     <Avatar name={topic.author.name}/>
     <div>
       <h2><a href="/topics/{topic.id}">{topic.title}</a></h2>
-      <p class="excerpt">{topic.excerpt}</p>
+      <p class="excerpt"><PostText text={topic.excerpt}/></p>
       <p class="details">
         <span class="badge hue-{topic.board.hue}">{topic.board.label}</span>
         <span>

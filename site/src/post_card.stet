@@ -2,10 +2,10 @@
 import avatar { Avatar }
 import icons { Icon }
 import widgets/relative_time { RelativeTime }
-import ../../share/links
 import ../../src/shown { Byline, ShownPost }
 import ./author_tools { PostEditor, WithdrawButton }
 import ./moderator_buttons { ModeratorButtons }
+import ./post_text { PostText }
 import ./quote_block { QuoteBlock }
 import ./removal_tools { AppealNote, RemovalButtons }
 import ./report_button { ReportButton }
@@ -37,7 +37,7 @@ pub view PostCard(
     if @is_editing {
       <PostEditor post={post} on.close={@is_editing = false}/>
     } else {
-      <Body text={post.version.words.body}/>
+      <p class="body"><PostText text={post.version.words.body} has_links={true}/></p>
     }
     if post.verdict is some(verdict) {
       <p class="alert danger">"{verdict.moderator}: {verdict.reason}"</p>
@@ -72,18 +72,6 @@ pub view WithdrawnCard(author: Byline, children: view()) {
     <header><Author author={author}/><span class="badge end">"Withdrawn"</span></header>
     children()
   </article>
-}
-
-view Body(text: Str) {
-  <p class="body">
-    for position, piece in links.split(text) key position {
-      if piece.is_link and safe_href(piece.text) is some(address) {
-        <a href={address} target="_blank" rel="nofollow noopener noreferrer ugc">{piece.text}</a>
-      } else {
-        {piece.text}
-      }
-    }
-  </p>
 }
 
 view Author(author: Byline) {

@@ -6,6 +6,7 @@ import ../../src/reporting { ReportedPost }
 import ../../src/shown { ShownPost }
 import ./layout { Count, Shell }
 import ./post_card { PostCard, WithdrawnCard }
+import ./post_text { PostText }
 import ./quote_block { QuoteBlock }
 
 table Tray | label: Str {
@@ -71,7 +72,7 @@ view Reports(entry: ReportedPost) {
     for report in entry.reports {
       <p><strong>"{report.reporter}: "</strong>{report.reason}</p>
       if report.earlier_text is some(text) {
-        <blockquote class="quoted">"When they reported it, it said: {text}"</blockquote>
+        <blockquote class="quoted">"When they reported it, it said: "<PostText text={text}/></blockquote>
       }
     }
     <button class="small" on.click={await Server.reporting.dismiss(@decision.seen)}>

@@ -2,8 +2,9 @@
 import icons { Icon }
 import ../../src/shown { ShownQuote }
 import ./post_card { post_address }
+import ./post_text { PostText }
 
-// The words are plain text, since an address in them may have been cut short.
+// The words have no links, since an address in them may have been cut short.
 pub view QuoteBlock(quote: ShownQuote) {
   <figure class="quote">
     match quote {
@@ -16,7 +17,7 @@ pub view QuoteBlock(quote: ShownQuote) {
           if post.is_edited { <small class="muted">"edited since"</small> }
           if not post.is_up { <small class="badge danger">"taken down since"</small> }
         </figcaption>
-        <blockquote>{post.text}</blockquote>
+        <blockquote><PostText text={post.text}/></blockquote>
       }
     }
   </figure>

@@ -3,6 +3,7 @@ import calls
 import widgets/dialog
 import widgets/toasts
 import ../../src/vouching { Offer }
+import ./post_text { PostText }
 import ./quote_block { QuoteBlock }
 
 pub view VouchDialog(id: Text, name: Text, on.close) {
@@ -40,7 +41,7 @@ view Decision(offer: Offer, name: Text, on.close) {
     <blockquote class="quoted">
       if post.words.title is some(title) { <strong>{title}</strong> }
       if offer.quotes.get(post.id) is some(quote) { <QuoteBlock quote={quote}/> }
-      <p>{post.words.body}</p>
+      <p><PostText text={post.words.body}/></p>
     </blockquote>
   }
   if offer.refusal is some(refusal) { <p class="alert warning" role="status">{refusal}</p> }
