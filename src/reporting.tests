@@ -1,6 +1,6 @@
 import calls { ExportCall }
-import test_tabs { css }
-import server/scenarios { TestClient }
+import test_tabs { BrowserTab, css }
+import server/scenarios { TestClient, wait }
 import ./account { joined, signed_in }
 import ./cast { approve, bodies, is_regular, regular, remove, seen, start_topic, titles }
 import ./main { play }
@@ -148,5 +148,56 @@ test "the longest post can be left standing, though a crowd reported it before a
     set_body(ann, bread, "Sorry")
     mo.send(dismissal(mo))
     expect mo.send(Server.reporting.open()) == []
+  })
+}
+
+// ## An edit while the report is being written
+
+const mark = "The post was edited while they were writing this report."
+
+fn start_report(tab: BrowserTab, reason: Str) {
+  tab.click(if tab.is_visible("Report again") { "Report again" } else { "Report" })
+  tab.type("Reason", reason)
+}
+
+// Returns whether the reporter is told of an edit.
+fn send_report(tab: BrowserTab) -> Bool {
+  tab.click("Send report")
+  expect tab.has_text(css("body"), "Thank you.") and tab.count(css("dialog")) == 0
+  tab.has_text(css("body"), "The post was edited while you were writing")
+}
+
+fn report_lines(moderator: BrowserTab) -> List<Text> {
+  wait(5s)
+  moderator.texts(css(".reports :is(p, blockquote)"))
+}
+
+test "a report is taken, and marked, if its post was edited while it was being written"
+    with test_tabs {
+  play(() => {
+    (ann, bo, nia) = (regular("ann"), regular("bo"), joined("nia"))
+    cast.vouch_for(ann, nia)
+    id = nia.send(Server.posting.start_topic(:general, "Hi", "You are all idiots"))
+    (of_bo, of_ann) = (bo.open_tab("/topics/{id}"), ann.open_tab("/topics/{id}"))
+    queue = signed_in("admin").open_tab("/queue?tray=reported")
+    start_report(of_bo, "Insults everyone")
+    set_body(nia, id, "You are all lovely")
+    wait(5s)
+    expect send_report(of_bo)
+    expect report_lines(queue) == ["bo: Insults everyone", mark]
+
+    start_report(of_ann, "Flattery")
+    expect not send_report(of_ann)
+    expect report_lines(queue) == ["ann: Flattery", "bo: Insults everyone", mark]
+
+    set_body(nia, id, "Good morning")
+    anns: List<Text> = ["ann: Flattery", "When they reported it, it said: Hi You are all lovely"]
+    expect report_lines(queue)
+      == anns + ["bo: Insults everyone", mark, "It had been changed to: Hi You are all lovely"]
+
+    of_bo.reload()
+    start_report(of_bo, "Dull")
+    expect not send_report(of_bo)
+    expect report_lines(queue) == anns + ["bo: Dull"]
   })
 }
