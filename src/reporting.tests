@@ -201,3 +201,45 @@ test "a report is taken, and marked, if its post was edited while it was being w
     expect report_lines(queue) == anns + ["bo: Dull"]
   })
 }
+
+type Meanwhile = nothing | edited | edited_unseen | edited_and_undone
+type Afterward = nothing | edited | withdrawn
+
+test "whenever a post is edited, no other words pass for the ones that Report was pressed on"
+    with test_tabs {
+  set_time_limit(2m)
+  has_history = each(false, true)
+  meanwhile: Meanwhile = each(:nothing, :edited, :edited_unseen, :edited_and_undone)
+  afterward: Afterward = each(:nothing, :edited, :withdrawn)
+  play(() => {
+    ann = regular("ann")
+    id = start_topic(ann, "Bread")
+    tab = joined("nia").open_tab("/topics/{id}")
+    if has_history {
+      start_report(tab, "Dull")
+      _ = send_report(tab)
+      set_body(ann, id, "Pressed on")
+      wait(10s)
+    }
+
+    pressed_on = tab.texts(css(".body"))[0]
+    start_report(tab, "Rude")
+    if meanwhile is not :nothing { set_body(ann, id, "Swapped") }
+    if meanwhile is :edited_and_undone { set_body(ann, id, pressed_on) }
+    if meanwhile is not :edited_unseen { wait(5s) }
+    expect send_report(tab) == (meanwhile is not :nothing)
+
+    sent_on = bodies(ann, id)[0]
+    if afterward is not :nothing { set_body(ann, id, "Later") }
+    if afterward is :withdrawn { ann.send(Server.revising.withdraw(seen(ann, id))) }
+    notes: List<Text> = match (meanwhile, afterward) {
+      (:nothing, :nothing) => []
+      (:nothing, _) => ["When they reported it, it said: Bread {pressed_on}"]
+      (_, :nothing) => [mark]
+      else => [mark, "It had been changed to: Bread {sent_on}"]
+    }
+
+    expect report_lines(signed_in("admin").open_tab("/queue?tray=reported"))
+      == ["nia: Rude"] + notes
+  })
+}
