@@ -63,6 +63,8 @@ None.
 - A new post by a regular or a vouched newcomer is published at once.
 - Nobody writes more than 100 posts on a day (in UTC), whatever becomes of them.
 - Nobody opens a report while they have 30 open. They can always replace one of those.
+- A report never passes off other words as the ones that were reported, and no edit keeps a post
+  from being reported.
 - Nobody takes a name that another member has, and no invisible character lets them.
 - Wherever a post's words are shown, each link in them reads as the address that it leads to,
   whatever is around it.
@@ -152,6 +154,13 @@ None.
 - Search ignores quotes. They don't count toward a reply's 10,000 characters, or send a notice.
 - A report keeps the words that it was about. It's closed when a moderator lets the post stand or
   removes it. Reporting the post again replaces the reason, and the words too if it's still up.
+- If a post is edited between pressing Report and sending, the report is taken and marked, and its
+  reporter is told. Any edit does that, even one that's undone or that hadn't reached their screen.
+  The words that they pressed Report on are gone, so it keeps the new ones, shown as what the post
+  "had been changed to".
+- That mark stays through later edits or a withdrawal, until they report the post again. A report
+  that's replaced after a withdrawal keeps its words, so it gains no mark, and loses one only if
+  Report was pressed on those words.
 - A withdrawal looks the same to its author whether or not the post was reported, and leaves its
   reports open until a moderator closes them. Moderators see the author, that it was withdrawn, and
   each report with its words, but no other version. Those reports count toward their reporters' 30.

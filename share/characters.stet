@@ -11,10 +11,10 @@ pub fn is_invisible(character: Char) -> Bool {
 
 // These are drawn as nothing, or as a gap, though Unicode doesn't call them ignorable.
 table is_blank(character: Char) -> Bool {
-  '\u{2800}'                  => true  // Braille with no dots
-  '\u{fff9}'..='\u{fffc}'     => true  // the marks for annotations and objects
-  '\u{13430}'..='\u{1343f}'   => true  // the controls that lay out hieroglyphs
-  '\u{13441}'..='\u{13442}'   => true  // blank hieroglyphs
-  '\u{16fe4}' or '\u{1d159}'  => true  // a Khitan filler, and a note with no head
-  else                        => false
+  '\u{2800}'                 => true  // Braille with no dots
+  '\u{fff9}'..='\u{fffc}'    => true  // the marks for annotations and objects
+  '\u{13430}'..='\u{1343f}'  => true  // the controls that lay out hieroglyphs
+  '\u{13441}'..='\u{13442}'  => true  // blank hieroglyphs
+  '\u{16fe4}' or '\u{1d159}' => true  // a Khitan filler, and a note with no head
+  else                       => false
 }

@@ -1,4 +1,3 @@
-import unicode
 import ./characters { characters_with, invisible_characters }
 
 fn links_in(text: Str) -> List<Text> { split(text).filter(it => it.is_link).map(it => it.text) }

@@ -211,13 +211,19 @@ pub fn reports(db: State, reader: Viewer, post_id: Str) -> List<(Text, Report)> 
   })
 }
 
-// Changes a report's reason and keeps its words, without showing either to the caller.
-pub fn with_reason(stored: Private<Report>, reason: Reason) -> Private<Report> {
+// Changes a report's reason and keeps its words, without showing either to the caller. The mark
+// of an unseen edit stays with those words, unless Report has now been pressed on that very edit.
+pub fn with_reason(stored: Private<Report>, reason: Reason, edits: Int) -> Private<Report> {
   claim stored.read(private_rows.read_as(stored.owner)) is some(it)
-    and result.read(private_rows.read_as(stored.owner)) == Report { ..it, reason }
+    and result.read(private_rows.read_as(stored.owner)) == Report {
+      ..it,
+      reason,
+      unseen_edit: if it.unseen_edit == edits { none } else { it.unseen_edit },
+    }
 
   saved = stored.read(private_rows.read_as(stored.owner)) else panic("that's its owner")
-  Private(stored.owner, Report { reason, words: saved.words })
+  unseen_edit = if saved.unseen_edit == edits { none } else { saved.unseen_edit }
+  Private(stored.owner, Report { reason, words: saved.words, unseen_edit })
 }
 
 // ## Removals

@@ -76,7 +76,7 @@ test "a newcomer can't tell what another's waiting post says" with scenarios {
     )
     hidden = nia.send(Server.reading.my_waiting_posts())[0].id
     expect reply(ola, hidden, "Hello") fails e and e.kind is :not_found
-    expect ola.send(Server.reporting.report(hidden, "Rude")) fails e and e.kind is :invalid
+    expect ola.send(Server.reporting.report(hidden, 0, "Rude")) fails e and e.kind is :invalid
     guess_at_latest_post(ola, nia)
     _ = ola.send(Server.profiles.rename(Edit.of("ola", "Apples")))
   })
@@ -92,7 +92,7 @@ test "an author can't tell that their post has been reported, even by withdrawin
     _ = worlds.secretly(
       owner: if withdraws { signed_in("admin") } else { copy nia },
       outsiders: [ann],
-      () => nia.post_call(Server.reporting.report(bread, "Rude")),
+      () => nia.post_call(Server.reporting.report(bread, 0, "Rude")),
     )
     if withdraws { ann.send(Server.revising.withdraw(seen(ann, bread))) }
   })
@@ -199,7 +199,7 @@ test "a quote tells not even its writer what a post said, once that's taken down
     // One of these is published and reported, and the other waits in the queue.
     answer = cast.quote(bo, bread, quoted.id, "Why?")
     _ = cast.quote(ola, bread, quoted.id, "Which?")
-    ola.send(Server.reporting.report(answer, "Rude"))
+    _ = ola.send(Server.reporting.report(answer, 0, "Rude"))
     if is_withdrawn {
       ann.send(Server.revising.withdraw(Seen.of(quoted)))
     } else {
@@ -339,7 +339,7 @@ fn play_after_an_invitation(scene: fn()) {
 
 fn report_a_post(author: TestClient, reporters: [TestClient]) {
   jam = start_topic(author, "Jam")
-  for reporter in reporters { reporter.send(Server.reporting.report(jam, "Sticky")) }
+  for reporter in reporters { _ = reporter.send(Server.reporting.report(jam, 0, "Sticky")) }
 }
 
 fn post_about(author: TestClient, title: Title) -> PostVersion {
@@ -354,14 +354,14 @@ fn decline(moderator: TestClient, version: PostVersion, reason: Reason) -> Reply
 // reports the post again once it's withdrawn.
 fn withdraw_post_about(author: TestClient, title: Title) -> Reply {
   (pip, PostVersion { id, words }) = (joined("pip"), post_about(author, "Bread"))
-  _ = pip.post_call(Server.reporting.report(id, "Rude"))
+  _ = pip.post_call(Server.reporting.report(id, 0, "Rude"))
   _ = author.send(Server.revising.reword(id, Edit.of(words, Wording {
     title,
     body: "About {title}",
   })))
 
   answer = author.post_call(Server.revising.withdraw(seen(author, id)))
-  _ = pip.post_call(Server.reporting.report(id, "Still rude"))
+  _ = pip.post_call(Server.reporting.report(id, 0, "Still rude"))
   answer
 }
 
@@ -371,11 +371,11 @@ fn guess_at_latest_post(outsider: TestClient, author: TestClient) {
   id = author.send(Server.profiles.one(author_id, "")).posts[0].id
   guess = PostVersion { id, words: Wording { title: "Apples", body: "About Apples" } }
   _ = outsider.post_call(Server.revising.reword(id, Edit.of(guess.words, guess.words)))
+  expect outsider.post_call(Server.reporting.report(id, 0, "Rude")).status() is 400..=499
   for call in [
     Server.revising.withdraw(Seen.of(guess)),
     Server.moderating.approve(Seen.of(guess)),
     Server.moderating.decline(Seen.of(guess), "No"),
-    Server.reporting.report(id, "Rude"),
     Server.appealing.appeal(cast.removal(id), "It's fine"),
     Server.reporting.dismiss(Seen.of(Complaint { post_id: id, digest: "" })),
     Server.vouching.lend(Seen.of(Stake { newcomer_id: author_id, waiting: [guess] })),

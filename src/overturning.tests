@@ -150,7 +150,7 @@ test "a post that comes back has no reports, isn't a setback, and didn't skip th
     (mo, ann, nia) = (new_moderator("mo"), regular("ann"), joined("nia"))
     hello = start_topic(nia, "Hello")
     approve(mo, hello)
-    ann.send(Server.reporting.report(hello, "Rude"))
+    _ = ann.send(Server.reporting.report(hello, 0, "Rude"))
     remove(mo, hello)
     wait(1h)
     vouch_for(ann, nia)

@@ -14,18 +14,32 @@ import ./state { State }
 
 const shown_at_once = 50
 
-// Reporting a post again replaces the earlier report.
-export mutation report(user: User, edit db: State, id: Text, reason: Reason) {
+// Reporting a post again replaces the earlier report. `edits` is how many the post had had when
+// Report was pressed. A later one marks the report, and doesn't stop it, or an author could dodge
+// reports by editing. Returns whether it did.
+export mutation report(user: User, edit db: State, id: Text, edits: Int, reason: Reason) -> Bool {
   claim if (old db).is_published(id) and (old db).posts.row(id)?.author_id != user.id {
     succeeds == ((old db).reports.has((id, user.id)) or (old db).report_rows(user.id) < 30)
+  }
+
+  // It's saved with the post's words, and is marked just when they've been edited since the press.
+  claim if succeeds and (old db).is_published(id) {
+    db.posts.row(id) is some(it)
+      and result == (0 <= edits < it.edits)
+      and db.reports.row((id, user.id)) is some(stored)
+      and stored.read(private_rows.read_as(user.id)) is some(saved)
+      and saved.reason == reason
+      and (saved.unseen_edit is not none) == result
+      and db.words.row(id) is some(current)
+      and current.read(private_rows.read_as(current.owner)) == saved.words
   }
 
   reporter = access.viewer(db, user)
 
   // The post has been withdrawn, and its last words may not be those that were reported.
   if not db.is_published(id) and db.reports.get((id, reporter.id)) is some(earlier) {
-    db.reports.put((id, reporter.id), access.with_reason(earlier, reason))
-    return
+    db.reports.put((id, reporter.id), access.with_reason(earlier, reason, edits))
+    return false
   }
 
   if not access.may_report(db, reporter, id) {
@@ -40,12 +54,21 @@ export mutation report(user: User, edit db: State, id: Text, reason: Reason) {
   }
 
   words = access.words(db, reporter, id) else panic("anyone may read a published post")
-  db.reports.put((id, reporter.id), Private(reporter.id, Report { reason, words }))
+  latest_edit = db.post(id).edits
+  unseen_edit = if 0 <= edits < latest_edit { some(latest_edit) } else { none }
+  db.reports.put((id, reporter.id), Private(reporter.id, Report { reason, words, unseen_edit }))
+  unseen_edit is not none
 }
 
-// `earlier_text` is what the post said when it was reported, if it has since been edited or
-// withdrawn.
-pub data ShownReport { key reporter_id: Text, reporter: Text, reason: Text, earlier_text: Text? }
+// `earlier_text` is what the post said when the report was sent, if it has since been edited or
+// withdrawn. `is_overtaken` says that it was edited while the report was being written.
+pub data ShownReport {
+  key reporter_id: Text,
+  reporter: Text,
+  reason: Text,
+  is_overtaken: Bool,
+  earlier_text: Text?,
+}
 
 // What letting a post stand rests on: its words, and each report. There can be more of those than
 // fit in a request, so the page passes back only their digest.
@@ -103,6 +126,7 @@ fn shown_reports(db: State, moderator: Viewer, post_id: Str) -> List<ShownReport
     reporter_id,
     reporter: db.name_of(reporter_id),
     reason: saved.reason,
+    is_overtaken: saved.unseen_edit is not none,
     earlier_text: if current == saved.words { none } else { saved.words.as_text() },
   })
 }
@@ -110,7 +134,7 @@ fn shown_reports(db: State, moderator: Viewer, post_id: Str) -> List<ShownReport
 fn complaint(db: State, moderator: Viewer, post_id: Str) -> Complaint {
   var parts: List<Text> = [published_words(db, moderator, post_id)?.as_text() else ""]
   for (reporter_id, saved) in access.reports(db, moderator, post_id) {
-    parts.extend([reporter_id, saved.reason, saved.words.as_text()])
+    parts.extend([reporter_id, saved.reason, saved.words.as_text(), "{saved.unseen_edit is none}"])
   }
 
   Complaint { post_id, digest: codec.hex(sha256.sha256(json.encode(parts))) }

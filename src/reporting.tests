@@ -20,7 +20,7 @@ test "a moderator sees what was reported even after an edit, and lets it stand" 
     reader.click("Send report")
     expect reader.is_disabled("Reported")
     set_body(ann, bread, "Polite")
-    joined("ola").send(Server.reporting.report(bread, "Dull"))
+    _ = joined("ola").send(Server.reporting.report(bread, 1, "Dull"))
 
     tab = signed_in("admin").open_tab("/queue?tray=reported")
     expect tab.texts(css(".count")) == ["1", "1"]
@@ -52,7 +52,7 @@ test "letting a newcomer's post stand publishes no other, and doesn't make them 
     (mo, ann, ola) = (signed_in("admin"), regular("ann"), joined("ola"))
     (bread, jam) = (start_topic(ola, "Bread"), start_topic(ola, "Jam"))
     approve(mo, bread)
-    ann.send(Server.reporting.report(bread, "Dull"))
+    _ = ann.send(Server.reporting.report(bread, 0, "Dull"))
     mo.send(dismissal(mo))
     expect ola.send(Server.reading.my_waiting_posts()).map(it => it.id) == [jam]
     expect titles(ann) == ["Bread"] and not is_regular(ola)
@@ -63,15 +63,15 @@ test "a report isn't dismissed unread, and a removal closes them all" {
   play(() => {
     (mo, ann, nia) = (signed_in("admin"), regular("ann"), joined("nia"))
     bread = start_topic(ann, "Bread")
-    nia.send(Server.reporting.report(bread, "Dull"))
+    _ = nia.send(Server.reporting.report(bread, 0, "Dull"))
     call = dismissal(mo)
     expect ann.send(call) fails e and e.kind is :forbidden
-    joined("ola").send(Server.reporting.report(bread, "A threat"))
+    _ = joined("ola").send(Server.reporting.report(bread, 0, "A threat"))
     expect mo.send(call) fails e and e.code == "changed_elsewhere"
     remove(mo, bread)
     expect mo.send(call) fails e and e.message == "Those reports have already been dealt with."
     for id in [bread, start_topic(ann, "Mine"), start_topic(nia, "Waiting")] {
-      expect ann.send(Server.reporting.report(id, "Bad")) fails e and e.kind is :invalid
+      expect ann.send(Server.reporting.report(id, 0, "Bad")) fails e and e.kind is :invalid
     }
   })
 }
@@ -84,7 +84,7 @@ test "a withdrawn post's report stays open, with just the words that it was abou
   play(() => {
     (mo, ann, bo) = (signed_in("admin"), regular("ann"), regular("bo"))
     id = bo.send(Server.posting.start_topic(:general, "Bread", "first words"))
-    ann.send(Server.reporting.report(id, "Rude"))
+    _ = ann.send(Server.reporting.report(id, 0, "Rude"))
     set_body(bo, id, "second words")
     bo.send(Server.revising.withdraw(seen(bo, id)))
 
@@ -109,17 +109,18 @@ test "a report can be replaced once its post is withdrawn, but gains no later wo
     (mo, nia) = (signed_in("admin"), joined("nia"))
     author = if each(false, true) { copy mo } else { regular("bo") }
     bread = start_topic(author, "Bread")
-    nia.send(Server.reporting.report(bread, "Dull"))
+    _ = nia.send(Server.reporting.report(bread, 0, "Dull"))
     set_body(author, bread, "Abuse")
     author.send(Server.revising.withdraw(seen(author, bread)))
-    nia.send(Server.reporting.report(bread, "Rude"))
-    expect joined("ola").send(Server.reporting.report(bread, "Rude")) fails e and e.kind is :invalid
+    _ = nia.send(Server.reporting.report(bread, 0, "Rude"))
+    expect joined("ola").send(Server.reporting.report(bread, 0, "Rude")) fails e
+      and e.kind is :invalid
 
     entry = mo.send(Server.reporting.open())[0]
     expect entry.post is none and entry.reports.map(it => it.reason) == ["Rude"]
     expect entry.reports[0].earlier_text == "Bread\nAbout Bread"
     mo.send(dismissal(mo))
-    expect nia.send(Server.reporting.report(bread, "Rude")) fails e and e.kind is :invalid
+    expect nia.send(Server.reporting.report(bread, 0, "Rude")) fails e and e.kind is :invalid
   })
 }
 
@@ -127,7 +128,7 @@ test "a moderator who has read an apology doesn't let the abuse that replaced it
   play(() => {
     (mo, ann) = (signed_in("admin"), regular("ann"))
     bread = start_topic(ann, "Bread")
-    joined("nia").send(Server.reporting.report(bread, "Rude"))
+    _ = joined("nia").send(Server.reporting.report(bread, 0, "Rude"))
     set_body(ann, bread, "Sorry")
     out_of_date = dismissal(mo)
     set_body(ann, bread, "Abuse")
@@ -142,7 +143,7 @@ test "the longest post can be left standing, though a crowd reported it before a
     bread = start_topic(ann, "Bread")
     set_body(ann, bread, "🍞".repeat(10_000))
     for number in 1..=51 {
-      joined("reader{number}").send(Server.reporting.report(bread, "Long"))
+      _ = joined("reader{number}").send(Server.reporting.report(bread, 1, "Long"))
     }
 
     set_body(ann, bread, "Sorry")
@@ -241,5 +242,41 @@ test "whenever a post is edited, no other words pass for the ones that Report wa
 
     expect report_lines(signed_in("admin").open_tab("/queue?tray=reported"))
       == ["nia: Rude"] + notes
+  })
+}
+
+test "reporting a withdrawn post again clears the mark only if it was for the words that are kept" {
+  pressed_on = each(0, 1, 2)
+  play(() => {
+    (mo, ann, nia) = (signed_in("admin"), regular("ann"), joined("nia"))
+    bread = start_topic(ann, "Bread")
+    set_body(ann, bread, "First edit")
+    expect nia.send(Server.reporting.report(bread, 0, "Rude"))
+    set_body(ann, bread, "Second edit")
+    ann.send(Server.revising.withdraw(seen(ann, bread)))
+    expect not nia.send(Server.reporting.report(bread, pressed_on, "Still rude"))
+    shown = mo.send(Server.reporting.open())[0].reports[0]
+    expect shown.earlier_text == "Bread\nFirst edit" and shown.is_overtaken == (pressed_on != 1)
+  })
+}
+
+test "no count of edits marks the report of a post that was never edited" {
+  edits = each(-1, 0, 1)
+  play(() => {
+    bread = start_topic(regular("ann"), "Bread")
+    expect not joined("nia").send(Server.reporting.report(bread, edits, "Rude"))
+    expect not signed_in("admin").send(Server.reporting.open())[0].reports[0].is_overtaken
+  })
+}
+
+test "a post isn't left standing if a report has gained its mark since it was read" {
+  play(() => {
+    (mo, ann, nia) = (signed_in("admin"), regular("ann"), joined("nia"))
+    bread = start_topic(ann, "Bread")
+    set_body(ann, bread, "Sorry")
+    expect not nia.send(Server.reporting.report(bread, 1, "Rude"))
+    out_of_date = dismissal(mo)
+    expect nia.send(Server.reporting.report(bread, 0, "Rude"))
+    expect mo.send(out_of_date) fails e and e.code == "changed_elsewhere"
   })
 }

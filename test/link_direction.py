@@ -133,7 +133,7 @@ def check_every_screen(tab):
 
     for id in ids:
         admin.call("posting/reply", topic_id=id, quoting={"post_id": id, "edits": 0}, body="Why?")
-        admin.call("reporting/report", id=id, reason="Spam")
+        admin.call("reporting/report", id=id, edits=0, reason="Spam")
     tab.visit(f"/members/{admin_id}")
     check(tab, "a quote", ".quote blockquote")
 

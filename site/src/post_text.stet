@@ -7,7 +7,13 @@ pub view PostText(text: Str, has_links: Bool = false) {
     if not piece.is_link {
       {piece.text}
     } else if has_links and safe_href(piece.text) is some(address) {
-      <a class="address" dir="ltr" href={address} target="_blank" rel="nofollow noopener noreferrer ugc">
+      <a
+        class="address"
+        dir="ltr"
+        href={address}
+        target="_blank"
+        rel="nofollow noopener noreferrer ugc"
+      >
         <Parts address={piece.text}/>
       </a>
     } else {

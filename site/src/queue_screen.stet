@@ -71,8 +71,18 @@ view Reports(entry: ReportedPost) {
   <div class="reports">
     for report in entry.reports {
       <p><strong>"{report.reporter}: "</strong>{report.reason}</p>
+      if report.is_overtaken {
+        <p class="alert warning">"The post was edited while they were writing this report."</p>
+      }
       if report.earlier_text is some(text) {
-        <blockquote class="quoted">"When they reported it, it said: "<PostText text={text}/></blockquote>
+        <blockquote class="quoted">
+          if report.is_overtaken {
+            "It had been changed to: "
+          } else {
+            "When they reported it, it said: "
+          }
+          <PostText text={text}/>
+        </blockquote>
       }
     }
     <button class="small" on.click={await Server.reporting.dismiss(@decision.seen)}>

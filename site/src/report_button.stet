@@ -5,25 +5,32 @@ import ../../src/reporting
 import ../../src/shown { ShownPost }
 import ./reason_dialog { ReasonDialog }
 
-pub view ReportButton(post: ShownPost) {
-  var is_asking = false
+const overtaken_message = "Thank you. The post was edited while you were writing. The moderators have your report, and are told of the edit."
 
-  <button class="small ghost" disabled={post.is_reported_by_me} on.click={@is_asking = true}>
+pub view ReportButton(post: ShownPost) {
+  // While the dialog is open, how many edits the post had had when Report was pressed.
+  var edits_seen: Int? = none
+
+  <button class="small ghost" disabled={post.is_reported_by_me} on.click={@edits_seen = post.edits}>
     <Icon name={icons.flag}/>
     if post.is_reported_by_me { "Reported" } else { "Report" }
   </button>
   if post.is_reported_by_me {
-    <button class="small ghost" on.click={@is_asking = true}>"Report again"</button>
+    <button class="small ghost" on.click={@edits_seen = post.edits}>"Report again"</button>
   }
-  if @is_asking {
+  if @edits_seen is some(edits) {
     <ReasonDialog
       title="Report {post.author.name}'s post?"
       accept="Send report"
       on.send={
-        await Server.reporting.report(post.id, value)
-        toasts.show("Thank you. A moderator will take a look.", kind: :success)
+        is_overtaken = await Server.reporting.report(post.id, edits, value)
+        if is_overtaken {
+          toasts.show(overtaken_message, kind: :warning, duration: 0s)
+        } else {
+          toasts.show("Thank you. A moderator will take a look.", kind: :success)
+        }
       }
-      on.close={@is_asking = false}
+      on.close={@edits_seen = none}
     >
       <p>"Only moderators see who reported it."</p>
       if post.is_reported_by_me { <p>"This replaces your earlier report."</p> }

@@ -25,7 +25,14 @@ pub fn Words.as_text(self) -> Text {
 }
 
 // A report keeps the words that it's about, so that an edit can't hide them from the moderators.
-pub data Report { reason: Reason, words: Words }
+pub data Report {
+  reason: Reason,
+  words: Words,
+
+  // If the post was edited while this was being written, `words` aren't those that Report was
+  // pressed on. This is then the number of the edit that they come from.
+  unseen_edit: Int? = none,
+}
 
 pub data ReportIndexes { reporter: store.Index<Text> }
 

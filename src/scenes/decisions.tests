@@ -19,7 +19,7 @@ test "a decision is refused if the post was edited after it was read, and taken 
     author = if decision is :let_stand { regular("nia") } else { joined("nia") }
     decider = if decision is :withdraw { copy author } else { signed_in("admin") }
     id = start_topic(author, "Bread")
-    if decision is :let_stand { decider.send(Server.reporting.report(id, "Rude")) }
+    if decision is :let_stand { _ = decider.send(Server.reporting.report(id, 0, "Rude")) }
     for number in 0..earlier_edits { set_body(author, id, "Edit {number}") }
 
     out_of_date = call_for(decision, decider, author, id)
@@ -49,7 +49,7 @@ test "letting a post stand takes no more bytes however many have reported it" {
   play(() => {
     (mo, bread) = (signed_in("admin"), start_topic(regular("ann"), "Bread"))
     sizes = ["nia", "ola", "pip"].map(name => {
-      joined(name).send(Server.reporting.report(bread, "Rude"))
+      _ = joined(name).send(Server.reporting.report(bread, 0, "Rude"))
       dismissal(mo).body.size
     })
 

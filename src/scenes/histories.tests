@@ -147,10 +147,10 @@ fn some_step(plain: Model, edit dice: Rng, focus: Focus) -> Step? {
     37..=38 => :set_disabled(plain.posts[try waiting].author, true)
     39..=40 => :name_regular(try pick(edit dice, plain.members.size, at => is_stranded(plain, at)))
     41..=42 => :set_disabled(try disabled, false)
-    43..=45 => :report(anyone, try own)
+    43..=45 => some_report(plain, anyone, try own)
     46 => {
       open = try dice.choice(plain.reports)
-      :report(open.by, open.post)
+      some_report(plain, open.by, open.post)
     }
     47 => {
       post = try dice.choice(plain.reports)?.post
@@ -170,6 +170,11 @@ fn some_step(plain: Model, edit dice: Rng, focus: Focus) -> Step? {
     49..=51 => :vouch(regular, try invitee)
     else => :withdraw_invitation(try invitee)
   }
+}
+
+// Report may have been pressed on any of the post's versions.
+fn some_report(plain: Model, member: Int, post: Int) -> Step {
+  :report(member, post, plain.step % (plain.posts[post].edits + 1))
 }
 
 fn some_removal_step(plain: Model, edit dice: Rng, is_stranger: Bool) -> Step? {
@@ -349,8 +354,11 @@ fn send(edit forum: Forum, plain: Model, step: Step) {
     }
     :take_back(sponsor, loan) =>
       forum.clients[sponsor].send(Server.vouching.take_back(forum.loan_ids[loan]))
-    :report(member, post) =>
-      forum.clients[member].send(Server.reporting.report(forum.post_ids[post], "Rude"))
+    :report(member, post, edits) => {
+      is_told =
+        forum.clients[member].send(Server.reporting.report(forum.post_ids[post], edits, "Rude"))
+      expect is_told == (plain.posts[post].fate is :up(_) and plain.posts[post].edits > edits)
+    }
     :close_reports(post) => {
       post_id = forum.post_ids[post]
       listed = forum.moderator.send(Server.reporting.open()).map(it => it.complaint)
@@ -436,7 +444,12 @@ fn compare_holds(forum: Forum, client: TestClient, sponsor: Member) {
 fn compare_reports(forum: Forum, plain: Model) {
   listed = forum.moderator.send(Server.reporting.open()).flat_map(entry => {
     entry.reports.map(
-      it => (copy entry.complaint.post_id, copy it.reporter_id, copy it.earlier_text)
+      it => (
+        copy entry.complaint.post_id,
+        copy it.reporter_id,
+        copy it.earlier_text,
+        it.is_overtaken,
+      )
     )
   })
 
@@ -445,7 +458,7 @@ fn compare_reports(forum: Forum, plain: Model) {
     title = if post.topic == report.post { "Hello\n" } else { "" }
     is_current = post.fate is :up(_) and post.edits == report.edits
     words: Text? = if is_current { none } else { "{title}Version {report.edits}" }
-    (copy forum.post_ids[report.post], copy forum.member_ids[report.by], words)
+    (copy forum.post_ids[report.post], copy forum.member_ids[report.by], words, report.is_marked)
   })
 
   expect listed == expected.sorted_by(it => (copy it.0, copy it.1))

@@ -94,7 +94,7 @@ test "the widest names fit on every screen and in every dialog" {
     long = reply(ann, bread, widest.repeat(6))
     for writer in [copy pip, copy nia] { _ = quote(writer, bread, long, "Why?") }
     hi = start_topic(pip, "Hi")
-    for id in [copy bread, copy jam] { pip.send(Server.reporting.report(id, "Dull")) }
+    for id in [copy bread, copy jam] { _ = pip.send(Server.reporting.report(id, 0, "Dull")) }
     ann.send(Server.revising.withdraw(seen(ann, jam)))
     (of_ann, of_nia, of_pip) =
       ("/members/{id_of(ann)}", "/members/{id_of(nia)}", "/members/{id_of(pip)}")

@@ -44,8 +44,8 @@ pub data ModelPost {
 // `edits` is how many the post had had when Quote was pressed.
 pub data ModelQuote { post: Int, edits: Int }
 
-// `edits` is how many the post had had when it was reported.
-pub data ModelReport { post: Int, by: Int, edits: Int }
+// `edits` is how many the post had had when the report was sent.
+pub data ModelReport { post: Int, by: Int, edits: Int, is_marked: Bool }
 
 pub data Model {
   now: Duration = 0s,
@@ -89,7 +89,7 @@ pub type Step =
   | withdraw(by: Int, post: Int)
   | vouch(by: Int, newcomer: Int)
   | take_back(by: Int, loan: Int)
-  | report(by: Int, post: Int)
+  | report(by: Int, post: Int, pressed_on: Int)
   | close_reports(post: Int)
   | approve(post: Int)
   | decline(post: Int)
@@ -156,7 +156,7 @@ pub fn Model.apply(edit self, step: Step) -> Answer {
         | :reply(member, _, _)
         | :reword(member, _)
         | :withdraw(member, _)
-        | :report(member, _)
+        | :report(member, _, _)
         | :appeal(member, _)
         | :vouch(member, _)
         | :take_back(member, _) if not @members[member].can_sign_in() => :signed_out
@@ -175,7 +175,7 @@ pub fn Model.apply(edit self, step: Step) -> Answer {
     :withdraw(member, post) => @withdraw(member, post)
     :vouch(sponsor, newcomer) => @vouch(sponsor, newcomer)
     :take_back(sponsor, loan) => @take_back(sponsor, loan)
-    :report(member, post) => @report(member, post)
+    :report(member, post, pressed_on) => @report(member, post, pressed_on)
     :close_reports(post) => @close_reports(post)
     :approve(post) => @judge(post, :up(@now))
     :decline(post) => @judge(post, :declined)
@@ -252,16 +252,18 @@ fn Model.withdraw(edit self, member: Int, post: Int) -> Answer {
   :done
 }
 
-fn Model.report(edit self, member: Int, post: Int) -> Answer {
+fn Model.report(edit self, member: Int, post: Int, pressed_on: Int) -> Answer {
   (is_up, edits) = (@posts[post].fate is :up(_), @posts[post].edits)
+  report = ModelReport { post, by: member, edits, is_marked: pressed_on != edits }
   if @reports.find_where(it => it.post == post and it.by == member) is some(earlier) {
-    if is_up { @reports[earlier].edits = edits }
+    if is_up { @reports[earlier] = report }
+    if pressed_on == @reports[earlier].edits { @reports[earlier].is_marked = false }
     return :done
   }
 
   if not is_up or @posts[post].author == member { return :invalid }
   if @reports.count(it => it.by == member) >= 30 { return :invalid }
-  @reports.push(ModelReport { post, by: member, edits })
+  @reports.push(report)
   :done
 }
 

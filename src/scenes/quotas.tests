@@ -45,7 +45,9 @@ test "a newcomer has the same limit, with a sponsor or with every post approved"
   })
 }
 
-fn report(reporter: TestClient, id: Str) { reporter.send(Server.reporting.report(id, "Rude")) }
+fn report(reporter: TestClient, id: Str) {
+  _ = reporter.send(Server.reporting.report(id, 0, "Rude"))
+}
 
 test "a member has 30 reports open at most, and can always replace one" {
   play(() => {
@@ -53,7 +55,7 @@ test "a member has 30 reports open at most, and can always replace one" {
     ids = start_topics(regular("bo"), 31)
     for id in ids[..30] { report(ann, id) }
     expect report(ann, ids[30]) fails e and e.message == too_many_reports
-    ann.send(Server.reporting.report(ids[0], "Worse than I thought"))
+    _ = ann.send(Server.reporting.report(ids[0], 0, "Worse than I thought"))
     expect mo.send(Server.reporting.open())[0].reports.map(it => it.reason)
       == ["Worse than I thought"]
     report(joined("nia"), ids[30])
@@ -72,7 +74,7 @@ test "of three posts and three reports at the same moment, just one of each take
     simulate(only: [], () => {
       replies = tasks.map_index(6, i => {
         if i < 3 {
-          return ann.post_call(Server.reporting.report(ids[29 + i], "Rude"))
+          return ann.post_call(Server.reporting.report(ids[29 + i], 0, "Rude"))
         }
 
         ann.post_call(Server.posting.start_topic(:general, "Last", "Number {i}"))

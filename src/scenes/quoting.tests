@@ -226,7 +226,7 @@ test "a moderator sees a reported reply's quote, even once the reply is withdraw
     (ann, bo) = (regular("ann"), regular("bo"))
     bread = start_bread(ann)
     rude = PostVersion { id: quote(bo, bread, bread, "Fool"), words: Wording { body: "Fool" } }
-    ann.send(Server.reporting.report(rude.id, "Rude"))
+    _ = ann.send(Server.reporting.report(rude.id, 0, "Rude"))
     tab = signed_in("admin").open_tab("/queue?tray=reported")
     expect lines(tab) == ["ann wrote", "Use rye.", "Fool"]
     bo.send(Server.revising.withdraw(Seen.of(rude)))
