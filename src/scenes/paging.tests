@@ -1,10 +1,12 @@
 // A reader's place in a long topic, while its posts come and go.
 import calls { Seen }
+import random
 import test_tabs { BrowserTab, css }
 import server/scenarios { TestClient, wait }
 import ../account { joined, signed_in }
 import ../cast { overturn, regular, remove, reply, start_topic }
 import ../main { play }
+import ../moderating
 import ../posting
 import ../revising
 import ../shown { PostVersion, Wording }
@@ -89,5 +91,117 @@ test "a reader whose posts have all come down gets the nearest, and then keeps t
     overturn(mo, topic.ids[61])
     expect on_screen(tab) == numbers(30, 59) and tab.is_visible("Later posts")
     expect tab.value("Your reply") == "I think" and tab.is_focused("Your reply")
+  })
+}
+
+// ## Random histories
+
+type Fate = waiting | up | removed | gone
+
+// What the test knows of the posts. `order` has those that have ever been up, as they first went
+// up.
+data Known { fates: List<Fate>, order: List<Int>, overturns: Map<Int, Int> = Map() }
+
+fn Known.having(self, fate: Fate) -> List<Int> {
+  numbers(0, @fates.size - 1).filter(number => @fates[number] == fate)
+}
+
+// The posts that are up, just before and just after those that were shown.
+fn Known.neighbors(self, shown: [Int]) -> List<Int> {
+  first = @order.find(shown[0]) else panic("it was up")
+  is_up = @having(:up)
+  [
+    @order[..first].last_where(it => is_up.has(it)) else -1,
+    @order[first..].first_where(it => is_up.has(it)) else -1,
+  ]
+}
+
+// A regular sees only what's up. A newcomer also sees their own posts, and a moderator nearly all.
+test "whatever is done to a topic's posts, each that's up stays on its reader's screen" {
+  set_time_limit(5m)
+  seed = each(1..=4)
+  play(() => {
+    (mo, ann, nia) = (signed_in("admin"), regular("ann"), joined("nia"))
+    var topic = long_topic(ann, 20), dice = random.new(seed)
+    var known = Known { fates: List.filled(21, Fate.up), order: numbers(0, 20) }
+    var by_nia = List<Int>()
+    tabs = [topic.open(regular("bo")), topic.open(nia), topic.open(mo)]
+    for _ in 0..60 {
+      before = tabs.map(tab => on_screen(tab))
+      var moved: Int? = none
+      replies = known.having(:up).filter(it => it > 0)
+      match dice.below(14) {
+        0 if dice.choice(replies) is some(number) => {
+          remove(mo, topic.ids[number])
+          known.fates[number] = :removed
+        }
+        1 => {
+          for number in before[0].filter(it => it > 0) {
+            remove(mo, topic.ids[number])
+            known.fates[number] = :removed
+          }
+        }
+        2..=3 if dice.choice(known.having(:removed)) is some(number) => {
+          overturn(mo, topic.ids[number], number: known.overturns.get(number) else 0)
+          known.overturns.get_or_insert(number, 0) += 1
+          known.fates[number] = :up
+        }
+        4 if dice.choice(replies.filter(it => not by_nia.has(it))) is some(number) => {
+          ann.send(Server.revising.withdraw(topic.seen(number)))
+          known.fates[number] = :gone
+        }
+        5..=6 if dice.choice(known.having(:waiting)) is some(number) => {
+          fate = dice.choice([Fate.up, Fate.up, Fate.gone]) else panic("there are three")
+          if fate is :up {
+            mo.send(Server.moderating.approve(topic.seen(number)))
+            known.order.push(number)
+          } else if dice.below(2) == 0 {
+            mo.send(Server.moderating.decline(topic.seen(number), "No"))
+          } else {
+            nia.send(Server.revising.withdraw(topic.seen(number)))
+          }
+
+          known.fates[number] = fate
+        }
+        7..=8 if topic.ids.size < 90 => {
+          for _ in 0..10 {
+            known.order.push(topic.ids.size)
+            known.fates.push(:up)
+            topic.add(ann)
+          }
+        }
+        9..=10 if known.having(:waiting).size < 10 => {
+          by_nia.push(topic.ids.size)
+          known.fates.push(:waiting)
+          topic.add(nia)
+          moved = 1
+          tabs[1].visit("/topics/{topic.ids[0]}?at={topic.ids[topic.ids.size - 1]}")
+          expect on_screen(tabs[1]).has(topic.ids.size - 1)
+        }
+        else => {
+          reader = dice.below(3)
+          link = if dice.below(4) == 0 { "Earlier posts" } else { "Later posts" }
+          if tabs[reader].is_visible(link) { tabs[reader].click(link) }
+          moved = reader
+        }
+      }
+
+      for reader, tab in tabs {
+        after = on_screen(tab)
+        expect 1 <= after.size <= 30
+        if moved == reader { continue }
+        still_up = before[reader].filter(it => known.fates[it] is :up)
+        expect still_up.filter(it => not after.has(it)) == []
+        if reader == 0 and still_up.is_empty() {
+          expect known.neighbors(before[0]).any(it => after.has(it))
+        }
+      }
+    }
+
+    for tab in tabs {
+      _ = read_through(tab)
+      expect read_through(tab).filter(it => known.fates[it] is :up)
+        == known.order.filter(it => known.fates[it] is :up)
+    }
   })
 }
