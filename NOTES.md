@@ -1,7 +1,9 @@
 # Notes
 
 ## Open questions
-None.
+- Does "nothing that's done to another post takes the post that I'm reading off my screen" go beyond a
+  topic's pages? It's taken not to. A profile, the list of topics and the moderators' lists still show
+  a fixed number, so a post that's added or comes back can push the last one off.
 
 ## Rules that always hold
 
@@ -63,6 +65,8 @@ None.
 - A new post by a regular or a vouched newcomer is published at once.
 - Nobody writes more than 100 posts on a day (in UTC), whatever becomes of them.
 - Nobody opens a report while they have 30 open. They can always replace one of those.
+- In a topic, nothing that's done to another post takes the one that someone is reading off their
+  screen. "Earlier posts" and "Later posts" reach every post.
 - A report never passes off other words as the ones that were reported, and no edit keeps a post
   from being reported.
 - Nobody takes a name that another member has, and no invisible character lets them.
@@ -100,6 +104,11 @@ None.
   which limit was met.
 - A topic takes replies only while its opening post is published. A reply takes its place in the
   topic, and lifts the topic in the list, when it's published.
+- A topic's page has 30 places, and a post that comes down leaves its place empty. For its author and
+  the moderators, a reply that waited also leaves one where it was written. So a page may be short.
+- An empty page is skipped, and whoever was on it is shown the nearest post's. A reply that's
+  published while a screen shows it waiting stays on that screen, until a link is followed.
+- Whoever can still read a post that has come down finds it in its old place.
 - A moderator gives a reason for declining or removing a post, or for rejecting an appeal. Like an
   appeal's own, it has up to 300 characters. A decline can't be undone.
 - A removal can be overturned at any time, whether it's unappealed, appealed or its appeal was

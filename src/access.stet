@@ -132,16 +132,21 @@ spec fn is_open_to(db: State, reader: Viewer, post_id: Str) -> Bool {
 // A regular reads a waiting post to decide on a vouch, and not as part of the conversation.
 pub fn shows_in_topic(db: State, reader: Viewer, post_id: Str, saved: Post) -> Bool {
   may_read(db, reader, post_id, saved)
-    and (saved.status is not :waiting or saved.author_id == reader.id or reader.is_moderator)
+    and (saved.status is not :waiting or sees_it_wait(reader, saved))
 }
 
-// Returns the ids of the posts that the reader sees in a topic, in the order that they appeared.
-pub fn posts_in_topic(db: State, reader: Viewer, topic_id: Str) -> List<Text> {
-  var rows = db.posts.all_with_key(it => it.topic, topic_id).to_list()
-  rows.retain(((id, saved)) => shows_in_topic(db, reader, id, saved))
-  if rows.is_empty() { fail calls.not_found("There's no such topic.") }
-  rows.sort_by(((id, saved)) => (id != topic_id, saved.placed_at() else saved.written_at))
-  rows.map(((id, _)) => id)
+pub fn sees_it_wait(reader: Viewer, saved: Post) -> Bool {
+  saved.author_id == reader.id or reader.is_moderator
+}
+
+// Returns all of a topic's rows, even those of hidden posts, provided that the reader sees one.
+pub fn posts_in_topic(db: State, reader: Viewer, topic_id: Str) -> List<(Text, Post)> {
+  rows = db.posts.all_with_key(it => it.topic, topic_id).to_list()
+  if not rows.any(((id, saved)) => shows_in_topic(db, reader, id, saved)) {
+    fail calls.not_found("There's no such topic.")
+  }
+
+  rows
 }
 
 // A sponsor is given the reason for a removal, but not the moderator's name.

@@ -4,12 +4,12 @@ import text_search
 import server/backend { User }
 import ../share/boards { Board }
 import ./access { Viewer }
+import ./paging
 import ./rows/post { Topic }
 import ./shown { Byline, ShownPost }
 import ./state { State }
 
 const topics_per_page = 20
-const posts_per_page = 30
 
 pub data ListedTopic {
   key id: Text,
@@ -66,25 +66,25 @@ pub data Thread {
   posts: List<ShownPost>,
   takes_replies: Bool,
 
-  // A post on the page before this one, and on the page after it.
+  // These are as in `paging.Page`.
   earlier: Text?,
   later: Text?,
+  nearest: Text?,
 }
 
-// Returns the page of a topic that has the post `at`, or else its first page.
-export query thread(user: User, db: State, id: Text, at: Text) -> Thread {
+// Returns the page of a topic that has the post `at`, or else its first page. `held` has the
+// replies that the screen has shown waiting, which stay on its page once they're published.
+export query thread(user: User, db: State, id: Text, at: Text, held: List<Text> = []) -> Thread {
   viewer = access.viewer(db, user)
-  ids = access.posts_in_topic(db, viewer, id)
-  topic = db.topic(id)
-  start = (ids.find(at) else 0) / posts_per_page * posts_per_page
-  end = min(start + posts_per_page, ids.size)
+  page = paging.page(db, viewer, id, at, held)
   Thread {
     title: shown.topic_title(db, viewer, id),
-    board: topic.board,
-    posts: ids[start..end].filter_map(post_id => shown.post(db, viewer, post_id)),
+    board: db.topic(id).board,
+    posts: page.post_ids.filter_map(post_id => shown.post(db, viewer, post_id)),
     takes_replies: db.is_published(id),
-    earlier: ids[..start].last(),
-    later: ids.get(end),
+    earlier: page.earlier,
+    later: page.later,
+    nearest: page.nearest,
   }
 }
 

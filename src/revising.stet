@@ -38,7 +38,8 @@ export mutation reword(
 // Any reports stay open, and nothing here depends on them, so the author learns nothing of them.
 export mutation withdraw(user: User, edit db: State, seen: Seen<PostVersion>) {
   (author, id) = (access.viewer(db, user), seen.value.id)
-  _ = access.own_post(db, author, id, :withdraw)
+  saved = access.own_post(db, author, id, :withdraw)
   seen.check_unchanged(shown.version(db, author, id))
-  publishing.set_status(edit db, id, :withdrawn)
+  db.posts.put(id, Post { ..saved, status: :withdrawn, old_place: saved.placed_at() })
+  publishing.follow_up(edit db, id)
 }

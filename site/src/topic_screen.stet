@@ -6,12 +6,33 @@ import ./layout { Shell }
 import ./post_card { PostCard, post_address }
 import ./post_forms { ReplyForm }
 
-view TopicScreen(id: Text, at: Text = "") at "/topics/{id}" in Shell {
-  live thread = await Server.reading.thread(id, at)
+view TopicScreen(
+  id: Text,
+  edit at: Text = "",
+  edit held: List<Text> = [],
+) at "/topics/{id}" in Shell {
+  live thread = await Server.reading.thread(id, @at, @held)
   live me = await Server.home.me()
 
   // The post as it was when Quote was pressed, so that the server can tell if it's edited after.
   var quoted: ShownPost? = none
+
+  // Keeps the address naming what's on the screen, so that no later change takes that away.
+  task keep_place {
+    restart on @thread, @held
+
+    for post in @thread.posts {
+      if post.status is :waiting and post.id != id and not @held.has(post.id) {
+        @held.push(post.id)
+      }
+    }
+
+    if @thread.nearest is some(nearest) {
+      @at = nearest
+      await next_draw()
+      Window.scroll_into_view("post-{nearest}")
+    }
+  }
 
   <title>{@thread.title}</title>
   <div class="reading-column stack">

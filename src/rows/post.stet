@@ -62,7 +62,8 @@ pub data Post {
   // or is next to come.
   overturns: Int = 0,
 
-  // The place in its topic that it had when it was removed. Earlier releases didn't save this.
+  // The place in its topic that it had when it was removed or withdrawn. Earlier releases didn't
+  // save this.
   old_place: Moment? = none,
 
   // This tells its versions apart, even within a millisecond. Earlier releases didn't count edits.
@@ -77,6 +78,12 @@ pub fn Post.published_at(self) -> Moment? {
 pub fn Post.placed_at(self) -> Moment? {
   published = try @published_at()
   if @overturns == 0 { published } else { @old_place else @written_at }
+}
+
+// The place that it has, or had until it came down. It's none if it has never been up.
+pub fn Post.last_place(self) -> Moment? {
+  if @status is :removed(_) { return @old_place else @written_at }
+  if @status is :published(_) { @placed_at() } else { @old_place }
 }
 
 pub fn Post.removed_at(self) -> Moment? {

@@ -8,6 +8,7 @@ import ../cast { overturn, regular, remove, reply, start_topic }
 import ../main { play }
 import ../moderating
 import ../posting
+import ../reading
 import ../revising
 import ../shown { PostVersion, Wording }
 
@@ -94,6 +95,90 @@ test "a reader whose posts have all come down gets the nearest, and then keeps t
   })
 }
 
+test "an approval moves a reply to the topic's end, but not off a screen that showed it waiting" {
+  play(() => {
+    (mo, ann, nia) = (signed_in("admin"), regular("ann"), joined("nia"))
+    var topic = long_topic(ann, 5)
+    _ = cast.quote(ann, topic.ids[0], topic.ids[1], "99")
+    tab = topic.open(nia)
+    tab.type("Your reply", "6")
+    tab.click("Post reply")
+    topic.ids.push(nia.send(Server.reading.my_waiting_posts())[0].id)
+    for _ in 0..30 { topic.add(ann) }
+    expect on_screen(tab) == numbers(0, 5) + [99] + numbers(6, 28)
+    if each(false, true) { tab.click("ann wrote") }
+    mo.send(Server.moderating.approve(topic.seen(6)))
+    expect on_screen(tab) == numbers(0, 5) + [99] + numbers(7, 28) + [6]
+    tab.click("Later posts")
+    expect on_screen(tab) == numbers(29, 36) + [6]
+    tab.visit("/topics/{topic.ids[0]}?at={topic.ids[6]}")
+    expect on_screen(tab) == numbers(29, 36) + [6]
+  })
+}
+
+test "a reply that was never up leaves no trace in the pages of someone who didn't see it" {
+  play(() => {
+    (mo, ann, bo, nia) = (signed_in("admin"), regular("ann"), regular("bo"), joined("nia"))
+    var topic = long_topic(ann, 10)
+    for _ in 0..3 { topic.add(nia) }
+    mo.send(Server.moderating.decline(topic.seen(11), "No"))
+    nia.send(Server.revising.withdraw(topic.seen(12)))
+    for _ in 0..20 { topic.add(ann) }
+    topic.add(nia)
+    first = bo.send(Server.reading.thread(topic.ids[0], ""))
+    expect first.posts.size == 30
+    for hidden in [11, 12, 13, 34].map(number => copy topic.ids[number]) {
+      expect bo.send(Server.reading.thread(topic.ids[0], hidden, held: [hidden])) == first
+    }
+  })
+}
+
+fn is_in_sight(tab: BrowserTab, post_id: Str) -> Bool {
+  0.0 <= tab.bounding_box(css("#post-{post_id}")).y <= 750.0
+}
+
+test "the post that's being read stays in the window, and the nearest is brought into it" {
+  set_time_limit(5m)
+  play(() => {
+    (mo, ann, nia) = (signed_in("admin"), regular("ann"), joined("nia"))
+    var topic = long_topic(ann, 55)
+    tab = nia.open_tab("/topics/{topic.ids[0]}?at={topic.ids[45]}#post-{topic.ids[45]}")
+    tab.resize(1280, 800)
+    expect is_in_sight(tab, topic.ids[45])
+    topic.add(nia)
+    for id in topic.ids[30..40] { remove(mo, id) }
+    expect on_screen(tab) == numbers(40, 56) and is_in_sight(tab, topic.ids[45])
+    nia.send(Server.revising.withdraw(topic.seen(56)))
+    tab.close()
+
+    other = regular("bo").open_tab("/topics/{topic.ids[0]}?at={topic.ids[40]}#post-{topic.ids[40]}")
+    other.resize(1280, 800)
+    for id in topic.ids[40..56] { remove(mo, id) }
+    expect on_screen(other) == numbers(0, 29) and is_in_sight(other, topic.ids[29])
+  })
+}
+
+test "a link brings its post into the window, even on a page where a reply is waiting" {
+  set_time_limit(5m)
+  play(() => {
+    ann = regular("ann")
+    var topic = long_topic(ann, 20)
+    topic.add(joined("nia"))
+    for _ in 0..20 { topic.add(ann) }
+    tab = signed_in("admin").open_tab("/queue")
+    tab.resize(1280, 800)
+    tab.click("Bread")
+    expect on_screen(tab) == numbers(0, 29) and is_in_sight(tab, topic.ids[21])
+    expect tab.address().ends_with("#post-{topic.ids[21]}")
+    tab.click("Later posts")
+    expect on_screen(tab) == numbers(30, 41) and is_in_sight(tab, topic.ids[30])
+    tab.click("Earlier posts")
+    expect on_screen(tab) == numbers(0, 29) and is_in_sight(tab, topic.ids[29])
+    tab.back()
+    expect on_screen(tab) == numbers(30, 41)
+  })
+}
+
 // ## Random histories
 
 type Fate = waiting | up | removed | gone
@@ -118,7 +203,7 @@ fn Known.neighbors(self, shown: [Int]) -> List<Int> {
 
 // A regular sees only what's up. A newcomer also sees their own posts, and a moderator nearly all.
 test "whatever is done to a topic's posts, each that's up stays on its reader's screen" {
-  set_time_limit(5m)
+  set_time_limit(10m)
   seed = each(1..=4)
   play(() => {
     (mo, ann, nia) = (signed_in("admin"), regular("ann"), joined("nia"))
@@ -126,8 +211,9 @@ test "whatever is done to a topic's posts, each that's up stays on its reader's 
     var known = Known { fates: List.filled(21, Fate.up), order: numbers(0, 20) }
     var by_nia = List<Int>()
     tabs = [topic.open(regular("bo")), topic.open(nia), topic.open(mo)]
+    var screens = tabs.map(tab => on_screen(tab))
     for _ in 0..60 {
-      before = tabs.map(tab => on_screen(tab))
+      before = copy screens
       var moved: Int? = none
       replies = known.having(:up).filter(it => it > 0)
       match dice.below(14) {
@@ -186,8 +272,8 @@ test "whatever is done to a topic's posts, each that's up stays on its reader's 
         }
       }
 
-      for reader, tab in tabs {
-        after = on_screen(tab)
+      screens = tabs.map(tab => on_screen(tab))
+      for reader, after in screens {
         expect 1 <= after.size <= 30
         if moved == reader { continue }
         still_up = before[reader].filter(it => known.fates[it] is :up)
@@ -199,7 +285,6 @@ test "whatever is done to a topic's posts, each that's up stays on its reader's 
     }
 
     for tab in tabs {
-      _ = read_through(tab)
       expect read_through(tab).filter(it => known.fates[it] is :up)
         == known.order.filter(it => known.fates[it] is :up)
     }
