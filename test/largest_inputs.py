@@ -76,6 +76,8 @@ with signed_in_as_new_admin("reader"):
     check_is_quick("profiles/one", id=author, after=LONGEST)
     check_is_quick("reading/thread", 404, id=LONGEST, at="")
     check_is_quick("reading/thread", id=topic, at=LONGEST)
+    check_is_quick("reading/thread", id=topic, at="", held=[LONGEST])
+    check_is_quick("reading/thread", id=topic, at="", held=[f"{number}" for number in range(100_000)])
     check_is_quick("vouching/offer", newcomer_id=LONGEST)
     check_is_quick("reading/topics", board=None, search="", after=LONGEST)
     check_is_quick("reading/topics", board=None, search=LONGEST, after="")
@@ -90,6 +92,11 @@ with signed_in_as_new_admin("reader"):
     check_is_quick("reading/thread", id=topic, at=quoted)
     page = call("reading/thread", id=topic, at=last)
     assert f'"{"😀" * 200}…"' in json.dumps(page["posts"][-1]["quote"], ensure_ascii=False)
+
+    # A report names a post by its id, and a version by its count of edits.
+    check_is_quick("reporting/report", 400, id=LONGEST, edits=0, reason="Rude")
+    check_is_quick("reporting/report", 400, id=topic, edits=0, reason=LONGEST)
+    check_is_quick("reporting/report", id=topic, edits=2**53 - 1, reason="é" * 300)
 
     # A removal is named by a post's id, and an appeal or its rejection has a reason.
     unknown, real = {"post_id": LONGEST, "number": 0}, {"post_id": topic, "number": 0}
