@@ -35,6 +35,9 @@ That rule can't always tell an address from what follows it. An address that rea
 characters, such as the dash in `/wiki/Bose–Einstein`, is cut short unless that's percent-encoded. And
 a word, a symbol or an emoji that follows with no space is taken in, as in `https://example.com/を見て`.
 
+A link reads from left to right, whatever is around it. In a post whose addresses have over 100 parts in
+a right-to-left script, that takes invisible marks, so copy such a link by its menu and not as text.
+
 ## Its limits
 
 - One member can write 100 posts a day and have 30 reports open. Many accounts, or many days, can

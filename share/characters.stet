@@ -1,4 +1,4 @@
-// Which characters a reader can't see. Names and links both go by this.
+// How characters are drawn. Names and links both go by this.
 import unicode
 
 // That includes every kind of space.
@@ -17,4 +17,10 @@ table is_blank(character: Char) -> Bool {
   '\u{13441}'..='\u{13442}'  => true  // blank hieroglyphs
   '\u{16fe4}' or '\u{1d159}' => true  // a Khitan filler, and a note with no head
   else                       => false
+}
+
+// The blocks that Unicode keeps for scripts such as Hebrew and Arabic.
+pub fn is_right_to_left(character: Char) -> Bool {
+  character is '\u{590}'..='\u{8ff}' | '\u{fb1d}'..='\u{fdff}' | '\u{fe70}'..='\u{fefe}'
+    or character is '\u{10800}'..='\u{10fff}' | '\u{1e800}'..='\u{1efff}'
 }

@@ -1,6 +1,6 @@
 // Finds the web addresses in a post, so that the page can make them links.
 import unicode
-import ./characters { is_invisible }
+import ./characters { is_invisible, is_right_to_left }
 
 pub data Piece { text: Text, is_link: Bool = false }
 
@@ -17,16 +17,16 @@ pub fn split(text: Str) -> List<Piece> {
   pieces
 }
 
-// Cuts an address after each part of it that isn't all ASCII. Drawn as one text, two parts in a
-// right-to-left script would swap places, and a folder could pass for the host.
+// Cuts an address after each part of it that has right-to-left text. Drawn as one text, two such
+// parts would swap places, and a folder could pass for the host.
 pub fn parts(address: Str) -> List<Text> {
-  var found = List<Text>(), start = 0, is_ascii = true
+  var found = List<Text>(), start = 0, needs_cut = false
   for (at, character) in unicode.char_indices(address) {
-    if character > '\u{7f}' { is_ascii = false }
-    if not is_ascii and character is '/' | '.' | ':' | '@' | '?' | '&' | '=' | '#' {
+    if is_right_to_left(character) { needs_cut = true }
+    if needs_cut and character is '/' | '.' | ':' | '@' | '?' | '&' | '=' | '#' {
       found.push(address[start..at + 1])
       start = at + 1
-      is_ascii = true
+      needs_cut = false
     }
   }
 

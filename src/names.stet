@@ -1,6 +1,6 @@
 // What a reader sees of a name.
 import unicode
-import ../share/characters { is_invisible }
+import ../share/characters { is_invisible, is_right_to_left }
 
 // Two names have the same key if they differ only in case, spacing, the style of their letters, or
 // characters that can't be seen.
@@ -29,12 +29,6 @@ pub fn is_legible(name: Str) -> Bool {
 fn sets_direction(character: Char) -> Bool {
   character is '\u{61c}' | '\u{200e}' | '\u{200f}' | '\u{202a}'..='\u{202e}'
     | '\u{2066}'..='\u{2069}'
-}
-
-// The blocks that Unicode keeps for scripts such as Hebrew and Arabic.
-fn is_right_to_left(character: Char) -> Bool {
-  character is '\u{590}'..='\u{8ff}' | '\u{fb1d}'..='\u{fdff}' | '\u{fe70}'..='\u{fefe}'
-    or character is '\u{10800}'..='\u{10fff}' | '\u{1e800}'..='\u{1efff}'
 }
 
 // In right-to-left text, one of these can swap the letters or digits on either side of it. A joiner

@@ -21,9 +21,9 @@ POSTS = [
     ("ראו את ", "https://example.com/rye", " בבקשה"),
     ("\u202e" * 63, DISGUISED, ""),  # So many leave a browser no room to isolate anything.
     ("\u2069\u202c\u2067\u202e", DISGUISED, "\u202c\u2069 after"),
-    ("\u2068\u200f", "https://example.com/rye/", "\u200f"),
-    ("\u202b", "https://example.com/#/", "\u202e" + "elpmaxe.live"),
+    ("\u2068\u200f", "https://example.com/#/", "\u200f\u202eelpmaxe.live"),
     ("\u061c", "https://10.0.0.1/2/3/", " 4 \u061c"),
+    ("", "https://אב.גד/" + "הו/12/" * 150, ""),  # This has too many parts for an element each.
     ("", "https://אב.גד/הו.זח/1/2", ""),
     ("\u202b", "https://evil.example/אב/https://example.com", ""),
     ("\u202e", DISGUISED + "/rye" * 30, " long enough to wrap"),
@@ -91,6 +91,10 @@ def as_drawn(text, places):
 def check(tab, screen, selector, count=len(POSTS)):
     tab.wait_for(f"document.querySelectorAll({json.dumps(selector)}).length == {count}")
     for text, places in tab.evaluate(MEASURE % json.dumps(selector)):
+        # The page may put marks of its own between an address's parts.
+        places = [place for it, place in zip(text, places) if it != "\u200e"]
+        text = text.replace("\u200e", "")
+
         # A quote or an excerpt may have just the start of its address.
         start = text.index("https://")
         address = max((os.path.commonprefix([text[start:], it]) for _, it, _ in POSTS), key=len)

@@ -2,8 +2,14 @@
 // to read as where it leads, even on a screen where it can't be followed.
 import ../../share/links
 
+// A post has room for 5,000 cuts, and a page with an element for each takes half a minute to draw.
+const max_cuts = 100
+
 pub view PostText(text: Str, has_links: Bool = false) {
-  for position, piece in links.split(text) key position {
+  pieces = links.split(text)
+  is_crowded = pieces.filter(it => it.is_link).sum(it => links.parts(it.text).size - 1) > max_cuts
+
+  for position, piece in pieces key position {
     if not piece.is_link {
       {piece.text}
     } else if has_links and safe_href(piece.text) is some(address) {
@@ -14,14 +20,21 @@ pub view PostText(text: Str, has_links: Bool = false) {
         target="_blank"
         rel="nofollow noopener noreferrer ugc"
       >
-        <Parts address={piece.text}/>
+        <Parts address={piece.text} is_crowded={is_crowded}/>
       </a>
     } else {
-      <span class="address" dir="ltr"><Parts address={piece.text}/></span>
+      <span class="address" dir="ltr"><Parts address={piece.text} is_crowded={is_crowded}/></span>
     }
   }
 }
 
-view Parts(address: Str) {
-  for position, part in links.parts(address) key position { <bdi dir="ltr">{part}</bdi> }
+// A direction mark keeps parts in order as well as an element does, but is copied with the text.
+view Parts(address: Str, is_crowded: Bool) {
+  parts = links.parts(address)
+
+  if parts.size == 1 or is_crowded {
+    {parts.join("\u{200e}")}
+  } else {
+    for position, part in parts key position { <bdi dir="ltr">{part}</bdi> }
+  }
 }
