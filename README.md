@@ -19,7 +19,7 @@ forum going, open a few people's profiles under Members and make them regulars. 
 starts with no settings, but then nobody can approve or vouch until there's an admin.
 
 `stet prove` and `stet test --scripts` check it. The tests and `--watch` need Node 22.15 or later,
-the tests of layout need Chromium, and the scripts need Python 3.9.
+the tests of layout and of how links read need Chromium, and the scripts need Python 3.9.
 
 ## Links
 
@@ -47,7 +47,10 @@ a right-to-left script, that takes invisible marks, so copy such a link by its m
   does a frozen vouch's link.
 - Editing a post doesn't take its old words out of quotes. Only removing or withdrawing it hides those.
 - Calls aren't limited, so one account can make as many as it likes.
-- Look-alike letters make a different name, so "Admin" with a Cyrillic А is free.
+- Look-alike letters make a different name, so "Admin" with a Cyrillic А is free. They can disguise a
+  link's host too. And a Hebrew name with digits at its start is drawn like one with them at its end.
+- A post's old words aren't kept, so a report that's marked doesn't have those that Report was pressed
+  on. The server takes the page's word for which version that was.
 
 ## What's proved
 
@@ -109,6 +112,9 @@ A server that refused everything would keep those rules, so these are proved too
   version that the page sent. Otherwise it's saved with the reply, which waits, counts and is limited
   just like one without.
 - Anyone can report another's published post if they have under 30 open, or are replacing a report.
+  No edit stops that.
+- A report of a published post is saved with its reason and the words that the post has then. It's
+  marked just when the post has been edited since the version that the page sent.
 - Withdrawing an invitation leaves no vouch lent to it.
 - The check of who may be vouched for never turns down a regular with a free vouch, if the newcomer
   is still a member and has no sponsor. Lending a vouch publishes all that the newcomer had waiting.
@@ -135,7 +141,7 @@ code.
 
 - They cover calls that return. A call that panics saves nothing, and that none does is only tested.
 - They don't cover saving what was typed. That a post or an edit is saved with the words that were
-  sent is only tested. So is that a report or an appeal, once accepted, is saved at all.
+  sent is only tested. So is that an appeal, once accepted, is saved at all.
 - They take the store's word for how tables and indexes work, and the server's for the time and for
   who is calling. Which came first, a post, a removal or a freeze, goes by that clock.
 - They can't see into the accounts. That a vouch is freed for a withdrawn invitation, and not for a
@@ -154,9 +160,15 @@ code.
 - That a decision is refused if the post was edited after it was read.
 - That the page sends the count of edits from when Quote was pressed, and shows a quote with the
   right words, name, link, "…" and marks. Also that search and the inbox ignore quotes.
+- That the page sends the count of edits from when Report was pressed, and that the reporter and the
+  moderators are shown the mark.
+- Which names are refused, and where a link ends. Both are tried with every invisible character.
+- That a link is drawn as its address on each screen, in Chromium alone, by test/link_direction.py.
+- That a reader's posts stay on their screen, and that the links reach every post. src/scenes/paging.tests
+  tries that over random histories, as a regular, a newcomer and a moderator.
 - That an overturned post is in its old place, lists its topic again and isn't announced, and who is
   told of a decision.
-- That the longest text that fits in a request slows no query, quote or appeal, by test/largest_inputs.py.
+- That the longest text that fits in a request slows no query, quote, report or appeal, by test/largest_inputs.py.
 - That it all adds up to the brief. src/scenes/histories.tests compares the server with a plain
   model, over random histories in which people join, post, reply, quote, edit, withdraw, report,
   vouch and appeal, and are invited, moderated and disabled. Those come within 20 seconds of deadlines.
@@ -171,7 +183,8 @@ code.
 
 That a start frees the vouches which an earlier release left with withdrawn invitations was only
 tried by hand, on that release's data. So was appealing and overturning a removal that an earlier
-release saved, and quoting a post that one saved.
+release saved, quoting a post that one saved, and signing in, posting, being vouched for and renaming
+under a name that one allowed.
 
 ## Finding your way
 
@@ -182,6 +195,8 @@ release saved, and quoting a post that one saved.
 - src/vouching.stet lends a vouch, src/standing.stet returns it, and src/freezing.stet freezes it.
 - src/appealing.stet makes and rejects appeals, and src/overturning.stet undoes a removal.
 - src/posting.stet takes a quote, src/rules/quote_rules.stet checks it, and src/shown.stet shows or hides it.
+- src/paging.stet cuts a topic into pages, and site/src/topic_screen.stet keeps a reader on theirs.
+- share/links.stet finds a post's links, and site/src/post_text.stet draws them.
 - site/src/ is the page, and share/ has what both sides use, such as the boards.
 - Tests sit beside the code that they test, and those that cross features are in src/scenes/.
 
