@@ -22,14 +22,14 @@ POSTS = [
     ("\u202e" * 63, DISGUISED, ""),  # So many leave a browser no room to isolate anything.
     ("\u2069\u202c\u2067\u202e", DISGUISED, "\u202c\u2069 after"),
     ("\u2068\u200f", "https://example.com/#/", "\u200f\u202eelpmaxe.live"),
-    ("\u061c", "https://10.0.0.1/2/3/", " 4 \u061c"),
+    ("", "https://example.co", "\u200bm/rye"),
     ("", "https://אב.גד/" + "הו/12/" * 150, ""),  # This has too many parts for an element each.
     ("", "https://אב.גד/הו.זח/1/2", ""),
     ("\u202b", "https://evil.example/אב/https://example.com", ""),
     ("\u202e", DISGUISED + "/rye" * 30, " long enough to wrap"),
 ]
 
-# For each element, gives its text and the left and top of each character.
+# For each element, gives its text and the left, top and right of each character.
 MEASURE = """[...document.querySelectorAll(%s)].map(element => {
   const places = [], texts = document.createTreeWalker(element, NodeFilter.SHOW_TEXT)
   while (texts.nextNode()) {
@@ -38,7 +38,7 @@ MEASURE = """[...document.querySelectorAll(%s)].map(element => {
       range.setStart(texts.currentNode, at)
       range.setEnd(texts.currentNode, at + 1)
       const box = [...range.getClientRects()].findLast(box => box.width > 0)
-      places.push(box && [box.left, box.top])
+      places.push(box && [box.left, box.top, box.right])
     }
   }
   return [element.textContent, places]
@@ -82,9 +82,9 @@ def joined(name):
 
 def as_drawn(text, places):
     """Puts the characters in the order that a reader meets them, going from left to right."""
-    tops = sorted({top for _, top in places})
+    tops = sorted({top for _, top, _ in places})
     line_starts = [lower for upper, lower in zip(tops, tops[1:]) if lower - upper > 8]
-    placed = [(bisect.bisect(line_starts, top), left, it) for it, (left, top) in zip(text, places)]
+    placed = [(bisect.bisect(line_starts, top), left, it) for it, (left, top, _) in zip(text, places)]
     return "".join(character for _, _, character in sorted(placed))
 
 
@@ -103,6 +103,12 @@ def check(tab, screen, selector, count=len(POSTS)):
         expected = re.sub("[א-ת]+", lambda word: word[0][::-1], address)
         drawn = as_drawn(address, places[start : start + len(address)])
         assert drawn == expected, f"in {screen}, {expected} reads {drawn}"
+
+        # What follows an invisible character mustn't look like more of the address.
+        end = start + len(address)
+        if text[end:].startswith("\u200b"):
+            gap = max(places[end + 1][0] - places[end - 1][2], places[start][0] - places[end + 1][2])
+            assert gap >= 4, f"in {screen}, {address} runs on into {text[end + 1 :]}"
 
 
 def check_posts(tab, screen, posts):
