@@ -96,6 +96,7 @@
 - An address is drawn from left to right in a box of its own, so a long one starts a new line. A word
   in a right-to-left script runs its own way, within its part of the address. That also goes for
   quotes, excerpts, reports and the vouch dialog, where an address can't be followed.
+- An address that an invisible character ends has a gap after it, so that it doesn't seem to run on.
 - A name fits wherever it's shown, by wrapping. Only one's own, in the header, is cut short.
 - Anyone with five posts that have stood for a week is a regular, with a sponsor or without. A new
   forum has nobody like that, so a moderator can also name regulars.

@@ -2,14 +2,16 @@
 import unicode
 import ./characters { is_invisible, is_right_to_left }
 
-pub data Piece { text: Text, is_link: Bool = false }
+// A link that `ends_unseen` is ended by an invisible character, other than an ordinary space.
+pub data Piece { text: Text, is_link: Bool = false, ends_unseen: Bool = false }
 
 // The pieces join up to the text again.
 pub fn split(text: Str) -> List<Piece> {
   var pieces = List<Piece>(), rest = text
   while next_link(rest) is some((start, end)) {
     if start > 0 { pieces.push(Piece { text: rest[..start] }) }
-    pieces.push(Piece { text: rest[start..end], is_link: true })
+    ends_unseen = has_unseen_gap(rest[rest.bytes.skip(end, ends_a_sentence)..])
+    pieces.push(Piece { text: rest[start..end], is_link: true, ends_unseen })
     rest = rest[end..]
   }
 
@@ -59,6 +61,11 @@ fn size_before_ending(tail: Str) -> Int {
   }
 
   tail.size
+}
+
+fn has_unseen_gap(after_link: Str) -> Bool {
+  (gap, _) = unicode.split_prefix_where(after_link, it => is_invisible(it))
+  not gap.is_empty() and not gap.has(' ') and not gap.has('\n')
 }
 
 fn ends_a_link(character: Char) -> Bool {

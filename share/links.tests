@@ -69,6 +69,15 @@ test "a bracket is only closed by one of its own kind, and needn't be closed" {
   expect links_in("{rye}(a]b) {rye}[a)b]") == ["{rye}(a", "{rye}[a"]
 }
 
+test "a link is set apart from what follows, if nothing that can be seen ends it" {
+  stop = each("", ".")
+  for it in invisible_characters() {
+    expect split("{rye}{stop}{it}more")[0].ends_unseen == (it is not ' ' | '\n')
+  }
+
+  expect ["", ".", "”more", "\u{200b} more"].all(it => not split("{rye}{it}")[0].ends_unseen)
+}
+
 test "no text is lost or added" (start: Text, middle: Text, end: Text) {
   text = "{start}https://{middle} http://{end}"
   expect split(text).map(piece => piece.text).join("") == text

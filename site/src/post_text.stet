@@ -15,6 +15,7 @@ pub view PostText(text: Str, has_links: Bool = false) {
     } else if has_links and safe_href(piece.text) is some(address) {
       <a
         class="address"
+        class.apart={piece.ends_unseen}
         dir="ltr"
         href={address}
         target="_blank"
@@ -23,7 +24,9 @@ pub view PostText(text: Str, has_links: Bool = false) {
         <Parts address={piece.text} is_crowded={is_crowded}/>
       </a>
     } else {
-      <span class="address" dir="ltr"><Parts address={piece.text} is_crowded={is_crowded}/></span>
+      <span class="address" class.apart={piece.ends_unseen} dir="ltr">
+        <Parts address={piece.text} is_crowded={is_crowded}/>
+      </span>
     }
   }
 }
