@@ -1,9 +1,7 @@
 # Notes
 
 ## Open questions
-- Does "nothing that's done to another post takes the post that I'm reading off my screen" go beyond a
-  topic's pages? It's taken not to. A profile, the list of topics and the moderators' lists still show
-  a fixed number, so a post that's added or comes back can push the last one off.
+None.
 
 ## Rules that always hold
 
@@ -107,6 +105,8 @@
   topic, and lifts the topic in the list, when it's published.
 - A topic's page has 30 places, and a post that comes down leaves its place empty. For its author and
   the moderators, a reply that waited also leaves one where it was written. So a page may be short.
+- A reader's place is kept only in a topic's pages. A profile, the list of topics and the moderators'
+  lists show a fixed number, so a post that's added or comes back can push the last one off.
 - An empty page is skipped, and whoever was on it is shown the nearest post's. A reply that's
   published while a screen shows it waiting stays on that screen, until a link is followed.
 - Whoever can still read a post that has come down finds it in its old place.
