@@ -1,16 +1,9 @@
 #!/usr/bin/env python3
 """Fails unless each link is drawn as the address that it leads to, wherever its post is shown."""
-import bisect
-import http.client
-import json
 import os
 import re
-import subprocess
-import time
 
-import chromium
-
-PASSWORD = "a-long-password"
+import forum
 
 DISGUISED = "https://evil.example/#/moc.elpmaxe//:sptth"
 
@@ -29,68 +22,19 @@ POSTS = [
     ("\u202e", DISGUISED + "/rye" * 30, " long enough to wrap"),
 ]
 
-# For each element, gives its text and the left, top and right of each character.
-MEASURE = """[...document.querySelectorAll(%s)].map(element => {
-  const places = [], texts = document.createTreeWalker(element, NodeFilter.SHOW_TEXT)
-  while (texts.nextNode()) {
-    for (let at = 0; at < texts.currentNode.length; at++) {
-      const range = new Range()
-      range.setStart(texts.currentNode, at)
-      range.setEnd(texts.currentNode, at + 1)
-      const box = [...range.getClientRects()].findLast(box => box.width > 0)
-      places.push(box && [box.left, box.top, box.right])
-    }
-  }
-  return [element.textContent, places]
-})"""
-
 # A press does nothing until the page's script has come, so this is tried until it works.
 OPEN_VOUCH_DIALOG = """document.querySelector('dialog') ? true
   : [...document.querySelectorAll('button')].find(it => it.textContent == 'Vouch for them')?.click()"""
 
 
-class Member:
-    cookie = ""
-
-    def call(self, export, **arguments):
-        connection = http.client.HTTPConnection("127.0.0.1", int(os.environ["PORT"]), timeout=60)
-        headers = {"content-type": "application/json", "origin": os.environ["URL"]}
-        connection.request("POST", f"/_calls/{export}", json.dumps(arguments), headers | {"cookie": self.cookie})
-        reply = connection.getresponse()
-        answer = json.loads(reply.read())
-        assert reply.status == 200 or export == "account/join", f"{export} got {reply.status}: {answer}"
-        self.cookie = reply.getheader("set-cookie", self.cookie).split(";")[0]
-        return answer
-
-
-def eventually(attempt):
-    for _ in range(300):
-        try:
-            return attempt()
-        except (ConnectionRefusedError, IndexError):
-            time.sleep(0.1)
-    return attempt()
-
-
-def joined(name):
-    member, details = Member(), {"name": name, "email": f"{name}@example.com", "password": PASSWORD}
-    member.call("account/join", **details)
-    code = eventually(lambda: re.findall(r"\b\w{4}-\w{4}-\w{4}\b", open("server.log").read())[0])
-    member.call("account/join", **details, code=code)
-    return member
-
-
 def as_drawn(text, places):
     """Puts the characters in the order that a reader meets them, going from left to right."""
-    tops = sorted({top for _, top, _ in places})
-    line_starts = [lower for upper, lower in zip(tops, tops[1:]) if lower - upper > 8]
-    placed = [(bisect.bisect(line_starts, top), left, it) for it, (left, top, _) in zip(text, places)]
+    placed = [(line, left, it) for it, line, (left, _, _) in zip(text, forum.lines_of(places), places)]
     return "".join(character for _, _, character in sorted(placed))
 
 
 def check(tab, screen, selector, count=len(POSTS)):
-    tab.wait_for(f"document.querySelectorAll({json.dumps(selector)}).length == {count}")
-    for text, places in tab.evaluate(MEASURE % json.dumps(selector)):
+    for text, places in forum.measure(tab, selector, count):
         # The page may put marks of its own between an address's parts.
         places = [place for it, place in zip(text, places) if it != "\u200e"]
         text = text.replace("\u200e", "")
@@ -119,14 +63,10 @@ def check_posts(tab, screen, posts):
     assert sorted(links) == sorted(address for _, address, _ in posts), links
 
 
-def check_every_screen(tab):
-    admin = Member()
-    eventually(lambda: admin.call("account/sign_in", email="admin@example.com", password=PASSWORD))
-    name, value = admin.cookie.split("=", 1)
-    tab.send("Network.setCookie", name=name, value=value, url=os.environ["URL"])
-    nia = joined("nia")
+def check_every_screen(admin, tab):
+    nia = forum.joined("nia")
     admin_id, nia_id = admin.call("home/me")["id"], nia.call("home/me")["id"]
-    ids = [nia.call("posting/start_topic", board="general", title="Hi", body="".join(it)) for it in POSTS]
+    ids = [nia.start_topic("".join(it)) for it in POSTS]
 
     check_posts(tab, "/queue", POSTS)
     check_posts(tab, f"/members/{nia_id}", POSTS)
@@ -142,7 +82,7 @@ def check_every_screen(tab):
     check(tab, "the list of topics", ".excerpt")
 
     for id in ids:
-        admin.call("posting/reply", topic_id=id, quoting={"post_id": id, "edits": 0}, body="Why?")
+        admin.quote(id)
         admin.call("reporting/report", id=id, edits=0, reason="Spam")
     tab.visit(f"/members/{admin_id}")
     check(tab, "a quote", ".quote blockquote")
@@ -157,17 +97,5 @@ def check_every_screen(tab):
     check(tab, "a report", ".reports blockquote")
 
 
-if not chromium.PROGRAM:
-    with open(os.environ["SKIP_FILE"], "w") as reason:
-        reason.write("Chromium isn't installed")
-    raise SystemExit
-
-settings = {"ADMIN_EMAIL": "admin@example.com", "ADMIN_PASSWORD": PASSWORD, "SMTP": "log"}
-with open("server.log", "w") as log:
-    server = subprocess.Popen([os.environ["PROGRAM"]], env=os.environ | settings, stdout=log, stderr=log)
-try:
-    with chromium.open_tab() as tab:
-        check_every_screen(tab)
-finally:
-    server.terminate()
-    server.wait()
+with forum.running(width=780) as (admin, tab):
+    check_every_screen(admin, tab)
