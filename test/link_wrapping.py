@@ -1,11 +1,37 @@
 #!/usr/bin/env python3
 """Fails unless an address in an ordinary post wraps, and is cut short, like any other text."""
+import re
+
 import forum
+import tour
 
 RYE = "https://example.com/rye"
 LOOK = "Look at https://example.com/recipes/2026/10/sourdough-rye-with-caraway."
 BRACKETED = f"I keep going back to this ({RYE}), as you know."
 QUOTED = f"The one that I like best is “{RYE}” by far."
+
+# Each is used as both a title and a body.
+SENTENCES = [LOOK, BRACKETED, QUOTED, f"\u2764\ufe0f «{RYE}», \u200d\xad ライ麦 [{RYE}]; '{RYE}'!"]
+
+# What follows an invisible character is set apart, and what's before the link isn't.
+ENDED_UNSEEN = f"I like ({RYE}\u200b) best"
+
+# For each width, measures a block as it's drawn, and with its addresses as bare text. That's tried a
+# shade narrower and wider too, since a browser rounds each element's width.
+AT_EACH_WIDTH = f"""block => {{
+  const bare = block.cloneNode(true)
+  for (const it of bare.querySelectorAll("*")) if (/^https:\\S*$/.test(it.textContent)) it.replaceWith(it.textContent)
+  const measured = (element, width) => {{
+    element.style.cssText = `width: ${{width}}px; box-sizing: content-box; max-width: none; flex: none; font-kerning: none`
+    return ({forum.MEASURE})(element)[1]
+  }}
+  const widths = [170, 210, 250, 290, 330, 370, 410, 450], drawn = widths.map(it => measured(block, it))
+  block.style.cssText = ""
+  block.replaceWith(bare)
+  const models = widths.map(it => [measured(bare, it - 0.1), measured(bare, it + 0.1)])
+  bare.replaceWith(block)
+  return [block.textContent, widths.map((it, at) => [it, drawn[at], models[at]])]
+}}"""
 
 # Gives the characters of a line that aren't cut off.
 UNCUT = f"""element => {{
@@ -44,5 +70,29 @@ def check_everyday_posts(ann, tab):
         assert "Look at https://example.com/" in shown, f"an excerpt is just {shown}"
 
 
-with forum.running(width=390) as (admin, tab):
-    check_everyday_posts(admin, tab)
+def check_block(screen, text, width, places, models):
+    where = f"in {screen}, {width} pixels wide"
+    lines = forum.lines_of(places)
+    if ENDED_UNSEEN not in text:
+        assert lines in map(forum.lines_of, models), f"{where}, {text} doesn't wrap like other text"
+
+    for match in re.finditer(f"\\S{RYE}[^\\s\u200b]?", text):
+        start, end = match.span()
+        room_needed = sum(right - left for left, _, right in places[start:end])
+        if text[end:].startswith("\u200b") and lines[end + 1] == lines[end - 1]:
+            room_needed += places[end + 1][0] - places[end - 1][2]  # Its gap takes room too.
+        assert places[start + 1][0] - places[start][2] < 1, f"{where}, there's a gap before {match[0]}"
+        assert lines[start] == lines[end - 1] or room_needed > width, f"{where}, {match[0]} is parted"
+
+
+def check_every_screen(admin, tab):
+    posts = [(it, it) for it in SENTENCES + [ENDED_UNSEEN]]
+    for screen in tour.screens(admin, tab, posts):
+        for text, layouts in tab.evaluate(f"{tour.BLOCKS}.map({AT_EACH_WIDTH})"):
+            for width, places, models in layouts:
+                check_block(screen, text, width, places, models)
+
+
+for check in [check_everyday_posts, check_every_screen]:
+    with forum.running(width=390) as (admin, tab):
+        check(admin, tab)
