@@ -91,9 +91,11 @@ None.
   an invisible character that could reorder it, such as U+FFFC, a Hangul filler or a thin space.
   Joiners, and ordinary and no-break spaces, are allowed.
 - Someone whose name an earlier release allowed can carry on with it, and can change it.
-- An address is drawn from left to right in a box of its own, so a long one starts a new line. A word
-  in a right-to-left script runs its own way, within its part of the address. That also goes for
-  quotes, excerpts, reports and the vouch dialog, where an address can't be followed.
+- In an *ordinary* post, which has no right-to-left script and no character that sets the direction
+  of text, an address wraps and is cut short like any other text.
+- In any other, it's drawn from left to right in a box of its own, so a long one starts a new line. A
+  word in a right-to-left script runs its own way, within its part of the address.
+- Both go for quotes, excerpts, reports and the vouch dialog too, where an address can't be followed.
 - An address that an invisible character ends has a gap after it, so that it doesn't seem to run on.
 - A name fits wherever it's shown, by wrapping. Only one's own, in the header, is cut short.
 - Anyone with five posts that have stood for a week is a regular, with a sponsor or without. A new

@@ -24,3 +24,9 @@ pub fn is_right_to_left(character: Char) -> Bool {
   character is '\u{590}'..='\u{8ff}' | '\u{fb1d}'..='\u{fdff}' | '\u{fe70}'..='\u{fefe}'
     or character is '\u{10800}'..='\u{10fff}' | '\u{1e800}'..='\u{1efff}'
 }
+
+// Unicode's direction marks, embeddings, overrides and isolates.
+pub fn sets_direction(character: Char) -> Bool {
+  character is '\u{61c}' | '\u{200e}' | '\u{200f}' | '\u{202a}'..='\u{202e}'
+    | '\u{2066}'..='\u{2069}'
+}

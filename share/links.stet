@@ -1,6 +1,6 @@
 // Finds the web addresses in a post, so that the page can make them links.
 import unicode
-import ./characters { is_invisible, is_right_to_left }
+import ./characters { is_invisible, is_right_to_left, sets_direction }
 
 // A link that `ends_unseen` is ended by an invisible character, other than an ordinary space.
 pub data Piece { text: Text, is_link: Bool = false, ends_unseen: Bool = false }
@@ -17,6 +17,15 @@ pub fn split(text: Str) -> List<Piece> {
 
   if not rest.is_empty() { pieces.push(Piece { text: rest }) }
   pieces
+}
+
+// An ordinary text has nothing that could draw it in another order than it's written in.
+pub fn is_ordinary(text: Str) -> Bool {
+  for character in text.chars {
+    if is_right_to_left(character) or sets_direction(character) { return false }
+  }
+
+  true
 }
 
 // Cuts an address after each part of it that has right-to-left text. Drawn as one text, two such

@@ -83,3 +83,11 @@ test "no text is lost or added" (start: Text, middle: Text, end: Text) {
   expect split(text).map(piece => piece.text).join("") == text
   expect parts(text).join("") == text
 }
+
+test "a text is ordinary unless it has a right-to-left script, or something that sets a direction" {
+  for it in characters_with(["Bidi_Control"]) { expect not is_ordinary("{rye} {it}") }
+  expect ["שלום", "سلام", "٣", "\u{1e900}"].all(it => not is_ordinary("{rye} {it}"))
+  expect ["\u{2764}\u{fe0f}", "\u{200b}\u{200d}\u{feff}", "ライ麦", "é"].all(
+    it => is_ordinary("{rye} {it}")
+  )
+}

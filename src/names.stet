@@ -1,6 +1,6 @@
 // What a reader sees of a name.
 import unicode
-import ../share/characters { is_invisible, is_right_to_left }
+import ../share/characters { is_invisible, is_right_to_left, sets_direction }
 
 // Two names have the same key if they differ only in case, spacing, the style of their letters, or
 // characters that can't be seen.
@@ -23,12 +23,6 @@ pub fn is_legible(name: Str) -> Bool {
   }
 
   not (has_right_to_left and has_hidden_break) and not key(name).is_empty()
-}
-
-// Unicode's direction marks, embeddings, overrides and isolates.
-fn sets_direction(character: Char) -> Bool {
-  character is '\u{61c}' | '\u{200e}' | '\u{200f}' | '\u{202a}'..='\u{202e}'
-    | '\u{2066}'..='\u{2069}'
 }
 
 // In right-to-left text, one of these can swap the letters or digits on either side of it. A joiner

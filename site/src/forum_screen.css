@@ -22,5 +22,5 @@ h2 a { color: inherit; text-decoration: none }
 h2 a::after { content: ""; position: absolute; inset: 0 }
 
 .excerpt { overflow: hidden; margin-block: .15rem .45rem; color: var(--muted-foreground); text-overflow: ellipsis; white-space: nowrap }
-.excerpt > :global(.address) { overflow: hidden; text-overflow: ellipsis; vertical-align: bottom }
+.excerpt > :global(.boxed) { overflow: hidden; text-overflow: ellipsis; vertical-align: bottom }
 .details { display: flex; flex-wrap: wrap; gap: .25rem .6rem; align-items: center; color: var(--muted-foreground); font-size: .85rem }

@@ -1,5 +1,8 @@
-/* Its own box is out of reach of the text around it. `dir` alone gives way to 63 direction overrides. */
-.address { display: inline-block; max-width: 100% }
+/* Otherwise the words after it would look like more of the address. */
+.apart { margin-inline-end: .4em }
 
-/* Otherwise the words after it would look like more of the address. They may be on either side. */
-.apart { max-width: calc(100% - .8em); margin-inline: .4em }
+/* Its own box is out of reach of the text around it. `dir` alone gives way to 63 direction overrides. */
+.boxed { display: inline-block; max-width: 100% }
+
+/* The words after it may be drawn on either side. */
+.boxed.apart { max-width: calc(100% - .8em); margin-inline: .4em }

@@ -8,6 +8,7 @@ const max_cuts = 100
 pub view PostText(text: Str, has_links: Bool = false) {
   pieces = links.split(text)
   is_crowded = pieces.filter(it => it.is_link).sum(it => links.parts(it.text).size - 1) > max_cuts
+  is_boxed = pieces.any(it => it.is_link) and not links.is_ordinary(text)
 
   for position, piece in pieces key position {
     if not piece.is_link {
@@ -15,6 +16,7 @@ pub view PostText(text: Str, has_links: Bool = false) {
     } else if has_links and safe_href(piece.text) is some(address) {
       <a
         class="address"
+        class.boxed={is_boxed}
         class.apart={piece.ends_unseen}
         dir="ltr"
         href={address}
@@ -24,7 +26,7 @@ pub view PostText(text: Str, has_links: Bool = false) {
         <Parts address={piece.text} is_crowded={is_crowded}/>
       </a>
     } else {
-      <span class="address" class.apart={piece.ends_unseen} dir="ltr">
+      <span class="address" class.boxed={is_boxed} class.apart={piece.ends_unseen} dir="ltr">
         <Parts address={piece.text} is_crowded={is_crowded}/>
       </span>
     }
