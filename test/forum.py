@@ -92,6 +92,12 @@ def lines_of(places):
     return [place and bisect.bisect(line_starts, place[1]) for place in places]
 
 
+def as_drawn(text, places):
+    """Puts the characters in the order that a reader meets them, going from left to right."""
+    placed = [(line, place[0], it) for it, line, place in zip(text, lines_of(places), places) if place]
+    return "".join(character for _, _, character in sorted(placed))
+
+
 @contextlib.contextmanager
 def running(width):
     """Starts a forum with no posts, and gives its admin and a tab in which they're signed in."""

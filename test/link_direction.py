@@ -27,12 +27,6 @@ OPEN_VOUCH_DIALOG = """document.querySelector('dialog') ? true
   : [...document.querySelectorAll('button')].find(it => it.textContent == 'Vouch for them')?.click()"""
 
 
-def as_drawn(text, places):
-    """Puts the characters in the order that a reader meets them, going from left to right."""
-    placed = [(line, left, it) for it, line, (left, _, _) in zip(text, forum.lines_of(places), places)]
-    return "".join(character for _, _, character in sorted(placed))
-
-
 def check(tab, screen, selector, count=len(POSTS)):
     for text, places in forum.measure(tab, selector, count):
         # The page may put marks of its own between an address's parts.
@@ -45,7 +39,7 @@ def check(tab, screen, selector, count=len(POSTS)):
 
         # A Hebrew word runs from right to left, but has to stay in its own part of the address.
         expected = re.sub("[א-ת]+", lambda word: word[0][::-1], address)
-        drawn = as_drawn(address, places[start : start + len(address)])
+        drawn = forum.as_drawn(address, places[start : start + len(address)])
         assert drawn == expected, f"in {screen}, {expected} reads {drawn}"
 
         # What follows an invisible character mustn't look like more of the address.
