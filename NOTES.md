@@ -95,7 +95,9 @@ None.
   of text, an address wraps and is cut short like any other text.
 - In any other, it's drawn from left to right in a box of its own, so a long one starts a new line. A
   word in a right-to-left script runs its own way, within its part of the address.
-- Both go for quotes, excerpts, reports and the vouch dialog too, where an address can't be followed.
+- Both go for quotes, excerpts, a candidate's card, reports and the vouch dialog too, where an address
+  can't be followed.
+- An excerpt is a post's first 200 bytes, not counting characters that set the direction of text.
 - An address that an invisible character ends has a gap after it, so that it doesn't seem to run on.
 - A name fits wherever it's shown, by wrapping. Only one's own, in the header, is cut short.
 - Anyone with five posts that have stood for a week is a regular, with a sponsor or without. A new

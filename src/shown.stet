@@ -1,4 +1,6 @@
 // People and posts as the page gets them.
+import unicode
+import ../share/characters { sets_direction }
 import ../share/terms { time_to_appeal }
 import ./access { Viewer }
 import ./removals { Removal }
@@ -169,8 +171,14 @@ fn appeal_of(db: State, viewer: Viewer, saved: Appeal) -> ShownAppeal {
 
 const excerpt_bytes = 200
 
-// The start of a post, on one line.
+// The start of a post, on one line. Characters that set a direction take no room, so they aren't
+// counted, or a run of them could push an address out.
 pub fn excerpt(body: Str) -> Text {
-  start = body.first_bytes(excerpt_bytes).replace("\n", " ")
-  if body.size > excerpt_bytes { "{start}…" } else { start }
+  var counted = 0
+  for (at, character) in unicode.char_indices(body) {
+    if not sets_direction(character) { counted += character.utf8_size() }
+    if counted > excerpt_bytes { return body[..at].replace("\n", " ") + "…" }
+  }
+
+  body.replace("\n", " ")
 }

@@ -4,6 +4,7 @@ import locale
 import widgets/relative_time { RelativeTime }
 import ../../src/sponsors { Candidate, OwnVouch }
 import ./layout { Shell }
+import ./post_text { PostText }
 import ./vouch_cards { VouchCards, WalletLine }
 import ./vouch_dialog { VouchDialog }
 
@@ -60,7 +61,7 @@ view CandidateCard(candidate: Candidate, can_vouch: Bool, on.choose) {
       </div>
     </div>
     if candidate.latest_words is some(words) {
-      <blockquote class="quoted">{words}</blockquote>
+      <blockquote class="quoted"><PostText text={words}/></blockquote>
     } else {
       <p class="muted">"There's no post to read yet."</p>
     }
