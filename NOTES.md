@@ -93,8 +93,9 @@ None.
 - Someone whose name an earlier release allowed can carry on with it, and can change it.
 - In an *ordinary* post, which has no right-to-left script and no character that sets the direction
   of text, an address wraps and is cut short like any other text.
-- In any other, it's drawn from left to right in a box of its own, so a long one starts a new line. A
-  word in a right-to-left script runs its own way, within its part of the address.
+- In any other, it's drawn from left to right in a box of its own, with a gap on each side, so a long
+  one starts a new line. A word in a right-to-left script runs its own way, within its part of the
+  address. One that's cut short has its "…" at its end.
 - Both go for quotes, excerpts, a candidate's card, reports and the vouch dialog too, where an address
   can't be followed.
 - An excerpt is a post's first 200 bytes, not counting characters that set the direction of text.

@@ -19,6 +19,18 @@ pub fn split(text: Str) -> List<Piece> {
   pieces
 }
 
+// For words whose addresses can't be followed, and may be cut short. A "…" that cuts one is made
+// part of it, since one that's drawn on its other side would let it pass for a whole address.
+pub fn split_with_ellipsis(text: Str) -> List<Piece> {
+  var pieces = split(text)
+  if pieces is [.., _, last] and last.text[last.text.bytes.skip(0, ends_a_sentence)..] == "…" {
+    ending = pieces.remove(pieces.size - 1)
+    pieces[pieces.size - 1].text += ending.text
+  }
+
+  pieces
+}
+
 // An ordinary text has nothing that could draw it in another order than it's written in.
 pub fn is_ordinary(text: Str) -> Bool {
   for character in text.chars {

@@ -78,9 +78,18 @@ test "a link is set apart from what follows, if nothing that can be seen ends it
   expect ["", ".", "”more", "\u{200b} more"].all(it => not split("{rye}{it}")[0].ends_unseen)
 }
 
+test "an address that's cut short takes its ellipsis with it" {
+  ending = each("…", ".…")
+  expect split_with_ellipsis("See {rye}{ending}").map(it => it.text) == ["See ", "{rye}{ending}"]
+  expect ["…", "{rye} …", "{rye}…so", "{rye}\u{200b}…"].all(
+    it => split_with_ellipsis(it) == split(it)
+  )
+}
+
 test "no text is lost or added" (start: Text, middle: Text, end: Text) {
   text = "{start}https://{middle} http://{end}"
   expect split(text).map(piece => piece.text).join("") == text
+  expect split_with_ellipsis("{text}…").map(piece => piece.text).join("") == "{text}…"
   expect parts(text).join("") == text
 }
 

@@ -6,7 +6,7 @@ import ../../share/links
 const max_cuts = 100
 
 pub view PostText(text: Str, has_links: Bool = false) {
-  pieces = links.split(text)
+  pieces = if has_links { links.split(text) } else { links.split_with_ellipsis(text) }
   is_crowded = pieces.filter(it => it.is_link).sum(it => links.parts(it.text).size - 1) > max_cuts
   is_boxed = pieces.any(it => it.is_link) and not links.is_ordinary(text)
 
