@@ -68,8 +68,8 @@ None.
 - A report never passes off other words as the ones that were reported, and no edit keeps a post
   from being reported.
 - Nobody takes a name that another member has, and no invisible character lets them.
-- Wherever a post's words are shown, each link in them reads as the address that it leads to,
-  whatever is around it.
+- On every screen that shows any of a post's words, its title too, each address in them reads as
+  where it leads, whatever is around it.
 - Only its author can write or change a post's words.
 - A post's week starts when it's published, and not when it's written. Only an edit restarts it,
   or an overturned removal, which publishes it afresh.
@@ -96,8 +96,9 @@ None.
 - In any other, it's drawn from left to right in a box of its own, with a gap on each side, so a long
   one starts a new line. A word in a right-to-left script runs its own way, within its part of the
   address. One that's cut short has its "…" at its end.
-- Both go for quotes, excerpts, a candidate's card, reports and the vouch dialog too, where an address
-  can't be followed.
+- Both go for titles, quotes, excerpts, a candidate's card, reports, the inbox and the vouch dialog
+  too, where an address can't be followed.
+- A browser's tab shows a topic's title with "…" in place of an address that would need a box or a gap.
 - An excerpt is a post's first 200 bytes, not counting characters that set the direction of text.
 - An address that an invisible character ends has a gap after it, so that it doesn't seem to run on.
 - A name fits wherever it's shown, by wrapping. Only one's own, in the header, is cut short.

@@ -31,6 +31,15 @@ pub fn split_with_ellipsis(text: Str) -> List<Piece> {
   pieces
 }
 
+// For a place that takes only bare text, such as a tab's label. An address that might be misread
+// there is left out.
+pub fn as_label(text: Str) -> Text {
+  is_safe = is_ordinary(text)
+  split(text)
+    .map(it => if it.ends_unseen or (it.is_link and not is_safe) { "…" } else { it.text })
+    .join("")
+}
+
 // An ordinary text has nothing that could draw it in another order than it's written in.
 pub fn is_ordinary(text: Str) -> Bool {
   for character in text.chars {

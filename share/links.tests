@@ -86,6 +86,12 @@ test "an address that's cut short takes its ellipsis with it" {
   )
 }
 
+test "a label leaves out just the addresses that might be misread" {
+  expect ["See ({rye}).", "שלום\u{200f}"].all(it => as_label(it) == it)
+  expect as_label("See \u{202e}{rye} too") == "See \u{202e}… too"
+  expect as_label("{rye}\u{200b}bread {rye}") == "…\u{200b}bread {rye}"
+}
+
 test "no text is lost or added" (start: Text, middle: Text, end: Text) {
   text = "{start}https://{middle} http://{end}"
   expect split(text).map(piece => piece.text).join("") == text

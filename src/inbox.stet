@@ -7,14 +7,35 @@ import ./state { State }
 
 pub type Subject = post(topic_id: Text, post_id: Text) | person(id: Text)
 
-pub data ShownNotice { key number: Int, text: Text, subject: Subject, at: Moment, is_read: Bool }
+// `title` is that of its subject's topic, which the text may give.
+pub data ShownNotice {
+  key number: Int,
+  text: Text,
+  title: Text?,
+  subject: Subject,
+  at: Moment,
+  is_read: Bool,
+}
 
 // The latest comes first.
 export query list(user: User, db: State) -> List<ShownNotice> {
   viewer = access.viewer(db, user)
   db.notices.all().under(viewer.id).reversed().to_list().filter_map(((key, notice)) => {
     (text, subject) = try describe(db, viewer, notice)
-    some(ShownNotice { number: key.1, text, subject, at: notice.at, is_read: notice.is_read })
+    title = if subject is :post(topic_id, _) {
+      some(shown.topic_title(db, viewer, topic_id))
+    } else {
+      none
+    }
+
+    some(ShownNotice {
+      number: key.1,
+      text,
+      title,
+      subject,
+      at: notice.at,
+      is_read: notice.is_read,
+    })
   })
 }
 

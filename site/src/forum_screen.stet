@@ -86,7 +86,7 @@ view TopicRow(topic: ListedTopic) {
   <li>
     <Avatar name={topic.author.name}/>
     <div>
-      <h2><a href="/topics/{topic.id}">{topic.title}</a></h2>
+      <h2><a href="/topics/{topic.id}"><PostText text={topic.title}/></a></h2>
       <p class="excerpt"><PostText text={topic.excerpt}/></p>
       <p class="details">
         <span class="badge hue-{topic.board.hue}">{topic.board.label}</span>

@@ -4,6 +4,7 @@ import widgets/relative_time { RelativeTime }
 import ../../src/inbox { ShownNotice, Subject }
 import ./layout { Shell }
 import ./post_card { post_address }
+import ./post_text { PostText }
 
 view InboxScreen() at "/inbox" in Shell {
   live notices = await Server.inbox.list()
@@ -33,7 +34,7 @@ view NoticeRow(notice: ShownNotice) {
       name={if notice.subject is :person(_) { icons.heart_handshake } else { icons.message_square }}
     />
     <div>
-      <a href={address_of(notice.subject)}>{notice.text}</a>
+      <a href={address_of(notice.subject)}><PostText text={notice.text} own_words={notice.title}/></a>
       <small><RelativeTime at={notice.at} is_past={true}/></small>
     </div>
     if not notice.is_read { <span class="badge primary">"New"</span> }

@@ -102,9 +102,9 @@ view TopicLine(post: ShownPost) {
   <h3>
     if post.id != post.topic_id { <span class="muted">"Reply to "</span> }
     if post.is_in_topic {
-      <a href={post_address(post.topic_id, post.id)}>{post.topic_title}</a>
+      <a href={post_address(post.topic_id, post.id)}><PostText text={post.topic_title}/></a>
     } else {
-      {post.topic_title}
+      <PostText text={post.topic_title}/>
     }
   </h3>
 }

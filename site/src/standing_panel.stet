@@ -6,6 +6,7 @@ import ../../src/progress { Progress }
 import ../../src/reading
 import ../../src/sponsors { Wallet }
 import ./post_card { post_address }
+import ./post_text { PostText }
 import ./progress_meter { ProgressMeter }
 import ./vouch_cards { WalletLine, WalletTokens }
 
@@ -76,9 +77,9 @@ view WaitingPosts() {
             <div>
               <a href={post_address(post.topic_id, post.id)}>
                 if post.id == post.topic_id {
-                  {post.topic_title}
+                  <PostText text={post.topic_title}/>
                 } else {
-                  "Reply to “{post.topic_title}”"
+                  <PostText text="Reply to “{post.topic_title}”"/>
                 }
               </a>
               <small><RelativeTime at={post.at} is_past={true}/></small>

@@ -1,10 +1,12 @@
 // One topic: its posts, and a form to reply.
+import ../../share/links
 import ../../src/home
 import ../../src/reading
 import ../../src/shown { ShownPost }
 import ./layout { Shell }
 import ./post_card { PostCard, post_address }
 import ./post_forms { ReplyForm }
+import ./post_text { PostText }
 
 view TopicScreen(
   id: Text,
@@ -34,13 +36,13 @@ view TopicScreen(
     }
   }
 
-  <title>{@thread.title}</title>
+  <title>{links.as_label(@thread.title)}</title>
   <div class="reading-column stack">
     <hgroup>
       <p>
         <a href="/">"Forum"</a>" / "<a href="/?board={@thread.board.name}">{@thread.board.label}</a>
       </p>
-      <h1>{@thread.title}</h1>
+      <h1><PostText text={@thread.title}/></h1>
     </hgroup>
     if @thread.earlier is some(earlier) {
       <a href={post_address(id, earlier)}>"Earlier posts"</a>

@@ -39,7 +39,7 @@ view Decision(offer: Offer, name: Text, on.close) {
   }
   for post in offer.stake.waiting {
     <blockquote class="quoted">
-      if post.words.title is some(title) { <strong>{title}</strong> }
+      if post.words.title is some(title) { <strong><PostText text={title}/></strong> }
       if offer.quotes.get(post.id) is some(quote) { <QuoteBlock quote={quote}/> }
       <p><PostText text={post.words.body}/></p>
     </blockquote>
