@@ -13,6 +13,9 @@ QUOTED = f"The one that I like best is “{RYE}” by far."
 # Each is used as both a title and a body.
 SENTENCES = [LOOK, BRACKETED, QUOTED, f"\u2764\ufe0f «{RYE}», \u200d\xad ライ麦 [{RYE}]; '{RYE}'!"]
 
+# A line may end beside these marks in other text, but not where they touch a link.
+DASHED = [f"See this—{RYE}—or that-{RYE}…", f"見て。{RYE}「麦」 or?{RYE}–so"]
+
 # What follows an invisible character is set apart, and what's before the link isn't.
 ENDED_UNSEEN = f"I like ({RYE}\u200b) best"
 
@@ -73,7 +76,7 @@ def check_everyday_posts(ann, tab):
 def check_block(screen, text, width, places, models):
     where = f"in {screen}, {width} pixels wide"
     lines = forum.lines_of(places)
-    if ENDED_UNSEEN not in text:
+    if not any(it in text for it in DASHED + [ENDED_UNSEEN]):
         assert lines in map(forum.lines_of, models), f"{where}, {text} doesn't wrap like other text"
 
     for match in re.finditer(f"\\S{RYE}[^\\s\u200b]?", text):
@@ -86,7 +89,7 @@ def check_block(screen, text, width, places, models):
 
 
 def check_every_screen(admin, tab):
-    posts = [(it, it) for it in SENTENCES + [ENDED_UNSEEN]]
+    posts = [(it, it) for it in SENTENCES + DASHED + [ENDED_UNSEEN]]
     for screen in tour.screens(admin, tab, posts):
         for text, layouts in tab.evaluate(f"{tour.BLOCKS}.map({AT_EACH_WIDTH})"):
             for width, places, models in layouts:
