@@ -13,8 +13,12 @@ QUOTED = f"The one that I like best is “{RYE}” by far."
 # Each is used as both a title and a body.
 SENTENCES = [LOOK, BRACKETED, QUOTED, f"\u2764\ufe0f «{RYE}», \u200d\xad ライ麦 [{RYE}]; '{RYE}'!"]
 
-# A line may end beside these marks in other text, but not where they touch a link.
-DASHED = [f"See this—{RYE}—or that-{RYE}…", f"見て。{RYE}「麦」 or?{RYE}–so"]
+# A line may end beside these marks in other text, but not where they touch a link. Some can't be
+# parted from a word of their own, which then needs room too.
+STRETCHES = [f"—{RYE}—", f"that-{RYE}…", f"て。{RYE}「麦」", f"or?{RYE}–"]
+DASHED = ["See this{}or {}".format(*STRETCHES[:2]), "見{} {}so".format(*STRETCHES[2:])]
+
+WITH_ITS_MARKS = "|".join([*map(re.escape, STRETCHES), f"\\S{RYE}[^\\s\u200b]?"])
 
 # What follows an invisible character is set apart, and what's before the link isn't.
 ENDED_UNSEEN = f"I like ({RYE}\u200b) best"
@@ -79,12 +83,12 @@ def check_block(screen, text, width, places, models):
     if not any(it in text for it in DASHED + [ENDED_UNSEEN]):
         assert lines in map(forum.lines_of, models), f"{where}, {text} doesn't wrap like other text"
 
-    for match in re.finditer(f"\\S{RYE}[^\\s\u200b]?", text):
-        start, end = match.span()
+    for match in re.finditer(WITH_ITS_MARKS, text):
+        start, end, link = *match.span(), text.index(RYE, match.start())
         room_needed = sum(right - left for left, _, right in places[start:end])
         if text[end:].startswith("\u200b") and lines[end + 1] == lines[end - 1]:
             room_needed += places[end + 1][0] - places[end - 1][2]  # Its gap takes room too.
-        assert places[start + 1][0] - places[start][2] < 1, f"{where}, there's a gap before {match[0]}"
+        assert places[link][0] - places[link - 1][2] < 1, f"{where}, there's a gap before {match[0]}"
         assert lines[start] == lines[end - 1] or room_needed > width, f"{where}, {match[0]} is parted"
 
 
