@@ -70,6 +70,8 @@ None.
 - Nobody takes a name that another member has, and no invisible character lets them.
 - On every screen that shows any of a post's words, its title too, each address in them reads as
   where it leads, whatever is around it.
+- A link in an ordinary sentence isn't parted from the punctuation that touches it, while there's room
+  for both on a line.
 - Only its author can write or change a post's words.
 - A post's week starts when it's published, and not when it's written. Only an edit restarts it,
   or an overturned removal, which publishes it afresh.
@@ -93,11 +95,13 @@ None.
 - Someone whose name an earlier release allowed can carry on with it, and can change it.
 - In an *ordinary* post, which has no right-to-left script and no character that sets the direction
   of text, an address wraps and is cut short like any other text.
-- In any other, it's drawn from left to right in a box of its own, with a gap on each side, so a long
-  one starts a new line. A word in a right-to-left script runs its own way, within its part of the
-  address. One that's cut short has its "…" at its end.
-- Both go for titles, quotes, excerpts, a candidate's card, reports, the inbox and the vouch dialog
-  too, where an address can't be followed.
+- A dash or the like that touches a link stays with it, and with any word that it's part of. If those
+  don't all fit on a line, they break like one long word.
+- In a post that isn't ordinary, an address is drawn from left to right in a box of its own, with a
+  gap on each side, so a long one starts a new line. A word in a right-to-left script runs its own
+  way, within its part of the address. One that's cut short has its "…" at its end.
+- Those rules go for titles, quotes, excerpts, a candidate's card, reports, the inbox and the vouch
+  dialog too, where an address can't be followed. Each goes by the words that it shows.
 - A browser's tab shows a topic's title with "…" in place of an address that would need a box or a gap.
 - An excerpt is a post's first 200 bytes, not counting characters that set the direction of text.
 - An address that an invisible character ends has a gap after it, so that it doesn't seem to run on.

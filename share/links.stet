@@ -3,7 +3,13 @@ import unicode
 import ./characters { is_invisible, is_right_to_left, sets_direction }
 
 // A link that `ends_unseen` is ended by an invisible character, other than an ordinary space.
-pub data Piece { text: Text, is_link: Bool = false, ends_unseen: Bool = false }
+// One that `follows_mark` has punctuation touching its start.
+pub data Piece {
+  text: Text,
+  is_link: Bool = false,
+  ends_unseen: Bool = false,
+  follows_mark: Bool = false,
+}
 
 // The pieces join up to the text again.
 pub fn split(text: Str) -> List<Piece> {
@@ -11,7 +17,9 @@ pub fn split(text: Str) -> List<Piece> {
   while next_link(rest) is some((start, end)) {
     if start > 0 { pieces.push(Piece { text: rest[..start] }) }
     ends_unseen = has_unseen_gap(rest[rest.bytes.skip(end, ends_a_sentence)..])
-    pieces.push(Piece { text: rest[start..end], is_link: true, ends_unseen })
+    (_, marks) = unicode.split_suffix_where(rest[..start], is_punctuation)
+    follows_mark = not marks.is_empty()
+    pieces.push(Piece { text: rest[start..end], is_link: true, ends_unseen, follows_mark })
     rest = rest[end..]
   }
 
@@ -101,5 +109,7 @@ fn has_unseen_gap(after_link: Str) -> Bool {
 fn ends_a_link(character: Char) -> Bool {
   is_invisible(character)
     or character is '<' | '>' | '"'
-    or (character > '\u{7f}' and unicode.category(character).label.starts_with("P"))
+    or (character > '\u{7f}' and is_punctuation(character))
 }
+
+fn is_punctuation(character: Char) -> Bool { unicode.category(character).label.starts_with("P") }

@@ -1,3 +1,6 @@
+/* A word joiner keeps a line from ending between an address and a dash or the like that touches it. */
+.after-mark::before, .address::after { content: "\2060" }
+
 /* Otherwise the words after it would look like more of the address. */
 .apart { margin-inline-end: .4em }
 
