@@ -1,5 +1,5 @@
 /* A word joiner keeps a line from ending between an address and a dash or the like that touches it. */
-.after-mark::before, .address::after { content: "\2060" }
+.after-mark:not(.boxed)::before, .address:not(.boxed)::after { content: "\2060" }
 
 /* Otherwise the words after it would look like more of the address. */
 .apart { margin-inline-end: .4em }
