@@ -35,8 +35,10 @@ That rule can't always tell an address from what follows it. An address that rea
 characters, such as the dash in `/wiki/Bose–Einstein`, is cut short unless that's percent-encoded. And
 a word, a symbol or an emoji that follows with no space is taken in, as in `https://example.com/を見て`.
 
-A link reads from left to right, whatever is around it. In a post whose addresses have over 100 parts in
-a right-to-left script, that takes invisible marks, so copy such a link by its menu and not as text.
+An address reads from left to right on every screen, in a title too, whatever is around it. It wraps
+like any other text, unless its post has a right-to-left script or a character that sets the direction
+of text. Then it has a box of its own. In a post whose addresses have over 100 parts in a right-to-left
+script, that takes invisible marks, so copy such a link by its menu and not as text.
 
 ## Its limits
 
@@ -49,6 +51,8 @@ a right-to-left script, that takes invisible marks, so copy such a link by its m
 - Calls aren't limited, so one account can make as many as it likes.
 - Look-alike letters make a different name, so "Admin" with a Cyrillic А is free. They can disguise a
   link's host too. And a Hebrew name with digits at its start is drawn like one with them at its end.
+- The field in which an author types or edits a post shows its words as the browser orders them. Only
+  a post's addresses are drawn with care, and not one in a name or a reason.
 - A post's old words aren't kept, so a report that's marked doesn't have those that Report was pressed
   on. The server takes the page's word for which version that was.
 
@@ -163,7 +167,9 @@ code.
 - That the page sends the count of edits from when Report was pressed, and that the reporter and the
   moderators are shown the mark.
 - Which names are refused, and where a link ends. Both are tried with every invisible character.
-- That a link is drawn as its address on each screen, in Chromium alone, by test/link_direction.py.
+- How an address is drawn, in Chromium alone. test/link_direction.py checks that it reads as where it
+  leads, and test/link_wrapping.py that it wraps like other text and keeps its punctuation. Both go
+  through the screens with test/tour.py, and test/candidate_card.py tries the card on a phone.
 - That a reader's posts stay on their screen, and that the links reach every post. src/scenes/paging.tests
   tries that over random histories, as a regular, a newcomer and a moderator.
 - That an overturned post is in its old place, lists its topic again and isn't announced, and who is
@@ -196,7 +202,8 @@ under a name that one allowed.
 - src/appealing.stet makes and rejects appeals, and src/overturning.stet undoes a removal.
 - src/posting.stet takes a quote, src/rules/quote_rules.stet checks it, and src/shown.stet shows or hides it.
 - src/paging.stet cuts a topic into pages, and site/src/topic_screen.stet keeps a reader on theirs.
-- share/links.stet finds a post's links, and site/src/post_text.stet draws them.
+- share/links.stet finds a post's links, and site/src/post_text.stet draws them. Use its PostText
+  for any of a post's words, and add a new dialog, or a screen whose address has an id, to test/tour.py.
 - site/src/ is the page, and share/ has what both sides use, such as the boards.
 - Tests sit beside the code that they test, and those that cross features are in src/scenes/.
 
