@@ -120,7 +120,8 @@ pub fn quote_in(db: State, viewer: Viewer, reply_id: Str) -> ShownQuote? {
   })
 }
 
-// It's on one line. A heading may draw a line break as nothing, and so join an address to more words.
+// It's on one line. A heading may draw a line break as nothing, and so join an address to more
+// words.
 pub fn topic_title(db: State, viewer: Viewer, topic_id: Str) -> Text {
   title = access.words(db, viewer, topic_id)?.title else return "A topic that was taken down"
   title.replace("\n", " ")

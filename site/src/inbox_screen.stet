@@ -34,7 +34,9 @@ view NoticeRow(notice: ShownNotice) {
       name={if notice.subject is :person(_) { icons.heart_handshake } else { icons.message_square }}
     />
     <div>
-      <a href={address_of(notice.subject)}><PostText text={notice.text} own_words={notice.title}/></a>
+      <a href={address_of(notice.subject)}>
+        <PostText text={notice.text} own_words={notice.title}/>
+      </a>
       <small><RelativeTime at={notice.at} is_past={true}/></small>
     </div>
     if not notice.is_read { <span class="badge primary">"New"</span> }

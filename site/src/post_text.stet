@@ -28,7 +28,13 @@ pub view PostText(text: Str, has_links: Bool = false, own_words: Text? = none) {
         <Parts address={piece.text} is_crowded={is_crowded}/>
       </a>
     } else {
-      <span class="address" class.boxed={is_boxed} class.apart={piece.ends_unseen} class.after-mark={piece.follows_mark} dir="ltr">
+      <span
+        class="address"
+        class.boxed={is_boxed}
+        class.apart={piece.ends_unseen}
+        class.after-mark={piece.follows_mark}
+        dir="ltr"
+      >
         <Parts address={piece.text} is_crowded={is_crowded}/>
       </span>
     }
