@@ -1,6 +1,7 @@
+import test_tabs { css }
 import server/scenarios { anonymous, wait }
 import ./account { joined, signed_in }
-import ./cast { bodies, regular, reply, start_topic, titles }
+import ./cast { bodies, news, regular, reply, start_topic, titles }
 import ./main { play }
 
 with scenarios
@@ -53,5 +54,21 @@ test "a long topic opens at the page that has the post asked for" {
     expect first.posts.size == 30 and first.earlier is none
     expect second.posts.map(it => it.version.words.body) == ["30", "31"] and second.later is none
     expect ann.send(Server.reading.thread(bread, second.earlier else "?")) == first
+  })
+}
+
+test "a line break in a title is a space in the list, the heading and the inbox" with test_tabs {
+  play(() => {
+    ann = regular("ann")
+    id = start_topic(ann, "Rye\nbread")
+    _ = reply(regular("bo"), id, "Why?")
+    expect titles(ann) == ["Rye bread"]
+    expect ann.send(Server.reading.thread(id, "")).title == "Rye bread"
+    expect news(ann).last() == "bo replied to “Rye bread”."
+
+    tab = ann.open_tab("/")
+    expect tab.texts(css(".topics h2")) == ["Rye bread"]
+    tab.click("Rye bread")
+    expect tab.texts(css("h1")) == ["Rye bread"]
   })
 }

@@ -2,10 +2,11 @@ import test_tabs { css }
 import server/scenarios { TestClient, day, move_clock, wait }
 import ./account { joined, signed_in }
 import ./cast {
-  approve, is_regular, regular, reply, seen, start_topic, start_topics, titles, vouch_for,
+  approve, bodies, is_regular, regular, reply, seen, start_topic, start_topics, titles, vouch_for,
 }
 import ./main { play }
 import ./moderating
+import ./posting
 
 with scenarios
 
@@ -87,5 +88,16 @@ test "an author edits a post, and then withdraws it" with test_tabs {
     tab.click("Withdraw post")
     expect tab.is_visible("Withdrawn") and not tab.is_visible("Edit") and titles(ann) == []
     expect set_body(ann, bread, "Back") fails e and e.message == "That post has been taken down."
+  })
+}
+
+test "the longest body is saved just as it was sent, and so is the longest edit" {
+  play(() => {
+    (ann, bo) = (regular("ann"), regular("bo"))
+    (first, second) = ("é".repeat(9_999) + "!", "🍞".repeat(9_999) + "?")
+    id = ann.send(Server.posting.start_topic(:general, "Bread", first))
+    expect bodies(bo, id) == [first]
+    set_body(ann, id, second)
+    expect bodies(bo, id) == [second]
   })
 }

@@ -1,9 +1,14 @@
 import tasks
 import server/scenarios { day, wait }
 import ./account { joined, signed_in }
-import ./cast { id_of, is_regular, lending, regular, start_topic, start_topics, titles, vouch_for }
+import ./cast {
+  id_of, is_regular, lending, news, regular, remove, reply, start_topic, start_topics, stood,
+  titles, vouch_for, wallet,
+}
 import ./main { play }
 import ./people
+import ./reading
+import ./reporting
 import ./sponsors
 
 with scenarios
@@ -15,6 +20,21 @@ test "a vouch publishes what was waiting, and what comes after, for that newcome
     vouch_for(ann, nia)
     _ = start_topic(nia, "After")
     expect titles(ann) == ["After", "Before"]
+  })
+}
+
+test "a vouch publishes a reply whose topic has come down, and that reply counts" {
+  play(() => {
+    (ann, bo, nia) = (regular("ann"), regular("bo"), joined("nia"))
+    bread = start_topic(bo, "Bread")
+    _ = reply(nia, bread, "Rye")
+    remove(signed_in("admin"), bread)
+    vouch_for(ann, nia)
+    expect nia.send(Server.reading.my_waiting_posts()) == [] and titles(ann) == []
+    wait(167h)
+    expect stood(nia) == 0
+    wait(1h)
+    expect stood(nia) == 1
   })
 }
 
@@ -130,5 +150,21 @@ test "only its sponsor can take a vouch back, and only after a month of silence"
     expect signed_in("ann").send(call) fails e and e.message == "That vouch is no longer lent."
     _ = start_topic(signed_in("nia"), "I'm back")
     expect titles(signed_in("bo")) == ["Hello"]
+  })
+}
+
+test "an open report doesn't keep a vouch from being taken back, and its removal freezes nothing" {
+  play(() => {
+    (ann, bo, nia) = (regular("ann"), regular("bo"), joined("nia"))
+    vouch_for(ann, nia)
+    hello = start_topic(nia, "Hello")
+    _ = bo.send(Server.reporting.report(hello, 0, "Spam"))
+    wait(day * 30)
+    (mo, sponsor) = (signed_in("admin"), signed_in("ann"))
+    sponsor.send(Server.vouching.take_back(sponsor.send(Server.sponsors.mine()).current[0].id))
+    expect mo.send(Server.reporting.open()).map(it => it.complaint.post_id) == [hello]
+    remove(mo, hello)
+    expect wallet(sponsor) == (2, 0, 0)
+    expect news(sponsor) == ["You're now a regular, with two vouches of your own."]
   })
 }

@@ -25,6 +25,23 @@ test "a moderator works through the queue, oldest first, and the author learns w
   })
 }
 
+test "the queue counts every waiting post, and lists the fifty that have waited longest" {
+  set_time_limit(2m)
+  play(() => {
+    (mo, authors) = (signed_in("admin"), List.filled_by(6, at => joined("new{at}")))
+    all_titles = List.filled_by(51, at => "T{at + 1}")
+    var ids = List<Text>()
+    for at, title in all_titles { ids.push(start_topic(authors[at % 6], title)) }
+    tab = mo.open_tab("/queue")
+    expect tab.texts(css(".count")) == ["51", "51"]
+    expect tab.texts(css(".post h3")) == all_titles[..50]
+    approve(mo, ids[0])
+    wait(5s)
+    expect tab.texts(css(".count")) == ["50", "50"]
+    expect tab.texts(css(".post h3")) == all_titles[1..]
+  })
+}
+
 test "a moderator sees just the posts that a vouch let through, latest first" {
   play(() => {
     (mo, ann, nia) = (signed_in("admin"), regular("ann"), joined("nia"))

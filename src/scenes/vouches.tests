@@ -35,6 +35,26 @@ test "a regular sees who needs a sponsor, reads what's waiting, and vouches" {
   })
 }
 
+test "thirty who need a sponsor get a card, with any whose post waits and then the latest to join" {
+  set_time_limit(2m)
+  play(() => {
+    ann = regular("ann")
+    var latest_first = List<Text>()
+    for number in 1..=31 {
+      _ = joined("n{number}")
+      latest_first.insert(0, "n{number}")
+      wait(1h)
+    }
+
+    tab = ann.open_tab("/vouches")
+    expect tab.texts(css(".candidates h3")) == latest_first[..30]
+    _ = start_topic(signed_in("n1"), "Hello")
+    wait(5s)
+    expect tab.texts(css(".candidates h3")) == ["n1"] + latest_first[..29]
+    expect tab.texts(css(".candidates + a")) == ["Find 1 more among the members"]
+  })
+}
+
 test "the Vouch buttons line up in each row, however much is above them" {
   play(() => {
     (ann, nia, ola, _) = (regular("ann"), joined("nia"), joined("ola"), joined("pip"))
