@@ -4,7 +4,7 @@ import random
 import test_tabs { BrowserTab, css }
 import server/scenarios { TestClient, wait }
 import ../account { joined, signed_in }
-import ../cast { overturn, regular, remove, reply, start_topic }
+import ../cast { bodies, overturn, regular, remove, reply, start_topic }
 import ../main { play }
 import ../moderating
 import ../posting
@@ -130,6 +130,30 @@ test "a reply that was never up leaves no trace in the pages of someone who didn
     for hidden in [11, 12, 13, 34].map(number => copy topic.ids[number]) {
       expect bo.send(Server.reading.thread(topic.ids[0], hidden, held: [hidden])) == first
     }
+  })
+}
+
+test "a reply that waited keeps its place while it's down, but then shows when it was written" {
+  play(() => {
+    (mo, ann) = (signed_in("admin"), regular("ann"))
+    var topic = long_topic(ann, 0)
+    topic.add(joined("nia"))
+    topic.add(ann)
+    written_at = mo.send(Server.moderating.queue()).waiting[0].at
+    wait(1h)
+    mo.send(Server.moderating.approve(topic.seen(1)))
+    topic.add(ann)
+    reading = Server.reading.thread(topic.ids[0], "")
+    placed_at = mo.send(reading).posts[2].at
+    expect placed_at >= written_at + 1h
+
+    wait(1h)
+    remove(mo, topic.ids[1])
+    expect bodies(mo, topic.ids[0]) == ["0", "2", "1", "3"]
+    expect mo.send(reading).posts[2].at == written_at
+    overturn(mo, topic.ids[1])
+    expect bodies(mo, topic.ids[0]) == ["0", "2", "1", "3"]
+    expect mo.send(reading).posts[2].at == placed_at
   })
 }
 
