@@ -44,10 +44,10 @@ fn first_posts(db: State, moderator: Viewer, ids: [Text]) -> List<ShownPost> {
 fn vouched_post_ids(db: State) -> List<Text> {
   var found = List<(Moment, Text)>()
   for lent in db.vouches.all_by(it => it.lent_to).values() {
-    for row in db.posts.all_with_key(it => it.author, lent.newcomer_id) {
-      // One that has come back goes by its old place, since it wasn't this vouch that put it up.
-      placed = row.value().placed_at() else continue
-      since = max(placed, row.value().edited_at else placed)
+    for row in db.posts.all_with_key(it => it.published, lent.newcomer_id) {
+      // One that has come back goes by its place, since it wasn't this vouch that put it up.
+      post = row.value()
+      since = if post.edited_at is some(edited) { max(edited, post.place()) } else { post.place() }
       if since >= lent.lent_at { found.push((since, row.key())) }
     }
   }
@@ -107,12 +107,7 @@ export mutation remove(_: Staff, edit db: State, edit tx: Tx, id: Text, reason: 
 
   // The job may be late, and a vouch that has already been earned back mustn't be frozen.
   standing.graduate_if_due(edit db, edit tx, judged.author_id)
-  db.posts.put(id, Post {
-    ..judged,
-    status: :removed(verdict(tx, reason)),
-    old_place: judged.placed_at(),
-  })
-
+  db.posts.put(id, judged.brought_down(:removed(verdict(tx, reason))))
   publishing.follow_up(edit db, id)
   reporting.close(edit db, id)
   freezing.freeze(edit db, edit tx, id)

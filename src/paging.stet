@@ -6,26 +6,29 @@ import ./state { State }
 
 const places_per_page = 30
 
-// `since` is when its post took it. It's not current if the post has moved on.
-data Place { post_id: Text, since: Moment, is_current: Bool, is_shown: Bool }
+// `since` is when its post took it. A reply that has two is in just one of them at a time.
+data Place { post_id: Text, since: Moment, is_current: Bool = true, is_shown: Bool }
 
 fn Place.is_filled(self) -> Bool { @is_current and @is_shown }
 
-// A reply that waits has one place from when it's written, for those who see it wait, and gets
-// another when it's published.
-fn places_in(db: State, reader: Viewer, topic_id: Str, held_ids: Set<Text>) -> List<Place> {
+// Lists a topic's places in order, as this reader has them.
+fn places_in(db: State, reader: Viewer, topic_id: Str, kept_ids: Set<Text>) -> List<Place> {
   var places = List<Place>()
   for (post_id, saved) in access.posts_in_topic(db, reader, topic_id) {
     is_shown = access.shows_in_topic(db, reader, post_id, saved)
-    placed = if post_id == topic_id { some(saved.written_at) } else { saved.last_place() }
-    has_waited = placed != saved.written_at and access.sees_it_wait(reader, saved)
-    is_held = has_waited and (placed is none or held_ids.has(post_id))
-    if has_waited {
-      places.push(Place { post_id, since: saved.written_at, is_current: is_held, is_shown })
-    }
-
-    if placed is some(since) {
-      places.push(Place { post_id, since, is_current: not is_held, is_shown })
+    place = Place { post_id, since: saved.place(), is_shown }
+    if post_id == topic_id {
+      places.push(place)
+    } else if not saved.has_been_up() {
+      // It leaves no trace in anyone else's pages.
+      if access.sees_it_wait(reader, saved) { places.push(place) }
+    } else if saved.went_up_after_waiting() and access.sees_it_wait(reader, saved) {
+      // For this reader it also has the place where it waited, and it's still there if it's kept.
+      is_kept = kept_ids.has(post_id)
+      places.push(Place { ..place, since: saved.written_at, is_current: is_kept })
+      places.push(Place { ..place, is_current: not is_kept })
+    } else {
+      places.push(place)
     }
   }
 
@@ -45,17 +48,17 @@ pub data Page {
 }
 
 // Returns the page that has the place of the post `at`, or else the first page. A reply in
-// `held_ids` stays on the page where it waited.
-pub fn page(db: State, reader: Viewer, topic_id: Str, at: Str, held_ids: [Text]) -> Page {
-  places = places_in(db, reader, topic_id, Set.of(held_ids))
+// `kept_ids` is kept on the page where it waited.
+pub fn page(db: State, reader: Viewer, topic_id: Str, at: Str, kept_ids: [Text]) -> Page {
+  places = places_in(db, reader, topic_id, Set.of(kept_ids))
   asked = page_start(places.find_where(it => it.is_current and it.post_id == at) else 0)
   nearest = nearest_filled(places, asked)
   start = page_start(nearest)
   end = min(start + places_per_page, places.size)
 
-  // One that's held and has been published still goes after those that were published before it.
+  // One that's kept and has been published still goes after those that were published before it.
   var post_ids = places[start..end].filter(it => it.is_filled()).map(it => it.post_id)
-  post_ids.sort_by(id => (id != topic_id, db.post(id).last_place() else db.post(id).written_at))
+  post_ids.sort_by(id => (id != topic_id, db.post(id).place()))
   Page {
     post_ids,
     earlier: places[..start].last_where(it => it.is_filled())?.post_id,

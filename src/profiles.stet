@@ -13,12 +13,12 @@ import ./state { State }
 
 const posts_per_page = 20
 
-pub type Place = regular | vouched | in_queue
+pub type ListedStanding = regular | vouched | in_queue
 
 pub data ListedMember {
   key id: Text,
   name: Text,
-  place: Place,
+  place: ListedStanding,
   sponsor: Text,
   posts: Int,
   joined_at: Moment,
@@ -31,14 +31,14 @@ export query everyone(_user: User, db: State) -> List<ListedMember> {
   present.map(((id, person)) => ListedMember {
     id,
     name: person.name,
-    place: place_of(db, id),
+    place: standing_of(db, id),
     sponsor: sponsor_of(db, id)?.name else "",
     posts: db.posts.count_by(it => it.published, id),
     joined_at: person.joined_at,
   })
 }
 
-fn place_of(db: State, id: Str) -> Place {
+fn standing_of(db: State, id: Str) -> ListedStanding {
   if db.is_regular(id) { :regular } else if db.has_sponsor(id) { :vouched } else { :in_queue }
 }
 

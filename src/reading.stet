@@ -72,8 +72,9 @@ pub data Thread {
   nearest: Text?,
 }
 
-// Returns the page of a topic that has the post `at`, or else its first page. `held` has the
-// replies that the screen has shown waiting, which stay on its page once they're published.
+// Returns the page of a topic that has the post `at`, or else its first page. The replies that the
+// screen has shown waiting are *kept* on its page once they're published. Only the request calls
+// those `held`, since open tabs send that name. Anywhere else, what's held is a frozen vouch.
 export query thread(user: User, db: State, id: Text, at: Text, held: List<Text> = []) -> Thread {
   viewer = access.viewer(db, user)
   page = paging.page(db, viewer, id, at, held)

@@ -40,6 +40,6 @@ export mutation withdraw(user: User, edit db: State, seen: Seen<PostVersion>) {
   (author, id) = (access.viewer(db, user), seen.value.id)
   saved = access.own_post(db, author, id, :withdraw)
   seen.check_unchanged(shown.version(db, author, id))
-  db.posts.put(id, Post { ..saved, status: :withdrawn, old_place: saved.placed_at() })
+  db.posts.put(id, saved.brought_down(:withdrawn))
   publishing.follow_up(edit db, id)
 }

@@ -82,7 +82,7 @@ pub fn post(db: State, viewer: Viewer, id: Str) -> ShownPost? {
     topic_id: saved.topic_id,
     topic_title: topic_title(db, viewer, saved.topic_id),
     author: byline(db, saved.author_id),
-    at: saved.placed_at() else saved.written_at,
+    at: saved.shown_date(),
     version: PostVersion { id, words: Wording { title: words.title, body: words.body } },
     edits: saved.edits,
     quote: quote_in(db, viewer, id),

@@ -1,4 +1,4 @@
-// How someone's place in the forum changes, from joining to becoming a regular.
+// How someone's standing in the forum changes, from joining to becoming a regular.
 import calls
 import error
 import server/backend { Tx }

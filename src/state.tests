@@ -652,7 +652,7 @@ test "a post that an earlier release removed comes back in the place where it wa
   })
 
   overturn(edit db, "1", "mo")
-  expect db.post("1").placed_at() == start - 5h
+  expect db.post("1").place() == start - 5h and db.post("1").shown_date() == start - 5h
 }
 
 // ## Appeals

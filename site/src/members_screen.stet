@@ -2,10 +2,10 @@
 import avatar { Avatar }
 import locale
 import extra/data_table { FilterOption }
-import ../../src/profiles { Place }
+import ../../src/profiles { ListedStanding }
 import ./layout { Shell }
 
-table label_of(place: Place) -> Str {
+table label_of(standing: ListedStanding) -> Str {
   :regular  => "Regular"
   :vouched  => "Has a sponsor"
   :in_queue => "Needs a sponsor"
@@ -13,10 +13,10 @@ table label_of(place: Place) -> Str {
 
 view MembersScreen() at "/members" in Shell {
   live everyone = await Server.profiles.everyone()
-  live places = Place.all.map(place => FilterOption { value: place.name, label: label_of(place) })
+  live standings = ListedStanding.all.map(it => FilterOption { value: it.name, label: label_of(it) })
   live columns = [
     data_table.column("name", "Name"),
-    data_table.column("place", "Standing", options: @places),
+    data_table.column("place", "Standing", options: @standings),
     data_table.column("sponsor", "Vouched for by"),
     data_table.column("posts", "Posts"),
     data_table.column("joined_at", "Joined"),

@@ -8,6 +8,7 @@ import ./post_card { PostCard, post_address }
 import ./post_forms { ReplyForm }
 import ./post_text { PostText }
 
+// `held` is the address's name for the replies that are kept on this page, as in `reading.thread`.
 view TopicScreen(
   id: Text,
   edit at: Text = "",

@@ -62,8 +62,7 @@ pub data Post {
   // or is next to come.
   overturns: Int = 0,
 
-  // The place in its topic that it had when it was removed or withdrawn. Earlier releases didn't
-  // save this.
+  // Where `brought_down` keeps its place, once its status no longer has that. Read it by `place`.
   old_place: Moment? = none,
 
   // This tells its versions apart, even within a millisecond. Earlier releases didn't count edits.
@@ -74,16 +73,29 @@ pub fn Post.published_at(self) -> Moment? {
   if @status is :published(at) { at } else { none }
 }
 
-// Its place in its topic, if it's published. That's when it went up, unless it has come back.
-pub fn Post.placed_at(self) -> Moment? {
-  published = try @published_at()
-  if @overturns == 0 { published } else { @old_place else @written_at }
+// A topic's replies are in the order of their places. A post's place is when it first went up,
+// whatever has become of it since. It's when the post was written if it has never been up, or if it
+// came down under an earlier release, which saved no place.
+pub fn Post.place(self) -> Moment {
+  if @status is :published(at) and @overturns == 0 { at } else { @old_place else @written_at }
 }
 
-// The place that it has, or had until it came down. It's none if it has never been up.
-pub fn Post.last_place(self) -> Moment? {
-  if @status is :removed(_) { return @old_place else @written_at }
-  if @status is :published(_) { @placed_at() } else { @old_place }
+pub fn Post.has_been_up(self) -> Bool {
+  @status is :published(_) | :removed(_) or @old_place is not none
+}
+
+// No row records a wait. But a post that skips the queue goes up at the very moment that it's
+// written, so one whose place is any other has been in the queue.
+pub fn Post.went_up_after_waiting(self) -> Bool { @place() != @written_at }
+
+// The date that readers see on it.
+pub fn Post.shown_date(self) -> Moment {
+  if @status is :published(_) { @place() } else { @written_at }
+}
+
+// The post once it's removed or withdrawn, with the place that it had.
+pub fn Post.brought_down(self, status: PostStatus) -> Post {
+  Post { ..self, status, old_place: if @has_been_up() { @place() } else { none } }
 }
 
 pub fn Post.removed_at(self) -> Moment? {
