@@ -26,3 +26,6 @@ pub const max_daily_unjudged_posts = 30
 // These limit what any one member can have the server keep. A day is one in UTC.
 pub const max_daily_posts = 100
 pub const max_open_reports = 30
+
+// How many posts each of the moderators' lists shows at a time.
+pub const posts_per_tray = 50

@@ -6,7 +6,8 @@ import ../share/quotes { Passage }
 import ../share/terms { month, vouches_each }
 import ./roles { Role }
 import ./rows/appeal { Appeal }
-import ./rows/post { Post, Reason, Report, Verdict, Words }
+import ./rows/post { Post, Reason, Verdict, Words }
+import ./rows/report { Report }
 import ./rows/vouch { Vouch }
 import ./state { State }
 
@@ -216,19 +217,17 @@ pub fn reports(db: State, reader: Viewer, post_id: Str) -> List<(Text, Report)> 
   })
 }
 
-// Changes a report's reason and keeps its words, without showing either to the caller. The mark
-// of an unseen edit stays with those words, unless Report has now been pressed on that very edit.
-pub fn with_reason(stored: Private<Report>, reason: Reason, edits: Int) -> Private<Report> {
+// Calls `Report.with_reason` on a saved report, without showing it to the caller.
+pub fn with_reason(stored: Private<Report>, reason: Reason, pressed_on: Int) -> Private<Report> {
   claim stored.read(private_rows.read_as(stored.owner)) is some(it)
     and result.read(private_rows.read_as(stored.owner)) == Report {
       ..it,
       reason,
-      unseen_edit: if it.unseen_edit == edits { none } else { it.unseen_edit },
+      overtaken_by: if it.overtaken_by == pressed_on { none } else { it.overtaken_by },
     }
 
   saved = stored.read(private_rows.read_as(stored.owner)) else panic("that's its owner")
-  unseen_edit = if saved.unseen_edit == edits { none } else { saved.unseen_edit }
-  Private(stored.owner, Report { reason, words: saved.words, unseen_edit })
+  Private(stored.owner, saved.with_reason(reason, pressed_on))
 }
 
 // ## Removals

@@ -1,6 +1,7 @@
 // The approval queue, and what moderators do to posts.
 import calls { Seen }
 import server/backend { Staff, Tx, User }
+import ../share/terms { posts_per_tray }
 import ./access { Viewer }
 import ./freezing
 import ./publishing
@@ -10,8 +11,6 @@ import ./rows/ruling
 import ./shown { PostVersion, ShownPost, ShownStatus }
 import ./standing
 import ./state { State }
-
-const shown_at_once = 50
 
 // `waiting` has the posts that have waited longest, `appealed` those with the oldest open appeals,
 // and `vouched` the latest that a vouch let through.
@@ -37,7 +36,7 @@ export query queue(staff: Staff, db: State) -> Queue {
 }
 
 fn first_posts(db: State, moderator: Viewer, ids: [Text]) -> List<ShownPost> {
-  ids[..min(ids.size, shown_at_once)].filter_map(id => shown.post(db, moderator, id))
+  ids[..min(ids.size, posts_per_tray)].filter_map(id => shown.post(db, moderator, id))
 }
 
 // The posts that were published or edited under a vouch that's still lent, with the latest first.

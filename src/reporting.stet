@@ -6,62 +6,62 @@ import json
 import sha256
 import server/backend { Staff, Tx, User }
 import server/private_rows { Private }
-import ../share/terms { max_open_reports }
+import ../share/terms { max_open_reports, posts_per_tray }
 import ./access { Viewer }
-import ./rows/post { Reason, Report, Words }
+import ./rows/post { Reason, Words }
+import ./rows/report { Report }
 import ./shown { Byline, ShownPost, ShownQuote }
 import ./state { State }
 
-const shown_at_once = 50
-
 // Reporting a post again replaces the earlier report. `edits` is how many the post had had when
-// Report was pressed. A later one marks the report, and doesn't stop it, or an author could dodge
-// reports by editing. Returns whether it did.
+// Report was pressed. A later edit overtakes the report, and doesn't stop it, or an author could
+// dodge reports by editing. Returns whether one did.
 export mutation report(user: User, edit db: State, id: Text, edits: Int, reason: Reason) -> Bool {
   claim if (old db).is_published(id) and (old db).posts.row(id)?.author_id != user.id {
     succeeds == ((old db).reports.has((id, user.id)) or (old db).report_rows(user.id) < 30)
   }
 
-  // It's saved with the post's words, and is marked just when they've been edited since the press.
+  // It's saved with the post's words, and is overtaken just when they've been edited since the
+  // press.
   claim if succeeds and (old db).is_published(id) {
     db.posts.row(id) is some(it)
       and result == (0 <= edits < it.edits)
       and db.reports.row((id, user.id)) is some(stored)
       and stored.read(private_rows.read_as(user.id)) is some(saved)
       and saved.reason == reason
-      and (saved.unseen_edit is not none) == result
+      and (saved.overtaken_by is not none) == result
       and db.words.row(id) is some(current)
       and current.read(private_rows.read_as(current.owner)) == saved.words
   }
 
   reporter = access.viewer(db, user)
-
-  // The post has been withdrawn, and its last words may not be those that were reported.
-  if not db.is_published(id) and db.reports.get((id, reporter.id)) is some(earlier) {
-    db.reports.put((id, reporter.id), access.with_reason(earlier, reason, edits))
-    return false
-  }
-
-  if not access.may_report(db, reporter, id) {
+  key = (copy id, copy reporter.id)
+  if access.may_report(db, reporter, id) {
+    if not db.reports.has(key) { check_has_room(db, reporter) }
+    words = access.words(db, reporter, id) else panic("anyone may read a published post")
+    made = Report.of(db.post(id), words, reason, edits)
+    is_overtaken = made.is_overtaken()
+    db.reports.put(key, Private(reporter.id, made))
+    is_overtaken
+  } else if not db.is_published(id) and db.reports.get(key) is some(earlier) {
+    // A report only outlasts its post if that was withdrawn.
+    db.reports.put(key, access.with_reason(earlier, reason, edits))
+    false
+  } else {
     fail calls.invalid("You can only report someone else's post, while it's published.")
   }
+}
 
-  is_new = not db.reports.has((id, reporter.id))
-  if is_new and db.open_report_count(reporter.id) >= max_open_reports {
+fn check_has_room(db: State, reporter: Viewer) {
+  if db.open_report_count(reporter.id) >= max_open_reports {
     fail calls.invalid(
       "You have {max_open_reports} reports open, which is the limit. Give the moderators time to read them."
     )
   }
-
-  words = access.words(db, reporter, id) else panic("anyone may read a published post")
-  latest_edit = db.post(id).edits
-  unseen_edit = if 0 <= edits < latest_edit { some(latest_edit) } else { none }
-  db.reports.put((id, reporter.id), Private(reporter.id, Report { reason, words, unseen_edit }))
-  unseen_edit is not none
 }
 
 // `earlier_text` is what the post said when the report was sent, if it has since been edited or
-// withdrawn. `is_overtaken` says that it was edited while the report was being written.
+// withdrawn.
 pub data ShownReport {
   key reporter_id: Text,
   reporter: Text,
@@ -86,7 +86,7 @@ pub data ReportedPost {
 export query open(staff: Staff, db: State) -> List<ReportedPost> {
   moderator = access.viewer(db, User.of_staff(staff))
   var ids = db.reported_post_ids()
-  ids.truncate(shown_at_once)
+  ids.truncate(posts_per_tray)
   ids.map(id => ReportedPost {
     author: shown.byline(db, db.post(id).author_id),
     post: if db.is_published(id) { shown.post(db, moderator, id) } else { none },
@@ -126,7 +126,7 @@ fn shown_reports(db: State, moderator: Viewer, post_id: Str) -> List<ShownReport
     reporter_id,
     reporter: db.name_of(reporter_id),
     reason: saved.reason,
-    is_overtaken: saved.unseen_edit is not none,
+    is_overtaken: saved.is_overtaken(),
     earlier_text: if current == saved.words { none } else { saved.words.as_text() },
   })
 }
@@ -134,7 +134,7 @@ fn shown_reports(db: State, moderator: Viewer, post_id: Str) -> List<ShownReport
 fn complaint(db: State, moderator: Viewer, post_id: Str) -> Complaint {
   var parts: List<Text> = [published_words(db, moderator, post_id)?.as_text() else ""]
   for (reporter_id, saved) in access.reports(db, moderator, post_id) {
-    parts.extend([reporter_id, saved.reason, saved.words.as_text(), "{saved.unseen_edit is none}"])
+    parts.extend([reporter_id, saved.reason, saved.words.as_text(), "{not saved.is_overtaken()}"])
   }
 
   Complaint { post_id, digest: codec.hex(sha256.sha256(json.encode(parts))) }

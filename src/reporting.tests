@@ -154,7 +154,7 @@ test "the longest post can be left standing, though a crowd reported it before a
 
 // ## An edit while the report is being written
 
-const mark = "The post was edited while they were writing this report."
+const warning = "The post was edited while they were writing this report."
 
 fn start_report(tab: BrowserTab, reason: Str) {
   tab.click(if tab.is_visible("Report again") { "Report again" } else { "Report" })
@@ -173,7 +173,7 @@ fn report_lines(moderator: BrowserTab) -> List<Text> {
   moderator.texts(css(".reports :is(p, blockquote)"))
 }
 
-test "a report is taken, and marked, if its post was edited while it was being written"
+test "a report is taken, and overtaken, if its post was edited while it was being written"
     with test_tabs {
   play(() => {
     (ann, bo, nia) = (regular("ann"), regular("bo"), joined("nia"))
@@ -185,16 +185,16 @@ test "a report is taken, and marked, if its post was edited while it was being w
     set_body(nia, id, "You are all lovely")
     wait(5s)
     expect send_report(of_bo)
-    expect report_lines(queue) == ["bo: Insults everyone", mark]
+    expect report_lines(queue) == ["bo: Insults everyone", warning]
 
     start_report(of_ann, "Flattery")
     expect not send_report(of_ann)
-    expect report_lines(queue) == ["ann: Flattery", "bo: Insults everyone", mark]
+    expect report_lines(queue) == ["ann: Flattery", "bo: Insults everyone", warning]
 
     set_body(nia, id, "Good morning")
     anns: List<Text> = ["ann: Flattery", "When they reported it, it said: Hi You are all lovely"]
     expect report_lines(queue)
-      == anns + ["bo: Insults everyone", mark, "It had been changed to: Hi You are all lovely"]
+      == anns + ["bo: Insults everyone", warning, "It had been changed to: Hi You are all lovely"]
 
     of_bo.reload()
     start_report(of_bo, "Dull")
@@ -236,8 +236,8 @@ test "whenever a post is edited, no other words pass for the ones that Report wa
     notes: List<Text> = match (meanwhile, afterward) {
       (:nothing, :nothing) => []
       (:nothing, _) => ["When they reported it, it said: Bread {pressed_on}"]
-      (_, :nothing) => [mark]
-      else => [mark, "It had been changed to: Bread {sent_on}"]
+      (_, :nothing) => [warning]
+      else => [warning, "It had been changed to: Bread {sent_on}"]
     }
 
     expect report_lines(signed_in("admin").open_tab("/queue?tray=reported"))
@@ -245,7 +245,7 @@ test "whenever a post is edited, no other words pass for the ones that Report wa
   })
 }
 
-test "reporting a withdrawn post again clears the mark only if it was for the words that are kept" {
+test "a withdrawn post's report stays overtaken, unless it's made again for the words that it keeps" {
   pressed_on = each(0, 1, 2)
   play(() => {
     (mo, ann, nia) = (signed_in("admin"), regular("ann"), joined("nia"))
@@ -260,7 +260,7 @@ test "reporting a withdrawn post again clears the mark only if it was for the wo
   })
 }
 
-test "no count of edits marks the report of a post that was never edited" {
+test "no count of edits overtakes the report of a post that was never edited" {
   edits = each(-1, 0, 1)
   play(() => {
     bread = start_topic(regular("ann"), "Bread")
@@ -269,7 +269,7 @@ test "no count of edits marks the report of a post that was never edited" {
   })
 }
 
-test "a post isn't left standing if a report has gained its mark since it was read" {
+test "a post isn't left standing if a report has been replaced by an overtaken one since it was read" {
   play(() => {
     (mo, ann, nia) = (signed_in("admin"), regular("ann"), joined("nia"))
     bread = start_topic(ann, "Bread")

@@ -15,8 +15,9 @@ import ./roles { Role }
 import ./rows/appeal { Appeal, AppealIndexes }
 import ./rows/notice { Notice }
 import ./rows/person { Person, PersonIndexes }
-import ./rows/post { Post, PostIndexes, Report, ReportIndexes, Topic, TopicIndexes, Words }
+import ./rows/post { Post, PostIndexes, Topic, TopicIndexes, Words }
 import ./rows/quote { Quote }
+import ./rows/report { Report, ReportIndexes }
 import ./rows/ruling { Ruling }
 import ./rows/vouch { Vouch, VouchIndexes }
 import ./rules/people_rules

@@ -1,7 +1,6 @@
 // Posts, and the topics that they make up. A topic has the id of the post that opens it.
 import time
 import unicode
-import server/private_rows { Private }
 import server/store
 import ../../share/boards { Board }
 
@@ -22,22 +21,6 @@ pub data Words { title: Title? = none, body: Body }
 
 pub fn Words.as_text(self) -> Text {
   if @title is some(title) { "{title}\n{@body}" } else { @body }
-}
-
-// A report keeps the words that it's about, so that an edit can't hide them from the moderators.
-pub data Report {
-  reason: Reason,
-  words: Words,
-
-  // If the post was edited while this was being written, `words` aren't those that Report was
-  // pressed on. This is then the number of the edit that they come from.
-  unseen_edit: Int? = none,
-}
-
-pub data ReportIndexes { reporter: store.Index<Text> }
-
-pub ReportIndexes is store.Indexes<(Text, Text), Private<Report>> {
-  fn add_keys(edit self, key: (Text, Text), _report: Private<Report>) { @reporter.add(key.1) }
 }
 
 pub data Verdict { moderator_id: Text, reason: Reason, at: Moment }

@@ -458,7 +458,7 @@ fn compare_reports(forum: Forum, plain: Model) {
     title = if post.topic == report.post { "Hello\n" } else { "" }
     is_current = post.fate is :up(_) and post.edits == report.edits
     words: Text? = if is_current { none } else { "{title}Version {report.edits}" }
-    (copy forum.post_ids[report.post], copy forum.member_ids[report.by], words, report.is_marked)
+    (copy forum.post_ids[report.post], copy forum.member_ids[report.by], words, report.is_overtaken)
   })
 
   expect listed == expected.sorted_by(it => (copy it.0, copy it.1))

@@ -45,7 +45,7 @@ pub data ModelPost {
 pub data ModelQuote { post: Int, edits: Int }
 
 // `edits` is how many the post had had when the report was sent.
-pub data ModelReport { post: Int, by: Int, edits: Int, is_marked: Bool }
+pub data ModelReport { post: Int, by: Int, edits: Int, is_overtaken: Bool }
 
 pub data Model {
   now: Duration = 0s,
@@ -254,10 +254,10 @@ fn Model.withdraw(edit self, member: Int, post: Int) -> Answer {
 
 fn Model.report(edit self, member: Int, post: Int, pressed_on: Int) -> Answer {
   (is_up, edits) = (@posts[post].fate is :up(_), @posts[post].edits)
-  report = ModelReport { post, by: member, edits, is_marked: pressed_on != edits }
+  report = ModelReport { post, by: member, edits, is_overtaken: pressed_on != edits }
   if @reports.find_where(it => it.post == post and it.by == member) is some(earlier) {
     if is_up { @reports[earlier] = report }
-    if pressed_on == @reports[earlier].edits { @reports[earlier].is_marked = false }
+    if pressed_on == @reports[earlier].edits { @reports[earlier].is_overtaken = false }
     return :done
   }
 
