@@ -232,9 +232,23 @@ pub fn with_reason(stored: Private<Report>, reason: Reason, pressed_on: Int) -> 
 
 // ## Removals
 
-// Whether a removal of this post is theirs to appeal.
-pub fn is_party(db: State, member: Viewer, post_id: Str) -> Bool {
-  db.posts.get(post_id)?.author_id == member.id or db.holds_vouch_of(post_id, member.id)
+// Where someone stands on appealing a post's removal. A *party* is the post's author, or a sponsor
+// whose vouch the removal holds.
+pub type AppealRight = not_a_party | not_removed | already_used | until(deadline: Moment)
+
+pub fn appeal_right(db: State, member: Viewer, post_id: Str) -> AppealRight {
+  saved = db.posts.get(post_id) else return :not_a_party
+  if saved.author_id != member.id and not db.holds_vouch_of(post_id, member.id) {
+    return :not_a_party
+  }
+
+  :removed(removal) = saved.status else return :not_removed
+  if db.appeals.has((post_id, saved.overturns)) { return :already_used }
+  :until(appeal.deadline(removal))
+}
+
+pub fn AppealRight.is_usable_at(self, now: Moment) -> Bool {
+  self is :until(deadline) and now < deadline
 }
 
 // Returns none unless the reader gave the reason, or is a moderator.

@@ -2,7 +2,6 @@
 import calls { Seen }
 import server/backend { Staff, Tx, User }
 import server/private_rows { Private }
-import ../share/terms { time_to_appeal }
 import ./access
 import ./removals { Removal }
 import ./rows/appeal { Appeal, Plea }
@@ -20,20 +19,21 @@ export mutation appeal(
   claim succeeds == may_appeal(old db, user.id, seen.value, tx.now)
 
   Removal { post_id, number } = seen.value
+  right = access.appeal_right(db, access.viewer(db, user), post_id)
 
   // This comes first, so that nobody else learns what became of the post.
-  if not access.is_party(db, access.viewer(db, user), post_id) {
+  if right is :not_a_party {
     fail calls.forbidden(
       "Only a post's author can appeal, or a sponsor whose vouch its removal holds."
     )
   }
 
-  (_, verdict) = removals.standing(db, seen)
-  if db.appeals.has((post_id, number)) {
+  _ = removals.standing(db, seen)
+  if right is :already_used {
     fail calls.invalid("That removal has already been appealed.")
   }
 
-  if tx.now >= verdict.at + time_to_appeal {
+  if not right.is_usable_at(tx.now) {
     fail calls.invalid("A removal can only be appealed for 14 days.")
   }
 

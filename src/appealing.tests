@@ -95,6 +95,17 @@ test "of the sponsors whose vouches have thawed, only the appellant is told of a
   })
 }
 
+test "a removal is sent under the names that open tabs know, and leaves its deadline to the page" {
+  play(() => {
+    id = start_topic(regular("ann"), "Bread")
+    remove(signed_in("admin"), id)
+    wait(day * each(0, 15))
+    reading = Server.reading.thread(id, "")
+    expect signed_in("ann").post_call(reading).body.contains(`"may_appeal":true`)
+    expect signed_in("admin").post_call(reading).body.contains(`"may_appeal":false`)
+  })
+}
+
 fn tray(moderator: TestClient) -> List<Text> {
   moderator.send(Server.moderating.queue()).appealed.map(post => copy post.id)
 }

@@ -1,7 +1,7 @@
 // People and posts as the page gets them.
+import json { Json }
 import unicode
 import ../share/characters { sets_direction }
-import ../share/terms { time_to_appeal }
 import ./access { Viewer }
 import ./removals { Removal }
 import ./rows/appeal { Appeal }
@@ -29,15 +29,19 @@ pub data ShownPlea { appellant: Text, reason: Text }
 // It's open unless it has a `rejection`, which is the reason for that.
 pub data ShownAppeal { plea: ShownPlea?, rejection: Text? }
 
-// A removal that stands, and what the viewer can do about it. `may_appeal` lasts until `deadline`.
+// A removal that stands, and what the viewer can do about it. The page goes by its own clock to
+// tell whether `deadline` has passed.
 pub data ShownRemoval {
   which: Removal,
   deadline: Moment,
   appeal: ShownAppeal?,
-  may_appeal: Bool,
+  may_appeal_until_deadline: Bool,
   may_reject: Bool,
   may_overturn: Bool,
 }
+
+// Tabs that an earlier release opened go by the shorter name.
+pub ShownRemoval is Json { may_appeal_until_deadline as "may_appeal" }
 
 // `is_edited` and `is_up` are about the quoted post as it is now.
 pub data QuotedPost {
@@ -156,9 +160,9 @@ fn removal_of(db: State, viewer: Viewer, id: Str, saved: Post) -> ShownRemoval? 
   appealed = db.appeals.get((id, saved.overturns))
   ShownRemoval {
     which: Removal { post_id: id, number: saved.overturns },
-    deadline: verdict.at + time_to_appeal,
+    deadline: appeal.deadline(verdict),
     appeal: appealed.map(it => appeal_of(db, viewer, it)),
-    may_appeal: appealed is none and access.is_party(db, viewer, id),
+    may_appeal_until_deadline: access.appeal_right(db, viewer, id) is :until(_),
     may_reject: appealed?.status is some(:open) and access.may_reject_appeal(viewer, verdict),
     may_overturn: access.overturn_refusal(db, viewer, id) is none,
   }

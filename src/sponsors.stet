@@ -1,6 +1,6 @@
 // What a regular sees: how their own newcomers are doing, and who needs a sponsor.
 import server/backend { Now, User }
-import ../share/terms { time_to_appeal, vouches_each }
+import ../share/terms { vouches_each }
 import ./access { Viewer }
 import ./progress { Progress }
 import ./rows/vouch { Vouch }
@@ -64,8 +64,10 @@ fn is_in_use(own: OwnVouch) -> Bool { own.outcome is :lent(_) | :frozen(_, _) }
 fn own_vouch(db: State, sponsor: Viewer, id: Str, saved: Vouch, now: Moment) -> OwnVouch {
   outcome: Outcome = match saved.status {
     :lent => :lent(progress.of(db.posts_by(saved.newcomer_id), now))
-    :frozen(freeze) =>
-      :frozen(freeze.until, db.holding_post_ids(saved).map(post_id => hold(db, post_id, now)))
+    :frozen(freeze) => :frozen(
+      freeze.until,
+      db.holding_post_ids(saved).map(post_id => hold(db, sponsor, post_id, now)),
+    )
     :returned(at) => :returned(at)
     :thawed(freeze) => :thawed(freeze.until)
     :taken_back(at) => :taken_back(at)
@@ -82,11 +84,10 @@ fn own_vouch(db: State, sponsor: Viewer, id: Str, saved: Vouch, now: Moment) -> 
   }
 }
 
-fn hold(db: State, post_id: Str, now: Moment) -> Hold {
+fn hold(db: State, sponsor: Viewer, post_id: Str, now: Moment) -> Hold {
   removed = db.post(post_id)
   :removed(verdict) = removed.status else panic("only a removed post holds a vouch")
-  may_appeal =
-    now < verdict.at + time_to_appeal and not db.appeals.has((post_id, removed.overturns))
+  may_appeal = access.appeal_right(db, sponsor, post_id).is_usable_at(now)
   Hold { post_id, topic_id: removed.topic_id, reason: verdict.reason, may_appeal }
 }
 

@@ -13,7 +13,8 @@ table label_of(standing: ListedStanding) -> Str {
 
 view MembersScreen() at "/members" in Shell {
   live everyone = await Server.profiles.everyone()
-  live standings = ListedStanding.all.map(it => FilterOption { value: it.name, label: label_of(it) })
+  live standings =
+    ListedStanding.all.map(it => FilterOption { value: it.name, label: label_of(it) })
   live columns = [
     data_table.column("name", "Name"),
     data_table.column("place", "Standing", options: @standings),

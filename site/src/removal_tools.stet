@@ -42,7 +42,7 @@ pub view RemovalButtons(removal: ShownRemoval, author: Text) {
   var is_appealing = false
   var is_rejecting = false
 
-  if removal.may_appeal and @drawn_at < removal.deadline {
+  if removal.may_appeal_until_deadline and @drawn_at < removal.deadline {
     <button class="small" on.click={@is_appealing = true}>
       <Icon name={icons.scale}/>"Appeal"
     </button>

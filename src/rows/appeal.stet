@@ -1,6 +1,7 @@
 // An appeal against a removal. Its row stays once it's decided, since there can't be a second.
 import server/private_rows { Private }
 import server/store
+import ../../share/terms { time_to_appeal }
 import ./post { Reason, Verdict }
 
 // An appeal is granted when its removal is overturned.
@@ -12,6 +13,9 @@ pub data Plea { reason: Reason }
 pub data Appeal { plea: Private<Plea>, at: Moment, status: AppealStatus = :open }
 
 pub fn Appeal.appellant_id(self) -> Str { @plea.owner }
+
+// A removal can be appealed before this moment, and not at it.
+pub fn deadline(removal: Verdict) -> Moment { removal.at + time_to_appeal }
 
 pub data AppealIndexes { open: store.Index<Moment> }
 

@@ -2,7 +2,8 @@
 // from the moderators.
 //
 // A report is *overtaken* if its post was edited between pressing Report and sending, so that its
-// words aren't those that Report was pressed on. `pressed_on` is how many edits the post had had then.
+// words aren't those that Report was pressed on. `pressed_on` is how many edits the post had had
+// then.
 import server/private_rows { Private }
 import server/store
 import ./post { Post, Reason, Words }
