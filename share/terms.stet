@@ -8,10 +8,12 @@ pub const week = 24h * 7
 
 // How long a vouch stays frozen, and how long a newcomer has to be silent before it can be taken
 // back.
-pub const month = 24h * 30
+pub const days_in_month = 30
+pub const month = 24h * days_in_month
 
 // How long a removal can be appealed for.
-pub const time_to_appeal = 24h * 14
+pub const days_to_appeal = 14
+pub const time_to_appeal = 24h * days_to_appeal
 
 // How much of a post a quote has.
 pub const quoted_characters = 200

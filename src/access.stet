@@ -3,7 +3,7 @@ import calls
 import server/backend { Tx, User }
 import server/private_rows { Private }
 import ../share/quotes { Passage }
-import ../share/terms { month, vouches_each }
+import ../share/terms { days_in_month, month, vouches_each }
 import ./roles { Role }
 import ./rows/appeal { Appeal }
 import ./rows/post { Post, Reason, Verdict, Words }
@@ -26,21 +26,19 @@ pub fn viewer(db: State, user: User) -> Viewer {
   claim result.is_moderator == (user.role >= 1)
   claim result.is_admin == (user.role >= 5)
 
-  Viewer {
-    id: user.id,
-    is_regular: db.is_regular(user.id),
-    is_moderator: roles.is_moderator(user.role),
-    is_admin: user.role >= Role.admin.rank(),
-  }
+  viewer_with(db, user.id, user.role)
 }
 
-// For a mutation that takes `Staff`. The rules go by `tx`, and a proof can't tell that they agree.
-pub fn judge(db: State, tx: Tx) -> Viewer {
+// For a mutation that takes `Staff`. It's the same person as `viewer` would give, but has to stay
+// for the proofs: the rules go by `tx`, and the prover can't tell that the `Staff` agrees with that.
+pub fn judge(db: State, tx: Tx) -> Viewer { viewer_with(db, tx.user_id, tx.role) }
+
+fn viewer_with(db: State, id: Str, rank: Int) -> Viewer {
   Viewer {
-    id: tx.user_id,
-    is_regular: db.is_regular(tx.user_id),
-    is_moderator: roles.is_moderator(tx.role),
-    is_admin: tx.role >= Role.admin.rank(),
+    id,
+    is_regular: db.is_regular(id),
+    is_moderator: roles.is_moderator(rank),
+    is_admin: rank >= Role.admin.rank(),
   }
 }
 
@@ -66,23 +64,24 @@ fn may_read(db: State, reader: Viewer, post_id: Str, saved: Post) -> Bool {
   }
 }
 
-// Returns what a post says, or none if it's hidden from the reader.
-pub fn words(db: State, reader: Viewer, post_id: Str) -> Words? {
-  claim if result is not none and db.posts.get(post_id) is some(it) and it.author_id != reader.id {
-    it.status is :published(_)
-      or (it.status is :waiting and reader.is_regular)
-      or (it.status is not :withdrawn and reader.is_moderator)
-      or db.holds_row_of(post_id, reader.id)
-  }
-
-  // The claim above would hold if nobody could read anything.
-  claim if db.posts.row(post_id) is some(it) and db.words.row(post_id) is not none {
-    is_open = it.author_id == reader.id
+// The claims below hold `may_read` to this. It has to stay a separate copy, or one slip would
+// change both.
+spec fn is_open_to(db: State, reader: Viewer, post_id: Str) -> Bool {
+  db.posts.row(post_id) is some(it)
+    and (it.author_id == reader.id
       or it.status is :published(_)
       or (it.status is :waiting and reader.is_regular)
       or (it.status is not :withdrawn and reader.is_moderator)
-      or db.holds_row_of(post_id, reader.id)
-    result is not none or not is_open
+      or db.holds_row_of(post_id, reader.id))
+}
+
+// Returns what a post says, or none if it's hidden from the reader.
+pub fn words(db: State, reader: Viewer, post_id: Str) -> Words? {
+  claim if result is not none { is_open_to(db, reader, post_id) }
+
+  // The claim above would hold if nobody could read anything.
+  claim if is_open_to(db, reader, post_id) and db.words.row(post_id) is not none {
+    result is not none
   }
 
   // And both would hold if this gave out some other post's words.
@@ -119,15 +118,6 @@ pub fn quoted_passage(db: State, reader: Viewer, reply_id: Str) -> Passage? {
 
   if not may_read(db, reader, saved.post_id, try db.posts.get(saved.post_id)) { return none }
   copy try saved.passage.read(private_rows.read_as(saved.passage.owner))
-}
-
-spec fn is_open_to(db: State, reader: Viewer, post_id: Str) -> Bool {
-  db.posts.row(post_id) is some(it)
-    and (it.author_id == reader.id
-      or it.status is :published(_)
-      or (it.status is :waiting and reader.is_regular)
-      or (it.status is not :withdrawn and reader.is_moderator)
-      or db.holds_row_of(post_id, reader.id))
 }
 
 // A regular reads a waiting post to decide on a vouch, and not as part of the conversation.
@@ -302,11 +292,11 @@ pub fn vouch_refusal(db: State, sponsor: Viewer, newcomer_id: Str) -> Text? {
 
 // Returns why this vouch can't be taken back, or none if it can. It takes a month of silence, so
 // that the moderators have had that long to remove a post.
-pub fn take_back_refusal(db: State, sponsor: Viewer, lent: Vouch, now: Moment) -> Str? {
+pub fn take_back_refusal(db: State, sponsor: Viewer, lent: Vouch, now: Moment) -> Text? {
   if lent.sponsor_id != sponsor.id { return not_your_vouch }
   if lent.status is not :lent { return "That vouch is no longer lent." }
   if not db.is_silent_for(lent, month, now) {
-    return "You can only take a vouch back once its newcomer has been silent for 30 days."
+    return "You can only take a vouch back once its newcomer has been silent for {days_in_month} days."
   }
 
   none

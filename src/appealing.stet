@@ -2,6 +2,7 @@
 import calls { Seen }
 import server/backend { Staff, Tx, User }
 import server/private_rows { Private }
+import ../share/terms { days_to_appeal }
 import ./access
 import ./removals { Removal }
 import ./rows/appeal { Appeal, Plea }
@@ -34,7 +35,7 @@ export mutation appeal(
   }
 
   if not right.is_usable_at(tx.now) {
-    fail calls.invalid("A removal can only be appealed for 14 days.")
+    fail calls.invalid("A removal can only be appealed for {days_to_appeal} days.")
   }
 
   db.appeals.insert((post_id, number), Appeal {

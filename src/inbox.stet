@@ -1,5 +1,6 @@
 // Someone's own notices, in words.
 import server/backend { User }
+import ../share/terms { days_in_month }
 import ./access { Viewer }
 import ./rows/notice { Notice, PersonEvent, PostEvent }
 import ./shown
@@ -101,7 +102,8 @@ fn about_person(event: PersonEvent, name: Str) -> Text {
     :vouched => "{name} vouched for you. Your posts now skip the queue."
     :sponsor_lost => "{name} is no longer your sponsor, so your posts wait for a moderator again."
     :vouch_returned => "{name} is now a regular, and your vouch is back."
-    :vouch_frozen => "A post by {name} was removed, so your vouch is frozen for 30 days."
+    :vouch_frozen =>
+      "A post by {name} was removed, so your vouch is frozen for {days_in_month} days."
     :vouch_thawed => "The vouch that you lent to {name} has thawed."
     :vouch_released =>
       "Someone you vouched for had their invitation withdrawn, so your vouch is free again."

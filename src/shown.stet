@@ -14,6 +14,8 @@ pub fn byline(db: State, id: Str) -> Byline {
   Byline { id, name: db.name_of(id), is_regular: db.is_regular(id), sponsor: db.sponsor_name(id) }
 }
 
+// A post's words as the page reads and edits them. It has the fields of the saved `Words`, and is
+// kept apart so that one which is added there can't be read or set from a browser by accident.
 pub data Wording { title: Title? = none, body: Body }
 
 // What a decision about a post rests on. The page passes it back, to show what the person saw.

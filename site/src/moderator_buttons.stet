@@ -3,6 +3,7 @@
 import calls
 import icons { Icon }
 import widgets/toasts
+import ../../share/terms { days_in_month, days_to_appeal }
 import ../../src/moderating
 import ../../src/shown { ShownPost }
 import ./reason_dialog { ReasonDialog }
@@ -48,11 +49,11 @@ pub view ModeratorButtons(post: ShownPost) {
       on.send={await Server.moderating.remove(post.id, value)}
       on.close={@is_removing = false}
     >
-      <p>"They'll be told why, and can appeal for 14 days."</p>
+      <p>"They'll be told why, and can appeal for {days_to_appeal} days."</p>
       if not post.author.is_regular { <p>"Their count of five posts will restart."</p> }
       if post.author.sponsor is some(sponsor) {
         <p class="alert warning">
-          "{sponsor}'s vouch will be frozen for 30 days, and {post.author.name} will return to the queue."
+          "{sponsor}'s vouch will be frozen for {days_in_month} days, and {post.author.name} will return to the queue."
         </p>
       }
       <p>"A sponsor whose frozen vouch this holds can read the post and your reason."</p>

@@ -1,6 +1,7 @@
 // Tells the reader where they stand, beside the list of topics.
 import locale
 import widgets/relative_time { RelativeTime }
+import ../../share/terms { days_in_month }
 import ../../src/home
 import ../../src/progress { Progress }
 import ../../src/reading
@@ -32,7 +33,7 @@ view NewcomerCard(progress: Progress, sponsor: Text?, restarted_at: Moment?) {
     if sponsor is some(name) {
       <h2>"{name} has vouched for you"</h2>
       <p class="muted">
-        "Your posts skip the queue. If a moderator removes one, {name}'s vouch is frozen for 30 days and you go back to waiting."
+        "Your posts skip the queue. If a moderator removes one, {name}'s vouch is frozen for {days_in_month} days and you go back to waiting."
       </p>
     } else {
       <h2>"You have no sponsor"</h2>

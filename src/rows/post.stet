@@ -16,7 +16,7 @@ pub type Reason = Text
   where not unicode.trim(it).is_empty() and it.char_count() <= 300,
     "Give a reason, in up to 300 characters."
 
-// Only a post that opens a topic has a title.
+// Only a post that opens a topic has a title. This is what's saved, and the page gets a `Wording`.
 pub data Words { title: Title? = none, body: Body }
 
 pub fn Words.as_text(self) -> Text {

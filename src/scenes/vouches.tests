@@ -28,6 +28,10 @@ test "a regular sees who needs a sponsor, reads what's waiting, and vouches" {
     expect tab.is_visible("2 free · 0 lent · 0 frozen")
     tab.click("Vouch for nia")
     expect tab.texts(css("dialog blockquote p")) == ["About Topic 5", "About Topic 6"]
+    expect tab.texts(css(".terms li"))[3..] == [
+      "If a moderator removes any of their posts first, it's frozen for 30 days.",
+      "You can't take it back, unless they're silent for 30 days.",
+    ]
     tab.click("Lend my vouch")
     expect tab.is_visible("1 free · 1 lent · 0 frozen") and titles(ola).size == 5
     expect tab.texts(css(".vouch h3")) == ["nia", "Ready to lend"] and tab.count(css("dialog")) == 0
@@ -133,8 +137,10 @@ test "everyone is told what's at stake, before a removal and after it" {
     expect sponsor.is_visible("1 free · 1 lent · 0 frozen")
       and sponsor.is_visible("1 newcomer needs a sponsor")
     expect moderator.texts(css(".standing")) == ["Vouched for by ann"]
+    expect newcomer.has_text(css("aside"), "ann's vouch is frozen for 30 days")
 
     moderator.click("Remove")
+    expect moderator.is_visible("They'll be told why, and can appeal for 14 days.")
     expect moderator.is_visible(
       "ann's vouch will be frozen for 30 days, and nia will return to the queue."
     )
