@@ -3,12 +3,12 @@ import unicode
 import ./characters { is_invisible, is_right_to_left, sets_direction }
 
 // A link that `ends_unseen` is ended by an invisible character, other than an ordinary space.
-// One that `follows_mark` has punctuation touching its start.
+// One that `follows_punctuation` has some touching its start.
 pub data Piece {
   text: Text,
   is_link: Bool = false,
   ends_unseen: Bool = false,
-  follows_mark: Bool = false,
+  follows_punctuation: Bool = false,
 }
 
 // The pieces join up to the text again.
@@ -17,9 +17,9 @@ pub fn split(text: Str) -> List<Piece> {
   while next_link(rest) is some((start, end)) {
     if start > 0 { pieces.push(Piece { text: rest[..start] }) }
     ends_unseen = has_unseen_gap(rest[rest.bytes.skip(end, ends_a_sentence)..])
-    (_, marks) = unicode.split_suffix_where(rest[..start], is_punctuation)
-    follows_mark = not marks.is_empty()
-    pieces.push(Piece { text: rest[start..end], is_link: true, ends_unseen, follows_mark })
+    (_, punctuation) = unicode.split_suffix_where(rest[..start], is_punctuation)
+    follows_punctuation = not punctuation.is_empty()
+    pieces.push(Piece { text: rest[start..end], is_link: true, ends_unseen, follows_punctuation })
     rest = rest[end..]
   }
 

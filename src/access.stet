@@ -30,7 +30,8 @@ pub fn viewer(db: State, user: User) -> Viewer {
 }
 
 // For a mutation that takes `Staff`. It's the same person as `viewer` would give, but has to stay
-// for the proofs: the rules go by `tx`, and the prover can't tell that the `Staff` agrees with that.
+// for the proofs: the rules go by `tx`, and the prover can't tell that the `Staff` agrees with
+// that.
 pub fn judge(db: State, tx: Tx) -> Viewer { viewer_with(db, tx.user_id, tx.role) }
 
 fn viewer_with(db: State, id: Str, rank: Int) -> Viewer {

@@ -22,13 +22,7 @@ pub data ShownNotice {
 export query list(user: User, db: State) -> List<ShownNotice> {
   viewer = access.viewer(db, user)
   db.notices.all().under(viewer.id).reversed().to_list().filter_map(((key, notice)) => {
-    (text, subject) = try describe(db, viewer, notice)
-    title = if subject is :post(topic_id, _) {
-      some(shown.topic_title(db, viewer, topic_id))
-    } else {
-      none
-    }
-
+    Description { text, title, subject } = try describe(db, viewer, notice)
     some(ShownNotice {
       number: key.1,
       text,
@@ -56,45 +50,56 @@ export mutation mark_read(user: User, edit db: State, through: Int) {
   }
 }
 
+// These are as in `ShownNotice`.
+data Description { text: Text, title: Text? = none, subject: Subject }
+
 // Returns none if the notice is about a reply that has since come down.
-fn describe(db: State, viewer: Viewer, notice: Notice) -> (Text, Subject)? {
+fn describe(db: State, viewer: Viewer, notice: Notice) -> Description? {
   match notice.event {
-    :person(event, id) => (about_person(event, db.name_of(id)), :person(id))
+    :person(event, id) => Description {
+      text: about_person(event, db.name_of(id)),
+      subject: :person(id),
+    }
     :post(event, id) => {
       post = try shown.post(db, viewer, id)
       if event is :replied and post.status is not :published { return none }
-      (about_post(event, post.author.name, post.topic_title), :post(post.topic_id, id))
+      Description {
+        text: about_post(event, post.author.name, post.topic_title),
+        title: post.topic_title,
+        subject: :post(post.topic_id, id),
+      }
     }
     :overturned(id, frees_vouch) => {
-      (removal, subject) = removal_of(db, viewer, id)
+      removal = removal_of(db, viewer, id)
       outcome = if frees_vouch { ", so your vouch is free again" } else { "" }
-      ("A moderator overturned {removal}{outcome}.", subject)
+      Description { ..removal, text: "A moderator overturned {removal.text}{outcome}." }
     }
     :rejected(id, number) => {
-      (removal, subject) = removal_of(db, viewer, id)
+      removal = removal_of(db, viewer, id)
       some(:rejected(verdict)) =
         db.appeals.get((id, number))?.status else panic("an appeal that's rejected stays so")
-      ("The appeal against {removal} was rejected: “{verdict.reason}”", subject)
+      text = "The appeal against {removal.text} was rejected: “{verdict.reason}”"
+      Description { ..removal, text }
     }
   }
 }
 
 // A sponsor keeps this news even once they can't read the post, so theirs names only its author.
-fn removal_of(db: State, viewer: Viewer, post_id: Str) -> (Text, Subject) {
+fn removal_of(db: State, viewer: Viewer, post_id: Str) -> Description {
   saved = db.post(post_id)
-  whose = if saved.author_id == viewer.id {
-    "your post in “{shown.topic_title(db, viewer, saved.topic_id)}”"
-  } else {
-    "a post by {db.name_of(saved.author_id)}"
+  by_author = "the removal of a post by {db.name_of(saved.author_id)}"
+  if not access.shows_in_topic(db, viewer, post_id, saved) {
+    return Description { text: by_author, subject: :person(saved.author_id) }
   }
 
-  subject: Subject = if access.shows_in_topic(db, viewer, post_id, saved) {
-    :post(saved.topic_id, post_id)
+  title = shown.topic_title(db, viewer, saved.topic_id)
+  text = if saved.author_id == viewer.id {
+    "the removal of your post in “{title}”"
   } else {
-    :person(saved.author_id)
+    by_author
   }
 
-  ("the removal of {whose}", subject)
+  Description { text, title, subject: :post(saved.topic_id, post_id) }
 }
 
 fn about_person(event: PersonEvent, name: Str) -> Text {

@@ -4,7 +4,7 @@ import widgets/relative_time { RelativeTime }
 import ../../src/inbox { ShownNotice, Subject }
 import ./layout { Shell }
 import ./post_card { post_address }
-import ./post_text { PostText }
+import ./post_text { PostText, SentenceWithTitle }
 
 view InboxScreen() at "/inbox" in Shell {
   live notices = await Server.inbox.list()
@@ -35,7 +35,11 @@ view NoticeRow(notice: ShownNotice) {
     />
     <div>
       <a href={address_of(notice.subject)}>
-        <PostText text={notice.text} own_words={notice.title}/>
+        if notice.title is some(title) {
+          <SentenceWithTitle text={notice.text} title={title}/>
+        } else {
+          <PostText text={notice.text}/>
+        }
       </a>
       <small><RelativeTime at={notice.at} is_past={true}/></small>
     </div>

@@ -1,9 +1,9 @@
-/* A word joiner keeps a line from ending between an address and a dash or the like that touches it. */
-.after-mark:not(.boxed)::before, .address:not(.boxed)::after { content: "\2060" }
+/* The top of post_text.stet says which addresses get these, and why. */
 
-/* Otherwise the words after it would look like more of the address. */
-.apart { margin-inline-end: .4em }
+/* That's a word joiner. */
+.joined-before::before, .joined-after::after { content: "\2060" }
 
-/* Its own box is out of reach of the text around it. `dir` alone gives way to 63 direction overrides.
-   That text may be drawn on either side of it, so both sides have a gap. */
+.gap-after { margin-inline-end: .4em }
+
+/* `dir` alone gives way to 63 direction overrides. The text around a box may be drawn on either side of it. */
 .boxed { display: inline-block; max-width: calc(100% - .8em); margin-inline: .4em }

@@ -17,7 +17,9 @@ pub view VouchDialog(id: Text, name: Text, on.close) {
         <li>"Their posts will skip the queue."</li>
         <li>"Your vouch comes back once five of their posts have stood for a week."</li>
         <li>"If they've had a post removed, only those published since then count."</li>
-        <li>"If a moderator removes any of their posts first, it's frozen for {days_in_month} days."</li>
+        <li>
+          "If a moderator removes any of their posts first, it's frozen for {days_in_month} days."
+        </li>
         <li>"You can't take it back, unless they're silent for {days_in_month} days."</li>
       </ul>
       <a href="/members/{id}" on.click={on.close()}>"Read all of their posts"</a>
