@@ -3,12 +3,12 @@ import calls { Edit }
 import fields
 import server/backend { Now, User }
 import ./access
+import ./names
 import ./progress { Progress }
 import ./rows/person { Person, UserName }
 import ./rows/post { Post }
 import ./rows/vouch { Vouch }
 import ./shown { Byline, ShownPost }
-import ./standing
 import ./state { State }
 
 const posts_per_page = 20
@@ -111,7 +111,7 @@ export query one(user: User, db: State, now: Now, id: Text, after: Text) -> Prof
 export mutation rename(user: User, edit db: State, change: Edit<UserName>) -> UserName {
   person = db.person(user.id)
   name = change.over(person.name)
-  standing.check_new_name(db, user.id, name)
+  names.check_new(db, user.id, name)
   db.people.put(user.id, Person { ..person, name })
   name
 }

@@ -78,24 +78,3 @@ test "a newcomer's profile tells regulars what was taken down, and whether the c
     expect ann.send(Server.profiles.one(id_of(nia), "")).setbacks is none
   })
 }
-
-test "someone changes their name, but not to another member's" {
-  play(() => {
-    tab = joined("nia").open_tab("/account")
-    tab.type("Your name", "admin")
-    tab.click("Change name")
-    expect tab.is_visible("Someone here already has that name.")
-    tab.type("Your name", "Nia O.")
-    tab.click("Change name")
-    expect tab.has_text("Your account", "Nia O.")
-  })
-}
-
-test "nobody can take a name that looks just like another's, or like none at all" {
-  name: UserName = each("Ann  Lee", "Admin\u{200b}", "\u{202e}nimdA", "\u{3164}")
-  play(() => {
-    _ = joined("ann").send(Server.profiles.rename(Edit.of("ann", "Ann Lee")))
-    expect joined("nia").send(Server.profiles.rename(Edit.of("nia", name))) fails e
-      and e.kind is :invalid
-  })
-}

@@ -1,6 +1,5 @@
 // How someone's standing in the forum changes, from joining to becoming a regular.
 import calls
-import error
 import server/backend { Tx }
 import ./names
 import ./publishing
@@ -11,24 +10,9 @@ import ./state { State }
 
 // Inviting someone again may correct their name.
 pub fn welcome(edit db: State, tx: Tx, id: Str, name: UserName) {
-  check_new_name(db, id, name)
+  names.check_new(db, id, name)
   known = db.people.get(id) else Person { name, joined_at: tx.now }
   db.people.put(id, Person { ..known, name })
-}
-
-// People vouch for someone by their name, so no two may share one.
-pub fn check_new_name(db: State, id: Str, name: UserName) {
-  // An earlier release may have allowed it, and they can carry on with it.
-  if db.people.get(id)?.name == name { return }
-
-  if not names.is_legible(name) {
-    fail error.bad_request("Enter a name with no hidden characters.")
-  }
-
-  is_own = db.people.get(id) is some(person) and names.key(person.name) == names.key(name)
-  if db.count_named(name) > if is_own { 1 } else { 0 } {
-    fail error.conflict("Someone here already has that name.")
-  }
 }
 
 // A job runs this at the time in `State.graduations`. That's too early if it was saved by a release

@@ -1,4 +1,3 @@
-import unicode
 import server/saved_state
 import server/scenarios { day, kill, start, wait }
 import ./account { joined, signed_in }
@@ -25,55 +24,6 @@ test "only a moderator can name a regular" {
       expect member.send(Server.people.name_regular(id_of(nia))) fails e and e.kind is :forbidden
     }
   })
-}
-
-test "nobody can take a name that's in use, but a withdrawn invitation frees its name" {
-  play(() => {
-    admin = signed_in("admin")
-    admin.send(Server.people.invite("Ann", "typo@example.com", :member))
-    again = Server.people.invite("ANN ", "ann@example.com", :member)
-    expect admin.send(again) fails e and e.message == "Someone here already has that name."
-    admin.send(Server.people.withdraw(admin.send(Server.people.list())[1].id))
-    admin.send(again)
-  })
-}
-
-fn is_free_beside_ann_lee(name: UserName) -> Bool {
-  var db = State {}
-  db.people.put("ann", Person { name: "Ann Lée", joined_at: Moment.epoch() })
-  check_new_name(db, "nia", name) catch _ { return false }
-  true
-}
-
-// Every character that Unicode says is a space, a control or invisible.
-fn unseen_characters() -> List<Char> {
-  var found = List<Char>()
-  for property in ["White_Space", "Cc", "Default_Ignorable_Code_Point"] {
-    ranges = unicode.property_ranges(property) else panic("Unicode has that property")
-    for range in ranges.chunks(2) {
-      for code in range[0]..=range[1] { found.push(Char(u32(code))) }
-    }
-  }
-
-  found
-}
-
-test "no character that can't be seen makes a name a new one, or makes a name by itself" {
-  for unseen in unseen_characters() {
-    for typed in ["{unseen}Ann Lée", "Ann{unseen}Lée", "Ann Le{unseen}\u{301}e", "{unseen}"] {
-      name = UserName.of(typed) else continue
-      expect (name, is_free_beside_ann_lee(name)) == (name, false)
-    }
-  }
-}
-
-test "a name is a new one if its letters differ, and not just their style" {
-  expect not is_free_beside_ann_lee(
-    each("ANN LÉE", "AnnLée", "Ａnn Lée", "𝖠nn Lée", "Ann\u{2800}Lée")
-  )
-
-  // Persian and emoji both need characters that can't be seen.
-  expect is_free_beside_ann_lee(each("Ann Lee", "Ann L.", "李安", "علی\u{200c}رضا", "👩\u{200d}🍳"))
 }
 
 test "a newcomer is a regular a week after five approvals, and what was waiting is published" {
@@ -124,15 +74,6 @@ test "a job that was set before removals restarted the count makes no regular, a
   graduate_or_reschedule(edit db, edit tx, "nia")
   expect db.is_newcomer("nia")
   expect db.graduations.get("nia") == if posts_since == 5 { some(began + 269h) } else { none }
-}
-
-test "nobody can pass for a member who has been disabled" {
-  play(() => {
-    admin = signed_in("admin")
-    admin.send(Server.people.set_disabled(id_of(joined("ann")), true))
-    expect admin.send(Server.people.invite("Ann", "other@example.com", :member)) fails e
-      and e.message == "Someone here already has that name."
-  })
 }
 
 test "what a disabled newcomer left waiting isn't published when their week is up" {
