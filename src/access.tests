@@ -3,7 +3,7 @@ import server/access_test { Customer }
 import server/scenarios { Reply, TestClient, anonymous, day, wait }
 import server/two_worlds
 import ./account { joined, signed_in }
-import ./cast { id_of, regular, reply, seen, start_topic, vouch_for }
+import ./cast { id_of, regular, reply, seen, set_body, start_topic, vouch_for }
 import ./home
 import ./main { play }
 import ./moderating
@@ -13,7 +13,7 @@ import ./profiles
 import ./reading
 import ./reporting { Complaint }
 import ./reset
-import ./revising { set_body }
+import ./revising
 import ./rows/post { Reason, Title }
 import ./shown { PostVersion, Wording }
 import ./sponsors

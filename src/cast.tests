@@ -1,5 +1,5 @@
 // The people in the scenes, and the things that they often do.
-import calls { ExportCall, Seen }
+import calls { Edit, ExportCall, Seen }
 import server/scenarios { TestClient }
 import ./account { joined, signed_in }
 import ./appealing
@@ -11,8 +11,10 @@ import ./people
 import ./posting { Quoting }
 import ./reading
 import ./removals { Removal }
+import ./reporting
+import ./revising
 import ./rows/post { Reason }
-import ./shown { PostVersion, ShownQuote, ShownRemoval }
+import ./shown { PostVersion, ShownQuote, ShownRemoval, Wording }
 import ./sponsors
 import ./vouching
 
@@ -29,6 +31,11 @@ pub fn regular(name: Str) -> TestClient {
 
 pub fn start_topic(author: TestClient, title: Str) -> Text {
   author.send(Server.posting.start_topic(:general, title, "About {title}"))
+}
+
+// A topic whose words are short enough to quote whole.
+pub fn start_bread(author: TestClient) -> Text {
+  author.send(Server.posting.start_topic(:general, "Bread", "Use rye."))
 }
 
 pub fn reply(author: TestClient, topic_id: Str, body: Str) -> Text {
@@ -76,12 +83,24 @@ pub fn seen(reader: TestClient, topic_id: Str) -> Seen<PostVersion> {
   Seen.of(reader.send(Server.reading.thread(topic_id, "")).posts[0].version)
 }
 
+// Edits a topic's opening post.
+pub fn set_body(author: TestClient, topic_id: Str, body: Str) {
+  words = seen(author, topic_id).value.words
+  _ = author.send(Server.revising.reword(topic_id, Edit.of(words, Wording { ..words, body })))
+}
+
 pub fn approve(moderator: TestClient, topic_id: Str) {
   moderator.send(Server.moderating.approve(seen(moderator, topic_id)))
 }
 
 pub fn remove(moderator: TestClient, post_id: Str, reason: Reason = "Spam") {
   moderator.send(Server.moderating.remove(post_id, reason))
+}
+
+// The call that closes the first reported post's reports, as the moderator's page would make it
+// now.
+pub fn dismissal(moderator: TestClient) -> ExportCall<()> {
+  Server.reporting.dismiss(Seen.of(moderator.send(Server.reporting.open())[0].complaint))
 }
 
 // Has someone join, and the admin make them a moderator.

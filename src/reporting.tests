@@ -2,11 +2,13 @@ import calls { ExportCall }
 import test_tabs { BrowserTab, css }
 import server/scenarios { TestClient, wait }
 import ./account { joined, signed_in }
-import ./cast { approve, bodies, is_regular, regular, remove, seen, start_topic, titles }
+import ./cast {
+  approve, bodies, dismissal, is_regular, regular, remove, seen, set_body, start_topic, titles,
+}
 import ./main { play }
 import ./posting
 import ./reading
-import ./revising { set_body }
+import ./revising
 
 with scenarios
 
@@ -74,10 +76,6 @@ test "a report isn't dismissed unread, and a removal closes them all" {
       expect ann.send(Server.reporting.report(id, 0, "Bad")) fails e and e.kind is :invalid
     }
   })
-}
-
-pub fn dismissal(moderator: TestClient) -> ExportCall<()> {
-  Server.reporting.dismiss(Seen.of(moderator.send(Server.reporting.open())[0].complaint))
 }
 
 test "a withdrawn post's report stays open, with just the words that it was about" with test_tabs {

@@ -2,18 +2,14 @@ import test_tabs { css }
 import server/scenarios { TestClient, day, move_clock, wait }
 import ./account { joined, signed_in }
 import ./cast {
-  approve, bodies, is_regular, regular, reply, seen, start_topic, start_topics, titles, vouch_for,
+  approve, bodies, is_regular, regular, reply, seen, set_body, start_topic, start_topics, titles,
+  vouch_for,
 }
 import ./main { play }
 import ./moderating
 import ./posting
 
 with scenarios
-
-pub fn set_body(author: TestClient, topic_id: Str, body: Str) {
-  words = seen(author, topic_id).value.words
-  _ = author.send(Server.revising.reword(topic_id, Edit.of(words, Wording { ..words, body })))
-}
 
 test "a newcomer can't slip other words past a moderator, before an approval or after it" {
   play(() => {

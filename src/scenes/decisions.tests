@@ -2,12 +2,12 @@
 import calls { ExportCall }
 import server/scenarios { TestClient }
 import ../account { joined, signed_in }
-import ../cast { lending, regular, seen, start_topic }
+import ../cast { dismissal, lending, regular, seen, set_body, start_topic }
 import ../main { play }
 import ../moderating
 import ../posting
-import ../reporting { dismissal }
-import ../revising { set_body }
+import ../reporting
+import ../revising
 
 with scenarios
 

@@ -2,9 +2,8 @@
 import test_tabs { css }
 import server/scenarios { wait }
 import ../account { joined, signed_in }
-import ../cast { approve, regular, start_topic, titles, vouch_for }
+import ../cast { approve, regular, set_body, start_topic, titles, vouch_for }
 import ../main { play }
-import ../revising { set_body }
 
 with scenarios, test_tabs
 

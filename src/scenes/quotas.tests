@@ -2,10 +2,10 @@
 import tasks
 import server/scenarios { TestClient, hour, wait }
 import ../account { joined, signed_in }
-import ../cast { approve, regular, reply, seen, start_topic, start_topics, vouch_for }
+import ../cast { approve, dismissal, regular, reply, seen, start_topic, start_topics, vouch_for }
 import ../main { play }
 import ../posting
-import ../reporting { dismissal }
+import ../reporting
 import ../revising
 
 with scenarios

@@ -3,13 +3,12 @@ import test_tabs { css }
 import server/scenarios { wait }
 import ../account { joined, signed_in }
 import ../cast {
-  approve, is_regular, regular, remove, seen, start_topic, start_topics, stood, titles, vouch_for,
-  wallet,
+  approve, is_regular, regular, remove, seen, set_body, start_topic, start_topics, stood, titles,
+  vouch_for, wallet,
 }
 import ../main { play }
 import ../moderating
 import ../reading
-import ../revising { set_body }
 
 with scenarios
 

@@ -4,14 +4,14 @@ import test_tabs { BrowserTab, css }
 import server/scenarios { wait }
 import ../account { joined, signed_in }
 import ../cast {
-  bodies, id_of, quote, quotes_in, regular, remove, reply, start_topic, stood, vouch_for,
+  bodies, id_of, quote, quotes_in, regular, remove, reply, set_body, start_bread, start_topic,
+  stood, vouch_for,
 }
 import ../main { play }
 import ../profiles
 import ../reporting
-import ../revising { set_body }
+import ../revising
 import ../shown { PostVersion, Wording }
-import ./quotes { start_bread }
 
 with scenarios, test_tabs
 

@@ -1,24 +1,20 @@
-// What the server does with a reply that quotes a post. quoting.tests has the page's part.
+// What the server does with a reply that quotes a post. quotes_on_page.tests has the rest.
 import calls { Edit, Seen }
 import tasks
 import server/scenarios { TestClient, kill, start, wait }
 import ../account { joined, signed_in }
 import ../cast {
-  bodies, news, overturn, quote, quotes_in, regular, remove, reply, titles, vouch_for,
+  bodies, news, overturn, quote, quotes_in, regular, remove, reply, set_body, start_bread, titles,
+  vouch_for,
 }
 import ../main { play }
 import ../posting { Quoting }
 import ../profiles
 import ../reading
-import ../revising { set_body }
+import ../revising
 import ../shown { PostVersion, Wording }
 
 with scenarios
-
-// Ann's topic, with which each of the ticket's cases starts.
-pub fn start_bread(ann: TestClient) -> Text {
-  ann.send(Server.posting.start_topic(:general, "Bread", "Use rye."))
-}
 
 fn texts(reader: TestClient, topic_id: Str) -> List<Text> {
   quotes_in(reader, topic_id).map(shown => match shown {
