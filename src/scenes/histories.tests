@@ -16,6 +16,7 @@ import ../revising
 import ../shown { PostVersion, QuotedPost, ShownPost, ShownQuote, ShownStatus, Wording }
 import ../sponsors
 import ../vouching { Stake }
+import ./dice { by_weight }
 import ./model { Answer, Fate, Member, Model, ModelAppeal, ModelPost, ModelQuote, Step, Turn }
 
 const first_regulars: List<Text> = ["ann", "bo"]
@@ -91,6 +92,42 @@ fn play_history(seed: Int, focus: Focus) {
 
 // ## Choosing what happens
 
+// What's tried, and how often. A go is skipped if there's no post or member to try it on.
+table Move                      | weight: Size {
+  start_topic                   | 7
+  reply                         | 3
+  quote                         | 4
+  reword                        | 4
+  withdraw                      | 2
+  vouch                         | 6
+  take_back                     | 4
+  approve                       | 2
+  decline                       | 1
+  remove                        | 3
+  name_any_or_disable_on_course | 1
+  disable_one_waiting           | 2
+  name_one_stranded             | 2
+  enable                        | 2
+  report                        | 3
+  report_again                  | 1
+  withdraw_reported             | 1
+  close_reports                 | 1
+  vouch_for_invitee             | 3
+  withdraw_invitation           | 1
+  change_quoted                 | 3
+}
+
+// A history that's thick with removals tries one of these instead, once in three goes.
+table RemovalMove           | weight: Size {
+  appeal                    | 4
+  reject                    | 2
+  overturn                  | 1
+  overturn_one_that_holds   | 2
+  remove_from_before_freeze | 2
+  remove_under_vouch        | 2
+  remove_again_or_on_course | 1
+}
+
 // Mostly it's the right person who tries something, and now and then it's anyone.
 fn some_step(plain: Model, edit dice: Rng, focus: Focus) -> Step? {
   if plain.members.count(it => is_joined_newcomer(it)) < 4 {
@@ -110,10 +147,10 @@ fn some_step(plain: Model, edit dice: Rng, focus: Focus) -> Step? {
   waiting = pick(edit dice, plain.posts.size, at => is_stranger or plain.posts[at].fate is :waiting)
   disabled = pick(edit dice, plain.members.size, at => plain.members[at].is_disabled)
   invitee = plain.members.find_where(it => it.account is :invited)
-  match dice.below(56) {
-    0..=6 => :start_topic(author)
-    7..=9 => :reply(author, try dice.choice(plain.posts)?.topic, none)
-    10..=13 => {
+  match by_weight(edit dice, Move.all, it => it.weight) {
+    :start_topic => :start_topic(author)
+    :reply => :reply(author, try dice.choice(plain.posts)?.topic, none)
+    :quote => {
       post =
         try pick(edit dice, plain.posts.size, at => is_stranger or plain.posts[at].fate is :up(_))
       topic = if is_stranger {
@@ -126,39 +163,42 @@ fn some_step(plain: Model, edit dice: Rng, focus: Focus) -> Step? {
       edits = if dice.below(3) == 0 { dice.below(latest + 1) } else { latest }
       :reply(author, topic, ModelQuote { post, edits })
     }
-    14..=17 => :reword(author, try own)
-    18..=19 => :withdraw(author, try own)
-    20..=25 if is_stranger => :vouch(anyone, author)
-    20..=25 => :vouch(regular, newcomer)
-    26..=29 if is_stranger => :take_back(anyone, try pick(edit dice, plain.loans, _ => true))
-    26..=29 => {
+    :reword => :reword(author, try own)
+    :withdraw => :withdraw(author, try own)
+    :vouch if is_stranger => :vouch(anyone, author)
+    :vouch => :vouch(regular, newcomer)
+    :take_back if is_stranger => :take_back(anyone, try pick(edit dice, plain.loans, _ => true))
+    :take_back => {
       (sponsor, token) = try plain.token_for(newcomer)
       :lent(_, _, loan) = plain.members[sponsor].tokens[token] else panic("it was found as lent")
       :take_back(sponsor, loan)
     }
-    30..=31 => :approve(try waiting)
-    32 => :decline(try waiting)
-    33..=35 => :remove(try own)
-    36 if is_stranger => :name_regular(author)
-    36 => :set_disabled(
-      try pick(edit dice, plain.members.size, at => is_on_course(plain, at)),
-      true,
-    )
-    37..=38 => :set_disabled(plain.posts[try waiting].author, true)
-    39..=40 => :name_regular(try pick(edit dice, plain.members.size, at => is_stranded(plain, at)))
-    41..=42 => :set_disabled(try disabled, false)
-    43..=45 => some_report(plain, anyone, try own)
-    46 => {
+    :approve => :approve(try waiting)
+    :decline => :decline(try waiting)
+    :remove => :remove(try own)
+    :name_any_or_disable_on_course if is_stranger => :name_regular(author)
+    :name_any_or_disable_on_course =>
+      :set_disabled(try pick(edit dice, plain.members.size, at => is_on_course(plain, at)), true)
+    :disable_one_waiting => :set_disabled(plain.posts[try waiting].author, true)
+    :name_one_stranded =>
+      :name_regular(try pick(edit dice, plain.members.size, at => is_stranded(plain, at)))
+    :enable => :set_disabled(try disabled, false)
+    :report => some_report(plain, anyone, try own)
+    :report_again => {
       open = try dice.choice(plain.reports)
       some_report(plain, open.by, open.post)
     }
-    47 => {
+    :withdraw_reported => {
       post = try dice.choice(plain.reports)?.post
       :withdraw(plain.posts[post].author, post)
     }
-    48 if is_stranger => :close_reports(try own)
-    48 => :close_reports(try dice.choice(plain.reports)?.post)
-    53..=55 => {
+    :close_reports if is_stranger => :close_reports(try own)
+    :close_reports => :close_reports(try dice.choice(plain.reports)?.post)
+    :vouch_for_invitee | :withdraw_invitation if invitee is none =>
+      :invite("guest{plain.members.size}")
+    :vouch_for_invitee => :vouch(regular, try invitee)
+    :withdraw_invitation => :withdraw_invitation(try invitee)
+    :change_quoted => {
       post = try dice.choice(plain.posts.filter_map(it => it.quote?.post))
       if is_stranger {
         :withdraw(plain.posts[post].author, post)
@@ -166,9 +206,6 @@ fn some_step(plain: Model, edit dice: Rng, focus: Focus) -> Step? {
         :reword(plain.posts[post].author, post)
       }
     }
-    _ if invitee is none => :invite("guest{plain.members.size}")
-    49..=51 => :vouch(regular, try invitee)
-    else => :withdraw_invitation(try invitee)
   }
 }
 
@@ -186,8 +223,8 @@ fn some_removal_step(plain: Model, edit dice: Rng, is_stranger: Bool) -> Step? {
     member.tokens.filter_map(token => if token is :frozen(frost) { some(copy frost) } else { none })
   })
 
-  match dice.below(14) {
-    0..=3 => {
+  match by_weight(edit dice, RemovalMove.all, it => it.weight) {
+    :appeal => {
       // A removal that holds a vouch is usually still in time.
       chosen = if dice.below(4) > 0 and dice.choice(frosts) is some(frost) {
         try frost.held_by.last()
@@ -200,25 +237,26 @@ fn some_removal_step(plain: Model, edit dice: Rng, is_stranger: Bool) -> Step? {
         chosen,
       )
     }
-    4..=5 if is_stranger => :reject(post)
-    4..=5 => :reject(try pick(edit dice, posts.size, at => appeal_of(posts[at]) is not none))
-    6 => :overturn(post)
-    7..=8 => :overturn(try frosts.max_by(frost => frost.held_by.size)?.held_by[0])
-    9..=10 => :remove(
+    :reject if is_stranger => :reject(post)
+    :reject => :reject(try pick(edit dice, posts.size, at => appeal_of(posts[at]) is not none))
+    :overturn => :overturn(post)
+    :overturn_one_that_holds =>
+      :overturn(try frosts.max_by(frost => frost.held_by.size)?.held_by[0])
+    :remove_from_before_freeze => :remove(
       try pick(
         edit dice,
         posts.size,
         at => posts[at].fate is :up(_) and frosts.any(frost => frost.covers.has(at)),
       )
     )
-    11..=12 => :remove(
+    :remove_under_vouch => :remove(
       try pick(
         edit dice,
         posts.size,
         at => plain.counts(posts[at]) and plain.token_for(posts[at].author) is not none,
       )
     )
-    else => :remove(
+    :remove_again_or_on_course => :remove(
       try pick(
         edit dice,
         posts.size,
@@ -265,13 +303,16 @@ fn pick(edit dice: Rng, count: Int, suits: fn(Int) -> Bool) -> Int? {
   dice.choice(List.filled_by(count, at => at).filter(suits))
 }
 
+type Wait = until_just_before_deadline | until_deadline | whole_days | any_length
+
 // A clock that's out by a little only shows close to a deadline, so half of the waits end there.
 fn some_time(plain: Model, edit dice: Rng) -> Duration {
   coming = plain.deadlines().filter(time => time > plain.now + margin * 2)
-  match dice.below(4) {
-    0 if dice.choice(coming) is some(time) => time - plain.now - margin * 2
-    1 if dice.choice(coming) is some(time) => time - plain.now
-    2 => day * [1, 1, 6, 7, 23, 30][dice.below(6)]
+  match Wait.all[dice.below(Wait.all.size)] {
+    :until_just_before_deadline if dice.choice(coming) is some(time) =>
+      time - plain.now - margin * 2
+    :until_deadline if dice.choice(coming) is some(time) => time - plain.now
+    :whole_days => day * [1, 1, 6, 7, 23, 30][dice.below(6)]
     else => 1s * dice.below(200_000)
   }
 }

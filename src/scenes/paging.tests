@@ -11,6 +11,7 @@ import ../posting
 import ../reading
 import ../revising
 import ../shown { PostVersion, Wording }
+import ./dice { by_weight }
 
 with scenarios, test_tabs
 
@@ -207,6 +208,18 @@ test "a link brings its post into the window, even on a page where a reply is wa
 
 type Fate = waiting | up | removed | gone
 
+// What's tried, and how often. If there's no post to try it on, a reader turns a page instead.
+table Move           | weight: Size {
+  remove_one         | 1
+  remove_a_screenful | 1
+  overturn           | 2
+  withdraw           | 1
+  end_a_wait         | 2
+  add_ten            | 2
+  add_one_waiting    | 2
+  turn_page          | 3
+}
+
 // What the test knows of the posts. `order` has those that have ever been up, as they first went
 // up.
 data Known { fates: List<Fate>, order: List<Int>, overturns: Map<Int, Int> = Map() }
@@ -240,27 +253,27 @@ test "whatever is done to a topic's posts, each that's up stays on its reader's 
       before = copy screens
       var moved: Int? = none
       replies = known.having(:up).filter(it => it > 0)
-      match dice.below(14) {
-        0 if dice.choice(replies) is some(number) => {
+      match by_weight(edit dice, Move.all, it => it.weight) {
+        :remove_one if dice.choice(replies) is some(number) => {
           remove(mo, topic.ids[number])
           known.fates[number] = :removed
         }
-        1 => {
+        :remove_a_screenful => {
           for number in before[0].filter(it => it > 0) {
             remove(mo, topic.ids[number])
             known.fates[number] = :removed
           }
         }
-        2..=3 if dice.choice(known.having(:removed)) is some(number) => {
+        :overturn if dice.choice(known.having(:removed)) is some(number) => {
           overturn(mo, topic.ids[number], number: known.overturns.get(number) else 0)
           known.overturns.get_or_insert(number, 0) += 1
           known.fates[number] = :up
         }
-        4 if dice.choice(replies.filter(it => not by_nia.has(it))) is some(number) => {
+        :withdraw if dice.choice(replies.filter(it => not by_nia.has(it))) is some(number) => {
           ann.send(Server.revising.withdraw(topic.seen(number)))
           known.fates[number] = :gone
         }
-        5..=6 if dice.choice(known.having(:waiting)) is some(number) => {
+        :end_a_wait if dice.choice(known.having(:waiting)) is some(number) => {
           fate = dice.choice([Fate.up, Fate.up, Fate.gone]) else panic("there are three")
           if fate is :up {
             mo.send(Server.moderating.approve(topic.seen(number)))
@@ -273,14 +286,14 @@ test "whatever is done to a topic's posts, each that's up stays on its reader's 
 
           known.fates[number] = fate
         }
-        7..=8 if topic.ids.size < 90 => {
+        :add_ten if topic.ids.size < 90 => {
           for _ in 0..10 {
             known.order.push(topic.ids.size)
             known.fates.push(:up)
             topic.add(ann)
           }
         }
-        9..=10 if known.having(:waiting).size < 10 => {
+        :add_one_waiting if known.having(:waiting).size < 10 => {
           by_nia.push(topic.ids.size)
           known.fates.push(:waiting)
           topic.add(nia)
