@@ -1,4 +1,4 @@
-"""Runs the built forum beside a tab of Chromium, for the scripts that check how posts are drawn."""
+"""Runs the built forum and calls it, and measures how a tab of Chromium draws its posts."""
 import bisect
 import contextlib
 import http.client
@@ -31,14 +31,19 @@ MEASURE = """element => {
 class Member:
     cookie = ""
 
-    def call(self, export, **arguments):
+    def post(self, export, **arguments):
+        """Gives the reply's status and its answer."""
         connection = http.client.HTTPConnection("127.0.0.1", int(os.environ["PORT"]), timeout=60)
-        headers = {"content-type": "application/json", "origin": os.environ["URL"]}
-        connection.request("POST", f"/_calls/{export}", json.dumps(arguments), headers | {"cookie": self.cookie})
-        reply = connection.getresponse()
-        answer = json.loads(reply.read())
-        assert reply.status == 200 or export == "account/join", f"{export} got {reply.status}: {answer}"
-        self.cookie = reply.getheader("set-cookie", self.cookie).split(";")[0]
+        headers = {"content-type": "application/json", "origin": os.environ["URL"], "cookie": self.cookie}
+        with contextlib.closing(connection):
+            connection.request("POST", f"/_calls/{export}", json.dumps(arguments, ensure_ascii=False).encode(), headers)
+            reply = connection.getresponse()
+            self.cookie = reply.getheader("set-cookie", self.cookie).split(";")[0]
+            return reply.status, json.loads(reply.read())
+
+    def call(self, export, expected_status=200, **arguments):
+        status, answer = self.post(export, **arguments)
+        assert status == expected_status, f"{export} got {status}: {str(answer)[:200]}"
         return answer
 
     def start_topic(self, body, title="Hi"):
@@ -69,7 +74,7 @@ def mailed_codes():
 def joined(name):
     number = len(mailed_codes())
     member, details = Member(), {"name": name, "email": f"member{number}@example.com", "password": PASSWORD}
-    member.call("account/join", **details)
+    member.post("account/join", **details)
     member.call("account/join", **details, code=eventually(lambda: mailed_codes()[number]))
     return member
 
@@ -99,6 +104,21 @@ def as_drawn(text, places):
 
 
 @contextlib.contextmanager
+def serving(data, admin_email="admin@example.com"):
+    """Starts the server on that folder, and gives that admin, who is added if they're new."""
+    settings = {"DATA": data, "ADMIN_EMAIL": admin_email, "ADMIN_PASSWORD": PASSWORD, "SMTP": "log"}
+    with open("server.log", "w") as log:
+        server = subprocess.Popen([os.environ["PROGRAM"]], env=os.environ | settings, stdout=log, stderr=log)
+    try:
+        admin = Member()
+        eventually(lambda: admin.call("account/sign_in", email=admin_email, password=PASSWORD))
+        yield admin
+    finally:
+        server.terminate()
+        server.wait()
+
+
+@contextlib.contextmanager
 def running(width):
     """Starts a forum with no posts, and gives its admin and a tab in which they're signed in."""
     if not chromium.PROGRAM:
@@ -106,18 +126,8 @@ def running(width):
             reason.write("Chromium isn't installed")
         raise SystemExit
 
-    settings = {"ADMIN_EMAIL": "admin@example.com", "ADMIN_PASSWORD": PASSWORD, "SMTP": "log"}
-    settings["DATA"] = f"data-{time.time_ns()}"
-    with open("server.log", "w") as log:
-        server = subprocess.Popen([os.environ["PROGRAM"]], env=os.environ | settings, stdout=log, stderr=log)
-    try:
-        admin = Member()
-        eventually(lambda: admin.call("account/sign_in", email="admin@example.com", password=PASSWORD))
-        with chromium.open_tab() as tab:
-            tab.send("Emulation.setDeviceMetricsOverride", width=width, height=800, deviceScaleFactor=1, mobile=False)
-            tab.send("Emulation.setScrollbarsHidden", hidden=True)
-            admin.take_over(tab)
-            yield admin, tab
-    finally:
-        server.terminate()
-        server.wait()
+    with serving(f"data-{time.time_ns()}") as admin, chromium.open_tab() as tab:
+        tab.send("Emulation.setDeviceMetricsOverride", width=width, height=800, deviceScaleFactor=1, mobile=False)
+        tab.send("Emulation.setScrollbarsHidden", hidden=True)
+        admin.take_over(tab)
+        yield admin, tab
