@@ -4,7 +4,7 @@ import widgets/relative_time { RelativeTime }
 import ../../src/inbox { ShownNotice, Subject }
 import ./layout { Shell }
 import ./post_card { post_address }
-import ./post_text { PostText, SentenceWithTitle }
+import ./post_text { PostText }
 
 view InboxScreen() at "/inbox" in Shell {
   live notices = await Server.inbox.list()
@@ -35,11 +35,10 @@ view NoticeRow(notice: ShownNotice) {
     />
     <div>
       <a href={address_of(notice.subject)}>
-        if notice.title is some(title) {
-          <SentenceWithTitle text={notice.text} title={title}/>
-        } else {
-          <PostText text={notice.text}/>
-        }
+        <PostText
+          text={notice.text}
+          kind={if notice.title is some(title) { :sentence_with(title) } else { :extract }}
+        />
       </a>
       <small><RelativeTime at={notice.at} is_past={true}/></small>
     </div>

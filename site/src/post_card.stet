@@ -5,7 +5,7 @@ import widgets/relative_time { RelativeTime }
 import ../../src/shown { Byline, ShownPost }
 import ./author_tools { PostEditor, WithdrawButton }
 import ./moderator_buttons { ModeratorButtons }
-import ./post_text { PostBody, PostText }
+import ./post_text { PostText }
 import ./quote_block { QuoteBlock }
 import ./removal_tools { AppealNote, RemovalButtons }
 import ./report_button { ReportButton }
@@ -37,7 +37,7 @@ pub view PostCard(
     if @is_editing {
       <PostEditor post={post} on.close={@is_editing = false}/>
     } else {
-      <p class="body"><PostBody text={post.version.words.body}/></p>
+      <p class="body"><PostText text={post.version.words.body} kind={:whole_body}/></p>
     }
     if post.verdict is some(verdict) {
       <p class="alert danger">"{verdict.moderator}: {verdict.reason}"</p>

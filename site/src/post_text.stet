@@ -15,32 +15,24 @@ import ../../share/links { Piece }
 // minute to draw.
 const max_cuts = 100
 
-// A post's whole body, in which each address is a link.
-pub view PostBody(text: Str) {
-  <Pieces pieces={links.split(text)} post_words={text} can_follow={true}/>
-}
+// What a text is. These aren't a view each, since one view inside another slows a long post.
+pub type TextKind =
+  | whole_body  // Only here is an address a link.
+  | extract  // Any other of a post's words, such as a title, or a quote that's cut short by a "…".
+  | sentence_with(title: Text)  // The forum's own words, of which only the title is a post's.
 
-// Any other of a post's words, such as a title, a quote or an excerpt. They may end in a "…".
-pub view PostText(text: Str) {
-  <Pieces pieces={links.split_with_ellipsis(text)} post_words={text}/>
-}
-
-// A sentence of the forum's that gives a topic's title. A name beside it is no part of the post.
-pub view SentenceWithTitle(text: Str, title: Str) {
-  <Pieces pieces={links.split_with_ellipsis(text)} post_words={title}/>
-}
-
-view Pieces(pieces: List<Piece>, post_words: Str, can_follow: Bool = false) {
+pub view PostText(text: Str, kind: TextKind = :extract) {
+  pieces = if kind is :whole_body { links.split(text) } else { links.split_with_ellipsis(text) }
   is_crowded = pieces.filter(it => it.is_link).sum(it => links.parts(it.text).size - 1) > max_cuts
-  is_boxed = pieces.any(it => it.is_link) and not links.is_ordinary(post_words)
+  is_boxed = pieces.any(it => it.is_link)
+    and not links.is_ordinary(if kind is :sentence_with(title) { title } else { text })
 
   for position, piece in pieces key position {
-    class = class_for(is_boxed, piece.follows_punctuation, piece.ends_unseen)
     if not piece.is_link {
       {piece.text}
-    } else if can_follow and safe_href(piece.text) is some(address) {
+    } else if kind is :whole_body and safe_href(piece.text) is some(address) {
       <a
-        class={class}
+        class={class_of(piece, is_boxed)}
         dir="ltr"
         href={address}
         target="_blank"
@@ -49,17 +41,21 @@ view Pieces(pieces: List<Piece>, post_words: Str, can_follow: Bool = false) {
         <Parts address={piece.text} is_crowded={is_crowded}/>
       </a>
     } else {
-      <span class={class} dir="ltr"><Parts address={piece.text} is_crowded={is_crowded}/></span>
+      <span class={class_of(piece, is_boxed)} dir="ltr">
+        <Parts address={piece.text} is_crowded={is_crowded}/>
+      </span>
     }
   }
 }
 
-table class_for(is_boxed: Bool, follows_punctuation: Bool, ends_unseen: Bool) -> Literal {
-  true  | _     | _     => "boxed"
-  false | false | false => "joined-after"
-  false | true  | false => "joined-after joined-before"
-  false | false | true  => "joined-after gap-after"
-  false | true  | true  => "joined-after joined-before gap-after"
+fn class_of(address: Piece, is_boxed: Bool) -> Literal {
+  match (is_boxed, address.follows_punctuation, address.ends_unseen) {
+    (true, _, _) => "boxed"
+    (false, false, false) => "joined-after"
+    (false, true, false) => "joined-after joined-before"
+    (false, false, true) => "joined-after gap-after"
+    (false, true, true) => "joined-after joined-before gap-after"
+  }
 }
 
 // A direction mark keeps parts in order as well as an element does, but is copied with the text.

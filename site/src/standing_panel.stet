@@ -7,7 +7,7 @@ import ../../src/progress { Progress }
 import ../../src/reading
 import ../../src/sponsors { Wallet }
 import ./post_card { post_address }
-import ./post_text { PostText, SentenceWithTitle }
+import ./post_text { PostText }
 import ./progress_meter { ProgressMeter }
 import ./vouch_cards { WalletLine, WalletTokens }
 
@@ -80,7 +80,10 @@ view WaitingPosts() {
                 if post.id == post.topic_id {
                   <PostText text={post.topic_title}/>
                 } else {
-                  <SentenceWithTitle text="Reply to “{post.topic_title}”" title={post.topic_title}/>
+                  <PostText
+                    text="Reply to “{post.topic_title}”"
+                    kind={:sentence_with(post.topic_title)}
+                  />
                 }
               </a>
               <small><RelativeTime at={post.at} is_past={true}/></small>
