@@ -1,25 +1,161 @@
 # Vouch
 
-A forum where a newcomer skips the approval queue when a regular vouches for them and takes on the
-risk. Each regular has two vouches. One comes back when its newcomer has five posts that have stood
-for a week, and is frozen for a month if a moderator removes one of their posts first. A removal also
-restarts the newcomer's count. The author or the sponsor can appeal it, and a moderator can
-overturn it.
+Vouch is a forum for a community that wants to welcome strangers without leaving every first post to
+its moderators. A newcomer's posts wait in a queue, unless a regular vouches for them and takes on the
+risk.
 
-Around that are boards, search, editing, quotes, reports, profiles and an inbox. SPEC.md is the
-brief, and NOTES.md has the rules.
+Each regular has two vouches to lend. One comes back when its newcomer has five posts that have stood
+for a week, and the newcomer is then a regular too. If a moderator removes one of their posts first,
+the vouch is frozen for a month, and the newcomer returns to the queue. The author or the sponsor can
+appeal a removal, and a moderator can overturn it.
 
-## Starting it
+The forum also has boards, search, editing, quotes, reports, profiles and an inbox. SPEC.md is the
+brief, and NOTES.md has the rules in full.
 
-    ADMIN_EMAIL=you@example.com ADMIN_PASSWORD=choose-a-long-one stet run --watch
+## Trying it
 
-Open http://127.0.0.1:8081 and sign in. You're the first moderator and the first regular. Anyone
-else can create an account, with a code that `stet run` prints in place of mailing it. To get a new
-forum going, open a few people's profiles under Members and make them regulars. The server also
-starts with no settings, but then nobody can approve or vouch until there's an admin.
+Start the server from this folder. It keeps what it saves in data/.
 
-`stet prove` and `stet test --scripts` check it. The tests and `--watch` need Node 22.15 or later,
-the tests of layout and of how links read need Chromium, and the scripts need Python 3.9.
+    ADMIN_EMAIL=you@example.com ADMIN_PASSWORD=choose-a-long-one stet run
+
+1. Open http://127.0.0.1:8080, and sign in with that address and password. You're called Admin, and
+   you're the first moderator and the first regular.
+2. Open the same address in a private window, and press **Create an account**. Enter the email
+   `nia@example.com`, the name `Nia` and the password `another-long-one`, and press **Join**.
+3. No mail is sent, so look in the terminal for the code under "Your code to join". Enter that, and
+   press **Join** again.
+4. As Nia, press **Start a topic**. Give it the title `Hello` and the words `I bake rye bread.`, and
+   press **Post topic**. Her post says "Waiting for a moderator", and the forum doesn't list it.
+5. In your own window, open **Vouches**. Nia is under "Who needs a sponsor". Press **Vouch** on her
+   card, and then **Lend my vouch**.
+6. You now have "1 free · 1 lent · 0 frozen". Open **Forum**, and Hello is listed. Her post says
+   "Vouched for by Admin", and her next one will appear at once.
+
+To get a real forum going, open a few people's profiles under Members and make them regulars. The
+server also starts with no settings, but then nobody can approve or vouch until there's an admin.
+
+`stet prove` and `stet test --scripts` check the program. `stet run --watch` rebuilds it as you edit,
+and serves it on port 8081. The tests and `--watch` need Node 22.15 or later, the tests of layout need
+Chromium, and the scripts need Python 3.9.
+
+## What's proved, and what's only tested
+
+What's *proved* holds for every request and background job. What's *only tested* has been tried on
+examples, or on random histories.
+
+### The brief's promises
+
+These are proved.
+
+- A newcomer's post waits until a moderator approves it, or its author is vouched for or becomes a
+  regular. A vouch publishes all that they had waiting, and their new posts don't wait.
+- Only a regular lends a vouch, only their own, and only to a newcomer.
+- A newcomer has one sponsor at most.
+- A regular's free, lent and frozen vouches always add up to two.
+- Once five of a newcomer's posts have stood for a week, a job returns their sponsor's vouch and makes
+  them a regular. An edit restarts a post's week, and a removal restarts the count.
+- If one of the newcomer's posts is removed first, they lose their sponsor, and the vouch is frozen for
+  30 days. Nothing else freezes a vouch, and further removals never repeat or lengthen a freeze.
+- A job thaws the vouch once those 30 days are over. Only overturning the removals behind it frees it
+  sooner.
+- A loan ends in no other way, unless its sponsor takes it back after 30 days of silence, or its
+  newcomer is no longer a member.
+
+These parts of the brief are only tested.
+
+- Each of those jobs is woken at the right time, even across a restart.
+- A vouch that the rules allow is accepted.
+- Two regulars who offer at the same moment are served one after the other, as the proofs assume.
+- Regulars see who needs a sponsor, and how their own newcomers are doing.
+
+### The rest of the forum
+
+These are proved too.
+
+- Only its author writes a post, and only a moderator declines or removes one. A post that's declined
+  or withdrawn stays gone.
+- A newcomer becomes a regular only by five posts that have stood, or on a moderator's word.
+- Nobody writes more than 100 posts on a day, or opens a report while they have 30 open. Within those
+  limits, a regular or a vouched newcomer can always start a topic or reply to a published one, unless
+  the reply's quote is refused. And anyone can report another's published post.
+- A removal is appealed once at most, within 14 days, by the author or a sponsor whose frozen vouch it
+  holds. Only a moderator overturns one, and never of their own post or holding their own vouch. Every
+  appeal, rejection and overturning that the rules allow is accepted.
+- A quote is the first 200 characters that its post had when the reply was sent, and never changes.
+- A report of a published post is saved with the post's words, and says whether they were edited after
+  the version that the page sent. Only a moderator closes it.
+- The functions that give out a post, a quote, a report or an appeal's reason give it only to those who
+  may read it, as NOTES.md lists.
+
+These are only tested.
+
+- A post or an edit is saved with the words that were sent, an appeal that's accepted is saved, and a
+  removal names the moderator who made it.
+- The other requests that the rules allow are accepted, such as approving, editing and withdrawing. One
+  from a screen that's out of date is refused where NOTES.md says so.
+- Each query asks as the person who is signed in, and no answer to an outsider depends on a hidden post
+  or another secret. Those tests don't compare how long an answer takes.
+- Names are told apart as NOTES.md says, and a newcomer's waiting and withdrawn posts are counted
+  rightly toward their limits.
+- Accounts, search, the inbox, a topic's pages and every screen work as described. How addresses are
+  drawn is tested in Chromium alone.
+- Lost replies and crashes do no harm, and the longest text that fits in a request slows no query.
+- It all adds up. src/scenes/histories.tests compares the server with a plain model of the rules, over
+  long random histories.
+
+### Where the proofs stop
+
+The proofs cover calls that return. A call that panics saves nothing, and that none does is only tested.
+They take the store's word for how tables work, and the server's for the time and for who is calling.
+They can't see into the accounts, so it's checked on every change that a vouch is freed for a withdrawn
+invitation, and not for a disabled member. They're also about changes, so of the rows that another
+release saved, a start checks only that each newcomer has one sponsor and each regular two vouches.
+Opening an earlier release's data has only been tried by hand.
+
+## Its limits
+
+There are two known bugs.
+
+- If you press Quote while your last reply is still being sent, the new quote is dropped without a word.
+- A name or a title with right-to-left text can scramble the forum's own words beside it. In the list
+  of topics, such a name can land between "3" and "replies".
+
+Readers and writers may meet these.
+
+- Search wants the exact phrase, so "rye bread" doesn't find "Bread made with rye".
+- Editing a post doesn't take its old words out of quotes. Only removing or withdrawing it hides those.
+- A newcomer with no sponsor can't edit or take down their own post once it's approved.
+- A title or a reply can be wholly invisible.
+- Look-alike letters make a different name, so "Admin" with a Cyrillic А is free. They can disguise a
+  link's host too, and a Hebrew name with digits at its start is drawn like one with them at its end.
+  A name is also free the moment that its owner changes it.
+- The inbox keeps the latest 100 notices, so a run of replies can push out the news of a decision.
+- An address in a name, in a reason or in the field where an author types may be drawn in a misleading
+  order. Only those in a post are protected.
+
+Sponsors may meet these.
+
+- A sponsor isn't told of a second removal that holds their frozen vouch. The deadline that it shows
+  can also be later than the thaw, after which they can't appeal.
+- The page goes by its device's clock to stop offering Appeal. The server goes by its own, and so does
+  a frozen vouch's link.
+- A sponsor can take a vouch back while a report is open, and the removal that follows costs them nothing.
+
+Moderators may meet these.
+
+- A post's old words are kept only in its open reports. A removal closes those, so an appeal is judged
+  on the latest words. If a post is edited while a report is being written, that has the new words,
+  and the server takes the page's word for which version Report was pressed on.
+- Each of the moderators' lists shows 50 posts, with no second page. Removing one post takes its
+  author's others off "Skipped the queue".
+- "Make a regular" publishes all that the person has waiting, even what nobody has read.
+- Disabling someone stops no clock and leaves any vouch as it is, so they can still become a regular.
+- A moderator can close the reports of their own post. They can also overturn a removal when that makes
+  their own newcomer a regular, and so returns their vouch. Any admin can demote or disable another.
+
+Whoever runs the server should know that all the rows are held in memory, and that no post is ever
+erased. Calls aren't limited, so one busy account can fill the server, and many reports of long posts
+make the queue slow to load. A search reads every published post, which took about 15 ms for 12,000.
 
 ## Links
 
@@ -35,162 +171,8 @@ That rule can't always tell an address from what follows it. An address that rea
 characters, such as the dash in `/wiki/Bose–Einstein`, is cut short unless that's percent-encoded. And
 a word, a symbol or an emoji that follows with no space is taken in, as in `https://example.com/を見て`.
 
-An address reads from left to right on every screen, in a title too, whatever is around it. It wraps
-like any other text, unless its post has a right-to-left script or a character that sets the direction
-of text. Then it has a box of its own. In a post whose addresses have over 100 parts in a right-to-left
-script, that takes invisible marks, so copy such a link by its menu and not as text.
-
-## Its limits
-
-- One member can write 100 posts a day and have 30 reports open. Many accounts, or many days, can
-  still fill the server.
-- Nothing erases posts, even those that were withdrawn or removed.
-- The page goes by its device's clock to stop offering Appeal. The server goes by its own, and so
-  does a frozen vouch's link.
-- Editing a post doesn't take its old words out of quotes. Only removing or withdrawing it hides those.
-- Calls aren't limited, so one account can make as many as it likes.
-- Look-alike letters make a different name, so "Admin" with a Cyrillic А is free. They can disguise a
-  link's host too. And a Hebrew name with digits at its start is drawn like one with them at its end.
-- The field in which an author types or edits a post shows its words as the browser orders them. Only
-  a post's addresses are drawn with care, and not one in a name or a reason.
-- A post's old words aren't kept, so a report that's marked doesn't have those that Report was pressed
-  on. The server takes the page's word for which version that was.
-
-## What's proved
-
-No request or background job can break these rules. The server also checks each change before saving
-it. A removal *stands* until it's overturned. It *holds* a frozen vouch if it froze it, or if it came
-later and is of a post that the same newcomer wrote before the freeze.
-
-- A newcomer has one sponsor at most, and loses that sponsor on becoming a regular.
-- A regular never has more than two vouches lent or frozen, so those and the free ones add up to two.
-- Only a regular lends a vouch, only their own, and only to a newcomer. It can't be backdated.
-- A lent vouch comes back only when five posts have stood for a week, its sponsor takes it back, or
-  its newcomer is no longer a member (see below).
-- A sponsor can take a vouch back only once it has been lent for 30 days, and the newcomer has
-  published and edited nothing in the last 30.
-- Only posts published after a newcomer's latest standing removal count toward their five. Editing
-  an earlier one doesn't make it count. A removal can't be backdated.
-- A removal leaves the post's author with no sponsor, and freezes the vouch that was lent to them.
-  If that had been earned back, it's returned instead. Nothing else freezes a vouch.
-- A freeze is set for 30 days. It's never repeated or lengthened. It ends early only when the last
-  removal that holds it is overturned, and never by its own sponsor.
-- A removed post comes back only when a moderator overturns that very removal, and never one of
-  their own post or holding their own vouch. Only `overturning.overturn` does that.
-- A removal is appealed once at most, within 14 days, by its author or a sponsor whose vouch it holds.
-- An appeal stays open until its removal is overturned, which always closes it, or a moderator
-  rejects it. The moderator named on the removal can't reject it, unless they're an admin. That a
-  removal names the one who made it is only tested.
-- A newcomer with no sponsor is published only by a moderator, and can't then change the words. A
-  new post by a regular or a vouched newcomer never waits.
-- A waiting post is published only when a moderator approves that very post, or its author is
-  vouched for or becomes a regular.
-- Nobody writes more than 100 posts on a day, or opens a report while they have 30 open.
-- A newcomer with no sponsor can't add a post once 30 of that day's are counted as waiting or
-  withdrawn. Counting those is only tested.
-- Only a moderator closes a report, and withdrawing a post closes none. Only its reporter replaces it.
-- A post's week starts when it's published. New words or an overturned removal restart it, and
-  nothing else does.
-- Only its author writes a post. Only a moderator declines or removes one. One that's declined or
-  withdrawn stays gone.
-- A quote has just the first 200 characters that its post had when the reply was sent, and that post
-  was then published in the same topic. It's never added later, changed or deleted.
-- Each edit raises its post's count of edits, and nothing else changes that. A quote has the count
-  from when it was taken.
-- Becoming a regular takes five posts that have stood for a week, or a moderator who names that very
-  person.
-- The job that makes a newcomer a regular is always set for just when five posts will have stood.
-  Once they have, no edit or removal sets the newcomer back, however late that job is.
-- Only `moderating.approve` approves a post. A regular is only named by `people.name_regular`, by
-  giving or inviting someone to a role above a member's, or by ADMIN_EMAIL.
-- Nobody takes a name that another member is found to have. Finding that member, and which names
-  count as the same, are only tested.
-
-A server that refused everything would keep those rules, so these are proved too.
-
-- When its job runs, a vouch that's been earned comes back and its newcomer becomes a regular, and
-  one whose freeze is over thaws.
-- A regular or a vouched newcomer can always start a topic or reply to a published one, until they've
-  written that day's 100. If the reply has a quote, that has to be accepted too.
-- A quote is refused just when its post isn't published in that topic, or has been edited since the
-  version that the page sent. Otherwise it's saved with the reply, which waits, counts and is limited
-  just like one without.
-- Anyone can report another's published post if they have under 30 open, or are replacing a report.
-  No edit stops that.
-- A report of a published post is saved with its reason and the words that the post has then. It's
-  marked just when the post has been edited since the version that the page sent.
-- Withdrawing an invitation leaves no vouch lent to it.
-- The check of who may be vouched for never turns down a regular with a free vouch, if the newcomer
-  is still a member and has no sponsor. Lending a vouch publishes all that the newcomer had waiting.
-- Any published post can be removed, and a sponsor can take back a vouch after the month of silence.
-- Every appeal, rejection and overturning that the rules allow is accepted, and one that names an
-  earlier removal of the post is refused.
-- Overturning puts the post up, and frees each vouch that the removal held, unless another holds it.
-  That one keeps its thaw date. If five posts have then stood, the newcomer is a regular at once.
-- Approving or declining changes just the post that was chosen, and a removal takes down no other.
-
-Posts, quotes, reports and appeals are each read through one function, and who gets them is proved.
-
-- A post's words go to just those who may read it, as NOTES.md lists. So a removed post goes just to
-  its author, the moderators and a sponsor whose vouch it holds.
-- A quote goes to just those who may read the quoted post, and also the reply or an open report of it.
-- A report goes only to moderators, and an appeal's reason just to them and whoever gave it.
-
-The rules ask some of the same questions as the code, such as how many vouches are in use, whether
-five posts have stood, which removals hold a vouch, and who is a regular, a moderator, sponsored or
-silent. Each of those answers is proved to match a second, plainer definition that shares none of its
-code.
-
-### Where the proofs stop
-
-- They cover calls that return. A call that panics saves nothing, and that none does is only tested.
-- They don't cover saving what was typed. That a post or an edit is saved with the words that were
-  sent is only tested. So is that an appeal, once accepted, is saved at all.
-- They take the store's word for how tables and indexes work, and the server's for the time and for
-  who is calling. Which came first, a post, a removal or a freeze, goes by that clock.
-- They can't see into the accounts. That a vouch is freed for a withdrawn invitation, and not for a
-  disabled member, is checked on every change.
-- A report holds a copy of its post. That moderators see that copy of a withdrawn post, and no later
-  version, is only tested.
-- They're about changes. Of the rows that another release saved, a start checks only that each
-  newcomer has one sponsor and each regular two vouches.
-
-## What's only tested
-
-- That each job is woken at the time that's saved for it, even across a restart.
-- That the other allowed requests are accepted: lending a vouch, approving, declining,
-  editing, withdrawing, renaming, posting without a sponsor, closing reports, and replacing a report
-  of a withdrawn post.
-- That a decision is refused if the post was edited after it was read.
-- That the page sends the count of edits from when Quote was pressed, and shows a quote with the
-  right words, name, link, "…" and marks. Also that search and the inbox ignore quotes.
-- That the page sends the count of edits from when Report was pressed, and that the reporter and the
-  moderators are shown the mark.
-- Which names are refused, and where a link ends. Both are tried with every invisible character.
-- How an address is drawn, in Chromium alone. test/link_direction.py checks that it reads as where it
-  leads, and test/link_wrapping.py that it wraps like other text and keeps its punctuation. Both go
-  through the screens with test/tour.py, and test/candidate_card.py tries the card on a phone.
-- That a reader's posts stay on their screen, and that the links reach every post. src/scenes/paging.tests
-  tries that over random histories, as a regular, a newcomer and a moderator.
-- That an overturned post is in its old place, lists its topic again and isn't announced, and who is
-  told of a decision.
-- That the longest text that fits in a request slows no query, quote, report or appeal, by test/largest_inputs.py.
-- That it all adds up to the brief. src/scenes/histories.tests compares the server with a plain
-  model, over random histories in which people join, post, reply, quote, edit, withdraw, report,
-  vouch and appeal, and are invited, moderated and disabled. Those come within 20 seconds of deadlines.
-- That each query asks as the person who is signed in, and that nobody can use another's vouch or post.
-- That no reply to an outsider depends on a secret: the words of a waiting, declined or removed
-  post, a withdrawn post's unless they were reported, a quote of or in a hidden post, a moderator's
-  reason, whether a vouch is frozen, an appeal, a report or an email address. These tests don't
-  compare how long a reply takes, and they list the writes that they couldn't try.
-- People acting at once, screens that are out of date, lost replies and crashes.
-- The inbox, reports, the tray of appeals, search, names and accounts, and everything on the page. That the widest names
-  fit is tested in Chromium, at three widths.
-
-That a start frees the vouches which an earlier release left with withdrawn invitations was only
-tried by hand, on that release's data. So was appealing and overturning a removal that an earlier
-release saved, quoting a post that one saved, and signing in, posting, being vouched for and renaming
-under a name that one allowed.
+If a post's addresses have over 100 parts in a right-to-left script, they're drawn with invisible
+direction marks, so copy such a link by its menu and not as text.
 
 ## Finding your way
 
@@ -201,18 +183,19 @@ under a name that one allowed.
 - src/vouching.stet lends a vouch, src/standing.stet returns it, and src/freezing.stet freezes it.
 - src/appealing.stet makes and rejects appeals, and src/overturning.stet undoes a removal.
 - src/posting.stet takes a quote, src/rules/quote_rules.stet checks it, and src/shown.stet shows or hides it.
-- src/paging.stet cuts a topic into pages, and site/src/topic_screen.stet keeps a reader on theirs.
+- src/reporting.stet takes reports, and src/rows/report.stet says when an edit overtakes one.
+- src/rows/post.stet gives a post its place in its topic, src/paging.stet cuts a topic into pages, and
+  site/src/topic_screen.stet keeps a reader on theirs.
+- src/names.stet says which names someone may take.
 - share/links.stet finds a post's links, and site/src/post_text.stet draws them. Use its PostText
   for any of a post's words, and add a new dialog, or a screen whose address has an id, to test/tour.py.
 - site/src/ is the page, and share/ has what both sides use, such as the boards.
-- Tests sit beside the code that they test, and those that cross features are in src/scenes/.
+- Tests sit beside the code that they test, and those that cross features are in src/scenes/. Their
+  shared helpers are in src/cast.tests, and those of the scripts in test/forum.py.
 
 The page uses Stet's look, data tables, dialogs, menus, tabs, toasts, avatars and icons. The topics
 are a list and not a data table, since each is a title with an excerpt, in one fixed order. The
 progress rings are drawn by hand, since there's no part for charts.
-
-All the rows are held in memory, and a search reads every published post. With 12,000 posts, that
-took about 15 ms. Admins give out roles, and any admin can demote or disable another.
 
 ## Putting it online
 Stet's pages are experimental, and `stet doc KNOWN.pages` lists their known bugs.
