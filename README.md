@@ -47,8 +47,9 @@ examples, or on random histories.
 
 These are proved.
 
-- A newcomer's post waits until a moderator approves it, or its author is vouched for or becomes a
-  regular. A vouch publishes all that they had waiting, and their new posts don't wait.
+- A post by a newcomer who has no sponsor is published only once a moderator approves it, or its author
+  is vouched for or becomes a regular. A vouch publishes all that they had waiting, and their new posts
+  don't wait.
 - Only a regular lends a vouch, only their own, and only to a newcomer.
 - A newcomer has one sponsor at most.
 - A regular's free, lent and frozen vouches always add up to two.
