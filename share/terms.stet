@@ -8,12 +8,12 @@ pub const week = 24h * 7
 
 // How long a vouch stays frozen, and how long a newcomer has to be silent before it can be taken
 // back.
-pub const days_in_month = 30
-pub const month = 24h * days_in_month
+pub const month = 24h * 30
+pub const days_in_month = month / 24h
 
 // How long a removal can be appealed for.
-pub const days_to_appeal = 14
-pub const time_to_appeal = 24h * days_to_appeal
+pub const time_to_appeal = 24h * 14
+pub const days_to_appeal = time_to_appeal / 24h
 
 // How much of a post a quote has.
 pub const quoted_characters = 200
